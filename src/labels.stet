@@ -1,0 +1,96 @@
+// The labels that divide a bill, such as 5.1, (2), b) and (iv), and the ways that each can be read.
+import ./numbering
+
+// The kinds of provision, from the outside in.
+pub type Level =
+  | section       // 5
+  | subsection    // (2)
+  | paragraph     // (b)
+  | subparagraph  // (iv)
+  | clause        // (A)
+  | subclause     // (I)
+
+pub fn Level.is_above(self, other: Level) -> Bool { Int(self) < Int(other) }
+
+// One reading of a label. As a letter, (i.1) is paragraph 9 with the insertion ".1".
+pub data Reading { level: Level, ordinal: Int, insertion: Text = "" }
+
+// A label's readings, with the outer level first.
+pub data Label { readings: List<Reading> } where readings.size > 0
+
+// A label at the start of some text, and how many bytes it takes up.
+pub data Found { label: Label, size: Int }
+
+const digits = ascii_set("0123456789")
+const lower_case = ascii_set_where(c => c is 'a'..='z')
+const alphanumeric = ascii_set_where(c => c is 'a'..='z' | 'A'..='Z' | '0'..='9')
+
+// Reads the label that `text` starts with. A small letter needs no opening bracket, as in French.
+pub fn read(text: Str) -> Found? {
+  if text.starts_with("(") { return read_bracketed(text, 1, text.skip(1, alphanumeric)) }
+
+  number_end = text.skip(0, digits)
+  if number_end == 0 { return read_bracketed(text, 0, text.skip(0, lower_case)) }
+
+  ordinal = try text[..number_end].to_int()
+  end = insertion_end(text, number_end)
+  section = Reading { level: :section, ordinal, insertion: text[number_end..end] }
+  Found { label: Label { readings: [section] }, size: end }
+}
+
+fn read_bracketed(text: Str, stem_start: Int, stem_end: Int) -> Found? {
+  end = insertion_end(text, stem_end)
+  if not text[end..].starts_with(")") { return none }
+
+  readings = readings_of(text[stem_start..stem_end], text[stem_end..end])
+  if readings.is_empty() { return none }
+
+  Found { label: Label { readings }, size: end + 1 }
+}
+
+// Returns where the decimals at `start` end. They may have several parts, as in 5.0.1.
+fn insertion_end(text: Str, start: Int) -> Int {
+  var end = start
+  while text[end..].starts_with(".") and text.skip(end + 1, digits) > end + 1 {
+    end = text.skip(end + 1, digits)
+  }
+
+  end
+}
+
+fn readings_of(stem: Str, insertion: Str) -> List<Reading> {
+  var readings = List<Reading>()
+  for level in Level.all {
+    if ordinal_at(level, stem) is some(ordinal) {
+      readings.push(Reading { level, ordinal, insertion })
+    }
+  }
+
+  readings
+}
+
+// Returns the place in a list of that level that `stem` stands for, when it's in brackets.
+fn ordinal_at(level: Level, stem: Str) -> Int? {
+  is_capital = stem == stem.upper_ascii()
+  match level {
+    :section => none
+    :subsection => stem.to_int()
+    :paragraph => numbering.from_letters(stem)
+    :subparagraph => numbering.from_roman(stem)
+    :clause => if is_capital { numbering.from_letters(stem.lower_ascii()) } else { none }
+    :subclause => if is_capital { numbering.from_roman(stem.lower_ascii()) } else { none }
+  }
+}
+
+// Writes the label as an English bill does.
+pub fn Reading.written(self) -> Text {
+  stem = match @level {
+    :section | :subsection => "{@ordinal}"
+    :paragraph => numbering.letters(@ordinal)
+    :subparagraph => numbering.roman(@ordinal)
+    :clause => numbering.letters(@ordinal).upper_ascii()
+    :subclause => numbering.roman(@ordinal).upper_ascii()
+  }
+
+  if @level == :section { "{stem}{@insertion}" } else { "({stem}{@insertion})" }
+}
