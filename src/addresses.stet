@@ -1,0 +1,35 @@
+// A provision's address is its label and those of the provisions around it, as in 5(2)(b). It
+// doesn't depend on the language, or on how many provisions come before it.
+import ./labels { Level, Reading }
+
+// If a list has the same label twice, the second is copy 2, so that it has its own address.
+pub data Step { reading: Reading, copy_number: Int = 1 }
+
+// The empty address stands for the text before the first label.
+pub data Address { steps: List<Step> = [] }
+
+// Returns the part of the address that's outside `level`.
+pub fn Address.above(self, level: Level) -> Address {
+  Address { steps: @steps.filter(step => step.reading.level.is_above(level)) }
+}
+
+// Returns where a label leads from here. From 5(2)(b)(i), paragraph (c) is 5(2)(c).
+pub fn Address.go_to(self, reading: Reading, copy_number: Int = 1) -> Address {
+  var address = @above(reading.level)
+  address.steps.push(Step { reading, copy_number })
+  address
+}
+
+pub fn Address.level(self) -> Level? { @steps.last()?.reading.level }
+
+pub fn Address.written(self) -> Text {
+  if @steps.is_empty() { return "preamble" }
+
+  var text = ""
+  for step in @steps {
+    text.add(step.reading.written())
+    if step.copy_number > 1 { text.add("#{step.copy_number}") }
+  }
+
+  text
+}
