@@ -1,0 +1,140 @@
+// Divides a bill's text into passages, one for each label that starts a line.
+import unicode
+import ./labels { Label }
+import ./nesting { Lead }
+
+// A label and its own words, with single spaces between them.
+pub data Passage { label: Label, lead: Lead, line: Int, heading: Text = "", text: Text = "" }
+
+pub data Layout { preamble: Text = "", passages: List<Passage> = [] }
+
+// How far past the last section a number can be, and still look like part of the sequence.
+const near_sections = 5
+
+// The labels that start a line, as in "5. (1) The Minister", and the words after them.
+type Opening { labels: List<Label>, has_period: Bool, rest: Str }
+
+fn read_opening(line: Str) -> Opening? {
+  var found_labels = List<Label>(), has_period = false, rest = line
+  var opening: Opening? = none
+  while labels.read(rest) is some(found) {
+    is_section = found.label.readings[0].level == :section
+    if is_section and not found_labels.is_empty() { break }
+
+    found_labels.push(found.label)
+    rest = rest[found.size..]
+    if is_section and rest.starts_with(".") {
+      has_period = true
+      rest = rest[1..]
+    }
+
+    // A label has to stand apart from what follows it, unlike the one in "(2), the Minister".
+    if rest.is_empty() or rest.starts_with(" ") {
+      rest = rest.trim_start()
+      opening = Opening { labels: found_labels, has_period, rest }
+    }
+  }
+
+  opening
+}
+
+fn Opening.section_number(self) -> Int? {
+  first = @labels[0].readings[0]
+  if first.level == :section { first.ordinal } else { none }
+}
+
+fn starts_with_capital(text: Str) -> Bool {
+  text.trim_prefix("[").decode_char(0) is some((first, _)) and unicode.is_upper(first)
+}
+
+fn ends_sentence(line: Str) -> Bool {
+  unicode.trim_where(line, c => c is ')' | ']' | '"' | '”' | '»' | ' ').ends_with(".")
+}
+
+fn lead_of(text: Str) -> Lead {
+  if text.ends_with(":") { return :opens_list }
+
+  // One word may come after the semicolon, as in "; and".
+  (_, some(after)) = text.cut_last(';') else return :silent
+  if after.words().count() <= 1 { :ends_item } else { :silent }
+}
+
+fn add_words(edit text: Text, words: Str) {
+  if not text.is_empty() and not words.is_empty() { text.push(' ') }
+  text.add(words)
+}
+
+type Splitter {
+  layout: Layout = Layout {},
+  last_section: Int = 0,
+  is_mid_sentence: Bool = false,
+  loose: Text = "",  // Unpunctuated lines between sentences, which may turn out to be a heading.
+}
+
+// A wrapped line can start with a number too, as in "30 days". So a section needs two signs of
+// three.
+fn Splitter.is_section(self, number: Int, opening: Opening) -> Bool {
+  signs = [
+    not @is_mid_sentence,
+    opening.has_period or opening.labels.size > 1 or starts_with_capital(opening.rest),
+    0 <= number - @last_section <= near_sections,
+  ]
+  signs.count(sign => sign) >= 2
+}
+
+fn Splitter.is_provision(self, opening: Opening) -> Bool {
+  number = opening.section_number() else return true
+  @is_section(number, opening)
+}
+
+// Gives the loose lines to the latest passage.
+fn Splitter.flush(edit self) {
+  words = replace(edit @loose, "")
+  if edit @layout.passages.last() is some(passage) {
+    add_words(edit passage.text, words)
+  } else {
+    add_words(edit @layout.preamble, words)
+  }
+}
+
+fn Splitter.open(edit self, opening: Opening, line_number: Int) {
+  if opening.section_number() is some(number) { @last_section = number }
+  if opening.labels[0].readings[0].level is not (:section | :subsection) { @flush() }
+
+  var lead = @layout.passages.last().map(passage => lead_of(passage.text)) else :silent
+  for label in opening.labels {
+    heading = replace(edit @loose, "")
+    @layout.passages.push(Passage { label, lead, line: line_number, heading })
+    lead = :opens_list
+  }
+
+  @loose = opening.rest
+  @flush()
+}
+
+fn Splitter.add_line(edit self, line: Str, line_number: Int) {
+  if line.is_empty() {
+    @is_mid_sentence = false
+    return
+  }
+
+  if read_opening(line) is some(opening) and @is_provision(opening) {
+    @open(opening, line_number)
+  } else {
+    add_words(edit @loose, line)
+    is_punctuated = ends_sentence(line) or line[line.size - 1] is ',' | ';' | ':'
+    if @is_mid_sentence or is_punctuated { @flush() }
+  }
+
+  @is_mid_sentence = @loose.is_empty() and not ends_sentence(line)
+}
+
+pub fn split(text: Str) -> Layout {
+  var splitter = Splitter {}
+  for index, line in text.trim_prefix("\u{feff}").lines() {
+    splitter.add_line(unicode.words(line).join(" "), index + 1)
+  }
+
+  splitter.flush()
+  splitter.layout
+}

@@ -1,0 +1,45 @@
+fn passages(text: Str) -> Text {
+  split(text).passages.map(it => "{it.label.readings[0].written()}={it.text}").join("|")
+}
+
+test "a label starts a passage, which runs to the next one" {
+  expect passages("") == ""
+  expect passages("1 One\n  goes on.\n\n2. Two:\n\t(a) first;\nb) second.")
+    == "1=One goes on.|2=Two:|(a)=first;|(b)=second."
+}
+
+test "a line can start with several labels" {
+  expect passages(each("5 (1) (a) 30 days", "5. (1)(a) 30 days", "5(1)a) 30 days"))
+    == "5=|(1)=|(a)=30 days"
+}
+
+test "a byte-order mark, CR LF and no-break spaces make no difference" {
+  expect passages("\u{feff}1\u{a0}Un\u{202f}:\r\na)\u{2003}x\r\n") == "1=Un :|(a)=x"
+}
+
+test "a wrapped line that starts with a number isn't a section" {
+  expect passages("1 Within\n30 days.") == "1=Within 30 days."
+  expect passages("1 Within\n2 days.") == "1=Within 2 days."
+  expect passages("1 On\n30 June\n2027. Then\n2,000 more.") == "1=On 30 June 2027. Then 2,000 more."
+}
+
+test "a section needn't be next in line, or come after a period" {
+  expect passages("12 One.\nHeading\n40 Two\n42 Three") == "12=One.|40=Two|42=Three"
+  expect passages("1\nOne.\n2\nTwo.") == "1=One.|2=Two."
+}
+
+test "a label with punctuation after it is part of a sentence" {
+  expect passages("1 Under\n(2), it applies.") == "1=Under (2), it applies."
+}
+
+test "a heading goes with the provision below it" {
+  layout = split("An Act about bees.\nShort title\n1 One.\nPART 2\n\nHives\n2 (1) Two.\nSchedule")
+  expect layout.preamble == "An Act about bees."
+  expect layout.passages.map(it => (it.line, it.heading, it.text))
+    == [(3, "Short title", "One."), (7, "PART 2 Hives", ""), (7, "", "Two. Schedule")]
+}
+
+test "punctuation gives the next label its lead" {
+  expect split("1 A :\n(a) b; and\n(b) (i) c; d or e\n(ii) f").passages.map(it => it.lead)
+    == [:silent, :opens_list, :ends_item, :opens_list, :silent]
+}
