@@ -1,0 +1,53 @@
+// One language's version of a bill, as a list of provisions that can be looked up by address.
+import ./addresses { Address }
+import ./layout { Layout }
+import ./nesting
+
+pub data Provision {
+  address: Address,
+  rival: Address? = none,  // Its other reading, if the label is ambiguous.
+  line: Int,
+  heading: Text = "",
+  text: Text,
+}
+
+// The preamble comes first, even if it's empty, and the rest are in the order of the text.
+pub type Version {
+  pub readonly provisions: List<Provision>,
+  pub readonly positions: Map<Address, Int>,
+}
+
+// An ambiguous label is read so as to have one of the `preferred` addresses, if it can be.
+pub fn Version.new(source: Layout, preferred: Map<Address, Int> = Map()) -> Version {
+  entries = source.passages.map(it => nesting.Entry { label: it.label, lead: it.lead })
+  placements = nesting.place(entries, address => preferred.has(address))
+
+  var version = Version { provisions: [], positions: Map() }
+  version.add(Provision { address: Address {}, line: 1, text: source.preamble })
+  for at, passage in source.passages {
+    version.add(Provision {
+      address: placements[at].address,
+      rival: placements[at].rival,
+      line: passage.line,
+      heading: passage.heading,
+      text: passage.text,
+    })
+  }
+
+  version
+}
+
+fn Version.add(edit self, take provision: Provision) {
+  require not @positions.has(provision.address)
+
+  @positions[provision.address] = @provisions.size
+  @provisions.push(provision)
+}
+
+// Reads both versions. An ambiguous label borrows the other version's reading, so that it's
+// reported once, and not again as two missing provisions.
+pub fn read_both(english: Layout, french: Layout) -> (Version, Version) {
+  english_version = Version.new(english, Version.new(french).positions)
+  french_version = Version.new(french, english_version.positions)
+  (english_version, french_version)
+}
