@@ -1,0 +1,68 @@
+// Writes the paired outline: a line for each provision, with its problems below it.
+import printf
+import unicode
+import ./addresses { Address }
+import ./review { Problem, Row }
+import ./versions { Provision }
+
+const address_width = 20
+const version_width = 36
+
+fn columns(mark: Str, address: Str, english: Str, french: Str) -> Text {
+  "{mark} {unicode.pad_end(address, address_width)}  {unicode.pad_end(english, version_width)}  {french}\n"
+}
+
+// The line number, and the first few words.
+fn excerpt(provision: Provision?) -> Text {
+  present = provision else return "(missing)"
+  text = printf.replace_control_chars("{present.line}: {present.text}".trim_end())
+  unicode.truncate(text, version_width)
+}
+
+fn describe(problem: Problem) -> Text {
+  match problem {
+    :missing_from(language) => "missing from the {language.title}"
+    :ambiguous(language, shown, rival) =>
+      "ambiguous in the {language.title}: {reading(shown)} or {reading(rival)}"
+  }
+}
+
+fn reading(address: Address) -> Text {
+  level = address.level() else panic("the preamble has no label to be ambiguous")
+  "{level.name} {address.written()}"
+}
+
+fn write_row(row: Row) -> Text {
+  indent = " ".repeat(max(row.address.steps.size - 1, 0))
+  mark = if row.problems.is_empty() { " " } else { "!" }
+  var text =
+    columns(mark, indent + row.address.written(), excerpt(row.english), excerpt(row.french))
+  for problem in row.problems { text.add("!     {indent}{describe(problem)}\n") }
+
+  text
+}
+
+fn summary(rows: [Row]) -> Text {
+  provisions = rows.filter(row => not row.address.steps.is_empty())
+  english = provisions.count(row => row.english is not none).with_noun("provision", "provisions")
+  french = provisions.count(row => row.french is not none)
+  verdict = if review.agree(rows) {
+    "The versions agree."
+  } else {
+    "{rows.sum(row => row.problems.size).with_noun("problem", "problems")} found."
+  }
+
+  "{english} in English, {french.with_commas()} in French. {verdict}\n"
+}
+
+pub fn write(rows: [Row], only_problems: Bool) -> Text {
+  var text = ""
+  for row in rows {
+    is_routine = only_problems or row.address.steps.is_empty()
+    if not is_routine or not row.problems.is_empty() { text.add(write_row(row)) }
+  }
+
+  if text.is_empty() { return summary(rows) }
+
+  "{columns(" ", "Provision", "English", "French")}{text}\n{summary(rows)}"
+}
