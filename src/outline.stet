@@ -19,11 +19,16 @@ fn excerpt(provision: Provision?) -> Text {
   unicode.truncate(text, version_width)
 }
 
-fn describe(problem: Problem) -> Text {
+pub fn describe(problem: Problem) -> Text {
   match problem {
     :missing_from(language) => "missing from the {language.title}"
     :ambiguous(language, shown, rival) =>
       "ambiguous in the {language.title}: {reading(shown)} or {reading(rival)}"
+    :repeated(language) => "the {language.title} has used this label already"
+    :misnumbered(language, some(previous)) =>
+      "out of sequence in the {language.title}: it comes after {previous.written()}"
+    :misnumbered(language, none) => "out of sequence in the {language.title}: it starts its list"
+    :moved(other) => "comes after {other.written()} in the English, but before it in the French"
   }
 }
 

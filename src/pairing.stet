@@ -5,6 +5,8 @@ import ./addresses { Address }
 // An address, and its position in each version that has it.
 pub data Pair { address: Address, english: Int?, french: Int? }
 
+pub fn Pair.is_complete(self) -> Bool { @english is not none and @french is not none }
+
 // Takes each version's positions, in the order of its text. The pairs follow the English order.
 pub fn pair(english: Map<Address, Int>, french: Map<Address, Int>) -> List<Pair> {
   var placed = List<(Place, Pair)>(), anchor = 0

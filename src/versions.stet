@@ -1,5 +1,6 @@
 // One language's version of a bill, as a list of provisions that can be looked up by address.
 import ./addresses { Address }
+import ./labels { Reading }
 import ./layout { Layout }
 import ./nesting
 
@@ -42,6 +43,12 @@ fn Version.add(edit self, take provision: Provision) {
 
   @positions[provision.address] = @provisions.size
   @provisions.push(provision)
+}
+
+// Returns the label that comes before a provision's in the same list.
+pub fn Version.previous_label(self, position: Int) -> Reading? {
+  level = try @provisions[position].address.level()
+  @provisions[position - 1].address.steps.first_where(step => step.reading.level == level)?.reading
 }
 
 // Reads both versions. An ambiguous label borrows the other version's reading, so that it's
