@@ -1,0 +1,47 @@
+# Reference phrases in English. Each line has a meaning, a colon, and phrases with | between them.
+# Case and accents don't matter.
+
+# The word before a label, as in "paragraphs 5(2)(a) and (b)".
+section: section | sections
+subsection: subsection | subsections | sub-section | sub-sections
+paragraph: paragraph | paragraphs
+subparagraph: subparagraph | subparagraphs | sub-paragraph | sub-paragraphs
+clause: clause | clauses
+subclause: subclause | subclauses | sub-clause | sub-clauses
+
+# A provision that's named without a label. Any level can follow this, that, previous or next.
+this section: this section
+this subsection: this subsection
+this paragraph: this paragraph
+this subparagraph: this subparagraph
+this clause: this clause
+this subclause: this subclause
+that section: that section
+that subsection: that subsection
+that paragraph: that paragraph
+that subparagraph: that subparagraph
+previous section: preceding section | previous section
+previous subsection: preceding subsection | previous subsection
+previous paragraph: preceding paragraph | previous paragraph
+next section: next section
+next subsection: next subsection
+next paragraph: next paragraph
+
+# What joins labels. A comma always joins a list.
+list: and | or | nor | and/or
+range: to | through | - | –
+
+# What leads to the container, as in "paragraph (a) of subsection (2)".
+of: of | of the
+
+# A container whose provisions aren't this bill's, as in "section 5 of the Canada Evidence Act".
+elsewhere: act | code | regulations | rules | charter | convention | agreement | treaty | statutes
+elsewhere: schedule | definition
+
+# What may come between "of" and such a word, apart from numbers and words with a capital.
+filler: the | that | those | same | former | of | and | to | on | for | in | under | respecting
+filler: chapter | ( | ) | , | ' | 's | - | –
+
+# A word that shows that the number before it isn't a section, as in "section 5 or 30 days".
+unit: hour | hours | day | days | week | weeks | month | months | year | years | % | per cent
+unit: business days | calendar days | clear days | sitting days | working days | dollars

@@ -1,0 +1,39 @@
+# Reference phrases in French. english.txt explains each meaning.
+
+section: article | articles
+subsection: paragraphe | paragraphes
+paragraph: alinéa | alinéas
+subparagraph: sous-alinéa | sous-alinéas
+clause: division | divisions
+subclause: subdivision | subdivisions
+
+this section: présent article
+this subsection: présent paragraphe
+this paragraph: présent alinéa
+this subparagraph: présent sous-alinéa
+this clause: présente division
+this subclause: présente subdivision
+that section: cet article | même article
+that subsection: ce paragraphe | même paragraphe
+that paragraph: cet alinéa | même alinéa
+that subparagraph: ce sous-alinéa | même sous-alinéa
+previous section: article précédent | précédent article
+previous subsection: paragraphe précédent | précédent paragraphe
+previous paragraph: alinéa précédent | précédent alinéa
+next section: article suivant
+next subsection: paragraphe suivant
+next paragraph: alinéa suivant
+
+list: et | ou | ni | et/ou
+range: à | - | –
+
+of: de | de la | de l' | du | des
+
+elsewhere: loi | lois | code | règlement | règles | charte | convention | accord | traité
+elsewhere: annexe | définition
+
+filler: le | la | l' | les | de | du | des | à | au | aux | ce | cet | cette | ces
+filler: même | ancien | ancienne | partie | section | chapitre
+
+unit: heure | heures | jour | jours | semaine | semaines | mois | an | ans | année | années
+unit: % | pour cent | $ | dollars

@@ -1,0 +1,64 @@
+// A language's table of reference phrases. phrases/english.txt explains the format.
+import ./labels { Level }
+import ./tokens { Token }
+
+pub const english: Str = embed "../phrases/english.txt"
+pub const french: Str = embed "../phrases/french.txt"
+
+pub type Relation = this | that | previous | next
+
+// The small words that hold a reference together.
+pub type Link = list | range | of | elsewhere | filler | unit
+
+pub type Meaning = labeled(Level) | relative(Relation, Level) | link(Link)
+
+pub data Phrase { keys: List<Text>, meaning: Meaning }
+
+pub type Table { by_first_key: Map<Text, List<Phrase>> }
+
+pub data BadLine { number: Int, reason: Text }
+
+fn parse_meaning(text: Str) -> Meaning? {
+  match text.words().list() {
+    [word] => if Level.from_name(word) is some(level) {
+      :labeled(level)
+    } else {
+      :link(try Link.from_name(word))
+    }
+    [relation, level] => :relative(try Relation.from_name(relation), try Level.from_name(level))
+    else => none
+  }
+}
+
+pub fn parse(text: Str) -> Table {
+  var by_first_key = Map<Text, List<Phrase>>()
+  for index, line in text.trim_prefix("\u{feff}").lines() {
+    number = index + 1
+    if line.is_blank() or line.trim().starts_with("#") { continue }
+
+    (name, some(spellings)) = line.cut(':') else fail BadLine { number, reason: "expected a colon" }
+    meaning = parse_meaning(name)
+      else fail BadLine { number, reason: "\"{name.trim()}\" isn't a meaning" }
+
+    for spelling in spellings.split('|') {
+      keys = tokens.split(spelling).map(token => token.key)
+      if keys.is_empty() { fail BadLine { number, reason: "a phrase is empty" } }
+      by_first_key.get_or_insert(keys[0], []).push(Phrase { keys, meaning })
+    }
+  }
+
+  Table { by_first_key }
+}
+
+// Returns the longest phrase that `words` starts with, of those whose meaning is wanted.
+pub fn Table.longest(self, words: [Token], is_wanted: fn(Meaning) -> Bool) -> Phrase? {
+  first = try words.first()
+  candidates = try @by_first_key.get(first.key)
+  candidates
+    .filter(phrase => is_wanted(phrase.meaning) and starts_with(words, phrase.keys))
+    .max_by(phrase => phrase.keys.size)
+}
+
+fn starts_with(words: [Token], keys: [Text]) -> Bool {
+  keys.size <= words.size and every at in 0..keys.size { words[at].key == keys[at] }
+}
