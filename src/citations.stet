@@ -1,0 +1,118 @@
+// Reads a phrase that names provisions, such as "paragraphs 5(1)(a) to (c) and (e)".
+import ./labels { Label, Level, Reading }
+import ./phrases { Link, Relation, Table }
+import ./tokens { Token }
+
+// Labels that are written together, as in 5(1)(a), from the outside in.
+pub type Chain = List<Reading> where it.size > 0
+
+// One provision, or a range of them if there's a `last`.
+pub data Span { first: Chain, last: Chain? = none }
+
+pub type Citation = listed(List<Span>) | relative(Relation, Level)
+
+// A place in a text's tokens. A read that finds nothing leaves it where it was.
+pub data Reader { words: [Token], table: read Table, at: Int = 0 }
+
+pub fn Reader.eat(edit self, link: Link) -> Bool {
+  phrase = @table.longest(@words[@at..], meaning => meaning == :link(link)) else return false
+  @at += phrase.keys.size
+  true
+}
+
+// Reads a comma, a word such as "and", or both.
+pub fn Reader.eat_separator(edit self) -> Bool {
+  has_comma = @words.get(@at)?.key == ","
+  if has_comma { @at += 1 }
+  @eat(:list) or has_comma
+}
+
+pub fn Reader.read_citation(edit self) -> Citation? {
+  phrase = try @table.longest(@words[@at..], meaning => meaning is not :link(_))
+  var ahead = Reader { ..self, at: @at + phrase.keys.size }
+  citation: Citation = match phrase.meaning {
+    :labeled(level) => :listed(try ahead.read_spans(level))
+    // In "ensure that section 5 applies", the reference starts at "section".
+    :relative(relation, level) => {
+      var trial = copy ahead
+      if relation != :this and trial.read_chain(level) is not none { return none }
+      :relative(relation, level)
+    }
+    :link(_) => panic("links were left out")
+  }
+
+  @at = ahead.at
+  citation
+}
+
+fn Reader.read_spans(edit self, level: Level) -> List<Span>? {
+  var latest = try @read_chain(level)
+  var spans: List<Span> = [Span { first: latest }]
+  loop {
+    var ahead = copy self
+    is_range = spans[spans.size - 1].last is none and ahead.eat(:range)
+    if not is_range and not ahead.eat_separator() { break }
+
+    latest = ahead.read_later_chain(level, level_of(latest)) else break
+    @at = ahead.at
+    if is_range { spans[spans.size - 1].last = latest } else { spans.push(Span { first: latest }) }
+  }
+
+  spans
+}
+
+pub fn level_of(chain: Chain) -> Level { chain[chain.size - 1].level }
+
+// A lone label only goes on with a list if it's of the same kind as the one before it, or of the
+// kind that the list was said to be. So "subsection (2), 3 members" names one provision.
+fn Reader.read_later_chain(edit self, named: Level, previous: Level) -> Chain? {
+  for level in [previous, named] {
+    var ahead = copy self
+    if ahead.read_chain(level) is some(chain) and (chain.size > 1 or level_of(chain) == level) {
+      @at = ahead.at
+      return chain
+    }
+  }
+
+  none
+}
+
+// Labels are written together, though a space is allowed until they get down to `level`, as in
+// "subsection 5 (1)".
+fn Reader.read_chain(edit self, level: Level) -> Chain? {
+  var written = List<Label>(), readings = List<Reading>(), ahead = copy self
+  while @words.get(ahead.at) is some(token) and token.label is some(label) {
+    outer = readings.last()?.level
+    if outer is some(reached)
+        and token.start > @words[ahead.at - 1].end
+        and not reached.is_above(level) {
+      break
+    }
+
+    reading = label.readings.first_where(it => outer is not some(above) or above.is_above(it.level))
+      else break
+    readings.push(reading)
+    written.push(label)
+    ahead.at += 1
+  }
+
+  if readings.is_empty() or (@words[ahead.at - 1].is_number() and ahead.eat(:unit)) { return none }
+
+  @at = ahead.at
+  fit_to_level(edit readings, written, level)
+  readings
+}
+
+// Each label was first read at its outer level. But the word before them may say otherwise, as in
+// "subparagraph (i)" and "clause (i)(A)", so this moves them inward as far as that word allows.
+fn fit_to_level(edit readings: List<Reading>, written: [Label], level: Level) {
+  last = readings.size - 1
+  named = written[last].readings.first_where(it => it.level == level) else return
+  if level.is_above(readings[last].level) { return }
+
+  readings[last] = named
+  for at in reverse 0..last {
+    readings[at] = written[at].readings.last_where(it => it.level.is_above(readings[at + 1].level))
+      else panic("its first reading was above the next label's")
+  }
+}
