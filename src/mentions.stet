@@ -1,0 +1,110 @@
+// Finds the places where a text mentions provisions, and whether they're this bill's.
+import ./citations { Citation, Reader }
+import ./labels { Level }
+import ./phrases { Table }
+import ./tokens
+
+pub data Mention {
+  citations: List<Citation>,  // From the inside out, as in "paragraph (a) of subsection (2)".
+  is_external: Bool,          // It's about another Act, a schedule or a definition.
+  start: Int,                 // Its bytes in the text.
+  end: Int,
+} where citations.size > 0
+
+// What stands between one mention and the next.
+type Gap = conjunction | comma | other
+
+pub fn find(text: Str, table: Table) -> List<Mention> {
+  words = tokens.split(text)
+  var reader = Reader { words, table }, mentions = List<Mention>(), gaps = List<Gap>()
+  while reader.at < words.size {
+    if read_mention(edit reader) is some(mention) {
+      mentions.push(mention)
+      gaps.push(gap_after(reader))
+    } else {
+      reader.at += 1
+    }
+  }
+
+  share_other_acts(edit mentions, gaps)
+  mentions
+}
+
+fn read_mention(edit reader: Reader) -> Mention? {
+  start = reader.words[reader.at].start
+  var found: List<Citation> = [try reader.read_citation()], is_external = false
+  while not is_external {
+    var ahead = copy reader
+    if not ahead.eat(:of) { break }
+
+    if ahead.read_citation() is some(outer) {
+      if not innermost(outer).is_above(outermost(found[found.size - 1])) { break }
+      found.push(outer)
+    } else {
+      is_external = eat_title(edit ahead)
+      if not is_external { break }
+    }
+
+    reader.at = ahead.at
+  }
+
+  Mention { citations: found, is_external, start, end: reader.words[reader.at - 1].end }
+}
+
+fn outermost(citation: Citation) -> Level {
+  match citation {
+    :listed(spans) => spans[0].first[0].level
+    :relative(_, level) => level
+  }
+}
+
+fn innermost(citation: Citation) -> Level {
+  match citation {
+    :listed(spans) => citations.level_of(spans[0].first)
+    :relative(_, level) => level
+  }
+}
+
+// Reads as far as the word that ends a title, such as "Act". "this Act" isn't another's title,
+// because "this" isn't a filler.
+fn eat_title(edit reader: Reader) -> Bool {
+  while reader.words.get(reader.at) is some(word) {
+    if reader.eat(:elsewhere) { return true }
+    if reader.eat(:filler) { continue }
+    if not word.is_capitalized and not word.is_number() { break }
+    reader.at += 1
+  }
+
+  false
+}
+
+fn gap_after(reader: Reader) -> Gap {
+  var ahead = copy reader
+  if not ahead.eat_separator() { return :other }
+
+  is_comma = reader.words[ahead.at - 1].key == ","
+  while ahead.read_citation() is none {
+    if not ahead.eat(:filler) { return :other }
+  }
+
+  if is_comma { :comma } else { :conjunction }
+}
+
+// In "section 3, subsection 4(1) and section 7 of the Criminal Code", all three are the Code's.
+// That's not so of the first in "Despite section 3, section 7 of the Criminal Code applies", or of
+// one that has no section number.
+fn share_other_acts(edit mentions: List<Mention>, gaps: [Gap]) {
+  var is_in_list = false
+  for next in reverse 1..mentions.size {
+    is_joined = match gaps[next - 1] {
+      :conjunction => mentions[next].is_external
+      :comma => is_in_list
+      :other => false
+    }
+
+    edit mention = mentions[next - 1]
+    outer = mention.citations[mention.citations.size - 1]
+    is_in_list = is_joined and outer is :listed(_) and outermost(outer) == :section
+    if is_in_list { mention.is_external = true }
+  }
+}

@@ -1,0 +1,46 @@
+import ./phrases
+
+fn mentioned(source: Str, text: Str) -> List<Text> {
+  find(text, phrases.parse(source)).map(it => {
+    "{if it.is_external { "external " } else { "" }}{text[it.start..it.end]}"
+  })
+}
+
+fn in_english(text: Str) -> List<Text> { mentioned(phrases.english, text) }
+fn in_french(text: Str) -> List<Text> { mentioned(phrases.french, text) }
+
+test "mentions are found in running text" {
+  expect in_english("Nothing (a) in 5 of these.") == []
+  expect in_english("Despite this section (see subsection (2)), ensure that section 5 applies.")
+    == ["this section", "subsection (2)", "section 5"]
+}
+
+test "a container is part of the mention" {
+  expect in_english("paragraph (a) of subsection (2) of section 5 of this Act")
+    == ["paragraph (a) of subsection (2) of section 5"]
+  expect in_french("l’alinéa a) du paragraphe (2) de l’article 5 de la présente loi")
+    == ["alinéa a) du paragraphe (2) de l’article 5"]
+  expect in_english("a breach under section 4 of section 5") == ["section 4", "section 5"]
+}
+
+test "another Act's provisions are external" {
+  title = each("that Act", "the Access to Information Act", "Part 2 of the Bees (Hives) Act")
+  expect in_english("section 5 of {title}, 1999") == ["external section 5 of {title}"]
+  expect in_french("l’article 5 du Code criminel") == ["external article 5 du Code"]
+  expect in_french("l’article 5 de la même loi") == ["external article 5 de la même loi"]
+}
+
+test "not everything after \"of\" is another Act" {
+  expect in_english("section 5 of {each("Part 2", "the Minister", "this Act")}") == ["section 5"]
+  expect in_french("l’article 5 {each("de la partie 2", "du ministre")}") == ["article 5"]
+}
+
+test "one title can serve a list of mentions" {
+  expect in_english("section 3, subsection 4(1) or section 7 of the Code")
+    == ["external section 3", "external subsection 4(1)", "external section 7 of the Code"]
+  expect in_french("à l’article 3 ou au paragraphe 4(1) du Code")
+    == ["external article 3", "external paragraphe 4(1) du Code"]
+
+  first = each("Despite section 3,", "section 3 of this Act or", "subsection (3) or")
+  expect not in_english("{first} section 7 of the Code")[0].starts_with("external")
+}
