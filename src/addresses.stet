@@ -22,6 +22,17 @@ pub fn Address.go_to(self, reading: Reading, copy_number: Int = 1) -> Address {
 
 pub fn Address.level(self) -> Level? { @steps.last()?.reading.level }
 
+// Returns the provision of that level that this one is, or is in.
+pub fn Address.up_to(self, level: Level) -> Address? {
+  at = try @steps.find_where(step => step.reading.level == level)
+  Address { steps: @steps[..at + 1] }
+}
+
+// Returns whether `other` is this provision, or is in it.
+pub fn Address.holds(self, other: Address) -> Bool {
+  @steps.size <= other.steps.size and other.steps[..@steps.size] == @steps
+}
+
 pub fn Address.written(self) -> Text {
   if @steps.is_empty() { return "preamble" }
 

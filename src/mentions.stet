@@ -91,8 +91,8 @@ fn gap_after(reader: Reader) -> Gap {
 }
 
 // In "section 3, subsection 4(1) and section 7 of the Criminal Code", all three are the Code's.
-// That's not so of the first in "Despite section 3, section 7 of the Criminal Code applies", or of
-// one that has no section number.
+// That's not so of the first in "Despite section 3, section 7 of the Criminal Code applies", or
+// where either has no section number.
 fn share_other_acts(edit mentions: List<Mention>, gaps: [Gap]) {
   var is_in_list = false
   for next in reverse 1..mentions.size {
@@ -102,9 +102,13 @@ fn share_other_acts(edit mentions: List<Mention>, gaps: [Gap]) {
       :other => false
     }
 
-    edit mention = mentions[next - 1]
-    outer = mention.citations[mention.citations.size - 1]
-    is_in_list = is_joined and outer is :listed(_) and outermost(outer) == :section
-    if is_in_list { mention.is_external = true }
+    is_in_list =
+      is_joined and has_section_number(mentions[next - 1]) and has_section_number(mentions[next])
+    if is_in_list { mentions[next - 1].is_external = true }
   }
+}
+
+fn has_section_number(mention: Mention) -> Bool {
+  outer = mention.citations[mention.citations.size - 1]
+  outer is :listed(_) and outermost(outer) == :section
 }

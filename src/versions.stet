@@ -51,6 +51,22 @@ pub fn Version.previous_label(self, position: Int) -> Reading? {
   @provisions[position - 1].address.steps.first_where(step => step.reading.level == level)?.reading
 }
 
+// Returns the provision before this one in its list if `direction` is -1, or after it if it's 1.
+pub fn Version.neighbor(self, address: Address, direction: Int) -> Address? {
+  level = try address.level()
+  parent = address.above(level)
+  var at = (try @positions.get(address)) + direction
+  while @provisions.get(at) is some(other) and parent.holds(other.address) {
+    if other.address.level() == level and other.address.above(level) == parent {
+      return other.address
+    }
+
+    at += direction
+  }
+
+  none
+}
+
 // Reads both versions. An ambiguous label borrows the other version's reading, so that it's
 // reported once, and not again as two missing provisions.
 pub fn read_both(english: Layout, french: Layout) -> (Version, Version) {

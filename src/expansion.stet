@@ -1,0 +1,19 @@
+// Expands a range of provisions.
+import ./addresses { Address }
+
+// `run` is all the provisions from a range's first to its last, in the order of the text. This
+// returns the outermost of those that the range takes in whole. So "(1)(b) to (3)(a)" reaches
+// (1)(b), (1)(c), (2) and (3)(a), and not (3) itself, which may go on to (3)(b).
+pub fn expand(run: [Address]) -> List<Address> {
+  require run.size > 0
+
+  last = run[run.size - 1]
+  var reached = List<Address>()
+  for address in run {
+    is_partial = address != last and address.holds(last)
+    is_covered = reached.last() is some(outer) and outer.holds(address)
+    if not is_partial and not is_covered { reached.push(address) }
+  }
+
+  reached
+}

@@ -1,0 +1,90 @@
+import ./layout
+import ./phrases
+
+const bill = """
+  1 One.
+  2 (1) Two:
+  (a) a;
+  (b) b:
+  (i) HERE,
+  (ii) ii;
+  (b.1) inserted;
+  (c) c.
+  (1.1) Inserted:
+  (a) a.
+  (2) Two:
+  (a) a;
+  (b) b.
+  2.1 Inserted.
+  3 Three.
+  """
+
+fn references_in(text: Str) -> List<Reference> {
+  version = Version.new(layout.split(bill.replace("HERE", text)))
+  resolve_all(version, phrases.parse(phrases.english)).flat_map(references => references)
+}
+
+// What each mention reaches from 2(1)(b)(i).
+fn reached(text: Str) -> Text {
+  references = references_in(text)
+  expect references.all(reference => reference.flaws.is_empty())
+  references.map(it => it.targets.map(target => target.written()).join(" ")).join("; ")
+}
+
+fn flaws(text: Str) -> List<Text> {
+  references_in(text).flat_map(it => it.flaws).map(flaw => match flaw {
+    :no_such_provision(address) => "no {address.written()}"
+    :backward_range(first, last) => "backward {first.written()} {last.written()}"
+    :nothing_to_name => "nothing"
+  })
+}
+
+test "a short mention is read from where it stands" {
+  expect reached("subparagraph (ii)") == "2(1)(b)(ii)"
+  expect reached("paragraph (a)") == "2(1)(a)"
+  expect reached("subsection (2) or section 3") == "2(2); 3"
+}
+
+test "a list carries its outer labels along" {
+  expect reached("paragraphs (c), (2)(a) and (b)") == "2(1)(c) 2(2)(a) 2(2)(b)"
+  expect reached("paragraph (2)(a) and paragraph (b)") == "2(2)(a); 2(1)(b)"
+}
+
+test "a range takes in what was inserted" {
+  expect reached("paragraphs (a) to (c)") == "2(1)(a) 2(1)(b) 2(1)(b.1) 2(1)(c)"
+  expect reached("sections 1 to 3") == "1 2 2.1 3"
+  expect reached("sections 1 to 2") == "1 2"
+  expect reached("sections 3 to 3") == "3"
+}
+
+test "a range can cross from one parent to another" {
+  expect reached("paragraphs (1)(b.1) to (2)(a)") == "2(1)(b.1) 2(1)(c) 2(1.1) 2(2)(a)"
+  expect reached("sections 1 to 2(1.1)") == "1 2(1) 2(1.1)"
+}
+
+test "a container says where to look" {
+  expect reached("paragraph (b) of subsection (2) of this section") == "2(2)(b)"
+  expect reached("paragraph (a) of subsections (1) to (2)") == "2(1)(a) 2(1.1)(a) 2(2)(a)"
+}
+
+test "a provision can be named by where it is" {
+  expect reached("this section and this paragraph") == "2; 2(1)(b)"
+  expect reached("the preceding paragraph, the next subsection, the next section")
+    == "2(1)(a); 2(1.1); 2.1"
+  expect reached("subsection (2), despite paragraph (b) of that subsection") == "2(2); 2(2)(b)"
+  expect reached("that section of road") == ""
+}
+
+test "another Act's provisions aren't looked up" {
+  expect reached("sections 7 to 9 and 11 of the Code") == "external 7 to 9 external 11"
+  expect reached("section 7 of the Code, despite subsection (3) of that section")
+    == "external 7; external 7(3)"
+  expect reached("section 3 or paragraph (z) of the definition") == "3; external (z)"
+}
+
+test "a mention that can't be followed has a flaw" {
+  expect flaws("paragraph (d) or sections 1 to 9") == ["no 2(1)(d)", "no 9"]
+  expect flaws("sections 3 to 1") == ["backward 3 1"]
+  expect flaws(each("the preceding subsection", "this clause", "paragraph (a) of that section"))
+    == ["nothing"]
+}
