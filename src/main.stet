@@ -7,7 +7,8 @@ import io
 import system
 import ./layout { Layout }
 import ./outline
-import ./review
+import ./phrases
+import ./review { Side }
 import ./versions
 
 // Checks that the English and French versions of a bill have the same provisions and references.
@@ -40,7 +41,10 @@ fn read_bill(file: cli.File) -> Layout {
 // Returns whether the versions agree.
 fn run(options: Options) -> Bool {
   (english, french) = versions.read_both(read_bill(options.english), read_bill(options.french))
-  rows = review.review(english, french)
+  rows = review.review(
+    Side.new(:english, english, phrases.parse(phrases.english) catch _ { panic("it's built in") }),
+    Side.new(:french, french, phrases.parse(phrases.french) catch _ { panic("it's built in") }),
+  )
   io.with_stdout(print => print(outline.write(rows, options.problems))) catch e {
     fail Failure.write_failed("the outline is incomplete: {e.text()}")
   }

@@ -2,7 +2,8 @@
 import printf
 import unicode
 import ./addresses { Address }
-import ./review { Problem, Row }
+import ./references { Flaw, Reference, Target }
+import ./review { Language, Problem, Row }
 import ./versions { Provision }
 
 const address_width = 20
@@ -29,8 +30,31 @@ pub fn describe(problem: Problem) -> Text {
       "out of sequence in the {language.title}: it comes after {previous.written()}"
     :misnumbered(language, none) => "out of sequence in the {language.title}: it starts its list"
     :moved(other) => "comes after {other.written()} in the English, but before it in the French"
+    :broken(language, wording, flaw) =>
+      "the {language.title} {quoted(wording)} {describe_flaw(flaw)}"
+    :references_differ(english, french) => "references differ{describe_unmatched(:english, english)}{describe_unmatched(:french, french)}"
   }
 }
+
+fn describe_flaw(flaw: Flaw) -> Text {
+  match flaw {
+    :no_such_provision(address) => "names {address.written()}, which that version doesn't have"
+    :backward_range(first, last) => "runs backward, from {first.written()} to {last.written()}"
+    :nothing_to_name => "names no provision from here"
+  }
+}
+
+fn describe_unmatched(language: Language, unmatched: [Reference]) -> Text {
+  unmatched
+    .map(
+      it => "\n  only the {language.title} reaches {listed(it.targets)}, by {quoted(it.wording)}"
+    )
+    .join("")
+}
+
+fn quoted(wording: Str) -> Text { "\"{printf.replace_control_chars(wording)}\"" }
+
+fn listed(targets: [Target]) -> Text { targets.map(target => target.written()).join(", ") }
 
 fn reading(address: Address) -> Text {
   level = address.level() else panic("the preamble has no label to be ambiguous")
@@ -42,7 +66,13 @@ fn write_row(row: Row) -> Text {
   mark = if row.problems.is_empty() { " " } else { "!" }
   var text =
     columns(mark, indent + row.address.written(), excerpt(row.english), excerpt(row.french))
-  for problem in row.problems { text.add("!     {indent}{describe(problem)}\n") }
+  if not row.shared_targets.is_empty() {
+    text.add("      {indent}both refer to {listed(row.shared_targets)}\n")
+  }
+
+  for problem in row.problems {
+    for line in describe(problem).lines() { text.add("!     {indent}{line}\n") }
+  }
 
   text
 }

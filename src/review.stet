@@ -1,7 +1,10 @@
 // Sets the two versions side by side, and finds what's wrong at each provision.
 import ./addresses { Address }
+import ./comparison { Reach, Whole }
 import ./labels { Reading }
 import ./pairing { Pair }
+import ./phrases { Table }
+import ./references { Flaw, Reference, Target }
 import ./sequence { Fit }
 import ./versions { Provision, Version }
 
@@ -16,8 +19,23 @@ pub type Problem =
   | repeated(Language)
   | misnumbered(Language, previous: Reading?)
   | moved(before: Address)  // The French has it before a provision that the English has it after.
+  | broken(Language, wording: Text, Flaw)
+  | references_differ(english: List<Reference>, french: List<Reference>)  // Just what's unmatched.
 
-pub data Row { address: Address, english: Provision?, french: Provision?, problems: List<Problem> }
+pub data Row {
+  address: Address,
+  english: Provision?,
+  french: Provision?,
+  shared_targets: List<Target>,
+  problems: List<Problem>,
+}
+
+// A version, with the references of each of its provisions.
+pub data Side { language: Language, version: Version, references: List<List<Reference>> }
+
+pub fn Side.new(language: Language, take version: Version, table: Table) -> Side {
+  Side { language, references: references.resolve_all(version, table), version }
+}
 
 fn fit_in(version: Version, address: Address) -> Fit? {
   position = try version.positions.get(address)
@@ -34,52 +52,92 @@ fn is_misnumbered(address: Address, version: Version, other: Version) -> Bool {
   }
 }
 
-fn label_problems(language: Language, version: Version, at: Int, other: Version) -> List<Problem> {
-  provision = version.provisions[at]
+// Returns what's wrong with a provision in one version.
+fn Side.problems_at(self, position: Int?, other: Version) -> List<Problem> {
+  at = position else return [:missing_from(@language)]
+  provision = @version.provisions[at]
   var problems = List<Problem>()
   if provision.rival is some(rival) {
-    problems.push(:ambiguous(language, provision.address, rival))
+    problems.push(:ambiguous(@language, provision.address, rival))
   }
 
   if provision.address.steps.last() is some(step) and step.copy_number > 1 {
-    problems.push(:repeated(language))
-  } else if is_misnumbered(provision.address, version, other) {
-    problems.push(:misnumbered(language, version.previous_label(at)))
+    problems.push(:repeated(@language))
+  } else if is_misnumbered(provision.address, @version, other) {
+    problems.push(:misnumbered(@language, @version.previous_label(at)))
+  }
+
+  for reference in @references[at] {
+    for flaw in reference.flaws { problems.push(:broken(@language, reference.wording, flaw)) }
   }
 
   problems
 }
 
+fn Side.reach_at(self, position: Int) -> Reach {
+  targets = Set.of(@references[position].flat_map(reference => reference.targets))
+  var wholes = List<Whole>()
+  for target in targets {
+    :internal(address) = target else continue
+    parts = @version.sole_parts(address).map(part => Target.internal(part))
+    if not parts.is_empty() { wholes.push(Whole { target, parts }) }
+  }
+
+  Reach { targets, wholes }
+}
+
+// Returns the references that reach any of `targets`, each cut down to those.
+fn Side.references_to(self, position: Int, targets: Set<Target>) -> List<Reference> {
+  @references[position]
+    .map(it => Reference {
+      wording: it.wording,
+      targets: it.targets.filter(target => targets.has(target)),
+    })
+    .filter(reference => not reference.targets.is_empty())
+}
+
+fn Row.compare_references(edit self, english: Side, english_at: Int, french: Side, french_at: Int) {
+  english_reach = english.reach_at(english_at)
+  french_reach = french.reach_at(french_at)
+  only_english = comparison.unmatched(english_reach, french_reach)
+  only_french = comparison.unmatched(french_reach, english_reach)
+  @shared_targets = english_reach.targets.difference(only_english).keys()
+  if only_english.is_empty() and only_french.is_empty() { return }
+
+  @problems.push(
+    :references_differ(
+      english.references_to(english_at, only_english),
+      french.references_to(french_at, only_french),
+    )
+  )
+}
+
 // `previous` is the nearest pair above this one that both versions have.
-fn review_pair(pair: Pair, previous: Pair?, english: Version, french: Version) -> Row {
-  var problems = List<Problem>()
-  match pair.english {
-    some(at) => problems += label_problems(:english, english, at, french)
-    none => problems.push(:missing_from(:english))
-  }
-
-  match pair.french {
-    some(at) => problems += label_problems(:french, french, at, english)
-    none => problems.push(:missing_from(:french))
-  }
-
-  if previous is some(above) and is_moved(pair, above) { problems.push(:moved(above.address)) }
-
-  Row {
+fn review_pair(pair: Pair, previous: Pair?, english: Side, french: Side) -> Row {
+  var row = Row {
     address: pair.address,
-    english: pair.english.map(at => english.provisions[at]),
-    french: pair.french.map(at => french.provisions[at]),
-    problems,
+    english: pair.english.map(at => english.version.provisions[at]),
+    french: pair.french.map(at => french.version.provisions[at]),
+    shared_targets: [],
+    problems: english.problems_at(pair.english, french.version)
+      + french.problems_at(pair.french, english.version),
   }
+
+  if previous is some(above) and is_moved(pair, above) { row.problems.push(:moved(above.address)) }
+  if pair.english is some(english_at) and pair.french is some(french_at) {
+    row.compare_references(english, english_at, french, french_at)
+  }
+
+  row
 }
 
 fn is_moved(pair: Pair, above: Pair) -> Bool {
   pair.is_complete() and pair.french is some(at) and above.french is some(other) and at < other
 }
 
-pub fn review(english: Version, french: Version) -> List<Row> {
+pub fn review(english: Side, french: Side) -> List<Row> {
   var rows = List<Row>(), previous: Pair? = none
-  for pair in pairing.pair(english.positions, french.positions) {
+  for pair in pairing.pair(english.version.positions, french.version.positions) {
     rows.push(review_pair(pair, previous, english, french))
     if pair.is_complete() { previous = pair }
   }

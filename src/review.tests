@@ -1,10 +1,15 @@
 import ./layout
 import ./outline
+import ./phrases
 import ./versions
 
 fn problems_of(english: Str, french: Str) -> List<Text> {
   (first, second) = versions.read_both(layout.split(english), layout.split(french))
-  review(first, second).flat_map(row => {
+  rows = review(
+    Side.new(:english, first, phrases.parse(phrases.english)),
+    Side.new(:french, second, phrases.parse(phrases.french)),
+  )
+  rows.flat_map(row => {
     row.problems.map(problem => "{row.address.written()}: {outline.describe(problem)}")
   })
 }
@@ -42,4 +47,74 @@ test "provisions in a different order are reported" {
   ]
   expect problems_of_labels("5 5.11 5.2", "5 5.2 5.11")
     == ["5.2: comes after 5.11 in the English, but before it in the French"]
+}
+
+const english_start = "1 (1) One:\n(a) a;\n(b) b;\n(b.1) new;\n(c) c.\n(2) Two.\n"
+const french_start = "1 (1) Un :\na) a;\nb) b;\nb.1) ajout;\nc) c.\n(2) Deux.\n"
+
+// Takes the words of section 2 in each version.
+fn problems_of_references(english: Str, french: Str) -> List<Text> {
+  problems_of("{english_start}2 See {english}.", "{french_start}2 Voir {french}.")
+}
+
+test "references agree if they reach the same provisions, however they're worded" {
+  (english, french) = each(
+    ("paragraphs 1(1)(a) to (c)", "les alinéas 1(1)c), a), b) et b.1)"),
+    ("paragraph (a) of subsection 1(1)", "l’alinéa 1(1)a)"),
+    ("the preceding section and this section", "les articles 1 et 2"),
+    ("section 1", "les paragraphes 1(1) et (2)"),
+    ("subsections 1(1) and (2)", "le paragraphe 1(1) et le paragraphe 1(2)"),
+    ("section 9 of the Criminal Code", "l’article 9 du Code criminel"),
+  )
+  expect problems_of_references(english, french) == []
+}
+
+test "references to different places are reported" {
+  expect problems_of_references("subsection 1(1)", "le paragraphe 1(2)") == [
+    """
+      2: references differ
+        only the English reaches 1(1), by "subsection 1(1)"
+        only the French reaches 1(2), by "paragraphe 1(2)"
+      """,
+  ]
+}
+
+test "a list that leaves out an inserted provision differs from a range" {
+  expect problems_of_references("paragraphs 1(1)(a) to (c)", "les alinéas 1(1)a), b) et c)") == [
+    """
+      2: references differ
+        only the English reaches 1(1)(b.1), by "paragraphs 1(1)(a) to (c)"
+      """,
+  ]
+}
+
+test "nearly the same place isn't the same place" {
+  (english, french) = each(
+    ("section 1", "le paragraphe 1(1)"),
+    ("subsection 1(1)", "les alinéas 1(1)a) à c)"),
+    ("section 1 and subsection 1(1)", "l’article 1 et le paragraphe 1(2)"),
+    ("section 1", "l’article 1 du Code criminel"),
+    ("nothing", "l’article 1"),
+  )
+  problems = problems_of_references(english, french)
+  expect problems.size == 1 and problems[0].starts_with("2: references differ")
+}
+
+test "the same range differs if only one version has an inserted provision" {
+  expect problems_of("1 A.\n1.1 B.\n2 Sections 1 to 2.", "1 A.\n2 Articles 1 à 2.") == [
+    "1.1: missing from the French",
+    "2: references differ\n  only the English reaches 1.1, by \"Sections 1 to 2\"",
+  ]
+}
+
+test "a broken reference is reported even if both versions have it" {
+  expect problems_of_references("section 7", "l’article 7") == [
+    "2: the English \"section 7\" names 7, which that version doesn't have",
+    "2: the French \"article 7\" names 7, which that version doesn't have",
+  ]
+}
+
+test "the preamble's references are compared too" {
+  expect problems_of("Whereas section 1 says so.\n1 A.", "Attendu que.\n1 A.")
+    == ["preamble: references differ\n  only the English reaches 1, by \"section 1\""]
 }

@@ -67,6 +67,20 @@ pub fn Version.neighbor(self, address: Address, direction: Int) -> Address? {
   none
 }
 
+// Returns what a provision consists of, if it has no words of its own. Otherwise the list is empty.
+pub fn Version.sole_parts(self, address: Address) -> List<Address> {
+  position = @positions.get(address) else return []
+  if not @provisions[position].text.is_empty() { return [] }
+
+  var parts = List<Address>()
+  for inner in @provisions[position + 1..] {
+    if not address.holds(inner.address) { break }
+    if inner.address.steps.size == address.steps.size + 1 { parts.push(inner.address) }
+  }
+
+  parts
+}
+
 // Reads both versions. An ambiguous label borrows the other version's reading, so that it's
 // reported once, and not again as two missing provisions.
 pub fn read_both(english: Layout, french: Layout) -> (Version, Version) {
