@@ -7,15 +7,17 @@ import io
 import system
 import ./layout { Layout }
 import ./outline
-import ./phrases
+import ./phrases { Table }
 import ./review { Side }
 import ./versions
 
 // Checks that the English and French versions of a bill have the same provisions and references.
 data Options {
-  english: cli.File,  // the English version, as UTF-8 text
-  french: cli.File,   // the French version
-  problems: Bool,     // show only the provisions that have a problem
+  english: cli.File,           // the English version, as UTF-8 text
+  french: cli.File,            // the French version
+  problems: Bool,              // show only the provisions that have a problem
+  english_phrases: cli.File?,  // a table to use in place of the built-in one
+  french_phrases: cli.File?,   // the same, for the French
 }
 
 Options is cli.Cli {
@@ -29,6 +31,17 @@ fn read_text(file: cli.File) -> Text {
   io.read_text(file.path()) catch e { fail Failure.bad_input(e.unquoted()) }
 }
 
+fn read_phrases(file: cli.File?, built_in: Str) -> Table {
+  named = file else {
+    return phrases.parse(built_in) catch _ { panic("a built-in table has a mistake") }
+  }
+
+  source = read_text(named)
+  phrases.parse(source) catch e {
+    fail Failure.bad_input("{named.text()}:{e.number}: {e.reason}")
+  }
+}
+
 fn read_bill(file: cli.File) -> Layout {
   source = layout.split(read_text(file))
   if source.passages.is_empty() {
@@ -40,10 +53,12 @@ fn read_bill(file: cli.File) -> Layout {
 
 // Returns whether the versions agree.
 fn run(options: Options) -> Bool {
+  english_phrases = read_phrases(options.english_phrases, phrases.english)
+  french_phrases = read_phrases(options.french_phrases, phrases.french)
   (english, french) = versions.read_both(read_bill(options.english), read_bill(options.french))
   rows = review.review(
-    Side.new(:english, english, phrases.parse(phrases.english) catch _ { panic("it's built in") }),
-    Side.new(:french, french, phrases.parse(phrases.french) catch _ { panic("it's built in") }),
+    Side.new(:english, english, english_phrases),
+    Side.new(:french, french, french_phrases),
   )
   io.with_stdout(print => print(outline.write(rows, options.problems))) catch e {
     fail Failure.write_failed("the outline is incomplete: {e.text()}")

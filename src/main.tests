@@ -55,6 +55,26 @@ test "a bill can't send control characters to the terminal" with scenarios {
   })
 }
 
+test "a table of phrases can be replaced" with scenarios {
+  with_bill("1 One.\n2 See s. 1.", "1 Un.\n2 Voir l’art. 2.", () => {
+    write_file("short", "section: s. | art.")
+    expect run_command("en fr").exit_code == 0
+    outline = """
+        Provision             English                               French
+      ! 2                     2: See s. 1.                          2: Voir l’art. 2.
+      !     references differ
+      !       only the English reaches 1, by "s. 1"
+      !       only the French reaches 2, by "art. 2"
+
+      2 provisions in English, 2 in French. 1 problem found.
+
+      """
+    expect run_command("-p en fr --english-phrases short --french-phrases short")
+      == CommandResult { exit_code: 1, stdout: outline }
+    expect run_command("en fr --french-phrases en") == refused("en:1: expected a colon")
+  })
+}
+
 fn refused(message: Str) -> CommandResult {
   CommandResult { exit_code: 2, stderr: "billcheck: {message}\n" }
 }

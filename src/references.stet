@@ -29,7 +29,7 @@ pub fn resolve_all(version: Version, table: Table) -> List<List<Reference>> {
     var references = List<Reference>()
     for text in [provision.heading, provision.text] {
       for mention in mentions.find(text, table) {
-        context = Context { version, position, latest }
+        context = Context { version, position, latest: copy latest }
         reference = resolve(mention, text[mention.start..mention.end], context) else continue
         latest = reference.targets.last() else latest
         references.push(reference)
