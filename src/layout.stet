@@ -1,7 +1,9 @@
 // Divides a bill's text into passages, one for each label that starts a line.
 import unicode
 import ./labels { Label }
+import ./mentions
 import ./nesting { Lead }
+import ./phrases { Table }
 
 // A label and its own words, with single spaces between them.
 pub data Passage { label: Label, lead: Lead, line: Int, heading: Text = "", text: Text = "" }
@@ -65,6 +67,7 @@ fn add_words(edit text: Text, words: Str) {
 }
 
 type Splitter {
+  table: read Table,
   layout: Layout = Layout {},
   last_section: Int = 0,
   is_mid_sentence: Bool = false,
@@ -82,9 +85,20 @@ fn Splitter.is_section(self, number: Int, opening: Opening) -> Bool {
   signs.count(sign => sign) >= 2
 }
 
-fn Splitter.is_provision(self, opening: Opening) -> Bool {
-  number = opening.section_number() else return true
-  @is_section(number, opening)
+// Returns whether the line's label belongs to a reference that began on the lines above.
+fn Splitter.is_wrapped_reference(self, line: Str, opening: Opening) -> Bool {
+  if @is_mid_sentence {
+    mentions.runs_on(@layout.passages.last()?.text else @layout.preamble, line, @table)
+  } else {
+    // These lines may be a heading, such as "Application of section".
+    not starts_with_capital(opening.rest) and mentions.runs_on(@loose, line, @table)
+  }
+}
+
+fn Splitter.is_provision(self, line: Str, opening: Opening) -> Bool {
+  if opening.section_number() is some(number) and not @is_section(number, opening) { return false }
+
+  not @is_wrapped_reference(line, opening)
 }
 
 // Gives the loose lines to the latest passage.
@@ -118,7 +132,7 @@ fn Splitter.add_line(edit self, line: Str, line_number: Int) {
     return
   }
 
-  if read_opening(line) is some(opening) and @is_provision(opening) {
+  if read_opening(line) is some(opening) and @is_provision(line, opening) {
     @open(opening, line_number)
   } else {
     add_words(edit @loose, line)
@@ -129,8 +143,8 @@ fn Splitter.add_line(edit self, line: Str, line_number: Int) {
   @is_mid_sentence = @loose.is_empty() and not ends_sentence(line)
 }
 
-pub fn split(text: Str) -> Layout {
-  var splitter = Splitter {}
+pub fn split(text: Str, table: Table) -> Layout {
+  var splitter = Splitter { table }
   for index, line in text.trim_prefix("\u{feff}").lines() {
     splitter.add_line(unicode.words(line).join(" "), index + 1)
   }

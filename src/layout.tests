@@ -1,5 +1,7 @@
+import ./samples
+
 fn passages(text: Str) -> Text {
-  split(text).passages.map(it => "{it.label.readings[0].written()}={it.text}").join("|")
+  samples.english(text).passages.map(it => "{it.label.readings[0].written()}={it.text}").join("|")
 }
 
 test "a label starts a passage, which runs to the next one" {
@@ -33,13 +35,44 @@ test "a label with punctuation after it is part of a sentence" {
 }
 
 test "a heading goes with the provision below it" {
-  layout = split("An Act about bees.\nShort title\n1 One.\nPART 2\n\nHives\n2 (1) Two.\nSchedule")
+  layout = samples.english(
+    "An Act about bees.\nShort title\n1 One.\nPART 2\n\nHives\n2 (1) Two.\nSchedule"
+  )
   expect layout.preamble == "An Act about bees."
   expect layout.passages.map(it => (it.line, it.heading, it.text))
     == [(3, "Short title", "One."), (7, "PART 2 Hives", ""), (7, "", "Two. Schedule")]
 }
 
 test "punctuation gives the next label its lead" {
-  expect split("1 A :\n(a) b; and\n(b) (i) c; d or e\n(ii) f").passages.map(it => it.lead)
+  expect samples.english("1 A :\n(a) b; and\n(b) (i) c; d or e\n(ii) f").passages.map(it => it.lead)
     == [:silent, :opens_list, :ends_item, :opens_list, :silent]
+}
+
+test "a reference can wrap just before its label" {
+  words = each(
+    "Under section\n2. The end.",
+    "Under subsection\n(2) it does.",
+    "If so, subsection\n3(2) applies.",
+    "Under paragraphs (a) and\n(b) it does.",
+    "Under paragraphs\n(a) to\n(c) it does.",
+    "Under paragraphs (a),\n(b) and (c) it does.",
+    "Under paragraph (a), or\n(b) of section 2.",
+    "First.\nUnder subsection\n(2) it does.",
+  )
+  expect passages("1 {words}") == "1={words.replace("\n", " ")}"
+  expect samples.french("1 Selon l’alinéa\nb) et les articles 1 à\n2 Canada paie.").passages.size
+    == 1
+}
+
+test "a provision can start just after a reference" {
+  text = each(
+    "(a) under paragraph 3(a), or\n(b) not.",
+    "(i) under subparagraph 3(a)(i),\n(ii) not.",
+    "1 In this section\n(a) a.",
+    "1 Under that subsection\n(a) a.",
+    "1 Under section 5\n(a) a.",
+    "1 One.\nApplication of section\n2 Two.",
+    "1 Under subsection\n\n(2) two.",
+  )
+  expect samples.english(text).passages.size == 2
 }

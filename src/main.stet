@@ -42,8 +42,8 @@ fn read_phrases(file: cli.File?, built_in: Str) -> Table {
   }
 }
 
-fn read_bill(file: cli.File) -> Layout {
-  source = layout.split(read_text(file))
+fn read_bill(file: cli.File, table: Table) -> Layout {
+  source = layout.split(read_text(file), table)
   if source.passages.is_empty() {
     fail Failure.bad_input("{file.text()}: no line starts with a label such as 1, (2) or (b)")
   }
@@ -55,7 +55,10 @@ fn read_bill(file: cli.File) -> Layout {
 fn run(options: Options) -> Bool {
   english_phrases = read_phrases(options.english_phrases, phrases.english)
   french_phrases = read_phrases(options.french_phrases, phrases.french)
-  (english, french) = versions.read_both(read_bill(options.english), read_bill(options.french))
+  (english, french) = versions.read_both(
+    read_bill(options.english, english_phrases),
+    read_bill(options.french, french_phrases),
+  )
   rows = review.review(
     Side.new(:english, english, english_phrases),
     Side.new(:french, french, french_phrases),

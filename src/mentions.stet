@@ -112,3 +112,20 @@ fn has_section_number(mention: Mention) -> Bool {
   outer = mention.citations[mention.citations.size - 1]
   outer is :listed(_) and outermost(outer) == :section
 }
+
+// Returns whether a mention that starts in `above` takes the label that `line` starts with.
+pub fn runs_on(above: Str, line: Str, table: Table) -> Bool {
+  joined = "{above} {line}"
+  mention = find(joined, table).first_where(it => it.start < above.size < it.end) else return false
+  before = tokens.split(joined[mention.start..above.size])
+  after = tokens.split(joined[above.size..mention.end])
+
+  // The words that open a list may end with "under that subsection", just before (a).
+  if table.longest(before.last_items(1), _ => true)?.meaning is some(:labeled(level)) {
+    return after[0].label is some(label) and label.readings.any(it => not level.is_above(it.level))
+  }
+
+  // An item of a list may end with "paragraph 3(a), or". So after a comma, the mention has to go on
+  // past the label.
+  before.last_items(2).all(word => word.key != ",") or after.any(word => word.label is none)
+}

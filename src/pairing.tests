@@ -1,8 +1,8 @@
-import ./layout
+import ./samples
 import ./versions
 
 fn pairs_of(english: Str, french: Str) -> List<Pair> {
-  (first, second) = versions.read_both(layout.split(english), layout.split(french))
+  (first, second) = versions.read_both(samples.english(english), samples.french(french))
   pair(first.positions, second.positions)
 }
 

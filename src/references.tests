@@ -1,4 +1,4 @@
-import ./layout
+import ./samples
 import ./phrases
 
 const bill = """
@@ -20,7 +20,7 @@ const bill = """
   """
 
 fn references_in(text: Str) -> List<Reference> {
-  version = Version.new(layout.split(bill.replace("HERE", text)))
+  version = Version.new(samples.english(bill.replace("HERE", text)))
   resolve_all(version, phrases.parse(phrases.english)).flat_map(references => references)
 }
 

@@ -1,10 +1,10 @@
-import ./layout
+import ./samples
 import ./outline
 import ./phrases
 import ./versions
 
 fn problems_of(english: Str, french: Str) -> List<Text> {
-  (first, second) = versions.read_both(layout.split(english), layout.split(french))
+  (first, second) = versions.read_both(samples.english(english), samples.french(french))
   rows = review(
     Side.new(:english, first, phrases.parse(phrases.english)),
     Side.new(:french, second, phrases.parse(phrases.french)),
