@@ -6,7 +6,22 @@ import ./nesting { Lead }
 import ./phrases { Table }
 
 // A label and its own words, with single spaces between them.
-pub data Passage { label: Label, lead: Lead, line: Int, heading: Text = "", text: Text = "" }
+pub data Passage {
+  label: Label,
+  lead: Lead,
+  line: Int,
+  indent: Int,
+  heading: Text = "",
+  text: Text = "",
+  closing: Closing? = none,
+}
+
+// Words that finish a sentence after its list, as "is guilty of an offence" often does in English.
+pub data Closing { indent: Int, text: Text = "" }
+
+fn Passage.last_words(self) -> Str {
+  if @closing is some(closing) { closing.text } else { @text }
+}
 
 pub data Layout { preamble: Text = "", passages: List<Passage> = [] }
 
@@ -61,7 +76,7 @@ fn lead_of(text: Str) -> Lead {
   if after.words().count() <= 1 { :ends_item } else { :silent }
 }
 
-fn add_words(edit text: Text, words: Str) {
+pub fn add_words(edit text: Text, words: Str) {
   if not text.is_empty() and not words.is_empty() { text.push(' ') }
   text.add(words)
 }
@@ -88,7 +103,7 @@ fn Splitter.is_section(self, number: Int, opening: Opening) -> Bool {
 // Returns whether the line's label belongs to a reference that began on the lines above.
 fn Splitter.is_wrapped_reference(self, line: Str, opening: Opening) -> Bool {
   if @is_mid_sentence {
-    mentions.runs_on(@layout.passages.last()?.text else @layout.preamble, line, @table)
+    mentions.runs_on(@layout.passages.last()?.last_words() else @layout.preamble, line, @table)
   } else {
     // These lines may be a heading, such as "Application of section".
     not starts_with_capital(opening.rest) and mentions.runs_on(@loose, line, @table)
@@ -105,20 +120,24 @@ fn Splitter.is_provision(self, line: Str, opening: Opening) -> Bool {
 fn Splitter.flush(edit self) {
   words = replace(edit @loose, "")
   if edit @layout.passages.last() is some(passage) {
-    add_words(edit passage.text, words)
+    if edit passage.closing is some(closing) {
+      add_words(edit closing.text, words)
+    } else {
+      add_words(edit passage.text, words)
+    }
   } else {
     add_words(edit @layout.preamble, words)
   }
 }
 
-fn Splitter.open(edit self, opening: Opening, line_number: Int) {
+fn Splitter.open(edit self, opening: Opening, line_number: Int, indent: Int) {
   if opening.section_number() is some(number) { @last_section = number }
   if opening.labels[0].readings[0].level is not (:section | :subsection) { @flush() }
 
-  var lead = @layout.passages.last().map(passage => lead_of(passage.text)) else :silent
+  var lead = @layout.passages.last().map(passage => lead_of(passage.last_words())) else :silent
   for label in opening.labels {
     heading = replace(edit @loose, "")
-    @layout.passages.push(Passage { label, lead, line: line_number, heading })
+    @layout.passages.push(Passage { label, lead, line: line_number, indent, heading })
     lead = :opens_list
   }
 
@@ -126,15 +145,29 @@ fn Splitter.open(edit self, opening: Opening, line_number: Int) {
   @flush()
 }
 
-fn Splitter.add_line(edit self, line: Str, line_number: Int) {
+// Closing words follow a comma or a semicolon, and are set off by a blank line or a smaller indent.
+fn Splitter.look_for_closing(edit self, indent: Int) {
+  edit passage = @layout.passages.last() else return
+  is_finished_item = passage.text.ends_with(",") or passage.text.ends_with(";")
+  is_set_off = not @is_mid_sentence or indent < passage.indent
+  if passage.closing is none and is_finished_item and is_set_off {
+    passage.closing = Closing { indent }
+    @is_mid_sentence = true
+  }
+}
+
+fn Splitter.add_line(edit self, raw_line: Str, line_number: Int) {
+  line = unicode.words(raw_line).join(" ")
+  indent = unicode.split_prefix_where(raw_line, c => c.is_space()).0.char_count()
   if line.is_empty() {
     @is_mid_sentence = false
     return
   }
 
   if read_opening(line) is some(opening) and @is_provision(line, opening) {
-    @open(opening, line_number)
+    @open(opening, line_number, indent)
   } else {
+    @look_for_closing(indent)
     add_words(edit @loose, line)
     is_punctuated = ends_sentence(line) or line[line.size - 1] is ',' | ';' | ':'
     if @is_mid_sentence or is_punctuated { @flush() }
@@ -145,9 +178,7 @@ fn Splitter.add_line(edit self, line: Str, line_number: Int) {
 
 pub fn split(text: Str, table: Table) -> Layout {
   var splitter = Splitter { table }
-  for index, line in text.trim_prefix("\u{feff}").lines() {
-    splitter.add_line(unicode.words(line).join(" "), index + 1)
-  }
+  for index, line in text.trim_prefix("\u{feff}").lines() { splitter.add_line(line, index + 1) }
 
   splitter.flush()
   splitter.layout

@@ -1,13 +1,14 @@
 // One language's version of a bill, as a list of provisions that can be looked up by address.
 import ./addresses { Address }
-import ./labels { Reading }
-import ./layout { Layout }
+import ./labels { Level, Reading }
+import ./layout { Closing, Layout }
 import ./nesting
 
 pub data Provision {
   address: Address,
   rival: Address? = none,  // Its other reading, if the label is ambiguous.
   line: Int,
+  indent: Int = 0,
   heading: Text = "",
   text: Text,
 }
@@ -30,9 +31,12 @@ pub fn Version.new(source: Layout, preferred: Map<Address, Int> = Map()) -> Vers
       address: placements[at].address,
       rival: placements[at].rival,
       line: passage.line,
+      indent: passage.indent,
       heading: passage.heading,
       text: passage.text,
     })
+
+    if passage.closing is some(closing) { version.add_closing(closing) }
   }
 
   version
@@ -43,6 +47,19 @@ fn Version.add(edit self, take provision: Provision) {
 
   @positions[provision.address] = @provisions.size
   @provisions.push(provision)
+}
+
+// Closing words belong to the provision that opened the list. If lists are nested, they close each
+// one that's indented further than they are.
+fn Version.add_closing(edit self, closing: Closing) {
+  var owner = @provisions.size - 1
+  while @provisions[owner].address.level() is some(level) and Level.subsection.is_above(level) {
+    owner = @positions.get(@provisions[owner].address.above(level))
+      else panic("a parent comes before its children")
+    if @provisions[owner].indent <= closing.indent { break }
+  }
+
+  layout.add_words(edit @provisions[owner].text, closing.text)
 }
 
 // Returns the label that comes before a provision's in the same list.
