@@ -49,6 +49,27 @@ test "missing and ambiguous provisions are marked" with scenarios {
   })
 }
 
+const bees_in_english: Str = embed "../examples/bees.en.txt"
+const bees_in_french: Str = embed "../examples/bees.fr.txt"
+
+test "the example has two problems" with scenarios {
+  with_bill(bees_in_english, bees_in_french, () => {
+    outline = """
+        Provision             English                               French
+      !  2(2)                 16: A person described in paragraph…  16: La personne visée aux alinéas (…
+             both refer to 2(1)(a), 2(1)(b), 2(1)(c), external 19
+      !      references differ
+      !        only the English reaches 2(1)(b.1), by "paragraphs (1)(a) to (c)"
+      ! 2.1                   20: An inspector may open any hive.   (missing)
+      !     missing from the French
+
+      15 provisions in English, 14 in French. 2 problems found.
+
+      """
+    expect run_command("-p en fr") == CommandResult { exit_code: 1, stdout: outline }
+  })
+}
+
 test "a bill can't send control characters to the terminal" with scenarios {
   with_bill("1 A\u{1b}[2J.", "1 B.", () => {
     expect run_command("en fr").stdout.contains("1: A\u{fffd}[2J.")
