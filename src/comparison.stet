@@ -12,10 +12,40 @@ fn spelled_out(reach: Reach, other: Reach) -> List<Whole> {
   reach.wholes.filter(whole => whole.parts.all(part => other.targets.has(part)))
 }
 
+fn parts_of(wholes: [Whole]) -> Set<Target> {
+  claim every target: Target {
+    result.has(target) == any whole in wholes { whole.parts.has(target) }
+  }
+
+  var parts = Set<Target>()
+  for at, whole in wholes {
+    invariant every target: Target {
+      parts.has(target) == any i in 0..at { wholes[i].parts.has(target) }
+    }
+
+    parts.extend(whole.parts)
+  }
+
+  parts
+}
+
 // Returns what `mine` reaches and `theirs` doesn't.
 pub fn unmatched(mine: Reach, theirs: Reach) -> Set<Target> {
-  var matched = copy theirs.targets
-  for whole in spelled_out(mine, theirs) { matched.add(whole.target) }
-  for whole in spelled_out(theirs, mine) { matched.extend(whole.parts) }
-  mine.targets.difference(matched)
+  claim every target: Target {
+    result.has(target) == (mine.targets.has(target) and not is_matched(target, mine, theirs))
+  }
+
+  my_wholes = Set.of(spelled_out(mine, theirs).map(whole => whole.target))
+  their_parts = parts_of(spelled_out(theirs, mine))
+  mine.targets.difference(theirs.targets).difference(my_wholes).difference(their_parts)
+}
+
+spec fn is_matched(target: Target, mine: Reach, theirs: Reach) -> Bool {
+  theirs.targets.has(target)
+    or any whole in mine.wholes { whole.target == target and names_all(theirs, whole.parts) }
+    or any whole in theirs.wholes { whole.parts.has(target) and names_all(mine, whole.parts) }
+}
+
+spec fn names_all(reach: Reach, parts: [Target]) -> Bool {
+  every part in parts { reach.targets.has(part) }
 }

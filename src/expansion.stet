@@ -7,6 +7,17 @@ import ./addresses { Address }
 pub fn expand(run: [Address]) -> List<Address> {
   require run.size > 0
 
+  // Everything in the run is reached, apart from the provisions that its last is only a part of.
+  claim every address in run {
+    is_inside(run[run.size - 1], address)
+      or any outer in result { outer == address or is_inside(address, outer) }
+  }
+
+  // Nothing else is, so a range never takes in what comes after its last provision.
+  claim every address in result {
+    run.has(address) and not is_inside(run[run.size - 1], address)
+  }
+
   last = run[run.size - 1]
   var reached = List<Address>()
   for address in run {
@@ -16,4 +27,8 @@ pub fn expand(run: [Address]) -> List<Address> {
   }
 
   reached
+}
+
+spec fn is_inside(inner: Address, outer: Address) -> Bool {
+  outer.steps.size < inner.steps.size and inner.steps[..outer.steps.size] == outer.steps
 }

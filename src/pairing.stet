@@ -9,26 +9,53 @@ pub fn Pair.is_complete(self) -> Bool { @english is not none and @french is not 
 
 // Takes each version's positions, in the order of its text. The pairs follow the English order.
 pub fn pair(english: Map<Address, Int>, french: Map<Address, Int>) -> List<Pair> {
-  var placed = List<(Place, Pair)>(), anchor = 0
-  for address, position in english {
-    partner = french.get(address)
-    if partner is not none { anchor = position }
-    place = Place { anchor, labels: if partner is none { sort_key(address) } else { [] } }
-    placed.push((place, Pair { address, english: position, french: partner }))
+  // A provision's partner is the one with its address, whatever else either version has.
+  claim every it in result {
+    it.english == english.get(it.address) and it.french == french.get(it.address)
   }
 
-  anchor = 0
-  for address, position in french {
-    if english.get(address) is some(partner) {
-      anchor = partner
-    } else {
-      place = Place { anchor, labels: sort_key(address) }
-      placed.push((place, Pair { address, english: none, french: position }))
+  // Each provision of either version is listed once, and nothing else is.
+  claim every address: Address {
+    result.any(it => it.address == address) == (english.has(address) or french.has(address))
+  }
+
+  claim every i in 0..result.size {
+    every j in 0..i { result[i].address != result[j].address }
+  }
+
+  places = places_of(english, french)
+  var all = english.keys() + french.keys().filter(address => not english.has(address))
+  prove every i in 0..all.size {
+    every j in 0..i { all[i] != all[j] }
+  }
+
+  all.sort_by(address => places.get(address) else panic("every address has a place"))
+  prove every i in 0..all.size {
+    every j in 0..i { all[i] != all[j] }
+  }
+
+  prove every address: Address {
+    all.has(address) == (english.has(address) or french.has(address))
+  }
+
+  all.map(address => Pair { address, english: english.get(address), french: french.get(address) })
+}
+
+fn places_of(english: Map<Address, Int>, french: Map<Address, Int>) -> Map<Address, Place> {
+  var places = Map<Address, Place>()
+  for positions in [english, french] {
+    var anchor = 0
+    for address, _ in positions {
+      if french.has(address) and english.get(address) is some(position) {
+        anchor = position
+        places[address] = Place { anchor, labels: [] }
+      } else {
+        places[address] = Place { anchor, labels: sort_key(address) }
+      }
     }
   }
 
-  placed.sort_with((a, b) => a.0 < b.0)
-  placed.map(it => it.1)
+  places
 }
 
 // A provision with no partner goes after the last one before it that has a partner, whose English
