@@ -40,7 +40,7 @@ pub fn unmatched(mine: Reach, theirs: Reach) -> Set<Target> {
   mine.targets.difference(theirs.targets).difference(my_wholes).difference(their_parts)
 }
 
-spec fn is_matched(target: Target, mine: Reach, theirs: Reach) -> Bool {
+pub spec fn is_matched(target: Target, mine: Reach, theirs: Reach) -> Bool {
   theirs.targets.has(target)
     or any whole in mine.wholes { whole.target == target and names_all(theirs, whole.parts) }
     or any whole in theirs.wholes { whole.parts.has(target) and names_all(mine, whole.parts) }

@@ -54,6 +54,12 @@ fn is_misnumbered(address: Address, version: Version, other: Version) -> Bool {
 
 // Returns what's wrong with a provision in one version.
 fn Side.problems_at(self, position: Int?, other: Version) -> List<Problem> {
+  claim every language: Language {
+    result.has(:missing_from(language)) == (language == @language and position is none)
+  }
+
+  claim if result.is_empty() { position is some(at) and is_sound(self, at) }
+
   at = position else return [:missing_from(@language)]
   provision = @version.provisions[at]
   var problems = List<Problem>()
@@ -97,6 +103,11 @@ fn Side.references_to(self, position: Int, targets: Set<Target>) -> List<Referen
 }
 
 fn Row.compare_references(edit self, english: Side, english_at: Int, french: Side, french_at: Int) {
+  // There's one more problem exactly when either version reaches something that the other doesn't.
+  claim @problems.size
+    == (old @problems.size)
+      + Int(not reach_alike(english.reach_at(english_at), french.reach_at(french_at)))
+
   english_reach = english.reach_at(english_at)
   french_reach = french.reach_at(french_at)
   only_english = comparison.unmatched(english_reach, french_reach)
@@ -114,6 +125,17 @@ fn Row.compare_references(edit self, english: Side, english_at: Int, french: Sid
 
 // `previous` is the nearest pair above this one that both versions have.
 fn review_pair(pair: Pair, previous: Pair?, english: Side, french: Side) -> Row {
+  claim result.address == pair.address
+
+  // A provision is called missing from a version exactly when it isn't there.
+  claim every language: Language {
+    result.problems.has(:missing_from(language))
+      == ((language == english.language and pair.english is none)
+        or (language == french.language and pair.french is none))
+  }
+
+  claim if result.problems.is_empty() { is_clean(pair.english, pair.french, english, french) }
+
   var row = Row {
     address: pair.address,
     english: pair.english.map(at => english.version.provisions[at]),
@@ -136,8 +158,26 @@ fn is_moved(pair: Pair, above: Pair) -> Bool {
 }
 
 pub fn review(english: Side, french: Side) -> List<Row> {
+  // The versions only agree if every provision of either has a partner, and nothing is wrong with
+  // the two of them.
+  claim if agree(result) {
+    every address: Address {
+      in_english = english.version.positions.get(address)
+      in_french = french.version.positions.get(address)
+      (in_english is none and in_french is none) or is_clean(in_english, in_french, english, french)
+    }
+  }
+
   var rows = List<Row>(), previous: Pair? = none
-  for pair in pairing.pair(english.version.positions, french.version.positions) {
+  pairs = pairing.pair(english.version.positions, french.version.positions)
+  for at, pair in pairs {
+    invariant rows.size == at
+    invariant every i in 0..at {
+      if rows[i].problems.is_empty() {
+        is_clean(pairs[i].english, pairs[i].french, english, french)
+      }
+    }
+
     rows.push(review_pair(pair, previous, english, french))
     if pair.is_complete() { previous = pair }
   }
@@ -146,3 +186,23 @@ pub fn review(english: Side, french: Side) -> List<Row> {
 }
 
 pub fn agree(rows: [Row]) -> Bool { rows.all(row => row.problems.is_empty()) }
+
+// The provision's label is settled, and each of its references can be followed.
+spec fn is_sound(side: Side, at: Int) -> Bool {
+  0 <= at < side.version.provisions.size
+    and at < side.references.size
+    and side.version.provisions[at].rival is none
+    and every reference in side.references[at] { reference.flaws.is_empty() }
+}
+
+spec fn is_clean(english_at: Int?, french_at: Int?, english: Side, french: Side) -> Bool {
+  english_at is some(first)
+    and french_at is some(second)
+    and is_sound(english, first)
+    and is_sound(french, second)
+}
+
+spec fn reach_alike(english: Reach, french: Reach) -> Bool {
+  every target in english.targets { comparison.is_matched(target, english, french) }
+    and every target in french.targets { comparison.is_matched(target, french, english) }
+}
