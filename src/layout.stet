@@ -92,9 +92,13 @@ type Splitter {
 // A wrapped line can start with a number too, as in "30 days". So a section needs two signs of
 // three.
 fn Splitter.is_section(self, number: Int, opening: Opening) -> Bool {
+  // A sentence may end with a number too, as in "set out in Schedule 2."
+  ends_it = @is_mid_sentence and opening.rest.is_empty()
   signs = [
     not @is_mid_sentence,
-    opening.has_period or opening.labels.size > 1 or starts_with_capital(opening.rest),
+    (opening.has_period and not ends_it)
+      or opening.labels.size > 1
+      or starts_with_capital(opening.rest),
     0 <= number - @last_section <= near_sections,
   ]
   signs.count(sign => sign) >= 2

@@ -21,12 +21,14 @@ test "a byte-order mark, CR LF and no-break spaces make no difference" {
 
 test "a wrapped line that starts with a number isn't a section" {
   expect passages("1 Within\n30 days.") == "1=Within 30 days."
+  expect passages("1 In Schedule\n2.") == "1=In Schedule 2."
   expect passages("1 Within\n2 days.") == "1=Within 2 days."
   expect passages("1 On\n30 June\n2027. Then\n2,000 more.") == "1=On 30 June 2027. Then 2,000 more."
 }
 
 test "a section needn't be next in line, or come after a period" {
   expect passages("12 One.\nHeading\n40 Two\n42 Three") == "12=One.|40=Two|42=Three"
+  expect passages("12.\nOne.") == "12=One."
   expect passages("1\nOne.\n2\nTwo.") == "1=One.|2=Two."
 }
 
