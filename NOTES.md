@@ -2,7 +2,14 @@
 
 ## Open questions
 - **Which drafting style?** SPEC.md names none. Its examples fit Canadian federal bills, so the
-  levels are theirs: 5, (2), (b), (iv), (A), (I), from the outside in.
+  levels are theirs: 5, (2), (b), (iv), (A), (I), from the outside in. A level may be left out. Other
+  labels, such as 5A and 1°, are read as ordinary text.
+- **How are definitions marked in plain text?** SPEC.md speaks only of labels, so a definition isn't
+  a provision. If two in one provision have paragraphs, the second (a) is reported as repeated, and
+  is shown as `(a)#2`. They pair in the order of the text, which may be wrong, since each language
+  sorts its own terms. The same goes for schedules and quoted amendments that start their own numbering.
+- **Is a fault in both versions a problem?** For now it is. A gap in the numbering, a broken
+  reference or an ambiguous label exits with 1 even if both versions have it.
 
 ## Rules that must always hold
 1. A label that could be a letter or a Roman numeral is settled by its neighbors, or else I'm shown
@@ -14,3 +21,37 @@
 5. A range reaches everything from its first provision to its last, inserted ones included, and
    nothing else.
 6. I'm told that the versions agree only when nothing is wrong.
+
+## Other rules
+Labels:
+- The reading that leaves the fewest gaps wins. A colon before a label suggests that it opens a list,
+  and a semicolon that it doesn't. Indents and the style of brackets don't count.
+- The other version never settles a label. But the outline shows an ambiguous one as the other
+  version has it, or else as a letter, and ranges are expanded by that reading.
+- After (z) comes (aa), then (bb).
+- Decimals may run 5.1, 5.11, 5.2 or 5.9, 5.10, 5.11. 5.1 and 5.10 are different labels.
+- The first section may have any number. A gap that the other version fills is reported only as the
+  missing provision.
+- A file with no labels is refused.
+
+Lines:
+- A number at the start of a line is a section if two of these hold: no sentence is under way; a
+  capital, a period or a label follows it; it's at most 5 past the last section.
+- A label that finishes a reference from the line above isn't a provision. After a comma, that's only
+  so if the reference goes on past the label.
+- Unpunctuated lines above a section or subsection are its heading. References there count as its own.
+- Words after a list belong to the provision that opened it, if they follow a comma or a semicolon
+  and are set off by a blank line or a smaller indent.
+- Text before the first label is the preamble, which is shown only if it has a problem.
+
+References:
+- Within a provision, their order and how often they're repeated don't matter.
+- A provision with no words of its own is the same as all of its parts. Otherwise a provision and its
+  parts are different places.
+- Each version's range is expanded in that version. So the same range differs if only one version has
+  a provision inside it.
+- "section 3 to section 5" is two references and not a range, as in "a reference in section 3 to section 5".
+- "that section" goes back to the latest reference in the same section, and is ignored if there's none.
+- A reference into another Act, a schedule or a definition is external. Its labels are compared, but
+  its title isn't, it isn't looked up, and a range is compared by its ends.
+- In "section 3 or section 7 of the Code", both are external.
