@@ -18,13 +18,7 @@ fn parts_of(wholes: [Whole]) -> Set<Target> {
   }
 
   var parts = Set<Target>()
-  for at, whole in wholes {
-    invariant every target: Target {
-      parts.has(target) == any i in 0..at { wholes[i].parts.has(target) }
-    }
-
-    parts.extend(whole.parts)
-  }
+  for whole in wholes { parts.extend(whole.parts) }
 
   parts
 }

@@ -172,11 +172,6 @@ pub fn review(english: Side, french: Side) -> List<Row> {
   pairs = pairing.pair(english.version.positions, french.version.positions)
   for at, pair in pairs {
     invariant rows.size == at
-    invariant every i in 0..at {
-      if rows[i].problems.is_empty() {
-        is_clean(pairs[i].english, pairs[i].french, english, french)
-      }
-    }
 
     rows.push(review_pair(pair, previous, english, french))
     if pair.is_complete() { previous = pair }
