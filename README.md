@@ -56,8 +56,8 @@ These hold once the provisions and references have been read from the text:
 - A provision is marked missing from a version exactly when it has no partner there.
 - Given the provisions from a range's first to its last, expanding it reaches all of them and no
   others. It leaves out those that the last is only a part of.
-- Two paired provisions get a reference problem exactly when one reaches something that the other
-  doesn't.
+- The references of two paired provisions are said to differ exactly when one reaches something that
+  the other doesn't. A provision with no words of its own counts the same as all of its parts.
 - The versions agree only if every provision has a partner, no label was left ambiguous, and no
   reference was found to be broken.
 

@@ -58,6 +58,7 @@ fn Side.problems_at(self, position: Int?, other: Version) -> List<Problem> {
     result.has(:missing_from(language)) == (language == @language and position is none)
   }
 
+  claim every problem in result { problem is not :references_differ(..) }
   claim if result.is_empty() { position is some(at) and is_sound(self, at) }
 
   at = position else return [:missing_from(@language)]
@@ -103,10 +104,13 @@ fn Side.references_to(self, position: Int, targets: Set<Target>) -> List<Referen
 }
 
 fn Row.compare_references(edit self, english: Side, english_at: Int, french: Side, french_at: Int) {
-  // There's one more problem exactly when either version reaches something that the other doesn't.
-  claim @problems.size
-    == (old @problems.size)
-      + Int(not reach_alike(english.reach_at(english_at), french.reach_at(french_at)))
+  // It adds a problem exactly when either version reaches something that the other doesn't.
+  claim if reach_alike(english.reach_at(english_at), french.reach_at(french_at)) {
+    identical(@problems, old @problems)
+  } else {
+    @problems.size == (old @problems.size) + 1
+      and @problems[@problems.size - 1] is :references_differ(..)
+  }
 
   english_reach = english.reach_at(english_at)
   french_reach = french.reach_at(french_at)
@@ -135,6 +139,10 @@ fn review_pair(pair: Pair, previous: Pair?, english: Side, french: Side) -> Row 
   }
 
   claim if result.problems.is_empty() { is_clean(pair.english, pair.french, english, french) }
+  claim if pair.english is some(first) and pair.french is some(second) {
+    result.problems.any(problem => problem is :references_differ(..))
+      == not reach_alike(english.reach_at(first), french.reach_at(second))
+  }
 
   var row = Row {
     address: pair.address,
