@@ -53,5 +53,6 @@ References:
 - "section 3 to section 5" is two references and not a range, as in "a reference in section 3 to section 5".
 - "that section" goes back to the latest reference in the same section, and is ignored if there's none.
 - A reference into another Act, a schedule or a definition is external. Its labels are compared, but
-  its title isn't, it isn't looked up, and a range is compared by its ends.
+  its title isn't, it isn't looked up, and a range is compared by its ends. "paragraph (a) of
+  sections 7 to 9" is the range from 7(a) to 9(a).
 - In "section 3 or section 7 of the Code", both are external.

@@ -71,7 +71,7 @@ fn Reference.add_citation(edit self, citation: Citation, container: Target, cont
         @add_span(first, last, context.version)
       }
       :external(base) => @add_external(spans, base)
-      :external_range(first, last) => for base in [first, last] { @add_external(spans, base) }
+      :external_range(first, last) => @add_across(spans, first, last)
     }
     :relative(relation, level) => match find_relative(relation, level, context) {
       some(target) => @targets.push(target)
@@ -102,6 +102,14 @@ fn follow(base: Address, chain: Chain) -> Address {
 fn Reference.add_external(edit self, spans: [Span], base: Address) {
   for (first, last) in ends_of(spans, base) {
     @targets.push(if last is some(end) { :external_range(first, end) } else { :external(first) })
+  }
+}
+
+// "paragraph (a) of sections 7 to 9 of the Code" is still a range, from 7(a) to 9(a).
+fn Reference.add_across(edit self, spans: [Span], first_base: Address, last_base: Address) {
+  starts = ends_of(spans, first_base)
+  for at, (first, last) in ends_of(spans, last_base) {
+    @targets.push(:external_range(starts[at].0, last else first))
   }
 }
 

@@ -82,6 +82,12 @@ test "another Act's provisions aren't looked up" {
   expect reached("section 3 or paragraph (z) of the definition") == "3; external (z)"
 }
 
+test "a range of containers in another Act stays a range" {
+  expect reached("paragraph (a) of sections 7 and 9 of the Code") == "external 7(a) external 9(a)"
+  expect reached("paragraphs (a) and (c) to (e) of sections 7 to 9 of the Code")
+    == "external 7(a) to 9(a) external 7(c) to 9(e)"
+}
+
 test "a mention that can't be followed has a flaw" {
   expect flaws("paragraph (d) or sections 1 to 9") == ["no 2(1)(d)", "no 9"]
   expect flaws("sections 3 to 1") == ["backward 3 1"]

@@ -94,6 +94,7 @@ test "nearly the same place isn't the same place" {
     ("subsection 1(1)", "les alinéas 1(1)a) à c)"),
     ("section 1 and subsection 1(1)", "l’article 1 et le paragraphe 1(2)"),
     ("section 1", "l’article 1 du Code criminel"),
+    ("paragraph (a) of sections 7 to 9 of the Code", "l’alinéa a) des articles 7 et 9 du Code"),
     ("nothing", "l’article 1"),
   )
   problems = problems_of_references(english, french)
