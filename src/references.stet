@@ -22,21 +22,20 @@ type Context { version: read Version, position: Int, latest: Target? }
 
 // Returns each provision's references, by its position.
 pub fn resolve_all(version: Version, table: Table) -> List<List<Reference>> {
-  var all = List<List<Reference>>(), latest: Target? = none
-  for position, provision in version.provisions {
-    if provision.address.level() == :section { latest = none }
+  var all = List.filled(version.provisions.size, List<Reference>()), latest: Target? = none
+  for piece in version.pieces {
+    provision = version.provisions[piece.owner]
+    if provision.address.level() == :section and not piece.is_closing { latest = none }
 
-    var references = List<Reference>()
-    for text in [provision.heading, provision.text] {
+    heading: Str = if piece.is_closing { "" } else { provision.heading }
+    for text in [heading, provision.text[piece.start..piece.end]] {
       for mention in mentions.find(text, table) {
-        context = Context { version, position, latest: copy latest }
+        context = Context { version, position: piece.owner, latest: copy latest }
         reference = resolve(mention, text[mention.start..mention.end], context) else continue
         latest = reference.targets.last() else latest
-        references.push(reference)
+        all[piece.owner].push(reference)
       }
     }
-
-    all.push(references)
   }
 
   all

@@ -94,3 +94,21 @@ test "a mention that can't be followed has a flaw" {
   expect flaws(each("the preceding subsection", "this clause", "paragraph (a) of that section"))
     == ["nothing"]
 }
+
+// What each provision of a whole bill reaches, apart from the preamble.
+fn reached_by_each(text: Str) -> List<Text> {
+  resolve_all(Version.new(samples.english(text)), phrases.parse(phrases.english))[1..]
+    .map(references => references.flat_map(it => it.targets).map(it => it.written()).join(" "))
+}
+
+test "\"that section\" follows the order of the text, around closing words" {
+  start = "1 A.\n2 B.\n3 Whoever, under section 1,\n  (a) breaks"
+  expect reached_by_each("{start} that section,\nis liable under section 2.")
+    == ["", "", "1 2", "1"]
+  expect reached_by_each("{start} section 2,\nis liable under that section.")
+    == ["", "", "1 2", "2"]
+}
+
+test "\"that section\" doesn't go back past the start of its own section" {
+  expect reached_by_each("1 See section 2.\n2 See that section.") == ["2", ""]
+}

@@ -13,10 +13,15 @@ pub data Provision {
   text: Text,
 }
 
+// Some bytes of the text of the provision whose position is `owner`. Closing words are a piece of
+// their own, since a list stands between them and the rest.
+pub data Piece { owner: Int, start: Int, end: Int, is_closing: Bool = false }
+
 // The preamble comes first, even if it's empty, and the rest are in the order of the text.
 pub type Version {
   pub readonly provisions: List<Provision>,
   pub readonly positions: Map<Address, Int>,
+  pub readonly pieces: List<Piece>,
 }
 
 // An ambiguous label is read so as to have one of the `preferred` addresses, if it can be.
@@ -24,7 +29,7 @@ pub fn Version.new(source: Layout, preferred: Map<Address, Int> = Map()) -> Vers
   entries = source.passages.map(it => nesting.Entry { label: it.label, lead: it.lead })
   placements = nesting.place(entries, address => preferred.has(address))
 
-  var version = Version { provisions: [], positions: Map() }
+  var version = Version { provisions: [], positions: Map(), pieces: [] }
   version.add(Provision { address: Address {}, line: 1, text: source.preamble })
   for at, passage in source.passages {
     version.add(Provision {
@@ -46,6 +51,7 @@ fn Version.add(edit self, take provision: Provision) {
   require not @positions.has(provision.address)
 
   @positions[provision.address] = @provisions.size
+  @pieces.push(Piece { owner: @provisions.size, start: 0, end: provision.text.size })
   @provisions.push(provision)
 }
 
@@ -60,6 +66,8 @@ fn Version.add_closing(edit self, closing: Closing) {
   }
 
   layout.add_words(edit @provisions[owner].text, closing.text)
+  end = @provisions[owner].text.size
+  @pieces.push(Piece { owner, start: end - closing.text.size, end, is_closing: true })
 }
 
 // Returns the label that comes before a provision's in the same list.
