@@ -46,8 +46,9 @@ Lines:
 
 References:
 - Within a provision, their order and how often they're repeated don't matter.
-- A provision with no words of its own is the same as all of its parts. Otherwise a provision and its
-  parts are different places.
+- A provision with no words of its own is the same as all of its parts, however deeply that goes.
+  Otherwise a provision and its parts are different places, so "section 1 and subsection 1(1)" differs
+  from "section 1".
 - Each version's range is expanded in that version. So the same range differs if only one version has
   a provision inside it.
 - "section 3 to section 5" is two references and not a range, as in "a reference in section 3 to section 5".

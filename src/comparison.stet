@@ -1,11 +1,37 @@
 // Compares what the two versions of one provision refer to. Wording and order don't matter.
+import ./addresses { Address }
 import ./references { Target }
+import ./versions { Version }
 
 // A provision with no words of its own, such as a section that's nothing but its subsections.
 pub data Whole { target: Target, parts: List<Target> }
 
 // All that one version's references reach, and which of those are wholes.
 pub data Reach { targets: Set<Target>, wholes: List<Whole> }
+
+// `named` is what the other version reaches, which decides how finely each whole is divided.
+pub fn reach_of(take targets: Set<Target>, version: Version, named: Set<Target>) -> Reach {
+  var wholes = List<Whole>()
+  for target in targets {
+    :internal(address) = target else continue
+    parts = divide(address, version, named)
+    if not parts.is_empty() { wholes.push(Whole { target, parts }) }
+  }
+
+  Reach { targets, wholes }
+}
+
+// A part may have no words of its own either, as in "5 (1) (a)". Unless it's named, it's divided
+// too.
+fn divide(address: Address, version: Version, named: Set<Target>) -> List<Target> {
+  var parts = List<Target>()
+  for part in version.sole_parts(address) {
+    inner: List<Target> = if named.has(:internal(part)) { [] } else { divide(part, version, named) }
+    if inner.is_empty() { parts.push(:internal(part)) } else { parts.append(inner) }
+  }
+
+  parts
+}
 
 // Naming a whole is the same as naming every one of its parts.
 fn spelled_out(reach: Reach, other: Reach) -> List<Whole> {

@@ -1,6 +1,6 @@
 // Sets the two versions side by side, and finds what's wrong at each provision.
 import ./addresses { Address }
-import ./comparison { Reach, Whole }
+import ./comparison { Reach }
 import ./labels { Reading }
 import ./pairing { Pair }
 import ./phrases { Table }
@@ -81,16 +81,13 @@ fn Side.problems_at(self, position: Int?, other: Version) -> List<Problem> {
   problems
 }
 
-fn Side.reach_at(self, position: Int) -> Reach {
-  targets = Set.of(@references[position].flat_map(reference => reference.targets))
-  var wholes = List<Whole>()
-  for target in targets {
-    :internal(address) = target else continue
-    parts = @version.sole_parts(address).map(part => Target.internal(part))
-    if not parts.is_empty() { wholes.push(Whole { target, parts }) }
-  }
+fn Side.targets_at(self, position: Int) -> Set<Target> {
+  Set.of(@references[position].flat_map(reference => reference.targets))
+}
 
-  Reach { targets, wholes }
+// `named` is what the other version's references reach.
+fn Side.reach_at(self, position: Int, named: Set<Target>) -> Reach {
+  comparison.reach_of(@targets_at(position), @version, named)
 }
 
 // Returns the references that reach any of `targets`, each cut down to those.
@@ -105,15 +102,18 @@ fn Side.references_to(self, position: Int, targets: Set<Target>) -> List<Referen
 
 fn Row.compare_references(edit self, english: Side, english_at: Int, french: Side, french_at: Int) {
   // It adds a problem exactly when either version reaches something that the other doesn't.
-  claim if reach_alike(english.reach_at(english_at), french.reach_at(french_at)) {
+  claim if reach_alike(
+    english.reach_at(english_at, french.targets_at(french_at)),
+    french.reach_at(french_at, english.targets_at(english_at)),
+  ) {
     identical(@problems, old @problems)
   } else {
     @problems.size == (old @problems.size) + 1
       and @problems[@problems.size - 1] is :references_differ(..)
   }
 
-  english_reach = english.reach_at(english_at)
-  french_reach = french.reach_at(french_at)
+  english_reach = english.reach_at(english_at, french.targets_at(french_at))
+  french_reach = french.reach_at(french_at, english.targets_at(english_at))
   only_english = comparison.unmatched(english_reach, french_reach)
   only_french = comparison.unmatched(french_reach, english_reach)
   @shared_targets = english_reach.targets.difference(only_english).keys()
@@ -140,8 +140,10 @@ fn review_pair(pair: Pair, previous: Pair?, english: Side, french: Side) -> Row 
 
   claim if result.problems.is_empty() { is_clean(pair.english, pair.french, english, french) }
   claim if pair.english is some(first) and pair.french is some(second) {
-    result.problems.any(problem => problem is :references_differ(..))
-      == not reach_alike(english.reach_at(first), french.reach_at(second))
+    result.problems.any(problem => problem is :references_differ(..)) == not reach_alike(
+      english.reach_at(first, french.targets_at(second)),
+      french.reach_at(second, english.targets_at(first)),
+    )
   }
 
   var row = Row {

@@ -101,6 +101,24 @@ test "nearly the same place isn't the same place" {
   expect problems.size == 1 and problems[0].starts_with("2: references differ")
 }
 
+test "a part with no words of its own is the same as all of its parts too" {
+  (english, french, do_agree) = each(
+    ("section 1", "les alinéas 1(1)a) et b) et le paragraphe 1(2)", true),
+    ("section 1", "le paragraphe 1(1) et les alinéas 1(2)a) à b)", true),
+    ("paragraphs 1(1)(a) to (2)(b)", "l’article 1", true),
+    ("paragraphs 1(1)(a) and (b) and subsection 1(2)", "les paragraphes 1(1) à (2)b)", true),
+    ("section 1", "l’alinéa 1(1)a) et le paragraphe 1(2)", false),
+    ("section 1", "les alinéas 1(1)a) et b)", false),
+    ("section 1", "les paragraphes 1(1) et (2) et l’alinéa 1(1)a)", false),
+  )
+  problems = problems_of(
+    "1 (1) (a) A;\n(b) b.\n(2) (a) A;\n(b) b.\n2 See {english}.",
+    "1 (1) a) A;\nb) b.\n(2) a) A;\nb) b.\n2 Voir {french}.",
+  )
+  expect problems.map(it => it.lines()[0]).join("|")
+    == if do_agree { "" } else { "2: references differ" }
+}
+
 test "the same range differs if only one version has an inserted provision" {
   expect problems_of("1 A.\n1.1 B.\n2 Sections 1 to 2.", "1 A.\n2 Articles 1 à 2.") == [
     "1.1: missing from the French",
