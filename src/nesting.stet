@@ -111,26 +111,55 @@ pub fn place(entries: [Entry], is_preferred: fn(Address) -> Bool) -> List<Placem
 
   layers = best_layers(entries)
   var placements = List<Placement>(), copies = Map<Address, Int>()
-  var lists = OpenLists {}, here = Address {}
+  var lists = OpenLists {}, here = Address {}, others = Map<OpenLists, Address>()
 
   for at, entry in entries {
-    so_far = layers[at].get(lists) else panic("we only move to states that were kept")
-    choices = best_readings(lists, so_far, entry, layers[at + 1])
+    choices = kept_readings(lists, layers[at], entry, layers[at + 1])
     chosen = choices.first_where(it => is_preferred(next_address(here, it, copies))) else choices[0]
-    rival = layers[at]
-      .map((state, cost) => best_readings(state, cost, entry, layers[at + 1]))
-      .flat_map(readings => readings.filter(reading => reading != chosen))
-      .first()
-      .map(reading => next_address(here, reading, copies))
+    var next = Map<OpenLists, Address>()
+    for reading in choices {
+      if reading.level != chosen.level {
+        next[lists.after(reading)] = next_address(here, reading, copies)
+      }
+    }
 
+    others = follow_others(others, layers[at], entry, layers[at + 1], next)
+    rival = others.values().first_where(it => it.level() != chosen.level)
     address = next_address(here, chosen, copies)
     copies.increment(here.go_to(chosen))
     placements.push(Placement { address, rival })
     lists = lists.after(chosen)
     here = address
+    _ = others.swap_remove(lists)
   }
 
   placements
+}
+
+// The cheapest ways that weren't chosen, each with the address that it gave the latest label. They
+// may have nested the earlier labels differently too.
+type Others = Map<OpenLists, Address>
+
+// Takes each of them past one more label, and adds it to `moved`.
+fn follow_others(
+  others: Others,
+  layer: Layer,
+  entry: Entry,
+  next: Layer,
+  take moved: Others,
+) -> Others {
+  for lists, address in others {
+    for reading in kept_readings(lists, layer, entry, next) {
+      _ = moved.get_or_insert(lists.after(reading), address.go_to(reading))
+    }
+  }
+
+  moved
+}
+
+fn kept_readings(lists: OpenLists, layer: Layer, entry: Entry, next: Layer) -> List<Reading> {
+  so_far = layer.get(lists) else panic("we only move to states that were kept")
+  best_readings(lists, so_far, entry, next)
 }
 
 fn next_address(here: Address, reading: Reading, copies: Map<Address, Int>) -> Address {

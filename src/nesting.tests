@@ -54,6 +54,12 @@ test "a label that nothing settles has both readings" {
   expect nested("1 (h) (i) 2", preferred: "1(h)(i)") == "1 1(h) 1(h)(i)|1(i) 2"
 }
 
+test "the other reading of a label is nested as its own neighbors would be" {
+  expect nested("(h) (i) (i)") == "(h) (i)|(h)(i) (i)(i)|(i)"
+  expect nested("(h) (i) (i.1)") == "(h) (i)|(h)(i) (i.1)|(h)(i.1)"
+  expect nested("(h) (i) (i)", preferred: "(h)(i)") == "(h) (h)(i)|(i) (i)|(i)(i)"
+}
+
 test "a preference never overrides the neighbors" {
   expect nested("(h) (i) (j)", preferred: "(h)(i)") == "(h) (i) (j)"
 }
