@@ -124,7 +124,7 @@ pub fn place(entries: [Entry], is_preferred: fn(Address) -> Bool) -> List<Placem
     }
 
     others = follow_others(others, layers[at], entry, layers[at + 1], next)
-    rival = others.values().first_where(it => it.level() != chosen.level)
+    rival = copy others.values().first_where(it => it.level() != chosen.level)
     address = next_address(here, chosen, copies)
     copies.increment(here.go_to(chosen))
     placements.push(Placement { address, rival })

@@ -81,8 +81,98 @@ test "a repeated label gets its own address" {
   expect nested("1 (a) (b) (b) (i) (c)") == "1 1(a) 1(b) 1(b)#2 1(b)#2(i) 1(c)"
 }
 
+// The rest of this file compares `place` with a model that's written from NOTES.md. It shares
+// neither the code's costs nor its way of reading a label.
+
+const small_letters =
+  "a b c d e f g h i j k l m n o p q r s t u v w x y z aa bb cc dd ee ff gg hh ii jj kk ll"
+
+const small_numerals = "i ii iii iv v vi vii viii ix x xi xii xiii"
+
+// The labels of each kind of list, from the outside in.
+const stems: List<List<Text>> = [
+  "1 2",
+  small_letters,
+  small_numerals,
+  small_letters.upper_ascii(),
+  small_numerals.upper_ascii(),
+].map(text => text.words().map(word => "{word}"))
+
+data Place { kind: Int, count: Int, decimal: Text = "" }
+
+fn Place.label(self) -> Text { "({stems[@kind][@count - 1]}{@decimal})" }
+
+// One way to read the labels so far. `open` is the latest one's place, and those around it.
+data Way { open: List<Place> = [], kinds: List<Int> = [], names: List<Text> = [], cost: Int = 0 }
+
+fn Way.nests(self, next: Place) -> Bool { @open.all(it => it.kind < next.kind) }
+
+fn Way.then(self, next: Place, lead: Lead) -> Way {
+  latest = @open.first_where(it => it.kind == next.kind)?.count else 0
+  missing = next.count - latest - if next.decimal.is_empty() { 1 } else { 0 }
+  var cost = if missing < 0 { 6 } else { 2 * missing }
+  if latest == 0 and missing > 0 { cost += 2 }
+  if lead == if @nests(next) { Lead.ends_item } else { Lead.opens_list } { cost += 3 }
+
+  open = @open.filter(it => it.kind < next.kind) + [next]
+  name = open.map(it => it.label()).join("")
+  Way {
+    open,
+    kinds: @kinds + [next.kind],
+    names: @names + [name],
+    cost: @cost + if next.kind == 0 { 0 } else { cost },
+  }
+}
+
+fn places_for(label: Str) -> List<Place> {
+  (stem, digits) = label[1..label.size - 1].cut('.')
+  decimal = digits.map(it => ".{it}") else ""
+  var places = List<Place>()
+  for kind, list in stems {
+    if list.find_where(it => it == stem) is some(at) {
+      places.push(Place { kind, count: at + 1, decimal })
+    }
+  }
+
+  places
+}
+
+// Returns each way to read the labels, apart from those that cost more than `limit`.
+fn ways_to_read(written: [(Text, Lead)], limit: Int) -> List<Way> {
+  var ways: List<Way> = [Way {}]
+  for (label, lead) in written {
+    places = places_for(label)
+    ways =
+      ways.flat_map(way => places.map(it => way.then(it, lead))).filter(way => way.cost <= limit)
+  }
+
+  ways
+}
+
+// `place` has to choose one of the `best` ways, and show another wherever they disagree.
+fn check_against(best: [Way], written: [(Text, Lead)]) {
+  entries = written.map(((label, lead)) => Entry { label: label_of(label), lead })
+  placements = place(entries, address => address.steps.size % 2 == 0)
+  expect Set.of(placements.map(placement => placement.address)).size == entries.size
+
+  chosen = best.first_where(way => way.kinds == placements.map(it => kind_of(it.address)))
+    else panic("a worse way was chosen for {written}")
+  expect placements.map(it => name_of(it.address)) == chosen.names
+  for at, placement in placements {
+    rivals = best.filter(way => way.kinds[at] != chosen.kinds[at])
+    expect (placement.rival is none) == rivals.is_empty()
+    if placement.rival is some(rival) {
+      expect rivals.any(way => way.kinds[at] == kind_of(rival) and way.names[at] == name_of(rival))
+    }
+  }
+}
+
+fn kind_of(address: Address) -> Int { Int(address.level() else panic("no label")) - 1 }
+fn name_of(address: Address) -> Text { address.steps.map(step => step.reading.written()).join("") }
+
 table Sample | text: Str {
   subsection | "(2)"
+  g          | "(g)"
   h          | "(h)"
   inserted_h | "(h.1)"
   i          | "(i)"
@@ -90,28 +180,69 @@ table Sample | text: Str {
   ii         | "(ii)"
   j          | "(j)"
   iv         | "(iv)"
+  u          | "(u)"
   v          | "(v)"
   big_h      | "(H)"
   big_i      | "(I)"
 }
 
-// This checks the search, by trying every way. The cases above check the costs.
 test "the search agrees with trying every way to read the labels" (drawn: List<(Sample, Lead)>) {
-  entries =
-    drawn.first_items(8).map(((sample, lead)) => Entry { label: label_of(sample.text), lead })
-  var ways: List<(List<Level>, OpenLists, Int)> = [([], OpenLists {}, 0)]
-  for entry in entries {
-    ways = ways.flat_map(((levels, lists, cost)) => entry.label.readings.map(reading => {
-      (levels + [reading.level], lists.after(reading), cost + lists.cost(reading, entry.lead))
-    }))
+  written = drawn.first_items(8).map(((sample, lead)) => ("{sample.text}", lead))
+  ways = ways_to_read(written, Int.max_value())
+  lowest = ways.map(way => way.cost).min()
+  check_against(ways.filter(way => way.cost == lowest), written)
+}
+
+// The places that could come next in a bill with no faults.
+fn Way.followers(self) -> List<Place> {
+  var places = List<Place>()
+  for it in @open {
+    places.push(Place { kind: it.kind, count: it.count + 1 })
+    if it.decimal.is_empty() { places.push(Place { ..it, decimal: ".1" }) }
   }
 
-  lowest = ways.map(way => way.2).min()
-  best = ways.filter(way => way.2 == lowest).map(way => way.0)
-  placements = place(entries, address => address.steps.size % 2 == 0)
-  expect best.has(placements.filter_map(placement => placement.address.level()))
-  expect Set.of(placements.map(placement => placement.address)).size == entries.size
-  for at, placement in placements {
-    expect (placement.rival is not none) == best.any(levels => levels[at] != best[0][at])
+  for kind in @open[@open.size - 1].kind + 1..stems.size { places.push(Place { kind, count: 1 }) }
+
+  places
+}
+
+fn check_all_that_follow(way: Way, written: [(Text, Lead)], more: Int, is_punctuated: Bool) {
+  check_against(ways_to_read(written, 0), written)
+  if more == 0 { return }
+
+  for next in way.followers() {
+    lead: Lead = if not is_punctuated {
+      :silent
+    } else if way.nests(next) {
+      :opens_list
+    } else {
+      :ends_item
+    }
+
+    check_all_that_follow(
+      way.then(next, lead),
+      written + [(next.label(), lead)],
+      more - 1,
+      is_punctuated,
+    )
   }
+}
+
+// No weighing comes into this one, since only the readings that have no fault at all are allowed.
+test "a well-numbered list is ambiguous exactly where it has two well-numbered readings" {
+  set_time_limit(120s)
+
+  // These stop just short of (i), (v), (x), (ii), (I) and (V).
+  counts =
+    each([8, 0, 0, 0], [21, 4, 0, 0], [23, 9, 0, 0], [34, 1, 0, 0], [1, 1, 8, 0], [8, 0, 21, 4])
+  var way = Way {}, written = List<(Text, Lead)>()
+  for at, last in counts {
+    for count in 1..=last {
+      next = Place { kind: at + 1, count }
+      way = way.then(next, :silent)
+      written.push((next.label(), :silent))
+    }
+  }
+
+  check_all_that_follow(way, written, 3, each(false, true))
 }
