@@ -1,3 +1,7 @@
+import ./layout
+import ./references
+import ./versions { Version }
+
 fn meaning_in(source: Str, text: Str) -> Meaning? {
   parse(source).longest(tokens.split(text), _ => true)?.meaning
 }
@@ -16,5 +20,144 @@ test "the longest phrase wins" {
 test "a mistake in a table is reported with its line" {
   expect parse("# x\n\nsection") fails BadLine { number: 3, reason: "expected a colon" }
   expect parse("this list: x") fails BadLine { number: 1, reason: "\"this list\" isn't a meaning" }
+  expect parse(": x") fails BadLine { number: 1, reason: "\"\" isn't a meaning" }
   expect parse("list: and |") fails BadLine { number: 1, reason: "a phrase is empty" }
+}
+
+const bill = """
+  1 One.
+  2 (1) One.
+  (2) (a) A;
+  (b) (i) (A) (I) HERE;
+  (c) c.
+  (3) Three.
+  3 Three.
+  """
+
+// Tries a language's phrases in sentences, and remembers which it has tried.
+type Trial { table: Table, tried: List<Phrase> = [] }
+
+// Puts each of `spellings` in place of the * in `sentence`, which stands in 2(2)(b)(i)(A)(I).
+fn Trial.check(edit self, meaning: Meaning, spellings: Str, sentence: Str, reached: Str) {
+  for spelling in spellings.split('|') {
+    text = bill.replace("HERE", sentence.replace("*", spelling))
+    found = references.resolve_all(Version.new(layout.split(text, @table)), @table)
+    targets = found.flat_map(it => it).flat_map(it => it.targets).map(it => it.written())
+    expect (spelling, targets.join(" ")) == (spelling, reached)
+    @tried.push(Phrase { keys: tokens.split(spelling).map(token => token.key), meaning })
+  }
+}
+
+// Each list goes from the section inward.
+fn Trial.check_labeled(edit self, by_level: [Str]) {
+  written = ["3", "(3)", "(i)", "(i)", "(I)", "(I)"]
+  reached = ["3", "2(3)", "2(2)(i)", "2(2)(b)(i)", "2(2)(b)(i)(I)", "2(2)(b)(i)(A)(I)"]
+  for at, spellings in by_level {
+    @check(:labeled(Level.all[at]), spellings, "* {written[at]}", reached[at])
+  }
+}
+
+fn Trial.check_relative(edit self, relation: Relation, sentence: Str, by_level: [Str]) {
+  reached: List<Text> = match relation {
+    :this => ["2", "2(2)", "2(2)(b)", "2(2)(b)(i)", "2(2)(b)(i)(A)", "2(2)(b)(i)(A)(I)"]
+    :that => ["5", "5(1)", "5(1)(a)", "5(1)(a)(ii)"].map(it => "5(1)(a)(ii)(B) {it}")
+    :previous => ["1", "2(1)", "2(2)(a)"]
+    :next => ["3", "2(3)", "2(2)(c)"]
+  }
+
+  for at, spellings in by_level {
+    @check(:relative(relation, Level.all[at]), spellings, sentence, reached[at])
+  }
+}
+
+// A phrase that's added to a table has to be added to its test.
+fn Trial.check_all_were_tried(self) {
+  all = @table.by_first_key.values().flat_map(it => it)
+  expect all.filter(it => not @tried.has(it)) == []
+  expect @tried.filter(it => not all.has(it)) == []
+}
+
+test "each English phrase reaches what it says" {
+  var trial = Trial { table: parse(english) }
+  trial.check_labeled([
+    "section|sections",
+    "subsection|subsections|sub-section|sub-sections",
+    "paragraph|paragraphs",
+    "subparagraph|subparagraphs|sub-paragraph|sub-paragraphs",
+    "clause|clauses",
+    "subclause|subclauses|sub-clause|sub-clauses",
+  ])
+  trial.check_relative(:this, "*", [
+    "this section", "this subsection", "this paragraph", "this subparagraph", "this clause",
+    "this subclause",
+  ])
+  trial.check_relative(:that, "clause 5(1)(a)(ii)(B), despite *", [
+    "that section", "that subsection", "that paragraph", "that subparagraph",
+  ])
+  trial.check_relative(:previous, "the *", [
+    "preceding section|previous section",
+    "preceding subsection|previous subsection",
+    "preceding paragraph|previous paragraph",
+  ])
+  trial.check_relative(:next, "the *", ["next section", "next subsection", "next paragraph"])
+
+  trial.check(:link(:list), "and|or|nor|and/or", "sections 1 * 3", "1 3")
+  trial.check(:link(:range), "to|through|-|–", "sections 1 * 3", "1 2 3")
+  trial.check(:link(:of), "of|of the", "subsection (1) * next section", "3(1)")
+  titles = "Act|Code|Regulations|Rules|Charter|Convention|Agreement|Treaty|Statutes"
+  trial.check(:link(:elsewhere), "{titles}|schedule|definition", "section 1 of the *", "external 1")
+  fillers = "the|that|those|same|former|of|and|to|on|for|in|under|respecting|chapter"
+  trial.check(:link(:filler), "{fillers}|(|)|,|’|’s|-|–", "section 1 of Bees * Act", "external 1")
+  days = "business days|calendar days|clear days|sitting days|working days"
+  units = "hour|hours|day|days|week|weeks|month|months|year|years|%|per cent|dollars|{days}"
+  trial.check(:link(:unit), units, "section 1 or 3 *", "1")
+  trial.check_all_were_tried()
+}
+
+test "each French phrase reaches what it says" {
+  var trial = Trial { table: parse(french) }
+  trial.check_labeled([
+    "article|articles",
+    "paragraphe|paragraphes",
+    "alinéa|alinéas",
+    "sous-alinéa|sous-alinéas",
+    "division|divisions",
+    "subdivision|subdivisions",
+  ])
+  trial.check_relative(:this, "*", [
+    "présent article",
+    "présent paragraphe",
+    "présent alinéa",
+    "présent sous-alinéa",
+    "présente division",
+    "présente subdivision",
+  ])
+  trial.check_relative(:that, "la division 5(1)a)(ii)(B), malgré *", [
+    "cet article|même article",
+    "ce paragraphe|même paragraphe",
+    "cet alinéa|même alinéa",
+    "ce sous-alinéa|même sous-alinéa",
+  ])
+  trial.check_relative(:previous, "*", [
+    "article précédent|précédent article",
+    "paragraphe précédent|précédent paragraphe",
+    "alinéa précédent|précédent alinéa",
+  ])
+  trial.check_relative(:next, "*", ["article suivant", "paragraphe suivant", "alinéa suivant"])
+
+  trial.check(:link(:list), "et|ou|ni|et/ou", "les articles 1 * 3", "1 3")
+  trial.check(:link(:range), "à|-|–", "les articles 1 * 3", "1 2 3")
+  trial.check(:link(:of), "de|de la|de l’|du|des", "le paragraphe (1) * article 3", "3(1)")
+  titles = "Loi|lois|Code|Règlement|Règles|Charte|Convention|Accord|Traité"
+  trial.check(:link(:elsewhere), "{titles}|annexe|définition", "l’article 1 de *", "external 1")
+  fillers = "le|la|l’|les|de|du|des|à|au|aux|ce|cet|cette|ces|même|ancien|ancienne"
+  trial.check(
+    :link(:filler),
+    "{fillers}|partie|section|chapitre",
+    "article 1 de * Loi",
+    "external 1",
+  )
+  units = "heure|heures|jour|jours|semaine|semaines|mois|an|ans|année|années|%|pour cent|$|dollars"
+  trial.check(:link(:unit), units, "l’article 1 ou 3 *", "1")
+  trial.check_all_were_tried()
 }
