@@ -1,21 +1,12 @@
 // Builds a bill whose structure and references are known, writes it out in both languages, and
 // checks that the whole program finds them again.
 import ./drafts { Item, Move, Wish }
-import ./phrases
-import ./review { Row, Side }
+import ./review { Row }
 import ./samples
-import ./versions
 
 type Width = Int where 24 <= it <= 90
 
-fn rows_of(english: Str, french: Str) -> List<Row> {
-  (first, second) = versions.read_both(samples.english(english), samples.french(french))
-  rows = review.review(
-    Side.new(:english, first, phrases.parse(phrases.english)),
-    Side.new(:french, second, phrases.parse(phrases.french)),
-  )
-  copy rows[1..]
-}
+fn rows_of(english: Str, french: Str) -> List<Row> { copy samples.rows(english, french)[1..] }
 
 // A label may only be ambiguous where it could go on with either of two lists, and one of its two
 // readings has to be the true one. Returns whether the outline shows the true one each time.

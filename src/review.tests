@@ -1,15 +1,8 @@
 import ./samples
 import ./outline
-import ./phrases
-import ./versions
 
 fn problems_of(english: Str, french: Str) -> List<Text> {
-  (first, second) = versions.read_both(samples.english(english), samples.french(french))
-  rows = review(
-    Side.new(:english, first, phrases.parse(phrases.english)),
-    Side.new(:french, second, phrases.parse(phrases.french)),
-  )
-  rows.flat_map(row => {
+  samples.rows(english, french).flat_map(row => {
     row.problems.map(problem => "{row.address.written()}: {outline.describe(problem)}")
   })
 }
@@ -131,6 +124,24 @@ test "a broken reference is reported even if both versions have it" {
     "2: the English \"section 7\" names 7, which that version doesn't have",
     "2: the French \"article 7\" names 7, which that version doesn't have",
   ]
+}
+
+test "a backward range and a mention of nothing are reported" {
+  expect problems_of_references("sections 2 to 1, the next section", "les articles 1 et 2") == [
+    "2: the English \"sections 2 to 1\" runs backward, from 2 to 1",
+    "2: the English \"next section\" names no provision from here",
+  ]
+}
+
+// README.md warns of these. If one comes to be checked, take it out of the warning.
+test "Parts, whole Schedules and the titles of other Acts aren't checked" {
+  (english, french) = each(
+    ("1 Part 1 applies.", "1 La partie 2 s’applique."),
+    ("1 Schedule 1 applies.", "1 L’annexe 2 s’applique."),
+    ("PART 1\n1 One.\nPART 2\n2 Two.", "PARTIE 1\n1 Un.\n2 Deux."),
+    ("1 See section 5 of the Bees Act.", "1 Voir l’article 5 du Code criminel."),
+  )
+  expect problems_of(english, french) == []
 }
 
 test "the preamble's references are compared too" {

@@ -30,5 +30,10 @@ expect_text out 'missing from the English'
 expect_exit 2 "$PROGRAM" en missing
 expect_text err 'no such file or folder'
 
+if [ -c /dev/full ]; then
+  expect_exit 3 sh -c '"$PROGRAM" en fr > /dev/full'
+  expect_text err 'the outline is incomplete'
+fi
+
 expect_exit 0 "$PROGRAM" --help
 expect_text out usage
