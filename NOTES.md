@@ -1,6 +1,9 @@
 # Notes
 
 ## Open questions
+- **Should Parts and Schedules be checked?** SPEC.md speaks only of labeled provisions, so a Part, a
+  Division or a Schedule isn't one, and a mention of a whole one isn't a reference. "Part 1 applies"
+  agrees with "La partie 2 s’applique". If those count as wrong, rule 6 needs them added.
 - **Which drafting style?** SPEC.md names none. Its examples fit Canadian federal bills, so the
   levels are theirs: 5, (2), (b), (iv), (A), (I), from the outside in. A level may be left out. Other
   labels, such as 5A and 1°, are read as ordinary text.

@@ -49,6 +49,13 @@ and pass it with `--english-phrases FILE` or `--french-phrases FILE`.
 Definitions, schedules and quoted amendments that start their own numbering are reported as
 repeated or out of sequence. [NOTES.md](NOTES.md) has more on those, and the finer rules.
 
+## What it doesn't check
+"The versions agree" is only about the labels above and the references to them. Check these by eye:
+- **Parts, Divisions and Schedules.** Their headings aren't compared, and nor is a mention of a whole
+  one. "Part 1 applies" agrees with "La partie 2 s’applique".
+- The title of another Act. Only the labels in such a reference are compared.
+- A mention whose words aren't in the table of phrases, such as "s. 5" or "the following section".
+
 ## What's proved
 These hold once the provisions and references have been read from the text:
 - Every provision of either version is paired once, with the one at the same address. So an
