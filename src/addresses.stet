@@ -10,11 +10,17 @@ pub data Address { steps: List<Step> = [] }
 
 // Returns the part of the address that's outside `level`.
 pub fn Address.above(self, level: Level) -> Address {
+  claim every step in result.steps { Int(step.reading.level) < Int(level) }
+  claim if goes_inward(@steps) { result.steps.is_prefix_of(@steps) }
+
   Address { steps: @steps.filter(step => step.reading.level.is_above(level)) }
 }
 
 // Returns where a label leads from here. From 5(2)(b)(i), paragraph (c) is 5(2)(c).
 pub fn Address.go_to(self, reading: Reading, copy_number: Int = 1) -> Address {
+  claim result.steps == @above(reading.level).steps + [Step { reading, copy_number }]
+  claim if goes_inward(@steps) { goes_inward(result.steps) and can_follow(result, self) }
+
   var address = @above(reading.level)
   address.steps.push(Step { reading, copy_number })
   address
@@ -30,6 +36,8 @@ pub fn Address.up_to(self, level: Level) -> Address? {
 
 // Returns whether `other` is this provision, or is in it.
 pub fn Address.holds(self, other: Address) -> Bool {
+  claim result == (other == self or is_inside(other, self))
+
   @steps.size <= other.steps.size and other.steps[..@steps.size] == @steps
 }
 
@@ -43,4 +51,24 @@ pub fn Address.written(self) -> Text {
   }
 
   text
+}
+
+pub spec fn is_inside(inner: Address, outer: Address) -> Bool {
+  outer.steps.size < inner.steps.size and inner.steps[..outer.steps.size] == outer.steps
+}
+
+pub spec fn is_child(child: Address, parent: Address) -> Bool {
+  is_inside(child, parent) and child.steps.size == parent.steps.size + 1
+}
+
+pub spec fn goes_inward(steps: [Step]) -> Bool {
+  every j in 0..steps.size {
+    every i in 0..j { Int(steps[i].reading.level) < Int(steps[j].reading.level) }
+  }
+}
+
+// In an outline, a provision's parent is the provision before it, or one around that.
+pub spec fn can_follow(next: Address, previous: Address) -> Bool {
+  depth = next.steps.size - 1
+  0 <= depth <= previous.steps.size and next.steps[..depth] == previous.steps[..depth]
 }

@@ -1,5 +1,5 @@
 // Expands a range of provisions.
-import ./addresses { Address }
+import ./addresses { Address, is_inside }
 
 // `run` is all the provisions from a range's first to its last, in the order of the text. This
 // returns the outermost of those that the range takes in whole. So "(1)(b) to (3)(a)" reaches
@@ -27,8 +27,4 @@ pub fn expand(run: [Address]) -> List<Address> {
   }
 
   reached
-}
-
-spec fn is_inside(inner: Address, outer: Address) -> Bool {
-  outer.steps.size < inner.steps.size and inner.steps[..outer.steps.size] == outer.steps
 }

@@ -3,7 +3,7 @@
 // Each way to read all the labels has a cost, which measures how badly numbered it would make the
 // bill. The cheapest wins, so a neighbor on either side can settle a label. If the cheapest ways
 // disagree about a label, it's ambiguous.
-import ./addresses { Address }
+import ./addresses { Address, can_follow, goes_inward }
 import ./labels { Label, Level, Reading }
 
 // What the text before a label suggests about it.
@@ -108,12 +108,16 @@ fn best_layers(entries: [Entry]) -> List<Layer> {
 // accepts if it can, and is otherwise a letter.
 pub fn place(entries: [Entry], is_preferred: fn(Address) -> Bool) -> List<Placement> {
   claim result.size == entries.size
+  claim is_outline(result)
 
   layers = best_layers(entries)
   var placements = List<Placement>(), copies = Map<Address, Int>()
   var lists = OpenLists {}, here = Address {}, others = Map<OpenLists, Address>()
 
   for at, entry in entries {
+    invariant placements.size == at and is_outline(placements)
+    invariant here == address_before(placements, at) and goes_inward(here.steps)
+
     choices = kept_readings(lists, layers[at], entry, layers[at + 1])
     chosen = choices.first_where(it => is_preferred(next_address(here, it, copies))) else choices[0]
     var next = Map<OpenLists, Address>()
@@ -164,4 +168,12 @@ fn kept_readings(lists: OpenLists, layer: Layer, entry: Entry, next: Layer) -> L
 
 fn next_address(here: Address, reading: Reading, copies: Map<Address, Int>) -> Address {
   here.go_to(reading, (copies.get(here.go_to(reading)) else 0) + 1)
+}
+
+pub spec fn address_before(placements: [Placement], at: Int) -> Address {
+  if 0 < at <= placements.size { placements[at - 1].address } else { Address {} }
+}
+
+pub spec fn is_outline(placements: [Placement]) -> Bool {
+  every at, it in placements { can_follow(it.address, address_before(placements, at)) }
 }

@@ -1,5 +1,5 @@
 // One language's version of a bill, as a list of provisions that can be looked up by address.
-import ./addresses { Address }
+import ./addresses { Address, can_follow, is_child, is_inside }
 import ./labels { Level, Reading }
 import ./layout { Closing, Layout }
 import ./nesting
@@ -23,15 +23,38 @@ pub type Version {
   pub readonly positions: Map<Address, Int>,
   pub readonly pieces: List<Piece>,
 }
+  // Looking up an address finds the one provision that has it.
+  claim every at, provision in @provisions { @positions.get(provision.address) == at }
+  claim every address, at in @positions {
+    0 <= at < @provisions.size and @provisions[at].address == address
+  }
+
+  claim every at, provision in @provisions { fits_at(@provisions, at, provision.address) }
+
+spec fn fits_at(provisions: [Provision], at: Int, address: Address) -> Bool {
+  if 0 < at <= provisions.size {
+    can_follow(address, provisions[at - 1].address)
+  } else {
+    address.steps.size == 0
+  }
+}
 
 // An ambiguous label is read so as to have one of the `preferred` addresses, if it can be.
 pub fn Version.new(source: Layout, preferred: Map<Address, Int> = Map()) -> Version {
+  // No passage is lost or moved.
+  claim result.provisions.size == source.passages.size + 1
+  claim every at, passage in source.passages { result.provisions[at + 1].line == passage.line }
+
   entries = source.passages.map(it => nesting.Entry { label: it.label, lead: it.lead })
   placements = nesting.place(entries, address => preferred.has(address))
 
   var version = Version { provisions: [], positions: Map(), pieces: [] }
   version.add(Provision { address: Address {}, line: 1, text: source.preamble })
   for at, passage in source.passages {
+    invariant version.provisions.size == at + 1
+    invariant version.provisions[at].address == nesting.address_before(placements, at)
+    invariant every i in 0..at { version.provisions[i + 1].line == source.passages[i].line }
+
     version.add(Provision {
       address: placements[at].address,
       rival: placements[at].rival,
@@ -49,6 +72,8 @@ pub fn Version.new(source: Layout, preferred: Map<Address, Int> = Map()) -> Vers
 
 fn Version.add(edit self, take provision: Provision) {
   require not @positions.has(provision.address)
+  proved require fits_at(@provisions, @provisions.size, provision.address)
+  claim @provisions == old @provisions + [old provision]
 
   @positions[provision.address] = @provisions.size
   @pieces.push(Piece { owner: @provisions.size, start: 0, end: provision.text.size })
@@ -58,6 +83,11 @@ fn Version.add(edit self, take provision: Provision) {
 // Closing words belong to the provision that opened the list. If lists are nested, they close each
 // one that's indented further than they are.
 fn Version.add_closing(edit self, closing: Closing) {
+  claim @provisions.size == old @provisions.size
+  claim every at, provision in old @provisions {
+    @provisions[at] == Provision { ..provision, text: @provisions[at].text }
+  }
+
   var owner = @provisions.size - 1
   while @provisions[owner].address.level() is some(level) and Level.subsection.is_above(level) {
     owner = @positions.get(@provisions[owner].address.above(level))
@@ -94,16 +124,55 @@ pub fn Version.neighbor(self, address: Address, direction: Int) -> Address? {
 
 // Returns what a provision consists of, if it has no words of its own. Otherwise the list is empty.
 pub fn Version.sole_parts(self, address: Address) -> List<Address> {
+  claim every part: Address {
+    result.has(part)
+      == (is_wordless(self, address) and @positions.has(part) and is_child(part, address))
+  }
+
   position = @positions.get(address) else return []
   if not @provisions[position].text.is_empty() { return [] }
 
   var parts = List<Address>()
-  for inner in @provisions[position + 1..] {
-    if not address.holds(inner.address) { break }
-    if inner.address.steps.size == address.steps.size + 1 { parts.push(inner.address) }
+  for at in position + 1..@provisions.size {
+    invariant every part: Address {
+      parts.has(part)
+        == (is_child(part, address) and @positions.get(part) is some(i) and position < i < at)
+    }
+
+    inner = @provisions[at].address
+    if not address.holds(inner) { break }
+    if inner.steps.size == address.steps.size + 1 { parts.push(inner) }
+  }
+
+  prove every at, inner in @provisions {
+    if is_inside(inner.address, address) {
+      position < at
+        and every i in position + 1..at + 1 { is_inside(@provisions[i].address, address) }
+    }
+  } by {
+    parts_come_together(self, position, at)
   }
 
   parts
+}
+
+pub spec fn is_wordless(version: Version, address: Address) -> Bool {
+  version.positions.get(address) is some(at) and version.provisions[at].text.size == 0
+}
+
+// All that's in a provision comes straight after it, so a search can stop at the first that isn't.
+proof fn parts_come_together(version: Version, outer: Int, inner: Int) {
+  require 0 <= outer < version.provisions.size, 0 <= inner < version.provisions.size
+  require is_inside(version.provisions[inner].address, version.provisions[outer].address)
+  decreases inner
+  claim outer < inner
+  claim every at in outer + 1..inner + 1 {
+    is_inside(version.provisions[at].address, version.provisions[outer].address)
+  }
+
+  prove fits_at(version.provisions, inner, version.provisions[inner].address)
+
+  if inner - 1 != outer { parts_come_together(version, outer, inner - 1) }
 }
 
 // Reads both versions. An ambiguous label borrows the other version's reading, so that it's
