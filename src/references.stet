@@ -1,5 +1,5 @@
 // Resolves each mention to the provisions that it reaches in its own version.
-import ./addresses { Address }
+import ./addresses { Address, is_inside }
 import ./citations { Chain, Citation, Span }
 import ./expansion
 import ./labels { Level }
@@ -43,6 +43,17 @@ pub fn resolve_all(version: Version, table: Table) -> List<List<Reference>> {
 
 // Returns none for a "that section" with nothing to point back to, as in "that section of road".
 fn resolve(mention: Mention, wording: Str, context: Context) -> Reference? {
+  // A mention of a provision that isn't there never passes in silence.
+  claim if result is some(found) {
+    every target in found.targets {
+      if target is :internal(address) and not context.version.positions.has(address) {
+        found.flaws.has(:no_such_provision(address))
+      }
+    }
+  }
+
+  claim if result is none { mention.citations is [:relative(:that, _)] }
+
   here = context.version.provisions[context.position].address
   start: Target = if mention.is_external { :external(Address {}) } else { :internal(here) }
   var reference = Reference { wording, targets: [start] }
@@ -114,18 +125,87 @@ fn Reference.add_across(edit self, spans: [Span], first_base: Address, last_base
 
 // A range that can't be expanded keeps just its ends. It gets a flaw here or in `resolve`.
 fn Reference.add_span(edit self, first: Address, last: Address?, version: Version) {
+  claim if last is none {
+    @targets == old @targets + [:internal(first)] and @flaws == old @flaws
+  }
+
+  claim if last is some(end) {
+    match (version.positions.get(first), version.positions.get(end)) {
+      (some(from), some(to)) if from <= to => (old @targets).is_prefix_of(@targets)
+        and is_whole_range(@targets[(old @targets.size)..], version, from, to)
+        and @flaws == old @flaws
+      (some(_), some(_)) => @flaws == old @flaws + [:backward_range(first, end)]
+      else => @targets == old @targets + [:internal(first), :internal(end)] and @flaws == old @flaws
+    }
+  }
+
   end = last else return @targets.push(:internal(first))
   if version.positions.get(first) is some(from) and version.positions.get(end) is some(to) {
-    if from <= to {
-      run = version.provisions[from..to + 1].map(provision => provision.address)
-      for address in expansion.expand(run) { @targets.push(:internal(address)) }
-      return
-    }
+    if from <= to { return @targets.append(range_targets(version, from, to)) }
 
     @flaws.push(:backward_range(first, end))
   }
 
   @targets += [:internal(first), :internal(end)]
+}
+
+fn range_targets(version: Version, from: Int, to: Int) -> List<Target> {
+  proved require 0 <= from <= to < version.provisions.size
+  claim is_whole_range(result, version, from, to)
+
+  run = version.provisions[from..to + 1].map(provision => provision.address)
+  prove every at in from..to + 1 { run[at - from] == version.provisions[at].address }
+  outermost = expansion.expand(run)
+  prove every outer in outermost {
+    version.positions.get(outer) is some(at) and from <= at <= to
+  }
+
+  prove every outer in outermost {
+    every at, it in version.provisions {
+      if it.address == outer or is_inside(it.address, outer) { is_in_range(version, at, from, to) }
+    }
+  } by {
+    stays_in_range(version, version.positions[outer], from, to)
+  }
+
+  outermost.map(address => Target.internal(address))
+}
+
+// The targets are all provisions, and between them they take in the range and nothing else.
+spec fn is_whole_range(targets: [Target], version: Version, from: Int, to: Int) -> Bool {
+  every target in targets {
+    target is :internal(address) and version.positions.has(address)
+  }
+    and every at, provision in version.provisions {
+      takes_in(targets, provision.address) == is_in_range(version, at, from, to)
+    }
+}
+
+spec fn takes_in(targets: [Target], address: Address) -> Bool {
+  any target in targets {
+    target is :internal(outer) and (address == outer or is_inside(address, outer))
+  }
+}
+
+// A range runs to the end of its last provision. One that the last is only a part of is left out.
+spec fn is_in_range(version: Version, at: Int, from: Int, to: Int) -> Bool {
+  version.provisions.get(at) is some(it)
+    and version.provisions.get(to) is some(last)
+    and from <= at
+    and (at <= to or is_inside(it.address, last.address))
+    and not is_inside(last.address, it.address)
+}
+
+// If a provision is in a range, so is all that's in that provision.
+proof fn stays_in_range(version: Version, outer: Int, from: Int, to: Int) {
+  require is_in_range(version, outer, from, to), outer <= to
+  claim every at, it in version.provisions {
+    if is_inside(it.address, version.provisions[outer].address) {
+      is_in_range(version, at, from, to)
+    }
+  } by {
+    versions.parts_come_together(version, outer, at)
+  }
 }
 
 fn find_relative(relation: Relation, level: Level, context: Context) -> Target? {

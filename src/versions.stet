@@ -161,7 +161,7 @@ pub spec fn is_wordless(version: Version, address: Address) -> Bool {
 }
 
 // All that's in a provision comes straight after it, so a search can stop at the first that isn't.
-proof fn parts_come_together(version: Version, outer: Int, inner: Int) {
+pub proof fn parts_come_together(version: Version, outer: Int, inner: Int) {
   require 0 <= outer < version.provisions.size, 0 <= inner < version.provisions.size
   require is_inside(version.provisions[inner].address, version.provisions[outer].address)
   decreases inner
