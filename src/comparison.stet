@@ -1,35 +1,141 @@
 // Compares what the two versions of one provision refer to. Wording and order don't matter.
-import ./addresses { Address }
-import ./references { Target }
-import ./versions { Version }
+part proofs/comparison
+
+import ./addresses { Address, is_child, is_inside }
+import ./references { Target, reaches }
+import ./versions { Version, is_wordless }
+
+// All that a provision's references reach, and the version that it's in.
+pub data Cited { targets: Set<Target>, version: read Version }
+
+// Returns what only the first reaches, and what only the second does.
+pub fn differences(first: Cited, second: Cited) -> (Set<Target>, Set<Target>) {
+  claim every target: Target {
+    result.0.has(target) == (first.targets.has(target) and not is_shared(target, first, second))
+  }
+
+  claim every target: Target {
+    result.1.has(target) == (second.targets.has(target) and not is_shared(target, second, first))
+  }
+
+  first_reach = reach_of(first, second.targets)
+  second_reach = reach_of(second, first.targets)
+  proof matched_is_shared(first, second, first_reach, second_reach)
+  proof matched_is_shared(second, first, second_reach, first_reach)
+  (unmatched(first_reach, second_reach), unmatched(second_reach, first_reach))
+}
+
+// They name it too, or all of its parts, or a provision that it's a part of and I name all of.
+pub spec fn is_shared(target: Target, mine: Cited, theirs: Cited) -> Bool {
+  theirs.targets.has(target)
+    or is_spelled_out(target, mine.version, theirs.targets)
+    or any whole in theirs.targets {
+      is_part(target, whole, theirs.version, mine.targets)
+        and is_spelled_out(whole, theirs.version, mine.targets)
+    }
+}
+
+spec fn is_spelled_out(whole: Target, version: Version, named: Set<Target>) -> Bool {
+  is_whole(whole, version) and every part: Target {
+    if is_part(part, whole, version, named) { named.has(part) }
+  }
+}
+
+spec fn is_whole(target: Target, version: Version) -> Bool {
+  target is :internal(address)
+    and is_wordless(version, address)
+    and any child: Address { version.positions.has(child) and is_child(child, address) }
+}
+
+// Going inward from a whole, its parts are the first provisions that are named or aren't wholes.
+spec fn is_part(part: Target, whole: Target, version: Version, named: Set<Target>) -> Bool {
+  part is :internal(inner)
+    and whole is :internal(outer)
+    and is_inside(inner, outer)
+    and is_wordless(version, outer)
+    and version.positions.has(inner)
+    and (named.has(part) or not is_whole(part, version))
+    and every between: Address {
+      if is_inside(inner, between) and is_inside(between, outer) {
+        is_wordless(version, between) and not named.has(:internal(between))
+      }
+    }
+}
+
+// The harm would be a reference that sends one language's readers to words that the other's aren't
+// sent to, and isn't reported.
+pub proof fn shared_reaches_the_same_words(target: Target, mine: Cited, theirs: Cited) {
+  require is_shared(target, mine, theirs)
+  claim if target is not :internal(_) { theirs.targets.has(target) }
+  claim every provision in mine.version.provisions {
+    if provision.text.size > 0 and reaches(target, provision.address) {
+      any other in theirs.targets { reaches(other, provision.address) }
+    }
+  } by {
+    if is_spelled_out(target, mine.version, theirs.targets) and target is :internal(outer) {
+      parts_hold_the_words(outer, provision.address, mine.version, theirs.targets)
+    }
+  }
+}
 
 // A provision with no words of its own, such as a section that's nothing but its subsections.
-pub data Whole { target: Target, parts: List<Target> }
+data Whole { target: Target, parts: List<Target> }
 
 // All that one version's references reach, and which of those are wholes.
-pub data Reach { targets: Set<Target>, wholes: List<Whole> }
+data Reach { targets: Set<Target>, wholes: List<Whole> }
 
 // `named` is what the other version reaches, which decides how finely each whole is divided.
-pub fn reach_of(take targets: Set<Target>, version: Version, named: Set<Target>) -> Reach {
+fn reach_of(cited: Cited, named: Set<Target>) -> Reach {
+  claim is_reach_of(result, cited, named)
+
   var wholes = List<Whole>()
-  for target in targets {
-    :internal(address) = target else continue
-    parts = divide(address, version, named)
+  for target in cited.targets {
+    parts = divide(target, cited.version, named)
     if not parts.is_empty() { wholes.push(Whole { target, parts }) }
   }
 
-  Reach { targets, wholes }
+  Reach { targets: cited.targets, wholes }
+}
+
+spec fn is_reach_of(reach: Reach, cited: Cited, named: Set<Target>) -> Bool {
+  identical(reach.targets, cited.targets)
+    and every whole in reach.wholes {
+      cited.targets.has(whole.target)
+        and is_whole(whole.target, cited.version)
+        and every part: Target {
+          whole.parts.has(part) == is_part(part, whole.target, cited.version, named)
+        }
+    }
+    and every target in cited.targets {
+      if is_whole(target, cited.version) {
+        any whole in reach.wholes { whole.target == target }
+      }
+    }
 }
 
 // A part may have no words of its own either, as in "5 (1) (a)". Unless it's named, it's divided
 // too.
-fn divide(address: Address, version: Version, named: Set<Target>) -> List<Target> {
+fn divide(whole: Target, version: Version, named: Set<Target>) -> List<Target> {
+  claim result.is_empty() == not is_whole(whole, version)
+  claim every part: Target { result.has(part) == is_part(part, whole, version, named) }
+
+  :internal(address) = whole else return []
+  children = version.sole_parts(address)
   var parts = List<Target>()
-  for part in version.sole_parts(address) {
-    inner: List<Target> = if named.has(:internal(part)) { [] } else { divide(part, version, named) }
-    if inner.is_empty() { parts.push(:internal(part)) } else { parts.append(inner) }
+  for at, child in children {
+    invariant parts.is_empty() == (at == 0)
+    invariant every part: Target {
+      parts.has(part)
+        == (is_part(part, whole, version, named) and any i in 0..at { lies_in(part, children[i]) })
+    }
+
+    part = Target.internal(child)
+    inner: List<Target> = if named.has(part) { [] } else { divide(part, version, named) }
+    proof parts_in_child(address, child, version, named)
+    if inner.is_empty() { parts.push(part) } else { parts.append(inner) }
   }
 
+  proof each_part_is_in_a_child(address, version, named)
   parts
 }
 
@@ -50,7 +156,7 @@ fn parts_of(wholes: [Whole]) -> Set<Target> {
 }
 
 // Returns what `mine` reaches and `theirs` doesn't.
-pub fn unmatched(mine: Reach, theirs: Reach) -> Set<Target> {
+fn unmatched(mine: Reach, theirs: Reach) -> Set<Target> {
   claim every target: Target {
     result.has(target) == (mine.targets.has(target) and not is_matched(target, mine, theirs))
   }
@@ -60,7 +166,7 @@ pub fn unmatched(mine: Reach, theirs: Reach) -> Set<Target> {
   mine.targets.difference(theirs.targets).difference(my_wholes).difference(their_parts)
 }
 
-pub spec fn is_matched(target: Target, mine: Reach, theirs: Reach) -> Bool {
+spec fn is_matched(target: Target, mine: Reach, theirs: Reach) -> Bool {
   theirs.targets.has(target)
     or any whole in mine.wholes { whole.target == target and names_all(theirs, whole.parts) }
     or any whole in theirs.wholes { whole.parts.has(target) and names_all(mine, whole.parts) }

@@ -182,9 +182,11 @@ spec fn is_whole_range(targets: [Target], version: Version, from: Int, to: Int) 
 }
 
 spec fn takes_in(targets: [Target], address: Address) -> Bool {
-  any target in targets {
-    target is :internal(outer) and (address == outer or is_inside(address, outer))
-  }
+  any target in targets { reaches(target, address) }
+}
+
+pub spec fn reaches(target: Target, address: Address) -> Bool {
+  target is :internal(outer) and (address == outer or is_inside(address, outer))
 }
 
 // A range runs to the end of its last provision. One that the last is only a part of is left out.

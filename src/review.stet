@@ -1,6 +1,6 @@
 // Sets the two versions side by side, and finds what's wrong at each provision.
 import ./addresses { Address }
-import ./comparison { Reach }
+import ./comparison { Cited }
 import ./labels { Reading }
 import ./pairing { Pair }
 import ./phrases { Table }
@@ -81,13 +81,14 @@ fn Side.problems_at(self, position: Int?, other: Version) -> List<Problem> {
   problems
 }
 
-fn Side.targets_at(self, position: Int) -> Set<Target> {
-  Set.of(@references[position].flat_map(reference => reference.targets))
-}
+fn Side.cited_at(self, position: Int) -> Cited {
+  claim identical(result.version, @version)
+  claim every target: Target {
+    result.targets.has(target)
+      == any reference in @references[position] { reference.targets.has(target) }
+  }
 
-// `named` is what the other version's references reach.
-fn Side.reach_at(self, position: Int, named: Set<Target>) -> Reach {
-  comparison.reach_of(@targets_at(position), @version, named)
+  Cited { targets: Set.of(@references[position].flat_map(it => it.targets)), version: @version }
 }
 
 // Returns the references that reach any of `targets`, each cut down to those.
@@ -102,21 +103,16 @@ fn Side.references_to(self, position: Int, targets: Set<Target>) -> List<Referen
 
 fn Row.compare_references(edit self, english: Side, english_at: Int, french: Side, french_at: Int) {
   // It adds a problem exactly when either version reaches something that the other doesn't.
-  claim if reach_alike(
-    english.reach_at(english_at, french.targets_at(french_at)),
-    french.reach_at(french_at, english.targets_at(english_at)),
-  ) {
+  claim if reach_alike(english.cited_at(english_at), french.cited_at(french_at)) {
     identical(@problems, old @problems)
   } else {
     @problems.size == (old @problems.size) + 1
       and @problems[@problems.size - 1] is :references_differ(..)
   }
 
-  english_reach = english.reach_at(english_at, french.targets_at(french_at))
-  french_reach = french.reach_at(french_at, english.targets_at(english_at))
-  only_english = comparison.unmatched(english_reach, french_reach)
-  only_french = comparison.unmatched(french_reach, english_reach)
-  @shared_targets = english_reach.targets.difference(only_english).keys()
+  cited = english.cited_at(english_at)
+  (only_english, only_french) = comparison.differences(cited, french.cited_at(french_at))
+  @shared_targets = cited.targets.difference(only_english).keys()
   if only_english.is_empty() and only_french.is_empty() { return }
 
   @problems.push(
@@ -140,10 +136,8 @@ fn review_pair(pair: Pair, previous: Pair?, english: Side, french: Side) -> Row 
 
   claim if result.problems.is_empty() { is_clean(pair.english, pair.french, english, french) }
   claim if pair.english is some(first) and pair.french is some(second) {
-    result.problems.any(problem => problem is :references_differ(..)) == not reach_alike(
-      english.reach_at(first, french.targets_at(second)),
-      french.reach_at(second, english.targets_at(first)),
-    )
+    result.problems.any(problem => problem is :references_differ(..))
+      == not reach_alike(english.cited_at(first), french.cited_at(second))
   }
 
   var row = Row {
@@ -207,7 +201,7 @@ spec fn is_clean(english_at: Int?, french_at: Int?, english: Side, french: Side)
     and is_sound(french, second)
 }
 
-spec fn reach_alike(english: Reach, french: Reach) -> Bool {
-  every target in english.targets { comparison.is_matched(target, english, french) }
-    and every target in french.targets { comparison.is_matched(target, french, english) }
+spec fn reach_alike(english: Cited, french: Cited) -> Bool {
+  every target in english.targets { comparison.is_shared(target, english, french) }
+    and every target in french.targets { comparison.is_shared(target, french, english) }
 }

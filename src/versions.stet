@@ -175,6 +175,17 @@ pub proof fn parts_come_together(version: Version, outer: Int, inner: Int) {
   if inner - 1 != outer { parts_come_together(version, outer, inner - 1) }
 }
 
+// A version has each provision that's around one of its own.
+pub proof fn has_all_around(version: Version, inner: Int, outer: Address) {
+  require 0 <= inner < version.provisions.size, is_inside(version.provisions[inner].address, outer)
+  decreases inner
+  claim version.positions.has(outer)
+
+  prove fits_at(version.provisions, inner, version.provisions[inner].address)
+
+  if version.provisions[inner - 1].address != outer { has_all_around(version, inner - 1, outer) }
+}
+
 // Reads both versions. An ambiguous label borrows the other version's reading, so that it's
 // reported once, and not again as two missing provisions.
 pub fn read_both(english: Layout, french: Layout) -> (Version, Version) {

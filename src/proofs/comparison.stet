@@ -1,0 +1,79 @@
+part of comparison
+
+spec fn lies_in(part: Target, outer: Address) -> Bool {
+  part is :internal(inner) and (inner == outer or is_inside(inner, outer))
+}
+
+// The child of `outer` that `inner` is, or is in.
+spec fn child_toward(outer: Address, inner: Address) -> Address {
+  claim if is_inside(inner, outer) {
+    is_child(result, outer) and (inner == result or is_inside(inner, result))
+  }
+
+  Address { steps: inner.steps[..min(outer.steps.size + 1, inner.steps.size)] }
+}
+
+proof fn each_part_is_in_a_child(outer: Address, version: Version, named: Set<Target>) {
+  claim every part: Target {
+    if is_part(part, :internal(outer), version, named) {
+      part is :internal(inner)
+        and version.positions.has(child_toward(outer, inner))
+        and is_child(child_toward(outer, inner), outer)
+        and lies_in(part, child_toward(outer, inner))
+    }
+  }
+}
+
+proof fn parts_in_child(outer: Address, child: Address, version: Version, named: Set<Target>) {
+  require is_wordless(version, outer), version.positions.has(child), is_child(child, outer)
+  claim every part: Target {
+    (is_part(part, :internal(outer), version, named) and lies_in(part, child))
+      == if named.has(:internal(child)) or not is_whole(:internal(child), version) {
+        part == :internal(child)
+      } else {
+        is_part(part, :internal(child), version, named)
+      }
+  } by {
+    if part is :internal(inner) and is_inside(inner, child) {
+      prove is_child(child_toward(child, inner), child)
+    }
+  }
+}
+
+proof fn parts_hold_the_words(
+  outer: Address,
+  worded: Address,
+  version: Version,
+  named: Set<Target>,
+) {
+  require is_spelled_out(:internal(outer), version, named), is_inside(worded, outer)
+  require version.positions.has(worded), not is_wordless(version, worded)
+  decreases worded.steps.size - outer.steps.size
+  claim any target in named { reaches(target, worded) }
+
+  child = child_toward(outer, worded)
+  if child != worded {
+    versions.has_all_around(version, version.positions[worded], child)
+  }
+
+  parts_in_child(outer, child, version, named)
+  prove lies_in(:internal(child), child)
+  if not named.has(:internal(child)) { parts_hold_the_words(child, worded, version, named) }
+}
+
+proof fn matched_is_shared(mine: Cited, theirs: Cited, my_reach: Reach, their_reach: Reach) {
+  require is_reach_of(my_reach, mine, theirs.targets),
+    is_reach_of(their_reach, theirs, mine.targets)
+  claim every target in mine.targets {
+    is_matched(target, my_reach, their_reach) == is_shared(target, mine, theirs)
+  }
+
+  prove every whole in my_reach.wholes {
+    names_all(their_reach, whole.parts)
+      == is_spelled_out(whole.target, mine.version, theirs.targets)
+  }
+
+  prove every whole in their_reach.wholes {
+    names_all(my_reach, whole.parts) == is_spelled_out(whole.target, theirs.version, mine.targets)
+  }
+}
