@@ -18,11 +18,19 @@ pub fn differences(first: Cited, second: Cited) -> (Set<Target>, Set<Target>) {
     result.1.has(target) == (second.targets.has(target) and not is_shared(target, second, first))
   }
 
+  claim result.0.is_empty() == is_all_shared(first, second)
+  claim result.1.is_empty() == is_all_shared(second, first)
+
   first_reach = reach_of(first, second.targets)
   second_reach = reach_of(second, first.targets)
   proof matched_is_shared(first, second, first_reach, second_reach)
   proof matched_is_shared(second, first, second_reach, first_reach)
   (unmatched(first_reach, second_reach), unmatched(second_reach, first_reach))
+}
+
+pub spec fn is_all_shared(mine: Cited, theirs: Cited) -> Bool {
+  opaque
+  every target in mine.targets { is_shared(target, mine, theirs) }
 }
 
 // They name it too, or all of its parts, or a provision that it's a part of and I name all of.

@@ -23,13 +23,15 @@ pub fn pair(english: Map<Address, Int>, french: Map<Address, Int>) -> List<Pair>
     every j in 0..i { result[i].address != result[j].address }
   }
 
+  claim is_in_english_order(result)
+
   places = places_of(english, french)
   var all = english.keys() + french.keys().filter(address => not english.has(address))
   prove every i in 0..all.size {
     every j in 0..i { all[i] != all[j] }
   }
 
-  all.sort_by(address => places.get(address) else panic("every address has a place"))
+  sort_by_place(edit all, places)
   prove every i in 0..all.size {
     every j in 0..i { all[i] != all[j] }
   }
@@ -41,7 +43,35 @@ pub fn pair(english: Map<Address, Int>, french: Map<Address, Int>) -> List<Pair>
   all.map(address => Pair { address, english: english.get(address), french: french.get(address) })
 }
 
+pub spec fn is_in_english_order(pairs: [Pair]) -> Bool {
+  every j in 0..pairs.size {
+    every i in 0..j {
+      if pairs[i].is_complete() and pairs[j].is_complete() {
+        (pairs[i].english else 0) <= (pairs[j].english else 0)
+      }
+    }
+  }
+}
+
+fn sort_by_place(edit all: List<Address>, places: Map<Address, Place>) {
+  proved require every address in all { places.has(address) }
+  claim is_permutation(all, old all)
+  claim every j in 0..all.size {
+    every i in 0..j { places[all[i]].anchor <= places[all[j]].anchor }
+  }
+
+  all.sort_by(address => places.get(address) else panic("every address has a place"))
+}
+
 fn places_of(english: Map<Address, Int>, french: Map<Address, Int>) -> Map<Address, Place> {
+  claim every address: Address {
+    result.has(address) == (english.has(address) or french.has(address))
+  }
+
+  claim every address, place in result {
+    if french.has(address) and english.get(address) is some(position) { place.anchor == position }
+  }
+
   var places = Map<Address, Place>()
   for positions in [english, french] {
     var anchor = 0

@@ -1,6 +1,8 @@
 // Sets the two versions side by side, and finds what's wrong at each provision.
+part proofs/review
+
 import ./addresses { Address }
-import ./comparison { Cited }
+import ./comparison { Cited, is_all_shared }
 import ./labels { Reading }
 import ./pairing { Pair }
 import ./phrases { Table }
@@ -38,6 +40,12 @@ pub fn Side.new(language: Language, take version: Version, table: Table) -> Side
 }
 
 fn fit_in(version: Version, address: Address) -> Fit? {
+  claim if version.positions.get(address) is some(at) and at > 0 {
+    result is not none and (result == :in_sequence) == is_in_sequence(version, at)
+  } else {
+    result is none
+  }
+
   position = try version.positions.get(address)
   step = try address.steps.last()
   sequence.fit(version.previous_label(position), step.reading)
@@ -45,6 +53,14 @@ fn fit_in(version: Version, address: Address) -> Fit? {
 
 // A gap that the other version fills is left out, since it's reported as a missing provision.
 fn is_misnumbered(address: Address, version: Version, other: Version) -> Bool {
+  claim if version.positions.get(address) is some(at) {
+    if result {
+      not is_in_sequence(version, at)
+    } else {
+      is_in_sequence(version, at) or fills_gap(other, address)
+    }
+  }
+
   match fit_in(version, address) else :in_sequence {
     :in_sequence => false
     :after_gap => fit_in(other, address) != :in_sequence
@@ -59,7 +75,11 @@ fn Side.problems_at(self, position: Int?, other: Version) -> List<Problem> {
   }
 
   claim every problem in result { problem is not :references_differ(..) }
-  claim if result.is_empty() { position is some(at) and is_sound(self, at) }
+  claim if position is some(at) { reports_faults(result, self, at) }
+  claim if result.is_empty() { position is some(at) and passes(self, at, other) }
+  claim if position is some(at) and is_sound(self, at) and is_in_sequence(@version, at) {
+    result.is_empty()
+  }
 
   at = position else return [:missing_from(@language)]
   provision = @version.provisions[at]
@@ -81,19 +101,24 @@ fn Side.problems_at(self, position: Int?, other: Version) -> List<Problem> {
   problems
 }
 
-fn Side.cited_at(self, position: Int) -> Cited {
-  claim identical(result.version, @version)
-  claim every target: Target {
-    result.targets.has(target)
-      == any reference in @references[position] { reference.targets.has(target) }
+// Returns none if the version lacks the provision.
+fn Side.cited_at(self, position: Int?) -> Cited? {
+  claim if position is some(at) {
+    result is some(cited) and identical(cited.version, @version) and every target: Target {
+      cited.targets.has(target)
+        == any reference in @references[at] { reference.targets.has(target) }
+    }
+  } else {
+    result is none
   }
 
-  Cited { targets: Set.of(@references[position].flat_map(it => it.targets)), version: @version }
+  Cited { targets: Set.of(@references[try position].flat_map(it => it.targets)), version: @version }
 }
 
 // Returns the references that reach any of `targets`, each cut down to those.
-fn Side.references_to(self, position: Int, targets: Set<Target>) -> List<Reference> {
-  @references[position]
+fn Side.references_to(self, position: Int?, targets: Set<Target>) -> List<Reference> {
+  at = position else return []
+  @references[at]
     .map(it => Reference {
       wording: it.wording,
       targets: it.targets.filter(target => targets.has(target)),
@@ -101,43 +126,44 @@ fn Side.references_to(self, position: Int, targets: Set<Target>) -> List<Referen
     .filter(reference => not reference.targets.is_empty())
 }
 
-fn Row.compare_references(edit self, english: Side, english_at: Int, french: Side, french_at: Int) {
+fn Row.compare_references(edit self, pair: Pair, english: Side, french: Side) {
+  claim @address == old @address and @english == old @english and @french == old @french
+  claim (old @problems).is_prefix_of(@problems)
+
   // It adds a problem exactly when either version reaches something that the other doesn't.
-  claim if reach_alike(english.cited_at(english_at), french.cited_at(french_at)) {
+  claim if not pair.is_complete()
+      or reach_alike(english.cited_at(pair.english), french.cited_at(pair.french)) {
     identical(@problems, old @problems)
   } else {
     @problems.size == (old @problems.size) + 1
       and @problems[@problems.size - 1] is :references_differ(..)
   }
 
-  cited = english.cited_at(english_at)
-  (only_english, only_french) = comparison.differences(cited, french.cited_at(french_at))
-  @shared_targets = cited.targets.difference(only_english).keys()
+  english_cited = english.cited_at(pair.english) else return
+  french_cited = french.cited_at(pair.french) else return
+  (only_english, only_french) = comparison.differences(english_cited, french_cited)
+  @shared_targets = english_cited.targets.difference(only_english).keys()
   if only_english.is_empty() and only_french.is_empty() { return }
 
   @problems.push(
     :references_differ(
-      english.references_to(english_at, only_english),
-      french.references_to(french_at, only_french),
+      english.references_to(pair.english, only_english),
+      french.references_to(pair.french, only_french),
     )
   )
 }
 
 // `previous` is the nearest pair above this one that both versions have.
 fn review_pair(pair: Pair, previous: Pair?, english: Side, french: Side) -> Row {
-  claim result.address == pair.address
-
-  // A provision is called missing from a version exactly when it isn't there.
-  claim every language: Language {
-    result.problems.has(:missing_from(language))
-      == ((language == english.language and pair.english is none)
-        or (language == french.language and pair.french is none))
+  proved require is_paired(pair, english, french)
+  claim result.address == pair.address and is_faithful(result, english, french)
+  claim if result.problems.is_empty() {
+    is_clean(pair, english, french) and not (previous is some(above) and is_moved(pair, above))
   }
 
-  claim if result.problems.is_empty() { is_clean(pair.english, pair.french, english, french) }
-  claim if pair.english is some(first) and pair.french is some(second) {
-    result.problems.any(problem => problem is :references_differ(..))
-      == not reach_alike(english.cited_at(first), french.cited_at(second))
+  claim if is_sound_bill(english, french)
+      and not (previous is some(above) and is_moved(pair, above)) {
+    result.problems.is_empty()
   }
 
   var row = Row {
@@ -150,10 +176,7 @@ fn review_pair(pair: Pair, previous: Pair?, english: Side, french: Side) -> Row 
   }
 
   if previous is some(above) and is_moved(pair, above) { row.problems.push(:moved(above.address)) }
-  if pair.english is some(english_at) and pair.french is some(french_at) {
-    row.compare_references(english, english_at, french, french_at)
-  }
-
+  row.compare_references(pair, english, french)
   row
 }
 
@@ -162,46 +185,137 @@ fn is_moved(pair: Pair, above: Pair) -> Bool {
 }
 
 pub fn review(english: Side, french: Side) -> List<Row> {
-  // The versions only agree if every provision of either has a partner, and nothing is wrong with
-  // the two of them.
-  claim if agree(result) {
-    every address: Address {
-      in_english = english.version.positions.get(address)
-      in_french = french.version.positions.get(address)
-      (in_english is none and in_french is none) or is_clean(in_english, in_french, english, french)
-    }
+  // Each provision of either version has one row, and there are no others.
+  claim every address: Address {
+    result.any(row => row.address == address)
+      == (english.version.positions.has(address) or french.version.positions.has(address))
   }
+
+  claim every i in 0..result.size {
+    every j in 0..i { result[i].address != result[j].address }
+  }
+
+  claim every row in result { is_faithful(row, english, french) }
+
+  // The versions agree if nothing is wrong, and only then.
+  claim agree(result) == is_sound_bill(english, french)
 
   var rows = List<Row>(), previous: Pair? = none
   pairs = pairing.pair(english.version.positions, french.version.positions)
   for at, pair in pairs {
     invariant rows.size == at
+    invariant every i in 0..at { rows[i].address == pairs[i].address }
+    invariant every row in rows { is_faithful(row, english, french) }
+    invariant if previous is some(above) {
+      any i in 0..at { pairs[i] == above }
+    }
+
+    invariant if is_sound_bill(english, french) { has_no_problems(rows) }
+    invariant if has_no_problems(rows) {
+      are_clean(pairs, at, english, french) and (at == 0 or previous == pairs[at - 1])
+    }
+
+    prove if is_sound_bill(english, french) and previous is some(above) {
+      not is_moved(pair, above)
+    }
 
     rows.push(review_pair(pair, previous, english, french))
     if pair.is_complete() { previous = pair }
   }
 
+  prove if has_no_problems(rows) { is_sound_bill(english, french) } by {
+    clean_pairs_make_a_sound_bill(pairs, english, french)
+  }
+
   rows
 }
 
-pub fn agree(rows: [Row]) -> Bool { rows.all(row => row.problems.is_empty()) }
+pub fn agree(rows: [Row]) -> Bool {
+  claim result == has_no_problems(rows)
 
-// The provision's label is settled, and each of its references can be followed.
+  rows.all(row => row.problems.is_empty())
+}
+
+spec fn has_no_problems(rows: [Row]) -> Bool {
+  every row in rows { row.problems.size == 0 }
+}
+
+// Both versions have the same provisions in the same order, and nothing is wrong with any of them.
+pub spec fn is_sound_bill(english: Side, french: Side) -> Bool {
+  english.version.provisions.size == french.version.provisions.size
+    and every at, provision in english.version.provisions {
+      french.version.provisions[at].address == provision.address
+        and is_in_sequence(english.version, at)
+        and is_sound(english, at)
+        and is_sound(french, at)
+        and reach_alike(english.cited_at(at), french.cited_at(at))
+    }
+}
+
+// The provision's label is settled and isn't a repeat, and each of its references can be followed.
 spec fn is_sound(side: Side, at: Int) -> Bool {
   0 <= at < side.version.provisions.size
     and at < side.references.size
     and side.version.provisions[at].rival is none
+    and not is_repeat(side.version.provisions[at].address)
     and every reference in side.references[at] { reference.flaws.is_empty() }
 }
 
-spec fn is_clean(english_at: Int?, french_at: Int?, english: Side, french: Side) -> Bool {
-  english_at is some(first)
-    and french_at is some(second)
-    and is_sound(english, first)
-    and is_sound(french, second)
+spec fn is_repeat(address: Address) -> Bool {
+  address.steps.last() is some(step) and step.copy_number > 1
 }
 
-spec fn reach_alike(english: Cited, french: Cited) -> Bool {
-  every target in english.targets { comparison.is_shared(target, english, french) }
-    and every target in french.targets { comparison.is_shared(target, french, english) }
+spec fn is_in_sequence(version: Version, at: Int) -> Bool {
+  if not 0 < at < version.provisions.size { return true }
+
+  comes_next(version.provisions[at].address, version.provisions[at - 1].address)
+}
+
+spec fn comes_next(address: Address, previous: Address) -> Bool {
+  own = address.steps.last() else return false
+  before = previous.steps.first_where(step => step.reading.level == own.reading.level)
+  sequence.fit(before?.reading, own.reading) == :in_sequence
+}
+
+spec fn reach_alike(english: Cited?, french: Cited?) -> Bool {
+  english is some(first)
+    and french is some(second)
+    and is_all_shared(first, second)
+    and is_all_shared(second, first)
+}
+
+// The row is true to both versions, and says that their references differ exactly when they do.
+spec fn is_faithful(row: Row, english: Side, french: Side) -> Bool {
+  in_english = english.version.positions.get(row.address)
+  in_french = french.version.positions.get(row.address)
+  shows(row, row.english, english)
+    and shows(row, row.french, french)
+    and every language: Language {
+      row.problems.has(:missing_from(language))
+        == ((language == english.language and in_english is none)
+          or (language == french.language and in_french is none))
+    }
+    and row.problems.any(problem => problem is :references_differ(..))
+      == (in_english is some(first)
+        and in_french is some(second)
+        and not reach_alike(english.cited_at(first), french.cited_at(second)))
+}
+
+spec fn shows(row: Row, shown: Provision?, side: Side) -> Bool {
+  at = side.version.positions.get(row.address) else return shown is none
+  shown == side.version.provisions[at] and reports_faults(row.problems, side, at)
+}
+
+// An ambiguous label is reported with both readings, and so is each repeat and broken reference.
+spec fn reports_faults(problems: [Problem], side: Side, at: Int) -> Bool {
+  side.version.provisions.get(at) is some(provision)
+    and side.references.get(at) is some(found)
+    and (provision.rival is not some(rival)
+      or problems.has(:ambiguous(side.language, provision.address, rival)))
+    and (not is_repeat(provision.address) or problems.has(:repeated(side.language)))
+    and every reference in found {
+      every flaw in reference.flaws {
+        problems.has(:broken(side.language, reference.wording, flaw))
+      }
+    }
 }

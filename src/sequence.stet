@@ -5,6 +5,8 @@ pub type Fit = in_sequence | after_gap | out_of_order
 
 // `previous` is the label before this one in the same list, if there is one.
 pub fn fit(previous: Reading?, reading: Reading) -> Fit {
+  claim (result == :in_sequence) == may_follow(previous, reading)
+
   // An excerpt may start at any section, and (0.1) may be inserted before (1).
   if previous is none and (reading.level == :section or reading.ordinal == 0) {
     return :in_sequence
@@ -21,8 +23,26 @@ pub fn fit(previous: Reading?, reading: Reading) -> Fit {
   }
 }
 
+pub spec fn may_follow(previous: Reading?, reading: Reading) -> Bool {
+  before = previous
+    else return reading.level == :section or reading.ordinal == 0 or is_one_past(0, reading)
+  is_one_past(before.ordinal, reading)
+    or (reading.ordinal == before.ordinal and is_later_decimal(before.insertion, reading.insertion))
+}
+
+spec fn is_later_decimal(before: Str, after: Str) -> Bool {
+  before < after
+    or before.parts('.').map(it => (it.size, it)) < after.parts('.').map(it => (it.size, it))
+}
+
+spec fn is_one_past(ordinal: Int, reading: Reading) -> Bool {
+  reading.ordinal == ordinal + 1 and reading.insertion == ""
+}
+
 // Some drafters count 5.1, 5.11, 5.2 and others count 5.9, 5.10, 5.11, so either order will do.
 fn is_later(before: Str, after: Str) -> Bool {
+  claim result == is_later_decimal(before, after)
+
   before < after or as_whole_numbers(before) < as_whole_numbers(after)
 }
 

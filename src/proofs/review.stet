@@ -1,0 +1,88 @@
+// Each row is checked by itself, or against the row above. This shows what that adds up to.
+part of review
+
+spec fn is_paired(pair: Pair, english: Side, french: Side) -> Bool {
+  pair.english == english.version.positions.get(pair.address)
+    and pair.french == french.version.positions.get(pair.address)
+    and (pair.english is not none or pair.french is not none)
+}
+
+spec fn fills_gap(other: Version, address: Address) -> Bool {
+  other.positions.get(address) is some(at) and is_in_sequence(other, at)
+}
+
+spec fn passes(side: Side, at: Int, other: Version) -> Bool {
+  is_sound(side, at)
+    and (is_in_sequence(side.version, at) or fills_gap(other, side.version.provisions[at].address))
+}
+
+spec fn is_clean(pair: Pair, english: Side, french: Side) -> Bool {
+  pair.english is some(first)
+    and pair.french is some(second)
+    and passes(english, first, french.version)
+    and passes(french, second, english.version)
+    and reach_alike(english.cited_at(first), french.cited_at(second))
+}
+
+// The first `count` pairs are clean, and in the French order.
+spec fn are_clean(pairs: [Pair], count: Int, english: Side, french: Side) -> Bool {
+  count <= pairs.size and every j in 0..count {
+    is_clean(pairs[j], english, french)
+      and every i in 0..j { (pairs[i].french else 0) <= (pairs[j].french else 0) }
+  }
+}
+
+proof fn clean_pairs_make_a_sound_bill(pairs: [Pair], english: Side, french: Side) {
+  require are_clean(pairs, pairs.size, english, french), pairing.is_in_english_order(pairs)
+  require every pair in pairs { is_paired(pair, english, french) }
+  require every address: Address {
+    if english.version.positions.has(address) or french.version.positions.has(address) {
+      any pair in pairs { pair.address == address }
+    }
+  }
+
+  claim is_sound_bill(english, french)
+
+  same_order_same_outline(english.version, french.version)
+  prove every at, provision in english.version.provisions {
+    any pair in pairs {
+      pair.address == provision.address and pair.english == at and pair.french == at
+    }
+  }
+}
+
+// `other` has all of the version's provisions, in the same order.
+spec fn keeps_order(version: Version, other: Version) -> Bool {
+  every j, later in version.provisions {
+    other.positions.get(later.address) is some(at) and every i in 0..j {
+      (other.positions.get(version.provisions[i].address) else 0) < at
+    }
+  }
+}
+
+proof fn same_order_same_outline(first: Version, second: Version) {
+  require keeps_order(first, second), keeps_order(second, first)
+  claim first.provisions.size == second.provisions.size
+  claim every at, provision in first.provisions {
+    second.provisions[at].address == provision.address
+  }
+
+  prove every at, it in first.provisions { second.positions[it.address] >= at } by {
+    comes_no_sooner(first, second, at)
+  }
+
+  prove every at, it in second.provisions { first.positions[it.address] >= at } by {
+    comes_no_sooner(second, first, at)
+  }
+
+  if first.provisions.size > 0 { comes_no_sooner(first, second, first.provisions.size - 1) }
+  if second.provisions.size > 0 { comes_no_sooner(second, first, second.provisions.size - 1) }
+}
+
+proof fn comes_no_sooner(version: Version, other: Version, at: Int) {
+  require keeps_order(version, other), 0 <= at < version.provisions.size
+  decreases at
+  claim other.positions.get(version.provisions[at].address) is some(there) and there >= at
+
+  if at > 0 { comes_no_sooner(version, other, at - 1) }
+}
