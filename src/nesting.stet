@@ -3,6 +3,8 @@
 // Each way to read all the labels has a cost, which measures how badly numbered it would make the
 // bill. The cheapest wins, so a neighbor on either side can settle a label. If the cheapest ways
 // disagree about a label, it's ambiguous.
+part proofs/nesting
+
 import ./addresses { Address, can_follow, goes_inward }
 import ./labels { Label, Level, Reading }
 
@@ -28,6 +30,10 @@ const going_back_cost = 6
 type OpenLists { ordinals: [Int?; 6] = [none; 6] }
 
 fn OpenLists.after(self, reading: Reading) -> OpenLists {
+  claim never panics
+  claim ends_at(result, reading.level) and result.ordinals[Int(reading.level)] == reading.ordinal
+  claim every level in 0..Int(reading.level) { result.ordinals[level] == @ordinals[level] }
+
   var ordinals = @ordinals
   for level in Int(reading.level)..ordinals.size { ordinals[level] = none }
   ordinals[Int(reading.level)] = reading.ordinal
@@ -35,6 +41,8 @@ fn OpenLists.after(self, reading: Reading) -> OpenLists {
 }
 
 fn OpenLists.cost(self, reading: Reading, lead: Lead) -> Int {
+  claim result == faults(self, reading, lead)
+
   // A number has just one reading, so it has nothing to settle.
   if reading.level is :section | :subsection { return 0 }
 
@@ -63,25 +71,47 @@ type Layer = Map<OpenLists, Int>
 
 // Returns the layer before each label, and the one after the last.
 fn all_layers(entries: [Entry]) -> List<Layer> {
+  claim are_all_layers(result, entries, entries.size)
+
   var layers: List<Layer> = [Map.of_pairs([(OpenLists {}, 0)])]
   for at, entry in entries {
-    var next = Map<OpenLists, Int>()
-    for lists, so_far in layers[at] {
-      for reading in entry.label.readings {
-        cost = so_far + lists.cost(reading, entry.lead)
-        edit lowest = next.get_or_insert(lists.after(reading), cost)
-        lowest = min(lowest, cost)
-      }
-    }
+    invariant are_all_layers(layers, entries, at)
 
-    layers.push(next)
+    layers.push(next_layer(layers[at], entry))
   }
 
   layers
 }
 
+fn next_layer(layer: Layer, entry: Entry) -> Layer {
+  claim is_next_layer(layer, entry, result)
+
+  var next = Map<OpenLists, Int>()
+  for lists, so_far in layer {
+    invariant every state, cost in layer {
+      _rest.has(state) or are_tried(state, cost, entry.label.readings, entry.lead, next)
+    }
+
+    spec before = next
+    for at, reading in entry.label.readings {
+      invariant are_tried(lists, so_far, entry.label.readings[..at], entry.lead, next)
+      invariant every state, cost in before { next.get(state) is some(now) and now <= cost }
+
+      cost = so_far + lists.cost(reading, entry.lead)
+      edit lowest = next.get_or_insert(lists.after(reading), cost)
+      lowest = min(lowest, cost)
+    }
+  }
+
+  next
+}
+
 // Returns the readings that lead from a state into `next` at the lowest cost.
 fn best_readings(lists: OpenLists, so_far: Int, entry: Entry, next: Layer) -> List<Reading> {
+  claim every reading: Reading {
+    result.has(reading) == leads_on(lists, so_far, reading, entry, next)
+  }
+
   entry.label.readings.filter(reading => {
     next.get(lists.after(reading)) == so_far + lists.cost(reading, entry.lead)
   })
@@ -89,19 +119,41 @@ fn best_readings(lists: OpenLists, so_far: Int, entry: Entry, next: Layer) -> Li
 
 // Keeps only the states that one of the cheapest ways passes through.
 fn best_layers(entries: [Entry]) -> List<Layer> {
+  claim are_best_layers(result, entries)
+
   var layers = all_layers(entries)
+  spec all = layers
   lowest = layers[entries.size].values().min() else panic("every label has a reading")
   layers[entries.size].retain((_, cost) => cost == lowest)
 
   for at, entry in reverse entries {
-    layers[at] = Map.of_pairs(
-      layers[at]
-        .map((lists, cost) => (lists, cost))
-        .filter(((lists, cost)) => not best_readings(lists, cost, entry, layers[at + 1]).is_empty())
-    )
+    invariant layers.size == all.size and are_pruned_from(at, layers, all, entries, lowest)
+    invariant every i in 0..at { identical(layers[i], all[i]) }
+
+    layers[at] = pruned(layers[at], entry, layers[at + 1])
   }
 
+  if not layers[0].has(OpenLists {}) { panic("the cheapest ways start with no list open") }
+  proof pruning_keeps_the_best(layers, all, entries, lowest)
   layers
+}
+
+fn pruned(layer: Layer, entry: Entry, next: Layer) -> Layer {
+  claim is_pruned(result, layer, entry, next)
+
+  var kept = Map<OpenLists, Int>()
+  for lists, cost in layer {
+    invariant every state, so_far in kept { layer.get(state) == so_far and not _rest.has(state) }
+    invariant every state, so_far in layer {
+      _rest.has(state)
+        or kept.has(state)
+          == any it in entry.label.readings { leads_on(state, so_far, it, entry, next) }
+    }
+
+    if not best_readings(lists, cost, entry, next).is_empty() { kept[lists] = cost }
+  }
+
+  kept
 }
 
 // Gives each label a different address. An ambiguous one takes an address that `is_preferred`
@@ -110,6 +162,20 @@ pub fn place(entries: [Entry], is_preferred: fn(Address) -> Bool) -> List<Placem
   claim result.size == entries.size
   claim is_outline(result)
 
+  // No other way to read the labels has fewer faults.
+  claim is_best(way_of(result), entries)
+
+  // A label is never guessed in silence, and never left open if its neighbors settle it.
+  claim every at, it in result {
+    (it.rival is not none) == any way: List<Reading> {
+      is_best(way, entries) and way[at].level != it.address.level()
+    }
+  }
+
+  claim every it in result {
+    if it.rival is some(rival) { rival.level() != it.address.level() }
+  }
+
   layers = best_layers(entries)
   var placements = List<Placement>(), copies = Map<Address, Int>()
   var lists = OpenLists {}, here = Address {}, others = Map<OpenLists, Address>()
@@ -117,19 +183,30 @@ pub fn place(entries: [Entry], is_preferred: fn(Address) -> Bool) -> List<Placem
   for at, entry in entries {
     invariant placements.size == at and is_outline(placements)
     invariant here == address_before(placements, at) and goes_inward(here.steps)
+    invariant is_kept(way_of(placements), layers, entries)
+      and lists == lists_after(way_of(placements))
+    invariant are_reached(at, lists, others, layers, entries)
+    invariant every i, it in placements { has_true_rival(it, i, layers, entries) }
 
     choices = kept_readings(lists, layers[at], entry, layers[at + 1])
     chosen = choices.first_where(it => is_preferred(next_address(here, it, copies))) else choices[0]
-    var next = Map<OpenLists, Address>()
-    for reading in choices {
-      if reading.level != chosen.level {
-        next[lists.after(reading)] = next_address(here, reading, copies)
-      }
-    }
+    spec earlier = others
+    branches = branch_off(lists, here, choices.filter(it => it != chosen), copies)
+    others = follow_others(others, layers[at], entry, layers[at + 1], branches)
+    proof reach_one_more(at, lists, earlier, chosen, others, layers, entries)
 
-    others = follow_others(others, layers[at], entry, layers[at + 1], next)
     rival = copy others.values().first_where(it => it.level() != chosen.level)
     address = next_address(here, chosen, copies)
+    proof rival_is_true(
+      Placement { address, rival },
+      at,
+      lists.after(chosen),
+      others,
+      layers,
+      entries,
+    )
+    proof keep_one_more(way_of(placements), chosen, layers, entries)
+    prove way_of(placements + [Placement { address, rival }]) == way_of(placements) + [chosen]
     copies.increment(here.go_to(chosen))
     placements.push(Placement { address, rival })
     lists = lists.after(chosen)
@@ -137,12 +214,32 @@ pub fn place(entries: [Entry], is_preferred: fn(Address) -> Bool) -> List<Placem
     _ = others.swap_remove(lists)
   }
 
+  proof kept_rivals_are_best(placements, layers, entries)
   placements
 }
 
 // The cheapest ways that weren't chosen, each with the address that it gave the latest label. They
 // may have nested the earlier labels differently too.
 type Others = Map<OpenLists, Address>
+
+fn branch_off(
+  lists: OpenLists,
+  here: Address,
+  readings: [Reading],
+  copies: Map<Address, Int>,
+) -> Others {
+  claim have_their_levels(result)
+  claim every state: OpenLists {
+    result.has(state) == any it in readings { state == lists.after(it) }
+  }
+
+  var branches = Map<OpenLists, Address>()
+  for reading in readings {
+    branches[lists.after(reading)] = next_address(here, reading, copies)
+  }
+
+  branches
+}
 
 // Takes each of them past one more label, and adds it to `moved`.
 fn follow_others(
@@ -152,8 +249,32 @@ fn follow_others(
   next: Layer,
   take moved: Others,
 ) -> Others {
+  proved require have_their_levels(moved)
+  claim have_their_levels(result)
+  claim every state: OpenLists {
+    result.has(state)
+      == ((old moved).has(state)
+        or any from, _ in others { steps_to(from, state, layer, entry, next) })
+  }
+
   for lists, address in others {
-    for reading in kept_readings(lists, layer, entry, next) {
+    invariant have_their_levels(moved)
+    invariant every state: OpenLists {
+      moved.has(state)
+        == ((old moved).has(state) or any from, _ in others {
+          not _rest.has(from) and steps_to(from, state, layer, entry, next)
+        })
+    }
+
+    spec before = moved
+    readings = kept_readings(lists, layer, entry, next)
+    for at, reading in readings {
+      invariant have_their_levels(moved)
+      invariant every state: OpenLists {
+        moved.has(state)
+          == (before.has(state) or any i in 0..at { state == lists.after(readings[i]) })
+      }
+
       _ = moved.get_or_insert(lists.after(reading), address.go_to(reading))
     }
   }
@@ -162,11 +283,18 @@ fn follow_others(
 }
 
 fn kept_readings(lists: OpenLists, layer: Layer, entry: Entry, next: Layer) -> List<Reading> {
+  claim every reading: Reading {
+    result.has(reading) == stays_kept(lists, reading, layer, entry, next)
+  }
+
   so_far = layer.get(lists) else panic("we only move to states that were kept")
   best_readings(lists, so_far, entry, next)
 }
 
 fn next_address(here: Address, reading: Reading, copies: Map<Address, Int>) -> Address {
+  claim result.steps.last()?.reading == reading
+  claim if goes_inward(here.steps) { goes_inward(result.steps) and can_follow(result, here) }
+
   here.go_to(reading, (copies.get(here.go_to(reading)) else 0) + 1)
 }
 
@@ -176,4 +304,47 @@ pub spec fn address_before(placements: [Placement], at: Int) -> Address {
 
 pub spec fn is_outline(placements: [Placement]) -> Bool {
   every at, it in placements { can_follow(it.address, address_before(placements, at)) }
+}
+
+// A way to read the labels is a reading for each of them.
+spec fn way_of(placements: [Placement]) -> [Reading] {
+  placements.map(it => it.address.steps.last()?.reading
+    else Reading { level: :section, ordinal: 0 })
+}
+
+spec fn is_way(way: [Reading], entries: [Entry]) -> Bool {
+  way.size == entries.size and every at, reading in way { entries[at].label.readings.has(reading) }
+}
+
+spec fn is_best(way: [Reading], entries: [Entry]) -> Bool {
+  is_way(way, entries) and every other: List<Reading> {
+    if is_way(other, entries) { total_faults(way, entries) <= total_faults(other, entries) }
+  }
+}
+
+spec fn lists_after(way: [Reading]) -> OpenLists {
+  last = way.last() else return OpenLists {}
+  lists_after(way[..way.size - 1]).after(last)
+}
+
+spec fn total_faults(way: [Reading], entries: [Entry]) -> Int {
+  if not 0 < way.size <= entries.size { return 0 }
+
+  at = way.size - 1
+  total_faults(way[..at], entries) + faults(lists_after(way[..at]), way[at], entries[at].lead)
+}
+
+// The weights are those in NOTES.md.
+spec fn faults(lists: OpenLists, reading: Reading, lead: Lead) -> Int {
+  opaque
+  if reading.level is :section | :subsection { return 0 }
+
+  latest = lists.ordinals[Int(reading.level)]
+  missing = reading.ordinal - (latest else 0) - if reading.insertion.size == 0 { 1 } else { 0 }
+  nests = every level in Int(reading.level)..6 { lists.ordinals[level] is none }
+  var total = if missing < 0 { 6 } else { 2 * missing }
+  if latest is none and missing > 0 { total += 2 }
+  if lead == if nests { Lead.ends_item } else { Lead.opens_list } { total += 3 }
+
+  total
 }
