@@ -53,6 +53,10 @@ fn read_bill(file: cli.File, table: Table) -> Layout {
 
 // Returns whether the versions agree.
 fn run(options: Options) -> Bool {
+  claim if succeeds {
+    last review.review returned rows and result == review.agree(rows)
+  }
+
   english_phrases = read_phrases(options.english_phrases, phrases.english)
   french_phrases = read_phrases(options.french_phrases, phrases.french)
   (english, french) = versions.read_both(
@@ -76,6 +80,11 @@ fn report_error(exit_code: u8, message: Str) -> u8 {
 }
 
 fn main() -> u8 {
+  // Once the command line is accepted, only agreement exits with 0.
+  claim if run called {
+    (result == 0) == (run returned true) and (result == 1) == (run returned false)
+  }
+
   options = cli.read<Options>("billcheck") catch e { return cli.report(e) }
   do_agree = run(options) catch failure {
     return match failure {

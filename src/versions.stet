@@ -45,6 +45,11 @@ pub fn Version.new(source: Layout, preferred: Map<Address, Int> = Map()) -> Vers
   claim result.provisions.size == source.passages.size + 1
   claim every at, passage in source.passages { result.provisions[at + 1].line == passage.line }
 
+  // Each keeps the address and any other reading that the nesting gave it.
+  claim last nesting.place returned placed and every at, it in placed {
+    result.provisions[at + 1].address == it.address and result.provisions[at + 1].rival == it.rival
+  }
+
   entries = source.passages.map(it => nesting.Entry { label: it.label, lead: it.lead })
   placements = nesting.place(entries, address => preferred.has(address))
 
@@ -54,6 +59,10 @@ pub fn Version.new(source: Layout, preferred: Map<Address, Int> = Map()) -> Vers
     invariant version.provisions.size == at + 1
     invariant version.provisions[at].address == nesting.address_before(placements, at)
     invariant every i in 0..at { version.provisions[i + 1].line == source.passages[i].line }
+    invariant every i in 0..at {
+      version.provisions[i + 1].address == placements[i].address
+        and version.provisions[i + 1].rival == placements[i].rival
+    }
 
     version.add(Provision {
       address: placements[at].address,
