@@ -93,7 +93,7 @@ pub fn Item.name(self, is_french: Bool = false) -> Text {
 }
 
 fn Item.parent(self) -> [Count] { @path[..@path.size - 1] }
-fn Item.holds(self, other: Item) -> Bool { other.path.first_items(@path.size) == @path }
+pub fn Item.holds(self, other: Item) -> Bool { other.path.first_items(@path.size) == @path }
 
 pub fn has_words(items: [Item], at: Int) -> Bool {
   not (items[at].move.is_wordless and items.get(at + 1) is some(next) and items[at].holds(next))

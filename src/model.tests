@@ -110,6 +110,26 @@ test "a changed reference is reported at its own provision" (
   }
 }
 
+test "an inserted provision that one version lacks shifts no other, whatever is in it" (
+  moves: List<Move>,
+  choice: u16,
+  is_in_french: Bool,
+) {
+  set_time_limit(120s)
+  items = drafts.build(moves.first_items(20), true)
+  inserted = items.filter(item => item.own().decimal > 0)
+  if inserted.is_empty() { return }
+
+  added = inserted[Int(choice) % inserted.size]
+  longer = drafts.write(items, is_in_french, 80)
+  shorter = drafts.write(items.filter(item => not added.holds(item)), not is_in_french, 80)
+  rows = if is_in_french { rows_of(shorter, longer) } else { rows_of(longer, shorter) }
+  expect rows.map(row => (row.address.written(), row.english is none, row.french is none))
+    == items.map(
+      it => (it.name(), added.holds(it) and is_in_french, added.holds(it) and not is_in_french)
+    )
+}
+
 test "a range is expanded by the provisional reading of an ambiguous label" {
   bill = "1 A:\n(h) b;\n(i) c:\n(i) d;\n(i.1) e;\n(j) f.\n2 "
   rows = rows_of("{bill}Paragraphs 1(h) to (j).", "{bill}Alinéas 1h) à j).")

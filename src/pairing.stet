@@ -74,14 +74,16 @@ fn places_of(english: Map<Address, Int>, french: Map<Address, Int>) -> Map<Addre
 
   var places = Map<Address, Place>()
   for positions in [english, french] {
-    var anchor = 0
+    var place = Place { anchor: 0, labels: [] }
     for address, _ in positions {
       if french.has(address) and english.get(address) is some(position) {
-        anchor = position
-        places[address] = Place { anchor, labels: [] }
+        place = Place { anchor: position, labels: [] }
       } else {
-        places[address] = Place { anchor, labels: sort_key(address) }
+        labels = sort_key(address)
+        if labels > place.labels { place.labels = labels }
       }
+
+      places[address] = place
     }
   }
 
@@ -89,7 +91,8 @@ fn places_of(english: Map<Address, Int>, french: Map<Address, Int>) -> Map<Addre
 }
 
 // A provision with no partner goes after the last one before it that has a partner, whose English
-// position is the anchor. Those with the same anchor are sorted by their labels.
+// position is the anchor. Those with the same anchor are sorted by their labels. A version's places
+// never go back, and the sort is stable, so 5.9 and 5.10 stay in the order of its text.
 type Place { anchor: Int, labels: List<(Int, Int, Text, Int)> }
 
 Place is Ordered

@@ -26,6 +26,11 @@ test "an inserted provision doesn't shift the later ones" {
   expect paired("1 1.1 2", "1 1.10 2") == "1 E:1.1 F:1.10 2"
 }
 
+test "provisions without partners keep the order of their text" {
+  expect paired("5 5.9 5.10 (a) 6", "5 6") == "5 E:5.9 E:5.10 E:5.10(a) 6"
+  expect paired("5 6", "5 5.11 5.2 6") == "5 F:5.11 F:5.2 6"
+}
+
 test "provisions without partners stay under their parents" {
   expect paired("1 (a) (i) (ii) (c)", "1 a) b) c)") == "1 1(a) E:1(a)(i) E:1(a)(ii) F:1(b) 1(c)"
   expect paired("1 (a) (b) (c)", "1 a) (i) c)") == "1 1(a) F:1(a)(i) E:1(b) 1(c)"
