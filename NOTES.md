@@ -56,6 +56,9 @@ References:
   from "section 1".
 - Each version's range is expanded in that version. So the same range differs if only one version has
   a provision inside it.
+- The word before a label says whether it's a letter or a numeral. Later in a list, it may also be of
+  the same kind as the label before it, and the lower count wins: after "paragraph (a)(i) or", (c) is
+  a paragraph and (v) a subparagraph.
 - "section 3 to section 5" is two references and not a range, as in "a reference in section 3 to section 5".
 - "that section" goes back to the latest reference in the same section, and is ignored if there's none.
 - A reference into another Act, a schedule or a definition is external. Its labels are compared, but

@@ -66,16 +66,24 @@ pub fn level_of(chain: Chain) -> Level { chain[chain.size - 1].level }
 // A lone label only goes on with a list if it's of the same kind as the one before it, or of the
 // kind that the list was said to be. So "subsection (2), 3 members" names one provision.
 fn Reader.read_later_chain(edit self, named: Level, previous: Level) -> Chain? {
+  var best: Chain? = none, end = @at
   for level in [previous, named] {
     var ahead = copy self
-    if ahead.read_chain(level) is some(chain) and (chain.size > 1 or level_of(chain) == level) {
-      @at = ahead.at
-      return chain
+    chain = ahead.read_chain(level) else continue
+    if chain.size == 1 and level_of(chain) != level { continue }
+
+    // In "paragraph (a)(i) or (c)", (c) is the third paragraph, and not the hundredth subparagraph.
+    if best is not some(other) or (ahead.at == end and ordinal_of(chain) < ordinal_of(other)) {
+      best = chain
+      end = ahead.at
     }
   }
 
-  none
+  @at = end
+  best
 }
+
+fn ordinal_of(chain: Chain) -> Int { chain[chain.size - 1].ordinal }
 
 // Labels are written together, though a space is allowed until they get down to `level`, as in
 // "subsection 5 (1)".
