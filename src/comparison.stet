@@ -139,7 +139,6 @@ fn divide(whole: Target, version: Version, named: Set<Target>) -> List<Target> {
 
     part = Target.internal(child)
     inner: List<Target> = if named.has(part) { [] } else { divide(part, version, named) }
-    proof parts_in_child(address, child, version, named)
     if inner.is_empty() { parts.push(part) } else { parts.append(inner) }
   }
 

@@ -74,11 +74,7 @@ fn all_layers(entries: [Entry]) -> List<Layer> {
   claim are_all_layers(result, entries, entries.size)
 
   var layers: List<Layer> = [Map.of_pairs([(OpenLists {}, 0)])]
-  for at, entry in entries {
-    invariant are_all_layers(layers, entries, at)
-
-    layers.push(next_layer(layers[at], entry))
-  }
+  for at, entry in entries { layers.push(next_layer(layers[at], entry)) }
 
   layers
 }

@@ -154,11 +154,7 @@ fn range_targets(version: Version, from: Int, to: Int) -> List<Target> {
   claim is_whole_range(result, version, from, to)
 
   run = version.provisions[from..to + 1].map(provision => provision.address)
-  prove every at in from..to + 1 { run[at - from] == version.provisions[at].address }
   outermost = expansion.expand(run)
-  prove every outer in outermost {
-    version.positions.get(outer) is some(at) and from <= at <= to
-  }
 
   prove every outer in outermost {
     every at, it in version.provisions {

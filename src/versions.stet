@@ -58,11 +58,6 @@ pub fn Version.new(source: Layout, preferred: Map<Address, Int> = Map()) -> Vers
   for at, passage in source.passages {
     invariant version.provisions.size == at + 1
     invariant version.provisions[at].address == nesting.address_before(placements, at)
-    invariant every i in 0..at { version.provisions[i + 1].line == source.passages[i].line }
-    invariant every i in 0..at {
-      version.provisions[i + 1].address == placements[i].address
-        and version.provisions[i + 1].rival == placements[i].rival
-    }
 
     version.add(Provision {
       address: placements[at].address,
@@ -179,8 +174,6 @@ pub proof fn parts_come_together(version: Version, outer: Int, inner: Int) {
     is_inside(version.provisions[at].address, version.provisions[outer].address)
   }
 
-  prove fits_at(version.provisions, inner, version.provisions[inner].address)
-
   if inner - 1 != outer { parts_come_together(version, outer, inner - 1) }
 }
 
@@ -189,8 +182,6 @@ pub proof fn has_all_around(version: Version, inner: Int, outer: Address) {
   require 0 <= inner < version.provisions.size, is_inside(version.provisions[inner].address, outer)
   decreases inner
   claim version.positions.has(outer)
-
-  prove fits_at(version.provisions, inner, version.provisions[inner].address)
 
   if version.provisions[inner - 1].address != outer { has_all_around(version, inner - 1, outer) }
 }

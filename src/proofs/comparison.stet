@@ -24,22 +24,6 @@ proof fn each_part_is_in_a_child(outer: Address, version: Version, named: Set<Ta
   }
 }
 
-proof fn parts_in_child(outer: Address, child: Address, version: Version, named: Set<Target>) {
-  require is_wordless(version, outer), version.positions.has(child), is_child(child, outer)
-  claim every part: Target {
-    (is_part(part, :internal(outer), version, named) and lies_in(part, child))
-      == if named.has(:internal(child)) or not is_whole(:internal(child), version) {
-        part == :internal(child)
-      } else {
-        is_part(part, :internal(child), version, named)
-      }
-  } by {
-    if part is :internal(inner) and is_inside(inner, child) {
-      prove is_child(child_toward(child, inner), child)
-    }
-  }
-}
-
 proof fn parts_hold_the_words(
   outer: Address,
   worded: Address,
@@ -56,8 +40,6 @@ proof fn parts_hold_the_words(
     versions.has_all_around(version, version.positions[worded], child)
   }
 
-  parts_in_child(outer, child, version, named)
-  prove lies_in(:internal(child), child)
   if not named.has(:internal(child)) { parts_hold_the_words(child, worded, version, named) }
 }
 
@@ -66,11 +48,6 @@ proof fn matched_is_shared(mine: Cited, theirs: Cited, my_reach: Reach, their_re
     is_reach_of(their_reach, theirs, mine.targets)
   claim every target in mine.targets {
     is_matched(target, my_reach, their_reach) == is_shared(target, mine, theirs)
-  }
-
-  prove every whole in my_reach.wholes {
-    names_all(their_reach, whole.parts)
-      == is_spelled_out(whole.target, mine.version, theirs.targets)
   }
 
   prove every whole in their_reach.wholes {

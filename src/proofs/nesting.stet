@@ -34,10 +34,7 @@ proof fn no_way_is_cheaper(way: [Reading], at: Int, all: [Layer], entries: [Entr
   claim all[at].get(lists_after(way[..at])) is some(cost)
     and cost <= total_faults(way[..at], entries)
 
-  if at > 0 {
-    no_way_is_cheaper(way, at - 1, all, entries)
-    read_one_more(way, at - 1, entries)
-  }
+  if at > 0 { no_way_is_cheaper(way, at - 1, all, entries) }
 }
 
 proof fn read_one_more(way: [Reading], at: Int, entries: [Entry]) {
@@ -121,7 +118,6 @@ proof fn pruning_keeps_the_best(kept: [Layer], all: [Layer], entries: [Entry], l
         and (total_faults(way, entries) == lowest) == is_kept(way, kept, entries)
     }
   } by {
-    prove way[..way.size] == way
     no_way_is_cheaper(way, way.size, all, entries)
     if total_faults(way, entries) == lowest { cheapest_is_kept(way, 0, kept, all, entries, lowest) }
   }
@@ -146,12 +142,9 @@ proof fn cheapest_is_kept(
   if start < way.size {
     cheapest_is_kept(way, start + 1, kept, all, entries, lowest)
     read_one_more(way, start, entries)
-    prove passes_through(way[..start + 1], kept[start + 1], entries)
     prove passes_through(way[..start + 1], all[start + 1], entries)
     prove passes_through(way[..start], all[start], entries)
   }
-
-  prove passes_through(way[..start], kept[start], entries)
 }
 
 spec fn stays_kept(
@@ -175,14 +168,6 @@ proof fn keep_one_more(way: [Reading], reading: Reading, kept: [Layer], entries:
   )
   claim is_kept(way + [reading], kept, entries)
   claim lists_after(way + [reading]) == lists_after(way).after(reading)
-
-  read_one_more(way + [reading], way.size, entries)
-  prove every at in 0..way.size + 1 { (way + [reading])[..at] == way[..at] }
-}
-
-proof fn start_is_kept(way: [Reading], size: Int, kept: [Layer], entries: [Entry]) {
-  require is_kept(way, kept, entries), 0 <= size <= way.size
-  claim is_kept(way[..size], kept, entries)
 }
 
 proof fn can_be_finished(start: [Reading], kept: [Layer], entries: [Entry]) {
@@ -193,12 +178,10 @@ proof fn can_be_finished(start: [Reading], kept: [Layer], entries: [Entry]) {
   }
 
   at = start.size
-  prove passes_through(start[..at], kept[at], entries) and start[..at] == start
   if at < entries.size
       and entries[at].label.readings.first_where(
         it => stays_kept(lists_after(start), it, kept[at], entries[at], kept[at + 1])
       ) is some(reading) {
-    keep_one_more(start, reading, kept, entries)
     can_be_finished(start + [reading], kept, entries)
   }
 }
@@ -265,9 +248,6 @@ proof fn reach_one_more(
       is_reached(lists_after(way[..at]), at, kept, entries)
         and steps_to(lists_after(way[..at]), lists_after(way), kept[at], entries[at], kept[at + 1])
     }
-  } by {
-    start_is_kept(way, at, kept, entries)
-    read_one_more(way, at, entries)
   }
 
   prove every way: List<Reading> {
@@ -321,8 +301,6 @@ proof fn kept_rivals_are_best(placements: [Placement], kept: [Layer], entries: [
   } by {
     prove every way: List<Reading> {
       if is_best(way, entries) { is_kept(way[..at + 1], kept, entries) }
-    } by {
-      start_is_kept(way, at + 1, kept, entries)
     }
 
     prove every start: List<Reading> {

@@ -44,11 +44,6 @@ proof fn clean_pairs_make_a_sound_bill(pairs: [Pair], english: Side, french: Sid
   claim is_sound_bill(english, french)
 
   same_order_same_outline(english.version, french.version)
-  prove every at, provision in english.version.provisions {
-    any pair in pairs {
-      pair.address == provision.address and pair.english == at and pair.french == at
-    }
-  }
 }
 
 // `other` has all of the version's provisions, in the same order.
@@ -67,16 +62,11 @@ proof fn same_order_same_outline(first: Version, second: Version) {
     second.provisions[at].address == provision.address
   }
 
-  prove every at, it in first.provisions { second.positions[it.address] >= at } by {
-    comes_no_sooner(first, second, at)
-  }
+  prove every at, it in first.provisions { second.positions[it.address] >= at }
 
-  prove every at, it in second.provisions { first.positions[it.address] >= at } by {
-    comes_no_sooner(second, first, at)
-  }
+  prove every at, it in second.provisions { first.positions[it.address] >= at }
 
   if first.provisions.size > 0 { comes_no_sooner(first, second, first.provisions.size - 1) }
-  if second.provisions.size > 0 { comes_no_sooner(second, first, second.provisions.size - 1) }
 }
 
 proof fn comes_no_sooner(version: Version, other: Version, at: Int) {
