@@ -57,20 +57,29 @@ repeated or out of sequence. [NOTES.md](NOTES.md) has more on those, and the fin
 - A mention whose words aren't in the table of phrases, such as "s. 5" or "the following section".
 
 ## What's proved
-These hold once the provisions and references have been read from the text:
-- Every provision of either version is paired once, with the one at the same address. So an
-  inserted provision can't shift any other.
-- A provision is marked missing from a version exactly when it has no partner there.
-- Given the provisions from a range's first to its last, expanding it reaches all of them and no
-  others. It leaves out those that the last is only a part of.
-- The references of two paired provisions are said to differ exactly when one reaches something that
-  the other doesn't. A provision with no words of its own counts the same as all of its parts.
-- The versions agree only if every provision has a partner, no label was left ambiguous, and no
-  reference was found to be broken.
+The proofs start once the text has been divided into labels and words, and they cover runs that
+finish. The rules are numbered as in [NOTES.md](NOTES.md).
+
+| Rule | Proved | Where the proof stops |
+|-|-|-|
+| 1 | The labels are read in a way that has the fewest faults, by the weights in NOTES.md. A label is ambiguous exactly when an equally good way reads it at another level, and it's then reported with two readings. | Which readings a label can have, and the outer labels of the two addresses that are shown. That the second is itself one of the best readings. |
+| 2 | A provision is paired with the one at the same address, whatever else either version has. | That inserting a provision leaves the others' addresses alone. |
+| 3 | Each label becomes a provision. Each provision of either version has one row, which holds both versions of it, and calls it missing from a version exactly when it isn't there. | Printing the rows, and where a row with no partner goes. |
+| 4 | Two paired provisions' references are said to differ exactly when one reaches something that the other doesn't. A provision with no words of its own counts the same as all of its parts, however deep. So references that pass never reach a provision's words in only one language. | Finding the mentions, and the address that each one names. |
+| 5 | Given its two ends, a range reaches every provision from the first to the end of the last, apart from those that the last is only a part of, and nothing else. A backward range, or a provision that isn't there, is marked as broken. | Reading its ends from the text, applying a container such as "of sections 3 to 5", and ranges in other Acts. |
+| 6 | The versions agree exactly when they have the same provisions in the same order, no label is ambiguous, repeated or out of sequence, and no reference that was found is broken or differs. A check exits with 0 only then. | All of the above. Also the printed verdict, and which row a fault in order or numbering is reported on. |
 
 ## What's only tested
-Dividing the text into provisions, inferring the nesting and its ambiguities, finding references and
-what they reach, checking the order and numbering, and printing the outline. The tests have written
-cases, a comparison with trying every reading of the labels, generated bills that are wrapped at
-random widths, and a bill of 90,000 provisions, which takes a few seconds. That no two provisions of
-a version get the same address is checked at run time.
+Dividing the text into provisions, and everything in that last column. Besides written cases:
+- The nesting is compared with a model that has its own weights and tries every reading.
+- Generated bills are wrapped at random widths, and have to be read as they were built. They have all
+  six levels, inserted and wordless provisions, ambiguous labels, headings, closing words, and
+  references that are relative, external or across parents.
+- Each built-in phrase is tried in a sentence.
+- Bills with random faults go through the whole command, with and without `--problems`, to check the
+  outline's rows, problems and counts, and the exit code.
+- A bill of 90,000 provisions goes through the built program, in a few seconds.
+
+## What's checked at run time
+That no two provisions of a version get the same address, and that the search for the nesting finds
+some way to read the labels. If either failed, the command would stop with a panic.
