@@ -148,3 +148,7 @@ test "the preamble's references are compared too" {
   expect problems_of("Whereas section 1 says so.\n1 A.", "Attendu que.\n1 A.")
     == ["preamble: references differ\n  only the English reaches 1, by \"section 1\""]
 }
+
+test "a missing provision is found in files whose lines end with CR alone" {
+  expect problems_of("1 A.\r2 B.\r3 C.\r", "1 A.\r2 B.\r") == ["3: missing from the French"]
+}
