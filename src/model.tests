@@ -136,3 +136,19 @@ test "a range is expanded by the provisional reading of an ambiguous label" {
   expect rows[4].english?.rival?.written() == "1(i)(i.1)"
   expect rows[6].shared_targets.map(it => it.written()) == ["1(h)", "1(i)", "1(i.1)", "1(j)"]
 }
+
+// What a reader is told about each provision, apart from its words and where they are.
+fn findings(rows: [Row]) -> List<Text> {
+  rows.map(row => "{row.address.written()} {row.shared_targets} {row.problems}")
+}
+
+test "a bill reads the same with any of Unicode's line breaks" (moves: List<Move>, width: Width) {
+  set_time_limit(120s)
+  items = drafts.build(moves.first_items(6), true)
+  (english, french) = (drafts.write(items, false, width), drafts.write(items, true, width))
+  expected = findings(rows_of(english, french))
+  for ending in ["\r\n", "\r", "\u{b}", "\u{c}", "\u{85}", "\u{2028}", "\u{2029}", "\n\u{c}"] {
+    expect findings(rows_of(english.replace("\n", ending), french.replace("\n", ending)))
+      == expected
+  }
+}
