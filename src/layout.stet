@@ -180,9 +180,21 @@ fn Splitter.add_line(edit self, raw_line: Str, line_number: Int) {
   @is_mid_sentence = @loose.is_empty() and not ends_sentence(line)
 }
 
+// Word processors leave these in the text that they export. Editors don't number lines by them.
+fn is_inner_break(c: Char) -> Bool { c is '\u{b}' | '\u{c}' | '\u{85}' | '\u{2028}' | '\u{2029}' }
+
 pub fn split(text: Str, table: Table) -> Layout {
-  var splitter = Splitter { table }
-  for index, line in text.trim_prefix("\u{feff}").lines() { splitter.add_line(line, index + 1) }
+  var splitter = Splitter { table }, line_number = 0
+  for up_to_feed in text.lines() {
+    for line in up_to_feed.trim_end().split('\r') {
+      line_number += 1
+
+      // A page break at either end of a line doesn't make a blank line.
+      for part in unicode.split_where(unicode.trim_where(line, is_inner_break), is_inner_break) {
+        splitter.add_line(part, line_number)
+      }
+    }
+  }
 
   splitter.flush()
   splitter.layout

@@ -19,6 +19,11 @@ test "a byte-order mark, CR LF and no-break spaces make no difference" {
   expect passages("\u{feff}1\u{a0}Un\u{202f}:\r\na)\u{2003}x\r\n") == "1=Un :|(a)=x"
 }
 
+test "lines are numbered as an editor numbers them" {
+  layout = samples.english("1 A.\r2 B.\r\n3 C.\u{b}4 D.\n\u{c}5 E.\r\r6 F.")
+  expect layout.passages.map(it => it.line) == [1, 2, 3, 3, 4, 6]
+}
+
 test "a wrapped line that starts with a number isn't a section" {
   expect passages("1 Within\n30 days.") == "1=Within 30 days."
   expect passages("1 In Schedule\n2.") == "1=In Schedule 2."
