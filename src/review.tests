@@ -152,3 +152,9 @@ test "the preamble's references are compared too" {
 test "a missing provision is found in files whose lines end with CR alone" {
   expect problems_of("1 A.\r2 B.\r3 C.\r", "1 A.\r2 B.\r") == ["3: missing from the French"]
 }
+
+test "an invisible character hides neither a label nor a reference" {
+  expect problems_of("1 A.\n\u{feff}2 B.", "1 A.") == ["2: missing from the French"]
+  expect problems_of("1 See sec\u{ad}tion 1.", "1 Rien.")
+    == ["1: references differ\n  only the English reaches 1, by \"section 1\""]
+}
