@@ -152,3 +152,20 @@ test "a bill reads the same with any of Unicode's line breaks" (moves: List<Move
       == expected
   }
 }
+
+test "a bill reads the same with invisible characters anywhere in it" (
+  moves: List<Move>,
+  spacing: u8,
+) {
+  set_time_limit(120s)
+  items = drafts.build(moves.first_items(6), true)
+  (english, french) = (drafts.write(items, false, 40), drafts.write(items, true, 40))
+  invisible = "\u{ad}\u{200b}\u{200e}\u{2060}\u{feff}".char_list()
+  var marked = ""
+  for at, c in french.char_list() {
+    marked.push_char(c)
+    if at % (spacing % 8 + 1) == 0 { marked.push_char(invisible[at % invisible.size]) }
+  }
+
+  expect rows_of(english, marked) == rows_of(english, french)
+}
