@@ -160,6 +160,13 @@ fn Splitter.look_for_closing(edit self, indent: Int) {
   }
 }
 
+// Leaves out soft hyphens, zero-width spaces and the like.
+fn visible(line: Str) -> Text {
+  if line.is_ascii() { return line }
+
+  unicode.split_where(line, unicode.is_default_ignorable).join("")
+}
+
 fn Splitter.add_line(edit self, raw_line: Str, line_number: Int) {
   line = unicode.words(raw_line).join(" ")
   indent = unicode.split_prefix_where(raw_line, c => c.is_space()).0.char_count()
@@ -191,7 +198,7 @@ pub fn split(text: Str, table: Table) -> Layout {
 
       // A page break at either end of a line doesn't make a blank line.
       for part in unicode.split_where(unicode.trim_where(line, is_inner_break), is_inner_break) {
-        splitter.add_line(part, line_number)
+        splitter.add_line(visible(part), line_number)
       }
     }
   }
