@@ -158,3 +158,7 @@ test "an invisible character hides neither a label nor a reference" {
   expect problems_of("1 See sec\u{ad}tion 1.", "1 Rien.")
     == ["1: references differ\n  only the English reaches 1, by \"section 1\""]
 }
+
+test "a line can wrap at the hyphen of sous-alinéa" {
+  expect problems_of("1 (a) (i) See subparagraph (i).", "1 a) (i) Voir le sous-\nalinéa (i).") == []
+}
