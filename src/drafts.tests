@@ -253,12 +253,13 @@ pub fn references(items: [Item]) -> List<List<Text>> {
   )
 }
 
+// A line may end at a space or after a hyphen.
 fn wrapped(labels: Str, words: Str, indent: Int, width: Int) -> Text {
   margin = " ".repeat(indent)
   var text = "", line: Text = labels
-  for word in words.words() {
+  for word in words.replace("-", "- ").words() {
     if line.size + word.size > width { text.add("{margin}{replace(edit line, "")}\n") }
-    line.add(if line.is_empty() { word } else { " {word}" })
+    line.add(if line.is_empty() or line.ends_with("-") { word } else { " {word}" })
   }
 
   "{text}{margin}{line}\n"
