@@ -76,8 +76,14 @@ fn lead_of(text: Str) -> Lead {
   if after.words().count() <= 1 { :ends_item } else { :silent }
 }
 
+// A line may wrap in the middle of "sous-alinéa".
+fn ends_mid_word(text: Str) -> Bool {
+  start = text.strip_suffix("-") else text.strip_suffix("\u{2010}") else return false
+  not unicode.split_suffix_where(start, unicode.is_letter).1.is_empty()
+}
+
 pub fn add_words(edit text: Text, words: Str) {
-  if not text.is_empty() and not words.is_empty() { text.push(' ') }
+  if not text.is_empty() and not words.is_empty() and not ends_mid_word(text) { text.push(' ') }
   text.add(words)
 }
 
