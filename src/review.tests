@@ -162,3 +162,7 @@ test "an invisible character hides neither a label nor a reference" {
 test "a line can wrap at the hyphen of sous-alinéa" {
   expect problems_of("1 (a) (i) See subparagraph (i).", "1 a) (i) Voir le sous-\nalinéa (i).") == []
 }
+
+test "a missing provision is found when no space follows its label" {
+  expect problems_of("1 (1)One.\n(2)Two.", "1 (1)Un.") == ["1(2): missing from the French"]
+}
