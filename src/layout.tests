@@ -83,3 +83,10 @@ test "a provision can start just after a reference" {
   )
   expect samples.english(text).passages.size == 2
 }
+
+test "every provision is found, however its label is set off from its words" {
+  words = each("The bee.", "É.", "“Bee” means a bee.", "« abeille » Bee.", "[Repealed]")
+  (gap, period) = (each("", " ", "\t"), each(".", ". ", ".—", ".–", ".-"))
+  expect passages("1.{gap}One.\n2{period}(1){gap}{words}\n(2){gap}{words}\n(a){gap}x;\nb){gap}y.")
+    == "1=One.|2=|(1)={words}|(2)={words}|(a)=x;|(b)=y."
+}
