@@ -42,17 +42,24 @@ fn read_opening(line: Str) -> Opening? {
     rest = rest[found.size..]
     if is_section and rest.starts_with(".") {
       has_period = true
-      rest = rest[1..]
+      rest = unicode.split_prefix_where(rest[1..], c => c is '-' | '–' | '—').1
     }
 
-    // A label has to stand apart from what follows it, unlike the one in "(2), the Minister".
-    if rest.is_empty() or rest.starts_with(" ") {
+    // A label has to stand apart from what follows it, unlike those in "(2), the Minister" and
+    // "1er". Before words, its own bracket or period is enough.
+    is_closed = has_period or not is_section
+    if rest.is_empty() or rest.starts_with(" ") or (is_closed and starts_with_words(rest)) {
       rest = rest.trim_start()
       opening = Opening { labels: found_labels, has_period, rest }
     }
   }
 
   opening
+}
+
+fn starts_with_words(text: Str) -> Bool {
+  (first, _) = text.decode_char(0) else return false
+  (unicode.is_letter(first) or first is '[' | '“' | '«') and labels.read(text) is none
 }
 
 fn Opening.section_number(self) -> Int? {

@@ -39,6 +39,7 @@ test "a section needn't be next in line, or come after a period" {
 
 test "a label with punctuation after it is part of a sentence" {
   expect passages("1 Under\n(2), it applies.") == "1=Under (2), it applies."
+  expect passages("1 Selon\n(2)a), oui.\n2e essai.") == "1=Selon (2)a), oui. 2e essai."
 }
 
 test "a heading goes with the provision below it" {
