@@ -166,3 +166,8 @@ test "a line can wrap at the hyphen of sous-alinéa" {
 test "a missing provision is found when no space follows its label" {
   expect problems_of("1 (1)One.\n(2)Two.", "1 (1)Un.") == ["1(2): missing from the French"]
 }
+
+test "a section is found after a repealed one, and may start with a quotation" {
+  expect problems_of("1 [Repealed]\n2\nTwo.", "1 [Abrogé]") == ["2: missing from the French"]
+  expect problems_of("1 A × B\n2 “Bee” means a bee.", "1 A × B") == ["2: missing from the French"]
+}
