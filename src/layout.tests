@@ -91,3 +91,13 @@ test "every provision is found, however its label is set off from its words" {
   expect passages("1.{gap}One.\n2{period}(1){gap}{words}\n(2){gap}{words}\n(a){gap}x;\nb){gap}y.")
     == "1=One.|2=|(1)={words}|(2)={words}|(a)=x;|(b)=y."
 }
+
+test "a section and its heading are found, however the one above ends and it starts" {
+  above = each("One.", "“One.”", "[Repealed]", "[Repealed, 2001, c. 4, s. 2]", "[Repealed,\n2001]")
+  words = each("Two.", "[Two]", "“bee” means x.", "\"Bee\" means x.", "« abeille » X.")
+  (heading, number, gap) = (each("", "Heading\n"), each("2", "40"), each(" ", "\n"))
+  layout = samples.english("1 {above}\n{heading}{number}{gap}{words}")
+  expect layout.passages.map(it => "{it.heading}={it.text}").join("|")
+    == "={above.replace("\n", " ")}|{heading.trim()}={words}"
+  expect passages("1 A × B\n2 {words}") == "1=A × B|2={words}"
+}
