@@ -23,6 +23,9 @@ fn Passage.last_words(self) -> Str {
   if @closing is some(closing) { closing.text } else { @text }
 }
 
+// A note such as "[Repealed]" stands for a whole provision, and has no period.
+fn Passage.is_note(self) -> Bool { @text.starts_with("[") and @text.ends_with("]") }
+
 pub data Layout { preamble: Text = "", passages: List<Passage> = [] }
 
 // How far past the last section a number can be, and still look like part of the sequence.
@@ -67,8 +70,9 @@ fn Opening.section_number(self) -> Int? {
   if first.level == :section { first.ordinal } else { none }
 }
 
-fn starts_with_capital(text: Str) -> Bool {
-  text.trim_prefix("[").decode_char(0) is some((first, _)) and unicode.is_upper(first)
+fn starts_sentence(text: Str) -> Bool {
+  (first, _) = text.trim_prefix("[").decode_char(0) else return false
+  unicode.is_upper(first) or first is '"' | '“' | '«'
 }
 
 fn ends_sentence(line: Str) -> Bool {
@@ -111,7 +115,7 @@ fn Splitter.is_section(self, number: Int, opening: Opening) -> Bool {
     not @is_mid_sentence,
     (opening.has_period and not ends_it)
       or opening.labels.size > 1
-      or starts_with_capital(opening.rest),
+      or starts_sentence(opening.rest),
     0 <= number - @last_section <= near_sections,
   ]
   signs.count(sign => sign) >= 2
@@ -123,7 +127,7 @@ fn Splitter.is_wrapped_reference(self, line: Str, opening: Opening) -> Bool {
     mentions.runs_on(@layout.passages.last()?.last_words() else @layout.preamble, line, @table)
   } else {
     // These lines may be a heading, such as "Application of section".
-    not starts_with_capital(opening.rest) and mentions.runs_on(@loose, line, @table)
+    not starts_sentence(opening.rest) and mentions.runs_on(@loose, line, @table)
   }
 }
 
@@ -197,7 +201,8 @@ fn Splitter.add_line(edit self, raw_line: Str, line_number: Int) {
     if @is_mid_sentence or is_punctuated { @flush() }
   }
 
-  @is_mid_sentence = @loose.is_empty() and not ends_sentence(line)
+  is_finished = ends_sentence(line) or (@layout.passages.last() is some(last) and last.is_note())
+  @is_mid_sentence = @loose.is_empty() and not is_finished
 }
 
 // Word processors leave these in the text that they export. Editors don't number lines by them.

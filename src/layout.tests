@@ -28,6 +28,7 @@ test "a wrapped line that starts with a number isn't a section" {
   expect passages("1 Within\n30 days.") == "1=Within 30 days."
   expect passages("1 In Schedule\n2.") == "1=In Schedule 2."
   expect passages("1 Within\n2 days.") == "1=Within 2 days."
+  expect passages("1 One.\n40\nTwo.") == "1=One. 40 Two."
   expect passages("1 On\n30 June\n2027. Then\n2,000 more.") == "1=On 30 June 2027. Then 2,000 more."
 }
 
@@ -95,8 +96,8 @@ test "every provision is found, however its label is set off from its words" {
 test "a section and its heading are found, however the one above ends and it starts" {
   above = each("One.", "“One.”", "[Repealed]", "[Repealed, 2001, c. 4, s. 2]", "[Repealed,\n2001]")
   words = each("Two.", "[Two]", "“bee” means x.", "\"Bee\" means x.", "« abeille » X.")
-  (heading, number, gap) = (each("", "Heading\n"), each("2", "40"), each(" ", "\n"))
-  layout = samples.english("1 {above}\n{heading}{number}{gap}{words}")
+  (heading, number) = (each("", "Heading\n"), each("2 ", "2\n", "40 "))
+  layout = samples.english("1 {above}\n{heading}{number}{words}")
   expect layout.passages.map(it => "{it.heading}={it.text}").join("|")
     == "={above.replace("\n", " ")}|{heading.trim()}={words}"
   expect passages("1 A × B\n2 {words}") == "1=A × B|2={words}"
