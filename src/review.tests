@@ -171,3 +171,14 @@ test "a section is found after a repealed one, and may start with a quotation" {
   expect problems_of("1 [Repealed]\n2\nTwo.", "1 [Abrogé]") == ["2: missing from the French"]
   expect problems_of("1 A × B\n2 “Bee” means a bee.", "1 A × B") == ["2: missing from the French"]
 }
+
+test "an item isn't taken into the reference that ends the line above" {
+  expect problems_of(
+    "1 (a) Under:\n(i) subparagraph (i), or\n(ii) section 1.",
+    "1 a) Au titre :\n(i) du sous-alinéa (i),\n(ii) de l’article 1.",
+  ) == []
+  expect problems_of(
+    "1 (a) Under paragraph (a), if that paragraph\n(i) applies.",
+    "1 a) Selon l’alinéa a), si cet alinéa :\n(i) s’applique.",
+  ) == []
+}
