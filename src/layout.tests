@@ -102,3 +102,19 @@ test "a section and its heading are found, however the one above ends and it sta
     == "={above.replace("\n", " ")}|{heading.trim()}={words}"
   expect passages("1 A × B\n2 {words}") == "1=A × B|2={words}"
 }
+
+test "every item is found, whatever reference ends the line above it" {
+  above = each("sous-alinéa (i)", "sous-alinéas 3a)(i) et (iv)", "alinéa b)", "article 3")
+  start = each("de l’article 1", "du paragraphe (2)", "du Code", "de l’annexe", "à l’alinéa a)")
+  label = each("(ii)", "c)")
+  expect samples.french("(i) {above},\n{label} {start}.").passages.size == 2
+}
+
+test "a list can open straight after any provision that's named without a label" {
+  nouns = ["section", "subsection", "paragraph", "subparagraph"]
+  firsts = ["(1)", "(a)", "(i)", "(A)", "(I)"]
+  (word, outer) = (each("this", "that", "the preceding", "the next"), each(0..4))
+  for first in firsts[outer..] {
+    expect samples.english("1 If {word} {nouns[outer]}\n{first} applies.").passages.size == 2
+  }
+}
