@@ -120,12 +120,22 @@ pub fn runs_on(above: Str, line: Str, table: Table) -> Bool {
   before = tokens.split(joined[mention.start..above.size])
   after = tokens.split(joined[above.size..mention.end])
 
-  // The words that open a list may end with "under that subsection", just before (a).
+  // The words that open a list may end with "each subsection" just before (a), or with "that
+  // paragraph" just before (i).
   if table.longest(before.last_items(1), _ => true)?.meaning is some(:labeled(level)) {
-    return after[0].label is some(label) and label.readings.any(it => not level.is_above(it.level))
+    label = after[0].label else return false
+    inner = label.readings.filter(it => level.is_above(it.level))
+    opens_list = inner.size == label.readings.size
+      or (inner.any(it => it.ordinal == 1) and find(above, table).any(it => it.end == above.size))
+    return not opens_list
   }
 
+  if before.last_items(2).all(word => word.key != ",") { return true }
+
   // An item of a list may end with "paragraph 3(a), or". So after a comma, the mention has to go on
-  // past the label.
-  before.last_items(2).all(word => word.key != ",") or after.any(word => word.label is none)
+  // past the label. A comma alone doesn't bring in a mention's last label, so then more must
+  // follow.
+  at = after.find_where(word => word.label is none) else return false
+  var rest = Reader { words: after, table, at }
+  before.last()?.key != "," or rest.eat_separator() or rest.eat(:range)
 }
