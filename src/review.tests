@@ -182,3 +182,13 @@ test "an item isn't taken into the reference that ends the line above" {
     "1 a) Selon l’alinéa a), si cet alinéa :\n(i) s’applique.",
   ) == []
 }
+
+test "a list of references goes on past a description or \"inclusive\"" {
+  (english, french) = each(
+    ("subsection 1(1) (fees) or (2) (hives)", "le paragraphe 1(1) (droits)"),
+    ("subsections 1(1) to (1) inclusive and (2)", "le paragraphe 1(1)"),
+  )
+  problems = problems_of_references(english, french)
+  expect problems.size == 1 and problems[0].contains("only the English reaches 1(2),")
+  expect problems_of_references("section 235 (murder) of the Code", "l’article 235 du Code") == []
+}
