@@ -112,3 +112,23 @@ test "\"that section\" follows the order of the text, around closing words" {
 test "\"that section\" doesn't go back past the start of its own section" {
   expect reached_by_each("1 See section 2.\n2 See that section.") == ["2", ""]
 }
+
+test "words set aside in a mention don't change what it reaches" {
+  // A description may stand at each *, and either that or "inclusive" at each +.
+  shape = each(
+    "section 1*, 2* or 3*",
+    "sections 1* to 2+ and 3*",
+    "paragraph (a)* of subsections (1)* to (2)+ of section 2*",
+    "sections 7 to 9+ of the Code",
+    "section 3* or section 7* of the Code",
+  )
+  expected = reached(shape.replace("*", "").replace("+", ""))
+  aside = each("", " (fees)", " (fees, and 30 hives (if any) of the Crown)")
+  ending = each(aside, " inclusive", ", inclusive,", " (inclusive)")
+  expect reached(shape.replace("*", aside).replace("+", ending)) == expected
+}
+
+test "a mention in brackets is found, and so is the rest of the one around it" {
+  expect reached("sections 1 (despite subsection (2) (fees) or (1.1)) and 3") == "1 3; 2(2) 2(1.1)"
+  expect reached("sections 1 (despite subsection\n(2) there) and 3") == "1 3; 2(2)"
+}
