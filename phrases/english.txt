@@ -31,6 +31,9 @@ next paragraph: next paragraph
 list: and | or | nor | and/or
 range: to | through | - | –
 
+# What may follow a range without changing it.
+inclusive: inclusive | inclusively
+
 # What leads to the container, as in "paragraph (a) of subsection (2)".
 of: of | of the
 

@@ -27,6 +27,8 @@ next paragraph: alinéa suivant
 list: et | ou | ni | et/ou
 range: à | - | –
 
+inclusive: inclusivement | inclus
+
 of: de | de la | de l' | du | des
 
 elsewhere: loi | lois | code | règlement | règles | charte | convention | accord | traité

@@ -20,10 +20,15 @@ pub fn Reader.eat(edit self, link: Link) -> Bool {
   true
 }
 
+fn Reader.eat_comma(edit self) -> Bool {
+  is_comma = @words.get(@at)?.key == ","
+  if is_comma { @at += 1 }
+  is_comma
+}
+
 // Reads a comma, a word such as "and", or both.
 pub fn Reader.eat_separator(edit self) -> Bool {
-  has_comma = @words.get(@at)?.key == ","
-  if has_comma { @at += 1 }
+  has_comma = @eat_comma()
   @eat(:list) or has_comma
 }
 
@@ -55,10 +60,26 @@ fn Reader.read_spans(edit self, level: Level) -> List<Span>? {
 
     latest = ahead.read_later_chain(level, level_of(latest)) else break
     @at = ahead.at
-    if is_range { spans[spans.size - 1].last = latest } else { spans.push(Span { first: latest }) }
+    if is_range {
+      spans[spans.size - 1].last = latest
+      @skip_inclusive()
+    } else {
+      spans.push(Span { first: latest })
+    }
   }
 
   spans
+}
+
+// The word may have commas around it, as in "sections 7 to 9, inclusive, of the Code". The second
+// is left if a list might need it.
+fn Reader.skip_inclusive(edit self) {
+  var ahead = copy self
+  _ = ahead.eat_comma()
+  if not ahead.eat(:inclusive) { return }
+
+  @at = ahead.at
+  if ahead.eat_comma() and ahead.eat(:of) { @at += 1 }
 }
 
 pub fn level_of(chain: Chain) -> Level { chain[chain.size - 1].level }

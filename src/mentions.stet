@@ -2,7 +2,7 @@
 import ./citations { Citation, Reader }
 import ./labels { Level }
 import ./phrases { Table }
-import ./tokens
+import ./tokens { Token }
 
 pub data Mention {
   citations: List<Citation>,  // From the inside out, as in "paragraph (a) of subsection (2)".
@@ -14,8 +14,30 @@ pub data Mention {
 // What stands between one mention and the next.
 type Gap = conjunction | comma | other
 
+// Returns them in the order in which they start.
 pub fn find(text: Str, table: Table) -> List<Mention> {
-  words = tokens.split(text)
+  var mentions = split_asides(tokens.split(text)).flat_map(words => find_in(words, table))
+  mentions.sort_by(mention => mention.start)
+  mentions
+}
+
+// Words in brackets after a label are an aside, as in "section 1 (fees) or 2". This returns each
+// aside, and then the text without them, so that each can be read on its own.
+fn split_asides(take words: List<Token>) -> List<List<Token>> {
+  var asides = List<List<Token>>(), rest = List<Token>(), open_brackets = List<Int>()
+  for word in take words {
+    if word.key == "(" { open_brackets.push(rest.size) }
+    opened = if word.key == ")" { open_brackets.pop() } else { none }
+    rest.push(word)
+    if opened is some(at) and rest.get(at - 1)?.label is not none {
+      asides.push(rest.split_off(at))
+    }
+  }
+
+  asides + [rest]
+}
+
+fn find_in(words: [Token], table: Table) -> List<Mention> {
   var reader = Reader { words, table }, mentions = List<Mention>(), gaps = List<Gap>()
   while reader.at < words.size {
     if read_mention(edit reader) is some(mention) {
@@ -116,7 +138,7 @@ fn has_section_number(mention: Mention) -> Bool {
 // Returns whether a mention that starts in `above` takes the label that `line` starts with.
 pub fn runs_on(above: Str, line: Str, table: Table) -> Bool {
   joined = "{above} {line}"
-  mention = find(joined, table).first_where(it => it.start < above.size < it.end) else return false
+  mention = find(joined, table).last_where(it => it.start < above.size < it.end) else return false
   before = tokens.split(joined[mention.start..above.size])
   after = tokens.split(joined[above.size..mention.end])
 

@@ -103,6 +103,7 @@ test "each English phrase reaches what it says" {
 
   trial.check(:link(:list), "and|or|nor|and/or", "sections 1 * 3", "1 3")
   trial.check(:link(:range), "to|through|-|–", "sections 1 * 3", "1 2 3")
+  trial.check(:link(:inclusive), "inclusive|inclusively", "sections 1 to 2 * and 3", "1 2 3")
   trial.check(:link(:of), "of|of the", "subsection (1) * next section", "3(1)")
   titles = "Act|Code|Regulations|Rules|Charter|Convention|Agreement|Treaty|Statutes"
   trial.check(:link(:elsewhere), "{titles}|schedule|definition", "section 1 of the *", "external 1")
@@ -147,6 +148,7 @@ test "each French phrase reaches what it says" {
 
   trial.check(:link(:list), "et|ou|ni|et/ou", "les articles 1 * 3", "1 3")
   trial.check(:link(:range), "à|-|–", "les articles 1 * 3", "1 2 3")
+  trial.check(:link(:inclusive), "inclusivement|inclus", "les articles 1 à 2 * et 3", "1 2 3")
   trial.check(:link(:of), "de|de la|de l’|du|des", "le paragraphe (1) * article 3", "3(1)")
   titles = "Loi|lois|Code|Règlement|Règles|Charte|Convention|Accord|Traité"
   trial.check(:link(:elsewhere), "{titles}|annexe|définition", "l’article 1 de *", "external 1")
