@@ -192,3 +192,8 @@ test "a list of references goes on past a description or \"inclusive\"" {
   expect problems.size == 1 and problems[0].contains("only the English reaches 1(2),")
   expect problems_of_references("section 235 (murder) of the Code", "l’article 235 du Code") == []
 }
+
+test "this Act isn't taken for another" {
+  words = each("SECTION 1 OF THIS ACT", "section 1 of Part 1 and the regulations")
+  expect problems_of_references(words, "l’article 1") == []
+}
