@@ -44,3 +44,20 @@ test "one title can serve a list of mentions" {
   first = each("Despite section 3,", "section 3 of this Act or", "subsection (3) or")
   expect not in_english("{first} section 7 of the Code")[0].starts_with("external")
 }
+
+test "a mention of this bill stays internal, in any case and whatever the sentence goes on to" {
+  (english, french) = each(
+    ("this Act", "de la présente loi"),
+    ("This Act", "de la Présente Loi"),
+    ("THESE REGULATIONS", "DU PRÉSENT RÈGLEMENT"),
+    ("Part 2", "de la partie 2"),
+    ("PART 2 OF THIS ACT", "DE LA PARTIE 2 DE LA PRÉSENTE LOI"),
+  )
+  (english_rest, french_rest) = each(
+    (" and the regulations", " et le règlement"),
+    (", the schedule", ", l’annexe"),
+    (" and to the agreement", " et à l’accord"),
+  )
+  expect in_english("section 5 of {english}{english_rest}") == ["section 5"]
+  expect in_french("l’article 5 {french}{french_rest}") == ["article 5"]
+}
