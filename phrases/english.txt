@@ -45,6 +45,9 @@ elsewhere: schedule | definition
 filler: the | that | those | same | former | of | and | to | on | for | in | under | respecting
 filler: chapter | ( | ) | , | ' | 's | - | –
 
+# What shows that the container is this bill after all, as in "section 5 of this Act".
+here: this | these
+
 # A word that shows that the number before it isn't a section, as in "section 5 or 30 days".
 unit: hour | hours | day | days | week | weeks | month | months | year | years | % | per cent
 unit: business days | calendar days | clear days | sitting days | working days | dollars

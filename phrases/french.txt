@@ -37,5 +37,7 @@ elsewhere: annexe | définition
 filler: le | la | l' | les | de | du | des | à | au | aux | ce | cet | cette | ces
 filler: même | ancien | ancienne | partie | section | chapitre
 
+here: présent | présente | présents | présentes
+
 unit: heure | heures | jour | jours | semaine | semaines | mois | an | ans | année | années
 unit: % | pour cent | $ | dollars

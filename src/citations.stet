@@ -20,6 +20,11 @@ pub fn Reader.eat(edit self, link: Link) -> Bool {
   true
 }
 
+pub fn Reader.is_at(self, link: Link) -> Bool {
+  var ahead = copy self
+  ahead.eat(link)
+}
+
 fn Reader.eat_comma(edit self) -> Bool {
   is_comma = @words.get(@at)?.key == ","
   if is_comma { @at += 1 }

@@ -87,11 +87,13 @@ fn innermost(citation: Citation) -> Level {
   }
 }
 
-// Reads as far as the word that ends a title, such as "Act". "this Act" isn't another's title,
-// because "this" isn't a filler.
+// Reads as far as the word that ends another's title, such as "Act". After "and" or a comma, that
+// word needs its capital, since "Part 1 and the regulations" isn't a title.
 fn eat_title(edit reader: Reader) -> Bool {
-  while reader.words.get(reader.at) is some(word) {
-    if reader.eat(:elsewhere) { return true }
+  var needs_capital = false
+  while reader.words.get(reader.at) is some(word) and not reader.is_at(:here) {
+    if reader.eat(:elsewhere) { return word.is_capitalized or not needs_capital }
+    if word.key == "," or reader.is_at(:list) { needs_capital = true }
     if reader.eat(:filler) { continue }
     if not word.is_capitalized and not word.is_number() { break }
     reader.at += 1

@@ -10,7 +10,8 @@ test "a phrase is found whatever its case and accents" {
   expect meaning_in(english, "Subsections (1)") == :labeled(:subsection)
   expect meaning_in(french, each("alinéa a)", "ALINEA a)")) == :labeled(:paragraph)
   expect meaning_in(french, "de l’article") == :link(:of)
-  expect meaning_in(english, each("", "sectional", "this")) is none
+  expect meaning_in(english, "this") == :link(:here)
+  expect meaning_in(english, each("", "sectional", "preceding")) is none
 }
 
 test "the longest phrase wins" {
@@ -109,6 +110,7 @@ test "each English phrase reaches what it says" {
   trial.check(:link(:elsewhere), "{titles}|schedule|definition", "section 1 of the *", "external 1")
   fillers = "the|that|those|same|former|of|and|to|on|for|in|under|respecting|chapter"
   trial.check(:link(:filler), "{fillers}|(|)|,|’|’s|-|–", "section 1 of Bees * Act", "external 1")
+  trial.check(:link(:here), "This|These", "section 1 of * Act", "1")
   days = "business days|calendar days|clear days|sitting days|working days"
   units = "hour|hours|day|days|week|weeks|month|months|year|years|%|per cent|dollars|{days}"
   trial.check(:link(:unit), units, "section 1 or 3 *", "1")
@@ -159,6 +161,7 @@ test "each French phrase reaches what it says" {
     "article 1 de * Loi",
     "external 1",
   )
+  trial.check(:link(:here), "Présent|Présente|Présents|Présentes", "article 1 de * Loi", "1")
   units = "heure|heures|jour|jours|semaine|semaines|mois|an|ans|année|années|%|pour cent|$|dollars"
   trial.check(:link(:unit), units, "l’article 1 ou 3 *", "1")
   trial.check_all_were_tried()
