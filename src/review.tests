@@ -197,3 +197,12 @@ test "this Act isn't taken for another" {
   words = each("SECTION 1 OF THIS ACT", "section 1 of Part 1 and the regulations")
   expect problems_of_references(words, "l’article 1") == []
 }
+
+test "the later labels of a list aren't dropped" {
+  (english, french) = each(
+    ("sections 1 of this Act and 9 of the Code", "les articles 1 de la présente loi et 8 du Code"),
+    ("section 1(1)(a) or (2)", "l’article 1(1)a)"),
+  )
+  problems = problems_of_references(english, french)
+  expect problems.size == 1 and problems[0].starts_with("2: references differ")
+}
