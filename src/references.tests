@@ -132,3 +132,30 @@ test "a mention in brackets is found, and so is the rest of the one around it" {
   expect reached("sections 1 (despite subsection (2) (fees) or (1.1)) and 3") == "1 3; 2(2) 2(1.1)"
   expect reached("sections 1 (despite subsection\n(2) there) and 3") == "1 3; 2(2)"
 }
+
+test "a list reaches what its members would reach alone, whatever their containers" {
+  (noun, first, second) = each(("section", "1", "3"), ("subsection", "2(1)", "2(2)"))
+  containers = ["this Act", "the Code", "the Act respecting bees and hives", "the schedule"]
+  (one, other) = ("{first} of {each(containers)}", "{second} of {each(containers)}")
+  expect reached("{noun}s {one}{each(",", " and", ", or")} {other}")
+    == "{reached("{noun} {one}")}; {reached("{noun} {other}")}"
+  expect reached(
+    "paragraphs (c) of subsection (1), (a) of subsection (2) and (b) of this subsection"
+  ) == "2(1)(c); 2(2)(a); 2(1)(b)"
+}
+
+test "a list can go on at any level from the one that it names to that of its latest label" {
+  nouns = ["section", "subsection", "paragraph", "subparagraph"]
+  later = ["3", "(2)", "(c)", "(ii)"]
+  places = ["3", "2(2)", "2(1)(c)", "2(1)(b)(ii)"]
+  named = each(0..4)
+  for at in named..4 {
+    expect reached("{nouns[named]} 2(1)(b)(i) or {later[at]}") == "2(1)(b)(i) {places[at]}"
+  }
+}
+
+test "other numbers after a container aren't more of its list" {
+  rest =
+    each(", 1999", " and 3 of the members", ", Parts 1 and 2 of the Act", "; or 2 of the rules")
+  expect reached("section 5 of the Bees Act{rest}") == "external 5"
+}
