@@ -55,7 +55,7 @@ pub fn Reader.read_citation(edit self) -> Citation? {
   citation
 }
 
-fn Reader.read_spans(edit self, level: Level) -> List<Span>? {
+pub fn Reader.read_spans(edit self, level: Level) -> List<Span>? {
   var latest = try @read_chain(level)
   var spans: List<Span> = [Span { first: latest }]
   loop {
@@ -89,11 +89,12 @@ fn Reader.skip_inclusive(edit self) {
 
 pub fn level_of(chain: Chain) -> Level { chain[chain.size - 1].level }
 
-// A lone label only goes on with a list if it's of the same kind as the one before it, or of the
-// kind that the list was said to be. So "subsection (2), 3 members" names one provision.
+// A lone label only goes on with a list if it's of the same kind as the one before it, the kind
+// that the list was said to be, or one between. So "subsection (2), 3 members" names one provision.
 fn Reader.read_later_chain(edit self, named: Level, previous: Level) -> Chain? {
   var best: Chain? = none, end = @at
-  for level in [previous, named] {
+  between = Level.all.filter(level => named.is_above(level) and level.is_above(previous))
+  for level in [previous, named] + between {
     var ahead = copy self
     chain = ahead.read_chain(level) else continue
     if chain.size == 1 and level_of(chain) != level { continue }

@@ -39,11 +39,19 @@ fn split_asides(take words: List<Token>) -> List<List<Token>> {
 
 fn find_in(words: [Token], table: Table) -> List<Mention> {
   var reader = Reader { words, table }, mentions = List<Mention>(), gaps = List<Gap>()
-  while reader.at < words.size {
-    if read_mention(edit reader) is some(mention) {
+  var open_list: Level? = none  // The level of a list that a container has interrupted.
+  while words.get(reader.at) is some(word) {
+    if (read_mention(edit reader) else resume_list(edit reader, open_list)) is some(mention) {
+      open_list = if has_container(mention, reader) {
+        innermost(mention.citations[0])
+      } else {
+        none
+      }
+
       mentions.push(mention)
       gaps.push(gap_after(reader))
     } else {
+      if word.label is not none or word.key is "." | ";" | ":" { open_list = none }
       reader.at += 1
     }
   }
@@ -54,7 +62,35 @@ fn find_in(words: [Token], table: Table) -> List<Mention> {
 
 fn read_mention(edit reader: Reader) -> Mention? {
   start = reader.words[reader.at].start
-  var found: List<Citation> = [try reader.read_citation()], is_external = false
+  citation = try reader.read_citation()
+  read_containers(edit reader, citation, start)
+}
+
+// Each member of a list may have a container, as in "sections 1 of this Act and 9 of the Code".
+fn resume_list(edit reader: Reader, open_list: Level?) -> Mention? {
+  level = try open_list
+  var ahead = copy reader
+  if not ahead.eat_separator() { return none }
+
+  start = (try ahead.words.get(ahead.at)).start
+  citation = Citation.listed(try ahead.read_spans(level))
+  mention = read_containers(edit ahead, citation, start)
+  if innermost(citation) != level or not has_container(mention, ahead) { return none }
+
+  reader.at = ahead.at
+  mention
+}
+
+// "of this Act" counts too, though it isn't part of the mention.
+fn has_container(mention: Mention, after: Reader) -> Bool {
+  var ahead = copy after
+  mention.is_external
+    or mention.citations.size > 1
+    or (ahead.eat(:of) and ahead.eat(:here) and ahead.eat(:elsewhere))
+}
+
+fn read_containers(edit reader: Reader, first: Citation, start: Int) -> Mention {
+  var found: List<Citation> = [first], is_external = false
   while not is_external {
     var ahead = copy reader
     if not ahead.eat(:of) { break }
