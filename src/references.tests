@@ -159,3 +159,8 @@ test "other numbers after a container aren't more of its list" {
     each(", 1999", " and 3 of the members", ", Parts 1 and 2 of the Act", "; or 2 of the rules")
   expect reached("section 5 of the Bees Act{rest}") == "external 5"
 }
+
+test "\"that section\" goes back past a mention of a subsection" {
+  expect reached("section 1, despite subsection (2), if that section") == "1; 2(2); 1"
+  expect reached("subsection (2), despite section 1, if that subsection") == "2(2); 1; 2(2)"
+}
