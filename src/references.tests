@@ -164,3 +164,24 @@ test "\"that section\" goes back past a mention of a subsection" {
   expect reached("section 1, despite subsection (2), if that section") == "1; 2(2); 1"
   expect reached("subsection (2), despite section 1, if that subsection") == "2(2); 1; 2(2)"
 }
+
+// What each mention names, or "-" if it names nothing at that level.
+table Earlier | words: Str                       | section: Str | subsection: Str | paragraph: Str {
+  whole       | "section 1"                      | "1"          | "-"             | "-"
+  external    | "section 7 of the Act"           | "external 7" | "-"             | "-"
+  nearby      | "subsection (1.1)"               | "-"          | "2(1.1)"        | "-"
+  short       | "paragraph (c)"                  | "-"          | "-"             | "2(1)(c)"
+  full        | "paragraph 2(2)(a)"              | "2"          | "2(2)"          | "2(2)(a)"
+  next        | "the next section"               | "2.1"        | "-"             | "-"
+  own         | "this section"                   | "-"          | "-"             | "-"
+  contained   | "subsection (2) of this section" | "-"          | "2(2)"          | "-"
+}
+
+test "\"that\" reaches the latest provision that was named at its level" (drawn: List<Earlier>) {
+  earlier = [Earlier.full] + drawn.first_items(5)
+  for at, noun in ["section", "subsection", "paragraph"] {
+    named = earlier.map(it => "{[it.section, it.subsection, it.paragraph][at]}")
+    found = reached("{earlier.map(it => it.words).join(" despite ")} if that {noun}")
+    expect found.split_text("; ").last() == named.last_where(it => it != "-")
+  }
+}
