@@ -11,6 +11,14 @@ pub data Mention {
   end: Int,
 } where citations.size > 0
 
+// "subsection 5(2)" names a section, but "subsection (2)" and "this section" only stand in one.
+pub fn Mention.names(self, level: Level) -> Bool {
+  @citations.any(citation => match citation {
+    :listed(spans) => spans.any(span => span.first.any(reading => reading.level == level))
+    :relative(relation, named) => relation != :this and named == level
+  })
+}
+
 // What stands between one mention and the next.
 type Gap = conjunction | comma | other
 

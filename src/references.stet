@@ -17,22 +17,48 @@ pub type Flaw =
 
 pub data Reference { wording: Text, targets: List<Target> = [], flaws: List<Flaw> = [] }
 
-// Where a mention stands. `latest` is what the section last referred to, for "that subsection".
-type Context { version: read Version, position: Int, latest: Target? }
+// What the section has referred to so far, for "that subsection" to go back to.
+type Antecedents { named: Map<Level, Target> = Map(), latest: Target? = none }
+
+fn Antecedents.add(edit self, mention: Mention, targets: [Target]) {
+  @latest = targets.last() else @latest
+  for level in Level.all.filter(level => mention.names(level)) {
+    if targets.last_where(it => it.up_to(level) is not none) is some(target) {
+      @named[level] = target
+    }
+  }
+}
+
+// If no section was named, "that section" is the one around the latest reference.
+fn Antecedents.at(self, level: Level) -> Target? {
+  if @named.get(level) is some(target) { target.up_to(level) } else { (try @latest).up_to(level) }
+}
+
+fn Target.up_to(self, level: Level) -> Target? {
+  match self {
+    :internal(address) => :internal(try address.up_to(level))
+    :external(address) | :external_range(_, address) => :external(try address.up_to(level))
+  }
+}
+
+// Where a mention stands.
+type Context { version: read Version, position: Int, antecedents: read Antecedents }
 
 // Returns each provision's references, by its position.
 pub fn resolve_all(version: Version, table: Table) -> List<List<Reference>> {
-  var all = List.filled(version.provisions.size, List<Reference>()), latest: Target? = none
+  var all = List.filled(version.provisions.size, List<Reference>()), antecedents = Antecedents {}
   for piece in version.pieces {
     provision = version.provisions[piece.owner]
-    if provision.address.level() == :section and not piece.is_closing { latest = none }
+    if provision.address.level() == :section and not piece.is_closing {
+      antecedents = Antecedents {}
+    }
 
     heading: Str = if piece.is_closing { "" } else { provision.heading }
     for text in [heading, provision.text[piece.start..piece.end]] {
       for mention in mentions.find(text, table) {
-        context = Context { version, position: piece.owner, latest: copy latest }
+        context = Context { version, position: piece.owner, antecedents }
         reference = resolve(mention, text[mention.start..mention.end], context) else continue
-        latest = reference.targets.last() else latest
+        antecedents.add(mention, reference.targets)
         all[piece.owner].push(reference)
       }
     }
@@ -212,10 +238,7 @@ fn find_relative(relation: Relation, level: Level, context: Context) -> Target? 
     :this => :internal(try own)
     :previous => :internal(try context.version.neighbor(try own, -1))
     :next => :internal(try context.version.neighbor(try own, 1))
-    :that => match try context.latest {
-      :internal(address) => :internal(try address.up_to(level))
-      :external(address) | :external_range(_, address) => :external(try address.up_to(level))
-    }
+    :that => context.antecedents.at(level)
   }
 }
 
