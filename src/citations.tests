@@ -44,6 +44,7 @@ test "the word before a label says whether it's a letter or a numeral" {
   expect levels("paragraph (i)") == [:paragraph]
   expect levels("subparagraphs (i) and (v)") == [:subparagraph, :subparagraph]
   expect levels("subparagraph (i)(i)") == [:paragraph, :subparagraph]
+  expect levels("subparagraph (i)(A)") == [:subparagraph, :clause]
   expect levels("clause (i)(C)") == [:subparagraph, :clause]
   expect levels("paragraph (a)(i) or (c)") == [:paragraph, :subparagraph, :paragraph]
   expect levels("paragraph (c)(i) or (v)") == [:paragraph, :subparagraph, :subparagraph]
