@@ -61,3 +61,15 @@ test "a provision can be named without a label" {
   expect in_french("paragraphe précédent") == "previous subsection"
   expect in_english(each("that section 5", "section", "section of a road", "")) == "nothing"
 }
+
+test "labels are read at their own levels, whichever of them the word names" {
+  written = ["5", "(1)", "(h)", each("(i)", "(ii)", "(iv)", "(v)"), "(A)", each("(I)", "(IV)")]
+  for first in 0..6 {
+    for last in first..6 {
+      for named in first..=last {
+        expect levels("{Level.all[named].name} {written[first..last + 1].join("")}")
+          == Level.all[first..last + 1]
+      }
+    }
+  }
+}
