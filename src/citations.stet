@@ -141,10 +141,8 @@ fn Reader.read_chain(edit self, level: Level) -> Chain? {
 // Each label was first read at its outer level. But the word before them may say otherwise, as in
 // "subparagraph (i)" and "clause (i)(A)", so this moves them inward as far as that word allows.
 fn fit_to_level(edit readings: List<Reading>, written: [Label], level: Level) {
-  last = readings.size - 1
+  last = readings.find_last_where(it => not level.is_above(it.level)) else return
   named = written[last].readings.first_where(it => it.level == level) else return
-  if level.is_above(readings[last].level) { return }
-
   readings[last] = named
   for at in reverse 0..last {
     readings[at] = written[at].readings.last_where(it => it.level.is_above(readings[at + 1].level))
