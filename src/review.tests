@@ -206,3 +206,8 @@ test "the later labels of a list aren't dropped" {
   problems = problems_of_references(english, french)
   expect problems.size == 1 and problems[0].starts_with("2: references differ")
 }
+
+test "an amount isn't a section, and a section isn't an amount" {
+  expect problems_of_references("section 1, $2,000", "l’article 1, 2 000 $") == []
+  expect problems_of_references("section 1 hours of work", "les heures de l’article 1") == []
+}
