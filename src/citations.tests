@@ -73,3 +73,12 @@ test "labels are read at their own levels, whichever of them the word names" {
     }
   }
 }
+
+test "a list is the same with any amount after it, and a unit never takes its first label" {
+  (list, unit) = (each("5", "5 et 100", "5 à 7"), each("$", "%", "jours"))
+  amount = each("2", "2.5", "2,5", "2,25", "2,000", "2 000", "1 250 000,50")
+  expect in_french("articles {list}{each(",", " ou", " à")} {amount} {unit}")
+    == in_french("articles {list}")
+  expect in_french("cet article {amount} {unit}") == "that section"
+  expect in_french("article 5 {unit}") == "5"
+}
