@@ -45,7 +45,10 @@ pub fn Reader.read_citation(edit self) -> Citation? {
     // In "ensure that section 5 applies", the reference starts at "section".
     :relative(relation, level) => {
       var trial = copy ahead
-      if relation != :this and trial.read_chain(level) is not none { return none }
+      if relation != :this and not trial.is_at_amount() and trial.read_chain(level) is not none {
+        return none
+      }
+
       :relative(relation, level)
     }
     :link(_) => panic("links were left out")
@@ -92,6 +95,8 @@ pub fn level_of(chain: Chain) -> Level { chain[chain.size - 1].level }
 // A lone label only goes on with a list if it's of the same kind as the one before it, the kind
 // that the list was said to be, or one between. So "subsection (2), 3 members" names one provision.
 fn Reader.read_later_chain(edit self, named: Level, previous: Level) -> Chain? {
+  if @is_at_amount() { return none }
+
   var best: Chain? = none, end = @at
   between = Level.all.filter(level => named.is_above(level) and level.is_above(previous))
   for level in [previous, named] + between {
@@ -108,6 +113,21 @@ fn Reader.read_later_chain(edit self, named: Level, previous: Level) -> Chain? {
 
   @at = end
   best
+}
+
+// An amount is a number and its unit, such as "30 days", "2,5 %" or "2 000 $".
+fn Reader.is_at_amount(self) -> Bool {
+  var ahead = copy self
+  while @words.get(ahead.at) is some(digits) and digits.is_number() {
+    ahead.at += 1
+    if ahead.is_at(:unit) { return true }
+
+    has_comma = ahead.eat_comma()
+    next = @words.get(ahead.at) else break
+    if next.start > digits.end + 1 or not (has_comma or next.key.size == 3) { break }
+  }
+
+  false
 }
 
 fn ordinal_of(chain: Chain) -> Int { chain[chain.size - 1].ordinal }
@@ -131,7 +151,7 @@ fn Reader.read_chain(edit self, level: Level) -> Chain? {
     ahead.at += 1
   }
 
-  if readings.is_empty() or (@words[ahead.at - 1].is_number() and ahead.eat(:unit)) { return none }
+  if readings.is_empty() { return none }
 
   @at = ahead.at
   fit_to_level(edit readings, written, level)
