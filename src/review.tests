@@ -211,3 +211,12 @@ test "an amount isn't a section, and a section isn't an amount" {
   expect problems_of_references("section 1, $2,000", "l’article 1, 2 000 $") == []
   expect problems_of_references("section 1 hours of work", "les heures de l’article 1") == []
 }
+
+test "a neighbor can be called \"following\", or be a subparagraph" {
+  expect problems_of("1 See the following section.\n2 B.", "1 Voir l’article suivant.\n2 B.") == []
+  problems = problems_of(
+    "1 (a) (i) A;\n(ii) the preceding subparagraph;\n(iii) c.",
+    "1 a) (i) A;\n(ii) le sous-alinéa suivant;\n(iii) c.",
+  )
+  expect problems.size == 1 and problems[0].starts_with("1(a)(ii): references differ")
+}
