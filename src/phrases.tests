@@ -166,3 +166,9 @@ test "each French phrase reaches what it says" {
   trial.check(:link(:unit), units, "l’article 1 ou 3 *", "1")
   trial.check_all_were_tried()
 }
+
+test "each built-in table has every relation at every level" {
+  all = parse(each(english, french)).by_first_key.values().flat_map(it => it)
+  meaning = Meaning.relative(each(Relation.all), each(Level.all))
+  expect all.any(phrase => phrase.meaning == meaning)
+}
