@@ -54,7 +54,7 @@ repeated or out of sequence. [NOTES.md](NOTES.md) has more on those, and the fin
 - **Parts, Divisions and Schedules.** Their headings aren't compared, and nor is a mention of a whole
   one. "Part 1 applies" agrees with "La partie 2 s’applique".
 - The title of another Act. Only the labels in such a reference are compared.
-- A mention whose words aren't in the table of phrases, such as "s. 5" or "the following section".
+- A mention whose words aren't in the table of phrases, such as "s. 5" or "those sections".
 
 ## What's proved
 The proofs start once the text has been divided into labels and words, and they cover runs that

@@ -20,12 +20,20 @@ that section: that section
 that subsection: that subsection
 that paragraph: that paragraph
 that subparagraph: that subparagraph
+that clause: that clause
+that subclause: that subclause
 previous section: preceding section | previous section
 previous subsection: preceding subsection | previous subsection
 previous paragraph: preceding paragraph | previous paragraph
-next section: next section
-next subsection: next subsection
-next paragraph: next paragraph
+previous subparagraph: preceding subparagraph | previous subparagraph
+previous clause: preceding clause | previous clause
+previous subclause: preceding subclause | previous subclause
+next section: next section | following section
+next subsection: next subsection | following subsection
+next paragraph: next paragraph | following paragraph
+next subparagraph: next subparagraph | following subparagraph
+next clause: next clause | following clause
+next subclause: next subclause | following subclause
 
 # What joins labels. A comma always joins a list.
 list: and | or | nor | and/or

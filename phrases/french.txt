@@ -17,12 +17,20 @@ that section: cet article | même article
 that subsection: ce paragraphe | même paragraphe
 that paragraph: cet alinéa | même alinéa
 that subparagraph: ce sous-alinéa | même sous-alinéa
+that clause: cette division | même division
+that subclause: cette subdivision | même subdivision
 previous section: article précédent | précédent article
 previous subsection: paragraphe précédent | précédent paragraphe
 previous paragraph: alinéa précédent | précédent alinéa
+previous subparagraph: sous-alinéa précédent | précédent sous-alinéa
+previous clause: division précédente | précédente division
+previous subclause: subdivision précédente | précédente subdivision
 next section: article suivant
 next subsection: paragraphe suivant
 next paragraph: alinéa suivant
+next subparagraph: sous-alinéa suivant
+next clause: division suivante
+next subclause: subdivision suivante
 
 list: et | ou | ni | et/ou
 range: à | - | –

@@ -29,7 +29,13 @@ const bill = """
   1 One.
   2 (1) One.
   (2) (a) A;
-  (b) (i) (A) (I) HERE;
+  (b) (i) i;
+  (ii) (A) A;
+  (B) (I) I;
+  (II) HERE;
+  (III) III;
+  (C) C;
+  (iii) iii;
   (c) c.
   (3) Three.
   3 Three.
@@ -38,7 +44,7 @@ const bill = """
 // Tries a language's phrases in sentences, and remembers which it has tried.
 type Trial { table: Table, tried: List<Phrase> = [] }
 
-// Puts each of `spellings` in place of the * in `sentence`, which stands in 2(2)(b)(i)(A)(I).
+// Puts each of `spellings` in place of the * in `sentence`, which stands in 2(2)(b)(ii)(B)(II).
 fn Trial.check(edit self, meaning: Meaning, spellings: Str, sentence: Str, reached: Str) {
   for spelling in spellings.split('|') {
     text = bill.replace("HERE", sentence.replace("*", spelling))
@@ -52,7 +58,7 @@ fn Trial.check(edit self, meaning: Meaning, spellings: Str, sentence: Str, reach
 // Each list goes from the section inward.
 fn Trial.check_labeled(edit self, by_level: [Str]) {
   written = ["3", "(3)", "(i)", "(i)", "(I)", "(I)"]
-  reached = ["3", "2(3)", "2(2)(i)", "2(2)(b)(i)", "2(2)(b)(i)(I)", "2(2)(b)(i)(A)(I)"]
+  reached = ["3", "2(3)", "2(2)(i)", "2(2)(b)(i)", "2(2)(b)(ii)(I)", "2(2)(b)(ii)(B)(I)"]
   for at, spellings in by_level {
     @check(:labeled(Level.all[at]), spellings, "* {written[at]}", reached[at])
   }
@@ -60,10 +66,12 @@ fn Trial.check_labeled(edit self, by_level: [Str]) {
 
 fn Trial.check_relative(edit self, relation: Relation, sentence: Str, by_level: [Str]) {
   reached: List<Text> = match relation {
-    :this => ["2", "2(2)", "2(2)(b)", "2(2)(b)(i)", "2(2)(b)(i)(A)", "2(2)(b)(i)(A)(I)"]
-    :that => ["5", "5(1)", "5(1)(a)", "5(1)(a)(ii)"].map(it => "5(1)(a)(ii)(B) {it}")
-    :previous => ["1", "2(1)", "2(2)(a)"]
-    :next => ["3", "2(3)", "2(2)(c)"]
+    :this => ["2", "2(2)", "2(2)(b)", "2(2)(b)(ii)", "2(2)(b)(ii)(B)", "2(2)(b)(ii)(B)(II)"]
+    :that => ["5", "5(1)", "5(1)(a)", "5(1)(a)(ii)", "5(1)(a)(ii)(B)", "5(1)(a)(ii)(B)(IV)"].map(
+      it => "5(1)(a)(ii)(B)(IV) {it}"
+    )
+    :previous => ["1", "2(1)", "2(2)(a)", "2(2)(b)(i)", "2(2)(b)(ii)(A)", "2(2)(b)(ii)(B)(I)"]
+    :next => ["3", "2(3)", "2(2)(c)", "2(2)(b)(iii)", "2(2)(b)(ii)(C)", "2(2)(b)(ii)(B)(III)"]
   }
 
   for at, spellings in by_level {
@@ -92,15 +100,26 @@ test "each English phrase reaches what it says" {
     "this section", "this subsection", "this paragraph", "this subparagraph", "this clause",
     "this subclause",
   ])
-  trial.check_relative(:that, "clause 5(1)(a)(ii)(B), despite *", [
-    "that section", "that subsection", "that paragraph", "that subparagraph",
+  trial.check_relative(:that, "subclause 5(1)(a)(ii)(B)(IV), despite *", [
+    "that section", "that subsection", "that paragraph", "that subparagraph", "that clause",
+    "that subclause",
   ])
   trial.check_relative(:previous, "the *", [
     "preceding section|previous section",
     "preceding subsection|previous subsection",
     "preceding paragraph|previous paragraph",
+    "preceding subparagraph|previous subparagraph",
+    "preceding clause|previous clause",
+    "preceding subclause|previous subclause",
   ])
-  trial.check_relative(:next, "the *", ["next section", "next subsection", "next paragraph"])
+  trial.check_relative(:next, "the *", [
+    "next section|following section",
+    "next subsection|following subsection",
+    "next paragraph|following paragraph",
+    "next subparagraph|following subparagraph",
+    "next clause|following clause",
+    "next subclause|following subclause",
+  ])
 
   trial.check(:link(:list), "and|or|nor|and/or", "sections 1 * 3", "1 3")
   trial.check(:link(:range), "to|through|-|–", "sections 1 * 3", "1 2 3")
@@ -135,18 +154,30 @@ test "each French phrase reaches what it says" {
     "présente division",
     "présente subdivision",
   ])
-  trial.check_relative(:that, "la division 5(1)a)(ii)(B), malgré *", [
+  trial.check_relative(:that, "la subdivision 5(1)a)(ii)(B)(IV), malgré *", [
     "cet article|même article",
     "ce paragraphe|même paragraphe",
     "cet alinéa|même alinéa",
     "ce sous-alinéa|même sous-alinéa",
+    "cette division|même division",
+    "cette subdivision|même subdivision",
   ])
   trial.check_relative(:previous, "*", [
     "article précédent|précédent article",
     "paragraphe précédent|précédent paragraphe",
     "alinéa précédent|précédent alinéa",
+    "sous-alinéa précédent|précédent sous-alinéa",
+    "division précédente|précédente division",
+    "subdivision précédente|précédente subdivision",
   ])
-  trial.check_relative(:next, "*", ["article suivant", "paragraphe suivant", "alinéa suivant"])
+  trial.check_relative(:next, "*", [
+    "article suivant",
+    "paragraphe suivant",
+    "alinéa suivant",
+    "sous-alinéa suivant",
+    "division suivante",
+    "subdivision suivante",
+  ])
 
   trial.check(:link(:list), "et|ou|ni|et/ou", "les articles 1 * 3", "1 3")
   trial.check(:link(:range), "à|-|–", "les articles 1 * 3", "1 2 3")
