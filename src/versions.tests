@@ -25,3 +25,7 @@ test "a wrapped line stays with its own provision" {
   expect texts("1 A\n  (a) b\nc.") == "1=A|1(a)=b c."
   expect texts("  1 A,\nb.") == "1=A, b."
 }
+
+test "two lists can close one after the other" {
+  expect texts("1 A\n  (a) b\n    (i) c,\n  d,\ne.") == "1=A e.|1(a)=b d,|1(a)(i)=c,"
+}
