@@ -29,3 +29,18 @@ test "a wrapped line stays with its own provision" {
 test "two lists can close one after the other" {
   expect texts("1 A\n  (a) b\n    (i) c,\n  d,\ne.") == "1=A e.|1(a)=b d,|1(a)(i)=c,"
 }
+
+test "each provision gets its own closing words, whichever others have some" (closes: [Bool; 4]) {
+  var bill = "1 x\n (a) x\n  (i) x\n   (A) x\n    (I) x,\n"
+  var expected: List<Text> = ["1=x", "1(a)=x", "1(a)(i)=x", "1(a)(i)(A)=x", "1(a)(i)(A)(I)=x,"]
+  gap = each("", "\n")
+  for depth in reverse 0..4 {
+    if not closes[depth] { continue }
+
+    margin = " ".repeat(depth)
+    bill.add("{gap}{margin}end{depth},\n{gap}{margin}more,\n")
+    expected[depth].add(" end{depth}, more,")
+  }
+
+  expect texts(bill) == expected.join("|")
+}
