@@ -13,14 +13,14 @@ pub data Passage {
   indent: Int,
   heading: Text = "",
   text: Text = "",
-  closing: Closing? = none,
+  closings: List<Closing> = [],  // Of the lists that end here, from the inside out.
 }
 
 // Words that finish a sentence after its list, as "is guilty of an offence" often does in English.
 pub data Closing { indent: Int, text: Text = "" }
 
 fn Passage.last_words(self) -> Str {
-  if @closing is some(closing) { closing.text } else { @text }
+  if @closings.last() is some(closing) { closing.text } else { @text }
 }
 
 // A note such as "[Repealed]" stands for a whole provision, and has no period.
@@ -141,7 +141,7 @@ fn Splitter.is_provision(self, line: Str, opening: Opening) -> Bool {
 fn Splitter.flush(edit self) {
   words = replace(edit @loose, "")
   if edit @layout.passages.last() is some(passage) {
-    if edit passage.closing is some(closing) {
+    if edit passage.closings.last() is some(closing) {
       add_words(edit closing.text, words)
     } else {
       add_words(edit passage.text, words)
@@ -167,12 +167,17 @@ fn Splitter.open(edit self, opening: Opening, line_number: Int, indent: Int) {
 }
 
 // Closing words follow a comma or a semicolon, and are set off by a blank line or a smaller indent.
+// Only the indent can show where one list's end and the next one's start.
 fn Splitter.look_for_closing(edit self, indent: Int) {
   edit passage = @layout.passages.last() else return
-  is_finished_item = passage.text.ends_with(",") or passage.text.ends_with(";")
-  is_set_off = not @is_mid_sentence or indent < passage.indent
-  if passage.closing is none and is_finished_item and is_set_off {
-    passage.closing = Closing { indent }
+  is_finished_item = passage.last_words().ends_with(",") or passage.last_words().ends_with(";")
+  is_set_off = match passage.closings.last() {
+    some(inner) => indent < inner.indent
+    none => not @is_mid_sentence or indent < passage.indent
+  }
+
+  if is_finished_item and is_set_off {
+    passage.closings.push(Closing { indent })
     @is_mid_sentence = true
   }
 }

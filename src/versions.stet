@@ -68,7 +68,7 @@ pub fn Version.new(source: Layout, preferred: Map<Address, Int> = Map()) -> Vers
       text: passage.text,
     })
 
-    if passage.closing is some(closing) { version.add_closing(closing) }
+    for closing in passage.closings { version.add_closing(closing) }
   }
 
   version
