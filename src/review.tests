@@ -220,3 +220,11 @@ test "a neighbor can be called \"following\", or be a subparagraph" {
   )
   expect problems.size == 1 and problems[0].starts_with("1(a)(ii): references differ")
 }
+
+test "two ambiguous labels in a row are shown as the other version has them" {
+  start = "1 A\n{"a b c d e f g".words().map(letter => "({letter}) x\n").join("")}"
+  expect problems_of("{start}(h) x\n(i) y\n(i) z", "{start}h) x :\n(i) y;\ni) z.") == [
+    "1(h)(i): ambiguous in the English: subparagraph 1(h)(i) or paragraph 1(i)",
+    "1(i): ambiguous in the English: paragraph 1(i) or subparagraph 1(i)(i)",
+  ]
+}
