@@ -155,6 +155,12 @@ fn check_against(best: [Way], written: [(Text, Lead)]) {
   placements = place(entries, address => address.steps.size % 2 == 0)
   expect Set.of(placements.map(placement => placement.address)).size == entries.size
 
+  // If the other version is well numbered in one of the best ways, that's the way that's shown.
+  for way in best.filter(way => way.cost == 0 and Set.of(way.names).size == way.names.size) {
+    shown = place(entries, address => way.names.has(address.written()))
+    expect shown.map(it => it.address.written()) == way.names
+  }
+
   chosen = best.first_where(way => way.kinds == placements.map(it => kind_of(it.address)))
     else panic("a worse way was chosen for {written}")
   expect placements.map(it => name_of(it.address)) == chosen.names
