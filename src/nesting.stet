@@ -185,7 +185,9 @@ pub fn place(entries: [Entry], is_preferred: fn(Address) -> Bool) -> List<Placem
     invariant every i, it in placements { has_true_rival(it, i, layers, entries) }
 
     choices = kept_readings(lists, layers[at], entry, layers[at + 1])
-    chosen = choices.first_where(it => is_preferred(next_address(here, it, copies))) else choices[0]
+
+    // Of two preferred addresses, the inner comes first in the text, as (h)(i) does before (i).
+    chosen = choices.last_where(it => is_preferred(next_address(here, it, copies))) else choices[0]
     spec earlier = others
     branches = branch_off(lists, here, choices.filter(it => it != chosen), copies)
     others = follow_others(others, layers[at], entry, layers[at + 1], branches)
