@@ -77,6 +77,10 @@ test "a missing label doesn't turn a letter into a numeral" {
   expect nested("(a) (ii) (iii)") == "(a) (a)(ii) (a)(iii)"
 }
 
+test "an inserted label isn't read as a repeat if it has a sound reading" {
+  expect nested("(h); (i); (i.1): (i) (i.1); (j)") == "(h) (i) (i.1) (i.1)(i) (i.1)(i.1) (j)"
+}
+
 test "a repeated label gets its own address" {
   expect nested("1 (a) (b) (b) (i) (c)") == "1 1(a) 1(b) 1(b)#2 1(b)#2(i) 1(c)"
 }
