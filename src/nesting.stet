@@ -7,6 +7,7 @@ part proofs/nesting
 
 import ./addresses { Address, can_follow, goes_inward }
 import ./labels { Label, Level, Reading }
+import ./sequence
 
 // What the text before a label suggests about it.
 pub type Lead =
@@ -25,19 +26,18 @@ const late_start_cost = 2
 const punctuation_cost = 3
 const going_back_cost = 6
 
-// The latest ordinal in each list that's open, by level. Decimals are left out, so an inserted
-// provision leaves its list as it was for the labels that come after it.
-type OpenLists { ordinals: [Int?; 6] = [none; 6] }
+// The latest label in each list that's open, by level.
+type OpenLists { latest: [Reading?; 6] = [none; 6] }
 
 fn OpenLists.after(self, reading: Reading) -> OpenLists {
   claim never panics
-  claim ends_at(result, reading.level) and result.ordinals[Int(reading.level)] == reading.ordinal
-  claim every level in 0..Int(reading.level) { result.ordinals[level] == @ordinals[level] }
+  claim ends_at(result, reading.level) and result.latest[Int(reading.level)] == reading
+  claim every level in 0..Int(reading.level) { result.latest[level] == @latest[level] }
 
-  var ordinals = @ordinals
-  for level in Int(reading.level)..ordinals.size { ordinals[level] = none }
-  ordinals[Int(reading.level)] = reading.ordinal
-  OpenLists { ordinals }
+  var latest = @latest
+  for level in Int(reading.level)..latest.size { latest[level] = none }
+  latest[Int(reading.level)] = reading
+  OpenLists { latest }
 }
 
 fn OpenLists.cost(self, reading: Reading, lead: Lead) -> Int {
@@ -46,21 +46,21 @@ fn OpenLists.cost(self, reading: Reading, lead: Lead) -> Int {
   // A number has just one reading, so it has nothing to settle.
   if reading.level is :section | :subsection { return 0 }
 
-  is_nested = @ordinals[Int(reading.level)..].all(ordinal => ordinal is none)
+  is_nested = @latest[Int(reading.level)..].all(it => it is none)
   defies_punctuation = match lead {
     :opens_list => not is_nested
     :ends_item => is_nested
     :silent => false
   }
 
-  sequence_cost(@ordinals[Int(reading.level)], reading)
+  sequence_cost(@latest[Int(reading.level)], reading)
     + if defies_punctuation { punctuation_cost } else { 0 }
 }
 
-fn sequence_cost(latest: Int?, reading: Reading) -> Int {
+fn sequence_cost(latest: Reading?, reading: Reading) -> Int {
   // (c) should come after (b), and (c.1) after (c).
   expected = if reading.insertion.is_empty() { reading.ordinal - 1 } else { reading.ordinal }
-  skipped = expected - (latest else 0)
+  skipped = expected - (latest?.ordinal else 0)
   if skipped < 0 { return going_back_cost }
 
   skipped * skipped_label_cost + if latest is none and skipped > 0 { late_start_cost } else { 0 }
@@ -337,10 +337,13 @@ spec fn faults(lists: OpenLists, reading: Reading, lead: Lead) -> Int {
   opaque
   if reading.level is :section | :subsection { return 0 }
 
-  latest = lists.ordinals[Int(reading.level)]
-  missing = reading.ordinal - (latest else 0) - if reading.insertion.size == 0 { 1 } else { 0 }
-  nests = every level in Int(reading.level)..6 { lists.ordinals[level] is none }
-  var total = if missing < 0 { 6 } else { 2 * missing }
+  latest = lists.latest[Int(reading.level)]
+  missing = reading.ordinal
+    - (latest?.ordinal else 0)
+    - if reading.insertion.size == 0 { 1 } else { 0 }
+  nests = every level in Int(reading.level)..6 { lists.latest[level] is none }
+  goes_back = missing < 0 or (missing == 0 and not sequence.may_follow(latest, reading))
+  var total = if goes_back { 6 } else { 2 * missing }
   if latest is none and missing > 0 { total += 2 }
   if lead == if nests { Lead.ends_item } else { Lead.opens_list } { total += 3 }
 

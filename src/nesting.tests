@@ -114,7 +114,9 @@ fn Way.nests(self, next: Place) -> Bool { @open.all(it => it.kind < next.kind) }
 fn Way.then(self, next: Place, lead: Lead) -> Way {
   latest = @open.first_where(it => it.kind == next.kind)?.count else 0
   missing = next.count - latest - if next.decimal.is_empty() { 1 } else { 0 }
-  var cost = if missing < 0 { 6 } else { 2 * missing }
+  goes_back =
+    @open.any(it => it.kind == next.kind and (next.count, next.decimal) <= (it.count, it.decimal))
+  var cost = if goes_back { 6 } else { 2 * missing }
   if latest == 0 and missing > 0 { cost += 2 }
   if lead == if @nests(next) { Lead.ends_item } else { Lead.opens_list } { cost += 3 }
 
@@ -187,6 +189,7 @@ table Sample | text: Str {
   inserted_h | "(h.1)"
   i          | "(i)"
   inserted_i | "(i.1)"
+  second_i   | "(i.2)"
   ii         | "(ii)"
   j          | "(j)"
   iv         | "(iv)"

@@ -190,8 +190,8 @@ proof fn can_be_finished(start: [Reading], kept: [Layer], entries: [Entry]) {
 // the latest label was read, so the ways differ on that label exactly if their states do.
 
 spec fn ends_at(lists: OpenLists, level: Level) -> Bool {
-  lists.ordinals[Int(level)] is not none
-    and every inner in Int(level) + 1..6 { lists.ordinals[inner] is none }
+  lists.latest[Int(level)] is not none
+    and every inner in Int(level) + 1..6 { lists.latest[inner] is none }
 }
 
 spec fn have_their_levels(others: Others) -> Bool {
