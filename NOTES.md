@@ -28,7 +28,7 @@
 ## Other rules
 Labels:
 - The reading that leaves the fewest gaps wins. A colon before a label suggests that it opens a list,
-  and a semicolon that it doesn't. Indents, the style of brackets and a decimal's digits don't count.
+  and a semicolon that it doesn't. Indents and the style of brackets don't count.
 - Faults are weighed like this: 2 for each label skipped, 2 more if a list lacks its first, 3 for
   going against the punctuation, and 6 for a label that repeats or goes back.
 - The other version never settles a label. But the outline shows an ambiguous one as the other

@@ -61,7 +61,9 @@ fn sequence_cost(latest: Reading?, reading: Reading) -> Int {
   // (c) should come after (b), and (c.1) after (c).
   expected = if reading.insertion.is_empty() { reading.ordinal - 1 } else { reading.ordinal }
   skipped = expected - (latest?.ordinal else 0)
-  if skipped < 0 { return going_back_cost }
+  if skipped < 0 or (skipped == 0 and sequence.fit(latest, reading) != :in_sequence) {
+    return going_back_cost
+  }
 
   skipped * skipped_label_cost + if latest is none and skipped > 0 { late_start_cost } else { 0 }
 }
