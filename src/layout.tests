@@ -118,3 +118,12 @@ test "a list can open straight after any provision that's named without a label"
     expect samples.english("1 If {word} {nouns[outer]}\n{first} applies.").passages.size == 2
   }
 }
+
+test "a list with descriptions can wrap at any of its spaces" {
+  words = "Under subsections (1) (fees), (2) (old hives), (3) (bees) and (4) (honey) it does."
+  for at in 0..words.size {
+    if words[at] == ' ' {
+      expect passages("1 {words[..at]}\n{words[at..]}") == "1={words}"
+    }
+  }
+}
