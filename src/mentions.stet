@@ -24,14 +24,15 @@ type Gap = conjunction | comma | other
 
 // Returns them in the order in which they start.
 pub fn find(text: Str, table: Table) -> List<Mention> {
-  var mentions = split_asides(tokens.split(text)).flat_map(words => find_in(words, table))
+  (words, asides) = split_asides(tokens.split(text))
+  var mentions = find_in(words, table) + asides.flat_map(aside => find_in(aside, table))
   mentions.sort_by(mention => mention.start)
   mentions
 }
 
-// Words in brackets after a label are an aside, as in "section 1 (fees) or 2". This returns each
-// aside, and then the text without them, so that each can be read on its own.
-fn split_asides(take words: List<Token>) -> List<List<Token>> {
+// Words in brackets after a label are an aside, as in "section 1 (fees) or 2". This returns the
+// text without them, and then the asides, so that each can be read on its own.
+fn split_asides(take words: List<Token>) -> (List<Token>, List<List<Token>>) {
   var asides = List<List<Token>>(), rest = List<Token>(), open_brackets = List<Int>()
   for word in take words {
     if word.key == "(" { open_brackets.push(rest.size) }
@@ -42,7 +43,7 @@ fn split_asides(take words: List<Token>) -> List<List<Token>> {
     }
   }
 
-  asides + [rest]
+  (rest, asides)
 }
 
 fn find_in(words: [Token], table: Table) -> List<Mention> {
@@ -186,7 +187,7 @@ pub fn runs_on(above: Str, line: Str, table: Table) -> Bool {
   joined = "{above} {line}"
   mention = find(joined, table).last_where(it => it.start < above.size < it.end) else return false
   before = tokens.split(joined[mention.start..above.size])
-  after = tokens.split(joined[above.size..mention.end])
+  (after, _) = split_asides(tokens.split(joined[above.size..mention.end]))
 
   // The words that open a list may end with "each subsection" just before (a), or with "that
   // paragraph" just before (i).
