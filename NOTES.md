@@ -4,6 +4,14 @@
 - **Should Parts and Schedules be checked?** SPEC.md speaks only of labeled provisions, so a Part, a
   Division or a Schedule isn't one, and a mention of a whole one isn't a reference. "Part 1 applies"
   agrees with "La partie 2 s’applique". If those count as wrong, rule 6 needs them added.
+- **Should swapped files be refused?** The command trusts their order. If the French comes first,
+  almost no reference is seen, and the versions may be said to agree. It could guess each language
+  from its phrases, but might then refuse a short bill wrongly.
+- **Is "from section 1 to section 3" a range?** For now it's two references, as in "a reference in
+  section 1 to section 3". So it agrees with "les articles 1 et 3", and not with "1 à 3". "from" could
+  settle it in English, but "de l’article 1 à l’article 3" is used both ways.
+- **Is a skipped decimal a gap?** For now 3.1, 3.3 is in sequence, and so is a list that mixes the two
+  orders, as 3.2, 3.11, 3.3 does. If only one version has 3.2, that's reported.
 - **Which drafting style?** SPEC.md names none. Its examples fit Canadian federal bills, so the
   levels are theirs: 5, (2), (b), (iv), (A), (I), from the outside in. A level may be left out. Other
   labels, such as 5A and 1°, are read as ordinary text.
@@ -41,12 +49,18 @@ Labels:
 
 Lines:
 - A number at the start of a line is a section if two of these hold: no sentence is under way; a
-  capital, a period or a label follows it; it's at most 5 past the last section.
+  capital, a quotation mark, a period or a label follows it; it's at most 5 past the last section.
+  That can take in a wrapped "2 January", or a cover page's "70 Elizabeth II".
+- A provision that's all in square brackets, such as "[Repealed]", is a finished sentence.
+- A label needs no space after its bracket or period.
+- Any of Unicode's line breaks ends a line, but only LF and CR count in line numbers. Invisible
+  characters are ignored, and a word may wrap at its hyphen.
 - A label that finishes a reference from the line above isn't a provision. After a comma, that's only
-  so if the reference goes on past the label.
+  so if its list goes on past the label, or after ", or", if a container follows. A label that can
+  open a list does so after "that paragraph".
 - Unpunctuated lines above a section or subsection are its heading. References there count as its own.
 - Words after a list belong to the provision that opened it, if they follow a comma or a semicolon
-  and are set off by a blank line or a smaller indent.
+  and are set off by a blank line or a smaller indent. A still smaller indent closes the list around it.
 - Text before the first label is the preamble, which is shown only if it has a problem.
 
 References:
@@ -59,8 +73,16 @@ References:
 - The word before a label says whether it's a letter or a numeral. Later in a list, it may also be of
   the same kind as the label before it, and the lower count wins: after "paragraph (a)(i) or", (c) is
   a paragraph and (v) a subparagraph.
-- "section 3 to section 5" is two references and not a range, as in "a reference in section 3 to section 5".
-- "that section" goes back to the latest reference in the same section, and is ignored if there's none.
+- A list goes on past a description in brackets, as in "section 1 (fees) or 2". A mention inside the
+  brackets is read on its own, from where it stands.
+- A list goes on past a container if its next label has one too, as in "sections 1 of this Act and 9
+  of the Code", unless another number or label comes between.
+- A later number in a list is a section unless a unit follows it. So "subject to section 1, 3 members"
+  reaches section 3.
+- "the following section" is the next one in this bill, even if it introduces a quoted amendment.
+- "that section" goes back to the latest reference in the same section that names a section, as
+  "subsection 5(2)" does, and "subsection (2)" and "this section" don't. Failing that, it's the section
+  around the latest reference, and it's ignored if there's none. The other levels work the same way.
 - A reference into another Act, a schedule or a definition is external. Its labels are compared, but
   its title isn't, it isn't looked up, and a range is compared by its ends. "paragraph (a) of
   sections 7 to 9" is the range from 7(a) to 9(a).

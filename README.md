@@ -21,7 +21,7 @@ marked `!`.
 
 Without `--problems`, it lists every provision. Each excerpt starts with its line number. It exits
 with 0 if the versions agree, 1 if there are problems, 2 if the input can't be used, and 3 if the
-outline couldn't be written.
+outline couldn't be written. A closed pipe ends it with 141.
 
 It reports:
 - a provision that one version lacks, or has in a different order
@@ -55,6 +55,12 @@ repeated or out of sequence. [NOTES.md](NOTES.md) has more on those, and the fin
   one. "Part 1 applies" agrees with "La partie 2 s’applique".
 - The title of another Act. Only the labels in such a reference are compared.
 - A mention whose words aren't in the table of phrases, such as "s. 5" or "those sections".
+- **Which file is which.** The English comes first. If they're swapped, almost no reference is seen.
+- The order of one provision's references. "section 1 overrides section 2" agrees with its reverse.
+- A range that repeats its word. "from section 1 to section 3" reaches only 1 and 3.
+- A later label that's outside the kind that a list names, like the (2) of "paragraph (1)(a) or (2)".
+- A decimal that both versions skip, as in 3.1, 3.3.
+- A line for several provisions. "4 to 6 [Repealed]" is only section 4.
 
 ## What's proved
 The proofs start once the text has been divided into labels and words, and they cover runs that
@@ -62,12 +68,12 @@ finish. The rules are numbered as in [NOTES.md](NOTES.md).
 
 | Rule | Proved | Where the proof stops |
 |-|-|-|
-| 1 | The labels are read in a way that has the fewest faults, by the weights in NOTES.md. A label is ambiguous exactly when an equally good way reads it at another level, and it's then reported with two readings. | Which readings a label can have, and the outer labels of the two addresses that are shown. That the second is itself one of the best readings. |
+| 1 | The labels are read in a way that has the fewest faults, by the weights in NOTES.md. A label is ambiguous exactly when an equally good way reads it at another level, and it's then reported with two readings. | Which readings a label can have, and the outer labels of the two addresses that are shown. That the second is itself one of the best readings, and that the first follows the other version. |
 | 2 | A provision is paired with the one at the same address, whatever else either version has. | That inserting a provision leaves the others' addresses alone. |
 | 3 | Each label becomes a provision. Each provision of either version has one row, which holds both versions of it, and calls it missing from a version exactly when it isn't there. | Printing the rows, and where a row with no partner goes. |
-| 4 | Two paired provisions' references are said to differ exactly when one reaches something that the other doesn't. A provision with no words of its own counts the same as all of its parts, however deep. So references that pass never reach a provision's words in only one language. | Finding the mentions, and the address that each one names. |
+| 4 | Two paired provisions' references are said to differ exactly when one reaches something that the other doesn't. A provision with no words of its own counts the same as all of its parts, however deep. So references that pass never reach a provision's words in only one language. | Finding the mentions, the address that each one names, and that each is credited to its own provision. |
 | 5 | Given its two ends, a range reaches every provision from the first to the end of the last, apart from those that the last is only a part of, and nothing else. A backward range, or a provision that isn't there, is marked as broken. | Reading its ends from the text, applying a container such as "of sections 3 to 5", and ranges in other Acts. |
-| 6 | The versions agree exactly when they have the same provisions in the same order, no label is ambiguous, repeated or out of sequence, and no reference that was found is broken or differs. A check exits with 0 only then. | All of the above. Also the printed verdict, and which row a fault in order or numbering is reported on. |
+| 6 | The versions agree exactly when they have the same provisions in the same order, no label is ambiguous, repeated or out of sequence (decimals may skip), and no reference that was found is broken or differs. A check exits with 0 only then. | All of the above. Also the printed verdict, and which row a fault in order or numbering is reported on. |
 
 ## What's only tested
 Dividing the text into provisions, and everything in that last column. Besides written cases:
@@ -75,6 +81,8 @@ Dividing the text into provisions, and everything in that last column. Besides w
 - Generated bills are wrapped at random widths, and have to be read as they were built. They have all
   six levels, inserted and wordless provisions, ambiguous labels, headings, closing words, and
   references that are relative, external or across parents.
+- They have to read the same with any kind of line break, and with invisible characters.
+- A list of references has to reach the same places with descriptions in it or an amount after it.
 - Each built-in phrase is tried in a sentence.
 - Bills with random faults go through the whole command, with and without `--problems`, to check the
   outline's rows, problems and counts, and the exit code.

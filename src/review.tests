@@ -144,6 +144,19 @@ test "Parts, whole Schedules and the titles of other Acts aren't checked" {
   expect problems_of(english, french) == []
 }
 
+// README.md warns of these too.
+test "some other differences aren't seen" {
+  (english, french) = each(
+    ("4 Voir l’article 1.", "4 See section 2."),
+    ("4 Section 1 overrides section 2.", "4 L’article 2 prime l’article 1."),
+    ("4 From section 1 to section 3.", "4 Les articles 1 et 3."),
+    ("3.1 D.\n3.3 E.", "3.1 D.\n3.3 E."),
+    ("4 to 6 [Repealed]", "4 à 7 [Abrogés]"),
+    ("4 (1) (a) A.\n(2) Paragraph (1)(a) or (2).", "4 (1) a) A.\n(2) L’alinéa (1)a)."),
+  )
+  expect problems_of("1 A.\n2 B.\n3 C.\n{english}", "1 A.\n2 B.\n3 C.\n{french}") == []
+}
+
 test "the preamble's references are compared too" {
   expect problems_of("Whereas section 1 says so.\n1 A.", "Attendu que.\n1 A.")
     == ["preamble: references differ\n  only the English reaches 1, by \"section 1\""]
