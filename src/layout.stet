@@ -167,7 +167,7 @@ fn Splitter.open(edit self, opening: Opening, line_number: Int, indent: Int) {
 }
 
 // Closing words follow a comma or a semicolon, and are set off by a blank line or a smaller indent.
-// Only the indent can show where one list's end and the next one's start.
+// After that, only a still smaller indent starts those of the list around it.
 fn Splitter.look_for_closing(edit self, indent: Int) {
   edit passage = @layout.passages.last() else return
   is_finished_item = passage.last_words().ends_with(",") or passage.last_words().ends_with(";")
