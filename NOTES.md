@@ -1,27 +1,5 @@
 # Notes
 
-## Open questions
-- **Should Parts and Schedules be checked?** SPEC.md speaks only of labeled provisions, so a Part, a
-  Division or a Schedule isn't one, and a mention of a whole one isn't a reference. "Part 1 applies"
-  agrees with "La partie 2 s’applique". If those count as wrong, rule 6 needs them added.
-- **Should swapped files be refused?** The command trusts their order. If the French comes first,
-  almost no reference is seen, and the versions may be said to agree. It could guess each language
-  from its phrases, but might then refuse a short bill wrongly.
-- **Is "from section 1 to section 3" a range?** For now it's two references, as in "a reference in
-  section 1 to section 3". So it agrees with "les articles 1 et 3", and not with "1 à 3". "from" could
-  settle it in English, but "de l’article 1 à l’article 3" is used both ways.
-- **Is a skipped decimal a gap?** For now 3.1, 3.3 is in sequence, and so is a list that mixes the two
-  orders, as 3.2, 3.11, 3.3 does. If only one version has 3.2, that's reported.
-- **Which drafting style?** SPEC.md names none. Its examples fit Canadian federal bills, so the
-  levels are theirs: 5, (2), (b), (iv), (A), (I), from the outside in. A level may be left out. Other
-  labels, such as 5A and 1°, are read as ordinary text.
-- **How are definitions marked in plain text?** SPEC.md speaks only of labels, so a definition isn't
-  a provision. If two in one provision have paragraphs, the second (a) is reported as repeated, and
-  is shown as `(a)#2`. They pair in the order of the text, which may be wrong, since each language
-  sorts its own terms. The same goes for schedules and quoted amendments that start their own numbering.
-- **Is a fault in both versions a problem?** For now it is. A gap in the numbering, a broken
-  reference or an ambiguous label exits with 1 even if both versions have it.
-
 ## Rules that must always hold
 1. A label that could be a letter or a Roman numeral is settled by its neighbors, or else I'm shown
    both readings. It's never guessed in silence.
@@ -35,6 +13,11 @@
 
 ## Other rules
 Labels:
+- The drafting style is Canadian federal. A level may be left out, and labels such as 5A and 1° are
+  ordinary text.
+- A Part, a Division, a Schedule or a definition isn't a provision. If two definitions in one
+  provision have paragraphs, the second (a) is shown as `(a)#2`, and they pair in the order of the text.
+- A gap, a broken reference or an ambiguous label is a problem even if both versions have it.
 - The reading that leaves the fewest gaps wins. A colon before a label suggests that it opens a list,
   and a semicolon that it doesn't. Indents and the style of brackets don't count.
 - Faults are weighed like this: 2 for each label skipped, 2 more if a list lacks its first, 3 for
@@ -42,7 +25,8 @@ Labels:
 - The other version never settles a label. But the outline shows an ambiguous one as the other
   version has it, or else as a letter, and ranges are expanded by that reading.
 - After (z) comes (aa), then (bb).
-- Decimals may run 5.1, 5.11, 5.2 or 5.9, 5.10, 5.11. 5.1 and 5.10 are different labels.
+- Decimals may run 5.1, 5.11, 5.2 or 5.9, 5.10, 5.11. 5.1 and 5.10 are different labels. A decimal
+  that both versions skip isn't a gap.
 - The first section may have any number. A gap that the other version fills is reported only as the
   missing provision.
 - A file with no labels is refused.

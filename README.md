@@ -62,6 +62,15 @@ repeated or out of sequence. [NOTES.md](NOTES.md) has more on those, and the fin
 - A decimal that both versions skip, as in 3.1, 3.3.
 - A line for several provisions. "4 to 6 [Repealed]" is only section 4.
 
+## What it misreads
+| Text | How it's read | How to reword it |
+|-|-|-|
+| An item that ends with "paragraph 1(a) or", with no comma | The next item is swallowed as more of the reference, in silence if both versions do it. | "paragraph 1(a), or" or "paragraph 1(a); or" |
+| "subject to section 1, 3 members" | It reaches section 3. | "section 1, three members" |
+| A wrapped line that starts with "2 January" | It may start section 2. | Keep the date on the line above. |
+| Double-spaced text | Each blank line ends a sentence, so wrapped words may become a heading, closing words or a provision. | Use single spacing within a provision. |
+| "subsection (1) or subsection (2) of section 1" | The (1) is looked for in the section where it stands. | "subsection 1(1) or (2)" |
+
 ## What's proved
 The proofs start once the text has been divided into labels and words, and they cover runs that
 finish. The rules are numbered as in [NOTES.md](NOTES.md).
