@@ -229,3 +229,13 @@ test "the outline has each row and problem, and its count and exit code match" (
     }
   })
 }
+
+fn refused_as_swapped() -> CommandResult {
+  refused("the files look swapped: the English comes first, and then the French")
+}
+
+test "swapped files are refused" with scenarios {
+  english = "1 One.\n2 Two.\n3 Three.\n4 Section 1 applies.\n"
+  french = "1 Un.\n2 Deux.\n3 Trois.\n4 L’article 2 s’applique.\n"
+  with_bill(english, french, () => { expect run_command("fr en") == refused_as_swapped() })
+}
