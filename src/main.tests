@@ -239,3 +239,48 @@ test "swapped files are refused" with scenarios {
   french = "1 Un.\n2 Deux.\n3 Trois.\n4 L’article 2 s’applique.\n"
   with_bill(english, french, () => { expect run_command("fr en") == refused_as_swapped() })
 }
+
+// How many references each built-in table finds in a section's words.
+table Sentence | words: Str                                | in_english: Int | in_french: Int {
+  plain        | "Text."                                   | 0               | 0
+  english      | "Section 1 applies."                      | 1               | 0
+  french       | "L’article 1 s’applique."                 | 0               | 1
+  list         | "See sections 1 to 3 and 9."              | 1               | 0
+  external     | "Voir l’article 9 du Code."               | 0               | 1
+  that         | "Voir l’article 1, malgré cet article."   | 0               | 2
+  road         | "That section of road is closed."         | 0               | 0
+  wrapped      | "See subsection\n(2) there."              | 1               | 0
+  heading      | "Text.\nScope of this section\n(1) Text." | 1               | 0
+  closing      | "Si :\na) x,\n\nvoir le présent article." | 0               | 1
+}
+
+fn bill_of(sentences: [Sentence]) -> Text {
+  var text = "1 Text.\n"
+  for at, sentence in sentences { text.add("{at + 2} {sentence.words}\n") }
+  text
+}
+
+test "files are refused exactly when the other order has more references" (
+  first: [Sentence; 3],
+  second: [Sentence; 3],
+) with scenarios {
+  set_time_limit(120s)
+  given = first.sum(it => it.in_english) + second.sum(it => it.in_french)
+  exchanged = first.sum(it => it.in_french) + second.sum(it => it.in_english)
+  with_bill(bill_of(first), bill_of(second), () => {
+    write_file("words", phrases.english)
+    write_file("mots", phrases.french)
+    for (command, is_swapped) in [
+      ("en fr", exchanged > given),
+      ("fr en", given > exchanged),
+      ("en fr --english-phrases mots --french-phrases words", given > exchanged),
+    ] {
+      outcome = run_command(command)
+      if is_swapped {
+        expect outcome == refused_as_swapped()
+      } else {
+        expect outcome.exit_code < 2 and outcome.stderr == ""
+      }
+    }
+  })
+}
