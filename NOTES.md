@@ -10,6 +10,7 @@
 5. A range reaches everything from its first provision to its last, inserted ones included, and
    nothing else.
 6. I'm told that the versions agree only when nothing is wrong.
+7. Two files that are refused as swapped are never refused as swapped the other way round.
 
 ## Other rules
 Labels:
@@ -71,3 +72,5 @@ References:
   its title isn't, it isn't looked up, and a range is compared by its ends. "paragraph (a) of
   sections 7 to 9" is the range from 7(a) to 9(a).
 - In "section 3 or section 7 of the Code", both are external.
+- To see whether the files are swapped, a list or a range counts as one reference, even if it's
+  external or broken.

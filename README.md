@@ -43,6 +43,9 @@ decimal, as in `(b.1)`.
 | `(A)` | clause | division |
 | `(I)` | subclause | subdivision |
 
+The English comes first. The files are refused as swapped if more references are found in them with
+the languages exchanged. A tie, such as a bill with no references, is checked as it was given.
+
 The reference phrases in [phrases/](phrases/english.txt) are built in. To change them, edit a copy
 and pass it with `--english-phrases FILE` or `--french-phrases FILE`.
 
@@ -55,7 +58,6 @@ repeated or out of sequence. [NOTES.md](NOTES.md) has more on those, and the fin
   one. "Part 1 applies" agrees with "La partie 2 s’applique".
 - The title of another Act. Only the labels in such a reference are compared.
 - A mention whose words aren't in the table of phrases, such as "s. 5" or "those sections".
-- **Which file is which.** The English comes first. If they're swapped, almost no reference is seen.
 - The order of one provision's references. "section 1 overrides section 2" agrees with its reverse.
 - A range that repeats its word. "from section 1 to section 3" reaches only 1 and 3.
 - A later label that's outside the kind that a list names, like the (2) of "paragraph (1)(a) or (2)".

@@ -5,11 +5,11 @@
 import cli
 import io
 import system
+import ./bills { Bill, Tables }
 import ./layout { Layout }
 import ./outline
 import ./phrases { Table }
 import ./review { Side }
-import ./versions
 
 // Checks that the English and French versions of a bill have the same provisions and references.
 data Options {
@@ -42,13 +42,32 @@ fn read_phrases(file: cli.File?, built_in: Str) -> Table {
   }
 }
 
-fn read_bill(file: cli.File, table: Table) -> Layout {
-  source = layout.split(read_text(file), table)
+fn divide(file: cli.File, text: Str, table: Table) -> Layout {
+  source = layout.split(text, table)
   if source.passages.is_empty() {
     fail Failure.bad_input("{file.text()}: no line starts with a label such as 1, (2) or (b)")
   }
 
   source
+}
+
+fn read_sides(options: Options, tables: Tables) -> (Side, Side) {
+  (first, second) = (read_text(options.english), read_text(options.french))
+  sides = Bill {
+    english: divide(options.english, first, tables.english),
+    french: divide(options.french, second, tables.french),
+  }.sides(tables)
+
+  exchanged = Bill {
+    english: layout.split(second, tables.english),
+    french: layout.split(first, tables.french),
+  }
+
+  if bills.looks_swapped(sides, exchanged, tables) {
+    fail Failure.bad_input("the files look swapped: the English comes first, and then the French")
+  }
+
+  sides
 }
 
 // Returns whether the versions agree.
@@ -57,16 +76,13 @@ fn run(options: Options) -> Bool {
     last review.review returned rows and result == review.agree(rows)
   }
 
-  english_phrases = read_phrases(options.english_phrases, phrases.english)
-  french_phrases = read_phrases(options.french_phrases, phrases.french)
-  (english, french) = versions.read_both(
-    read_bill(options.english, english_phrases),
-    read_bill(options.french, french_phrases),
-  )
-  rows = review.review(
-    Side.new(:english, english, english_phrases),
-    Side.new(:french, french, french_phrases),
-  )
+  tables = Tables {
+    english: read_phrases(options.english_phrases, phrases.english),
+    french: read_phrases(options.french_phrases, phrases.french),
+  }
+
+  (english, french) = read_sides(options, tables)
+  rows = review.review(english, french)
   io.with_stdout(print => print(outline.write(rows, options.problems))) catch e {
     fail Failure.write_failed("the outline is incomplete: {e.text()}")
   }

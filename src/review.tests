@@ -147,7 +147,6 @@ test "Parts, whole Schedules and the titles of other Acts aren't checked" {
 // README.md warns of these too.
 test "some other differences aren't seen" {
   (english, french) = each(
-    ("4 Voir l’article 1.", "4 See section 2."),
     ("4 Section 1 overrides section 2.", "4 L’article 2 prime l’article 1."),
     ("4 From section 1 to section 3.", "4 Les articles 1 et 3."),
     ("3.1 D.\n3.3 E.", "3.1 D.\n3.3 E."),

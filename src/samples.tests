@@ -1,17 +1,16 @@
 // Helpers for the tests, which read a bill with the built-in phrases.
+import ./bills { Bill, Tables }
 import ./layout { Layout }
 import ./phrases
-import ./review { Row, Side }
-import ./versions
+import ./review { Row }
 
 pub fn english(text: Str) -> Layout { layout.split(text, phrases.parse(phrases.english)) }
 pub fn french(text: Str) -> Layout { layout.split(text, phrases.parse(phrases.french)) }
 
 // The first row is the preamble's.
 pub fn rows(english_text: Str, french_text: Str) -> List<Row> {
-  (first, second) = versions.read_both(english(english_text), french(french_text))
-  review.review(
-    Side.new(:english, first, phrases.parse(phrases.english)),
-    Side.new(:french, second, phrases.parse(phrases.french)),
-  )
+  tables = Tables { english: phrases.parse(phrases.english), french: phrases.parse(phrases.french) }
+  (first, second) =
+    Bill { english: english(english_text), french: french(french_text) }.sides(tables)
+  review.review(first, second)
 }

@@ -1,0 +1,44 @@
+// Reads one file as a bill's English and the other as its French, and checks that they aren't
+// swapped.
+import ./layout { Layout }
+import ./mentions
+import ./phrases { Table }
+import ./review { Side }
+import ./versions
+
+pub data Tables { english: Table, french: Table }
+
+pub data Bill { english: Layout, french: Layout }
+
+pub fn Bill.sides(self, tables: Tables) -> (Side, Side) {
+  (english, french) = versions.read_both(@english, @french)
+  (Side.new(:english, english, tables.english), Side.new(:french, french, tables.french))
+}
+
+// `exchanged` is the same two files, each divided as if it were in the other's language.
+pub fn looks_swapped(given: (Side, Side), exchanged: Bill, tables: Tables) -> Bool {
+  found = count_references(given)
+
+  // Each reference is a mention, and counting those spares nearly every bill a second nesting.
+  at_most = count_mentions(exchanged.english, tables.english)
+    + count_mentions(exchanged.french, tables.french)
+  at_most > found and count_references(exchanged.sides(tables)) > found
+}
+
+// Otherwise there would be no order in which to give the files.
+pub proof fn is_never_swapped_both_ways(one: Bill, other: Bill, tables: Tables) {
+  claim not (looks_swapped(one.sides(tables), other, tables)
+    and looks_swapped(other.sides(tables), one, tables))
+}
+
+fn count_references(sides: (Side, Side)) -> Int {
+  sides.0.references.sum(it => it.size) + sides.1.references.sum(it => it.size)
+}
+
+fn count_mentions(source: Layout, table: Table) -> Int {
+  mentions.find(source.preamble, table).size + source.passages.sum(passage => {
+    mentions.find(passage.heading, table).size
+      + mentions.find(passage.text, table).size
+      + passage.closings.sum(closing => mentions.find(closing.text, table).size)
+  })
+}
