@@ -37,7 +37,7 @@ fn Count.stem(self) -> Text? {
   if @level >= 4 { stem.upper_ascii() } else { stem }
 }
 
-fn Count.label(self, is_french: Bool) -> Text {
+pub fn Count.label(self, is_french: Bool) -> Text {
   stem = (@stem() else panic("the list is too long"))
     + if @decimal > 0 { ".{@decimal}" } else { "" }
   if @level == 0 { stem } else if @level == 2 and is_french { "{stem})" } else { "({stem})" }
