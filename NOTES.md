@@ -1,5 +1,9 @@
 # Notes
 
+## Open questions
+- **May a line for several provisions start with its parent's label?** The rule is "only labels of one
+  level", so "4 (1) to (3) [Repealed]" is just 4(1), and agrees with "4 (1) et (2) [Abrogés]".
+
 ## Rules that must always hold
 1. A label that could be a letter or a Roman numeral is settled by its neighbors, or else I'm shown
    both readings. It's never guessed in silence.
@@ -11,6 +15,7 @@
    nothing else.
 6. I'm told that the versions agree only when nothing is wrong.
 7. Two files that are refused as swapped are never refused as swapped the other way round.
+8. A line for several provisions gives the same outline as a line for each, apart from line numbers.
 
 ## Other rules
 Labels:
@@ -23,6 +28,9 @@ Labels:
   and a semicolon that it doesn't. Indents and the style of brackets don't count.
 - Faults are weighed like this: 2 for each label skipped, 2 more if a list lacks its first, 3 for
   going against the punctuation, and 6 for a label that repeats or goes back.
+- A line such as "(i) to (v) [Repealed]" is settled by how its first label follows what's above, and how
+  what's below follows its last. Reading its ends at different levels weighs 1,000,000. Only then is
+  it checked for direction and size, so after (k), "(l) to (c)" runs backward.
 - The other version never settles a label. But the outline shows an ambiguous one as the other
   version has it, or else as a letter, and ranges are expanded by that reading.
 - After (z) comes (aa), then (bb).
@@ -37,6 +45,8 @@ Lines:
   capital, a quotation mark, a period or a label follows it; it's at most 5 past the last section.
   That can take in a wrapped "2 January", or a cover page's "70 Elizabeth II".
 - A provision that's all in square brackets, such as "[Repealed]", is a finished sentence.
+- In a line for several provisions, the bracketed words may wrap or start on the next line, and a
+  period, a comma or a semicolon may follow them. "2 to 2" is one provision.
 - A label needs no space after its bracket or period.
 - Any of Unicode's line breaks ends a line, but only LF and CR count in line numbers. Invisible
   characters are ignored, and a word may wrap at its hyphen.

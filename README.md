@@ -43,6 +43,11 @@ decimal, as in `(b.1)`.
 | `(A)` | clause | division |
 | `(I)` | subclause | subdivision |
 
+One line can stand for several provisions, as in `2 to 4 [Repealed]` or `c) et d) [Abrogés]`. It has
+only labels of one level, and then words that are all in square brackets. A range stands for its two
+ends and each label without a decimal between them. It's refused if it runs backward, if it stands for
+more than 1,000 provisions, or if its neighbors don't settle whether it's of letters or numerals.
+
 The English comes first. The files are refused as swapped if more references are found in them with
 the languages exchanged. A tie, such as a bill with no references, is checked as it was given.
 
@@ -62,7 +67,8 @@ repeated or out of sequence. [NOTES.md](NOTES.md) has more on those, and the fin
 - A range that repeats its word. "from section 1 to section 3" reaches only 1 and 3.
 - A later label that's outside the kind that a list names, like the (2) of "paragraph (1)(a) or (2)".
 - A decimal that both versions skip, as in 3.1, 3.3.
-- A line for several provisions. "4 to 6 [Repealed]" is only section 4.
+- A line for several provisions that has labels of two levels, words outside its brackets, or a line
+  break among its labels. "4 (1) to (3) [Repealed]" is only 4(1), so put the 4 on a line of its own.
 
 ## What it misreads
 | Text | How it's read | How to reword it |

@@ -81,7 +81,7 @@ pub fn Reader.read_spans(edit self, level: Level) -> List<Span>? {
 
 // The word may have commas around it, as in "sections 7 to 9, inclusive, of the Code". The second
 // is left if a list might need it.
-fn Reader.skip_inclusive(edit self) {
+pub fn Reader.skip_inclusive(edit self) {
   var ahead = copy self
   _ = ahead.eat_comma()
   if not ahead.eat(:inclusive) { return }

@@ -80,3 +80,72 @@ test "a line for several provisions gives the same outline as a line for each" (
   )
   expect together == each_apart
 }
+
+// Returns the bill's addresses, or else its first bad range.
+fn addresses(text: Str) -> Text {
+  source = samples.english(text)
+  if source.bad_ranges.first() is some(bad) { return "line {bad.line} {bad.fault.name}" }
+
+  versions.Version.new(source).provisions[1..].map(it => it.address.written()).join(" ")
+}
+
+test "a range stands for its ends, and each label without a decimal between them" {
+  (written, expected) = each(
+    ("2 to 2", "2"),
+    ("2. through 4.", "2 3 4"),
+    ("2.1 to 4.1", "2.1 3 4 4.1"),
+    ("2 to 2.3", "2 2.3"),
+    ("2.9 to 2.10", "2.9 2.10"),
+    ("2 to 3, 3.1 or 7 to 9", "2 3 3.1 7 8 9"),
+    ("(y) to (bb)", "(y) (z) (aa) (bb)"),
+  )
+  expect addresses("{written} [Repealed]") == expected
+}
+
+test "a range can't run backward, or stand for more than 1,000 provisions" {
+  expect addresses("{each("3 to 2", "2.1 to 2", "2.3 to 2.1", "(e) to (b)")} [X]")
+    == "line 1 backward"
+  expect addresses("{each("1 to 1000", "1.1 to 999.1")} [X]").words().count() == 1000
+  long = each("1 to 1001", "1 to 1000.1", "0 to 9223372036854775807.1", "(ii) to (mii)")
+  expect addresses("{long} [X]") == "line 1 too_long"
+}
+
+test "the neighbors on either side settle whether a range is of letters or numerals" {
+  (above, written, below, expected) = each(
+    ("(u) x;", "(v) to (x)", "", "(u) (v) (w) (x)"),
+    ("(iv) x;", "(v) to (x)", "", "(iv) (v) (vi) (vii) (viii) (ix) (x)"),
+    ("(u) (iv) x", "(v) to (x)", "(y) x", "(u) (u)(iv) (v) (w) (x) (y)"),
+    ("(h) x", "(i) to (ii)", "(iv) x", "(h) (h)(i) (h)(ii) (h)(iv)"),
+    ("(H) x:", "(I) to (III)", "", "(H) (H)(I) (H)(II) (H)(III)"),
+    ("(b) x", "(c) to (d)", "", "(b) (c) (d)"),
+    ("(k) x", "(l) to (c)", "", "line 2 backward"),
+    ("(a) (iv) x", "(v) to (ii)", "", "line 2 backward"),
+    ("(u) (iv) x", "(v) to (x)", "", "line 2 unsettled"),
+  )
+  expect addresses("{above}\n{written} [Repealed]\n{below}") == expected
+}
+
+test "other lines stand for one provision at most" {
+  rest =
+    each("to 4", "to 4 Repealed", "to 4 [A] and [B]", "to 4 [A", "to [A]", "and (3) [A]", "4 [A]")
+  expect addresses("1 One.\n2 {rest}") == "1 2"
+  expect addresses("1 One:\n(a) and (iv) [A]") == "1 1(a)"
+  expect addresses("1 See sections\n2 to 4 [Repealed]") == "1"
+}
+
+test "the lines around a group are read as they are around a line for each" {
+  (above, written, apart, below) = each(
+    ("1 One.\nUnder section 1", "2 to 4", "2 3 4", "Under section 2\n5 Five."),
+    ("1 One.", "2 to 9", "2 3 4 5 6 7 8 9", "10 bees may fly."),
+    ("1 (a) Under paragraph (a),", "(b) to (d)", "(b) (c) (d)", "(i) x."),
+    ("1 (a) x;", "(b) and (c) to (e)", "(b) (c) (d) (e)", "as in section 1."),
+  )
+  words = each(" [Repealed]", " [Repealed];", "\n[Repealed]")
+  one_each = apart.words().map(label => "{label}{words}\n").join("")
+  expect outline_of("{above}\n{written}{words}\n{below}", "1 Un.")
+    == outline_of("{above}\n{one_each}{below}", "1 Un.")
+}
+
+test "a group of sections needn't come after a period" {
+  expect addresses("1 One\n2 to 9 [Repealed]\n10 bees may fly.") == "1 2 3 4 5 6 7 8 9 10"
+}

@@ -94,3 +94,8 @@ pub fn Reading.written(self) -> Text {
 
   if @level == :section { "{stem}{@insertion}" } else { "({stem}{@insertion})" }
 }
+
+// Returns the label that's written as this reading is, which may have another reading too.
+pub fn Reading.label(self) -> Label {
+  read(@written())?.label else panic("what's written reads back")
+}

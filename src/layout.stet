@@ -1,8 +1,9 @@
-// Divides a bill's text into passages, one for each label that starts a line.
+// Divides a bill's text into passages, one for each label that starts a line or is in a group.
 import unicode
-import ./labels { Label }
+import ./groups { Group, RangeFault }
+import ./labels { Label, Reading }
 import ./mentions
-import ./nesting { Lead }
+import ./nesting { Entry, Lead, Placement }
 import ./phrases { Table }
 
 // A label and its own words, with single spaces between them.
@@ -26,7 +27,17 @@ fn Passage.last_words(self) -> Str {
 // A note such as "[Repealed]" stands for a whole provision, and has no period.
 fn Passage.is_note(self) -> Bool { @text.starts_with("[") and @text.ends_with("]") }
 
-pub data Layout { preamble: Text = "", passages: List<Passage> = [] }
+// A group's range that can't be counted out. Only its ends have passages.
+pub data BadRange { line: Int, fault: RangeFault }
+
+pub data Layout {
+  preamble: Text = "",
+  passages: List<Passage> = [],
+  bad_ranges: List<BadRange> = [],
+}
+
+// The text has single spaces between its words.
+type Line { text: Text, number: Int, indent: Int }
 
 // How far past the last section a number can be, and still look like part of the sequence.
 const near_sections = 5
@@ -151,19 +162,76 @@ fn Splitter.flush(edit self) {
   }
 }
 
-fn Splitter.open(edit self, opening: Opening, line_number: Int, indent: Int) {
+fn Splitter.open(edit self, opening: Opening, line: Line) {
   if opening.section_number() is some(number) { @last_section = number }
   if opening.labels[0].readings[0].level is not (:section | :subsection) { @flush() }
 
   var lead = @layout.passages.last().map(passage => lead_of(passage.last_words())) else :silent
   for label in opening.labels {
     heading = replace(edit @loose, "")
-    @layout.passages.push(Passage { label, lead, line: line_number, indent, heading })
+    @layout.passages.push(Passage { label, lead, line: line.number, indent: line.indent, heading })
     lead = :opens_list
   }
 
   @loose = opening.rest
   @flush()
+}
+
+// Returns false if the line doesn't start a provision.
+fn Splitter.open_single(edit self, line: Line) -> Bool {
+  opening = read_opening(line.text) else return false
+  if not @is_provision(line.text, opening) { return false }
+
+  @open(opening, line)
+  true
+}
+
+// Returns whether the first line starts with a label, and has brackets on it or just below it.
+fn may_be_group(lines: [Line]) -> Bool {
+  (lines[0].text.has('[') or (lines.get(1) is some(next) and next.text.starts_with("[")))
+    and labels.read(lines[0].text) is not none
+}
+
+// Returns a group's words, which may wrap from `start` onto the lines below.
+fn group_words(start: Str, below: [Line]) -> Text? {
+  var words: Text = start, depth = start.count("[") - start.count("]")
+  for at, line in below {
+    is_closed = depth <= 0 and not words.is_empty()
+    if is_closed or line.text.is_empty() or may_be_group(below[at..]) { break }
+
+    add_words(edit words, line.text)
+    depth += line.text.count("[") - line.text.count("]")
+  }
+
+  if groups.is_bracketed(words) { words } else { none }
+}
+
+// Returns false if the first line isn't a group. For now, a range gets passages only for its ends.
+fn Splitter.open_group(edit self, lines: [Line]) -> Bool {
+  if not may_be_group(lines) { return false }
+
+  line = lines[0]
+  (written, _) = line.text.cut('[')
+  rest = line.text[written.size..]
+  Group { members, has_period } = groups.read(written, @table) else return false
+  words = group_words(rest, lines[1..]) else return false
+
+  // Whether this is a wrapped line is judged as if it had only its first label.
+  first = members[0].first
+  alone = Opening { labels: [first], has_period, rest }
+  if not @is_provision("{first.readings[0].written()} {rest}", alone) { return false }
+
+  for member in members {
+    @open(Opening { labels: [member.first], has_period, rest: words }, line)
+    if member.last is some(last) {
+      @open(Opening { labels: [last], has_period, rest: words }, line)
+      @layout.passages[@layout.passages.size - 1].lead = :ends_range
+    }
+  }
+
+  // The last passage gets any wrapped words in the usual way, as their lines are added.
+  @layout.passages[@layout.passages.size - 1].text = rest
+  true
 }
 
 // Closing words follow a comma or a semicolon, and are set off by a blank line or a smaller indent.
@@ -189,18 +257,21 @@ fn visible(line: Str) -> Text {
   unicode.split_where(line, unicode.is_default_ignorable).join("")
 }
 
-fn Splitter.add_line(edit self, raw_line: Str, line_number: Int) {
-  line = unicode.words(raw_line).join(" ")
-  indent = unicode.split_prefix_where(raw_line, c => c.is_space()).0.char_count()
+fn Line.new(raw: Str, number: Int) -> Line {
+  indent = unicode.split_prefix_where(raw, c => c.is_space()).0.char_count()
+  Line { text: unicode.words(raw).join(" "), number, indent }
+}
+
+// Adds the first of `lines`.
+fn Splitter.add_line(edit self, lines: [Line]) {
+  line = lines[0].text
   if line.is_empty() {
     @is_mid_sentence = false
     return
   }
 
-  if read_opening(line) is some(opening) and @is_provision(line, opening) {
-    @open(opening, line_number, indent)
-  } else {
-    @look_for_closing(indent)
+  if not @open_group(lines) and not @open_single(lines[0]) {
+    @look_for_closing(lines[0].indent)
     add_words(edit @loose, line)
     is_punctuated = ends_sentence(line) or line[line.size - 1] is ',' | ';' | ':'
     if @is_mid_sentence or is_punctuated { @flush() }
@@ -213,19 +284,69 @@ fn Splitter.add_line(edit self, raw_line: Str, line_number: Int) {
 // Word processors leave these in the text that they export. Editors don't number lines by them.
 fn is_inner_break(c: Char) -> Bool { c is '\u{b}' | '\u{c}' | '\u{85}' | '\u{2028}' | '\u{2029}' }
 
-pub fn split(text: Str, table: Table) -> Layout {
-  var splitter = Splitter { table }, line_number = 0
+fn lines_of(text: Str) -> List<Line> {
+  var lines = List<Line>(), line_number = 0
   for up_to_feed in text.lines() {
     for line in up_to_feed.trim_end().split('\r') {
       line_number += 1
 
       // A page break at either end of a line doesn't make a blank line.
       for part in unicode.split_where(unicode.trim_where(line, is_inner_break), is_inner_break) {
-        splitter.add_line(visible(part), line_number)
+        lines.push(Line(visible(part), line_number))
       }
     }
   }
 
+  lines
+}
+
+fn settled_reading(placement: Placement) -> Reading {
+  if placement.rival is not none { fail RangeFault.unsettled }
+
+  placement.address.steps.last()?.reading else panic("a label's address ends with that label")
+}
+
+// What's between (i) and (v) depends on their neighbors on both sides, so this has to come last.
+fn Layout.fill_ranges(edit self) {
+  if @passages.all(it => it.lead != :ends_range) { return }
+
+  placed = nesting.place(@passages.map(it => Entry { label: it.label, lead: it.lead }), _ => false)
+  for at, passage in replace(edit @passages, []) {
+    if passage.lead != :ends_range {
+      @passages.push(passage)
+      continue
+    }
+
+    readings = groups.count_out(
+      settled_reading(placed[at - 1]),
+      settled_reading(placed[at]),
+    ) catch fault {
+      @bad_ranges.push(BadRange { line: passage.line, fault })
+      @passages.push(passage)
+      continue
+    }
+
+    first = @passages.pop() else panic("a range's first end comes before its last")
+    @passages.append(range_passages(first, passage, readings))
+  }
+}
+
+// Returns what a line for each of `readings` would have given. The first has the heading, and the
+// last has any words that follow the brackets.
+fn range_passages(first: Passage, last: Passage, readings: [Reading]) -> List<Passage> {
+  lead = lead_of(first.text)
+  end = readings.size - 1
+  [Passage { ..first, label: readings[0].label() }]
+    + readings[1..end].map(it => Passage { ..first, label: it.label(), lead, heading: "" })
+    + [Passage { ..last, label: readings[end].label(), lead }]
+}
+
+pub fn split(text: Str, table: Table) -> Layout {
+  var splitter = Splitter { table }
+  lines = lines_of(text)
+  for at in 0..lines.size { splitter.add_line(lines[at..]) }
+
   splitter.flush()
+  splitter.layout.fill_ranges()
   splitter.layout
 }

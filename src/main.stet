@@ -48,6 +48,10 @@ fn divide(file: cli.File, text: Str, table: Table) -> Layout {
     fail Failure.bad_input("{file.text()}: no line starts with a label such as 1, (2) or (b)")
   }
 
+  if source.bad_ranges.first() is some(range) {
+    fail Failure.bad_input("{file.text()}: line {range.line}: the range {range.fault.reason}")
+  }
+
   source
 }
 

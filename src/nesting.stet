@@ -13,6 +13,7 @@ import ./sequence
 pub type Lead =
   | opens_list  // It ends with a colon, so this label should be nested in it.
   | ends_item   // It ends with a semicolon, so this label shouldn't be.
+  | ends_range  // It's the "to" of "(i) to (v) [Repealed]", so this label stays at the same level.
   | silent
 
 pub data Entry { label: Label, lead: Lead = :silent }
@@ -25,6 +26,10 @@ const skipped_label_cost = 2
 const late_start_cost = 2
 const punctuation_cost = 3
 const going_back_cost = 6
+
+// This outweighs any real bill's gaps, so that a range's neighbors settle both of its ends
+// together.
+const split_range_cost = 1_000_000
 
 // The latest label in each list that's open, by level.
 type OpenLists { latest: [Reading?; 6] = [none; 6] }
@@ -51,10 +56,15 @@ fn OpenLists.cost(self, reading: Reading, lead: Lead) -> Int {
     :opens_list => not is_nested
     :ends_item => is_nested
     :silent => false
+    :ends_range => return if @is_innermost(reading.level) { 0 } else { split_range_cost }
   }
 
   sequence_cost(@latest[Int(reading.level)], reading)
     + if defies_punctuation { punctuation_cost } else { 0 }
+}
+
+fn OpenLists.is_innermost(self, level: Level) -> Bool {
+  @latest.find_last_where(it => it is not none) == Int(level)
 }
 
 fn sequence_cost(latest: Reading?, reading: Reading) -> Int {
@@ -338,6 +348,9 @@ spec fn total_faults(way: [Reading], entries: [Entry]) -> Int {
 spec fn faults(lists: OpenLists, reading: Reading, lead: Lead) -> Int {
   opaque
   if reading.level is :section | :subsection { return 0 }
+  if lead == :ends_range {
+    return if ends_at(lists, reading.level) { 0 } else { 1_000_000 }
+  }
 
   latest = lists.latest[Int(reading.level)]
   missing = reading.ordinal

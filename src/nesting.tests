@@ -119,6 +119,9 @@ fn Way.then(self, next: Place, lead: Lead) -> Way {
   var cost = if goes_back { 6 } else { 2 * missing }
   if latest == 0 and missing > 0 { cost += 2 }
   if lead == if @nests(next) { Lead.ends_item } else { Lead.opens_list } { cost += 3 }
+  if lead == :ends_range {
+    cost = if @open.last()?.kind == next.kind { 0 } else { 1_000_000 }
+  }
 
   open = @open.filter(it => it.kind < next.kind) + [next]
   name = open.map(it => it.label()).join("")
