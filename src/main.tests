@@ -357,3 +357,36 @@ test "a line whose range can't be used is refused, in either version" with scena
     expect run_command("en fr") == refused("fr: line 3: the range {reason}")
   })
 }
+
+test "a later label can replace an outer part of a reference" with scenarios {
+  english = """
+    1 (1) It has
+    (a) one; and
+    (b) two.
+    (2) Two.
+    (3) Three.
+    (4) See paragraph (1)(a) or (2).
+    """
+  french = """
+    1 (1) Il a :
+    a) un;
+    b) deux.
+    (2) Deux.
+    (3) Trois.
+    (4) Voir l’alinéa (1)a) ou (3).
+    """
+  with_bill(english, french, () => {
+    outline = """
+        Provision             English                               French
+      !  1(4)                 6: See paragraph (1)(a) or (2).       6: Voir l’alinéa (1)a) ou (3).
+             both refer to 1(1)(a)
+      !      references differ
+      !        only the English reaches 1(2), by "paragraph (1)(a) or (2)"
+      !        only the French reaches 1(3), by "alinéa (1)a) ou (3)"
+
+      7 provisions in English, 7 in French. 1 problem found.
+
+      """
+    expect run_command("--problems en fr") == CommandResult { exit_code: 1, stdout: outline }
+  })
+}
