@@ -185,3 +185,46 @@ test "\"that\" reaches the latest provision that was named at its level" (drawn:
     expect found.split_text("; ").last() == named.last_where(it => it != "-")
   }
 }
+
+// What a text names from 2(1)(b)(i), whether or not the bill has it.
+fn named_by(text: Str) -> Text {
+  references_in(text).flat_map(it => it.targets).map(it => it.written()).join(" ")
+}
+
+test "a later label in brackets replaces whichever part it fits, whatever level the list names" {
+  written = ["2", "(1)", "(b)", "(i)", "(A)", "(I)"]
+  later = ["3", "(2)", "(e)", "(ii)", "(B)", "(II)"]
+  (last, joiner) = (each(1..6), each(" or", ",", ", and"))
+  first = written[..last + 1].join("")
+  second = written[..last].join("") + later[last]
+  for named in Level.all[..last + 1] {
+    for at in 1..=last {
+      replaced = written[..at].join("") + later[at]
+      expect named_by("{named.name} {first}{joiner} {later[at]}") == "{first} {replaced}"
+      expect named_by("{named.name} {first}, {later[last]}{joiner} {later[at]}")
+        == "{first} {second} {replaced}"
+    }
+  }
+}
+
+test "a list that has gone outward is read to its end" {
+  (text, expected) = each(
+    ("paragraph (1)(a), (1.1) or (2)(b)", "2(1)(a) 2(1.1) 2(2)(b)"),
+    ("paragraphs (1)(c) to (2)", "2(1)(c) 2(1.1) 2(2)"),
+    ("subparagraph (b)(i), (c) or (e)", "2(1)(b)(i) 2(1)(c) 2(1)(e)"),
+    ("clause (b)(i)(A), (ii) or (c)", "2(1)(b)(i)(A) 2(1)(b)(ii) 2(1)(c)"),
+    ("paragraph (1)(a) or\n(2) of section 3", "3(1)(a) 3(2)"),
+    ("paragraph (1)(a) of section 2 or (2) of section 3", "2(1)(a) 3(2)"),
+  )
+  expect named_by(text) == expected
+}
+
+test "a list only goes outward by a label in brackets, to a part that was written" {
+  expect named_by("paragraph {each("(a) or (2)", "2(1)(a) or 3")}") == "2(1)(a)"
+  expect named_by("paragraph 2(1)(a), 3(a) or (2)") == "2(1)(a) 3(a)"
+}
+
+test "a list that can be read whole at its own level doesn't go outward" {
+  later = each("(ii)", "(v)", "(x)", "(c)")
+  expect named_by("subparagraph (b)(i) or {later}") == "2(1)(b)(i) 2(1)(b){later}"
+}
