@@ -3,6 +3,8 @@
 ## Open questions
 - **May a line for several provisions start with its parent's label?** The rule is "only labels of one
   level", so "4 (1) to (3) [Repealed]" is just 4(1), and agrees with "4 (1) et (2) [Abrogés]".
+- **Is the (c) of "subparagraph (b)(i) or (c)" a paragraph?** That list is read whole without going
+  outward, so it keeps its meaning: subparagraph 100, which is reported as broken. So are (d), (l) and (m).
 
 ## Rules that must always hold
 1. A label that could be a letter or a Roman numeral is settled by its neighbors, or else I'm shown
@@ -68,6 +70,9 @@ References:
 - The word before a label says whether it's a letter or a numeral. Later in a list, it may also be of
   the same kind as the label before it, and the lower count wins: after "paragraph (a)(i) or", (c) is
   a paragraph and (v) a subparagraph.
+- A later label in brackets that fits an outer part of the reference before it replaces that part, so
+  "paragraph (1)(a) or (2)" reaches subsection (2). It may end a range too. A list that can be read
+  whole without this rule is read without it.
 - A list goes on past a description in brackets, as in "section 1 (fees) or 2". A mention inside the
   brackets is read on its own, from where it stands.
 - A list goes on past a container if its next label has one too, as in "sections 1 of this Act and 9

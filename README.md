@@ -65,7 +65,8 @@ repeated or out of sequence. [NOTES.md](NOTES.md) has more on those, and the fin
 - A mention whose words aren't in the table of phrases, such as "s. 5" or "those sections".
 - The order of one provision's references. "section 1 overrides section 2" agrees with its reverse.
 - A range that repeats its word. "from section 1 to section 3" reaches only 1 and 3.
-- A later label that's outside the kind that a list names, like the (2) of "paragraph (1)(a) or (2)".
+- A later label that's outside the kind that a list names, if it's a section number or has no part to
+  replace: the 2 of "paragraph 1(a) or 2", and the (2) of "paragraph (a) or (2)".
 - A decimal that both versions skip, as in 3.1, 3.3.
 - A line for several provisions that has labels of two levels, words outside its brackets, or a line
   break among its labels. "4 (1) to (3) [Repealed]" is only 4(1), so put the 4 on a line of its own.

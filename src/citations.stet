@@ -59,20 +59,39 @@ pub fn Reader.read_citation(edit self) -> Citation? {
 }
 
 pub fn Reader.read_spans(edit self, level: Level) -> List<Span>? {
-  var latest = try @read_chain(level)
-  var spans: List<Span> = [Span { first: latest }]
+  first = try @read_chain(level)
+  @read_list(level, Span { first })
+}
+
+// A list only goes outside the level that it names if that gets further. So the (c) of
+// "subparagraph (b)(i) or (c)" is a numeral, and that of "(b)(i), (c) or (e)" is a letter.
+fn Reader.read_list(edit self, level: Level, start: Span) -> List<Span> {
+  var outward = copy self
+  longer = outward.read_list_from(start, level, may_go_outward: true)
+  spans = @read_list_from(start, level, may_go_outward: false)
+  if outward.at <= @at { return spans }
+
+  @at = outward.at
+  longer
+}
+
+fn Reader.read_list_from(edit self, start: Span, level: Level, may_go_outward: Bool) -> List<Span> {
+  var spans: List<Span> = [start]
+  var latest: Chain = start.first  // With the outer labels that it takes from those before it.
   loop {
     var ahead = copy self
     is_range = spans[spans.size - 1].last is none and ahead.eat(:range)
     if not is_range and not ahead.eat_separator() { break }
 
-    latest = ahead.read_later_chain(level, level_of(latest)) else break
+    outer: List<Level> = if may_go_outward { outer_levels(latest, level) } else { [] }
+    chain = ahead.read_later_chain(level, level_of(latest), outer) else break
+    latest = latest.filter(it => it.level.is_above(chain[0].level)) + chain
     @at = ahead.at
     if is_range {
-      spans[spans.size - 1].last = latest
+      spans[spans.size - 1].last = chain
       @skip_inclusive()
     } else {
-      spans.push(Span { first: latest })
+      spans.push(Span { first: chain })
     }
   }
 
@@ -92,14 +111,20 @@ pub fn Reader.skip_inclusive(edit self) {
 
 pub fn level_of(chain: Chain) -> Level { chain[chain.size - 1].level }
 
+// Returns the levels of a chain's labels in brackets that are outside `named`.
+pub fn outer_levels(chain: [Reading], named: Level) -> List<Level> {
+  chain.map(it => it.level).filter(level => level != :section and level.is_above(named))
+}
+
 // A lone label only goes on with a list if it's of the same kind as the one before it, the kind
-// that the list was said to be, or one between. So "subsection (2), 3 members" names one provision.
-fn Reader.read_later_chain(edit self, named: Level, previous: Level) -> Chain? {
+// that the list was said to be, one between, or one of `outer`. So "subsection (2), 3 members"
+// names one provision.
+fn Reader.read_later_chain(edit self, named: Level, previous: Level, outer: [Level]) -> Chain? {
   if @is_at_amount() { return none }
 
   var best: Chain? = none, end = @at
   between = Level.all.filter(level => named.is_above(level) and level.is_above(previous))
-  for level in [previous, named] + between {
+  for level in [previous, named] + between + outer {
     var ahead = copy self
     chain = ahead.read_chain(level) else continue
     if chain.size == 1 and level_of(chain) != level { continue }

@@ -48,15 +48,10 @@ fn split_asides(take words: List<Token>) -> (List<Token>, List<List<Token>>) {
 
 fn find_in(words: [Token], table: Table) -> List<Mention> {
   var reader = Reader { words, table }, mentions = List<Mention>(), gaps = List<Gap>()
-  var open_list: Level? = none  // The level of a list that a container has interrupted.
+  var open_list: Citation? = none  // A list that a container has interrupted.
   while words.get(reader.at) is some(word) {
     if (read_mention(edit reader) else resume_list(edit reader, open_list)) is some(mention) {
-      open_list = if has_container(mention, reader) {
-        innermost(mention.citations[0])
-      } else {
-        none
-      }
-
+      open_list = if has_container(mention, reader) { mention.citations[0] } else { none }
       mentions.push(mention)
       gaps.push(gap_after(reader))
     } else {
@@ -76,18 +71,26 @@ fn read_mention(edit reader: Reader) -> Mention? {
 }
 
 // Each member of a list may have a container, as in "sections 1 of this Act and 9 of the Code".
-fn resume_list(edit reader: Reader, open_list: Level?) -> Mention? {
-  level = try open_list
+fn resume_list(edit reader: Reader, open_list: Citation?) -> Mention? {
+  earlier = try open_list
   var ahead = copy reader
   if not ahead.eat_separator() { return none }
 
   start = (try ahead.words.get(ahead.at)).start
-  citation = Citation.listed(try ahead.read_spans(level))
+  citation = Citation.listed(try ahead.read_spans(innermost(earlier)))
   mention = read_containers(edit ahead, citation, start)
-  if innermost(citation) != level or not has_container(mention, ahead) { return none }
+  if not can_go_on_at(earlier, innermost(citation)) or not has_container(mention, ahead) {
+    return none
+  }
 
   reader.at = ahead.at
   mention
+}
+
+fn can_go_on_at(list: Citation, level: Level) -> Bool {
+  level == innermost(list)
+    or (list is :listed(spans)
+      and citations.outer_levels(spans[0].first, innermost(list)).has(level))
 }
 
 // "of this Act" counts too, though it isn't part of the mention.

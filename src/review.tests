@@ -151,7 +151,7 @@ test "some other differences aren't seen" {
     ("4 From section 1 to section 3.", "4 Les articles 1 et 3."),
     ("3.1 D.\n3.3 E.", "3.1 D.\n3.3 E."),
     ("4 (1) to (3) [Repealed]", "4 (1) et (2) [Abrogés]"),
-    ("4 (1) (a) A.\n(2) Paragraph (1)(a) or (2).", "4 (1) a) A.\n(2) L’alinéa (1)a)."),
+    ("4 (1) (a) Paragraph (a) or (2).\n(2) B.", "4 (1) a) L’alinéa a).\n(2) B."),
   )
   expect problems_of("1 A.\n2 B.\n3 C.\n{english}", "1 A.\n2 B.\n3 C.\n{french}") == []
 }
