@@ -390,3 +390,50 @@ test "a later label can replace an outer part of a reference" with scenarios {
     expect run_command("--problems en fr") == CommandResult { exit_code: 1, stdout: outline }
   })
 }
+
+test "a range that repeats its word differs from its two ends" with scenarios {
+  english = "1 One.\n2 Two.\n3 Three.\n4 Read from section 1 to section 3.\n"
+  french = "1 Un.\n2 Deux.\n3 Trois.\n4 Lire les articles 1 et 3.\n"
+  with_bill(english, french, () => {
+    outline = """
+        Provision             English                               French
+      ! 4                     4: Read from section 1 to section 3.  4: Lire les articles 1 et 3.
+            both refer to 1, 3
+      !     references differ
+      !       only the English reaches 2, by "section 1 to section 3"
+
+      4 provisions in English, 4 in French. 1 problem found.
+
+      """
+    expect run_command("--problems en fr") == CommandResult { exit_code: 1, stdout: outline }
+  })
+}
+
+test "a range that repeats its word needs \"from\", and not a container's \"de\"" with scenarios {
+  english = """
+    1 (1) One.
+    (2) Two.
+    (3) Three.
+    (4) Read subsections (1) to (3).
+    2 Two.
+    3 Three.
+    4 Read sections 1 to 3.
+    5 Ignore the reference in section 1 to section 3.
+    6 Apply subsection 1(2) in section 3.
+    """
+  french = """
+    1 (1) Un.
+    (2) Deux.
+    (3) Trois.
+    (4) Lire du paragraphe (1) au paragraphe (3).
+    2 Deux.
+    3 Trois.
+    4 Lire de l’article 1 à l’article 3.
+    5 Ignorer le renvoi entre les articles 1 et 3.
+    6 Appliquer le paragraphe (2) de l’article 1 à l’article 3.
+    """
+  with_bill(english, french, () => {
+    outline = "10 provisions in English, 10 in French. The versions agree.\n"
+    expect run_command("--problems en fr") == CommandResult { stdout: outline }
+  })
+}
