@@ -7,8 +7,9 @@ pub type Length = Int where 0 <= it <= 3
 // The ways to word a reference.
 pub type Form = neighbors | across | short | contained | this | that | previous | next | external
 
-// One language uses the form, and the other names each provision in full.
-pub data Wish { form: Form, from: u8, length: Length, is_french: Bool }
+// One language uses the form, and the other names each provision in full. A range that
+// `repeats_word` is written as "from section 1 to section 3".
+pub data Wish { form: Form, from: u8, length: Length, is_french: Bool, repeats_word: Bool }
 
 // The next provision is at this level if it can be. `run` repeats it, to get as far as (i) and (v).
 pub data Move {
@@ -173,6 +174,21 @@ fn Item.noun(self, is_french: Bool) -> Text {
 
 fn Item.in_full(self, is_french: Bool) -> Text { "{@noun(is_french)} {@name(is_french)}" }
 
+// Returns a range's wording in English and in French.
+fn range_between(first: Str, last: Str, noun: Str, wish: Wish) -> (Text, Text) {
+  if not wish.repeats_word {
+    return ("{noun}s {first} to {last}", "{noun}s {first} à {last}")
+  }
+
+  (from, to) = match noun {
+    "article" | "alinéa" => ("de l’", "à l’")
+    "division" | "subdivision" => ("de la ", "à la ")
+    else => ("du ", "au ")
+  }
+
+  ("all from {noun} {first} to {noun} {last}", "tout {from}{noun} {first} {to}{noun} {last}")
+}
+
 fn mention(items: [Item], at: Int, wish: Wish, is_french: Bool) -> Text {
   targets = targets_of(items, at, wish).map(it => items[it])
   first = targets.first() else return "Nil"
@@ -188,11 +204,8 @@ fn mention(items: [Item], at: Int, wish: Wish, is_french: Bool) -> Text {
       names = targets.map(it => it.in_full(is_french))
       (names.join(" or "), names.join(" ou "))
     }
-    :neighbors => ("{noun}s {name} to {label}", "{noun}s {name} à {label}")
-    :across => {
-      end = last.name(is_french)
-      ("{noun}s {name} to {end}", "{noun}s {name} à {end}")
-    }
+    :neighbors => range_between(name, label, noun, wish)
+    :across => range_between(name, last.name(is_french), noun, wish)
     :short => ("{noun} {label}", "{noun} {label}")
     :contained => {
       names = items

@@ -228,3 +228,44 @@ test "a list that can be read whole at its own level doesn't go outward" {
   later = each("(ii)", "(v)", "(x)", "(c)")
   expect named_by("subparagraph (b)(i) or {later}") == "2(1)(b)(i) 2(1)(b){later}"
 }
+
+test "a range reaches the same places whether or not it repeats its word" {
+  (noun, first, last, container) = each(
+    ("section", "1", "2.1", "the Code"),
+    ("section", "3", "1", "this Act"),
+    ("subsection", "(1)", "(2)", "this section"),
+    ("paragraph", "(a)", "(c)", "subsections (1) to (2)"),
+    ("paragraph", "(1)(a)", "(c)", "section 2"),
+  )
+  rest = each("", " of {container}", ", inclusive, of {container}", " (fees) and 3", " or (2)")
+  (before, after) = each(("", ""), ("section 3 and", "despite that {noun}"))
+  long = "{before} from {noun} {first} to {noun} {last}{rest} {after}"
+  short = "{before} {noun}s {first} to {last}{rest} {after}"
+  expect (named_by(long), flaws(long)) == (named_by(short), flaws(short))
+}
+
+test "each end of a range that repeats its word may have a container" {
+  (first, last) = each(
+    ("(c) of subsection (1)", "(a) of subsection (2)"),
+    ("(c) of subsection (1)", "(a) of subsection (2) of section 2"),
+    ("(c) of subsection 2(1)", "(2)(a)"),
+    ("(1)(c) of this section", "(2)(a)"),
+    ("(c) of subsection (1) of this section", "(2)(a) of this section"),
+    ("2(1)(c) of this Act", "2(2)(a) of this Act"),
+    ("2(1)(c)", "(a) of subsection (2)"),
+  )
+  expect reached("from paragraph {first} to paragraph {last}") == "2(1)(c) 2(1.1) 2(2)(a)"
+}
+
+test "\"from\" makes no range of ends that differ in their words, or may be in different Acts" {
+  text = each(
+    "section 1 to subsection 2(2)",
+    "section 1 and section 3",
+    "section 1 or 2 to section 3",
+    "section 1 to the next section",
+    "section 1 of the Bees Act to section 3 of the Code",
+    "section 1 of this Act to section 3 of the Code",
+    "paragraph (a) of this subsection to paragraph (a) of the next subsection",
+  )
+  expect reached("from {text}") == reached(text) and reached(text).count(";") == 1
+}
