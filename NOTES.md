@@ -73,6 +73,9 @@ References:
 - A later label in brackets that fits an outer part of the reference before it replaces that part, so
   "paragraph (1)(a) or (2)" reaches subsection (2). It may end a range too. A list that can be read
   whole without this rule is read without it.
+- "from section 1 to section 3" is a range if the word for "from" comes first and doesn't lead to a
+  container, and both ends use the same level's word. It's quoted from the first of those words on.
+  Either end may have a container in this bill, but two different ones have to be named by labels.
 - A list goes on past a description in brackets, as in "section 1 (fees) or 2". A mention inside the
   brackets is read on its own, from where it stands.
 - A list goes on past a container if its next label has one too, as in "sections 1 of this Act and 9

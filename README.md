@@ -52,7 +52,8 @@ The English comes first. The files are refused as swapped if more references are
 the languages exchanged. A tie, such as a bill with no references, is checked as it was given.
 
 The reference phrases in [phrases/](phrases/english.txt) are built in. To change them, edit a copy
-and pass it with `--english-phrases FILE` or `--french-phrases FILE`.
+and pass it with `--english-phrases FILE` or `--french-phrases FILE`. With `from` and `to` in the
+table, "from section 1 to section 3" reaches what "sections 1 to 3" does.
 
 Definitions, schedules and quoted amendments that start their own numbering are reported as
 repeated or out of sequence. [NOTES.md](NOTES.md) has more on those, and the finer rules.
@@ -64,7 +65,8 @@ repeated or out of sequence. [NOTES.md](NOTES.md) has more on those, and the fin
 - The title of another Act. Only the labels in such a reference are compared.
 - A mention whose words aren't in the table of phrases, such as "s. 5" or "those sections".
 - The order of one provision's references. "section 1 overrides section 2" agrees with its reverse.
-- A range that repeats its word. "from section 1 to section 3" reaches only 1 and 3.
+- What's between the ends of "from section 1 to this section", where one has no label, or of "from
+  section 1 of the Code to section 3 of the Code". Each is two references.
 - A later label that's outside the kind that a list names, if it's a section number or has no part to
   replace: the 2 of "paragraph 1(a) or 2", and the (2) of "paragraph (a) or (2)".
 - A decimal that both versions skip, as in 3.1, 3.3.
@@ -79,6 +81,8 @@ repeated or out of sequence. [NOTES.md](NOTES.md) has more on those, and the fin
 | A wrapped line that starts with "2 January" | It may start section 2. | Keep the date on the line above. |
 | Double-spaced text | Each blank line ends a sentence, so wrapped words may become a heading, closing words or a provision. | Use single spacing within a provision. |
 | "subsection (1) or subsection (2) of section 1" | The (1) is looked for in the section where it stands. | "subsection 1(1) or (2)" |
+| "l’application de l’article 1 à l’article 3" | It's the range from 1 to 3. | "l’application à l’article 3 de l’article 1" |
+| "subparagraph (b)(i) or (c)" | The (c) is a numeral, and so is (d), (l) or (m). | "subparagraph (b)(i) or paragraph (c)" |
 
 ## What's proved
 The proofs start once the text has been divided into labels and words, and they cover runs that

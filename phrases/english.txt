@@ -39,6 +39,10 @@ next subclause: next subclause | following subclause
 list: and | or | nor | and/or
 range: to | through | - | –
 
+# What comes before each end of a range that repeats its word, as in "from section 1 to section 3".
+from: from
+to: to | through | - | –
+
 # What may follow a range without changing it.
 inclusive: inclusive | inclusively
 

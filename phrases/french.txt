@@ -35,6 +35,9 @@ next subclause: subdivision suivante
 list: et | ou | ni | et/ou
 range: à | - | –
 
+from: de | de la | de l' | du
+to: à | à la | à l' | au
+
 inclusive: inclusivement | inclus
 
 of: de | de la | de l' | du | des

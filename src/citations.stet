@@ -37,6 +37,14 @@ pub fn Reader.eat_separator(edit self) -> Bool {
   @eat(:list) or has_comma
 }
 
+// Reads a word such as "section", unless it starts a longer phrase, such as "article suivant".
+pub fn Reader.read_level(edit self) -> Level? {
+  phrase = try @table.longest(@words[@at..], meaning => meaning is not :link(_))
+  :labeled(level) = phrase.meaning else return none
+  @at += phrase.keys.size
+  level
+}
+
 pub fn Reader.read_citation(edit self) -> Citation? {
   phrase = try @table.longest(@words[@at..], meaning => meaning is not :link(_))
   var ahead = Reader { ..self, at: @at + phrase.keys.size }
@@ -65,7 +73,7 @@ pub fn Reader.read_spans(edit self, level: Level) -> List<Span>? {
 
 // A list only goes outside the level that it names if that gets further. So the (c) of
 // "subparagraph (b)(i) or (c)" is a numeral, and that of "(b)(i), (c) or (e)" is a letter.
-fn Reader.read_list(edit self, level: Level, start: Span) -> List<Span> {
+pub fn Reader.read_list(edit self, level: Level, start: Span) -> List<Span> {
   var outward = copy self
   longer = outward.read_list_from(start, level, may_go_outward: true)
   spans = @read_list_from(start, level, may_go_outward: false)
@@ -159,7 +167,7 @@ fn ordinal_of(chain: Chain) -> Int { chain[chain.size - 1].ordinal }
 
 // Labels are written together, though a space is allowed until they get down to `level`, as in
 // "subsection 5 (1)".
-fn Reader.read_chain(edit self, level: Level) -> Chain? {
+pub fn Reader.read_chain(edit self, level: Level) -> Chain? {
   var written = List<Label>(), readings = List<Reading>(), ahead = copy self
   while @words.get(ahead.at) is some(token) and token.label is some(label) {
     outer = readings.last()?.level

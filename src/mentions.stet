@@ -1,5 +1,5 @@
 // Finds the places where a text mentions provisions, and whether they're this bill's.
-import ./citations { Citation, Reader }
+import ./citations { Chain, Citation, Reader, Span }
 import ./labels { Level }
 import ./phrases { Table }
 import ./tokens { Token }
@@ -66,8 +66,63 @@ fn find_in(words: [Token], table: Table) -> List<Mention> {
 
 fn read_mention(edit reader: Reader) -> Mention? {
   start = reader.words[reader.at].start
-  citation = try reader.read_citation()
+  citation = reader.read_citation() else return read_from_to(edit reader)
   read_containers(edit reader, citation, start)
+}
+
+// Reads "from section 1 to section 3" as if it were "sections 1 to 3".
+fn read_from_to(edit reader: Reader) -> Mention? {
+  var ahead = copy reader
+  if not ahead.eat(:from) { return none }
+
+  start = (try ahead.words.get(ahead.at)).start
+  level = try ahead.read_level()
+  first = try ahead.read_chain(level)
+  near = read_containers(edit ahead, :listed([Span { first }]), start)
+  is_in_this_act = eat_this_act(edit ahead)
+  if not ahead.eat(:to) or ahead.read_level() != level { return none }
+
+  last = try ahead.read_chain(level)
+  ahead.skip_inclusive()
+  var spans = ahead.read_list(level, Span { first, last })
+  far = read_containers(edit ahead, :listed([Span { first: last }]), start)
+
+  // Titles aren't compared, so the ends might be in different Acts.
+  if near.is_external or (is_in_this_act and far.is_external) { return none }
+
+  from = End(first, near.citations[1..], :section)
+  to = End(last, far.citations[1..], from.chain[0].level)
+  if not from.can_share_containers(to) { return none }
+
+  spans[0] = Span { first: from.chain, last: to.chain }
+  containers = if from.containers.is_empty() { far.citations[1..] } else { from.containers }
+  reader.at = ahead.at
+  Mention { ..far, citations: [Citation.listed(spans)] + containers }
+}
+
+// One end of a range.
+type End { chain: Chain, containers: [Citation] }
+
+// Containers are written as labels where they can be, as far out as `level`. So "paragraph (a) of
+// subsection (2) of this section" may become (2)(a), in "this section".
+fn End.new(take chain: Chain, containers: [Citation], level: Level) -> End {
+  if containers.first() is some(:listed([only]))
+      and only.last is none
+      and not citations.level_of(only.first).is_above(level) {
+    End(only.first + chain, containers[1..], level)
+  } else {
+    End { chain, containers }
+  }
+}
+
+// A mention has one set of containers, which mustn't move either end.
+fn End.can_share_containers(self, last: End) -> Bool {
+  outer = last.containers.first() else return true
+  if @containers.is_empty() {
+    innermost(outer).is_above(@chain[0].level)
+  } else {
+    @containers == last.containers
+  }
 }
 
 // Each member of a list may have a container, as in "sections 1 of this Act and 9 of the Code".
@@ -96,9 +151,14 @@ fn can_go_on_at(list: Citation, level: Level) -> Bool {
 // "of this Act" counts too, though it isn't part of the mention.
 fn has_container(mention: Mention, after: Reader) -> Bool {
   var ahead = copy after
-  mention.is_external
-    or mention.citations.size > 1
-    or (ahead.eat(:of) and ahead.eat(:here) and ahead.eat(:elsewhere))
+  mention.is_external or mention.citations.size > 1 or eat_this_act(edit ahead)
+}
+
+fn eat_this_act(edit reader: Reader) -> Bool {
+  var ahead = copy reader
+  is_found = ahead.eat(:of) and ahead.eat(:here) and ahead.eat(:elsewhere)
+  if is_found { reader.at = ahead.at }
+  is_found
 }
 
 fn read_containers(edit reader: Reader, first: Citation, start: Int) -> Mention {
@@ -155,7 +215,7 @@ fn gap_after(reader: Reader) -> Gap {
   if not ahead.eat_separator() { return :other }
 
   is_comma = reader.words[ahead.at - 1].key == ","
-  while ahead.read_citation() is none {
+  while ahead.read_citation() is none and read_from_to(edit ahead) is none {
     if not ahead.eat(:filler) { return :other }
   }
 

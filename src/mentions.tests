@@ -61,3 +61,9 @@ test "a mention of this bill stays internal, in any case and whatever the senten
   expect in_english("section 5 of {english}{english_rest}") == ["section 5"]
   expect in_french("l’article 5 {french}{french_rest}") == ["article 5"]
 }
+
+test "a range that repeats its word needs the table's word for \"from\"" {
+  text = "from section 1 to section 3"
+  expect in_english(text) == ["section 1 to section 3"]
+  expect mentioned("section: section\nrange: to", text) == ["section 1", "section 3"]
+}

@@ -9,7 +9,8 @@ fn meaning_in(source: Str, text: Str) -> Meaning? {
 test "a phrase is found whatever its case and accents" {
   expect meaning_in(english, "Subsections (1)") == :labeled(:subsection)
   expect meaning_in(french, each("alinéa a)", "ALINEA a)")) == :labeled(:paragraph)
-  expect meaning_in(french, "de l’article") == :link(:of)
+  expect parse(french).longest(tokens.split("de l’article"), it => it != :link(:from))?.meaning
+    == :link(:of)
   expect meaning_in(english, "this") == :link(:here)
   expect meaning_in(english, each("", "sectional", "preceding")) is none
 }
@@ -123,6 +124,8 @@ test "each English phrase reaches what it says" {
 
   trial.check(:link(:list), "and|or|nor|and/or", "sections 1 * 3", "1 3")
   trial.check(:link(:range), "to|through|-|–", "sections 1 * 3", "1 2 3")
+  trial.check(:link(:from), "from", "* section 1 to section 3", "1 2 3")
+  trial.check(:link(:to), "to|through|-|–", "from section 1 * section 3", "1 2 3")
   trial.check(:link(:inclusive), "inclusive|inclusively", "sections 1 to 2 * and 3", "1 2 3")
   trial.check(:link(:of), "of|of the", "subsection (1) * next section", "3(1)")
   titles = "Act|Code|Regulations|Rules|Charter|Convention|Agreement|Treaty|Statutes"
@@ -181,6 +184,8 @@ test "each French phrase reaches what it says" {
 
   trial.check(:link(:list), "et|ou|ni|et/ou", "les articles 1 * 3", "1 3")
   trial.check(:link(:range), "à|-|–", "les articles 1 * 3", "1 2 3")
+  trial.check(:link(:from), "de|de la|de l’|du", "* article 1 à l’article 3", "1 2 3")
+  trial.check(:link(:to), "à|à la|à l’|au", "de l’article 1 * article 3", "1 2 3")
   trial.check(:link(:inclusive), "inclusivement|inclus", "les articles 1 à 2 * et 3", "1 2 3")
   trial.check(:link(:of), "de|de la|de l’|du|des", "le paragraphe (1) * article 3", "3(1)")
   titles = "Loi|lois|Code|Règlement|Règles|Charte|Convention|Accord|Traité"

@@ -148,7 +148,7 @@ test "Parts, whole Schedules and the titles of other Acts aren't checked" {
 test "some other differences aren't seen" {
   (english, french) = each(
     ("4 Section 1 overrides section 2.", "4 L’article 2 prime l’article 1."),
-    ("4 From section 1 to section 3.", "4 Les articles 1 et 3."),
+    ("4 From section 1 to this section.", "4 Les articles 1 et 4."),
     ("3.1 D.\n3.3 E.", "3.1 D.\n3.3 E."),
     ("4 (1) to (3) [Repealed]", "4 (1) et (2) [Abrogés]"),
     ("4 (1) (a) Paragraph (a) or (2).\n(2) B.", "4 (1) a) L’alinéa a).\n(2) B."),
