@@ -5,6 +5,7 @@ import ./labels { Label, Reading }
 import ./mentions
 import ./nesting { Entry, Lead, Placement }
 import ./phrases { Table }
+import ./sequence
 
 // A label and its own words, with single spaces between them.
 pub data Passage {
@@ -132,13 +133,29 @@ fn Splitter.is_section(self, number: Int, opening: Opening) -> Bool {
   signs.count(sign => sign) >= 2
 }
 
+// Returns whether a label could be the next of an open list. Nothing is nested yet, so this looks
+// past labels such as (i), which may be further in.
+fn Splitter.is_next(self, reading: Reading) -> Bool {
+  for passage in reverse @layout.passages {
+    earlier = passage.label.readings
+    if earlier.any(it => it.level == reading.level and sequence.fit(it, reading) == :in_sequence) {
+      return true
+    }
+
+    if earlier.all(it => not reading.level.is_above(it.level)) { break }
+  }
+
+  false
+}
+
 // Returns whether the line's label belongs to a reference that began on the lines above.
 fn Splitter.is_wrapped_reference(self, line: Str, opening: Opening) -> Bool {
   if @is_mid_sentence {
-    mentions.runs_on(@layout.passages.last()?.last_words() else @layout.preamble, line, @table)
+    above = @layout.passages.last()?.last_words() else @layout.preamble
+    mentions.runs_on(above, line, @table, it => @is_next(it))
   } else {
     // These lines may be a heading, such as "Application of section".
-    not starts_sentence(opening.rest) and mentions.runs_on(@loose, line, @table)
+    not starts_sentence(opening.rest) and mentions.runs_on(@loose, line, @table, it => @is_next(it))
   }
 }
 

@@ -127,3 +127,14 @@ test "a list with descriptions can wrap at any of its spaces" {
     }
   }
 }
+
+test "the next provision isn't taken for an outer part of the reference above it" {
+  (above, next, other) = each(
+    ("1 (1) (a) Under paragraph 2(1)(a) and", "(2)", "(3)"),
+    ("1 (a) (i) Under subparagraph 2(a)(i) or", "(b)", "(e)"),
+    ("1 (a) (i) (A) Under clause 2(a)(i)(A) or", "(ii)", "(iv)"),
+  )
+  expect passages("{above}\n{next} x.").ends_with("|{next}=x.")
+  expect passages("{above}\n{other} x.") == passages("{above} {other} x.")
+  expect passages("{above}\n{next} or {other}.") == passages("{above} {next} or {other}.")
+}

@@ -1,6 +1,6 @@
 // Finds the places where a text mentions provisions, and whether they're this bill's.
 import ./citations { Chain, Citation, Reader, Span }
-import ./labels { Level }
+import ./labels { Label, Level, Reading }
 import ./phrases { Table }
 import ./tokens { Token }
 
@@ -246,7 +246,8 @@ fn has_section_number(mention: Mention) -> Bool {
 }
 
 // Returns whether a mention that starts in `above` takes the label that `line` starts with.
-pub fn runs_on(above: Str, line: Str, table: Table) -> Bool {
+// `is_next` says whether a provision with such a label would be the next in its list.
+pub fn runs_on(above: Str, line: Str, table: Table, is_next: fn(Reading) -> Bool) -> Bool {
   joined = "{above} {line}"
   mention = find(joined, table).last_where(it => it.start < above.size < it.end) else return false
   before = tokens.split(joined[mention.start..above.size])
@@ -262,6 +263,14 @@ pub fn runs_on(above: Str, line: Str, table: Table) -> Bool {
     return not opens_list
   }
 
+  // The last item of (1) may end with "paragraph (1)(a) and", just before subsection (2).
+  if after is [only]
+      and only.label is some(label)
+      and goes_outward(before, label, table)
+      and label.readings.any(it => is_next(it)) {
+    return false
+  }
+
   if before.last_items(2).all(word => word.key != ",") { return true }
 
   // An item of a list may end with "paragraph 3(a), or". So after a comma, the mention has to go on
@@ -270,4 +279,18 @@ pub fn runs_on(above: Str, line: Str, table: Table) -> Bool {
   at = after.find_where(word => word.label is none) else return false
   var rest = Reader { words: after, table, at }
   before.last()?.key != "," or rest.eat_separator() or rest.eat(:range)
+}
+
+// Returns whether a label is outside both the level that its list names and the label before it.
+fn goes_outward(before: [Token], label: Label, table: Table) -> Bool {
+  previous = before.last_where(word => word.label is not none)?.label else return false
+  for at in reverse 0..before.size {
+    var reader = Reader { words: before, table, at }
+    named = reader.read_level() else continue
+    return label.readings.all(own => {
+      own.level.is_above(named) and previous.readings.any(it => own.level.is_above(it.level))
+    })
+  }
+
+  false
 }
