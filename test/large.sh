@@ -29,3 +29,24 @@ code=0
 test "$code" = 1
 test "$(grep -c 'only the French reaches 2500.1,' out)" = 20
 test "$(tail -n 1 out)" = '90,000 provisions in English, 90,001 in French. 21 problems found.'
+
+# Ninety lines stand for as many provisions, and the French line for the last thousand is one short.
+write_repeals() {
+  awk -v to="$1" -v end="$2" 'BEGIN {
+    for (n = 1; n < 90000; n += 1000) printf "%d %s %d [X]\n", n, to, (n > 89000 ? end : n + 999)
+  }'
+}
+
+write_repeals to 90000 > repealed
+write_repeals à 89999 > abroges
+code=0
+"$PROGRAM" --problems repealed abroges > out || code=$?
+test "$code" = 1
+test "$(tail -n 1 out)" = '90,000 provisions in English, 89,999 in French. 1 problem found.'
+
+# The first bill is refused if its French comes first.
+code=0
+"$PROGRAM" fr en > out 2> err || code=$?
+test "$code" = 2
+test ! -s out
+grep -q swapped err
