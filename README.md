@@ -69,7 +69,7 @@ repeated or out of sequence. [NOTES.md](NOTES.md) has more on those, and the fin
   section 1 of the Code to section 3 of the Code". Each is two references.
 - A later label that's outside the kind that a list names, if it's a section number or has no part to
   replace: the 2 of "paragraph 1(a) or 2", and the (2) of "paragraph (a) or (2)".
-- A decimal that both versions skip, as in 3.1, 3.3.
+- A decimal that both versions skip, as in 3.1, 3.3. That isn't a gap.
 - A line for several provisions that has labels of two levels, words outside its brackets, or a line
   break among its labels. "4 (1) to (3) [Repealed]" is only 4(1), so put the 4 on a line of its own.
 
@@ -82,6 +82,7 @@ repeated or out of sequence. [NOTES.md](NOTES.md) has more on those, and the fin
 | Double-spaced text | Each blank line ends a sentence, so wrapped words may become a heading, closing words or a provision. | Use single spacing within a provision. |
 | "subsection (1) or subsection (2) of section 1" | The (1) is looked for in the section where it stands. | "subsection 1(1) or (2)" |
 | "l’application de l’article 1 à l’article 3" | It's the range from 1 to 3. | "l’application à l’article 3 de l’article 1" |
+| The headings "DIVISION 1" and "SECTION 1", in a bill with fewer references than such headings | Each is a reference in the other language, so the files are refused as swapped. Don't exchange them. | Leave the headings out, or spell out their numbers. |
 | "subparagraph (b)(i) or (c)" | The (c) is a numeral, and so is (d), (l) or (m). | "subparagraph (b)(i) or paragraph (c)" |
 
 ## What's proved
@@ -96,15 +97,20 @@ finish. The rules are numbered as in [NOTES.md](NOTES.md).
 | 4 | Two paired provisions' references are said to differ exactly when one reaches something that the other doesn't. A provision with no words of its own counts the same as all of its parts, however deep. So references that pass never reach a provision's words in only one language. | Finding the mentions, the address that each one names, and that each is credited to its own provision. |
 | 5 | Given its two ends, a range reaches every provision from the first to the end of the last, apart from those that the last is only a part of, and nothing else. A backward range, or a provision that isn't there, is marked as broken. | Reading its ends from the text, applying a container such as "of sections 3 to 5", and ranges in other Acts. |
 | 6 | The versions agree exactly when they have the same provisions in the same order, no label is ambiguous, repeated or out of sequence (decimals may skip), and no reference that was found is broken or differs. A check exits with 0 only then. | All of the above. Also the printed verdict, and which row a fault in order or numbering is reported on. |
+| 7 | Of two ways to take a pair of files as English and French, at most one looks swapped. | That the command compares the right two, how their references are counted, and that it refuses any at all. |
+| 8 | Given its two ends, a line's range that isn't refused stands for them and each label without a decimal between them, for nothing else, and for at most 1,000 provisions. | Finding such a line, settling its level, which ranges are refused, and that the outline is the same as with a line for each. |
 
 ## What's only tested
 Dividing the text into provisions, and everything in that last column. Besides written cases:
 - The nesting is compared with a model that has its own weights and tries every reading.
 - Generated bills are wrapped at random widths, and have to be read as they were built. They have all
   six levels, inserted and wordless provisions, ambiguous labels, headings, closing words, and
-  references that are relative, external or across parents.
+  references that are relative, external or across parents, or ranges that repeat their word.
+- They have to give the same outline with a line for several provisions as with a line for each.
 - They have to read the same with any kind of line break, and with invisible characters.
 - A list of references has to reach the same places with descriptions in it or an amount after it.
+- A list's later label is tried at each level, under each level's word.
+- Files that mix the two languages are given in both orders, to check which is refused as swapped.
 - Each built-in phrase is tried in a sentence.
 - Bills with random faults go through the whole command, with and without `--problems`, to check the
   outline's rows, problems and counts, and the exit code.
