@@ -62,8 +62,6 @@ proof fn same_order_same_outline(first: Version, second: Version) {
     second.provisions[at].address == provision.address
   }
 
-  prove every at, it in first.provisions { second.positions[it.address] >= at }
-
   prove every at, it in second.provisions { first.positions[it.address] >= at }
 
   if first.provisions.size > 0 { comes_no_sooner(first, second, first.provisions.size - 1) }
