@@ -4,7 +4,8 @@
 - **May a line for several provisions start with its parent's label?** The rule is "only labels of one
   level", so "4 (1) to (3) [Repealed]" is just 4(1), and agrees with "4 (1) et (2) [Abrogés]".
 - **Is the (c) of "subparagraph (b)(i) or (c)" a paragraph?** That list is read whole without going
-  outward, so it keeps its meaning: subparagraph 100, which is reported as broken. So are (d), (l) and (m).
+  outward, so it keeps its meaning: subparagraph 100, which is reported as broken. The same goes for
+  (d), (l) and (m).
 - **Should Division headings count toward "swapped"?** The English "DIVISION 1" is a reference by the
   French table, and the French "SECTION 1" is one by the English. So a bill with more of those than
   references is refused in the right order, and checked in the wrong one, where it may be said to agree.

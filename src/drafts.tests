@@ -28,7 +28,7 @@ pub data Item { path: List<Count>, move: Move }
 
 const numerals = "i ii iii iv v vi vii viii ix x xi xii"
 
-fn Count.stem(self) -> Text? {
+pub fn Count.stem(self) -> Text? {
   stem: Text = match @level {
     2 | 4 => try "abcdefghijklmnopqrstuvwxyz".slice(@ordinal - 1, @ordinal)
     3 | 5 => try numerals.words().get(@ordinal - 1)

@@ -22,10 +22,11 @@ fn joined(written: [Text], style: Style, is_french: Bool) -> Text {
 }
 
 // Returns whether a label could be either the next letter or the next numeral, as (i) can after
-// (h).
+// (h). So can a second (i), since the first could be either.
 fn is_unsettled(path: [Count], next: Count) -> Bool {
   no_numerals_yet = Count { level: next.level - next.level % 2 + 1, ordinal: 0 }
-  drafts.fits_two_lists(path + [no_numerals_yet], next)
+  is_second_i = next.stem() is some("i" | "I") and path.count(it => it.stem() == next.stem()) == 1
+  drafts.fits_two_lists(path + [no_numerals_yet], next) or is_second_i
 }
 
 // Each run of like provisions is repealed, on one line if there's a `style`. It's a list where a
@@ -121,6 +122,9 @@ test "the neighbors on either side settle whether a range is of letters or numer
     ("(k) x", "(l) to (c)", "", "line 2 backward"),
     ("(a) (iv) x", "(v) to (ii)", "", "line 2 backward"),
     ("(u) (iv) x", "(v) to (x)", "", "line 2 unsettled"),
+    ("(h) x\n(i) x", "(i) to (m)", "", "line 3 unsettled"),
+    ("(h) x:\n(i) x;", "(i) to (m)", "", "(h) (h)(i) (i) (j) (k) (l) (m)"),
+    ("(h) x;\n(i) x:", "(i) to (ii)", "", "(h) (i) (i)(i) (i)(ii)"),
   )
   expect addresses("{above}\n{written} [Repealed]\n{below}") == expected
 }
