@@ -1,34 +1,35 @@
 # Notes
 
 ## Open questions
-- **May a line for several provisions start with its parent's label?** The rule is "only labels of one
-  level", so "4 (1) to (3) [Repealed]" is just 4(1), and agrees with "4 (1) et (2) [Abrogés]".
-- **Is the (c) of "subparagraph (b)(i) or (c)" a paragraph?** That list is read whole without going
-  outward, so it keeps its meaning: subparagraph 100, which is reported as broken. The same goes for
-  (d), (l) and (m).
-- **Should Division headings count toward "swapped"?** The English "DIVISION 1" is a reference by the
-  French table, and the French "SECTION 1" is one by the English. So a bill with more of those than
-  references is refused in the right order, and checked in the wrong one, where it may be said to agree.
+- **Should "by adding" alone open a quotation?** It isn't one of the ticket's phrases. So under "Section 5
+  is amended", the item "(a) by adding the following:" opens none, though its French "par adjonction" does.
+- **Is a quotation that's only (i) or (c) ambiguous?** It may start at any label, so nothing settles it,
+  but reporting it would fail correct bills. It's read by the lower count: (i) as a numeral, and (c) as a
+  letter. Its address is written the same either way.
+- **Should a definition that's meant for one language pass?** One that ends with "(Version anglaise
+  seulement)" has no partner, so it's reported as missing.
 
 ## Rules that must always hold
 1. A label that could be a letter or a Roman numeral is settled by its neighbors, or else I'm shown
    both readings. It's never guessed in silence.
 2. A provision inserted with a decimal number never shifts the pairing of later ones.
 3. Every provision of either version is in the outline once, and it's called missing exactly when
-   the other version doesn't have it.
+   the other version doesn't have it. Definitions, quoted provisions and schedules are provisions too.
 4. References are compared by the provisions that they reach, however they're worded.
 5. A range reaches everything from its first provision to its last, inserted ones included, and
    nothing else.
 6. I'm told that the versions agree only when nothing is wrong.
 7. Two files that are refused as swapped are never refused as swapped the other way round.
 8. A line for several provisions gives the same outline as a line for each, apart from line numbers.
+9. Reordering the distinct definitions of a provision, in either version, never changes what's paired
+   or whether the versions agree.
+10. A reference in a quotation never reaches one of the bill's own provisions.
 
 ## Other rules
 Labels:
 - The drafting style is Canadian federal. A level may be left out, and labels such as 5A and 1° are
   ordinary text.
-- A Part, a Division, a Schedule or a definition isn't a provision. If two definitions in one
-  provision have paragraphs, the second (a) is shown as `(a)#2`, and they pair in the order of the text.
+- A Part or a Division isn't a provision.
 - A gap, a broken reference or an ambiguous label is a problem even if both versions have it.
 - The reading that leaves the fewest gaps wins. A colon before a label suggests that it opens a list,
   and a semicolon that it doesn't. Indents and the style of brackets don't count.
@@ -52,7 +53,8 @@ Lines:
   That can take in a wrapped "2 January", or a cover page's "70 Elizabeth II".
 - A provision that's all in square brackets, such as "[Repealed]", is a finished sentence.
 - In a line for several provisions, the bracketed words may wrap or start on the next line, and a
-  period, a comma or a semicolon may follow them. "2 to 2" is one provision.
+  period, a comma or a semicolon may follow them. "2 to 2" is one provision. The labels of the
+  provisions around them may come first, so "4 (1) to (3) [Repealed]" is section 4 and three subsections.
 - A label needs no space after its bracket or period.
 - Any of Unicode's line breaks ends a line, but only LF and CR count in line numbers. Invisible
   characters are ignored, and a word may wrap at its hyphen.
@@ -87,13 +89,40 @@ References:
   of the Code", unless another number or label comes between.
 - A later number in a list is a section unless a unit follows it. So "subject to section 1, 3 members"
   reaches section 3.
-- "the following section" is the next one in this bill, even if it introduces a quoted amendment.
+- "the following section" is the next one, but it's ignored in a provision that opens a quotation.
 - "that section" goes back to the latest reference in the same section that names a section, as
   "subsection 5(2)" does, and "subsection (2)" and "this section" don't. Failing that, it's the section
   around the latest reference, and it's ignored if there's none. The other levels work the same way.
-- A reference into another Act, a schedule or a definition is external. Its labels are compared, but
-  its title isn't, it isn't looked up, and a range is compared by its ends. "paragraph (a) of
-  sections 7 to 9" is the range from 7(a) to 9(a).
+- A reference into another Act, or its schedules or definitions, is external. Its labels are compared,
+  but its title and term aren't, it isn't looked up, and a range is compared by its ends. "paragraph
+  (a) of sections 7 to 9" is the range from 7(a) to 9(a).
 - In "section 3 or section 7 of the Code", both are external.
 - To see whether the files are swapped, a list or a range counts as one reference, even if it's
-  external or broken.
+  external or broken. A heading line such as "DIVISION 1" or "Section 1 — Droits" doesn't count.
+
+Definitions:
+- Two in the same provision pair when each starts with the term that the other ends with. Case and
+  quotation marks don't count, but accents do. If there's a choice, the longest terms pair first.
+- One with no partner is missing, and is named by its bracketed term. A term that either language defines
+  twice in one provision is a repeated label.
+- Words or paragraphs after the last definition belong to the provision that holds it.
+- A reference has to name the very section or subsection that holds the definition, or it's broken.
+- "that section" in a definition may go back to the opening words, but never to another definition.
+
+Quotations:
+- A quotation ends at a schedule, or where the bill's numbering resumes outside the opening provision.
+  A label that could be in either goes where it leaves the fewest faults, and a tie goes to the bill.
+- For that choice, section and subsection numbers are weighed too, and each weighs at most 6.
+- A quotation may start at any label. A gap after that is a problem.
+- If words such as a heading come between the colon and the first label, they may be all that's quoted,
+  so that label could be in either.
+- A reference reaches that quotation's provision if there is one, and is otherwise external, with the
+  quoted labels around it: "subsection (3)" in a quoted 12(1) is external 12(3). A range is external
+  unless both of its ends are quoted. All of the opening provision's references are external.
+
+Schedules:
+- The heading is in capitals. Schedule II and Schedule 2 of this bill are the same, and it's shown as the
+  English has it. The first schedule, and its first item, may have any number.
+- In a schedule, "section 2" is the bill's, but "subsection (2)" and "this section" are read from the item.
+- "item 2" is only a reference if its schedule follows, which may be "this Schedule" or "that Schedule".
+- "the schedule" is broken if there's no unnumbered one, but "the schedule of fees" isn't a reference.
