@@ -16,12 +16,16 @@ pub table RangeFault | reason: Str {
 // One label, or a range of them if there's a `last`.
 pub data Member { first: Label, last: Label? = none }
 
-pub data Group { members: List<Member>, has_period: Bool } where members.size > 0
+// `outer` has the labels of the provisions around the members, such as the 4 of "4 (1) to (3)".
+pub data Group { outer: List<Label>, members: List<Member>, has_period: Bool }
+  where members.size > 0
 
-// Returns none unless `text` is just two or more labels of one level, and what joins them.
+// Returns none unless `text` is just any outer labels, two or more of one level, and what joins
+// them.
 pub fn read(text: Str, table: Table) -> Group? {
   words = tokens.split(text)
   var reader = Reader { words, table }, members = List<Member>()
+  outer = eat_outer_labels(edit reader)
   while members.is_empty() or reader.eat_separator() {
     var member = Member { first: try eat_label(edit reader) }
     if reader.eat(:range) {
@@ -36,7 +40,20 @@ pub fn read(text: Str, table: Table) -> Group? {
   is_single = members.size == 1 and members[0].last is none
   if reader.at < words.size or levels.is_empty() or is_single { return none }
 
-  Group { members: members.map(it => it.narrowed(levels)), has_period: words[1].key == "." }
+  Group { outer, members: members.map(it => it.narrowed(levels)), has_period: words[1].key == "." }
+}
+
+// Reads each label that's directly followed by one that could be inside it.
+fn eat_outer_labels(edit reader: Reader) -> List<Label> {
+  var outer = List<Label>(), ahead = copy reader
+  while eat_label(edit ahead) is some(label) and ahead.words.get(ahead.at)?.label is some(next) {
+    if not next.readings.any(it => label.readings[0].level.is_above(it.level)) { break }
+
+    outer.push(label)
+    reader.at = ahead.at
+  }
+
+  outer
 }
 
 fn eat_label(edit reader: Reader) -> Label? {

@@ -153,3 +153,22 @@ test "the lines around a group are read as they are around a line for each" {
 test "a group of sections needn't come after a period" {
   expect addresses("1 One\n2 to 9 [Repealed]\n10 bees may fly.") == "1 2 3 4 5 6 7 8 9 10"
 }
+
+test "a group may start with the labels of the provisions around it, at any level" {
+  (outer, written, apart) = each(
+    ("4 ", "(1) to (3)", "(1) (2) (3)"),
+    ("4.", "(1) and (2)", "(1) (2)"),
+    ("4(1)", "(a) to (c)", "(a) (b) (c)"),
+    ("(2) ", "a), b) and c)", "a) b) c)"),
+    ("(h) ", "(i) to (v)", "(i) (ii) (iii) (iv) (v)"),
+    ("(h) (i) (A) ", "(I) to (III)", "(I) (II) (III)"),
+  )
+  above = "3 (1) (g) Three.\nUnder section 3\n{outer}"
+  one_each = apart.words().map(label => "{label} [Repealed]\n").join("")
+  expect outline_of("{above}{written} [Repealed]", "3 Trois.")
+    == outline_of("{above}{one_each}", "3 Trois.")
+}
+
+test "a wrapped reference isn't a group with outer labels" {
+  expect addresses("1 See subsections\n2 (1) to (3) [Repealed]") == "1"
+}

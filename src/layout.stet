@@ -230,16 +230,17 @@ fn Splitter.open_group(edit self, lines: [Line]) -> Bool {
   line = lines[0]
   (written, _) = line.text.cut('[')
   rest = line.text[written.size..]
-  Group { members, has_period } = groups.read(written, @table) else return false
+  Group { outer, members, has_period } = groups.read(written, @table) else return false
   words = group_words(rest, lines[1..]) else return false
 
-  // Whether this is a wrapped line is judged as if it had only its first label.
-  first = members[0].first
-  alone = Opening { labels: [first], has_period, rest }
-  if not @is_provision("{first.readings[0].written()} {rest}", alone) { return false }
+  // Whether this is a wrapped line is judged as if it had only its first member.
+  alone = Opening { labels: outer + [members[0].first], has_period, rest }
+  start = alone.labels.map(it => it.readings[0].written()).join("")
+  if not @is_provision("{start} {rest}", alone) { return false }
 
-  for member in members {
-    @open(Opening { labels: [member.first], has_period, rest: words }, line)
+  for at, member in members {
+    own: List<Label> = if at == 0 { alone.labels } else { [member.first] }
+    @open(Opening { labels: own, has_period, rest: words }, line)
     if member.last is some(last) {
       @open(Opening { labels: [last], has_period, rest: words }, line)
       @layout.passages[@layout.passages.size - 1].lead = :ends_range

@@ -150,7 +150,7 @@ test "some other differences aren't seen" {
     ("4 Section 1 overrides section 2.", "4 L’article 2 prime l’article 1."),
     ("4 From section 1 to this section.", "4 Les articles 1 et 4."),
     ("3.1 D.\n3.3 E.", "3.1 D.\n3.3 E."),
-    ("4 (1) to (3) [Repealed]", "4 (1) et (2) [Abrogés]"),
+    ("4 (1) to 4 (3) [Repealed]", "4 (1) et 4 (2) [Abrogés]"),
     ("4 (1) (a) Paragraph (a) or (2).\n(2) B.", "4 (1) a) L’alinéa a).\n(2) B."),
   )
   expect problems_of("1 A.\n2 B.\n3 C.\n{english}", "1 A.\n2 B.\n3 C.\n{french}") == []
