@@ -31,8 +31,11 @@ pub proof fn is_never_swapped_both_ways(one: Bill, other: Bill, tables: Tables) 
     and looks_swapped(other.sides(tables), one, tables))
 }
 
-fn count_references(sides: (Side, Side)) -> Int {
-  sides.0.references.sum(it => it.size) + sides.1.references.sum(it => it.size)
+fn count_references(sides: (Side, Side)) -> Int { count_in(sides.0) + count_in(sides.1) }
+
+// The English heading "DIVISION 1" reads as a French reference, and "SECTION 1" as an English one.
+fn count_in(side: Side) -> Int {
+  side.references.sum(it => it.size) - side.version.numbered_headings
 }
 
 fn count_mentions(source: Layout, table: Table) -> Int {

@@ -1,11 +1,13 @@
 // Divides a bill's text into passages, one for each label that starts a line or is in a group.
 import unicode
+import ./citations { Reader }
 import ./groups { Group, RangeFault }
 import ./labels { Label, Reading }
 import ./mentions
 import ./nesting { Entry, Lead, Placement }
 import ./phrases { Table }
 import ./sequence
+import ./tokens
 
 // A label and its own words, with single spaces between them.
 pub data Passage {
@@ -35,6 +37,7 @@ pub data Layout {
   preamble: Text = "",
   passages: List<Passage> = [],
   bad_ranges: List<BadRange> = [],
+  numbered_headings: Int = 0,  // How many lines such as "DIVISION 1" read as references.
 }
 
 // The text has single spaces between its words.
@@ -89,6 +92,10 @@ fn starts_sentence(text: Str) -> Bool {
 
 fn ends_sentence(line: Str) -> Bool {
   unicode.trim_where(line, c => c is ')' | ']' | '"' | '”' | '»' | ' ').ends_with(".")
+}
+
+fn is_punctuated(line: Str) -> Bool {
+  ends_sentence(line) or line.bytes.last() is some(',' | ';' | ':')
 }
 
 fn lead_of(text: Str) -> Lead {
@@ -268,6 +275,27 @@ fn Splitter.look_for_closing(edit self, indent: Int) {
   }
 }
 
+// Returns whether the first line is a level's word and a number, with at most a title after them.
+fn is_numbered_heading(lines: [Line], table: Table) -> Bool {
+  line = lines[0].text
+  (_, some(rest)) = line.cut(' ') else return false
+  if labels.read(rest) is none or is_punctuated(line) { return false }
+
+  with_next = "{line} {lines.get(1)?.text else ""}"
+  words = tokens.split(with_next)
+  var reader = Reader { words, table }
+  if not words[0].is_capitalized or reader.read_level() is none { return false }
+
+  match words[reader.at..] {
+    [number] => number.is_number()
+    [number, next, ..] => number.is_number()
+      and (next.is_capitalized
+        or next.key is "-" | "–" | "—" | ":"
+        or (next.start > line.size and next.label is not none))
+    [] => false
+  }
+}
+
 // Leaves out soft hyphens, zero-width spaces and the like.
 fn visible(line: Str) -> Text {
   if line.is_ascii() { return line }
@@ -289,10 +317,10 @@ fn Splitter.add_line(edit self, lines: [Line]) {
   }
 
   if not @open_group(lines) and not @open_single(lines[0]) {
+    if is_numbered_heading(lines, @table) { @layout.numbered_headings += 1 }
     @look_for_closing(lines[0].indent)
     add_words(edit @loose, line)
-    is_punctuated = ends_sentence(line) or line[line.size - 1] is ',' | ';' | ':'
-    if @is_mid_sentence or is_punctuated { @flush() }
+    if @is_mid_sentence or is_punctuated(line) { @flush() }
   }
 
   is_finished = ends_sentence(line) or (@layout.passages.last() is some(last) and last.is_note())

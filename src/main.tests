@@ -252,6 +252,10 @@ table Sentence | words: Str                                | in_english: Int | i
   wrapped      | "See subsection\n(2) there."              | 1               | 0
   heading      | "Text.\nScope of this section\n(1) Text." | 1               | 0
   closing      | "Si :\na) x,\n\nvoir le présent article." | 0               | 1
+  division     | "Text.\nDIVISION 1\nFees"                 | 0               | 0
+  section      | "Texte\nSECTION 1\n(1) Texte."            | 0               | 0
+  titled       | "Texte.\nSection 2 — Droits\n(1) Texte."  | 0               | 0
+  not_heading  | "Text.\nSection 1\napplies."              | 1               | 0
 }
 
 fn bill_of(sentences: [Sentence]) -> Text {
@@ -435,5 +439,33 @@ test "a range that repeats its word needs \"from\", and not a container's \"de\"
   with_bill(english, french, () => {
     outline = "10 provisions in English, 10 in French. The versions agree.\n"
     expect run_command("--problems en fr") == CommandResult { stdout: outline }
+  })
+}
+
+test "Division headings don't make the files look swapped" with scenarios {
+  english = """
+    DIVISION 1
+    1 (1) to (3) [Repealed]
+
+    DIVISION 2
+    2 Fees are due.
+    """
+  french = """
+    SECTION 1
+    1 (1) et (2) [Abrogés]
+
+    SECTION 2
+    2 Les droits sont exigibles.
+    """
+  with_bill(english, french, () => {
+    outline = """
+        Provision             English                               French
+      !  1(3)                 2: [Repealed]                         (missing)
+      !      missing from the French
+
+      5 provisions in English, 4 in French. 1 problem found.
+
+      """
+    expect run_command("--problems en fr") == CommandResult { exit_code: 1, stdout: outline }
   })
 }

@@ -22,6 +22,7 @@ pub type Version {
   pub readonly provisions: List<Provision>,
   pub readonly positions: Map<Address, Int>,
   pub readonly pieces: List<Piece>,
+  pub readonly numbered_headings: Int,
 }
   // Looking up an address finds the one provision that has it.
   claim every at, provision in @provisions { @positions.get(provision.address) == at }
@@ -53,7 +54,13 @@ pub fn Version.new(source: Layout, preferred: Map<Address, Int> = Map()) -> Vers
   entries = source.passages.map(it => nesting.Entry { label: it.label, lead: it.lead })
   placements = nesting.place(entries, address => preferred.has(address))
 
-  var version = Version { provisions: [], positions: Map(), pieces: [] }
+  var version = Version {
+    provisions: [],
+    positions: Map(),
+    pieces: [],
+    numbered_headings: source.numbered_headings,
+  }
+
   version.add(Provision { address: Address {}, line: 1, text: source.preamble })
   for at, passage in source.passages {
     invariant version.provisions.size == at + 1
