@@ -63,3 +63,6 @@ here: this | these
 # A word that shows that the number before it isn't a section, as in "section 5 or 30 days".
 unit: hour | hours | day | days | week | weeks | month | months | year | years | % | per cent
 unit: business days | calendar days | clear days | sitting days | working days | dollars
+
+# The word that heads a schedule, when it's in capitals.
+annex: schedule

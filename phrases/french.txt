@@ -52,3 +52,5 @@ here: présent | présente | présents | présentes
 
 unit: heure | heures | jour | jours | semaine | semaines | mois | an | ans | année | années
 unit: % | pour cent | $ | dollars
+
+annex: annexe

@@ -45,7 +45,8 @@ pub fn Address.written(self) -> Text {
   if @steps.is_empty() { return "preamble" }
 
   var text = ""
-  for step in @steps {
+  for at, step in @steps {
+    if at > 0 and step.reading.level == :section { text.add(" item ") }
     text.add(step.reading.written())
     if step.copy_number > 1 { text.add("#{step.copy_number}") }
   }

@@ -131,7 +131,7 @@ fn Reader.read_later_chain(edit self, named: Level, previous: Level, outer: [Lev
   if @is_at_amount() { return none }
 
   var best: Chain? = none, end = @at
-  between = Level.all.filter(level => named.is_above(level) and level.is_above(previous))
+  between = labels.levels.filter(level => named.is_above(level) and level.is_above(previous))
   for level in [previous, named] + between + outer {
     var ahead = copy self
     chain = ahead.read_chain(level) else continue

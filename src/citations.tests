@@ -67,8 +67,8 @@ test "labels are read at their own levels, whichever of them the word names" {
   for first in 0..6 {
     for last in first..6 {
       for named in first..=last {
-        expect levels("{Level.all[named].name} {written[first..last + 1].join("")}")
-          == Level.all[first..last + 1]
+        expect levels("{labels.levels[named].name} {written[first..last + 1].join("")}")
+          == labels.levels[first..last + 1]
       }
     }
   }

@@ -36,7 +36,7 @@ pub fn read(text: Str, table: Table) -> Group? {
     members.push(member)
   }
 
-  levels = Level.all.filter(level => members.all(member => member.fits(level)))
+  levels = labels.levels.filter(level => members.all(member => member.fits(level)))
   is_single = members.size == 1 and members[0].last is none
   if reader.at < words.size or levels.is_empty() or is_single { return none }
 

@@ -3,17 +3,26 @@ import ./numbering
 
 // The kinds of provision, from the outside in.
 pub type Level =
-  | section       // 5
+  | schedule      // Schedule 1
+  | section       // 5, or an item of a schedule
   | subsection    // (2)
   | paragraph     // (b)
   | subparagraph  // (iv)
   | clause        // (A)
   | subclause     // (I)
 
+// The levels whose labels can start a line.
+pub const levels: List<Level> = Level.all.filter(it => it != :schedule)
+
 pub fn Level.is_above(self, other: Level) -> Bool { Int(self) < Int(other) }
 
+// How a label is written, if it isn't just counted in its level's usual way.
+pub type Name = counted | roman | unnumbered
+
 // One reading of a label. As a letter, (i.1) is paragraph 9 with the insertion ".1".
-pub data Reading { level: Level, ordinal: Int, insertion: Text = "" }
+pub data Reading { level: Level, ordinal: Int, insertion: Text = "", name: Name = :counted }
+
+pub fn Reading.has_number(self) -> Bool { @name is :counted | :roman }
 
 // A label's readings, with the outer level first.
 pub data Label { readings: List<Reading> } where readings.size > 0
@@ -60,7 +69,7 @@ fn insertion_end(text: Str, start: Int) -> Int {
 
 fn readings_of(stem: Str, insertion: Str) -> List<Reading> {
   var readings = List<Reading>()
-  for level in Level.all {
+  for level in levels {
     if ordinal_at(level, stem) is some(ordinal) {
       readings.push(Reading { level, ordinal, insertion })
     }
@@ -73,7 +82,7 @@ fn readings_of(stem: Str, insertion: Str) -> List<Reading> {
 fn ordinal_at(level: Level, stem: Str) -> Int? {
   is_capital = stem == stem.upper_ascii()
   match level {
-    :section => none
+    :schedule | :section => none
     :subsection => stem.to_int()
     :paragraph => numbering.from_letters(stem)
     :subparagraph => numbering.from_roman(stem)
@@ -85,6 +94,9 @@ fn ordinal_at(level: Level, stem: Str) -> Int? {
 // Writes the label as an English bill does.
 pub fn Reading.written(self) -> Text {
   stem = match @level {
+    :schedule if @name == :unnumbered => return "Schedule"
+    :schedule if @name == :roman => "Schedule {numbering.roman(@ordinal).upper_ascii()}"
+    :schedule => "Schedule {@ordinal}"
     :section | :subsection => "{@ordinal}"
     :paragraph => numbering.letters(@ordinal)
     :subparagraph => numbering.roman(@ordinal)
@@ -92,7 +104,7 @@ pub fn Reading.written(self) -> Text {
     :subclause => numbering.roman(@ordinal).upper_ascii()
   }
 
-  if @level == :section { "{stem}{@insertion}" } else { "({stem}{@insertion})" }
+  if @level is :schedule | :section { "{stem}{@insertion}" } else { "({stem}{@insertion})" }
 }
 
 // Returns the label that's written as this reading is, which may have another reading too.

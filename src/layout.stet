@@ -2,10 +2,11 @@
 import unicode
 import ./citations { Reader }
 import ./groups { Group, RangeFault }
-import ./labels { Label, Reading }
+import ./labels { Label, Level, Reading }
 import ./mentions
 import ./nesting { Entry, Lead, Placement }
 import ./phrases { Table }
+import ./schedules
 import ./sequence
 import ./tokens
 
@@ -22,6 +23,9 @@ pub data Passage {
 
 // Words that finish a sentence after its list, as "is guilty of an offence" often does in English.
 pub data Closing { indent: Int, text: Text = "" }
+
+// A letter that may be a numeral counts as a letter.
+pub fn Passage.level(self) -> Level { @label.readings[0].level }
 
 fn Passage.last_words(self) -> Str {
   if @closings.last() is some(closing) { closing.text } else { @text }
@@ -188,7 +192,11 @@ fn Splitter.flush(edit self) {
 
 fn Splitter.open(edit self, opening: Opening, line: Line) {
   if opening.section_number() is some(number) { @last_section = number }
-  if opening.labels[0].readings[0].level is not (:section | :subsection) { @flush() }
+
+  // All the lines before a schedule's first label are its words.
+  has_heading = opening.labels[0].readings[0].level is :section | :subsection
+    and @layout.passages.last()?.level() != :schedule
+  if not has_heading { @flush() }
 
   var lead = @layout.passages.last().map(passage => lead_of(passage.last_words())) else :silent
   for label in opening.labels {
@@ -207,6 +215,14 @@ fn Splitter.open_single(edit self, line: Line) -> Bool {
   if not @is_provision(line.text, opening) { return false }
 
   @open(opening, line)
+  true
+}
+
+// Returns false if the line isn't a schedule's heading.
+fn Splitter.open_schedule(edit self, line: Line) -> Bool {
+  reading = schedules.read_heading(line.text, @table) else return false
+  @open(Opening { labels: [Label { readings: [reading] }], has_period: false, rest: "" }, line)
+  @last_section = 0
   true
 }
 
@@ -311,7 +327,7 @@ fn Line.new(raw: Str, number: Int) -> Line {
 // Adds the first of `lines`.
 fn Splitter.add_line(edit self, lines: [Line]) {
   line = lines[0].text
-  if line.is_empty() {
+  if line.is_empty() or @open_schedule(lines[0]) {
     @is_mid_sentence = false
     return
   }

@@ -31,40 +31,33 @@ const going_back_cost = 6
 // together.
 const split_range_cost = 1_000_000
 
-// The latest label in each list that's open, by level.
-type OpenLists { latest: [Reading?; 6] = [none; 6] }
+// The latest label in each list that's open, from the outside in.
+type OpenLists { latest: List<Reading> = [] }
 
 fn OpenLists.after(self, reading: Reading) -> OpenLists {
-  claim never panics
-  claim ends_at(result, reading.level) and result.latest[Int(reading.level)] == reading
-  claim every level in 0..Int(reading.level) { result.latest[level] == @latest[level] }
+  claim ends_at(result, reading.level)
 
-  var latest = @latest
-  for level in Int(reading.level)..latest.size { latest[level] = none }
-  latest[Int(reading.level)] = reading
+  var latest = @latest.filter(it => it.level.is_above(reading.level))
+  latest.push(reading)
   OpenLists { latest }
 }
 
 fn OpenLists.cost(self, reading: Reading, lead: Lead) -> Int {
   claim result == faults(self, reading, lead)
 
-  // A number has just one reading, so it has nothing to settle.
-  if reading.level is :section | :subsection { return 0 }
+  // Only a letter or a numeral can have a second reading to settle.
+  if reading.level.is_above(:paragraph) { return 0 }
 
-  is_nested = @latest[Int(reading.level)..].all(it => it is none)
+  is_nested = @latest.all(it => it.level.is_above(reading.level))
   defies_punctuation = match lead {
     :opens_list => not is_nested
     :ends_item => is_nested
     :silent => false
-    :ends_range => return if @is_innermost(reading.level) { 0 } else { split_range_cost }
+    :ends_range => return if @latest.last()?.level == reading.level { 0 } else { split_range_cost }
   }
 
-  sequence_cost(@latest[Int(reading.level)], reading)
+  sequence_cost(@latest.first_where(it => it.level == reading.level), reading)
     + if defies_punctuation { punctuation_cost } else { 0 }
-}
-
-fn OpenLists.is_innermost(self, level: Level) -> Bool {
-  @latest.find_last_where(it => it is not none) == Int(level)
 }
 
 fn sequence_cost(latest: Reading?, reading: Reading) -> Int {
@@ -347,16 +340,16 @@ spec fn total_faults(way: [Reading], entries: [Entry]) -> Int {
 // The weights are those in NOTES.md.
 spec fn faults(lists: OpenLists, reading: Reading, lead: Lead) -> Int {
   opaque
-  if reading.level is :section | :subsection { return 0 }
+  if reading.level is :schedule | :section | :subsection { return 0 }
   if lead == :ends_range {
     return if ends_at(lists, reading.level) { 0 } else { 1_000_000 }
   }
 
-  latest = lists.latest[Int(reading.level)]
+  latest = lists.latest.first_where(it => it.level == reading.level)
   missing = reading.ordinal
     - (latest?.ordinal else 0)
     - if reading.insertion.size == 0 { 1 } else { 0 }
-  nests = every level in Int(reading.level)..6 { lists.latest[level] is none }
+  nests = every it in lists.latest { Int(it.level) < Int(reading.level) }
   goes_back = missing < 0 or (missing == 0 and not sequence.may_follow(latest, reading))
   var total = if goes_back { 6 } else { 2 * missing }
   if latest is none and missing > 0 { total += 2 }

@@ -182,7 +182,10 @@ fn check_against(best: [Way], written: [(Text, Lead)]) {
   }
 }
 
-fn kind_of(address: Address) -> Int { Int(address.level() else panic("no label")) - 1 }
+fn kind_of(address: Address) -> Int {
+  labels.levels[1..].find_where(it => it == address.level()) else panic("no label")
+}
+
 fn name_of(address: Address) -> Text { address.steps.map(step => step.reading.written()).join("") }
 
 table Sample | text: Str {

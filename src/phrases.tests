@@ -61,7 +61,7 @@ fn Trial.check_labeled(edit self, by_level: [Str]) {
   written = ["3", "(3)", "(i)", "(i)", "(I)", "(I)"]
   reached = ["3", "2(3)", "2(2)(i)", "2(2)(b)(i)", "2(2)(b)(ii)(I)", "2(2)(b)(ii)(B)(I)"]
   for at, spellings in by_level {
-    @check(:labeled(Level.all[at]), spellings, "* {written[at]}", reached[at])
+    @check(:labeled(labels.levels[at]), spellings, "* {written[at]}", reached[at])
   }
 }
 
@@ -76,7 +76,7 @@ fn Trial.check_relative(edit self, relation: Relation, sentence: Str, by_level: 
   }
 
   for at, spellings in by_level {
-    @check(:relative(relation, Level.all[at]), spellings, sentence, reached[at])
+    @check(:relative(relation, labels.levels[at]), spellings, sentence, reached[at])
   }
 }
 
@@ -136,6 +136,7 @@ test "each English phrase reaches what it says" {
   days = "business days|calendar days|clear days|sitting days|working days"
   units = "hour|hours|day|days|week|weeks|month|months|year|years|%|per cent|dollars|{days}"
   trial.check(:link(:unit), units, "section 1 or 3 *", "1")
+  trial.check(:link(:annex), "SCHEDULE", "x\n*\n1 See this section", "Schedule item 1")
   trial.check_all_were_tried()
 }
 
@@ -200,11 +201,12 @@ test "each French phrase reaches what it says" {
   trial.check(:link(:here), "Présent|Présente|Présents|Présentes", "article 1 de * Loi", "1")
   units = "heure|heures|jour|jours|semaine|semaines|mois|an|ans|année|années|%|pour cent|$|dollars"
   trial.check(:link(:unit), units, "l’article 1 ou 3 *", "1")
+  trial.check(:link(:annex), "ANNEXE", "x\n*\n1 Le présent article", "Schedule item 1")
   trial.check_all_were_tried()
 }
 
 test "each built-in table has every relation at every level" {
   all = parse(each(english, french)).by_first_key.values().flat_map(it => it)
-  meaning = Meaning.relative(each(Relation.all), each(Level.all))
+  meaning = Meaning.relative(each(Relation.all), each(labels.levels))
   expect all.any(phrase => phrase.meaning == meaning)
 }

@@ -197,7 +197,7 @@ test "a later label in brackets replaces whichever part it fits, whatever level 
   (last, joiner) = (each(1..6), each(" or", ",", ", and"))
   first = written[..last + 1].join("")
   second = written[..last].join("") + later[last]
-  for named in Level.all[..last + 1] {
+  for named in labels.levels[..last + 1] {
     for at in 1..=last {
       replaced = written[..at].join("") + later[at]
       expect named_by("{named.name} {first}{joiner} {later[at]}") == "{first} {replaced}"

@@ -1,11 +1,6 @@
 import ./samples
-import ./outline
 
-fn problems_of(english: Str, french: Str) -> List<Text> {
-  samples.rows(english, french).flat_map(row => {
-    row.problems.map(problem => "{row.address.written()}: {outline.describe(problem)}")
-  })
-}
+fn problems_of(english: Str, french: Str) -> List<Text> { samples.problems(english, french) }
 
 // Takes labels with spaces between them.
 fn problems_of_labels(english: Str, french: Str) -> List<Text> {

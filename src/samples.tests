@@ -1,6 +1,7 @@
 // Helpers for the tests, which read a bill with the built-in phrases.
 import ./bills { Bill, Tables }
 import ./layout { Layout }
+import ./outline
 import ./phrases
 import ./review { Row }
 
@@ -13,4 +14,15 @@ pub fn rows(english_text: Str, french_text: Str) -> List<Row> {
   (first, second) =
     Bill { english: english(english_text), french: french(french_text) }.sides(tables)
   review.review(first, second)
+}
+
+// The outline's addresses, with | between them.
+pub fn addresses(english_text: Str, french_text: Str = "") -> Text {
+  rows(english_text, french_text)[1..].map(row => row.address.written()).join("|")
+}
+
+pub fn problems(english_text: Str, french_text: Str) -> List<Text> {
+  rows(english_text, french_text).flat_map(row => {
+    row.problems.map(problem => "{row.address.written()}: {outline.describe(problem)}")
+  })
 }

@@ -7,8 +7,10 @@ pub type Fit = in_sequence | after_gap | out_of_order
 pub fn fit(previous: Reading?, reading: Reading) -> Fit {
   claim (result == :in_sequence) == may_follow(previous, reading)
 
-  // An excerpt may start at any section, and (0.1) may be inserted before (1).
-  if previous is none and (reading.level == :section or reading.ordinal == 0) {
+  if not reading.has_number() or previous?.has_number() == false { return :in_sequence }
+
+  // An excerpt may start at any section or schedule, and (0.1) may be inserted before (1).
+  if previous is none and (reading.level is :schedule | :section or reading.ordinal == 0) {
     return :in_sequence
   }
 
@@ -24,9 +26,14 @@ pub fn fit(previous: Reading?, reading: Reading) -> Fit {
 }
 
 pub spec fn may_follow(previous: Reading?, reading: Reading) -> Bool {
+  if not reading.has_number() { return true }
+
   before = previous
-    else return reading.level == :section or reading.ordinal == 0 or is_one_past(0, reading)
-  is_one_past(before.ordinal, reading)
+    else return reading.level is :schedule | :section
+      or reading.ordinal == 0
+      or is_one_past(0, reading)
+  not before.has_number()
+    or is_one_past(before.ordinal, reading)
     or (reading.ordinal == before.ordinal and is_later_decimal(before.insertion, reading.insertion))
 }
 

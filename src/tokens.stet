@@ -5,6 +5,7 @@ import ./labels { Label }
 
 pub data Token {
   key: Text,  // What a phrase is matched against, in lower case and without accents.
+  written: Str,
   label: Label?,
   is_capitalized: Bool,
   start: Int,
@@ -60,6 +61,7 @@ pub fn split(text: Str) -> List<Token> {
     end = start + (found?.size else max(word_size(text[start..]), first_size))
     tokens.push(Token {
       key: key_of(text[start..end]),
+      written: text[start..end],
       label: found?.label,
       is_capitalized: unicode.is_upper(first),
       start,

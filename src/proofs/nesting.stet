@@ -188,10 +188,7 @@ proof fn can_be_finished(start: [Reading], kept: [Layer], entries: [Entry]) {
 // Going forward again, `place` holds the state of each kept way. A state shows the level at which
 // the latest label was read, so the ways differ on that label exactly if their states do.
 
-spec fn ends_at(lists: OpenLists, level: Level) -> Bool {
-  lists.latest[Int(level)] is not none
-    and every inner in Int(level) + 1..6 { lists.latest[inner] is none }
-}
+spec fn ends_at(lists: OpenLists, level: Level) -> Bool { lists.latest.last()?.level == level }
 
 spec fn have_their_levels(others: Others) -> Bool {
   every lists, address in others { address.level() is some(level) and ends_at(lists, level) }

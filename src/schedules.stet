@@ -1,0 +1,51 @@
+// Reads a schedule's heading, and its number there or in a reference.
+import unicode
+import ./citations { Reader }
+import ./labels { Reading }
+import ./numbering
+import ./phrases { Table }
+import ./tokens
+
+pub const unnumbered = Reading { level: :schedule, ordinal: 0, name: :unnumbered }
+
+// A heading is in capitals, unlike a "Schedule 1" that wraps onto a line of its own.
+pub fn read_heading(line: Str, table: Table) -> Reading? {
+  if line.chars.any(c => unicode.is_lower(c)) { return none }
+
+  words = tokens.split(line)
+  var reader = Reader { words, table }
+  if not reader.eat(:annex) { return none }
+
+  reading = read_number(edit reader) else unnumbered
+  if reader.at == words.size { reading } else { none }
+}
+
+// Reads a number or a Roman numeral. Either may have a decimal, as in I.1.
+pub fn read_number(edit reader: Reader) -> Reading? {
+  word = try reader.words.get(reader.at)
+  if word.is_number() and word.label is some(label) {
+    reader.at += 1
+    return Reading { ..label.readings[0], level: :schedule }
+  }
+
+  // The L of "L’article" isn't a numeral.
+  rest = reader.words[reader.at + 1..]
+  if word.written != word.key.upper_ascii() or rest.first()?.key == "'" { return none }
+
+  var reading = Reading {
+    level: :schedule,
+    ordinal: try numbering.from_roman(word.key),
+    name: :roman,
+  }
+
+  reader.at += 1
+  if rest is [dot, digits, ..]
+      and dot.key == "."
+      and digits.is_number()
+      and digits.start == word.end + 1 {
+    reading.insertion = ".{digits.key}"
+    reader.at += 2
+  }
+
+  reading
+}
