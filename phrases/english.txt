@@ -64,5 +64,19 @@ here: this | these
 unit: hour | hours | day | days | week | weeks | month | months | year | years | % | per cent
 unit: business days | calendar days | clear days | sitting days | working days | dollars
 
-# The word that heads a schedule, when it's in capitals.
+# The word before a schedule's number, and containers as in "item 2 of this Schedule".
+schedule: schedule | schedules
+this schedule: this schedule
+that schedule: that schedule
+
+# The word that heads a schedule when it's in capitals, and names an unnumbered one after "the".
 annex: schedule
+the: the
+
+# What shows that it's an ordinary word, as in "the schedule of fees", unless an Act follows.
+subject: of
+
+# The words of "item 2 of Part 1 of Schedule 1 to the Customs Act". The Part is passed over.
+item: item | items | subitem | subitems
+part: part | division
+attached: to

@@ -53,4 +53,11 @@ here: présent | présente | présents | présentes
 unit: heure | heures | jour | jours | semaine | semaines | mois | an | ans | année | années
 unit: % | pour cent | $ | dollars
 
+schedule: annexe | annexes
+this schedule: présente annexe
+that schedule: cette annexe | même annexe
+
 annex: annexe
+the: la | l'
+
+part: partie | section

@@ -1,6 +1,7 @@
 // Reads a phrase that names provisions, such as "paragraphs 5(1)(a) to (c) and (e)".
 import ./labels { Label, Level, Reading }
 import ./phrases { Link, Relation, Table }
+import ./schedules
 import ./tokens { Token }
 
 // Labels that are written together, as in 5(1)(a), from the outside in.
@@ -49,6 +50,7 @@ pub fn Reader.read_citation(edit self) -> Citation? {
   phrase = try @table.longest(@words[@at..], meaning => meaning is not :link(_))
   var ahead = Reader { ..self, at: @at + phrase.keys.size }
   citation: Citation = match phrase.meaning {
+    :labeled(:schedule) if ahead.is_at_amount() => return none
     :labeled(level) => :listed(try ahead.read_spans(level))
     // In "ensure that section 5 applies", the reference starts at "section".
     :relative(relation, level) => {
@@ -168,6 +170,8 @@ fn ordinal_of(chain: Chain) -> Int { chain[chain.size - 1].ordinal }
 // Labels are written together, though a space is allowed until they get down to `level`, as in
 // "subsection 5 (1)".
 pub fn Reader.read_chain(edit self, level: Level) -> Chain? {
+  if level == :schedule { return [try schedules.read_number(edit self)] }
+
   var written = List<Label>(), readings = List<Reading>(), ahead = copy self
   while @words.get(ahead.at) is some(token) and token.label is some(label) {
     outer = readings.last()?.level

@@ -44,6 +44,8 @@ pub data Layout {
   numbered_headings: Int = 0,  // How many lines such as "DIVISION 1" read as references.
 }
 
+pub fn Layout.has_only_labels(self) -> Bool { @passages.all(it => labels.levels.has(it.level())) }
+
 // The text has single spaces between its words.
 type Line { text: Text, number: Int, indent: Int }
 

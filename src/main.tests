@@ -469,3 +469,94 @@ test "Division headings don't make the files look swapped" with scenarios {
     expect run_command("--problems en fr") == CommandResult { exit_code: 1, stdout: outline }
   })
 }
+
+test "schedules and their items are paired, counted and reached" with scenarios {
+  english = """
+    1 Schedules 1 and 2 list the zones.
+    2 Item 2 of Schedule 1 ends in 2030.
+
+    SCHEDULE 1
+    (Section 1)
+
+    1 Ottawa
+    2 Montreal
+
+    SCHEDULE 2
+    (Section 1)
+
+    1 Any place named under section 2.
+    """
+  french = """
+    1 Les annexes 1 et 2 énumèrent les zones.
+    2 L’article 2 de l’annexe 1 expire en 2030.
+
+    ANNEXE 1
+    (article 1)
+
+    1 Ottawa
+    2 Montréal
+
+    ANNEXE 2
+    (article 1)
+
+    1 Tout lieu visé à l’article 2.
+    """
+  with_bill(english, french, () => {
+    outline = """
+        Provision             English                               French
+        1                     1: Schedules 1 and 2 list the zones.  1: Les annexes 1 et 2 énumèrent les…
+            both refer to Schedule 1, Schedule 2
+        2                     2: Item 2 of Schedule 1 ends in 203…  2: L’article 2 de l’annexe 1 expire…
+            both refer to Schedule 1 item 2
+        Schedule 1            4: (Section 1)                        4: (article 1)
+            both refer to 1
+         Schedule 1 item 1    7: Ottawa                             7: Ottawa
+         Schedule 1 item 2    8: Montreal                           8: Montréal
+        Schedule 2            10: (Section 1)                       10: (article 1)
+            both refer to 1
+         Schedule 2 item 1    13: Any place named under section 2.  13: Tout lieu visé à l’article 2.
+             both refer to 2
+
+      7 provisions in English, 7 in French. The versions agree.
+
+      """
+    expect run_command("en fr") == CommandResult { stdout: outline }
+  })
+}
+
+test "a range of items takes in an inserted one, and another Act's schedule is external"
+    with scenarios {
+  english = """
+    1 Items 1 to 2 of the schedule are zones.
+    2 Schedule 1 to the Customs Act applies.
+
+    SCHEDULE
+
+    1 Ottawa
+    1.1 Halifax
+    2 Montreal
+    """
+  french = """
+    1 Les articles 1 et 2 de l’annexe sont des zones.
+    2 L’annexe 1 de la Loi sur les douanes s’applique.
+
+    ANNEXE
+
+    1 Ottawa
+    1.1 Halifax
+    2 Montréal
+    """
+  with_bill(english, french, () => {
+    outline = """
+        Provision             English                               French
+      ! 1                     1: Items 1 to 2 of the schedule are…  1: Les articles 1 et 2 de l’annexe …
+            both refer to Schedule item 1, Schedule item 2
+      !     references differ
+      !       only the English reaches Schedule item 1.1, by "Items 1 to 2 of the schedule"
+
+      6 provisions in English, 6 in French. 1 problem found.
+
+      """
+    expect run_command("--problems en fr") == CommandResult { exit_code: 1, stdout: outline }
+  })
+}

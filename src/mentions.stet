@@ -2,11 +2,12 @@
 import ./citations { Chain, Citation, Reader, Span }
 import ./labels { Label, Level, Reading }
 import ./phrases { Table }
+import ./schedules
 import ./tokens { Token }
 
 pub data Mention {
   citations: List<Citation>,  // From the inside out, as in "paragraph (a) of subsection (2)".
-  is_external: Bool,          // It's about another Act, a schedule or a definition.
+  is_external: Bool,          // It's about another Act, or something that can't be looked up.
   start: Int,                 // Its bytes in the text.
   end: Int,
 } where citations.size > 0
@@ -66,8 +67,80 @@ fn find_in(words: [Token], table: Table) -> List<Mention> {
 
 fn read_mention(edit reader: Reader) -> Mention? {
   start = reader.words[reader.at].start
-  citation = reader.read_citation() else return read_from_to(edit reader)
+  var ahead = copy reader
+  citation = ahead.read_citation()
+    else read_items(edit ahead)
+    else return (read_definite(edit reader) else read_from_to(edit reader))
+
+  // Like "this Act", "this Schedule" is only a container.
+  if citation is :relative(_, :schedule) { return none }
+
+  reader.at = ahead.at
   read_containers(edit reader, citation, start)
+}
+
+// Reads a mention that needs "the" before it.
+fn read_definite(edit reader: Reader) -> Mention? {
+  var ahead = copy reader
+  if not ahead.eat(:the) { return none }
+
+  start = (try ahead.words.get(ahead.at)).start
+  citation = try read_unnumbered(edit ahead)
+  mention = read_containers(edit ahead, citation, start)
+  if ahead.is_at(:subject) and not has_container(mention, ahead) { return none }
+
+  reader.at = ahead.at
+  mention
+}
+
+// "Schedule A" isn't the unnumbered schedule, though a letter isn't read as a number.
+fn read_unnumbered(edit reader: Reader) -> Citation? {
+  var ahead = copy reader
+  if ahead.read_citation() is not none or not ahead.eat(:annex) { return none }
+
+  rest = ahead.words[ahead.at..]
+  if rest is [next, ..] and next.is_capitalized and next.key.size == 1 and rest.get(1)?.key != "'" {
+    return none
+  }
+
+  reader.at = ahead.at
+  :listed([Span { first: [schedules.unnumbered] }])
+}
+
+// Reads a schedule that's a container, and any Parts of it that come first.
+fn read_schedule(edit reader: Reader) -> Citation? {
+  var ahead = copy reader
+  while ahead.eat(:part) and ahead.at < ahead.words.size {
+    ahead.at += 1
+    if not ahead.eat(:of) { return none }
+  }
+
+  citation = try (ahead.read_citation() else read_unnumbered(edit ahead))
+  if innermost(citation) != :schedule { return none }
+
+  reader.at = ahead.at
+  citation
+}
+
+fn is_before_schedule(reader: Reader) -> Bool {
+  var ahead = copy reader
+  ahead.eat(:of) and read_schedule(edit ahead) is not none
+}
+
+// An item of anything else, such as a table, isn't a provision.
+fn read_items(edit reader: Reader) -> Citation? {
+  var ahead = copy reader
+  if not ahead.eat(:item) { return none }
+
+  spans = try ahead.read_spans(:section)
+  if not is_before_schedule(ahead) { return none }
+
+  reader.at = ahead.at
+  :listed(spans)
+}
+
+fn read_level_or_item(edit reader: Reader) -> Level? {
+  if reader.eat(:item) { :section } else { reader.read_level() }
 }
 
 // Reads "from section 1 to section 3" as if it were "sections 1 to 3".
@@ -76,15 +149,18 @@ fn read_from_to(edit reader: Reader) -> Mention? {
   if not ahead.eat(:from) { return none }
 
   start = (try ahead.words.get(ahead.at)).start
-  level = try ahead.read_level()
+  is_of_items = ahead.is_at(:item)
+  level = try read_level_or_item(edit ahead)
   first = try ahead.read_chain(level)
   near = read_containers(edit ahead, :listed([Span { first }]), start)
   is_in_this_act = eat_this_act(edit ahead)
-  if not ahead.eat(:to) or ahead.read_level() != level { return none }
+  if not ahead.eat(:to) or read_level_or_item(edit ahead) != level { return none }
 
   last = try ahead.read_chain(level)
   ahead.skip_inclusive()
   var spans = ahead.read_list(level, Span { first, last })
+  if is_of_items and not is_before_schedule(ahead) { return none }
+
   far = read_containers(edit ahead, :listed([Span { first: last }]), start)
 
   // Titles aren't compared, so the ends might be in different Acts.
@@ -165,10 +241,11 @@ fn read_containers(edit reader: Reader, first: Citation, start: Int) -> Mention 
   var found: List<Citation> = [first], is_external = false
   while not is_external {
     var ahead = copy reader
-    if not ahead.eat(:of) { break }
+    level = outermost(found[found.size - 1])
+    if not ahead.eat(:of) and not (level == :schedule and ahead.eat(:attached)) { break }
 
-    if ahead.read_citation() is some(outer) {
-      if not innermost(outer).is_above(outermost(found[found.size - 1])) { break }
+    if read_container(edit ahead) is some(outer) {
+      if not innermost(outer).is_above(level) { break }
       found.push(outer)
     } else {
       is_external = eat_title(edit ahead)
@@ -179,6 +256,10 @@ fn read_containers(edit reader: Reader, first: Citation, start: Int) -> Mention 
   }
 
   Mention { citations: found, is_external, start, end: reader.words[reader.at - 1].end }
+}
+
+fn read_container(edit reader: Reader) -> Citation? {
+  reader.read_citation() else read_items(edit reader) else read_schedule(edit reader)
 }
 
 fn outermost(citation: Citation) -> Level {
@@ -196,10 +277,16 @@ fn innermost(citation: Citation) -> Level {
 }
 
 // Reads as far as the word that ends another's title, such as "Act". After "and" or a comma, that
-// word needs its capital, since "Part 1 and the regulations" isn't a title.
+// word needs its capital, since "Part 1 and the regulations" isn't a title. Nor is "Part 1 and
+// Schedule 2".
 fn eat_title(edit reader: Reader) -> Bool {
   var needs_capital = false
   while reader.words.get(reader.at) is some(word) and not reader.is_at(:here) {
+    var ahead = copy reader
+    if needs_capital and ahead.read_citation() is some(next) and innermost(next) == :schedule {
+      break
+    }
+
     if reader.eat(:elsewhere) { return word.is_capitalized or not needs_capital }
     if word.key == "," or reader.is_at(:list) { needs_capital = true }
     if reader.eat(:filler) { continue }
@@ -224,7 +311,7 @@ fn gap_after(reader: Reader) -> Gap {
 
 // In "section 3, subsection 4(1) and section 7 of the Criminal Code", all three are the Code's.
 // That's not so of the first in "Despite section 3, section 7 of the Criminal Code applies", or
-// where either has no section number.
+// where either has no section number. Schedules share a title in the same way.
 fn share_other_acts(edit mentions: List<Mention>, gaps: [Gap]) {
   var is_in_list = false
   for next in reverse 1..mentions.size {
@@ -234,15 +321,17 @@ fn share_other_acts(edit mentions: List<Mention>, gaps: [Gap]) {
       :other => false
     }
 
-    is_in_list =
-      is_joined and has_section_number(mentions[next - 1]) and has_section_number(mentions[next])
+    level = outermost_label(mentions[next])
+    is_in_list = is_joined
+      and level is some(:schedule | :section)
+      and outermost_label(mentions[next - 1]) == level
     if is_in_list { mentions[next - 1].is_external = true }
   }
 }
 
-fn has_section_number(mention: Mention) -> Bool {
+fn outermost_label(mention: Mention) -> Level? {
   outer = mention.citations[mention.citations.size - 1]
-  outer is :listed(_) and outermost(outer) == :section
+  if outer is :listed(_) { outermost(outer) } else { none }
 }
 
 // Returns whether a mention that starts in `above` takes the label that `line` starts with.
@@ -255,7 +344,11 @@ pub fn runs_on(above: Str, line: Str, table: Table, is_next: fn(Reading) -> Bool
 
   // The words that open a list may end with "each subsection" just before (a), or with "that
   // paragraph" just before (i).
-  if table.longest(before.last_items(1), _ => true)?.meaning is some(:labeled(level)) {
+  var last_word = Reader { words: before.last_items(1), table }
+  if last_word.read_level() is some(level) {
+    // An item may end with "the schedule", just before "2 Montreal".
+    if level == :schedule { return tokens.split(line).get(1)?.is_capitalized != true }
+
     label = after[0].label else return false
     inner = label.readings.filter(it => level.is_above(it.level))
     opens_list = inner.size == label.readings.size

@@ -55,7 +55,7 @@ test "a mention of this bill stays internal, in any case and whatever the senten
   )
   (english_rest, french_rest) = each(
     (" and the regulations", " et le règlement"),
-    (", the schedule", ", l’annexe"),
+    (", the rules", ", les règles"),
     (" and to the agreement", " et à l’accord"),
   )
   expect in_english("section 5 of {english}{english_rest}") == ["section 5"]

@@ -8,7 +8,23 @@ pub const french: Str = embed "../phrases/french.txt"
 pub type Relation = this | that | previous | next
 
 // The small words that hold a reference together.
-pub type Link = list | range | from | to | inclusive | of | elsewhere | here | filler | unit | annex
+pub type Link =
+  | list
+  | range
+  | from
+  | to
+  | inclusive
+  | of
+  | elsewhere
+  | here
+  | filler
+  | unit
+  | annex
+  | the
+  | subject
+  | item
+  | part
+  | attached
 
 pub type Meaning = labeled(Level) | relative(Relation, Level) | link(Link)
 

@@ -129,7 +129,8 @@ test "each English phrase reaches what it says" {
   trial.check(:link(:inclusive), "inclusive|inclusively", "sections 1 to 2 * and 3", "1 2 3")
   trial.check(:link(:of), "of|of the", "subsection (1) * next section", "3(1)")
   titles = "Act|Code|Regulations|Rules|Charter|Convention|Agreement|Treaty|Statutes"
-  trial.check(:link(:elsewhere), "{titles}|schedule|definition", "section 1 of the *", "external 1")
+  trial.check(:link(:elsewhere), "{titles}|definition", "section 1 of the *", "external 1")
+  trial.check(:link(:elsewhere), "Schedule", "section 1 of * A", "external 1")
   fillers = "the|that|those|same|former|of|and|to|on|for|in|under|respecting|chapter"
   trial.check(:link(:filler), "{fillers}|(|)|,|’|’s|-|–", "section 1 of Bees * Act", "external 1")
   trial.check(:link(:here), "This|These", "section 1 of * Act", "1")
@@ -137,6 +138,24 @@ test "each English phrase reaches what it says" {
   units = "hour|hours|day|days|week|weeks|month|months|year|years|%|per cent|dollars|{days}"
   trial.check(:link(:unit), units, "section 1 or 3 *", "1")
   trial.check(:link(:annex), "SCHEDULE", "x\n*\n1 See this section", "Schedule item 1")
+  trial.check(:labeled(:schedule), "Schedule|Schedules", "* 2", "Schedule 2")
+  trial.check(
+    :relative(:this, :schedule),
+    "this Schedule",
+    "x\nSCHEDULE\nitem 2 of *",
+    "Schedule item 2",
+  )
+  trial.check(
+    :relative(:that, :schedule),
+    "that Schedule",
+    "Schedule 1, item 2 of *",
+    "Schedule 1 Schedule 1 item 2",
+  )
+  trial.check(:link(:the), "the", "* schedule", "Schedule")
+  trial.check(:link(:subject), "of", "the schedule * fees", "")
+  trial.check(:link(:item), "item|items|subitem|subitems", "* 2 of Schedule 1", "Schedule 1 item 2")
+  trial.check(:link(:part), "Part|Division", "item 2 of * 3 of Schedule 1", "Schedule 1 item 2")
+  trial.check(:link(:attached), "to", "Schedule 1 * the Code", "external Schedule 1")
   trial.check_all_were_tried()
 }
 
@@ -190,7 +209,8 @@ test "each French phrase reaches what it says" {
   trial.check(:link(:inclusive), "inclusivement|inclus", "les articles 1 à 2 * et 3", "1 2 3")
   trial.check(:link(:of), "de|de la|de l’|du|des", "le paragraphe (1) * article 3", "3(1)")
   titles = "Loi|lois|Code|Règlement|Règles|Charte|Convention|Accord|Traité"
-  trial.check(:link(:elsewhere), "{titles}|annexe|définition", "l’article 1 de *", "external 1")
+  trial.check(:link(:elsewhere), "{titles}|définition", "l’article 1 de *", "external 1")
+  trial.check(:link(:elsewhere), "annexe", "l’article 1 de l’* A", "external 1")
   fillers = "le|la|l’|les|de|du|des|à|au|aux|ce|cet|cette|ces|même|ancien|ancienne"
   trial.check(
     :link(:filler),
@@ -202,6 +222,21 @@ test "each French phrase reaches what it says" {
   units = "heure|heures|jour|jours|semaine|semaines|mois|an|ans|année|années|%|pour cent|$|dollars"
   trial.check(:link(:unit), units, "l’article 1 ou 3 *", "1")
   trial.check(:link(:annex), "ANNEXE", "x\n*\n1 Le présent article", "Schedule item 1")
+  trial.check(:labeled(:schedule), "annexe|annexes", "* 2", "Schedule 2")
+  trial.check(
+    :relative(:this, :schedule),
+    "présente annexe",
+    "x\nANNEXE\narticle 2 de la *",
+    "Schedule item 2",
+  )
+  trial.check(
+    :relative(:that, :schedule),
+    "cette annexe|même annexe",
+    "annexe 1, article 2 de *",
+    "Schedule 1 Schedule 1 item 2",
+  )
+  trial.check(:link(:the), "la|l’", "* annexe", "Schedule")
+  trial.check(:link(:part), "partie|section", "article 2 de la * 3 de l’annexe", "Schedule item 2")
   trial.check_all_were_tried()
 }
 

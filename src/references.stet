@@ -21,7 +21,7 @@ pub data Reference { wording: Text, targets: List<Target> = [], flaws: List<Flaw
 type Antecedents { named: Map<Level, Target> = Map(), latest: Target? = none }
 
 fn Antecedents.add(edit self, mention: Mention, targets: [Target]) {
-  @latest = targets.last() else @latest
+  @latest = targets.last_where(it => it.up_to(:schedule) != it) else @latest
   for level in Level.all.filter(level => mention.names(level)) {
     if targets.last_where(it => it.up_to(level) is not none) is some(target) {
       @named[level] = target
@@ -83,9 +83,10 @@ fn resolve(mention: Mention, wording: Str, context: Context) -> Reference? {
   here = context.version.provisions[context.position].address
   start: Target = if mention.is_external { :external(Address {}) } else { :internal(here) }
   var reference = Reference { wording, targets: [start] }
-  for citation in reverse mention.citations {
+  for at, citation in reverse mention.citations {
+    is_bare = at == mention.citations.size - 1
     for container in replace(edit reference.targets, []) {
-      reference.add_citation(citation, container, context)
+      reference.add_citation(citation, container, is_bare, context)
     }
   }
 
@@ -100,11 +101,19 @@ fn resolve(mention: Mention, wording: Str, context: Context) -> Reference? {
   reference
 }
 
-fn Reference.add_citation(edit self, citation: Citation, container: Target, context: Context) {
+// If the citation `is_bare`, its container is only where it stands.
+fn Reference.add_citation(
+  edit self,
+  citation: Citation,
+  container: Target,
+  is_bare: Bool,
+  context: Context,
+) {
   match citation {
     :listed(spans) => match container {
-      :internal(base) => for (first, last) in ends_of(spans, base) {
-        @add_span(first, last, context.version)
+      :internal(base) => for (first, last) in ends_of(spans, base, is_bare) {
+        version = context.version
+        @add_span(version.respelled(first), last.map(it => version.respelled(it)), version)
       }
       :external(base) => @add_external(spans, base)
       :external_range(first, last) => @add_across(spans, first, last)
@@ -117,11 +126,11 @@ fn Reference.add_citation(edit self, citation: Citation, container: Target, cont
 }
 
 // A chain takes its outer labels from the one before it, so "5(1)(a) and (c)" ends at 5(1)(c).
-fn ends_of(spans: [Span], base: Address) -> List<(Address, Address?)> {
+fn ends_of(spans: [Span], base: Address, is_bare: Bool = false) -> List<(Address, Address?)> {
   var ends = List<(Address, Address?)>(), previous = base
   for span in spans {
-    first = follow(previous, span.first)
-    last = span.last.map(chain => follow(first, chain))
+    first = follow(previous, span.first, is_bare)
+    last = span.last.map(chain => follow(first, chain, is_bare))
     previous = last else first
     ends.push((first, last))
   }
@@ -129,8 +138,9 @@ fn ends_of(spans: [Span], base: Address) -> List<(Address, Address?)> {
   ends
 }
 
-fn follow(base: Address, chain: Chain) -> Address {
-  var address = base
+// A bare "section 2" in a schedule is the bill's.
+fn follow(base: Address, chain: Chain, is_bare: Bool) -> Address {
+  var address = if is_bare and chain[0].level == :section { Address {} } else { base }
   for reading in chain { address = address.go_to(reading) }
   address
 }

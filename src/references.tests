@@ -135,7 +135,12 @@ test "a mention in brackets is found, and so is the rest of the one around it" {
 
 test "a list reaches what its members would reach alone, whatever their containers" {
   (noun, first, second) = each(("section", "1", "3"), ("subsection", "2(1)", "2(2)"))
-  containers = ["this Act", "the Code", "the Act respecting bees and hives", "the schedule"]
+  containers = [
+    "this Act",
+    "the Code",
+    "the Act respecting bees and hives",
+    "the schedule to the Code",
+  ]
   (one, other) = ("{first} of {each(containers)}", "{second} of {each(containers)}")
   expect reached("{noun}s {one}{each(",", " and", ", or")} {other}")
     == "{reached("{noun} {one}")}; {reached("{noun} {other}")}"

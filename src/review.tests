@@ -129,10 +129,9 @@ test "a backward range and a mention of nothing are reported" {
 }
 
 // README.md warns of these. If one comes to be checked, take it out of the warning.
-test "Parts, whole Schedules and the titles of other Acts aren't checked" {
+test "Parts and the titles of other Acts aren't checked" {
   (english, french) = each(
     ("1 Part 1 applies.", "1 La partie 2 s’applique."),
-    ("1 Schedule 1 applies.", "1 L’annexe 2 s’applique."),
     ("PART 1\n1 One.\nPART 2\n2 Two.", "PARTIE 1\n1 Un.\n2 Deux."),
     ("1 See section 5 of the Bees Act.", "1 Voir l’article 5 du Code criminel."),
   )

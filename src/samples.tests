@@ -26,3 +26,10 @@ pub fn problems(english_text: Str, french_text: Str) -> List<Text> {
     row.problems.map(problem => "{row.address.written()}: {outline.describe(problem)}")
   })
 }
+
+// What each provision that has references reaches in both versions, as in "2: 1, 3".
+pub fn shared(english_text: Str, french_text: Str) -> List<Text> {
+  rows(english_text, french_text)
+    .filter(row => not row.shared_targets.is_empty())
+    .map(row => "{row.address.written()}: {row.shared_targets.map(it => it.written()).join(", ")}")
+}

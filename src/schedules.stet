@@ -1,7 +1,8 @@
 // Reads a schedule's heading, and its number there or in a reference.
 import unicode
 import ./citations { Reader }
-import ./labels { Reading }
+import ./labels { Label, Reading }
+import ./layout { Layout }
 import ./numbering
 import ./phrases { Table }
 import ./tokens
@@ -48,4 +49,23 @@ pub fn read_number(edit reader: Reader) -> Reading? {
   }
 
   reading
+}
+
+pub fn in_other_style(reading: Reading) -> Reading {
+  match reading.name {
+    :counted => Reading { ..reading, name: :roman }
+    :roman => Reading { ..reading, name: :counted }
+    else => reading
+  }
+}
+
+// Lets ANNEXE 2 pair with SCHEDULE II.
+pub fn spell_like(edit source: Layout, model: Layout) {
+  known = Set.of(model.passages.filter(it => it.level() == :schedule).map(it => it.label))
+  for edit passage in source.passages {
+    if passage.level() != :schedule or known.has(passage.label) { continue }
+
+    other = Label { readings: [in_other_style(passage.label.readings[0])] }
+    if known.has(other) { passage.label = other }
+  }
 }

@@ -1,4 +1,4 @@
-import ./samples { addresses, problems }
+import ./samples { addresses, problems, shared }
 
 test "a schedule runs to the next one, and its numbering starts afresh" {
   number = each("", " 1", " 2.1", " IV", " I.1")
@@ -30,4 +30,88 @@ test "a schedule can be missing, repeated or out of sequence" {
     "Schedule III: out of sequence in the English: it comes after Schedule I",
     "Schedule III: out of sequence in the French: it comes after Schedule I",
   ]
+}
+
+const annexed = "SCHEDULE 1\n1 A\n1.1 B\n2 C\n(a) c\nSCHEDULE 1.1\nSCHEDULE II\nSCHEDULE\n1 D"
+
+// Takes the words of section 1 in each version.
+fn bills_with(english: Str, french: Str) -> (Text, Text) {
+  in_french = annexed.replace("SCHEDULE", "ANNEXE").replace("II", "2")
+  ("1 See {english}.\n{annexed}", "1 Voir {french}.\n{in_french}")
+}
+
+test "schedules and their items are reached, wherever the line wraps" {
+  all = "Schedule 1, Schedule 1.1, Schedule II"
+  items = "Schedule 1 item 1, Schedule 1 item 1.1, Schedule 1 item 2"
+  (english, french, reached) = each(
+    ("Schedule 2", "l’annexe II", "Schedule II"),
+    ("Schedules I to II", "les annexes 1, 1.1 et 2", all),
+    ("from Schedule 1 to Schedule 2", "de l’annexe 1 à l’annexe 2", all),
+    ("the schedule to this Act", "l’annexe de la présente loi", "Schedule"),
+    ("the schedule of this Act", "l’annexe", "Schedule"),
+    ("section 1 of the schedule", "l’article 1 de l’annexe", "Schedule item 1"),
+    ("items 1 to 2 of Schedule 1", "les articles 1, 1.1 et 2 de l’annexe 1", items),
+    ("from item 1 to item 2 of Schedule 1", "de l’article 1 à l’article 2 de l’annexe 1", items),
+    ("paragraph (a) of item 2 of Schedule 1", "l’alinéa 2a) de l’annexe 1", "Schedule 1 item 2(a)"),
+    (
+      "section 1 of Part 2 and Schedule 1",
+      "l’article 1 de la partie 2 et l’annexe 1",
+      "1, Schedule 1",
+    ),
+    ("the schedule to that Act", "l’annexe de cette loi", "external Schedule"),
+    (
+      "item 7 of Schedule V to the Bees Act",
+      "l’article 7 de l’annexe V de la Loi",
+      "external Schedule V item 7",
+    ),
+    (
+      "Schedule 1 or Schedule 2 to the Code",
+      "les annexes 1 et 2 du Code",
+      "external Schedule 1, external Schedule 2",
+    ),
+    (
+      "section 1 and Schedule 1 to the Code",
+      "l’article 1 et l’annexe 1 du Code",
+      "1, external Schedule 1",
+    ),
+  )
+  for at in 0..english.size {
+    if at > 0 and english[at] != ' ' { continue }
+
+    (first, second) = bills_with("{english[..at]}\n{english[at..]}", french)
+    expect (shared(first, second).join("|"), problems(first, second).size) == ("1: {reached}", 0)
+  }
+}
+
+test "other schedules and items aren't references" {
+  words = each(
+    "a schedule",
+    "the schedule of fees",
+    "the schedules",
+    "item 2 of the table",
+    "and schedule 30 days",
+    "this Schedule",
+    "Schedule A",
+  )
+  (english, french) = bills_with(words, "les annexes, la présente annexe et l’annexe A")
+  expect problems(english, french) == []
+}
+
+test "a reference to a schedule that isn't there is broken" {
+  expect problems("1 See the schedule.\nSCHEDULE 1", "1 Voir l’annexe.\nANNEXE 1") == [
+    "1: the English \"schedule\" names Schedule, which that version doesn't have",
+    "1: the French \"annexe\" names Schedule, which that version doesn't have",
+  ]
+}
+
+test "in a schedule, only a bare section number is the bill's" {
+  expect shared(
+    "1 (1) A.\nSCHEDULE\n1 (1) Subsections (1) and 1(1), this section, section 1 of this Schedule",
+    "1 (1) A.\nANNEXE\n1 (1) Paragraphes (1) et 1(1), article 1 de la présente annexe",
+  ) == ["Schedule item 1(1): Schedule item 1(1), 1(1), Schedule item 1"]
+}
+
+test "the next item isn't the number of the schedule that ends the line above" {
+  expect addresses("SCHEDULE\n1 Zones in the schedule\n2 Hull")
+    == "Schedule|Schedule item 1|Schedule item 2"
 }

@@ -3,6 +3,7 @@ import ./addresses { Address, can_follow, is_child, is_inside }
 import ./labels { Level, Reading }
 import ./layout { Closing, Layout }
 import ./nesting
+import ./schedules
 
 pub data Provision {
   address: Address,
@@ -111,6 +112,14 @@ fn Version.add_closing(edit self, closing: Closing) {
   @pieces.push(Piece { owner, start: end - closing.text.size, end, is_closing: true })
 }
 
+// Returns Schedule II for Schedule 2, or the reverse, if that's how this version has it.
+pub fn Version.respelled(self, address: Address) -> Address {
+  if address.level() != :schedule or @positions.has(address) { return address }
+
+  other = address.go_to(schedules.in_other_style(address.steps[0].reading))
+  if @positions.has(other) { other } else { address }
+}
+
 // Returns the label that comes before a provision's in the same list.
 pub fn Version.previous_label(self, position: Int) -> Reading? {
   level = try @provisions[position].address.level()
@@ -193,9 +202,18 @@ pub proof fn has_all_around(version: Version, inner: Int, outer: Address) {
   if version.provisions[inner - 1].address != outer { has_all_around(version, inner - 1, outer) }
 }
 
-// Reads both versions. An ambiguous label borrows the other version's reading, so that it's
-// reported once, and not again as two missing provisions.
+// Reads both versions, so that a provision has the same address in each.
 pub fn read_both(english: Layout, french: Layout) -> (Version, Version) {
+  if english.has_only_labels() and french.has_only_labels() { return nest_both(english, french) }
+
+  var renamed = copy french
+  schedules.spell_like(edit renamed, english)
+  nest_both(english, renamed)
+}
+
+// An ambiguous label borrows the other version's reading, so that it's reported once, and not again
+// as two missing provisions.
+fn nest_both(english: Layout, french: Layout) -> (Version, Version) {
   english_version = Version.new(english, Version.new(french).positions)
   french_version = Version.new(french, english_version.positions)
   (english_version, french_version)
