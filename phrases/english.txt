@@ -80,3 +80,6 @@ subject: of
 item: item | items | subitem | subitems
 part: part | division
 attached: to
+
+# What follows a term where it's defined. It shows the term of a definition that has no partner.
+means: means | includes | has | does not include

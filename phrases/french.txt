@@ -61,3 +61,5 @@ annex: annexe
 the: la | l'
 
 part: partie | section
+
+means: s'entend | désigne | signifie | comprend

@@ -28,6 +28,18 @@ pub fn Address.go_to(self, reading: Reading, copy_number: Int = 1) -> Address {
 
 pub fn Address.level(self) -> Level? { @steps.last()?.reading.level }
 
+pub fn Address.parent(self) -> Address {
+  require @steps.size > 0
+
+  Address { steps: @steps[..@steps.size - 1] }
+}
+
+// Returns the provision that holds the definition that this one is, or is in, or else this one.
+pub fn Address.outside_definition(self) -> Address {
+  at = @steps.find_where(step => step.reading.level == :definition) else return self
+  Address { steps: @steps[..at] }
+}
+
 // Returns the provision of that level that this one is, or is in.
 pub fn Address.up_to(self, level: Level) -> Address? {
   at = try @steps.find_where(step => step.reading.level == level)
@@ -47,6 +59,7 @@ pub fn Address.written(self) -> Text {
   var text = ""
   for at, step in @steps {
     if at > 0 and step.reading.level == :section { text.add(" item ") }
+    if step.reading.level == :definition { text.push(' ') }
     text.add(step.reading.written())
     if step.copy_number > 1 { text.add("#{step.copy_number}") }
   }

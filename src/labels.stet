@@ -6,21 +6,31 @@ pub type Level =
   | schedule      // Schedule 1
   | section       // 5, or an item of a schedule
   | subsection    // (2)
+  | definition    // "aircraft"
   | paragraph     // (b)
   | subparagraph  // (iv)
   | clause        // (A)
   | subclause     // (I)
 
 // The levels whose labels can start a line.
-pub const levels: List<Level> = Level.all.filter(it => it != :schedule)
+pub const levels: List<Level> = Level.all.filter(it => it is not (:schedule | :definition))
 
 pub fn Level.is_above(self, other: Level) -> Bool { Int(self) < Int(other) }
 
 // How a label is written, if it isn't just counted in its level's usual way.
-pub type Name = counted | roman | unnumbered
+pub type Name = counted | roman | unnumbered | term(Frozen<Term>)
+
+// An English term and a French one may be spelled alike and name different definitions. Then each
+// has its own `homonym`, which isn't shown.
+pub data Term { text: Text, homonym: Int = 0 }
 
 // One reading of a label. As a letter, (i.1) is paragraph 9 with the insertion ".1".
 pub data Reading { level: Level, ordinal: Int, insertion: Text = "", name: Name = :counted }
+
+// `ordinal` counts the definitions that have this term in one provision.
+pub fn Term.reading(self, ordinal: Int = 1) -> Reading {
+  Reading { level: :definition, ordinal, name: :term(Frozen.of(self)) }
+}
 
 pub fn Reading.has_number(self) -> Bool { @name is :counted | :roman }
 
@@ -82,7 +92,7 @@ fn readings_of(stem: Str, insertion: Str) -> List<Reading> {
 fn ordinal_at(level: Level, stem: Str) -> Int? {
   is_capital = stem == stem.upper_ascii()
   match level {
-    :schedule | :section => none
+    :schedule | :section | :definition => none
     :subsection => stem.to_int()
     :paragraph => numbering.from_letters(stem)
     :subparagraph => numbering.from_roman(stem)
@@ -98,13 +108,21 @@ pub fn Reading.written(self) -> Text {
     :schedule if @name == :roman => "Schedule {numbering.roman(@ordinal).upper_ascii()}"
     :schedule => "Schedule {@ordinal}"
     :section | :subsection => "{@ordinal}"
+    :definition => {
+      :term(term) = @name else panic("a definition has a term")
+      if @ordinal > 1 { "\"{term.text}\"#{@ordinal}" } else { "\"{term.text}\"" }
+    }
     :paragraph => numbering.letters(@ordinal)
     :subparagraph => numbering.roman(@ordinal)
     :clause => numbering.letters(@ordinal).upper_ascii()
     :subclause => numbering.roman(@ordinal).upper_ascii()
   }
 
-  if @level is :schedule | :section { "{stem}{@insertion}" } else { "({stem}{@insertion})" }
+  if @level is :schedule | :section | :definition {
+    "{stem}{@insertion}"
+  } else {
+    "({stem}{@insertion})"
+  }
 }
 
 // Returns the label that's written as this reading is, which may have another reading too.

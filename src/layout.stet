@@ -1,13 +1,17 @@
-// Divides a bill's text into passages, one for each label that starts a line or is in a group.
+// Divides a bill's text into passages, one for each label that starts a line or is in a group, and
+// for each definition and schedule.
+part defining
+
 import unicode
 import ./citations { Reader }
 import ./groups { Group, RangeFault }
-import ./labels { Label, Level, Reading }
+import ./labels { Label, Level, Reading, Term }
 import ./mentions
 import ./nesting { Entry, Lead, Placement }
 import ./phrases { Table }
 import ./schedules
 import ./sequence
+import ./terms
 import ./tokens
 
 // A label and its own words, with single spaces between them.
@@ -19,16 +23,22 @@ pub data Passage {
   heading: Text = "",
   text: Text = "",
   closings: List<Closing> = [],  // Of the lists that end here, from the inside out.
+  starts: List<Start> = [],      // Where it may start, if it's a definition.
 }
 
 // Words that finish a sentence after its list, as "is guilty of an offence" often does in English.
-pub data Closing { indent: Int, text: Text = "" }
+// Whatever follows a definition's end is kept in the same way.
+pub data Closing { indent: Int, text: Text = "", follows_definition: Bool = false }
 
 // A letter that may be a numeral counts as a letter.
 pub fn Passage.level(self) -> Level { @label.readings[0].level }
 
 fn Passage.last_words(self) -> Str {
   if @closings.last() is some(closing) { closing.text } else { @text }
+}
+
+fn Passage.next_lead(self) -> Lead {
+  if @ends_definition() { :ends_definition } else { lead_of(@last_words()) }
 }
 
 // A note such as "[Repealed]" stands for a whole provision, and has no period.
@@ -129,7 +139,12 @@ type Splitter {
   last_section: Int = 0,
   is_mid_sentence: Bool = false,
   loose: Text = "",  // Unpunctuated lines between sentences, which may turn out to be a heading.
+  follows_blank: Bool = false,
+  may_define: Bool = false,  // Whether we're in a provision that can hold definitions.
+  draft: Draft? = none,
 }
+
+fn Splitter.is_near(self, number: Int) -> Bool { 0 <= number - @last_section <= near_sections }
 
 // A wrapped line can start with a number too, as in "30 days". So a section needs two signs of
 // three.
@@ -141,7 +156,7 @@ fn Splitter.is_section(self, number: Int, opening: Opening) -> Bool {
     (opening.has_period and not ends_it)
       or opening.labels.size > 1
       or starts_sentence(opening.rest),
-    0 <= number - @last_section <= near_sections,
+    @is_near(number),
   ]
   signs.count(sign => sign) >= 2
 }
@@ -196,11 +211,15 @@ fn Splitter.open(edit self, opening: Opening, line: Line) {
   if opening.section_number() is some(number) { @last_section = number }
 
   // All the lines before a schedule's first label are its words.
-  has_heading = opening.labels[0].readings[0].level is :section | :subsection
-    and @layout.passages.last()?.level() != :schedule
+  level = opening.labels[0].readings[0].level
+  has_heading = level is :section | :subsection and @layout.passages.last()?.level() != :schedule
   if not has_heading { @flush() }
+  if level.is_above(:definition) {
+    @may_define = level != :schedule
+    @draft = none
+  }
 
-  var lead = @layout.passages.last().map(passage => lead_of(passage.last_words())) else :silent
+  var lead = @layout.passages.last()?.next_lead() else :silent
   for label in opening.labels {
     heading = replace(edit @loose, "")
     @layout.passages.push(Passage { label, lead, line: line.number, indent: line.indent, heading })
@@ -211,10 +230,14 @@ fn Splitter.open(edit self, opening: Opening, line: Line) {
   @flush()
 }
 
-// Returns false if the line doesn't start a provision.
-fn Splitter.open_single(edit self, line: Line) -> Bool {
+// Returns false if the first line doesn't start a provision.
+fn Splitter.open_single(edit self, lines: [Line]) -> Bool {
+  line = lines[0]
   opening = read_opening(line.text) else return false
   if not @is_provision(line.text, opening) { return false }
+  if opening.section_number() is some(number) and @is_in_definition(number, opening, lines) {
+    return false
+  }
 
   @open(opening, line)
   true
@@ -331,17 +354,22 @@ fn Splitter.add_line(edit self, lines: [Line]) {
   line = lines[0].text
   if line.is_empty() or @open_schedule(lines[0]) {
     @is_mid_sentence = false
+    @follows_blank = true
     return
   }
 
-  if not @open_group(lines) and not @open_single(lines[0]) {
+  if not @open_group(lines) and not @open_single(lines) {
     if is_numbered_heading(lines, @table) { @layout.numbered_headings += 1 }
+    @add_to_draft(lines[0])
     @look_for_closing(lines[0].indent)
     add_words(edit @loose, line)
     if @is_mid_sentence or is_punctuated(line) { @flush() }
   }
 
-  is_finished = ends_sentence(line) or (@layout.passages.last() is some(last) and last.is_note())
+  @follows_blank = false
+  is_finished = @end_definition(line)
+    or ends_sentence(line)
+    or (@layout.passages.last() is some(last) and last.is_note())
   @is_mid_sentence = @loose.is_empty() and not is_finished
 }
 

@@ -12,8 +12,9 @@ import ./sequence
 // What the text before a label suggests about it.
 pub type Lead =
   | opens_list  // It ends with a colon, so this label should be nested in it.
-  | ends_item   // It ends with a semicolon, so this label shouldn't be.
+  | ends_item  // It ends with a semicolon, so this label shouldn't be.
   | ends_range  // It's the "to" of "(i) to (v) [Repealed]", so this label stays at the same level.
+  | ends_definition  // It ends with a definition's bracketed term, so this label is outside that.
   | silent
 
 pub data Entry { label: Label, lead: Lead = :silent }
@@ -52,7 +53,7 @@ fn OpenLists.cost(self, reading: Reading, lead: Lead) -> Int {
   defies_punctuation = match lead {
     :opens_list => not is_nested
     :ends_item => is_nested
-    :silent => false
+    :ends_definition | :silent => false
     :ends_range => return if @latest.last()?.level == reading.level { 0 } else { split_range_cost }
   }
 
@@ -189,6 +190,7 @@ pub fn place(entries: [Entry], is_preferred: fn(Address) -> Bool) -> List<Placem
     invariant are_reached(at, lists, others, layers, entries)
     invariant every i, it in placements { has_true_rival(it, i, layers, entries) }
 
+    if entry.lead == :ends_definition { here = here.outside_definition() }
     choices = kept_readings(lists, layers[at], entry, layers[at + 1])
 
     // Of two preferred addresses, the inner comes first in the text, as (h)(i) does before (i).
@@ -340,7 +342,7 @@ spec fn total_faults(way: [Reading], entries: [Entry]) -> Int {
 // The weights are those in NOTES.md.
 spec fn faults(lists: OpenLists, reading: Reading, lead: Lead) -> Int {
   opaque
-  if reading.level is :schedule | :section | :subsection { return 0 }
+  if reading.level is :schedule | :section | :subsection | :definition { return 0 }
   if lead == :ends_range {
     return if ends_at(lists, reading.level) { 0 } else { 1_000_000 }
   }

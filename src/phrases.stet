@@ -25,6 +25,7 @@ pub type Link =
   | item
   | part
   | attached
+  | means
 
 pub type Meaning = labeled(Level) | relative(Relation, Level) | link(Link)
 

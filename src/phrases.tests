@@ -1,6 +1,7 @@
 import ./layout
 import ./references
 import ./versions { Version }
+import ./terms
 
 fn meaning_in(source: Str, text: Str) -> Meaning? {
   parse(source).longest(tokens.split(text), _ => true)?.meaning
@@ -53,6 +54,16 @@ fn Trial.check(edit self, meaning: Meaning, spellings: Str, sentence: Str, reach
     targets = found.flat_map(it => it).flat_map(it => it.targets).map(it => it.written())
     expect (spelling, targets.join(" ")) == (spelling, reached)
     @tried.push(Phrase { keys: tokens.split(spelling).map(token => token.key), meaning })
+  }
+}
+
+fn Trial.check_means(edit self, spellings: Str) {
+  for spelling in spellings.split('|') {
+    expect terms.likely_keys("red zone {spelling} a place", @table) == ["red zone"]
+    @tried.push(Phrase {
+      keys: tokens.split(spelling).map(token => token.key),
+      meaning: :link(:means),
+    })
   }
 }
 
@@ -155,6 +166,7 @@ test "each English phrase reaches what it says" {
   trial.check(:link(:subject), "of", "the schedule * fees", "")
   trial.check(:link(:item), "item|items|subitem|subitems", "* 2 of Schedule 1", "Schedule 1 item 2")
   trial.check(:link(:part), "Part|Division", "item 2 of * 3 of Schedule 1", "Schedule 1 item 2")
+  trial.check_means("means|includes|has|does not include")
   trial.check(:link(:attached), "to", "Schedule 1 * the Code", "external Schedule 1")
   trial.check_all_were_tried()
 }
@@ -236,6 +248,7 @@ test "each French phrase reaches what it says" {
     "Schedule 1 Schedule 1 item 2",
   )
   trial.check(:link(:the), "la|l’", "* annexe", "Schedule")
+  trial.check_means("s’entend|désigne|signifie|comprend")
   trial.check(:link(:part), "partie|section", "article 2 de la * 3 de l’annexe", "Schedule item 2")
   trial.check_all_were_tried()
 }

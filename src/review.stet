@@ -273,8 +273,12 @@ spec fn is_in_sequence(version: Version, at: Int) -> Bool {
 
 spec fn comes_next(address: Address, previous: Address) -> Bool {
   own = address.steps.last() else return false
-  before = previous.steps.first_where(step => step.reading.level == own.reading.level)
-  sequence.fit(before?.reading, own.reading) == :in_sequence
+  if previous.steps.get(address.steps.size - 1) is some(before)
+      and before.reading.level == own.reading.level {
+    sequence.fit(before.reading, own.reading) == :in_sequence
+  } else {
+    sequence.fit(none, own.reading) == :in_sequence
+  }
 }
 
 spec fn reach_alike(english: Cited?, french: Cited?) -> Bool {

@@ -94,19 +94,31 @@ fn Version.add(edit self, take provision: Provision) {
 
 // Closing words belong to the provision that opened the list. If lists are nested, they close each
 // one that's indented further than they are.
+fn Version.owner_of(self, closing: Closing) -> Int {
+  var owner = @provisions.size - 1
+  if closing.follows_definition {
+    return @position_of(@provisions[owner].address.outside_definition())
+  }
+
+  while @provisions[owner].address.level() is some(level) and Level.definition.is_above(level) {
+    owner = @position_of(@provisions[owner].address.parent())
+    if @provisions[owner].indent <= closing.indent { break }
+  }
+
+  owner
+}
+
+fn Version.position_of(self, outer: Address) -> Int {
+  @positions.get(outer) else panic("a parent comes before its children")
+}
+
 fn Version.add_closing(edit self, closing: Closing) {
   claim @provisions.size == old @provisions.size
   claim every at, provision in old @provisions {
     @provisions[at] == Provision { ..provision, text: @provisions[at].text }
   }
 
-  var owner = @provisions.size - 1
-  while @provisions[owner].address.level() is some(level) and Level.subsection.is_above(level) {
-    owner = @positions.get(@provisions[owner].address.above(level))
-      else panic("a parent comes before its children")
-    if @provisions[owner].indent <= closing.indent { break }
-  }
-
+  owner = @owner_of(closing)
   layout.add_words(edit @provisions[owner].text, closing.text)
   end = @provisions[owner].text.size
   @pieces.push(Piece { owner, start: end - closing.text.size, end, is_closing: true })
@@ -122,19 +134,19 @@ pub fn Version.respelled(self, address: Address) -> Address {
 
 // Returns the label that comes before a provision's in the same list.
 pub fn Version.previous_label(self, position: Int) -> Reading? {
-  level = try @provisions[position].address.level()
-  @provisions[position - 1].address.steps.first_where(step => step.reading.level == level)?.reading
+  address = @provisions[position].address
+  level = try address.level()
+  before = try @provisions[position - 1].address.steps.get(address.steps.size - 1)
+  if before.reading.level == level { before.reading } else { none }
 }
 
 // Returns the provision before this one in its list if `direction` is -1, or after it if it's 1.
 pub fn Version.neighbor(self, address: Address, direction: Int) -> Address? {
   level = try address.level()
-  parent = address.above(level)
+  parent = address.parent()
   var at = (try @positions.get(address)) + direction
   while @provisions.get(at) is some(other) and parent.holds(other.address) {
-    if other.address.level() == level and other.address.above(level) == parent {
-      return other.address
-    }
+    if other.address.level() == level and other.address.parent() == parent { return other.address }
 
     at += direction
   }

@@ -44,3 +44,39 @@ test "each provision gets its own closing words, whichever others have some" (cl
 
   expect texts(bill) == expected.join("|")
 }
+
+test "definitions follow one another after the opening words" {
+  opening = each("In this Act,", "These apply.", "These apply:", "In this Act\n")
+  gap = each("\n", "\n\n")
+  expect texts(
+    "1 {opening}{gap}bee means a bee; (abeille){gap}hive means\n(a) a box. (ruche){gap}Fees\n2 B."
+  )
+    == "1={opening.trim()}|1 \"abeille\"=bee means a bee; (abeille)|1 \"ruche\"=hive means"
+      + "|1 \"ruche\"(a)=a box. (ruche)|2=B."
+}
+
+test "a definition can wrap at any of its spaces, whether or not it's the first" {
+  words = "bee means one of 2 kinds, under subsection (2) or section 3. It includes a drone. (abeille à miel)"
+  above = each("1 In this Act,", "1 These apply.", "1 In this Act,\nant means an ant. (fourmi)")
+  for at in 0..words.size {
+    if words[at] == ' ' {
+      expect texts("{above}\n{words[..at]}\n{words[at..]}")
+        == "{texts(above)}|1 \"abeille à miel\"={words}"
+    }
+  }
+}
+
+test "a term may start with a number" {
+  words = "{each("1985 Act", "2 way radio")} means that. (terme)"
+  expect texts("1 These apply.\n{words}") == "1=These apply.|1 \"terme\"={words}"
+}
+
+test "a definition has to start a line, after opening words" {
+  words = each("In this Act, bee means a\nbee. (abeille)", "Fees are due.\n(see below)")
+  expect texts("1 {words}") == "1={words.replace("\n", " ")}"
+}
+
+test "a definition keeps its closing words, and nothing after its term" {
+  expect texts("1 Here,\n  bee means\n   (a) a drone,\nif alive. (abeille)\nAlso:\n(a) more.")
+    == "1=Here, Also:|1 \"abeille\"=bee means if alive. (abeille)|1 \"abeille\"(a)=a drone,|1(a)=more."
+}
