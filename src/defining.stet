@@ -90,6 +90,22 @@ pub fn text_from(text: Str, starts: [Start], at: Int) -> Str {
   text[starts[at].offset..(starts.get(at + 2)?.offset else text.size)]
 }
 
+// Gives the words before one of a definition's starts back to the opening words.
+pub fn Layout.move_start(edit self, position: Int, at: Int) {
+  if at == 0 { return }
+
+  passage = copy @passages[position]
+  start = passage.starts[at]
+  add_words(edit @passages[position - 1].text, passage.text[..start.offset].trim_end())
+  @passages[position] = Passage {
+    ..passage,
+    line: start.line,
+    indent: start.indent,
+    text: passage.text[start.offset..],
+    starts: [Start { ..start, offset: 0 }],
+  }
+}
+
 // Returns whether a number that would start a section is part of a definition, as in "1985 Act
 // means" or a wrapped "2 kg". The more it looks like a section, the sooner the term has to come.
 fn Splitter.is_in_definition(self, number: Int, opening: Opening, lines: [Line]) -> Bool {

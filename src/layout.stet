@@ -23,7 +23,9 @@ pub data Passage {
   heading: Text = "",
   text: Text = "",
   closings: List<Closing> = [],  // Of the lists that end here, from the inside out.
-  starts: List<Start> = [],      // Where it may start, if it's a definition.
+  starts: List<Start> = [],  // Where it may start, if it's a definition.
+  term_keys: List<Text> = [],  // What it may be called in its own language, once it's been paired.
+  repeats_term: Bool = false,
 }
 
 // Words that finish a sentence after its list, as "is guilty of an offence" often does in English.

@@ -79,7 +79,7 @@ fn places_of(english: Map<Address, Int>, french: Map<Address, Int>) -> Map<Addre
       if french.has(address) and english.get(address) is some(position) {
         place = Place { anchor: position, labels: [] }
       } else {
-        labels = sort_key(address)
+        labels = sort_key(address, english)
         if labels > place.labels { place.labels = labels }
       }
 
@@ -98,8 +98,15 @@ type Place { anchor: Int, labels: List<(Int, Int, Text, Int)> }
 Place is Ordered
 
 // The level is negated because a section's own paragraphs come before any subsections of it.
-fn sort_key(address: Address) -> List<(Int, Int, Text, Int)> {
+// Definitions go in the English order, and then come those that only the French has.
+fn sort_key(address: Address, english: Map<Address, Int>) -> List<(Int, Int, Text, Int)> {
   address.steps.map(step => {
-    (-Int(step.reading.level), step.reading.ordinal, step.reading.insertion, step.copy_number)
+    rank = if step.reading.level == :definition and address.up_to(:definition) is some(definition) {
+      english.get(definition) else english.size
+    } else {
+      step.reading.ordinal
+    }
+
+    (-Int(step.reading.level), rank, step.reading.insertion, step.copy_number)
   })
 }

@@ -88,7 +88,8 @@ fn Side.problems_at(self, position: Int?, other: Version) -> List<Problem> {
     problems.push(:ambiguous(@language, provision.address, rival))
   }
 
-  if provision.address.steps.last() is some(step) and step.copy_number > 1 {
+  if provision.repeats_term
+      or (provision.address.steps.last() is some(step) and step.copy_number > 1) {
     problems.push(:repeated(@language))
   } else if is_misnumbered(provision.address, @version, other) {
     problems.push(:misnumbered(@language, @version.previous_label(at)))
@@ -257,12 +258,12 @@ spec fn is_sound(side: Side, at: Int) -> Bool {
   0 <= at < side.version.provisions.size
     and at < side.references.size
     and side.version.provisions[at].rival is none
-    and not is_repeat(side.version.provisions[at].address)
+    and not is_repeat(side.version.provisions[at])
     and every reference in side.references[at] { reference.flaws.is_empty() }
 }
 
-spec fn is_repeat(address: Address) -> Bool {
-  address.steps.last() is some(step) and step.copy_number > 1
+spec fn is_repeat(provision: Provision) -> Bool {
+  provision.repeats_term or (provision.address.steps.last() is some(step) and step.copy_number > 1)
 }
 
 spec fn is_in_sequence(version: Version, at: Int) -> Bool {
@@ -316,7 +317,7 @@ spec fn reports_faults(problems: [Problem], side: Side, at: Int) -> Bool {
     and side.references.get(at) is some(found)
     and (provision.rival is not some(rival)
       or problems.has(:ambiguous(side.language, provision.address, rival)))
-    and (not is_repeat(provision.address) or problems.has(:repeated(side.language)))
+    and (not is_repeat(provision) or problems.has(:repeated(side.language)))
     and every reference in found {
       every flaw in reference.flaws {
         problems.has(:broken(side.language, reference.wording, flaw))

@@ -1,5 +1,6 @@
 // One language's version of a bill, as a list of provisions that can be looked up by address.
 import ./addresses { Address, can_follow, is_child, is_inside }
+import ./definitions
 import ./labels { Level, Reading }
 import ./layout { Closing, Layout }
 import ./nesting
@@ -12,6 +13,8 @@ pub data Provision {
   indent: Int = 0,
   heading: Text = "",
   text: Text,
+  term_keys: List<Text> = [],  // What a definition may be called in its own language.
+  repeats_term: Bool = false,
 }
 
 // Some bytes of the text of the provision whose position is `owner`. Closing words are a piece of
@@ -74,6 +77,8 @@ pub fn Version.new(source: Layout, preferred: Map<Address, Int> = Map()) -> Vers
       indent: passage.indent,
       heading: passage.heading,
       text: passage.text,
+      term_keys: passage.term_keys,
+      repeats_term: passage.repeats_term,
     })
 
     for closing in passage.closings { version.add_closing(closing) }
@@ -218,9 +223,11 @@ pub proof fn has_all_around(version: Version, inner: Int, outer: Address) {
 pub fn read_both(english: Layout, french: Layout) -> (Version, Version) {
   if english.has_only_labels() and french.has_only_labels() { return nest_both(english, french) }
 
-  var renamed = copy french
-  schedules.spell_like(edit renamed, english)
-  nest_both(english, renamed)
+  var first = copy english, second = copy french
+  schedules.spell_like(edit second, first)
+  unpaired = nest_both(first, second)
+  definitions.pair(edit first, edit second, unpaired)
+  nest_both(first, second)
 }
 
 // An ambiguous label borrows the other version's reading, so that it's reported once, and not again
