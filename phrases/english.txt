@@ -81,5 +81,9 @@ item: item | items | subitem | subitems
 part: part | division
 attached: to
 
+# What comes before and after the term, in "the definition aircraft in section 2".
+definition: definition | definition of | definition of the term
+location: in | set out in
+
 # What follows a term where it's defined. It shows the term of a definition that has no partner.
 means: means | includes | has | does not include

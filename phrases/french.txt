@@ -62,4 +62,6 @@ the: la | l'
 
 part: partie | section
 
+definition: définition de | définition d' | définition du terme
+location: à l' | au | de l' | du | figurant à l' | figurant au | prévue à l' | prévue au
 means: s'entend | désigne | signifie | comprend

@@ -53,6 +53,11 @@ pub fn Address.holds(self, other: Address) -> Bool {
   @steps.size <= other.steps.size and other.steps[..@steps.size] == @steps
 }
 
+// Leaves out the labels of `outer`, if this is in it.
+pub fn Address.within(self, outer: Address) -> Address {
+  if outer.holds(self) { Address { steps: @steps[outer.steps.size..] } } else { self }
+}
+
 pub fn Address.written(self) -> Text {
   if @steps.is_empty() { return "preamble" }
 

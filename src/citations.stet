@@ -10,7 +10,7 @@ pub type Chain = List<Reading> where it.size > 0
 // One provision, or a range of them if there's a `last`.
 pub data Span { first: Chain, last: Chain? = none }
 
-pub type Citation = listed(List<Span>) | relative(Relation, Level)
+pub type Citation = listed(List<Span>) | relative(Relation, Level) | defined(term: Text)
 
 // A place in a text's tokens. A read that finds nothing leaves it where it was.
 pub data Reader { words: [Token], table: read Table, at: Int = 0 }
@@ -26,7 +26,7 @@ pub fn Reader.is_at(self, link: Link) -> Bool {
   ahead.eat(link)
 }
 
-fn Reader.eat_comma(edit self) -> Bool {
+pub fn Reader.eat_comma(edit self) -> Bool {
   is_comma = @words.get(@at)?.key == ","
   if is_comma { @at += 1 }
   is_comma
@@ -171,6 +171,7 @@ fn ordinal_of(chain: Chain) -> Int { chain[chain.size - 1].ordinal }
 // "subsection 5 (1)".
 pub fn Reader.read_chain(edit self, level: Level) -> Chain? {
   if level == :schedule { return [try schedules.read_number(edit self)] }
+  if level == :definition { return none }
 
   var written = List<Label>(), readings = List<Reading>(), ahead = copy self
   while @words.get(ahead.at) is some(token) and token.label is some(label) {

@@ -13,6 +13,7 @@ fn citation_in(source: Str, text: Str) -> Citation? {
 fn cited(source: Str, text: Str) -> Text {
   match citation_in(source, text) {
     none => "nothing"
+    some(:defined(term)) => term
     some(:relative(relation, level)) => "{relation.name} {level.name}"
     some(:listed(spans)) =>
       spans.map(it => shown(it.first) + (it.last.map(last => "-{shown(last)}") else "")).join(" ")

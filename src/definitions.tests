@@ -75,3 +75,66 @@ test "the partner's term shows where long opening words end" {
   expect rows[1..].map(it => "{it.english?.line else 0} {it.english?.text else ""} {it.problems}")
     == ["1 In this Act, unless it says otherwise, []", "4 Act means this, or that. (Loi) []"]
 }
+
+// Takes the words of section 2 in each version.
+fn bills_with(english: Str, french: Str) -> (Text, Text) {
+  (
+    "1 Here,\narm means x. (arme)\narm in use means\n(a) x;\n(b) y. (arme à l’emploi)\n2 See {english}.",
+    "1 Ici :\narme à l’emploi\na) x;\nb) y. (arm in use)\narme X. (arm)\n2 Voir {french}.",
+  )
+}
+
+test "a reference reaches just the definition or the paragraph that it names" {
+  (english, french, reached) = each(
+    ("the definition ARM in section 1", "la définition d’arme, à l’article 1", "1 \"arm\""),
+    (
+      "the definition of “arm in use” in section 1 of this Act",
+      "la définition de arme à l’emploi à l’article précédent",
+      "1 \"arm in use\"",
+    ),
+    (
+      "paragraphs (a) to (b) of the definition arm in use in section 1",
+      "de l’alinéa a) à l’alinéa b) de la définition de « arme à l’emploi » à l’article 1",
+      "1 \"arm in use\"(a), 1 \"arm in use\"(b)",
+    ),
+    (
+      "the definition gun in section 1 of the Code",
+      "la définition de fusil à l’article 1 du Code",
+      "external 1",
+    ),
+    (
+      "paragraphs (a) and (c) to (e) of the definition gun in section 9 of the Code",
+      "les alinéas a) et c) à e) de la définition de fusil à l’article 9 du Code",
+      "external (a), external 9, external (c) to (e)",
+    ),
+    ("the definition in section 1", "la définition de l’article 1", "1"),
+    ("the definition “arm” as used in section 1", "la définition de arme, sauf à l’article 1", "1"),
+  )
+  (first, second) = bills_with(english, french)
+  expect samples.problems(first, second) == []
+  expect samples.shared(first, second) == ["2: {reached}"]
+}
+
+test "a reference is broken if its own language doesn't define the term there" {
+  (term, section) = each(("fusil", 1), ("arm", 1), ("arme à feu", 1), ("arme", 2))
+  words = "définition de {term} à l’article {section}"
+  (english, french) = bills_with("nothing", "la {words}")
+  expect samples.problems(english, french)[0]
+    == "2: the French \"{words}\" names {section} \"{term}\", which that version doesn't have"
+}
+
+test "a definition with no partner is reached by its own term, and not by a part of that" {
+  (term, is_broken) = each(("red zone", false), ("red", true), ("secteur", true))
+  problems = samples.problems(
+    "1 Here,\n{each("red zone means", "“red zone” is")} x. (secteur)\n2 The definition {term} in section 1.",
+    "1 Ici.\n2 La définition de secteur à l’article 1.",
+  )
+  expect problems.any(it => it.starts_with("2: the English")) == is_broken
+  expect problems.any(it => it.starts_with("2: references differ")) == is_broken
+}
+
+test "\"that section\" goes back to the opening words, and never to another definition" {
+  bill = "1 In section 2,\nant means section 3. (ant)\nbee means that section. (bee)\nSee that section.\n2 B.\n3 C."
+  french = bill.replace("that section", "cet article").replace("section", "article")
+  expect samples.shared(bill, french) == ["1: 2", "1 \"ant\": 3", "1 \"bee\": 2"]
+}

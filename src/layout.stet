@@ -327,7 +327,7 @@ fn is_numbered_heading(lines: [Line], table: Table) -> Bool {
   with_next = "{line} {lines.get(1)?.text else ""}"
   words = tokens.split(with_next)
   var reader = Reader { words, table }
-  if not words[0].is_capitalized or reader.read_level() is none { return false }
+  if not words[0].is_capitalized or reader.read_level() is none | some(:definition) { return false }
 
   match words[reader.at..] {
     [number] => number.is_number()

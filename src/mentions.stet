@@ -3,6 +3,7 @@ import ./citations { Chain, Citation, Reader, Span }
 import ./labels { Label, Level, Reading }
 import ./phrases { Table }
 import ./schedules
+import ./terms
 import ./tokens { Token }
 
 pub data Mention {
@@ -17,6 +18,7 @@ pub fn Mention.names(self, level: Level) -> Bool {
   @citations.any(citation => match citation {
     :listed(spans) => spans.any(span => span.first.any(reading => reading.level == level))
     :relative(relation, named) => relation != :this and named == level
+    :defined(_) => level == :definition
   })
 }
 
@@ -85,7 +87,7 @@ fn read_definite(edit reader: Reader) -> Mention? {
   if not ahead.eat(:the) { return none }
 
   start = (try ahead.words.get(ahead.at)).start
-  citation = try read_unnumbered(edit ahead)
+  citation = try (read_unnumbered(edit ahead) else read_definition(edit ahead))
   mention = read_containers(edit ahead, citation, start)
   if ahead.is_at(:subject) and not has_container(mention, ahead) { return none }
 
@@ -137,6 +139,60 @@ fn read_items(edit reader: Reader) -> Citation? {
 
   reader.at = ahead.at
   :listed(spans)
+}
+
+// Reads "definition aircraft", if the section or subsection that holds it comes next.
+fn read_definition(edit reader: Reader) -> Citation? {
+  var ahead = copy reader
+  if ahead.read_level() != :definition or ahead.at == ahead.words.size { return none }
+
+  first = ahead.at
+  var term = "", is_in_quotes = false
+  while is_in_quotes or not is_at_holder(ahead) {
+    word = try ahead.words.get(ahead.at)
+    if terms.is_quotation_mark(ahead.words[first..], ahead.at - first) {
+      is_in_quotes = ahead.at == first
+    } else if not is_in_quotes and (terms.starts_with_quote(term) or is_past_term(ahead)) {
+      return none
+    }
+
+    if ahead.at > first and word.start > ahead.words[ahead.at - 1].end { term.push(' ') }
+    term.add(word.written)
+    ahead.at += 1
+  }
+
+  if terms.unquoted(term).is_empty() { return none }
+
+  reader.at = ahead.at
+  :defined(terms.unquoted(term))
+}
+
+fn is_at_holder(reader: Reader) -> Bool {
+  var ahead = copy reader
+  eat_link(edit ahead, :definition)
+    and (ahead.read_citation() else read_items(edit ahead)) is some(holder)
+    and innermost(holder) is :section | :subsection
+}
+
+// A term with no quotation marks can't hold another mention, or punctuation apart from that of
+// "U.S.".
+fn is_past_term(reader: Reader) -> Bool {
+  var ahead = copy reader
+  match reader.words[reader.at].key {
+    "," | ";" | ":" => true
+    "." => reader.words[reader.at - 1].key.size > 1
+    else => ahead.read_citation() is not none or ahead.read_level() == :definition
+  }
+}
+
+// Reads what leads from a provision of that level to its container.
+fn eat_link(edit reader: Reader, level: Level) -> Bool {
+  if level != :definition {
+    return reader.eat(:of) or (level == :schedule and reader.eat(:attached))
+  }
+
+  _ = reader.eat_comma()
+  reader.eat(:location)
 }
 
 fn read_level_or_item(edit reader: Reader) -> Level? {
@@ -242,7 +298,7 @@ fn read_containers(edit reader: Reader, first: Citation, start: Int) -> Mention 
   while not is_external {
     var ahead = copy reader
     level = outermost(found[found.size - 1])
-    if not ahead.eat(:of) and not (level == :schedule and ahead.eat(:attached)) { break }
+    if not eat_link(edit ahead, level) { break }
 
     if read_container(edit ahead) is some(outer) {
       if not innermost(outer).is_above(level) { break }
@@ -259,13 +315,17 @@ fn read_containers(edit reader: Reader, first: Citation, start: Int) -> Mention 
 }
 
 fn read_container(edit reader: Reader) -> Citation? {
-  reader.read_citation() else read_items(edit reader) else read_schedule(edit reader)
+  reader.read_citation()
+    else read_items(edit reader)
+    else read_schedule(edit reader)
+    else read_definition(edit reader)
 }
 
 fn outermost(citation: Citation) -> Level {
   match citation {
     :listed(spans) => spans[0].first[0].level
     :relative(_, level) => level
+    :defined(_) => :definition
   }
 }
 
@@ -273,6 +333,7 @@ fn innermost(citation: Citation) -> Level {
   match citation {
     :listed(spans) => citations.level_of(spans[0].first)
     :relative(_, level) => level
+    :defined(_) => :definition
   }
 }
 

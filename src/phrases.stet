@@ -26,6 +26,7 @@ pub type Link =
   | part
   | attached
   | means
+  | location
 
 pub type Meaning = labeled(Level) | relative(Relation, Level) | link(Link)
 

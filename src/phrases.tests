@@ -166,6 +166,13 @@ test "each English phrase reaches what it says" {
   trial.check(:link(:subject), "of", "the schedule * fees", "")
   trial.check(:link(:item), "item|items|subitem|subitems", "* 2 of Schedule 1", "Schedule 1 item 2")
   trial.check(:link(:part), "Part|Division", "item 2 of * 3 of Schedule 1", "Schedule 1 item 2")
+  trial.check(
+    :labeled(:definition),
+    "definition|definition of|definition of the term",
+    "the * bee in section 1",
+    "1 \"bee\"",
+  )
+  trial.check(:link(:location), "in|set out in", "the definition bee * section 1", "1 \"bee\"")
   trial.check_means("means|includes|has|does not include")
   trial.check(:link(:attached), "to", "Schedule 1 * the Code", "external Schedule 1")
   trial.check_all_were_tried()
@@ -248,6 +255,14 @@ test "each French phrase reaches what it says" {
     "Schedule 1 Schedule 1 item 2",
   )
   trial.check(:link(:the), "la|l’", "* annexe", "Schedule")
+  trial.check(
+    :labeled(:definition),
+    "définition de |définition d’|définition du terme ",
+    "la *abeille à l’article 1",
+    "1 \"abeille\"",
+  )
+  locations = "à l’|au|de l’|du|figurant à l’|figurant au|prévue à l’|prévue au"
+  trial.check(:link(:location), locations, "la définition de abeille * article 1", "1 \"abeille\"")
   trial.check_means("s’entend|désigne|signifie|comprend")
   trial.check(:link(:part), "partie|section", "article 2 de la * 3 de l’annexe", "Schedule item 2")
   trial.check_all_were_tried()

@@ -2,9 +2,10 @@
 import ./addresses { Address, is_inside }
 import ./citations { Chain, Citation, Span }
 import ./expansion
-import ./labels { Level }
+import ./labels { Level, Term }
 import ./mentions { Mention }
 import ./phrases { Relation, Table }
+import ./terms
 import ./versions { Version }
 
 // We can't see into another Act, so a range there is known only by its ends.
@@ -41,22 +42,46 @@ fn Target.up_to(self, level: Level) -> Target? {
   }
 }
 
+// Each definition's address, by the provision that holds it and the key of its term.
+type Glossary = Map<(Address, Text), Address>
+
+// A term that's only a less likely reading of one definition gives way to another's own.
+fn glossary_of(version: Version) -> Glossary {
+  var glossary = Map<(Address, Text), Address>()
+  for it in reverse version.provisions {
+    for at, key in it.term_keys {
+      place = (it.address.parent(), key)
+      if (at == 0 and not it.repeats_term) or not glossary.has(place) {
+        glossary[place] = it.address
+      }
+    }
+  }
+
+  glossary
+}
+
 // Where a mention stands.
-type Context { version: read Version, position: Int, antecedents: read Antecedents }
+type Context {
+  version: read Version,
+  glossary: read Glossary,
+  position: Int,
+  antecedents: read Antecedents,
+}
 
 // Returns each provision's references, by its position.
 pub fn resolve_all(version: Version, table: Table) -> List<List<Reference>> {
-  var all = List.filled(version.provisions.size, List<Reference>()), antecedents = Antecedents {}
+  glossary = glossary_of(version)
+  var all = List.filled(version.provisions.size, List<Reference>())
+  var scopes = Map<Address, Antecedents>()
   for piece in version.pieces {
     provision = version.provisions[piece.owner]
-    if provision.address.level() == :section and not piece.is_closing {
-      antecedents = Antecedents {}
-    }
+    if not piece.is_closing { enter(edit scopes, provision.address) }
 
+    edit antecedents = scopes.get_or_insert(scope_of(provision.address), Antecedents {})
     heading: Str = if piece.is_closing { "" } else { provision.heading }
     for text in [heading, provision.text[piece.start..piece.end]] {
       for mention in mentions.find(text, table) {
-        context = Context { version, position: piece.owner, antecedents }
+        context = Context { version, glossary, position: piece.owner, antecedents }
         reference = resolve(mention, text[mention.start..mention.end], context) else continue
         antecedents.add(mention, reference.targets)
         all[piece.owner].push(reference)
@@ -65,6 +90,19 @@ pub fn resolve_all(version: Version, table: Table) -> List<List<Reference>> {
   }
 
   all
+}
+
+// A definition has its own antecedents, since the one before it differs between the languages.
+fn scope_of(address: Address) -> Address { address.up_to(:definition) else Address {} }
+
+fn enter(edit scopes: Map<Address, Antecedents>, address: Address) {
+  inherited = match address.level() {
+    some(:schedule | :section) => Antecedents {}
+    some(:definition) => scopes.get(scope_of(address.parent())) else Antecedents {}
+    else => return
+  }
+
+  scopes[scope_of(address)] = inherited
 }
 
 // Returns none for a "that section" with nothing to point back to, as in "that section of road".
@@ -92,6 +130,7 @@ fn resolve(mention: Mention, wording: Str, context: Context) -> Reference? {
 
   if mention.citations is [:relative(:that, _)] and reference.targets.is_empty() { return none }
 
+  reference.targets = reference.targets.flat_map(it => it.without_term())
   for target in reference.targets {
     if target is :internal(address) and not context.version.positions.has(address) {
       reference.flaws.push(:no_such_provision(address))
@@ -122,6 +161,37 @@ fn Reference.add_citation(
       some(target) => @targets.push(target)
       none => @flaws.push(:nothing_to_name)
     }
+    :defined(term) => @targets.push(match container {
+      :internal(holder) => :internal(find_definition(term, holder, context))
+      :external(holder) => :external(holder.go_to(Term { text: term }.reading()))
+      :external_range(..) => container
+    })
+  }
+}
+
+// A term that isn't defined gets an address that the version lacks, even if it's the other
+// language's term for one that is.
+fn find_definition(text: Str, holder: Address, context: Context) -> Address {
+  if context.glossary.get((holder, terms.key_of(text))) is some(found) { return found }
+
+  var term = Term { text }
+  while context.version.positions.has(holder.go_to(term.reading())) { term.homonym += 1 }
+  holder.go_to(term.reading())
+}
+
+// Another Act's terms can't be paired, which leaves the labels inside a definition and around it.
+fn Target.without_term(self) -> List<Target> {
+  match self {
+    :external(address) if address.up_to(:definition) is some(definition) => {
+      inner = address.within(definition)
+      holder = Target.external(definition.parent())
+      if inner.steps.is_empty() { [holder] } else { [:external(inner), holder] }
+    }
+    :external_range(first, last) if first.up_to(:definition) is some(definition) => [
+      :external_range(first.within(definition), last.within(definition)),
+      :external(definition.parent()),
+    ]
+    else => [self]
   }
 }
 
