@@ -87,3 +87,9 @@ location: in | set out in
 
 # What follows a term where it's defined. It shows the term of a definition that has no partner.
 means: means | includes | has | does not include
+
+# What a provision that ends with a colon says, if a quotation follows it.
+amends: replaced by the following | amended by adding | and by adding
+
+# What shows that such a quotation may be only words, with no label.
+fragment: heading | headings | title | portion

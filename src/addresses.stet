@@ -8,25 +8,32 @@ pub data Step { reading: Reading, copy_number: Int = 1 }
 // The empty address stands for the text before the first label.
 pub data Address { steps: List<Step> = [] }
 
-// Returns the part of the address that's outside `level`.
-pub fn Address.above(self, level: Level) -> Address {
-  claim every step in result.steps { Int(step.reading.level) < Int(level) }
+// Returns the part of the address that's outside a label's list.
+fn Address.above(self, reading: Reading) -> Address {
+  claim every step in result.steps { step.reading.depth() < reading.depth() }
   claim if goes_inward(@steps) { result.steps.is_prefix_of(@steps) }
 
-  Address { steps: @steps.filter(step => step.reading.level.is_above(level)) }
+  Address { steps: @steps.filter(step => step.reading.depth() < reading.depth()) }
 }
 
 // Returns where a label leads from here. From 5(2)(b)(i), paragraph (c) is 5(2)(c).
 pub fn Address.go_to(self, reading: Reading, copy_number: Int = 1) -> Address {
-  claim result.steps == @above(reading.level).steps + [Step { reading, copy_number }]
+  claim result.steps == @above(reading).steps + [Step { reading, copy_number }]
   claim if goes_inward(@steps) { goes_inward(result.steps) and can_follow(result, self) }
 
-  var address = @above(reading.level)
+  var address = @above(reading)
   address.steps.push(Step { reading, copy_number })
   address
 }
 
 pub fn Address.level(self) -> Level? { @steps.last()?.reading.level }
+
+pub fn Address.is_quoted(self) -> Bool { @steps.last()?.reading.is_quoted == true }
+
+// Returns whether this is quoted, and isn't inside another quoted provision.
+pub fn Address.is_outermost_quoted(self) -> Bool {
+  @is_quoted() and @steps.get(@steps.size - 2)?.reading.is_quoted != true
+}
 
 pub fn Address.parent(self) -> Address {
   require @steps.size > 0
@@ -40,9 +47,11 @@ pub fn Address.outside_definition(self) -> Address {
   Address { steps: @steps[..at] }
 }
 
-// Returns the provision of that level that this one is, or is in.
+// Returns the provision of that level that this one is, or is in, without leaving a quotation.
 pub fn Address.up_to(self, level: Level) -> Address? {
-  at = try @steps.find_where(step => step.reading.level == level)
+  at = try @steps.find_where(
+    step => step.reading.level == level and step.reading.is_quoted == @is_quoted()
+  )
   Address { steps: @steps[..at + 1] }
 }
 
@@ -63,13 +72,22 @@ pub fn Address.written(self) -> Text {
 
   var text = ""
   for at, step in @steps {
-    if at > 0 and step.reading.level == :section { text.add(" item ") }
-    if step.reading.level == :definition { text.push(' ') }
+    if at > 0 { text.add(separator(@steps[at - 1].reading, step.reading)) }
     text.add(step.reading.written())
     if step.copy_number > 1 { text.add("#{step.copy_number}") }
   }
 
   text
+}
+
+fn separator(outer: Reading, inner: Reading) -> Text {
+  if inner.is_quoted and not outer.is_quoted { return " quoted " }
+
+  match inner.level {
+    :section => " item "
+    :definition => " "
+    else => ""
+  }
 }
 
 pub spec fn is_inside(inner: Address, outer: Address) -> Bool {
@@ -82,7 +100,7 @@ pub spec fn is_child(child: Address, parent: Address) -> Bool {
 
 pub spec fn goes_inward(steps: [Step]) -> Bool {
   every j in 0..steps.size {
-    every i in 0..j { Int(steps[i].reading.level) < Int(steps[j].reading.level) }
+    every i in 0..j { steps[i].reading.depth() < steps[j].reading.depth() }
   }
 }
 

@@ -13,7 +13,7 @@ type Draft {
   tail: Text = "",  // All of its lines so far.
 }
 
-fn Passage.ends_definition(self) -> Bool { @closings.last()?.follows_definition == true }
+pub fn Passage.ends_definition(self) -> Bool { @closings.last()?.follows_definition == true }
 
 // Opening words can end above a line that follows punctuation, or starts with a quotation mark.
 fn is_break(above: Str, line: Str) -> Bool {
@@ -22,7 +22,7 @@ fn is_break(above: Str, line: Str) -> Bool {
 
 fn Splitter.can_start_definition(self, line: Str) -> Bool {
   passage = @layout.passages.last() else return false
-  if passage.ends_definition() { return true }
+  if passage.ends_definition() or @is_at_quotation { return true }
   if not @may_define or passage.text.is_empty() { return false }
   if Level.subsection.is_above(passage.level()) { return ends_sentence(passage.last_words()) }
 

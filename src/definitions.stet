@@ -1,8 +1,8 @@
 // Pairs the definitions of the two versions by their terms. Partners get the same label, and the
 // French ones are put in the English order, so that from here on they're like any other provision.
 import ./addresses { Address }
-import ./labels { Label, Term }
-import ./layout { Layout }
+import ./labels { Label, Reading, Term }
+import ./layout { Layout, Passage }
 import ./terms
 import ./versions { Version }
 
@@ -151,12 +151,17 @@ type Naming = pair | english_only | french_only
 // The labels of one provision's definitions so far, each with how often it's been given.
 type Names { given: Map<(Text, Naming), (Term, Int)> = Map() }
 
-fn Names.next(edit self, text: Str, naming: Naming) -> Label {
+fn Names.next(edit self, text: Str, naming: Naming) -> Reading {
   key = terms.key_of(text)
   homonym = Naming.all.count(other => @given.has((key, other)))
   edit entry = @given.get_or_insert((key, naming), (Term { text, homonym }, 0))
   entry.1 += 1
-  Label { readings: [entry.0.reading(entry.1)] }
+  entry.0.reading(entry.1)
+}
+
+fn rename(edit passage: Passage, name: Reading) {
+  is_quoted = passage.label.readings[0].is_quoted
+  passage.label = Label { readings: [Reading { ..name, is_quoted }] }
 }
 
 // Only partners share a label. One whose partner was taken is named as a repeat of the one that
@@ -170,9 +175,9 @@ fn give_labels(
   var names = Names {}
   for it in first {
     partner = second[it.partner else continue]
-    label = names.next(partner.bracketed, :pair)
-    english.passages[it.position].label = label
-    french.passages[partner.position].label = label
+    name = names.next(partner.bracketed, :pair)
+    rename(edit english.passages[it.position], name)
+    rename(edit french.passages[partner.position], name)
   }
 
   names.give_to_unpaired(first, :english_only, edit english)
@@ -182,10 +187,12 @@ fn give_labels(
 fn Names.give_to_unpaired(edit self, list: [Definition], naming: Naming, edit source: Layout) {
   for it in list.filter(it => it.partner is none) {
     is_repeat = it.found is some(found) and @given.has((found.keys.0, :pair))
-    source.passages[it.position].label = match it.found {
+    name = match it.found {
       some(found) if is_repeat => @next(@given[(found.keys.0, :pair)].0.text, :pair)
       else => @next(it.bracketed, naming)
     }
+
+    rename(edit source.passages[it.position], name)
   }
 }
 

@@ -25,7 +25,18 @@ pub type Name = counted | roman | unnumbered | term(Frozen<Term>)
 pub data Term { text: Text, homonym: Int = 0 }
 
 // One reading of a label. As a letter, (i.1) is paragraph 9 with the insertion ".1".
-pub data Reading { level: Level, ordinal: Int, insertion: Text = "", name: Name = :counted }
+pub data Reading {
+  level: Level,
+  ordinal: Int,
+  insertion: Text = "",
+  name: Name = :counted,
+  is_quoted: Bool = false,
+}
+
+// Whatever its level, a quoted provision is further in than any of the bill's own.
+pub fn Reading.depth(self) -> Int {
+  Int(@level) + if @is_quoted { Level.all.size } else { 0 }
+}
 
 // `ordinal` counts the definitions that have this term in one provision.
 pub fn Term.reading(self, ordinal: Int = 1) -> Reading {

@@ -9,6 +9,7 @@ import ./labels { Label, Level, Reading, Term }
 import ./mentions
 import ./nesting { Entry, Lead, Placement }
 import ./phrases { Table }
+import ./quotations
 import ./schedules
 import ./sequence
 import ./terms
@@ -26,6 +27,8 @@ pub data Passage {
   starts: List<Start> = [],  // Where it may start, if it's a definition.
   term_keys: List<Text> = [],  // What it may be called in its own language, once it's been paired.
   repeats_term: Bool = false,
+  amends: Bool = false,            // It says that a quotation follows.
+  starts_quotation: Bool = false,  // It's quoted, whatever its label.
 }
 
 // Words that finish a sentence after its list, as "is guilty of an offence" often does in English.
@@ -38,6 +41,8 @@ pub fn Passage.level(self) -> Level { @label.readings[0].level }
 fn Passage.last_words(self) -> Str {
   if @closings.last() is some(closing) { closing.text } else { @text }
 }
+
+fn Passage.all_words(self) -> Text { ([@text] + @closings.map(it => it.text)).join(" ") }
 
 fn Passage.next_lead(self) -> Lead {
   if @ends_definition() { :ends_definition } else { lead_of(@last_words()) }
@@ -144,9 +149,18 @@ type Splitter {
   follows_blank: Bool = false,
   may_define: Bool = false,  // Whether we're in a provision that can hold definitions.
   draft: Draft? = none,
+  is_at_quotation: Bool = false,  // Whether the latest line ended with an amendment's colon.
+  // The bill's own last section, while the latest may be a quoted one.
+  amending_section: Int? = none,
 }
 
-fn Splitter.is_near(self, number: Int) -> Bool { 0 <= number - @last_section <= near_sections }
+fn Splitter.is_near(self, number: Int) -> Bool {
+  comes_soon_after(number, @last_section) or comes_soon_after(number, @amending_section)
+}
+
+fn comes_soon_after(number: Int, section: Int?) -> Bool {
+  section is some(earlier) and 0 <= number - earlier <= near_sections
+}
 
 // A wrapped line can start with a number too, as in "30 days". So a section needs two signs of
 // three.
@@ -190,6 +204,7 @@ fn Splitter.is_wrapped_reference(self, line: Str, opening: Opening) -> Bool {
 }
 
 fn Splitter.is_provision(self, line: Str, opening: Opening) -> Bool {
+  if @is_at_quotation { return true }
   if opening.section_number() is some(number) and not @is_section(number, opening) { return false }
 
   not @is_wrapped_reference(line, opening)
@@ -209,8 +224,56 @@ fn Splitter.flush(edit self) {
   }
 }
 
+fn Splitter.count_section(edit self, number: Int) {
+  if @layout.passages.last()?.amends == true {
+    @amending_section = @last_section
+  } else if comes_soon_after(number, @amending_section)
+      and not comes_soon_after(number, @last_section) {
+    @amending_section = none
+  }
+
+  @last_section = number
+}
+
+// Takes any line, once it's been added, and returns whether a quotation follows it.
+fn Splitter.end_amendment(edit self, line: Str) -> Bool {
+  edit passage = @layout.passages.last() else return false
+  if not line.ends_with(":") or passage.amends or @draft?.above.ends_definition() == true {
+    return false
+  }
+
+  passage.amends = quotations.says(passage.all_words(), :amends, @table)
+  if passage.amends { @draft = none }
+  passage.amends
+}
+
+// A heading may come before the first quoted label. Other words may be all that's quoted.
+fn Splitter.must_quote(self) -> Bool {
+  @is_at_quotation
+    or (@layout.passages.last() is some(passage)
+      and passage.amends
+      and passage.last_words().ends_with(":")
+      and not quotations.says(passage.text, :fragment, @table))
+}
+
+// A quoted paragraph may end with a semicolon, so that the next heading was taken for closing
+// words.
+pub fn recover_heading(edit quoted: Passage, edit next: Passage) {
+  closing = quoted.closings.last() else return
+  if closing.follows_definition
+      or is_punctuated(closing.text)
+      or next.level() is not (:section | :subsection) {
+    return
+  }
+
+  next.heading = "{closing.text} {next.heading}".trim_end()
+  _ = quoted.closings.pop()
+}
+
 fn Splitter.open(edit self, opening: Opening, line: Line) {
-  if opening.section_number() is some(number) { @last_section = number }
+  if opening.section_number() is some(number) { @count_section(number) }
+  starts_quotation = @must_quote()
+  @is_at_quotation = false
 
   // All the lines before a schedule's first label are its words.
   level = opening.labels[0].readings[0].level
@@ -224,7 +287,15 @@ fn Splitter.open(edit self, opening: Opening, line: Line) {
   var lead = @layout.passages.last()?.next_lead() else :silent
   for label in opening.labels {
     heading = replace(edit @loose, "")
-    @layout.passages.push(Passage { label, lead, line: line.number, indent: line.indent, heading })
+    @layout.passages.push(Passage {
+      label,
+      lead,
+      line: line.number,
+      indent: line.indent,
+      heading,
+      starts_quotation,
+    })
+
     lead = :opens_list
   }
 
@@ -250,6 +321,7 @@ fn Splitter.open_schedule(edit self, line: Line) -> Bool {
   reading = schedules.read_heading(line.text, @table) else return false
   @open(Opening { labels: [Label { readings: [reading] }], has_period: false, rest: "" }, line)
   @last_section = 0
+  @amending_section = none
   true
 }
 
@@ -369,7 +441,9 @@ fn Splitter.add_line(edit self, lines: [Line]) {
   }
 
   @follows_blank = false
-  is_finished = @end_definition(line)
+  @is_at_quotation = @end_amendment(line)
+  is_finished = @is_at_quotation
+    or @end_definition(line)
     or ends_sentence(line)
     or (@layout.passages.last() is some(last) and last.is_note())
   @is_mid_sentence = @loose.is_empty() and not is_finished
@@ -404,7 +478,9 @@ fn settled_reading(placement: Placement) -> Reading {
 fn Layout.fill_ranges(edit self) {
   if @passages.all(it => it.lead != :ends_range) { return }
 
-  placed = nesting.place(@passages.map(it => Entry { label: it.label, lead: it.lead }), _ => false)
+  var marked = copy @passages
+  quotations.mark(edit marked)
+  placed = nesting.place(marked.map(it => Entry { label: it.label, lead: it.lead }), _ => false)
   for at, passage in replace(edit @passages, []) {
     if passage.lead != :ends_range {
       @passages.push(passage)
@@ -431,7 +507,13 @@ fn range_passages(first: Passage, last: Passage, readings: [Reading]) -> List<Pa
   lead = lead_of(first.text)
   end = readings.size - 1
   [Passage { ..first, label: readings[0].label() }]
-    + readings[1..end].map(it => Passage { ..first, label: it.label(), lead, heading: "" })
+    + readings[1..end].map(it => Passage {
+      ..first,
+      label: it.label(),
+      lead,
+      heading: "",
+      starts_quotation: false,
+    })
     + [Passage { ..last, label: readings[end].label(), lead }]
 }
 
@@ -442,5 +524,6 @@ pub fn split(text: Str, table: Table) -> Layout {
 
   splitter.flush()
   splitter.layout.fill_ranges()
+  quotations.mark(edit splitter.layout.passages)
   splitter.layout
 }

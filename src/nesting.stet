@@ -15,6 +15,7 @@ pub type Lead =
   | ends_item  // It ends with a semicolon, so this label shouldn't be.
   | ends_range  // It's the "to" of "(i) to (v) [Repealed]", so this label stays at the same level.
   | ends_definition  // It ends with a definition's bracketed term, so this label is outside that.
+  | opens_quotation  // It introduces quoted provisions, which may start at any label.
   | silent
 
 pub data Entry { label: Label, lead: Lead = :silent }
@@ -33,12 +34,12 @@ const going_back_cost = 6
 const split_range_cost = 1_000_000
 
 // The latest label in each list that's open, from the outside in.
-type OpenLists { latest: List<Reading> = [] }
+pub data OpenLists { latest: List<Reading> = [] }
 
-fn OpenLists.after(self, reading: Reading) -> OpenLists {
+pub fn OpenLists.after(self, reading: Reading) -> OpenLists {
   claim ends_at(result, reading.level)
 
-  var latest = @latest.filter(it => it.level.is_above(reading.level))
+  var latest = @latest.filter(it => it.depth() < reading.depth())
   latest.push(reading)
   OpenLists { latest }
 }
@@ -49,16 +50,39 @@ fn OpenLists.cost(self, reading: Reading, lead: Lead) -> Int {
   // Only a letter or a numeral can have a second reading to settle.
   if reading.level.is_above(:paragraph) { return 0 }
 
-  is_nested = @latest.all(it => it.level.is_above(reading.level))
+  is_nested = @latest.all(it => it.depth() < reading.depth())
   defies_punctuation = match lead {
     :opens_list => not is_nested
     :ends_item => is_nested
     :ends_definition | :silent => false
+    :opens_quotation => return first_quoted_cost(reading)
     :ends_range => return if @latest.last()?.level == reading.level { 0 } else { split_range_cost }
   }
 
-  sequence_cost(@latest.first_where(it => it.level == reading.level), reading)
-    + if defies_punctuation { punctuation_cost } else { 0 }
+  sequence_cost(@before(reading), reading) + if defies_punctuation { punctuation_cost } else { 0 }
+}
+
+fn OpenLists.before(self, reading: Reading) -> Reading? {
+  @latest.first_where(it => it.depth() == reading.depth())
+}
+
+// This only breaks a tie, toward the lower count. So (i) and (x) are numerals, and (l) and (c)
+// letters.
+fn first_quoted_cost(reading: Reading) -> Int {
+  if reading.level is :paragraph | :clause { 1 } else if reading.ordinal < 50 { 0 } else { 2 }
+}
+
+// Where a quotation might end, numbers count too. Another Act's may be far from the bill's, so a
+// jump weighs no more than going back does.
+pub fn OpenLists.cost_with_numbers(self, reading: Reading, lead: Lead) -> Int {
+  if reading.level is not (:section | :subsection) or lead == :ends_range {
+    return @cost(reading, lead)
+  }
+
+  latest = @before(reading)
+  if reading.ordinal - (latest?.ordinal else 0) > going_back_cost { return going_back_cost }
+
+  min(sequence_cost(latest, reading), going_back_cost)
 }
 
 fn sequence_cost(latest: Reading?, reading: Reading) -> Int {
@@ -347,11 +371,16 @@ spec fn faults(lists: OpenLists, reading: Reading, lead: Lead) -> Int {
     return if ends_at(lists, reading.level) { 0 } else { 1_000_000 }
   }
 
-  latest = lists.latest.first_where(it => it.level == reading.level)
+  if lead == :opens_quotation {
+    is_numeral = reading.level is :subparagraph | :subclause
+    return if not is_numeral { 1 } else if reading.ordinal >= 50 { 2 } else { 0 }
+  }
+
+  latest = lists.latest.first_where(it => it.depth() == reading.depth())
   missing = reading.ordinal
     - (latest?.ordinal else 0)
     - if reading.insertion.size == 0 { 1 } else { 0 }
-  nests = every it in lists.latest { Int(it.level) < Int(reading.level) }
+  nests = every it in lists.latest { it.depth() < reading.depth() }
   goes_back = missing < 0 or (missing == 0 and not sequence.may_follow(latest, reading))
   var total = if goes_back { 6 } else { 2 * missing }
   if latest is none and missing > 0 { total += 2 }

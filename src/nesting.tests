@@ -123,6 +123,10 @@ fn Way.then(self, next: Place, lead: Lead) -> Way {
     cost = if @open.last()?.kind == next.kind { 0 } else { 1_000_000 }
   }
 
+  if lead == :opens_quotation {
+    cost = if next.kind is 1 | 3 { 1 } else { 0 }
+  }
+
   open = @open.filter(it => it.kind < next.kind) + [next]
   name = open.map(it => it.label()).join("")
   Way {

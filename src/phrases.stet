@@ -27,6 +27,8 @@ pub type Link =
   | attached
   | means
   | location
+  | amends
+  | fragment
 
 pub type Meaning = labeled(Level) | relative(Relation, Level) | link(Link)
 

@@ -173,6 +173,14 @@ test "each English phrase reaches what it says" {
     "1 \"bee\"",
   )
   trial.check(:link(:location), "in|set out in", "the definition bee * section 1", "1 \"bee\"")
+  amends = "replaced by the following|amended by adding|and by adding"
+  trial.check(:link(:amends), amends, "* :\n9 See this section", "2(2)(b)(ii)(B)(II) quoted 9")
+  trial.check(
+    :link(:fragment),
+    "heading|headings|title|portion",
+    "and by adding a *:\nFees\n(II.1) See this subclause",
+    "2(2)(b)(ii)(B)(II.1)",
+  )
   trial.check_means("means|includes|has|does not include")
   trial.check(:link(:attached), "to", "Schedule 1 * the Code", "external Schedule 1")
   trial.check_all_were_tried()
@@ -263,6 +271,15 @@ test "each French phrase reaches what it says" {
   )
   locations = "à l’|au|de l’|du|figurant à l’|figurant au|prévue à l’|prévue au"
   trial.check(:link(:location), locations, "la définition de abeille * article 1", "1 \"abeille\"")
+  amends =
+    ["é", "ée", "és", "ées"].map(it => "remplac{it} par ce qui suit|").join("") + "par adjonction"
+  trial.check(:link(:amends), amends, "* :\n9 Le présent article", "2(2)(b)(ii)(B)(II) quoted 9")
+  trial.check(
+    :link(:fragment),
+    "intertitre|intertitres|titre|passage",
+    "par adjonction du * :\nDroits\n(II.1) La présente subdivision",
+    "2(2)(b)(ii)(B)(II.1)",
+  )
   trial.check_means("s’entend|désigne|signifie|comprend")
   trial.check(:link(:part), "partie|section", "article 2 de la * 3 de l’annexe", "Schedule item 2")
   trial.check_all_were_tried()

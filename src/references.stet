@@ -172,7 +172,7 @@ fn Reference.add_citation(
 // A term that isn't defined gets an address that the version lacks, even if it's the other
 // language's term for one that is.
 fn find_definition(text: Str, holder: Address, context: Context) -> Address {
-  if context.glossary.get((holder, terms.key_of(text))) is some(found) { return found }
+  if context.glossary.get((copy holder, terms.key_of(text))) is some(found) { return found }
 
   var term = Term { text }
   while context.version.positions.has(holder.go_to(term.reading())) { term.homonym += 1 }

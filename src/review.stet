@@ -48,7 +48,10 @@ fn fit_in(version: Version, address: Address) -> Fit? {
 
   position = try version.positions.get(address)
   step = try address.steps.last()
-  sequence.fit(version.previous_label(position), step.reading)
+  previous = version.previous_label(position)
+  if previous is none and address.is_outermost_quoted() { return :in_sequence }
+
+  sequence.fit(previous, step.reading)
 }
 
 // A gap that the other version fills is left out, since it's reported as a missing provision.
@@ -278,7 +281,7 @@ spec fn comes_next(address: Address, previous: Address) -> Bool {
       and before.reading.level == own.reading.level {
     sequence.fit(before.reading, own.reading) == :in_sequence
   } else {
-    sequence.fit(none, own.reading) == :in_sequence
+    address.is_outermost_quoted() or sequence.fit(none, own.reading) == :in_sequence
   }
 }
 

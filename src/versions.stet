@@ -98,7 +98,7 @@ fn Version.add(edit self, take provision: Provision) {
 }
 
 // Closing words belong to the provision that opened the list. If lists are nested, they close each
-// one that's indented further than they are.
+// one that's indented further than they are. They never leave a definition or a quotation.
 fn Version.owner_of(self, closing: Closing) -> Int {
   var owner = @provisions.size - 1
   if closing.follows_definition {
@@ -106,6 +106,8 @@ fn Version.owner_of(self, closing: Closing) -> Int {
   }
 
   while @provisions[owner].address.level() is some(level) and Level.definition.is_above(level) {
+    if @provisions[owner].address.is_outermost_quoted() { break }
+
     owner = @position_of(@provisions[owner].address.parent())
     if @provisions[owner].indent <= closing.indent { break }
   }

@@ -1,0 +1,120 @@
+// Decides which labels are quoted from another Act, and where the bill's own numbering resumes.
+import ./citations { Reader }
+import ./labels { Label, Reading }
+import ./layout { Passage }
+import ./nesting { OpenLists }
+import ./phrases { Link, Table }
+import ./tokens
+
+pub fn says(text: Str, link: Link, table: Table) -> Bool {
+  words = tokens.split(text)
+  any at in 0..words.size { Reader { words, table, at }.is_at(link) }
+}
+
+// Marks the labels of the quoted passages.
+pub fn mark(edit passages: List<Passage>) {
+  if not passages.any(it => it.amends) { return }
+
+  quoted = find_quoted(passages)
+  for at in 1..passages.size {
+    if quoted[at - 1] {
+      layout.recover_heading(edit passages[at - 1], edit passages[at])
+    }
+
+    if not quoted[at] { continue }
+
+    edit passage = passages[at]
+    passage.label = Label {
+      readings: passage.label.readings.map(it => Reading { ..it, is_quoted: true }),
+    }
+
+    if not quoted[at - 1] { passage.lead = :opens_quotation }
+  }
+}
+
+// Any earlier quotation might still be running. Following only this many of the best ways keeps a
+// long bill from taking quadratic time.
+const max_ways = 16
+
+// One way to read the labels so far. Ways that have quoted the same ones have the same `rank`, and
+// a lower rank gave a label to the bill sooner.
+type Way { lists: OpenLists, cost: Int, rank: Int }
+
+// The rank that a way had before a label, and whether it quoted that label.
+type Choice = (Int, Bool)
+
+fn find_quoted(passages: [Passage]) -> List<Bool> {
+  var ways: List<Way> = [Way { lists: OpenLists {}, cost: 0, rank: 0 }]
+  var history = List<List<Choice>>(), is_in_definition = false
+  for at, passage in passages {
+    if passage.level() == :definition { is_in_definition = true }
+
+    above = passages.get(at - 1)
+    is_bound = is_in_definition
+      or passage.starts_quotation
+      or passage.lead == :ends_range
+      or above?.text == ""
+    (next, choices) = advance(ways, passage, above?.amends == true, is_bound)
+    ways = next
+    history.push(choices)
+    if passage.ends_definition() { is_in_definition = false }
+  }
+
+  var quoted = List.filled(passages.size, false), rank = ways[0].rank
+  for at, choices in reverse history {
+    quoted[at] = choices[rank].1
+    rank = choices[rank].0
+  }
+
+  quoted
+}
+
+// Returns the ways past one more label, best first, and the choice that each rank now stands for. A
+// quotation can't end just before a label that `is_bound`.
+fn advance(
+  ways: [Way],
+  passage: Passage,
+  follows_amendment: Bool,
+  is_bound: Bool,
+) -> (List<Way>, List<Choice>) {
+  var reached = Map<OpenLists, (Int, Choice)>()
+  for way in ways {
+    is_inside = way.lists.latest.last()?.is_quoted == true
+    may_quote = (is_inside or follows_amendment) and passage.level() != :schedule
+    for own in passage.label.readings {
+      may_resume = not may_quote or (not is_bound and is_outside_opener(own, way.lists))
+      for is_quoted in [false, true] {
+        if not (if is_quoted { may_quote } else { may_resume }) { continue }
+
+        reading = Reading { ..own, is_quoted }
+        cost = if is_quoted and not is_inside {
+          0
+        } else {
+          way.lists.cost_with_numbers(reading, passage.lead)
+        }
+
+        offer = (way.cost + cost, (way.rank, is_quoted))
+        edit best = reached.get_or_insert(way.lists.after(reading), offer)
+        if offer < best { best = offer }
+      }
+    }
+  }
+
+  var kept = reached.entry_list()
+  kept.sort_by(it => it.value)
+  kept.truncate(max_ways)
+  var choices = kept.map(it => it.value.1).sorted()
+  choices.dedup()
+  next = kept.map(it => Way {
+    lists: it.key,
+    cost: it.value.0,
+    rank: choices.count(other => other < it.value.1),
+  })
+
+  (next, choices)
+}
+
+fn is_outside_opener(reading: Reading, lists: OpenLists) -> Bool {
+  opener = lists.latest.last_where(it => not it.is_quoted) else panic("a quotation has an opener")
+  not opener.level.is_above(reading.level)
+}

@@ -1,0 +1,144 @@
+import ./samples
+
+// A * stands for the words that open a quotation.
+fn english(bill: Str) -> Text { bill.replace("*", "It is replaced by\nthe following:") }
+
+fn french(bill: Str) -> Text {
+  bill
+    .replace("*", "Il est remplacé par ce qui suit :")
+    .replace("SCHEDULE", "ANNEXE")
+    .replace(" to ", " à ")
+}
+
+// Returns the addresses of a bill with no problems, with > for "quoted".
+fn read(bill: Str) -> Text {
+  expect samples.problems(english(bill), french(bill)) == []
+  samples.addresses(english(bill), french(bill)).replace(" quoted ", ">")
+}
+
+test "a quotation starts after the colon or a heading, whatever the label" {
+  (label, heading) = (
+    each("1", "2", "1.1", "500", "(2)", "(c)", "(i)", "(v)", "(D)"),
+    each("", "Fees\n", "\nFees\n\n"),
+  )
+  expect read("1 *\n{heading}{label} A.") == "1|1>{label}"
+  expect read("1 *\n{heading}{label} A; and\n2 B.") == "1|1>{label}|2"
+}
+
+test "it ends at a schedule, or where the bill resumes outside the opening provision" {
+  (bill, expected) = each(
+    ("1 *\n(1) A.\n(2) B.\n2 C.", "1|1>(1)|1>(2)|2"),
+    ("1 *\n1 A.\n2 B.\n3 C.\n2 D.", "1|1>1|1>2|1>3|2"),
+    ("1 *\n1 A.\n2 B.\n3 C.", "1|1>1|2|3"),
+    (
+      "1 (1) *\n9 (1) A.\n(2) B.\n(2) *\n(2) C.\n(3) D.",
+      "1|1(1)|1(1)>9|1(1)>9(1)|1(1)>9(2)|1(2)|1(2)>(2)|1(3)",
+    ),
+    ("1 (a) *\n9 A:\n(a) a;\n(b) b.\n(b) B.", "1|1(a)|1(a)>9|1(a)>9(a)|1(a)>9(b)|1(b)"),
+    (
+      "1 (a) *\nbee means\n(a) a;\n(b) b. (bee)",
+      "1|1(a)|1(a)>\"bee\"|1(a)>\"bee\"(a)|1(a)>\"bee\"(b)",
+    ),
+    ("1 *\n9 Here,\nbee means y. (bee)\n2 B.", "1|1>9|1>9 \"bee\"|2"),
+    ("1 *\n20 to 22 [X]\n2 to 3 [X]", "1|1>20|1>21|1>22|2|3"),
+    ("1 *\n(c) to (d) [X]", "1|1>(c)|1>(d)"),
+    ("1 *\n9223372036854775807 A.\n2 B.", "1|1>9223372036854775807|2"),
+    (
+      "1 *\nSCHEDULE\n1 *\n9 A.\n2 B.",
+      "1|Schedule|Schedule item 1|Schedule item 1>9|Schedule item 2",
+    ),
+  )
+  expect read(bill) == expected
+}
+
+test "a quotation may be only words" {
+  expect read("1 *\nis guilty of an offence.\n2 B.") == "1|2"
+  expect read("1 The title, le titre. *\nBees Act\n2 B.") == "1|2"
+}
+
+test "a quotation needs both the phrase and the colon" {
+  words = each("It is replaced by the following.", "It has the following:")
+  expect samples.addresses("1 {words}\n(a) a.") == "1|1(a)"
+}
+
+test "the later labels settle the first" {
+  expect read("1 *\n(i) a:\n(i) b,\n(ii) c.") == "1|1>(i)|1>(i)(i)|1>(i)(ii)"
+  expect read("1 *\n(i) a;\n(j) b.") == "1|1>(i)|1>(j)"
+}
+
+test "a gap is reported in a quotation, or in the bill after one" {
+  expect samples.problems(english("1 *\n20 A.\n22 B."), french("1 *\n20 A.\n22 B."))[0]
+    == "1 quoted 22: out of sequence in the English: it comes after 20"
+  quoted = each("20", "(2)", "(b)")
+  expect samples.problems(english("1 *\n{quoted} A.\n2 B.\n3 C."), french("1 *\n{quoted} A.\n3 C."))
+    == ["2: missing from the French"]
+}
+
+test "closing words stay in a quotation, but the next heading doesn't" {
+  rows = samples.rows(english("1 *\n(b) b,\n\nis due.\n2 *\n(c) c;\n\nFees\n3 C."), "")
+  expect [rows[2].english?.text, rows[4].english?.text, rows[5].english?.heading]
+    == ["b, is due.", "c;", "Fees"]
+}
+
+// The rest of this file compares the search with a model that tries every way to divide the labels.
+type Count = Int where 1 <= it <= 5
+type Kind = Int where 0 <= it <= 2  // A section, a subsection or a paragraph.
+data Line { kind: Kind, count: Count, amends: Bool }
+
+// (c) and (d) are left out, so that each label has one reading.
+fn Line.ordinal(self) -> Int {
+  if @kind == 2 and @count > 2 { @count + 2 } else { @count }
+}
+
+fn Line.passage(self, above: Line?) -> Passage {
+  reading = Reading { level: labels.levels[@kind], ordinal: @ordinal() }
+  Passage {
+    label: Label { readings: [reading] },
+    lead: :silent,
+    line: 0,
+    indent: 0,
+    text: "x",
+    amends: @amends,
+    starts_quotation: above?.amends == true,
+  }
+}
+
+// Returns none if the lines can't be divided like that.
+fn faults_of(lines: [Line], quoted: [Bool]) -> Int? {
+  var own = [0, 0, 0], other = [0, 0, 0], opener = 0, total = 0
+  for at, line in lines {
+    (was_quoted, must_quote) = (at > 0 and quoted[at - 1], at > 0 and lines[at - 1].amends)
+    if quoted[at] and not (was_quoted or must_quote) { return none }
+    if not quoted[at] and (must_quote or (was_quoted and line.kind > opener)) { return none }
+    if not quoted[at] {
+      other = [0, 0, 0]
+      opener = line.kind
+    }
+
+    edit latest = if quoted[at] { other } else { own }
+    skipped = line.ordinal() - latest[line.kind] - 1
+    is_late = latest[line.kind] == 0 and skipped > 0
+    cost = if skipped < 0 {
+      6
+    } else {
+      2 * skipped + if is_late { 2 } else { 0 }
+    }
+
+    if was_quoted or not quoted[at] {
+      total += if line.kind < 2 { min(cost, 6) } else { cost }
+    }
+
+    for kind in line.kind..3 { latest[kind] = 0 }
+    latest[line.kind] = line.ordinal()
+  }
+
+  total
+}
+
+test "labels go where they leave the fewest faults, and a tie goes to the bill" (lines: [Line; 9]) {
+  // These are in order, so that the first of the best gives a label to the bill soonest.
+  all = List.filled_by(512, way => List.filled_by(9, at => ((way >> (8 - at)) & 1) == 1))
+  lowest = all.filter_map(way => faults_of(lines, way)).min()
+  passages = List.filled_by(9, at => lines[at].passage(lines.get(at - 1)))
+  expect find_quoted(passages) == all.first_where(way => faults_of(lines, way) == lowest)
+}
