@@ -35,6 +35,20 @@ pub fn Address.is_outermost_quoted(self) -> Bool {
   @is_quoted() and @steps.get(@steps.size - 2)?.reading.is_quoted != true
 }
 
+// Returns the provision that opens this one's quotation, or this one if it isn't quoted.
+pub fn Address.opener(self) -> Address {
+  Address { steps: @steps.filter(step => not step.reading.is_quoted) }
+}
+
+// Returns the labels that a quoted provision has in the Act that it's for.
+pub fn Address.unquoted(self) -> Address {
+  if not @is_quoted() { return self }
+
+  var address = @within(@opener())
+  for edit step in address.steps { step.reading.is_quoted = false }
+  address
+}
+
 pub fn Address.parent(self) -> Address {
   require @steps.size > 0
 

@@ -649,3 +649,90 @@ test "a missing definition is reported, and so are references to different parag
     expect run_command("--problems en fr") == CommandResult { exit_code: 1, stdout: outline }
   })
 }
+
+test "quoted provisions are paired, counted and reached" with scenarios {
+  english = """
+    1 Subsection 4(2) of the Aeronautics Act is replaced by the following:
+    (2) Subject to subsection (1), fees are due.
+    2 The Act is amended by adding the following after section 12:
+    12.1 (1) Section 1 applies to drones.
+    (2) Subsection (1) ends in 2030.
+    3 Sections 1 and 2 apply at once.
+    """
+  french = """
+    1 Le paragraphe 4(2) de la Loi sur l’aéronautique est remplacé par ce qui suit :
+    (2) Sous réserve du paragraphe (1), les droits sont exigibles.
+    2 La même loi est modifiée par adjonction, après l’article 12, de ce qui suit :
+    12.1 (1) L’article 1 vise les drones.
+    (2) Le paragraphe (1) expire en 2030.
+    3 Les articles 1 et 2 s’appliquent sans délai.
+    """
+  with_bill(english, french, () => {
+    outline = """
+        Provision             English                               French
+        1                     1: Subsection 4(2) of the Aeronauti…  1: Le paragraphe 4(2) de la Loi sur…
+            both refer to external 4(2)
+         1 quoted (2)         2: Subject to subsection (1), fees …  2: Sous réserve du paragraphe (1), …
+             both refer to external (1)
+        2                     3: The Act is amended by adding the…  3: La même loi est modifiée par adj…
+            both refer to external 12
+         2 quoted 12.1        4:                                    4:
+          2 quoted 12.1(1)    4: Section 1 applies to drones.       4: L’article 1 vise les drones.
+              both refer to external 1
+          2 quoted 12.1(2)    5: Subsection (1) ends in 2030.       5: Le paragraphe (1) expire en 2030.
+              both refer to 2 quoted 12.1(1)
+        3                     6: Sections 1 and 2 apply at once.    6: Les articles 1 et 2 s’appliquent…
+            both refer to 1, 2
+
+      7 provisions in English, 7 in French. The versions agree.
+
+      """
+    expect run_command("en fr") == CommandResult { stdout: outline }
+  })
+}
+
+test "a quotation's missing paragraph is reported, and so are its definitions' references"
+    with scenarios {
+  english = """
+    1 (1) Subsection 9(2) of the Aeronautics Act is replaced by the following:
+    (2) A pilot must
+    (a) register;
+    (b) train; and
+    (c) carry insurance.
+    (2) Subsection 9(5) of the Act is amended by adding the following in alphabetical order:
+
+    drone means a pilotless aircraft. (drone)
+
+    licence means a licence under section 7. (brevet)
+
+    2 Subsection 1(2) applies at once.
+    """
+  french = """
+    1 (1) Le paragraphe 9(2) de la Loi sur l’aéronautique est remplacé par ce qui suit :
+    (2) Le pilote doit :
+    a) s’inscrire;
+    b) se former.
+    (2) Le paragraphe 9(5) de la même loi est modifié par adjonction, selon l’ordre alphabétique, de ce qui suit :
+
+    brevet Brevet délivré en vertu de l’article 8. (licence)
+
+    drone Aéronef sans pilote. (drone)
+
+    2 Le paragraphe 1(2) s’applique sans délai.
+    """
+  with_bill(english, french, () => {
+    outline = """
+        Provision             English                               French
+      !    1(1) quoted (2)(c)  5: carry insurance.                   (missing)
+      !        missing from the French
+      !   1(2) quoted "licence"  10: licence means a licence under s…  7: brevet Brevet délivré en vertu d…
+      !       references differ
+      !         only the English reaches external 7, by "section 7"
+      !         only the French reaches external 8, by "article 8"
+
+      10 provisions in English, 9 in French. 2 problems found.
+
+      """
+    expect run_command("--problems en fr") == CommandResult { exit_code: 1, stdout: outline }
+  })
+}

@@ -1,4 +1,6 @@
+import ./references
 import ./samples
+import ./versions
 
 // A * stands for the words that open a quotation.
 fn english(bill: Str) -> Text { bill.replace("*", "It is replaced by\nthe following:") }
@@ -78,6 +80,50 @@ test "closing words stay in a quotation, but the next heading doesn't" {
   rows = samples.rows(english("1 *\n(b) b,\n\nis due.\n2 *\n(c) c;\n\nFees\n3 C."), "")
   expect [rows[2].english?.text, rows[4].english?.text, rows[5].english?.heading]
     == ["b, is due.", "c;", "Fees"]
+}
+
+// Returns what's reached by `words`, which stand at the HERE of a bill whose other provisions reach
+// nothing.
+fn reached(bill: Str, words: Str) -> Text {
+  source = samples.english(english(bill.replace("HERE", words)))
+  (version, _) = versions.read_both(source, source)
+  found = references.resolve_all(version, phrases.parse(phrases.english)).flat_map(it => it)
+  expect found.flat_map(it => it.flaws) == []
+  found.flat_map(it => it.targets).map(it => it.written()).join(", ")
+}
+
+test "a reference in a quotation reaches what that quotes, and is otherwise external" {
+  bill = "1 *\n9 A.\n2 *\n1 (1) HERE.\n(2) Here,\nbee means a. (bee)\n1.1 B.\n2 C.\n3 D.\nSCHEDULE 1\n1 E"
+  (words, expected) = each(
+    ("sections 1 to 2", "2 quoted 1, 2 quoted 1.1, 2 quoted 2"),
+    ("sections 2, 3 and 9", "2 quoted 2, external 3, external 9"),
+    ("section 3 of this Act", "external 3"),
+    ("section 2 of the Code", "external 2"),
+    ("sections 2 to 3", "external 2 to 3"),
+    ("subsections (2) and (3)", "2 quoted 1(2), external 1(3)"),
+    ("paragraphs (a) to (c) of section 3", "external 3(a) to 3(c)"),
+    ("this section, the next section", "2 quoted 1, 2 quoted 1.1"),
+    ("the preceding section", "external previous section"),
+    ("item 1 of Schedule 1", "external Schedule 1 item 1"),
+    ("the definition bee in subsection (2)", "2 quoted 1(2) \"bee\""),
+    ("paragraph (a) of the definition ant in section 3", "external (a), external 3"),
+  )
+  expect reached(bill, words) == expected
+}
+
+test "a quoted subsection isn't in the section that quotes it" {
+  bill = "1 (1) See section 1.\n(2) *\n(7) HERE."
+  expect reached(bill, "this section") == "1, external this section"
+  expect reached(bill, "that section") == "1"
+  expect reached(bill, "subsections (1) and (7) of this section")
+    == "1, external (1), 1(2) quoted (7)"
+}
+
+test "the opening provision's references are external" {
+  bill = "1 (1) HERE. *\n9 A.\n2 B."
+  expect reached(bill, "Sections 1 to 2, subsection (1)") == "external 1 to 2, external (1)"
+  expect reached(bill, "This section") == "external this section"
+  expect reached(bill, "Add the following section") == ""
 }
 
 // The rest of this file compares the search with a model that tries every way to divide the labels.

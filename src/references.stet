@@ -2,14 +2,18 @@
 import ./addresses { Address, is_inside }
 import ./citations { Chain, Citation, Span }
 import ./expansion
-import ./labels { Level, Term }
+import ./labels { Level, Reading, Term }
 import ./mentions { Mention }
 import ./phrases { Relation, Table }
 import ./terms
-import ./versions { Version }
+import ./versions { Provision, Version }
 
 // We can't see into another Act, so a range there is known only by its ends.
-pub type Target = internal(Address) | external(Address) | external_range(Address, Address)
+pub type Target =
+  | internal(Address)
+  | external(Address)
+  | external_range(Address, Address)
+  | external_relative(Relation, Level)  // Such as "this section" in a quoted subsection.
 
 pub type Flaw =
   | no_such_provision(Address)
@@ -39,6 +43,7 @@ fn Target.up_to(self, level: Level) -> Target? {
   match self {
     :internal(address) => :internal(try address.up_to(level))
     :external(address) | :external_range(_, address) => :external(try address.up_to(level))
+    :external_relative(_, own) => if own == level { self } else { none }
   }
 }
 
@@ -68,6 +73,8 @@ type Context {
   antecedents: read Antecedents,
 }
 
+fn Context.provision(self) -> read Provision { @version.provisions[@position] }
+
 // Returns each provision's references, by its position.
 pub fn resolve_all(version: Version, table: Table) -> List<List<Reference>> {
   glossary = glossary_of(version)
@@ -81,6 +88,8 @@ pub fn resolve_all(version: Version, table: Table) -> List<List<Reference>> {
     heading: Str = if piece.is_closing { "" } else { provision.heading }
     for text in [heading, provision.text[piece.start..piece.end]] {
       for mention in mentions.find(text, table) {
+        if is_about_own_quotation(mention, provision) { continue }
+
         context = Context { version, glossary, position: piece.owner, antecedents }
         reference = resolve(mention, text[mention.start..mention.end], context) else continue
         antecedents.add(mention, reference.targets)
@@ -92,8 +101,16 @@ pub fn resolve_all(version: Version, table: Table) -> List<List<Reference>> {
   all
 }
 
-// A definition has its own antecedents, since the one before it differs between the languages.
-fn scope_of(address: Address) -> Address { address.up_to(:definition) else Address {} }
+// In "amended by adding the following section:", those words aren't a reference.
+fn is_about_own_quotation(mention: Mention, provision: Provision) -> Bool {
+  provision.opens_quotation() and mention.citations is [:relative(:next, _)]
+}
+
+// A definition has its own antecedents, since the one before it differs between the languages. So
+// has a quotation.
+fn scope_of(address: Address) -> Address {
+  address.up_to(:definition) else if address.is_quoted() { address.opener() } else { Address {} }
+}
 
 fn enter(edit scopes: Map<Address, Antecedents>, address: Address) {
   inherited = match address.level() {
@@ -118,19 +135,22 @@ fn resolve(mention: Mention, wording: Str, context: Context) -> Reference? {
 
   claim if result is none { mention.citations is [:relative(:that, _)] }
 
-  here = context.version.provisions[context.position].address
-  start: Target = if mention.is_external { :external(Address {}) } else { :internal(here) }
+  here = context.provision()
+  is_external = mention.is_external or here.opens_quotation()
+  start: Target = if is_external { :external(Address {}) } else { :internal(here.address) }
   var reference = Reference { wording, targets: [start] }
   for at, citation in reverse mention.citations {
     is_bare = at == mention.citations.size - 1
     for container in replace(edit reference.targets, []) {
-      reference.add_citation(citation, container, is_bare, context)
+      // "subsection (2) of this section" may be quoted, though the section isn't.
+      base = if container is :external_relative(:this, _) { start } else { container }
+      reference.add_citation(citation, base, is_bare, context)
     }
   }
 
   if mention.citations is [:relative(:that, _)] and reference.targets.is_empty() { return none }
 
-  reference.targets = reference.targets.flat_map(it => it.without_term())
+  reference.targets = reference.targets.flat_map(it => it.confined(context).without_term())
   for target in reference.targets {
     if target is :internal(address) and not context.version.positions.has(address) {
       reference.flaws.push(:no_such_provision(address))
@@ -152,10 +172,20 @@ fn Reference.add_citation(
     :listed(spans) => match container {
       :internal(base) => for (first, last) in ends_of(spans, base, is_bare) {
         version = context.version
-        @add_span(version.respelled(first), last.map(it => version.respelled(it)), version)
+        if base.is_quoted()
+            and last is some(end)
+            and not [first, end].all(it => version.positions.has(it)) {
+          @targets.push(:external_range(first.unquoted(), end.unquoted()))
+        } else {
+          @add_span(version.respelled(first), last.map(it => version.respelled(it)), version)
+        }
       }
       :external(base) => @add_external(spans, base)
       :external_range(first, last) => @add_across(spans, first, last)
+      :external_relative(..) => {
+        @add_external(spans, Address {})
+        @targets.push(container)
+      }
     }
     :relative(relation, level) => match find_relative(relation, level, context) {
       some(target) => @targets.push(target)
@@ -164,7 +194,7 @@ fn Reference.add_citation(
     :defined(term) => @targets.push(match container {
       :internal(holder) => :internal(find_definition(term, holder, context))
       :external(holder) => :external(holder.go_to(Term { text: term }.reading()))
-      :external_range(..) => container
+      :external_range(..) | :external_relative(..) => container
     })
   }
 }
@@ -175,8 +205,23 @@ fn find_definition(text: Str, holder: Address, context: Context) -> Address {
   if context.glossary.get((copy holder, terms.key_of(text))) is some(found) { return found }
 
   var term = Term { text }
-  while context.version.positions.has(holder.go_to(term.reading())) { term.homonym += 1 }
-  holder.go_to(term.reading())
+  while context.version.positions.has(follow(holder, [term.reading()])) { term.homonym += 1 }
+  follow(holder, [term.reading()])
+}
+
+// A quotation can only reach what it quotes, and the provision that opens it nothing in this bill.
+fn Target.confined(self, context: Context) -> Target {
+  :internal(address) = self else return self
+  here = context.provision()
+  is_in_reach = if here.address.is_quoted() {
+    address.is_quoted()
+      and address.opener() == here.address.opener()
+      and context.version.positions.has(address)
+  } else {
+    not here.amends
+  }
+
+  if is_in_reach { self } else { :external(address.unquoted()) }
 }
 
 // Another Act's terms can't be paired, which leaves the labels inside a definition and around it.
@@ -209,9 +254,15 @@ fn ends_of(spans: [Span], base: Address, is_bare: Bool = false) -> List<(Address
 }
 
 // A bare "section 2" in a schedule is the bill's.
-fn follow(base: Address, chain: Chain, is_bare: Bool) -> Address {
-  var address = if is_bare and chain[0].level == :section { Address {} } else { base }
-  for reading in chain { address = address.go_to(reading) }
+fn follow(base: Address, chain: Chain, is_bare: Bool = false) -> Address {
+  is_quoted = base.is_quoted()
+  var address = if is_bare and chain[0].level == :section and not is_quoted {
+    Address {}
+  } else {
+    base
+  }
+
+  for reading in chain { address = address.go_to(Reading { ..reading, is_quoted }) }
   address
 }
 
@@ -313,13 +364,20 @@ proof fn stays_in_range(version: Version, outer: Int, from: Int, to: Int) {
 }
 
 fn find_relative(relation: Relation, level: Level, context: Context) -> Target? {
-  own = context.version.provisions[context.position].address.up_to(level)
-  match relation {
-    :this => :internal(try own)
-    :previous => :internal(try context.version.neighbor(try own, -1))
-    :next => :internal(try context.version.neighbor(try own, 1))
-    :that => context.antecedents.at(level)
+  here = context.provision()
+  own = if here.opens_quotation() { none } else { here.address.up_to(level) }
+  found = match relation {
+    :this => own
+    :previous => own.map(it => context.version.neighbor(it, -1)) else none
+    :next => own.map(it => context.version.neighbor(it, 1)) else none
+    :that => return context.antecedents.at(level)
   }
+
+  if found is none and (here.amends or here.address.is_quoted()) {
+    return :external_relative(relation, level)
+  }
+
+  :internal(try found)
 }
 
 pub fn Target.written(self) -> Text {
@@ -327,5 +385,6 @@ pub fn Target.written(self) -> Text {
     :internal(address) => address.written()
     :external(address) => "external {address.written()}"
     :external_range(first, last) => "external {first.written()} to {last.written()}"
+    :external_relative(relation, level) => "external {relation.name} {level.name}"
   }
 }

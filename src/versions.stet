@@ -15,7 +15,11 @@ pub data Provision {
   text: Text,
   term_keys: List<Text> = [],  // What a definition may be called in its own language.
   repeats_term: Bool = false,
+  amends: Bool = false,  // It says that a quotation follows.
 }
+
+// Quotations don't nest.
+pub fn Provision.opens_quotation(self) -> Bool { @amends and not @address.is_quoted() }
 
 // Some bytes of the text of the provision whose position is `owner`. Closing words are a piece of
 // their own, since a list stands between them and the rest.
@@ -79,6 +83,7 @@ pub fn Version.new(source: Layout, preferred: Map<Address, Int> = Map()) -> Vers
       text: passage.text,
       term_keys: passage.term_keys,
       repeats_term: passage.repeats_term,
+      amends: passage.amends,
     })
 
     for closing in passage.closings { version.add_closing(closing) }
@@ -133,7 +138,9 @@ fn Version.add_closing(edit self, closing: Closing) {
 
 // Returns Schedule II for Schedule 2, or the reverse, if that's how this version has it.
 pub fn Version.respelled(self, address: Address) -> Address {
-  if address.level() != :schedule or @positions.has(address) { return address }
+  if address.level() != :schedule or address.is_quoted() or @positions.has(address) {
+    return address
+  }
 
   other = address.go_to(schedules.in_other_style(address.steps[0].reading))
   if @positions.has(other) { other } else { address }
