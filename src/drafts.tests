@@ -267,7 +267,7 @@ pub fn references(items: [Item]) -> List<List<Text>> {
 }
 
 // A line may end at a space or after a hyphen.
-fn wrapped(labels: Str, words: Str, indent: Int, width: Int) -> Text {
+pub fn wrapped(labels: Str, words: Str, indent: Int, width: Int) -> Text {
   margin = " ".repeat(indent)
   var text = "", line: Text = labels
   for word in words.replace("-", "- ").words() {

@@ -1,0 +1,89 @@
+// Writes lists of definitions in any order, place and width, and checks the whole outline.
+import ./drafts
+import ./samples
+
+// A / starts a paragraph.
+const english_texts = [
+  "bee means an insect under section 1. (abeille)",
+  "bee yard means/(a) a field, or/(b) a roof beside one in paragraph (a); (abeille de rucher)",
+  "“hive” means a box of 2 kg or more, as in that section. (ruche)",
+  "Minister of Bees means the member named in section 2. It includes a deputy. (ministre)",
+  "swarm means:/(a) a group of:/(i) drones, or/(ii) workers. (essaim)",
+  "2 queen colony means a colony, under this section, with two. (colonie double)",
+]
+
+const french_texts = [
+  "abeille Insecte visé à l’article 1. (bee)",
+  "abeille de rucher Selon le cas :/a) champ;/b) toit voisin, sous réserve de l’alinéa a). (bee yard)",
+  "« ruche » Boîte de 2 kg ou plus, selon cet article. (hive)",
+  "ministre Le membre nommé à l’article 2. Son délégué aussi. (Minister of Bees)",
+  "essaim/a) Groupe :/(i) de mâles,/(ii) d’ouvrières. (swarm)",
+  "colonie double Colonie qui, selon le présent article, en a deux. (2 queen colony)",
+]
+
+const terms = ["bee", "bee yard", "hive", "Minister of Bees", "swarm", "2 queen colony"]
+
+const french_terms = [
+  "abeille", "abeille de rucher", "ruche", "ministre", "essaim", "colonie double",
+]
+
+const parts = ["", "(a) (b)", "", "", "(a) (a)(i) (a)(ii)", ""]
+
+table Place      | above: Str                                        | holder: Str       | below: Str {
+  section        | "1 A.\n2 Here,"                                   | "2"               | "Heading\n3 C."
+  subsection     | "1 (1) These apply."                              | "1(1)"            | "(2) B.\n2 C."
+  quotation      | "1 (a) It is amended by adding, par adjonction :" | "1(a) quoted"     | "1 Quoted.\n(b) b.\n2 B."
+  quoted_section | "1 It is amended by adding, par adjonction :\n2 Here:" | "1 quoted 2" | "2 B."
+  item           | "1 A.\n2 B.\nSCHEDULE\n1 Here,"                   | "Schedule item 1" | ""
+}
+
+type Scope = both | english | french | neither
+type Width = Int where 16 <= it <= 90
+
+// Which versions have a definition, and where each sorts it.
+data Choice { scope: Scope, english_place: u8, french_place: u8 }
+
+fn write(choices: [Choice], place: Place, width: Int, is_french: Bool) -> Text {
+  own: Scope = if is_french { :french } else { :english }
+  order = List
+    .filled_by(choices.size, at => at)
+    .filter(at => choices[at].scope == :both or choices[at].scope == own)
+    .sorted_by(at => if is_french { choices[at].french_place } else { choices[at].english_place })
+
+  var text = "{place.above}\n"
+  for at in order {
+    words = if is_french { french_texts[at] } else { english_texts[at] }
+    if width % 2 == 0 { text.add("\n") }
+    for line in words.split('/') { text.add(drafts.wrapped("", line, 0, width)) }
+  }
+
+  text.add(place.below)
+  if is_french { text.replace("SCHEDULE", "ANNEXE") } else { text }
+}
+
+test "in any order, each definition has one row, and is missing exactly when a version lacks it" (
+  choices: [Choice; 6],
+  place: Place,
+  widths: (Width, Width),
+  has_all: Bool,
+) {
+  set_time_limit(120s)
+  chosen = choices.map(it => if has_all { Choice { ..it, scope: :both } } else { it })
+  var expected = List<Text>(), missing = List<Text>()
+  for at, it in chosen {
+    if it.scope == :neither { continue }
+
+    term = if it.scope == :english { french_terms[at] } else { terms[at] }
+    for inner in [""] + parts[at].words().list() {
+      address = "{place.holder} \"{term}\"{inner}"
+      expected.push(address)
+      if it.scope == :english { missing.push("{address}: missing from the French") }
+      if it.scope == :french { missing.push("{address}: missing from the English") }
+    }
+  }
+
+  (english, french) = (write(chosen, place, widths.0, false), write(chosen, place, widths.1, true))
+  found = samples.rows(english, french).map(it => it.address.written()).filter(it => it.has('"'))
+  expect found.sorted() == expected.sorted()
+  expect samples.problems(english, french).sorted() == missing.sorted()
+}
