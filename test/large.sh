@@ -50,3 +50,24 @@ code=0
 test "$code" = 2
 test ! -s out
 grep -q swapped err
+
+# 10,000 definitions in opposite orders, 10,000 quotations, and a schedule whose items cite each definition.
+write_amendments() {
+  awk -v own="$1" -v other="$2" -v amends="$3" -v schedule="$4" -v cite="$5" 'BEGIN {
+    print "1 X:"
+    for (at = 1; at <= 10000; at++) {
+      n = own == "word" ? at : 10001 - at
+      printf "%s %d X\n(a) x;\n(b) x. (%s %d)\n", own, n, other, n
+    }
+    for (n = 2; n <= 10001; n++) printf "%d X %s:\n(c) x;\n(d) x;\n", n, amends
+    print schedule
+    for (n = 1; n <= 10000; n++) printf "%d " cite "\n", n, n
+  }'
+}
+
+write_amendments word mot 'amended by adding' SCHEDULE 'The definition word %d in section 1.' > en2
+write_amendments mot word 'par adjonction' ANNEXE 'La définition de mot %d à l’article 1.' > fr2
+"$PROGRAM" en2 fr2 > out
+test "$(grep -c 'both refer to 1 "word' out)" = 10000
+test "$(grep -c ' quoted (d)' out)" = 10000
+test "$(tail -n 1 out)" = '70,002 provisions in English, 70,002 in French. The versions agree.'
