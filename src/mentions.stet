@@ -220,7 +220,9 @@ fn read_from_to(edit reader: Reader) -> Mention? {
   far = read_containers(edit ahead, :listed([Span { first: last }]), start)
 
   // Titles aren't compared, so the ends might be in different Acts.
-  if near.is_external or (is_in_this_act and far.is_external) { return none }
+  if near.is_external or (is_in_this_act and (far.is_external or far.names(:schedule))) {
+    return none
+  }
 
   from = End(first, near.citations[1..], :section)
   to = End(last, far.citations[1..], from.chain[0].level)
@@ -363,7 +365,8 @@ fn gap_after(reader: Reader) -> Gap {
   if not ahead.eat_separator() { return :other }
 
   is_comma = reader.words[ahead.at - 1].key == ","
-  while ahead.read_citation() is none and read_from_to(edit ahead) is none {
+  while (ahead.read_citation() else read_items(edit ahead)) is none
+      and read_from_to(edit ahead) is none {
     if not ahead.eat(:filler) { return :other }
   }
 
@@ -372,7 +375,7 @@ fn gap_after(reader: Reader) -> Gap {
 
 // In "section 3, subsection 4(1) and section 7 of the Criminal Code", all three are the Code's.
 // That's not so of the first in "Despite section 3, section 7 of the Criminal Code applies", or
-// where either has no section number. Schedules share a title in the same way.
+// where either has no section number.
 fn share_other_acts(edit mentions: List<Mention>, gaps: [Gap]) {
   var is_in_list = false
   for next in reverse 1..mentions.size {
@@ -382,12 +385,17 @@ fn share_other_acts(edit mentions: List<Mention>, gaps: [Gap]) {
       :other => false
     }
 
-    level = outermost_label(mentions[next])
-    is_in_list = is_joined
-      and level is some(:schedule | :section)
-      and outermost_label(mentions[next - 1]) == level
+    is_in_list = is_joined and can_share_title(mentions[next - 1], mentions[next])
     if is_in_list { mentions[next - 1].is_external = true }
   }
+}
+
+// Two whole schedules can too, and so can two of their items.
+fn can_share_title(first: Mention, second: Mention) -> Bool {
+  level = outermost_label(first)
+  level is some(:schedule | :section)
+    and outermost_label(second) == level
+    and first.names(:section) == second.names(:section)
 }
 
 fn outermost_label(mention: Mention) -> Level? {

@@ -58,6 +58,21 @@ test "schedules and their items are reached, wherever the line wraps" {
       "l’article 1 de la partie 2 et l’annexe 1",
       "1, Schedule 1",
     ),
+    (
+      "Schedule 1 or item 3 of Schedule 2 to the Code",
+      "l’annexe 1 ou l’article 3 de l’annexe 2 du Code",
+      "Schedule 1, external Schedule 2 item 3",
+    ),
+    (
+      "item 1 of Schedule 1 or item 3 of Schedule 2 to the Code",
+      "l’article 1 de l’annexe 1 ou l’article 3 de l’annexe 2 du Code",
+      "external Schedule 1 item 1, external Schedule 2 item 3",
+    ),
+    (
+      "from section 1 of this Act to item 2 of Schedule 1",
+      "de l’article 1 de la présente loi à l’article 2 de l’annexe 1",
+      "1, Schedule 1 item 2",
+    ),
     ("the schedule to that Act", "l’annexe de cette loi", "external Schedule"),
     (
       "item 7 of Schedule V to the Bees Act",
