@@ -242,7 +242,11 @@ pub fn read_both(english: Layout, french: Layout) -> (Version, Version) {
 // An ambiguous label borrows the other version's reading, so that it's reported once, and not again
 // as two missing provisions.
 fn nest_both(english: Layout, french: Layout) -> (Version, Version) {
-  english_version = Version.new(english, Version.new(french).positions)
-  french_version = Version.new(french, english_version.positions)
+  var french_version = Version.new(french)
+  english_version = Version.new(english, french_version.positions)
+  if french_version.provisions.any(it => it.rival is not none) {
+    french_version = Version.new(french, english_version.positions)
+  }
+
   (english_version, french_version)
 }
