@@ -105,7 +105,7 @@ pub fn count_out(first: Reading, last: Reading) -> List<Reading> {
         == (it == first or (is_whole_between(it, first, last) and it.ordinal <= before))
     }
 
-    readings.push(Reading { level: first.level, ordinal: before + 1 })
+    readings.push(Reading { ..first, ordinal: before + 1, insertion: "" })
   }
 
   readings + [last]
@@ -113,6 +113,8 @@ pub fn count_out(first: Reading, last: Reading) -> List<Reading> {
 
 spec fn is_whole_between(reading: Reading, first: Reading, last: Reading) -> Bool {
   reading.level == first.level
+    and reading.name == first.name
+    and reading.is_quoted == first.is_quoted
     and reading.insertion == ""
     and first.ordinal < reading.ordinal
     and (reading.ordinal < last.ordinal

@@ -58,7 +58,7 @@ pub data Layout {
   preamble: Text = "",
   passages: List<Passage> = [],
   bad_ranges: List<BadRange> = [],
-  numbered_headings: Int = 0,  // How many lines such as "DIVISION 1" read as references.
+  numbered_headings: Size = 0,  // How many lines such as "DIVISION 1" read as references.
 }
 
 pub fn Layout.has_only_labels(self) -> Bool { @passages.all(it => labels.levels.has(it.level())) }

@@ -37,9 +37,11 @@ const split_range_cost = 1_000_000
 pub data OpenLists { latest: List<Reading> = [] }
 
 pub fn OpenLists.after(self, reading: Reading) -> OpenLists {
-  claim ends_at(result, reading.level)
+  claim never panics
+  claim ends_at(result, reading.level) and result.latest.last() == reading
 
-  var latest = @latest.filter(it => it.depth() < reading.depth())
+  // At most one list is open at each depth, so those outside this one are among the first few.
+  var latest = @latest.first_items(reading.depth()).filter(it => it.depth() < reading.depth())
   latest.push(reading)
   OpenLists { latest }
 }

@@ -77,6 +77,11 @@ fn Context.provision(self) -> read Provision { @version.provisions[@position] }
 
 // Returns each provision's references, by its position.
 pub fn resolve_all(version: Version, table: Table) -> List<List<Reference>> {
+  claim result.size == version.provisions.size
+  claim every at, found in result {
+    every it in found { keeps_out_of_the_bill(it, version.provisions[at]) }
+  }
+
   glossary = glossary_of(version)
   var all = List.filled(version.provisions.size, List<Reference>())
   var scopes = Map<Address, Antecedents>()
@@ -99,6 +104,20 @@ pub fn resolve_all(version: Version, table: Table) -> List<List<Reference>> {
   }
 
   all
+}
+
+// A quotation reaches none of the bill's own provisions, nor another quotation's. The provision
+// that opens it reaches only external ones.
+spec fn keeps_out_of_the_bill(reference: Reference, from: Provision) -> Bool {
+  every target in reference.targets {
+    if target is :internal(address) {
+      if from.address.is_quoted() {
+        address.is_quoted() and address.opener() == from.address.opener()
+      } else {
+        not from.amends
+      }
+    }
+  }
 }
 
 // In "amended by adding the following section:", those words aren't a reference.
@@ -131,6 +150,10 @@ fn resolve(mention: Mention, wording: Str, context: Context) -> Reference? {
         found.flaws.has(:no_such_provision(address))
       }
     }
+  }
+
+  claim if result is some(found) {
+    keeps_out_of_the_bill(found, context.version.provisions[context.position])
   }
 
   claim if result is none { mention.citations is [:relative(:that, _)] }

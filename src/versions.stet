@@ -30,7 +30,7 @@ pub type Version {
   pub readonly provisions: List<Provision>,
   pub readonly positions: Map<Address, Int>,
   pub readonly pieces: List<Piece>,
-  pub readonly numbered_headings: Int,
+  pub readonly numbered_headings: Size,
 }
   // Looking up an address finds the one provision that has it.
   claim every at, provision in @provisions { @positions.get(provision.address) == at }
