@@ -169,3 +169,49 @@ test "a bill reads the same with invisible characters anywhere in it" (
 
   expect rows_of(english, marked) == rows_of(english, french)
 }
+
+const scraps = [
+  "",
+  "Fees",
+  "1 Here,",
+  "2 (1) See section 1.",
+  "(2) That section:",
+  "(a) this section;",
+  "(b) b,",
+  "(i) the next paragraph. (bee)",
+  "9 (1) to (3) [X]",
+  "(h) to (j) [X]",
+  "SCHEDULE",
+  "SCHEDULE I",
+  "3 It is amended by adding:",
+  "(b) and by adding:",
+  "and by adding:",
+  "bee means",
+  "a bee; (bee)",
+  "“ant” means the schedule. (ant)",
+  "(ant)",
+  "paragraph (a) of the definition bee in",
+  "section 1 of this Act.",
+  "items 1 to 2 of that Schedule",
+  "the definition “",
+  "DIVISION 1",
+]
+
+test "a jumble of lines loses no provision, and its quotations never reach the bill" (
+  first: List<u8>,
+  second: List<u8>,
+) {
+  set_time_limit(120s)
+  texts = [first, first + second].map(
+    choices => choices.last_items(30).map(it => scraps[it % scraps.size]).join("\n")
+  )
+  french = texts[1].replace("SCHEDULE", "ANNEXE").replace("by adding", "par adjonction")
+  rows = rows_of(texts[0], french)
+  expect rows.count(it => it.english is not none) == samples.english(texts[0]).passages.size
+  expect rows.count(it => it.french is not none) == samples.french(french).passages.size
+  for row in rows.filter(it => it.address.written().contains("quoted")) {
+    expect row.shared_targets.all(
+      it => it.written().contains("quoted") or it.written().starts_with("external")
+    )
+  }
+}
