@@ -122,7 +122,8 @@ test "a quoted subsection isn't in the section that quotes it" {
 test "the opening provision's references are external" {
   bill = "1 (1) HERE. *\n9 A.\n2 B."
   expect reached(bill, "Sections 1 to 2, subsection (1)") == "external 1 to 2, external (1)"
-  expect reached(bill, "This section") == "external this section"
+  expect reached(bill, each("This section", "The definition bee in this section"))
+    == "external this section"
   expect reached(bill, "Add the following section") == ""
 }
 

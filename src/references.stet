@@ -166,7 +166,12 @@ fn resolve(mention: Mention, wording: Str, context: Context) -> Reference? {
     is_bare = at == mention.citations.size - 1
     for container in replace(edit reference.targets, []) {
       // "subsection (2) of this section" may be quoted, though the section isn't.
-      base = if container is :external_relative(:this, _) { start } else { container }
+      base = if container is :external_relative(:this, _) and citation is :listed(_) {
+        start
+      } else {
+        container
+      }
+
       reference.add_citation(citation, base, is_bare, context)
     }
   }
