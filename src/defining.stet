@@ -118,7 +118,9 @@ fn Splitter.is_in_definition(self, number: Int, opening: Opening, lines: [Line])
       or (opening.has_period and mentions.runs_on(@loose, line, @table, _ => false)) {
     runs_to_term(lines, may_break: true)
   } else {
-    not @is_near(number) and runs_to_term(lines, may_break: false)
+    not @is_near(number)
+      and @table.finds(:means, line.cut(',').0)
+      and runs_to_term(lines, may_break: false)
   }
 }
 

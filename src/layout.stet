@@ -242,7 +242,7 @@ fn Splitter.end_amendment(edit self, line: Str) -> Bool {
     return false
   }
 
-  passage.amends = quotations.says(passage.all_words(), :amends, @table)
+  passage.amends = @table.finds(:amends, passage.all_words())
   if passage.amends { @draft = none }
   passage.amends
 }
@@ -253,7 +253,7 @@ fn Splitter.must_quote(self) -> Bool {
     or (@layout.passages.last() is some(passage)
       and passage.amends
       and passage.last_words().ends_with(":")
-      and not quotations.says(passage.text, :fragment, @table))
+      and not @table.finds(:fragment, passage.text))
 }
 
 // A quoted paragraph may end with a semicolon, so that the next heading was taken for closing

@@ -79,6 +79,14 @@ pub fn Table.longest(self, words: [Token], is_wanted: fn(Meaning) -> Bool) -> Ph
     .max_by(phrase => phrase.keys.size)
 }
 
+// Returns whether `text` has a phrase with that meaning anywhere in it.
+pub fn Table.finds(self, link: Link, text: Str) -> Bool {
+  words = tokens.split(text)
+  any at in 0..words.size {
+    @longest(words[at..], meaning => meaning == :link(link)) is not none
+  }
+}
+
 fn starts_with(words: [Token], keys: [Text]) -> Bool {
   keys.size <= words.size and every at in 0..keys.size { words[at].key == keys[at] }
 }

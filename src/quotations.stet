@@ -1,15 +1,7 @@
 // Decides which labels are quoted from another Act, and where the bill's own numbering resumes.
-import ./citations { Reader }
 import ./labels { Label, Reading }
 import ./layout { Passage }
 import ./nesting { OpenLists }
-import ./phrases { Link, Table }
-import ./tokens
-
-pub fn says(text: Str, link: Link, table: Table) -> Bool {
-  words = tokens.split(text)
-  any at in 0..words.size { Reader { words, table, at }.is_at(link) }
-}
 
 // Marks the labels of the quoted passages.
 pub fn mark(edit passages: List<Passage>) {

@@ -1,6 +1,7 @@
 import ./references
 import ./samples
 import ./versions
+import ./phrases
 
 // A * stands for the words that open a quotation.
 fn english(bill: Str) -> Text { bill.replace("*", "It is replaced by\nthe following:") }

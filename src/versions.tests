@@ -71,6 +71,11 @@ test "a term may start with a number" {
   expect texts("1 These apply.\n{words}") == "1=These apply.|1 \"terme\"={words}"
 }
 
+test "a distant section isn't taken for a definition" {
+  words = each("In this section, bee means a bee. (abeille)", "Fees are due. (see below)")
+  expect texts("1 One.\n40 {words}") == "1=One.|40={words}"
+}
+
 test "a definition has to start a line, after opening words" {
   words = each("In this Act, bee means a\nbee. (abeille)", "Fees are due.\n(see below)")
   expect texts("1 {words}") == "1={words.replace("\n", " ")}"
