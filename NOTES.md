@@ -96,7 +96,7 @@ References:
 - A reference into another Act, or its schedules or definitions, is external. Its labels are compared,
   but its title and term aren't, it isn't looked up, and a range is compared by its ends. "paragraph
   (a) of sections 7 to 9" is the range from 7(a) to 9(a).
-- In "section 3 or section 7 of the Code", both are external.
+- In "section 3 or section 7 of the Code", both are external. So are two schedules, or two items.
 - To see whether the files are swapped, a list or a range counts as one reference, even if it's
   external or broken. A heading line such as "DIVISION 1" or "Section 1 — Droits" doesn't count.
 
@@ -113,12 +113,15 @@ Quotations:
 - A quotation ends at a schedule, or where the bill's numbering resumes outside the opening provision.
   A label that could be in either goes where it leaves the fewest faults, and a tie goes to the bill.
 - For that choice, section and subsection numbers are weighed too, and each weighs at most 6.
-- A quotation may start at any label. A gap after that is a problem.
-- If words such as a heading come between the colon and the first label, they may be all that's quoted,
-  so that label could be in either.
+- A quotation may start at any label, whose reading with the higher count weighs 1 more.
+  A gap after that is a problem.
+- A heading may come between the colon and the first label. But if the words there end in punctuation,
+  or the opening provision says "heading", "title" or "portion", they may be all that's quoted, so the
+  label could be in either.
 - A reference reaches that quotation's provision if there is one, and is otherwise external, with the
   quoted labels around it: "subsection (3)" in a quoted 12(1) is external 12(3). A range is external
   unless both of its ends are quoted. All of the opening provision's references are external.
+  A "this section" that isn't quoted is shown as `external this section`.
 
 Schedules:
 - The heading is in capitals. Schedule II and Schedule 2 of this bill are the same, and it's shown as the

@@ -44,7 +44,8 @@ decimal, as in `(b.1)`.
 | `(I)` | subclause | subdivision |
 
 One line can stand for several provisions, as in `2 to 4 [Repealed]` or `c) et d) [Abrogés]`. It has
-only labels of one level, and then words that are all in square brackets. A range stands for its two
+only labels of one level, after any of their parents' as in `4 (1) to (3)`, and then words that are all
+in square brackets. A range stands for its two
 ends and each label without a decimal between them. It's refused if it runs backward, if it stands for
 more than 1,000 provisions, or if its neighbors don't settle whether it's of letters or numerals.
 
@@ -55,14 +56,39 @@ The reference phrases in [phrases/](phrases/english.txt) are built in. To change
 and pass it with `--english-phrases FILE` or `--french-phrases FILE`. With `from` and `to` in the
 table, "from section 1 to section 3" reaches what "sections 1 to 3" does.
 
-Definitions, schedules and quoted amendments that start their own numbering are reported as
-repeated or out of sequence. [NOTES.md](NOTES.md) has more on those, and the finer rules.
+A table may leave out any meaning, so an older one still loads. It then finds no quotations or schedules,
+and no references to definitions.
+
+Three kinds of provision have their own numbering. [NOTES.md](NOTES.md) has the finer rules.
+
+| Kind | Address | It starts | It ends |
+|-|-|-|-|
+| A definition | `2 "aircraft"(b)` | On a new line, after the opening words of a section or subsection, or after another definition. | With a period or semicolon and the other language's term: "a balloon. (aéronef)". |
+| A quotation | `8 quoted 12.1(1)` | After a provision that ends with a colon and says, for example, "replaced by the following". | At a schedule, or where the bill's numbering resumes with the fewest faults. |
+| A schedule | `Schedule 1 item 2(a)` | At a line that's only SCHEDULE or ANNEXE, and any number or Roman numeral. | At the next one. |
+
+They're reached by "paragraph (b) of the definition aircraft in section 2", "Schedules 1 to 3", "the
+schedule" and "item 2 of Schedule 1". Definitions pair by their terms, and are shown in the English order.
+
+Where the text can't settle a boundary:
+- **Opening words** end at the first line that ends with a period, comma, colon, semicolon or long dash, or
+  that has a blank line or a quotation mark after it. If the first definition only pairs from a later such
+  break, they end there. With no break, the definitions are just the provision's words.
+- **An entry with no bracketed term,** such as "drone [Repealed]", isn't a definition. Between two
+  definitions it's read as the start of the second, which then has no partner.
+- **A tie goes to the bill.** If section 1 quotes sections 1 and 2 and nothing follows, 2 is the bill's. But
+  if it quotes a section 2 and the bill skips its own, the bill's section 3 is read as quoted.
+- **Quotations don't nest,** so a quotation within one is more of the same, and may be out of sequence. A
+  quoted SCHEDULE is the bill's own. The search for their ends follows the 16 best readings at a time.
 
 ## What it doesn't check
 "The versions agree" is only about the labels above and the references to them. Check these by eye:
-- **Parts, Divisions and Schedules.** Their headings aren't compared, and nor is a mention of a whole
+- **Parts and Divisions.** Their headings aren't compared, and nor is a mention of a whole
   one. "Part 1 applies" agrees with "La partie 2 s’applique".
-- The title of another Act. Only the labels in such a reference are compared.
+- The title of another Act, or a term that it defines. Only the labels in such a reference are compared.
+- The terms in "the definitions drone and zone in section 2", or in "the definition drone" with no section.
+- A schedule with a letter, such as SCHEDULE A, which isn't read as a schedule.
+- A schedule's item that starts with a small letter, if no period or blank line comes before it.
 - A mention whose words aren't in the table of phrases, such as "s. 5" or "those sections".
 - The order of one provision's references. "section 1 overrides section 2" agrees with its reverse.
 - What's between the ends of "from section 1 to this section", where one has no label, or of "from
@@ -70,8 +96,8 @@ repeated or out of sequence. [NOTES.md](NOTES.md) has more on those, and the fin
 - A later label that's outside the kind that a list names, if it's a section number or has no part to
   replace: the 2 of "paragraph 1(a) or 2", and the (2) of "paragraph (a) or (2)".
 - A decimal that both versions skip, as in 3.1, 3.3. That isn't a gap.
-- A line for several provisions that has labels of two levels, words outside its brackets, or a line
-  break among its labels. "4 (1) to (3) [Repealed]" is only 4(1), so put the 4 on a line of its own.
+- A line for several provisions that repeats their parent, or has words outside its brackets or a line
+  break among its labels. "4 (1) to 4 (3) [Repealed]" is only 4(1), so leave out the second 4.
 
 ## What it misreads
 | Text | How it's read | How to reword it |
@@ -82,12 +108,15 @@ repeated or out of sequence. [NOTES.md](NOTES.md) has more on those, and the fin
 | Double-spaced text | Each blank line ends a sentence, so wrapped words may become a heading, closing words or a provision. | Use single spacing within a provision. |
 | "subsection (1) or subsection (2) of section 1" | The (1) is looked for in the section where it stands. | "subsection 1(1) or (2)" |
 | "l’application de l’article 1 à l’article 3" | It's the range from 1 to 3. | "l’application à l’article 3 de l’article 1" |
-| The headings "DIVISION 1" and "SECTION 1", in a bill with fewer references than such headings | Each is a reference in the other language, so the files are refused as swapped. Don't exchange them. | Leave the headings out, or spell out their numbers. |
+| "the definition drone doesn't apply in section 5" | All up to "in" is the term, so it's broken. | Put the term in quotation marks. |
+| "the schedule" for a timetable | It's a reference, unless "of" follows. | "the schedule of flights" |
+| "and by adding:" in a calculation | It may open a quotation. | "and then adding:" |
+| "this item" or a bare "item 2" | It isn't a reference, though the French "article" is. | "item 2 of this Schedule" |
 | "subparagraph (b)(i) or (c)" | The (c) is a numeral, and so is (d), (l) or (m). | "subparagraph (b)(i) or paragraph (c)" |
 
 ## What's proved
-The proofs start once the text has been divided into labels and words, and they cover runs that
-finish. The rules are numbered as in [NOTES.md](NOTES.md).
+The proofs start once the text has been divided into labels and words, its quotations have been found
+and its definitions have been paired. They cover runs that finish. The rules are numbered as in [NOTES.md](NOTES.md).
 
 | Rule | Proved | Where the proof stops |
 |-|-|-|
@@ -99,9 +128,15 @@ finish. The rules are numbered as in [NOTES.md](NOTES.md).
 | 6 | The versions agree exactly when they have the same provisions in the same order, no label is ambiguous, repeated or out of sequence (decimals may skip), and no reference that was found is broken or differs. A check exits with 0 only then. | All of the above. Also the printed verdict, and which row a fault in order or numbering is reported on. |
 | 7 | Of two ways to take a pair of files as English and French, at most one looks swapped. | That the command compares the right two, how their references are counted, and that it refuses any at all. |
 | 8 | Given its two ends, a line's range that isn't refused stands for them and each label without a decimal between them, for nothing else, and for at most 1,000 provisions. | Finding such a line, settling its level, which ranges are refused, and that the outline is the same as with a line for each. |
+| 10 | A reference in a quoted provision reaches only provisions of the same quotation, or external ones. A reference in the provision that opens it reaches only external ones. | Which provisions and words are quoted, and that a reference does reach the quoted provision that it names. |
 
 ## What's only tested
-Dividing the text into provisions, and everything in that last column. Besides written cases:
+Dividing the text into provisions, finding where quotations end, pairing and sorting definitions (rule 9),
+and everything in that last column. Besides written cases:
+- Definitions are written in random orders, places and widths, with some left out of either version. Each
+  has to have one row, and be missing exactly where it was left out.
+- The ends of quotations are compared with a model that tries every way to divide nine labels.
+- Jumbles of all kinds of line have to give a row for each provision that was found.
 - The nesting is compared with a model that has its own weights and tries every reading.
 - Generated bills are wrapped at random widths, and have to be read as they were built. They have all
   six levels, inserted and wordless provisions, ambiguous labels, headings, closing words, and
@@ -114,7 +149,8 @@ Dividing the text into provisions, and everything in that last column. Besides w
 - Each built-in phrase is tried in a sentence.
 - Bills with random faults go through the whole command, with and without `--problems`, to check the
   outline's rows, problems and counts, and the exit code.
-- A bill of 90,000 provisions goes through the built program, in a few seconds.
+- A bill of 90,000 provisions goes through the built program, in a few seconds. So does one with 10,000
+  each of definitions, quotations and items.
 
 ## What's checked at run time
 That no two provisions of a version get the same address, and that the search for the nesting finds

@@ -51,6 +51,8 @@ of: of | of the
 
 # A container whose provisions aren't this bill's, as in "section 5 of the Canada Evidence Act".
 elsewhere: act | code | regulations | rules | charter | convention | agreement | treaty | statutes
+
+# The same, where they can't be looked up, as in "section 5 of Schedule A".
 elsewhere: schedule | definition
 
 # What may come between "of" and such a word, apart from numbers and words with a capital.
