@@ -142,7 +142,6 @@ proof fn cheapest_is_kept(
   if start < way.size {
     cheapest_is_kept(way, start + 1, kept, all, entries, lowest)
     read_one_more(way, start, entries)
-    prove passes_through(way[..start], all[start], entries)
   }
 }
 
