@@ -39,6 +39,9 @@ pub data OpenLists { latest: List<Reading> = [] }
 pub fn OpenLists.after(self, reading: Reading) -> OpenLists {
   claim never panics
   claim ends_at(result, reading.level) and result.latest.last() == reading
+  claim every at, it in @latest {
+    if at <= it.depth() < reading.depth() { result.latest.has(it) }
+  }
 
   // At most one list is open at each depth, so those outside this one are among the first few.
   var latest = @latest.first_items(reading.depth()).filter(it => it.depth() < reading.depth())
