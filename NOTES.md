@@ -126,6 +126,7 @@ Quotations:
 Schedules:
 - The heading is in capitals. Schedule II and Schedule 2 of this bill are the same, and it's shown as the
   English has it. The first schedule, and its first item, may have any number.
+- After an item that has no capital, as in "1 apples", the next number starts an item too.
 - In a schedule, "section 2" is the bill's, but "subsection (2)" and "this section" are read from the item.
 - "item 2" is only a reference if its schedule follows, which may be "this Schedule" or "that Schedule".
 - "the schedule" is broken if there's no unnumbered one, but "the schedule of fees" isn't a reference.

@@ -88,7 +88,7 @@ Where the text can't settle a boundary:
 - The title of another Act, or a term that it defines. Only the labels in such a reference are compared.
 - The terms in "the definitions drone and zone in section 2", or in "the definition drone" with no section.
 - A schedule with a letter, such as SCHEDULE A, which isn't read as a schedule.
-- A schedule's item that starts with a small letter, if no period or blank line comes before it.
+- A schedule's item that starts with a small letter, straight after one that has a capital and no period.
 - A mention whose words aren't in the table of phrases, such as "s. 5" or "those sections".
 - The order of one provision's references. "section 1 overrides section 2" agrees with its reverse.
 - What's between the ends of "from section 1 to this section", where one has no label, or of "from

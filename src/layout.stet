@@ -147,6 +147,7 @@ type Splitter {
   is_mid_sentence: Bool = false,
   loose: Text = "",  // Unpunctuated lines between sentences, which may turn out to be a heading.
   follows_blank: Bool = false,
+  is_in_schedule: Bool = false,
   may_define: Bool = false,  // Whether we're in a provision that can hold definitions.
   draft: Draft? = none,
   is_at_quotation: Bool = false,  // Whether the latest line ended with an amendment's colon.
@@ -168,13 +169,23 @@ fn Splitter.is_section(self, number: Int, opening: Opening) -> Bool {
   // A sentence may end with a number too, as in "set out in Schedule 2."
   ends_it = @is_mid_sentence and opening.rest.is_empty()
   signs = [
-    not @is_mid_sentence,
+    not @is_mid_sentence or @is_next_in_plain_list(number),
     (opening.has_period and not ends_it)
       or opening.labels.size > 1
       or starts_sentence(opening.rest),
     @is_near(number),
   ]
   signs.count(sign => sign) >= 2
+}
+
+// A schedule's items may have neither capitals nor periods, as in "1 apples" and "2 pears".
+fn Splitter.is_next_in_plain_list(self, number: Int) -> Bool {
+  @is_in_schedule
+    and number - @last_section <= 1
+    and @layout.passages.last() is some(item)
+    and item.level() == :section
+    and not item.text.is_empty()
+    and not starts_sentence(item.text)
 }
 
 // Returns whether a label could be the next of an open list. Nothing is nested yet, so this looks
@@ -320,6 +331,7 @@ fn Splitter.open_single(edit self, lines: [Line]) -> Bool {
 fn Splitter.open_schedule(edit self, line: Line) -> Bool {
   reading = schedules.read_heading(line.text, @table) else return false
   @open(Opening { labels: [Label { readings: [reading] }], has_period: false, rest: "" }, line)
+  @is_in_schedule = true
   @last_section = 0
   @amending_section = none
   true

@@ -130,3 +130,11 @@ test "the next item isn't the number of the schedule that ends the line above" {
   expect addresses("SCHEDULE\n1 Zones in the schedule\n2 Hull")
     == "Schedule|Schedule item 1|Schedule item 2"
 }
+
+test "items need neither capitals nor periods" {
+  expect problems(
+    "SCHEDULE\n1 apples\n2 pears\n2.1 plums of\n5 kinds",
+    "ANNEXE\n1 pommes\n2 poires",
+  ) == ["Schedule item 2.1: missing from the French"]
+  expect addresses("SCHEDULE\n1 Within\n2 days") == "Schedule|Schedule item 1"
+}
