@@ -736,3 +736,104 @@ test "a quotation's missing paragraph is reported, and so are its definitions' r
     expect run_command("--problems en fr") == CommandResult { exit_code: 1, stdout: outline }
   })
 }
+
+test "the bill resumes after a name that's added to another Act's schedule" with scenarios {
+  english = """
+    1 The Agency is established.
+
+    2 Schedule I to the Access to Information Act is amended by adding the following in alphabetical order:
+
+    Canadian Drone Agency
+
+    3 Section 9 of the Act is replaced by the following:
+
+    9 Fees are due.
+
+    4 Sections 1 to 3 come into force in 2030.
+    """
+  french = """
+    1 L’Agence est constituée.
+
+    2 L’annexe I de la Loi sur l’accès à l’information est modifiée par adjonction, selon l’ordre alphabétique, de ce qui suit :
+
+    Agence canadienne des drones
+
+    3 L’article 9 de la même loi est remplacé par ce qui suit :
+
+    9 Les droits sont dus.
+
+    4 Les articles 1, 2 et 3 entrent en vigueur en 2030.
+    """
+  with_bill(english, french, () => {
+    outline = """
+        Provision             English                               French
+        1                     1: The Agency is established.         1: L’Agence est constituée.
+        2                     3: Schedule I to the Access to Info…  3: L’annexe I de la Loi sur l’accès…
+            both refer to external Schedule I
+        3                     7: Section 9 of the Act is replaced…  7: L’article 9 de la même loi est r…
+            both refer to external 9
+         3 quoted 9           9: Fees are due.                      9: Les droits sont dus.
+        4                     11: Sections 1 to 3 come into force…  11: Les articles 1, 2 et 3 entrent …
+            both refer to 1, 2, 3
+
+      5 provisions in English, 5 in French. The versions agree.
+
+      """
+    expect run_command("en fr") == CommandResult { stdout: outline }
+  })
+}
+
+test "a broken reference is reported after a name that's added to a schedule" with scenarios {
+  english = """
+    1 The schedule to the Privacy Act is amended by adding the following in alphabetical order:
+
+    Canadian Drone Agency
+
+    2 Section 7 comes into force in 2030.
+    """
+  french = """
+    1 L’annexe de la Loi sur la protection des renseignements personnels est modifiée par adjonction, selon l’ordre alphabétique, de ce qui suit :
+
+    Agence canadienne des drones
+
+    2 L’article 7 entre en vigueur en 2030.
+    """
+  with_bill(english, french, () => {
+    outline = """
+        Provision             English                               French
+      ! 2                     5: Section 7 comes into force in 20…  5: L’article 7 entre en vigueur en …
+            both refer to 7
+      !     the English "Section 7" names 7, which that version doesn't have
+      !     the French "article 7" names 7, which that version doesn't have
+
+      2 provisions in English, 2 in French. 2 problems found.
+
+      """
+    expect run_command("--problems en fr") == CommandResult { exit_code: 1, stdout: outline }
+  })
+}
+
+test "an item that's added to another Act's schedule is quoted" with scenarios {
+  english = """
+    1 Schedule 3 to the Customs Act is amended by adding the following in numerical order:
+
+    2 Toronto
+    """
+  french = """
+    1 L’annexe 3 de la Loi sur les douanes est modifiée par adjonction, selon l’ordre numérique, de ce qui suit :
+
+    2 Toronto
+    """
+  with_bill(english, french, () => {
+    outline = """
+        Provision             English                               French
+        1                     1: Schedule 3 to the Customs Act is…  1: L’annexe 3 de la Loi sur les dou…
+            both refer to external Schedule 3
+         1 quoted 2           3: Toronto                            3: Toronto
+
+      2 provisions in English, 2 in French. The versions agree.
+
+      """
+    expect run_command("en fr") == CommandResult { stdout: outline }
+  })
+}
