@@ -1,0 +1,71 @@
+// Writes bills from the usual amending formulas, and checks that they're read as they were built.
+import ./drafts
+import ./samples
+
+type Width = Int where 16 <= it <= 120
+
+// What's amended, and whether it can be given words that have no label or punctuation.
+table Subject | english: Str                 | french: Str                   | takes_bare_words: Bool {
+  section     | "Section 9 of the Act"       | "L’article 9 de la même loi"  | false
+  act         | "The Scheduled Flights Act"  | "La Loi sur les vols annexés" | false
+  heading     | "The heading of the Act"     | "L’intertitre de la même loi" | true
+  title       | "The title of the Act"       | "Le titre de la même loi"     | true
+  portion     | "The portion of section 9"   | "Le passage de l’article 9"   | true
+  unnumbered  | "The schedule to the Act"    | "L’annexe de la même loi"     | true
+  numbered    | "Schedule 3 to the Act"      | "L’annexe 3 de la même loi"   | true
+  lettered    | "Schedule A to the Act"      | "L’annexe A de la même loi"   | true
+  several     | "Each of Schedules I and II" | "Chacune des annexes I et II" | true
+  part        | "Part 2 of Schedule IV"      | "La partie 2 de l’annexe IV"  | true
+  item        | "Item 4 of Schedule 1"       | "L’article 4 de l’annexe 1"   | true
+}
+
+table Operation | english: Str                          | french: Str {
+  adding        | "is amended by adding the following:" | "est modifié par adjonction de ce qui suit :"
+  replacing     | "is replaced by the following:"       | "est remplacé par ce qui suit :"
+}
+
+// A quoted provision has the label that the bill would use next, so only the formula settles it.
+type Quoted = words | provision
+
+data Amendment { subject: Subject, operation: Operation, quoted: Quoted }
+
+// Where the amendments stand, and their labels.
+table Place   | above: Str  | holder: Str | labels: Str {
+  sections    | ""          | ""          | "1 2 3 4"
+  subsections | "1 "        | "1"         | "(1) (2) (3) (4)"
+  paragraphs  | "1 Here:\n" | "1"         | "(a) (b) (c) (d)"
+}
+
+test "only what an amendment quotes is read as quoted, whatever it amends" (
+  amendments: [Amendment; 3],
+  place: Place,
+  width: Width,
+) {
+  set_time_limit(120s)
+  labels = place.labels.words().list()
+  gap = if width % 2 == 0 { "\n" } else { "" }
+  var english: Text = place.above, french: Text = place.above
+  var expected: List<Text> = if place.holder.is_empty() { [] } else { [place.holder] }
+  for at, it in amendments {
+    (own, next) = (labels[at], labels[at + 1])
+    quoted = match (it.quoted, it.subject.takes_bare_words) {
+      (:words, true) => "Nav Canada"
+      (:words, false) => "Nav Canada."
+      (:provision, true) => "{next} Toronto."
+      (:provision, false) => "Ontario\n{next} Toronto."
+    }
+
+    english.add(drafts.wrapped(own, "{it.subject.english} {it.operation.english}", 0, width))
+    french.add(drafts.wrapped(own, "{it.subject.french} {it.operation.french}", 0, width))
+    english.add("{gap}{quoted}\n{gap}")
+    french.add("{gap}{quoted}\n{gap}")
+    expected.push("{place.holder}{own}")
+    if it.quoted == :provision { expected.push("{place.holder}{own} quoted {next}") }
+  }
+
+  english.add("{labels[3]} End.")
+  french.add("{labels[3]} Fin.")
+  expected.push("{place.holder}{labels[3]}")
+  expect samples.addresses(english, french) == expected.join("|")
+  expect samples.problems(english, french) == []
+}
