@@ -116,8 +116,9 @@ Quotations:
 - A quotation may start at any label, whose reading with the higher count weighs 1 more.
   A gap after that is a problem.
 - A heading may come between the colon and the first label. But if the words there end in punctuation,
-  or the opening provision says "heading", "title" or "portion", they may be all that's quoted, so the
-  label could be in either.
+  or the opening provision says "heading", "title", "portion" or "schedule", they may be all that's quoted,
+  so the label could be in either. "Schedule" needn't be a reference for that, so "Schedule A" will do.
+  A label straight after the colon is always quoted.
 - A reference reaches that quotation's provision if there is one, and is otherwise external, with the
   quoted labels around it: "subsection (3)" in a quoted 12(1) is external 12(3). A range is external
   unless both of its ends are quoted. All of the opening provision's references are external.

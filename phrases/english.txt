@@ -93,5 +93,5 @@ means: means | includes | has | does not include
 # What a provision that ends with a colon says, if a quotation follows it.
 amends: replaced by the following | amended by adding | and by adding
 
-# What shows that such a quotation may be only words, with no label.
+# What shows that such a quotation may be only words, with no label. So does a schedule's word.
 fragment: heading | headings | title | portion

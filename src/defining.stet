@@ -119,7 +119,7 @@ fn Splitter.is_in_definition(self, number: Int, opening: Opening, lines: [Line])
     runs_to_term(lines, may_break: true)
   } else {
     not @is_near(number)
-      and @table.finds(:means, line.cut(',').0)
+      and @table.finds(line.cut(',').0, it => it == :link(:means))
       and runs_to_term(lines, may_break: false)
   }
 }

@@ -8,7 +8,7 @@ import ./groups { Group, RangeFault }
 import ./labels { Label, Level, Reading, Term }
 import ./mentions
 import ./nesting { Entry, Lead, Placement }
-import ./phrases { Table }
+import ./phrases { Meaning, Table }
 import ./quotations
 import ./schedules
 import ./sequence
@@ -253,9 +253,14 @@ fn Splitter.end_amendment(edit self, line: Str) -> Bool {
     return false
   }
 
-  passage.amends = @table.finds(:amends, passage.all_words())
+  passage.amends = @table.finds(passage.all_words(), it => it == :link(:amends))
   if passage.amends { @draft = none }
   passage.amends
+}
+
+// An amendment to a heading or a schedule may quote words with no label or punctuation.
+fn takes_bare_words(meaning: Meaning) -> Bool {
+  meaning is :link(:fragment | :annex) | :labeled(:schedule)
 }
 
 // A heading may come before the first quoted label. Other words may be all that's quoted.
@@ -264,7 +269,7 @@ fn Splitter.must_quote(self) -> Bool {
     or (@layout.passages.last() is some(passage)
       and passage.amends
       and passage.last_words().ends_with(":")
-      and not @table.finds(:fragment, passage.text))
+      and not @table.finds(passage.all_words(), takes_bare_words))
 }
 
 // A quoted paragraph may end with a semicolon, so that the next heading was taken for closing

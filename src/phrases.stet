@@ -79,12 +79,10 @@ pub fn Table.longest(self, words: [Token], is_wanted: fn(Meaning) -> Bool) -> Ph
     .max_by(phrase => phrase.keys.size)
 }
 
-// Returns whether `text` has a phrase with that meaning anywhere in it.
-pub fn Table.finds(self, link: Link, text: Str) -> Bool {
+// Returns whether `text` has a phrase anywhere in it whose meaning is wanted.
+pub fn Table.finds(self, text: Str, is_wanted: fn(Meaning) -> Bool) -> Bool {
   words = tokens.split(text)
-  any at in 0..words.size {
-    @longest(words[at..], meaning => meaning == :link(link)) is not none
-  }
+  any at in 0..words.size { @longest(words[at..], is_wanted) is not none }
 }
 
 fn starts_with(words: [Token], keys: [Text]) -> Bool {
