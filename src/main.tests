@@ -837,3 +837,35 @@ test "an item that's added to another Act's schedule is quoted" with scenarios {
     expect run_command("en fr") == CommandResult { stdout: outline }
   })
 }
+
+test "a quoted heading's reference is the opening provision's, and is external" with scenarios {
+  english = """
+    1 The heading before section 9 of the Act is replaced by the following:
+
+    Exceptions to Section 12
+
+    Coming into force of section 1
+    2 This Act comes into force in 2030.
+    """
+  french = """
+    1 L’intertitre précédant l’article 9 de la même loi est remplacé par ce qui suit :
+
+    Exceptions à l’article 12
+
+    Entrée en vigueur de l’article 1
+    2 La présente loi entre en vigueur en 2030.
+    """
+  with_bill(english, french, () => {
+    outline = """
+        Provision             English                               French
+        1                     1: The heading before section 9 of …  1: L’intertitre précédant l’article…
+            both refer to external 9, external 12
+        2                     6: This Act comes into force in 203…  6: La présente loi entre en vigueur…
+            both refer to 1
+
+      2 provisions in English, 2 in French. The versions agree.
+
+      """
+    expect run_command("en fr") == CommandResult { stdout: outline }
+  })
+}
