@@ -69,3 +69,77 @@ test "only what an amendment quotes is read as quoted, whatever it amends" (
   expect samples.addresses(english, french) == expected.join("|")
   expect samples.problems(english, french) == []
 }
+
+// Where words may be quoted. A * stands for the formula, and `next` is what a heading below is for.
+table Site       | above: Str                   | opener: Str       | below: Str     | next: Str? {
+  section        | "1 *"                        | "1"               | "2 End."       | "2"
+  subsection     | "1 (1) *"                    | "1(1)"            | "(2) End."     | "1(2)"
+  paragraph      | "1 Here:\n    (a) *"         | "1(a)"            | "    (b) End." | none
+  last_paragraph | "1 Here:\n    (a) *"         | "1(a)"            | "2 End."       | "2"
+  closing_words  | "1 Here:\n    (a) a,\n\n  *" | "1(a)"            | "2 End."       | "2"
+  quotation      | "1 *\n9 *"                   | "1 quoted 9"      | "2 End."       | "2"
+  item           | "1 A.\nSCHEDULE\n1 *"        | "Schedule item 1" | "2 End."       | "Schedule item 2"
+  above_group    | "1 *"                        | "1"               | "2 to 4 [X]"   | "2"
+  above_schedule | "1 Here:\n    (a) *"         | "1(a)"            | "SCHEDULE"     | none
+  end            | "1 Here:\n    (a) *"         | "1(a)"            | ""             | none
+}
+
+table Ending | text: Str {
+  bare       | ""
+  period     | "."
+  comma      | ","
+  semicolon  | ";"
+}
+
+type Indent = Int where 0 <= it <= 6
+data QuotedLine { indent: Indent, ending: Ending }
+type QuotedLines = List<QuotedLine> where 1 <= it.size <= 3
+
+test "quoted words are the opening provision's up to a blank line, and never reach the bill" (
+  site: Site,
+  lines: QuotedLines,
+  blank_lines: (Bool, Bool),
+  has_heading: Bool,
+) {
+  set_time_limit(120s)
+  var bill = "{site.above}\n"
+  if blank_lines.0 { bill.add("\n") }
+  for at, line in lines {
+    bill.add("{" ".repeat(line.indent)}Exceptions under section {at + 1}{line.ending.text}\n")
+  }
+
+  reached = List.filled_by(lines.size, at => "external {at + 1}").join(", ")
+  var expected: List<Text> = ["{site.opener}: {reached}"]
+  if has_heading and site.next is some(next) {
+    bill.add("\nScope under section 1\n")
+    expected.push("{next}: 1")
+  }
+
+  if blank_lines.1 { bill.add("\n") }
+  bill.add(site.below)
+  english = bill.replace("*", "The heading is replaced by the following:")
+  french = bill
+    .replace("*", "L’intertitre est remplacé par ce qui suit :")
+    .replace("under section", "selon l’article")
+    .replace("SCHEDULE", "ANNEXE")
+    .replace(" to ", " à ")
+  expect samples.shared(english, french) == expected
+  expect samples.problems(english, french) == []
+}
+
+test "nothing between the colon and a quoted label reaches the bill" (
+  site: Site,
+  lines: [(QuotedLine, Bool); 3],
+) {
+  set_time_limit(120s)
+  var bill = "{site.above.replace("*", "It is replaced by the following:")}\n"
+  for (line, has_blank) in lines {
+    bill.add("{" ".repeat(line.indent)}Under section 1{line.ending.text}\n")
+    if has_blank { bill.add("\n") }
+  }
+
+  bill.add("\n(20) Fees.")
+  french = bill.replace("replaced by the following", "par adjonction").replace("section", "article")
+  reached = samples.rows(bill, french).flat_map(it => it.shared_targets).map(it => it.written())
+  expect Set.of(reached).keys() == ["external 1"]
+}
