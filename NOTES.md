@@ -23,7 +23,7 @@
 8. A line for several provisions gives the same outline as a line for each, apart from line numbers.
 9. Reordering the distinct definitions of a provision, in either version, never changes what's paired
    or whether the versions agree.
-10. A reference in a quotation never reaches one of the bill's own provisions.
+10. A reference in a quotation, even one that's only words, never reaches one of the bill's own provisions.
 
 ## Other rules
 Labels:
@@ -119,6 +119,8 @@ Quotations:
   or the opening provision says "heading", "title", "portion" or "schedule", they may be all that's quoted,
   so the label could be in either. "Schedule" needn't be a reference for that, so "Schedule A" will do.
   A label straight after the colon is always quoted.
+- When only words are quoted, they belong to the opening provision, punctuated or not, up to the first
+  blank line after them or the next label. A heading after that blank line is the next provision's.
 - A reference reaches that quotation's provision if there is one, and is otherwise external, with the
   quoted labels around it: "subsection (3)" in a quoted 12(1) is external 12(3). A range is external
   unless both of its ends are quoted. All of the opening provision's references are external.

@@ -95,6 +95,16 @@ type Indent = Int where 0 <= it <= 6
 data QuotedLine { indent: Indent, ending: Ending }
 type QuotedLines = List<QuotedLine> where 1 <= it.size <= 3
 
+fn both_versions(bill: Str) -> (Text, Text) {
+  english = bill.replace("*", "The heading is replaced by the following:")
+  french = bill
+    .replace("*", "L’intertitre est remplacé par ce qui suit :")
+    .replace("under section", "selon l’article")
+    .replace("SCHEDULE", "ANNEXE")
+    .replace(" to ", " à ")
+  (english, french)
+}
+
 test "quoted words are the opening provision's up to a blank line, and never reach the bill" (
   site: Site,
   lines: QuotedLines,
@@ -117,12 +127,7 @@ test "quoted words are the opening provision's up to a blank line, and never rea
 
   if blank_lines.1 { bill.add("\n") }
   bill.add(site.below)
-  english = bill.replace("*", "The heading is replaced by the following:")
-  french = bill
-    .replace("*", "L’intertitre est remplacé par ce qui suit :")
-    .replace("under section", "selon l’article")
-    .replace("SCHEDULE", "ANNEXE")
-    .replace(" to ", " à ")
+  (english, french) = both_versions(bill)
   expect samples.shared(english, french) == expected
   expect samples.problems(english, french) == []
 }
@@ -132,14 +137,13 @@ test "nothing between the colon and a quoted label reaches the bill" (
   lines: [(QuotedLine, Bool); 3],
 ) {
   set_time_limit(120s)
-  var bill = "{site.above.replace("*", "It is replaced by the following:")}\n"
+  var bill = "{site.above}\n"
   for (line, has_blank) in lines {
-    bill.add("{" ".repeat(line.indent)}Under section 1{line.ending.text}\n")
+    bill.add("{" ".repeat(line.indent)}Exceptions under section 1{line.ending.text}\n")
     if has_blank { bill.add("\n") }
   }
 
-  bill.add("\n(20) Fees.")
-  french = bill.replace("replaced by the following", "par adjonction").replace("section", "article")
-  reached = samples.rows(bill, french).flat_map(it => it.shared_targets).map(it => it.written())
+  (english, french) = both_versions("{bill}\n(20) Fees.")
+  reached = samples.rows(english, french).flat_map(it => it.shared_targets).map(it => it.written())
   expect Set.of(reached).keys() == ["external 1"]
 }

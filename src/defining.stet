@@ -13,7 +13,7 @@ type Draft {
   tail: Text = "",  // All of its lines so far.
 }
 
-pub fn Passage.ends_definition(self) -> Bool { @closings.last()?.follows_definition == true }
+pub fn Passage.ends_definition(self) -> Bool { @closings.last()?.follows == :definition }
 
 // Opening words can end above a line that follows punctuation, or starts with a quotation mark.
 fn is_break(above: Str, line: Str) -> Bool {
@@ -77,10 +77,7 @@ fn Splitter.end_definition(edit self, line: Str) -> Bool {
     starts: draft.starts,
   })
 
-  @layout.passages[@layout.passages.size - 1].closings.push(Closing {
-    indent: 0,
-    follows_definition: true,
-  })
+  @layout.passages[@layout.passages.size - 1].closings.push(Closing { follows: :definition })
 
   true
 }

@@ -22,6 +22,7 @@ pub data Passage {
   line: Int,
   indent: Int,
   heading: Text = "",
+  quoted_size: Size = 0,  // How many of the heading's first bytes an amendment above it quotes.
   text: Text = "",
   closings: List<Closing> = [],  // Of the lists that end here, from the inside out.
   starts: List<Start> = [],  // Where it may start, if it's a definition.
@@ -32,8 +33,10 @@ pub data Passage {
 }
 
 // Words that finish a sentence after its list, as "is guilty of an offence" often does in English.
-// Whatever follows a definition's end is kept in the same way.
-pub data Closing { indent: Int, text: Text = "", follows_definition: Bool = false }
+// Whatever follows a definition's end, or an amendment's colon, is kept in the same way.
+pub data Closing { follows: Boundary, indent: Int = 0, text: Text = "" }
+
+pub type Boundary = list | definition | amendment
 
 // A letter that may be a numeral counts as a letter.
 pub fn Passage.level(self) -> Level { @label.readings[0].level }
@@ -43,6 +46,20 @@ fn Passage.last_words(self) -> Str {
 }
 
 fn Passage.all_words(self) -> Text { ([@text] + @closings.map(it => it.text)).join(" ") }
+
+// Adds words after all those that it has.
+fn Passage.extend(edit self, words: Str) {
+  if words.is_empty() { return }
+  if @amends and @closings.all(it => it.follows != :amendment) {
+    @closings.push(Closing { follows: :amendment })
+  }
+
+  if edit @closings.last() is some(closing) {
+    add_words(edit closing.text, words)
+  } else {
+    add_words(edit @text, words)
+  }
+}
 
 fn Passage.next_lead(self) -> Lead {
   if @ends_definition() { :ends_definition } else { lead_of(@last_words()) }
@@ -146,11 +163,13 @@ type Splitter {
   last_section: Int = 0,
   is_mid_sentence: Bool = false,
   loose: Text = "",  // Unpunctuated lines between sentences, which may turn out to be a heading.
+  quoted_size: Size = 0,  // How many of their first bytes an amendment quotes.
   follows_blank: Bool = false,
   is_in_schedule: Bool = false,
   may_define: Bool = false,  // Whether we're in a provision that can hold definitions.
   draft: Draft? = none,
-  is_at_quotation: Bool = false,  // Whether the latest line ended with an amendment's colon.
+  is_at_quotation: Bool = false,     // Whether the latest line ended with an amendment's colon.
+  is_in_quoted_words: Bool = false,  // Whether words followed that, and no blank line or label yet.
   // The bill's own last section, while the latest may be a quoted one.
   amending_section: Int? = none,
 }
@@ -224,12 +243,9 @@ fn Splitter.is_provision(self, line: Str, opening: Opening) -> Bool {
 // Gives the loose lines to the latest passage.
 fn Splitter.flush(edit self) {
   words = replace(edit @loose, "")
+  @quoted_size = 0
   if edit @layout.passages.last() is some(passage) {
-    if edit passage.closings.last() is some(closing) {
-      add_words(edit closing.text, words)
-    } else {
-      add_words(edit passage.text, words)
-    }
+    passage.extend(words)
   } else {
     add_words(edit @layout.preamble, words)
   }
@@ -272,11 +288,25 @@ fn Splitter.must_quote(self) -> Bool {
       and not @table.finds(passage.all_words(), takes_bare_words))
 }
 
-// A quoted paragraph may end with a semicolon, so that the next heading was taken for closing
+// When only words are quoted, none of them are part of the heading of the bill's next provision.
+pub fn end_quoted_words(edit opener: Passage, edit next: Passage) {
+  size = replace(edit next.quoted_size, 0)
+  opener.extend(next.heading[..size])
+  next.heading = next.heading[size..].trim_start()
+  recover_heading(edit opener, edit next)
+}
+
+// Words between the colon and a quoted label can't close a list of the bill's.
+pub fn Passage.keep_quoted_words(edit self) {
+  first = @closings.find_where(it => it.follows == :amendment) else return
+  for edit closing in @closings[first..] { closing.follows = :amendment }
+}
+
+// A quotation may end with a comma or a semicolon, so that the next heading was taken for closing
 // words.
 pub fn recover_heading(edit quoted: Passage, edit next: Passage) {
   closing = quoted.closings.last() else return
-  if closing.follows_definition
+  if closing.follows != :list
       or is_punctuated(closing.text)
       or next.level() is not (:section | :subsection) {
     return
@@ -290,6 +320,7 @@ fn Splitter.open(edit self, opening: Opening, line: Line) {
   if opening.section_number() is some(number) { @count_section(number) }
   starts_quotation = @must_quote()
   @is_at_quotation = false
+  @is_in_quoted_words = false
 
   // All the lines before a schedule's first label are its words.
   level = opening.labels[0].readings[0].level
@@ -303,12 +334,14 @@ fn Splitter.open(edit self, opening: Opening, line: Line) {
   var lead = @layout.passages.last()?.next_lead() else :silent
   for label in opening.labels {
     heading = replace(edit @loose, "")
+    quoted_size = replace(edit @quoted_size, 0)
     @layout.passages.push(Passage {
       label,
       lead,
       line: line.number,
       indent: line.indent,
       heading,
+      quoted_size,
       starts_quotation,
     })
 
@@ -397,14 +430,23 @@ fn Splitter.look_for_closing(edit self, indent: Int) {
   edit passage = @layout.passages.last() else return
   is_finished_item = passage.last_words().ends_with(",") or passage.last_words().ends_with(";")
   is_set_off = match passage.closings.last() {
-    some(inner) => indent < inner.indent
-    none => not @is_mid_sentence or indent < passage.indent
+    some(inner) if inner.follows != :amendment => indent < inner.indent
+    else => not @is_mid_sentence or indent < passage.indent
   }
 
   if is_finished_item and is_set_off {
-    passage.closings.push(Closing { indent })
+    passage.closings.push(Closing { follows: :list, indent })
     @is_mid_sentence = true
   }
+}
+
+// Takes a line that doesn't start a provision.
+fn Splitter.add_loose(edit self, line: Line) {
+  if @is_at_quotation { @is_in_quoted_words = true }
+
+  add_words(edit @loose, line.text)
+  if @is_in_quoted_words { @quoted_size = @loose.size } else { @look_for_closing(line.indent) }
+  if @is_mid_sentence or is_punctuated(line.text) { @flush() }
 }
 
 // Returns whether the first line is a level's word and a number, with at most a title after them.
@@ -445,6 +487,7 @@ fn Splitter.add_line(edit self, lines: [Line]) {
   line = lines[0].text
   if line.is_empty() or @open_schedule(lines[0]) {
     @is_mid_sentence = false
+    @is_in_quoted_words = false
     @follows_blank = true
     return
   }
@@ -452,9 +495,7 @@ fn Splitter.add_line(edit self, lines: [Line]) {
   if not @open_group(lines) and not @open_single(lines) {
     if is_numbered_heading(lines, @table) { @layout.numbered_headings += 1 }
     @add_to_draft(lines[0])
-    @look_for_closing(lines[0].indent)
-    add_words(edit @loose, line)
-    if @is_mid_sentence or is_punctuated(line) { @flush() }
+    @add_loose(lines[0])
   }
 
   @follows_blank = false
@@ -529,6 +570,7 @@ fn range_passages(first: Passage, last: Passage, readings: [Reading]) -> List<Pa
       label: it.label(),
       lead,
       heading: "",
+      quoted_size: 0,
       starts_quotation: false,
     })
     + [Passage { ..last, label: readings[end].label(), lead }]

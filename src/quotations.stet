@@ -3,14 +3,18 @@ import ./labels { Label, Reading }
 import ./layout { Passage }
 import ./nesting { OpenLists }
 
-// Marks the labels of the quoted passages.
+// Marks the labels of the quoted passages, and settles whose the words at a quotation's ends are.
 pub fn mark(edit passages: List<Passage>) {
   if not passages.any(it => it.amends) { return }
 
   quoted = find_quoted(passages)
   for at in 1..passages.size {
-    if quoted[at - 1] {
+    if passages[at - 1].amends and not quoted[at] {
+      layout.end_quoted_words(edit passages[at - 1], edit passages[at])
+    } else if quoted[at - 1] {
       layout.recover_heading(edit passages[at - 1], edit passages[at])
+    } else if quoted[at] {
+      passages[at - 1].keep_quoted_words()
     }
 
     if not quoted[at] { continue }

@@ -83,6 +83,13 @@ test "closing words stay in a quotation, but the next heading doesn't" {
     == ["b, is due.", "c;", "Fees"]
 }
 
+test "a heading after the colon is the first quoted provision's, if there is one" {
+  rows =
+    samples.rows(english("1 Title. *\nFees\n\nRates\n9 A.\n2 Title. *\nBees\nAct\n\nEnd\n3 B."), "")
+  expect rows[1..].map(it => it.english?.heading else "?") == ["", "Fees Rates", "", "End"]
+  expect rows[3].english?.text == "Title. It is replaced by the following: Bees Act"
+}
+
 // Returns what's reached by `words`, which stand at the HERE of a bill whose other provisions reach
 // nothing.
 fn reached(bill: Str, words: Str) -> Text {

@@ -106,8 +106,10 @@ fn Version.add(edit self, take provision: Provision) {
 // one that's indented further than they are. They never leave a definition or a quotation.
 fn Version.owner_of(self, closing: Closing) -> Int {
   var owner = @provisions.size - 1
-  if closing.follows_definition {
-    return @position_of(@provisions[owner].address.outside_definition())
+  match closing.follows {
+    :amendment => return owner
+    :definition => return @position_of(@provisions[owner].address.outside_definition())
+    :list => {}
   }
 
   while @provisions[owner].address.level() is some(level) and Level.definition.is_above(level) {
