@@ -869,3 +869,58 @@ test "a quoted heading's reference is the opening provision's, and is external" 
     expect run_command("en fr") == CommandResult { stdout: outline }
   })
 }
+
+test "moving an \"and\" or an \"or\" isn't a difference" with scenarios {
+  english = """
+    1 Subsection 4(1) of the Act is amended by striking out “and” at the end of paragraph (a), by adding “and” at the end of paragraph (b) and by adding the following after paragraph (b):
+    (c) a pilot.
+    2 Subsection 5(1) of the Act is amended by striking out "or" at the end of paragraph (a) and by adding the following after that paragraph:
+    (a.1) an owner; or
+    """
+  french = """
+    1 Le paragraphe 4(1) de la même loi est modifié par adjonction, après l’alinéa b), de ce qui suit :
+    c) le pilote.
+    2 Le paragraphe 5(1) de la même loi est modifié par adjonction, après l’alinéa a), de ce qui suit :
+    a.1) le propriétaire;
+    """
+  with_bill(english, french, () => {
+    outline = """
+        Provision             English                               French
+        1                     1: Subsection 4(1) of the Act is am…  1: Le paragraphe 4(1) de la même lo…
+            both refer to external 4(1), external (b)
+         1 quoted (c)         2: a pilot.                           2: le pilote.
+        2                     3: Subsection 5(1) of the Act is am…  3: Le paragraphe 5(1) de la même lo…
+            both refer to external 5(1), external (a)
+         2 quoted (a.1)       4: an owner; or                       4: le propriétaire;
+
+      4 provisions in English, 4 in French. The versions agree.
+
+      """
+    expect run_command("en fr") == CommandResult { stdout: outline }
+  })
+}
+
+test "adding at different places is a difference, even if an \"and\" is moved" with scenarios {
+  english = """
+    1 Subsection 4(1) of the Act is amended by striking out “and” at the end of paragraph (a), by adding “and” at the end of paragraph (b) and by adding the following after paragraph (b):
+    (c) a pilot.
+    """
+  french = """
+    1 Le paragraphe 4(1) de la même loi est modifié par adjonction, après l’alinéa a), de ce qui suit :
+    c) le pilote.
+    """
+  with_bill(english, french, () => {
+    outline = """
+        Provision             English                               French
+      ! 1                     1: Subsection 4(1) of the Act is am…  1: Le paragraphe 4(1) de la même lo…
+            both refer to external 4(1)
+      !     references differ
+      !       only the English reaches external (b), by "paragraph (b)"
+      !       only the French reaches external (a), by "alinéa a)"
+
+      2 provisions in English, 2 in French. 1 problem found.
+
+      """
+    expect run_command("--problems en fr") == CommandResult { exit_code: 1, stdout: outline }
+  })
+}
