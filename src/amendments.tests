@@ -1,6 +1,9 @@
 // Writes bills from the usual amending formulas, and checks that they're read as they were built.
 import ./drafts
+import ./phrases
+import ./references
 import ./samples
+import ./versions { Version }
 
 type Width = Int where 16 <= it <= 120
 
@@ -146,4 +149,55 @@ test "nothing between the colon and a quoted label reaches the bill" (
   (english, french) = both_versions("{bill}\n(20) Fees.")
   reached = samples.rows(english, french).flat_map(it => it.shared_targets).map(it => it.written())
   expect Set.of(reached).keys() == ["external 1"]
+}
+
+// What an amendment says before "paragraph (a)", and whether that only moves a list's conjunction.
+table Edit     | words: Str                                      | moves_conjunction: Bool {
+  strike_and   | "striking out <and> at the end of"              | true
+  add_and      | "adding <and> at the end of"                    | true
+  strike_or    | "striking out the word <or> at the end of"      | true
+  add_or       | "adding <or> at the end of"                     | true
+  other_word   | "striking out <fee> at the end of"              | false
+  longer       | "striking out <fees and> at the end of"         | false
+  unquoted     | "adding a comma at the start and at the end of" | false
+  other_place  | "striking out <or> in"                          | false
+  not_straight | "striking out <and> at the end of the first line of" | false
+}
+
+type Letter = a | b | e | f
+type Marks = Int where 0 <= it <= 3
+
+const marks = [("“", "”"), ("\"", "\""), ("‘", "’"), ("'", "'")]
+
+// How the provision ends. Only the first two open a quotation.
+table Finish  | words: Str {
+  after_label | "and by adding the following after paragraph (g):"
+  after_that  | "and by adding the following after that paragraph:"
+  repeal      | "and by repealing paragraph (g)."
+}
+
+test "a mention counts unless it's only where a quoting amendment moves a conjunction" (
+  edits: [(Edit, Marks, Letter); 3],
+  finish: Finish,
+  is_quoted: Bool,
+  width: Width,
+) {
+  set_time_limit(120s)
+  opens_quotation = finish != :repeal and not is_quoted
+  var words = "Section 4 of the Act is amended", expected: List<Text> = ["Section 4 of the Act"]
+  for (change, style, letter) in edits {
+    mention = "paragraph ({letter.name})"
+    (open, close) = marks[style]
+    words.add(" by {change.words.replace("<", open).replace(">", close)} {mention},")
+    if not (opens_quotation and change.moves_conjunction) { expected.push(mention) }
+  }
+
+  expected.push(if finish == :after_that { "that paragraph" } else { "paragraph (g)" })
+  above = if is_quoted { "1 It is replaced by the following:" } else { "1 A." }
+  source = samples.english("{above}\n{drafts.wrapped("2", "{words} {finish.words}", 0, width)}")
+  found = references.resolve_all(Version.new(source), phrases.parse(phrases.english))[2]
+  expect found.map(it => it.wording) == expected
+  if opens_quotation and finish == :after_that {
+    expect found[found.size - 1].targets.map(it => it.written()) == ["external ({edits[2].2.name})"]
+  }
 }
