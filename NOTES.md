@@ -125,6 +125,9 @@ Quotations:
   quoted labels around it: "subsection (3)" in a quoted 12(1) is external 12(3). A range is external
   unless both of its ends are quoted. All of the opening provision's references are external.
   A "this section" that isn't quoted is shown as `external this section`.
+- In the opening provision, a mention doesn't count if it comes straight after “and” or “or” in quotation
+  marks and then "at the end of". The marks may be straight or curly, double or single, and the mention may
+  start with "the". A later "that paragraph" still goes back to it, and counts.
 
 Schedules:
 - The heading is in capitals. Schedule II and Schedule 2 of this bill are the same, and it's shown as the

@@ -95,3 +95,7 @@ amends: replaced by the following | amended by adding | and by adding
 
 # What shows that such a quotation may be only words, with no label. So does a schedule's word.
 fragment: heading | headings | title | portion
+
+# What comes before a mention that doesn't count in such a provision, since French lists have no such
+# word to move. Curly quotation marks are the same as straight ones.
+conjunction: "and" at the end of | "or" at the end of | 'and' at the end of | 'or' at the end of

@@ -11,6 +11,7 @@ pub data Mention {
   is_external: Bool,          // It's about another Act, or something that can't be looked up.
   start: Int,                 // Its bytes in the text.
   end: Int,
+  locates_conjunction: Bool = false,  // It comes straight after, say, "“and” at the end of".
 } where citations.size > 0
 
 // "subsection 5(2)" names a section, but "subsection (2)" and "this section" only stand in one.
@@ -52,12 +53,18 @@ fn split_asides(take words: List<Token>) -> (List<Token>, List<List<Token>>) {
 fn find_in(words: [Token], table: Table) -> List<Mention> {
   var reader = Reader { words, table }, mentions = List<Mention>(), gaps = List<Gap>()
   var open_list: Citation? = none  // A list that a container has interrupted.
+  var locates_conjunction = false
   while words.get(reader.at) is some(word) {
     if (read_mention(edit reader) else resume_list(edit reader, open_list)) is some(mention) {
       open_list = if has_container(mention, reader) { mention.citations[0] } else { none }
-      mentions.push(mention)
+      mentions.push(Mention { ..mention, locates_conjunction })
       gaps.push(gap_after(reader))
+      locates_conjunction = false
+    } else if reader.eat(:conjunction) {
+      locates_conjunction = true
     } else {
+      // The mention in "the preceding paragraph" starts after its "the".
+      locates_conjunction = locates_conjunction and reader.is_at(:the)
       if word.label is not none or word.key is "." | ";" | ":" { open_list = none }
       reader.at += 1
     }

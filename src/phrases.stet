@@ -29,6 +29,7 @@ pub type Link =
   | location
   | amends
   | fragment
+  | conjunction
 
 pub type Meaning = labeled(Level) | relative(Relation, Level) | link(Link)
 

@@ -181,6 +181,12 @@ test "each English phrase reaches what it says" {
     "and by adding a *:\nFees\n(II.1) See this subclause",
     "2(2)(b)(ii)(B)(II.1)",
   )
+  trial.check(
+    :link(:conjunction),
+    ["“and”", "“or”", "‘and’", "‘or’"].map(it => "{it} at the end of").join("|"),
+    "* section 1 and by adding after section 3:\n9 Nine",
+    "external 3",
+  )
   trial.check_means("means|includes|has|does not include")
   trial.check(:link(:attached), "to", "Schedule 1 * the Code", "external Schedule 1")
   trial.check_all_were_tried()

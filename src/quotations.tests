@@ -135,6 +135,25 @@ test "the opening provision's references are external" {
   expect reached(bill, "Add the following section") == ""
 }
 
+test "only the one mention that comes straight after a moved conjunction is left out" {
+  (words, expected) = each(
+    ("paragraphs (a) and (b) of the definition bee in section 2", ""),
+    ("the preceding paragraph", ""),
+    ("paragraph (a) and paragraph (b)", "external (b)"),
+    ("subparagraph (a)(ii), after that paragraph", "external (a)"),
+  )
+  expect reached("1 Strike out “or” at the end of HERE. *\n9 A.", words) == expected
+}
+
+// README.md warns of this.
+test "an amendment that's worded as different operations is reported" {
+  problems = samples.problems(
+    "1 Section 4 of the Act is amended by adding the following after paragraph (b):\n(c) c.",
+    "1 L’alinéa 4c) de la même loi est remplacé par ce qui suit :\nc) c.",
+  )
+  expect problems.map(it => it.lines()[0]) == ["1: references differ"]
+}
+
 // The rest of this file compares the search with a model that tries every way to divide the labels.
 type Count = Int where 1 <= it <= 5
 type Kind = Int where 0 <= it <= 2  // A section, a subsection or a paragraph.

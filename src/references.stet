@@ -98,7 +98,7 @@ pub fn resolve_all(version: Version, table: Table) -> List<List<Reference>> {
         context = Context { version, glossary, position: piece.owner, antecedents }
         reference = resolve(mention, text[mention.start..mention.end], context) else continue
         antecedents.add(mention, reference.targets)
-        all[piece.owner].push(reference)
+        if not only_moves_conjunction(mention, provision) { all[piece.owner].push(reference) }
       }
     }
   }
@@ -123,6 +123,11 @@ spec fn keeps_out_of_the_bill(reference: Reference, from: Provision) -> Bool {
 // In "amended by adding the following section:", those words aren't a reference.
 fn is_about_own_quotation(mention: Mention, provision: Provision) -> Bool {
   provision.opens_quotation() and mention.citations is [:relative(:next, _)]
+}
+
+// To add to a list, the English moves its "and". The French has none to move.
+fn only_moves_conjunction(mention: Mention, provision: Provision) -> Bool {
+  provision.opens_quotation() and mention.locates_conjunction
 }
 
 // A definition has its own antecedents, since the one before it differs between the languages. So
