@@ -1,20 +1,15 @@
 # Notes
 
 ## Open questions
-- **Should "by adding" alone open a quotation?** It isn't one of the ticket's phrases. So under "Section 5
-  is amended", the item "(a) by adding the following:" opens none, though its French "par adjonction" does.
-- **Is a quotation that's only (i) or (c) ambiguous?** It may start at any label, so nothing settles it,
-  but reporting it would fail correct bills. It's read by the lower count: (i) as a numeral, and (c) as a
-  letter. Its address is written the same either way.
-- **Should a definition that's meant for one language pass?** One that ends with "(Version anglaise
-  seulement)" has no partner, so it's reported as missing.
+None.
 
 ## Rules that must always hold
 1. A label that could be a letter or a Roman numeral is settled by its neighbors, or else I'm shown
    both readings. It's never guessed in silence.
 2. A provision inserted with a decimal number never shifts the pairing of later ones.
 3. Every provision of either version is in the outline once, and it's called missing exactly when
-   the other version doesn't have it. Definitions, quoted provisions and schedules are provisions too.
+   the other version doesn't have it, unless it's a definition that's marked for its own version only,
+   or a part of one. Definitions, quoted provisions and schedules are provisions too.
 4. References are compared by the provisions that they reach, however they're worded.
 5. A range reaches everything from its first provision to its last, inserted ones included, and
    nothing else.
@@ -105,6 +100,10 @@ Definitions:
   quotation marks don't count, but accents do. If there's a choice, the longest terms pair first.
 - One with no partner is missing, and is named by its bracketed term. A term that either language defines
   twice in one provision is a repeated label.
+- An English one that ends with "(Version anglaise seulement)", or a French one that ends with "(French
+  version only)", needs no partner. Those have to be all the words in the brackets, in any case. It and its
+  paragraphs show "(not needed)" where the other version lacks them, and their other faults are still
+  reported. In the other version, those words are an ordinary term.
 - Words or paragraphs after the last definition belong to the provision that holds it.
 - A reference has to name the very section or subsection that holds the definition, or it's broken.
 - "that section" in a definition may go back to the opening words, but never to another definition.
@@ -114,7 +113,7 @@ Quotations:
   A label that could be in either goes where it leaves the fewest faults, and a tie goes to the bill.
 - For that choice, section and subsection numbers are weighed too, and each weighs at most 6.
 - A quotation may start at any label, whose reading with the higher count weighs 1 more.
-  A gap after that is a problem.
+  So one that's only (i) or (c) isn't reported as ambiguous. A gap after its first label is a problem.
 - A heading may come between the colon and the first label. But if the words there end in punctuation,
   or the opening provision says "heading", "title", "portion" or "schedule", they may be all that's quoted,
   so the label could be in either. "Schedule" needn't be a reference for that, so "Schedule A" will do.
