@@ -90,6 +90,9 @@ location: in | set out in
 # What follows a term where it's defined. It shows the term of a definition that has no partner.
 means: means | includes | has | does not include
 
+# What a definition ends with in place of the other language's term, if it needs no partner.
+alone: Version anglaise seulement
+
 # What a provision that ends with a colon says, if a quotation follows it.
 amends: replaced by the following | amended by adding | and by adding
 

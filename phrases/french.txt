@@ -65,6 +65,7 @@ part: partie | section
 definition: définition de | définition d' | définition du terme
 location: à l' | au | de l' | du | figurant à l' | figurant au | prévue à l' | prévue au
 means: s'entend | désigne | signifie | comprend
+alone: French version only
 
 amends: remplacé par ce qui suit | remplacée par ce qui suit | par adjonction
 amends: remplacés par ce qui suit | remplacées par ce qui suit

@@ -75,6 +75,7 @@ fn Splitter.end_definition(edit self, line: Str) -> Bool {
     indent: draft.starts[0].indent,
     text: draft.text,
     starts: draft.starts,
+    stands_alone: @table.matches(term.text, :alone),
   })
 
   @layout.passages[@layout.passages.size - 1].closings.push(Closing { follows: :definition })

@@ -138,3 +138,36 @@ test "\"that section\" goes back to the opening words, and never to another defi
   french = bill.replace("that section", "cet article").replace("section", "article")
   expect samples.shared(bill, french) == ["1: 2", "1 \"ant\": 3", "1 \"bee\": 2"]
 }
+
+// Takes each version's definitions. A * stands for the mark that's for that version only.
+fn problems_of_marked(english: Str, french: Str) -> List<Text> {
+  samples.problems(
+    "1 Here,\n{english.replace("*", "(Version anglaise seulement)")}",
+    "1 Ici :\n{french.replace("*", "(French version only)")}",
+  )
+}
+
+test "only a version's own mark, with nothing else in its brackets, needs no partner" {
+  term = each("French version only", "Version anglaise", "Version anglaise seulement ici")
+  expect problems_of_marked("bee means x. ({term})", "")
+    == ["1 \"{term}\": missing from the French"]
+  expect problems_of_marked("bee means x. *", "abeille X. (Version anglaise seulement)")
+    == ["1 \"Version anglaise seulement\": missing from the English"]
+}
+
+test "a mark doesn't excuse other faults, or what's outside its definition" {
+  (english, problem) = each(
+    ("bee means\n(a) x;\n(e) y. *", "1 *(e): out of sequence in the English: it comes after (a)"),
+    ("bee means x. *\nbee means y. *", "1 *#2: the English has used this label already"),
+    ("bee means x. *\n(a) x.", "1(a): missing from the French"),
+    ("2 Here,\nbee means x. *", "2: missing from the French"),
+  )
+  expect problems_of_marked(english, "") == [problem.replace("*", "\"Version anglaise seulement\"")]
+}
+
+test "a gap is reported if what would fill it isn't called missing" {
+  expect problems_of_marked(
+    "French version only means\n(a) x;\n(c) z. (mention)",
+    "mention\na) x;\nb) y;\nc) z. *",
+  ) == ["1 \"French version only\"(c): out of sequence in the English: it comes after (a)"]
+}

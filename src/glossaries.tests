@@ -10,6 +10,8 @@ const english_texts = [
   "Minister of Bees means the member named in section 2. It includes a deputy. (ministre)",
   "swarm means:/(a) a group of:/(i) drones, or/(ii) workers. (essaim)",
   "2 queen colony means a colony, under this section, with two. (colonie double)",
+  "prescribed means/(a) fixed under section 1, or/(b) like paragraph (a). (Version anglaise seulement)",
+  "wax includes comb. (Version anglaise seulement)",
 ]
 
 const french_texts = [
@@ -19,15 +21,36 @@ const french_texts = [
   "ministre Le membre nommé à l’article 2. Son délégué aussi. (Minister of Bees)",
   "essaim/a) Groupe :/(i) de mâles,/(ii) d’ouvrières. (swarm)",
   "colonie double Colonie qui, selon le présent article, en a deux. (2 queen colony)",
+  "ministère Selon le cas :/a) celui de l’article 1;/b) un autre. (FRENCH VERSION ONLY)",
+  "miel Y est assimilé le miellat. (FRENCH VERSION ONLY)",
 ]
 
-const terms = ["bee", "bee yard", "hive", "Minister of Bees", "swarm", "2 queen colony"]
+const terms = [
+  "bee",
+  "bee yard",
+  "hive",
+  "Minister of Bees",
+  "swarm",
+  "2 queen colony",
+  "FRENCH VERSION ONLY",
+  "FRENCH VERSION ONLY",
+]
 
 const french_terms = [
-  "abeille", "abeille de rucher", "ruche", "ministre", "essaim", "colonie double",
+  "abeille",
+  "abeille de rucher",
+  "ruche",
+  "ministre",
+  "essaim",
+  "colonie double",
+  "Version anglaise seulement",
+  "Version anglaise seulement",
 ]
 
-const parts = ["", "(a) (b)", "", "", "(a) (a)(i) (a)(ii)", ""]
+const parts = ["", "(a) (b)", "", "", "(a) (a)(i) (a)(ii)", "", "(a) (b)", ""]
+
+// From here on, each version's definition is marked as its own.
+const first_marked = 6
 
 table Place      | above: Str                                        | holder: Str       | below: Str {
   section        | "1 A.\n2 Here,"                                   | "2"               | "Heading\n3 C."
@@ -61,8 +84,8 @@ fn write(choices: [Choice], place: Place, width: Int, is_french: Bool) -> Text {
   if is_french { text.replace("SCHEDULE", "ANNEXE") } else { text }
 }
 
-test "in any order, each definition has one row, and is missing exactly when a version lacks it" (
-  choices: [Choice; 6],
+test "in any order, each definition has one row, and is missing exactly when a version needs and lacks it" (
+  choices: [Choice; 8],
   place: Place,
   widths: (Width, Width),
   has_all: Bool,
@@ -73,17 +96,27 @@ test "in any order, each definition has one row, and is missing exactly when a v
   for at, it in chosen {
     if it.scope == :neither { continue }
 
-    term = if it.scope == :english { french_terms[at] } else { terms[at] }
-    for inner in [""] + parts[at].words().list() {
-      address = "{place.holder} \"{term}\"{inner}"
-      expected.push(address)
-      if it.scope == :english { missing.push("{address}: missing from the French") }
-      if it.scope == :french { missing.push("{address}: missing from the English") }
+    is_marked = at >= first_marked
+    var names: List<Text> = [if it.scope == :english { french_terms[at] } else { terms[at] }]
+    if is_marked and it.scope == :both { names.push(french_terms[at]) }
+    for term in names {
+      for inner in [""] + parts[at].words().list() {
+        address = "{place.holder} \"{term}\"{inner}"
+        expected.push(address)
+        if is_marked { continue }
+        if it.scope == :english { missing.push("{address}: missing from the French") }
+        if it.scope == :french { missing.push("{address}: missing from the English") }
+      }
     }
   }
 
   (english, french) = (write(chosen, place, widths.0, false), write(chosen, place, widths.1, true))
   found = samples.rows(english, french).map(it => it.address.written()).filter(it => it.has('"'))
-  expect found.sorted() == expected.sorted()
+
+  // Two with the same mark have the same name, so the later one is numbered.
+  expect Set.of(found).size == found.size
+  unnumbered =
+    found.map(it => it.replace("ONLY\"#2", "ONLY\"").replace("seulement\"#2", "seulement\""))
+  expect unnumbered.sorted() == expected.sorted()
   expect samples.problems(english, french).sorted() == missing.sorted()
 }

@@ -28,6 +28,7 @@ pub data Passage {
   starts: List<Start> = [],  // Where it may start, if it's a definition.
   term_keys: List<Text> = [],  // What it may be called in its own language, once it's been paired.
   repeats_term: Bool = false,
+  stands_alone: Bool = false,      // It's a definition that's marked for this version only.
   amends: Bool = false,            // It says that a quotation follows.
   starts_quotation: Bool = false,  // It's quoted, whatever its label.
 }

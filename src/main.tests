@@ -924,3 +924,73 @@ test "adding at different places is a difference, even if an \"and\" is moved" w
     expect run_command("--problems en fr") == CommandResult { exit_code: 1, stdout: outline }
   })
 }
+
+test "a definition that's marked for its own version needs no partner" with scenarios {
+  english = """
+    1 The following definitions apply in this Act.
+
+    drone means a pilotless aircraft. (drone)
+
+    prescribed means
+    (a) fixed by regulation; or
+    (b) fixed by order. (Version anglaise seulement)
+
+    2 Fees are due.
+    """
+  french = """
+    1 Les définitions qui suivent s’appliquent à la présente loi.
+
+    drone Aéronef sans pilote. (drone)
+
+    ministère Le ministère des Transports. (French version only)
+
+    2 Les droits sont dus.
+    """
+  with_bill(english, french, () => {
+    outline = """
+        Provision             English                               French
+        1                     1: The following definitions apply …  1: Les définitions qui suivent s’ap…
+         1 "drone"            3: drone means a pilotless aircraft…  3: drone Aéronef sans pilote. (dron…
+         1 "Version anglaise seulement"  5: prescribed means                   (not needed)
+          1 "Version anglaise seulement"(a)  6: fixed by regulation; or            (not needed)
+          1 "Version anglaise seulement"(b)  7: fixed by order. (Version anglais…  (not needed)
+         1 "French version only"  (not needed)                          5: ministère Le ministère des Trans…
+        2                     9: Fees are due.                      7: Les droits sont dus.
+
+      6 provisions in English, 4 in French. The versions agree.
+
+      """
+    expect run_command("en fr") == CommandResult { stdout: outline }
+  })
+}
+
+test "a marked definition's other faults are reported, and the other version's mark is a term"
+    with scenarios {
+  english = """
+    1 The following definitions apply in this Act.
+
+    drone means a pilotless aircraft. (drone)
+
+    prescribed means prescribed under section 9. (Version anglaise seulement)
+
+    zone means a place. (French version only)
+    """
+  french = """
+    1 Les définitions qui suivent s’appliquent à la présente loi.
+
+    drone Aéronef sans pilote. (drone)
+    """
+  with_bill(english, french, () => {
+    outline = """
+        Provision             English                               French
+      !  1 "Version anglaise seulement"  5: prescribed means prescribed unde…  (not needed)
+      !      the English "section 9" names 9, which that version doesn't have
+      !  1 "French version only"  7: zone means a place. (French vers…  (missing)
+      !      missing from the French
+
+      4 provisions in English, 2 in French. 2 problems found.
+
+      """
+    expect run_command("--problems en fr") == CommandResult { exit_code: 1, stdout: outline }
+  })
+}

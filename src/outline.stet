@@ -14,8 +14,8 @@ fn columns(mark: Str, address: Str, english: Str, french: Str) -> Text {
 }
 
 // The line number, and the first few words.
-fn excerpt(provision: Provision?) -> Text {
-  present = provision else return "(missing)"
+fn excerpt(provision: Provision?, is_missing: Bool) -> Text {
+  present = provision else return if is_missing { "(missing)" } else { "(not needed)" }
   text = printf.replace_control_chars("{present.line}: {present.text}".trim_end())
   unicode.truncate(text, version_width)
 }
@@ -64,8 +64,9 @@ fn reading(address: Address) -> Text {
 fn write_row(row: Row) -> Text {
   indent = " ".repeat(max(row.address.steps.size - 1, 0))
   mark = if row.problems.is_empty() { " " } else { "!" }
-  var text =
-    columns(mark, indent + row.address.written(), excerpt(row.english), excerpt(row.french))
+  english = excerpt(row.english, row.problems.has(:missing_from(:english)))
+  french = excerpt(row.french, row.problems.has(:missing_from(:french)))
+  var text = columns(mark, indent + row.address.written(), english, french)
   if not row.shared_targets.is_empty() {
     text.add("      {indent}both refer to {listed(row.shared_targets)}\n")
   }

@@ -26,6 +26,7 @@ pub type Link =
   | part
   | attached
   | means
+  | alone
   | location
   | amends
   | fragment
@@ -84,6 +85,12 @@ pub fn Table.longest(self, words: [Token], is_wanted: fn(Meaning) -> Bool) -> Ph
 pub fn Table.finds(self, text: Str, is_wanted: fn(Meaning) -> Bool) -> Bool {
   words = tokens.split(text)
   any at in 0..words.size { @longest(words[at..], is_wanted) is not none }
+}
+
+// Returns whether the whole of `text` is a phrase with that meaning.
+pub fn Table.matches(self, text: Str, link: Link) -> Bool {
+  words = tokens.split(text)
+  @longest(words, meaning => meaning == :link(link))?.keys.size == words.size
 }
 
 fn starts_with(words: [Token], keys: [Text]) -> Bool {

@@ -67,6 +67,14 @@ fn Trial.check_means(edit self, spellings: Str) {
   }
 }
 
+fn Trial.check_alone(edit self, spelling: Str) {
+  expect layout.split("1 Here,\nbee means x. ({spelling})", @table).passages[1].stands_alone
+  @tried.push(Phrase {
+    keys: tokens.split(spelling).map(token => token.key),
+    meaning: :link(:alone),
+  })
+}
+
 // Each list goes from the section inward.
 fn Trial.check_labeled(edit self, by_level: [Str]) {
   written = ["3", "(3)", "(i)", "(i)", "(I)", "(I)"]
@@ -187,6 +195,7 @@ test "each English phrase reaches what it says" {
     "* section 1 and by adding after section 3:\n9 Nine",
     "external 3",
   )
+  trial.check_alone("Version anglaise seulement")
   trial.check_means("means|includes|has|does not include")
   trial.check(:link(:attached), "to", "Schedule 1 * the Code", "external Schedule 1")
   trial.check_all_were_tried()
@@ -286,6 +295,7 @@ test "each French phrase reaches what it says" {
     "par adjonction du * :\nDroits\n(II.1) La présente subdivision",
     "2(2)(b)(ii)(B)(II.1)",
   )
+  trial.check_alone("French version only")
   trial.check_means("s’entend|désigne|signifie|comprend")
   trial.check(:link(:part), "partie|section", "article 2 de la * 3 de l’annexe", "Schedule item 2")
   trial.check_all_were_tried()

@@ -54,35 +54,33 @@ fn fit_in(version: Version, address: Address) -> Fit? {
   sequence.fit(previous, step.reading)
 }
 
-// A gap that the other version fills is left out, since it's reported as a missing provision.
+// A gap that the other version fills is left out, since it's reported as a missing provision. That
+// isn't so in a definition that needs no partner.
 fn is_misnumbered(address: Address, version: Version, other: Version) -> Bool {
   claim if version.positions.get(address) is some(at) {
-    if result {
-      not is_in_sequence(version, at)
-    } else {
-      is_in_sequence(version, at) or fills_gap(other, address)
-    }
+    result == not (is_in_sequence(version, at) or fills_gap(other, version, address))
   }
 
   match fit_in(version, address) else :in_sequence {
     :in_sequence => false
-    :after_gap => fit_in(other, address) != :in_sequence
+    :after_gap => fit_in(other, address) != :in_sequence or other.needs_no_partner(address)
     :out_of_order => true
   }
 }
 
 // Returns what's wrong with a provision in one version.
-fn Side.problems_at(self, position: Int?, other: Version) -> List<Problem> {
+fn Side.problems_at(self, address: Address, position: Int?, other: Version) -> List<Problem> {
   claim every language: Language {
-    result.has(:missing_from(language)) == (language == @language and position is none)
+    result.has(:missing_from(language))
+      == (language == @language and position is none and not other.needs_no_partner(address))
   }
 
   claim every problem in result { problem is not :references_differ(..) }
   claim if position is some(at) { reports_faults(result, self, at) }
-  claim if result.is_empty() { position is some(at) and passes(self, at, other) }
-  claim if position is some(at) and is_sound(self, at) and is_in_sequence(@version, at) {
-    result.is_empty()
-  }
+  claim result.is_empty()
+    == if position is some(at) { passes(self, at, other) } else { other.needs_no_partner(address) }
+
+  if position is none and other.needs_no_partner(address) { return [] }
 
   at = position else return [:missing_from(@language)]
   provision = @version.provisions[at]
@@ -175,8 +173,8 @@ fn review_pair(pair: Pair, previous: Pair?, english: Side, french: Side) -> Row 
     english: pair.english.map(at => english.version.provisions[at]),
     french: pair.french.map(at => french.version.provisions[at]),
     shared_targets: [],
-    problems: english.problems_at(pair.english, french.version)
-      + french.problems_at(pair.french, english.version),
+    problems: english.problems_at(pair.address, pair.english, french.version)
+      + french.problems_at(pair.address, pair.french, english.version),
   }
 
   if previous is some(above) and is_moved(pair, above) { row.problems.push(:moved(above.address)) }
@@ -211,12 +209,15 @@ pub fn review(english: Side, french: Side) -> List<Row> {
     invariant every i in 0..at { rows[i].address == pairs[i].address }
     invariant every row in rows { is_faithful(row, english, french) }
     invariant if previous is some(above) {
-      any i in 0..at { pairs[i] == above }
+      above.is_complete() and any i in 0..at { pairs[i] == above }
     }
 
     invariant if is_sound_bill(english, french) { has_no_problems(rows) }
+    invariant if has_no_problems(rows) { are_clean(pairs, at, english, french) }
     invariant if has_no_problems(rows) {
-      are_clean(pairs, at, english, french) and (at == 0 or previous == pairs[at - 1])
+      every i in 0..at {
+        if pairs[i].is_complete() { previous is some(above) and not is_moved(above, pairs[i]) }
+      }
     }
 
     prove if is_sound_bill(english, french) and previous is some(above) {
@@ -244,16 +245,64 @@ spec fn has_no_problems(rows: [Row]) -> Bool {
   every row in rows { row.problems.size == 0 }
 }
 
-// Both versions have the same provisions in the same order, and nothing is wrong with any of them.
+// Apart from those that need no partner, both versions have the same provisions in the same order.
+// Nothing is wrong with any provision of either.
 pub spec fn is_sound_bill(english: Side, french: Side) -> Bool {
-  english.version.provisions.size == french.version.provisions.size
+  is_sound_beside(english, french.version)
+    and is_sound_beside(french, english.version)
+    and keeps_order(english.version, french.version)
     and every at, provision in english.version.provisions {
-      french.version.provisions[at].address == provision.address
-        and is_in_sequence(english.version, at)
-        and is_sound(english, at)
-        and is_sound(french, at)
-        and reach_alike(english.cited_at(at), french.cited_at(at))
+      if french.version.positions.get(provision.address) is some(there) {
+        reach_alike(english.cited_at(at), french.cited_at(there))
+      }
     }
+}
+
+spec fn is_sound_beside(side: Side, other: Version) -> Bool {
+  every at, it in side.version.provisions {
+    (other.positions.has(it.address) or side.version.needs_no_partner(it.address))
+      and passes(side, at, other)
+  }
+}
+
+// The provisions that both have are in the same order.
+spec fn keeps_order(version: Version, other: Version) -> Bool {
+  every j, later in version.provisions {
+    every i in 0..j {
+      if other.positions.get(version.provisions[i].address) is some(first)
+          and other.positions.get(later.address) is some(second) {
+        first < second
+      }
+    }
+  }
+}
+
+spec fn passes(side: Side, at: Int, other: Version) -> Bool {
+  is_sound(side, at)
+    and (is_in_sequence(side.version, at)
+      or fills_gap(other, side.version, side.version.provisions[at].address))
+}
+
+// In a sound bill, this lets a list go on past a definition that only one version has.
+spec fn fills_gap(other: Version, version: Version, address: Address) -> Bool {
+  fit_in(version, address) == :after_gap
+    and other.positions.get(address) is some(at)
+    and is_in_sequence(other, at)
+    and not other.needs_no_partner(address)
+}
+
+// Only a mark lets the outlines of a sound bill differ, or lets one fill a gap in the other.
+pub proof fn unmarked_versions_are_alike(english: Side, french: Side) {
+  require is_sound_bill(english, french)
+  require every it in english.version.provisions { not it.stands_alone }
+  require every it in french.version.provisions { not it.stands_alone }
+  claim english.version.provisions.size == french.version.provisions.size
+  claim every at, provision in english.version.provisions {
+    french.version.provisions[at].address == provision.address
+      and is_in_sequence(english.version, at)
+  }
+
+  same_order_same_outline(english.version, french.version)
 }
 
 // The provision's label is settled and isn't a repeat, and each of its references can be followed.
@@ -300,8 +349,12 @@ spec fn is_faithful(row: Row, english: Side, french: Side) -> Bool {
     and shows(row, row.french, french)
     and every language: Language {
       row.problems.has(:missing_from(language))
-        == ((language == english.language and in_english is none)
-          or (language == french.language and in_french is none))
+        == ((language == english.language
+            and in_english is none
+            and not french.version.needs_no_partner(row.address))
+          or (language == french.language
+            and in_french is none
+            and not english.version.needs_no_partner(row.address)))
     }
     and row.problems.any(problem => problem is :references_differ(..))
       == (in_english is some(first)

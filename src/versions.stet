@@ -15,7 +15,8 @@ pub data Provision {
   text: Text,
   term_keys: List<Text> = [],  // What a definition may be called in its own language.
   repeats_term: Bool = false,
-  amends: Bool = false,  // It says that a quotation follows.
+  stands_alone: Bool = false,  // It's a definition that's marked for this version only.
+  amends: Bool = false,        // It says that a quotation follows.
 }
 
 // Quotations don't nest.
@@ -83,6 +84,7 @@ pub fn Version.new(source: Layout, preferred: Map<Address, Int> = Map()) -> Vers
       text: passage.text,
       term_keys: passage.term_keys,
       repeats_term: passage.repeats_term,
+      stands_alone: passage.stands_alone,
       amends: passage.amends,
     })
 
@@ -146,6 +148,20 @@ pub fn Version.respelled(self, address: Address) -> Address {
 
   other = address.go_to(schedules.in_other_style(address.steps[0].reading))
   if @positions.has(other) { other } else { address }
+}
+
+// Returns whether this version has a provision there that stands alone, or is a part of one that
+// does.
+pub fn Version.needs_no_partner(self, address: Address) -> Bool {
+  claim result
+    == (@positions.has(address) and any it in @provisions {
+      it.stands_alone and (it.address == address or is_inside(address, it.address))
+    })
+
+  @positions.has(address) and any size in 0..address.steps.size + 1 {
+    @positions.get(Address { steps: copy address.steps[..size] }) is some(at)
+      and @provisions[at].stands_alone
+  }
 }
 
 // Returns the label that comes before a provision's in the same list.

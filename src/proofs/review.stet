@@ -7,28 +7,25 @@ spec fn is_paired(pair: Pair, english: Side, french: Side) -> Bool {
     and (pair.english is not none or pair.french is not none)
 }
 
-spec fn fills_gap(other: Version, address: Address) -> Bool {
-  other.positions.get(address) is some(at) and is_in_sequence(other, at)
-}
-
-spec fn passes(side: Side, at: Int, other: Version) -> Bool {
-  is_sound(side, at)
-    and (is_in_sequence(side.version, at) or fills_gap(other, side.version.provisions[at].address))
-}
-
 spec fn is_clean(pair: Pair, english: Side, french: Side) -> Bool {
-  pair.english is some(first)
-    and pair.french is some(second)
-    and passes(english, first, french.version)
-    and passes(french, second, english.version)
-    and reach_alike(english.cited_at(first), french.cited_at(second))
+  match (pair.english, pair.french) {
+    (some(first), some(second)) => passes(english, first, french.version)
+      and passes(french, second, english.version)
+      and reach_alike(english.cited_at(first), french.cited_at(second))
+    (some(at), none) =>
+      passes(english, at, french.version) and english.version.needs_no_partner(pair.address)
+    (none, some(at)) =>
+      passes(french, at, english.version) and french.version.needs_no_partner(pair.address)
+    (none, none) => false
+  }
 }
 
-// The first `count` pairs are clean, and in the French order.
+// The first `count` pairs are clean, and the complete ones are in the French order.
 spec fn are_clean(pairs: [Pair], count: Int, english: Side, french: Side) -> Bool {
   count <= pairs.size and every j in 0..count {
-    is_clean(pairs[j], english, french)
-      and every i in 0..j { (pairs[i].french else 0) <= (pairs[j].french else 0) }
+    is_clean(pairs[j], english, french) and every i in 0..j {
+      not (pairs[i].is_complete() and is_moved(pairs[j], pairs[i]))
+    }
   }
 }
 
@@ -42,12 +39,10 @@ proof fn clean_pairs_make_a_sound_bill(pairs: [Pair], english: Side, french: Sid
   }
 
   claim is_sound_bill(english, french)
-
-  same_order_same_outline(english.version, french.version)
 }
 
 // `other` has all of the version's provisions, in the same order.
-spec fn keeps_order(version: Version, other: Version) -> Bool {
+spec fn is_contained(version: Version, other: Version) -> Bool {
   every j, later in version.provisions {
     other.positions.get(later.address) is some(at) and every i in 0..j {
       (other.positions.get(version.provisions[i].address) else 0) < at
@@ -56,7 +51,7 @@ spec fn keeps_order(version: Version, other: Version) -> Bool {
 }
 
 proof fn same_order_same_outline(first: Version, second: Version) {
-  require keeps_order(first, second), keeps_order(second, first)
+  require is_contained(first, second), is_contained(second, first)
   claim first.provisions.size == second.provisions.size
   claim every at, provision in first.provisions {
     second.provisions[at].address == provision.address
@@ -68,7 +63,7 @@ proof fn same_order_same_outline(first: Version, second: Version) {
 }
 
 proof fn comes_no_sooner(version: Version, other: Version, at: Int) {
-  require keeps_order(version, other), 0 <= at < version.provisions.size
+  require is_contained(version, other), 0 <= at < version.provisions.size
   decreases at
   claim other.positions.get(version.provisions[at].address) is some(there) and there >= at
 
