@@ -104,6 +104,7 @@ Definitions:
   version only)", needs no partner. Those have to be all the words in the brackets, in any case. It and its
   paragraphs show "(not needed)" where the other version lacks them, and their other faults are still
   reported. In the other version, those words are an ordinary term.
+- If such a one comes first, the opening words run to the first blank line, or else to their first break.
 - Words or paragraphs after the last definition belong to the provision that holds it.
 - A reference has to name the very section or subsection that holds the definition, or it's broken.
 - "that section" in a definition may go back to the opening words, but never to another definition.

@@ -3,7 +3,13 @@
 part of layout
 
 // A line where a definition may start, and its offset in the definition's text.
-pub data Start { line: Int, indent: Int, offset: Int, likely_keys: List<Text> = [] }
+pub data Start {
+  line: Int,
+  indent: Int,
+  offset: Int,
+  follows_blank: Bool,
+  likely_keys: List<Text> = [],
+}
 
 type Draft {
   position: Int,   // Where its passage would go.
@@ -48,6 +54,7 @@ fn Splitter.add_to_draft(edit self, line: Line) {
       line: line.number,
       indent: line.indent,
       offset: draft.text.size - line.text.size,
+      follows_blank: @follows_blank,
     })
   }
 }

@@ -200,8 +200,7 @@ fn Names.give_to_unpaired(edit self, list: [Definition], naming: Naming, edit so
 fn settle_terms(list: [Definition], edit source: Layout, is_english: Bool) {
   var defined = Set<Text>()
   for it in list.sorted_by(it => it.partner is none) {
-    if it.found is some(found) { source.move_start(it.position, found.start) }
-
+    source.move_start(it.position, it.found?.start else lone_start(source.passages[it.position]))
     edit passage = source.passages[it.position]
     passage.term_keys = match it.found {
       some(found) => [own_key(found.keys, is_english)]
@@ -210,4 +209,12 @@ fn settle_terms(list: [Definition], edit source: Layout, is_english: Bool) {
 
     passage.repeats_term = not defined.add(passage.term_keys[0])
   }
+}
+
+// No partner can show where a marked definition starts, and words that it wrongly took from the
+// opening wouldn't be compared. So it goes by the first blank line.
+fn lone_start(passage: Passage) -> Int {
+  if not passage.stands_alone { return 0 }
+
+  passage.starts.find_where(it => it.follows_blank) else 0
 }

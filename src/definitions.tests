@@ -171,3 +171,12 @@ test "a gap is reported if what would fill it isn't called missing" {
     "mention\na) x;\nb) y;\nc) z. *",
   ) == ["1 \"French version only\"(c): out of sequence in the English: it comes after (a)"]
 }
+
+test "long opening words keep their references, even if a marked definition comes first" {
+  (marked, paired) = ("ant means x. (Version anglaise seulement)", "bee means y. (abeille)")
+  (first, second) = each((marked, paired), (paired, marked))
+  english = "1 In this section,\nand in section 2,\n\n{first}\n\n{second}\n2 B."
+  french = "1 Aux articles 1 et 2 :\n\nabeille Y. (bee)\n2 B."
+  expect samples.problems(english, french) == []
+  expect samples.problems(english, french.replace(" et 2", "")).size == 1
+}
