@@ -994,3 +994,14 @@ test "a marked definition's other faults are reported, and the other version's m
     expect run_command("--problems en fr") == CommandResult { exit_code: 1, stdout: outline }
   })
 }
+
+test "\"by adding\" alone opens a quotation only once it's in the table" with scenarios {
+  english = "1 The Act is amended\n(a) by adding the following:\n(g) a pilot."
+  french = "1 La même loi est modifiée :\na) par adjonction de ce qui suit :\ng) le pilote."
+  with_bill(english, french, () => {
+    expect run_command("-p en fr").exit_code == 1
+    write_file("words", "{phrases.english}amends: by adding\n")
+    expect run_command("-p en fr --english-phrases words")
+      == CommandResult { stdout: "3 provisions in English, 3 in French. The versions agree.\n" }
+  })
+}

@@ -195,6 +195,9 @@ const scraps = [
   "items 1 to 2 of that Schedule",
   "the definition “",
   "DIVISION 1",
+  "4 The schedule is amended by adding:",
+  "“and” at the end of",
+  "wax means x. (Version anglaise seulement)",
 ]
 
 test "a jumble of lines loses no provision, and its quotations never reach the bill" (

@@ -71,3 +71,21 @@ write_amendments mot word 'par adjonction' ANNEXE 'La définition de mot %d à l
 test "$(grep -c 'both refer to 1 "word' out)" = 10000
 test "$(grep -c ' quoted (d)' out)" = 10000
 test "$(tail -n 1 out)" = '70,002 provisions in English, 70,002 in French. The versions agree.'
+
+# 10,000 marked definitions in each version, 10,000 names for a schedule, and 10,000 added paragraphs.
+write_formulas() {
+  awk -v mark="$1" -v schedule="$2" -v name="$3" -v list="$4" 'BEGIN {
+    print "1 X:"
+    for (n = 1; n <= 10000; n++) printf "word %d X\n(a) x. (%s)\n", n, mark
+    for (n = 2; n <= 20000; n += 2) printf "%d %s:\n\n%s\n\n%d %s:\n(b) x.\n", n, schedule, name, n + 1, list
+  }'
+}
+
+write_formulas 'Version anglaise seulement' 'The schedule is amended by adding' 'Agency under section 1' \
+  'Strike out “and” at the end of paragraph (a) and by adding' > en3
+write_formulas 'French version only' 'L’annexe est modifiée par adjonction' 'Agence visée à l’article 1' \
+  'X par adjonction' > fr3
+"$PROGRAM" en3 fr3 > out
+test "$(grep -c '(not needed)' out)" = 40000
+test "$(grep -c 'both refer to external Schedule, external 1$' out)" = 10000
+test "$(tail -n 1 out)" = '50,001 provisions in English, 50,001 in French. The versions agree.'
