@@ -56,8 +56,8 @@ The reference phrases in [phrases/](phrases/english.txt) are built in. To change
 and pass it with `--english-phrases FILE` or `--french-phrases FILE`. With `from` and `to` in the
 table, "from section 1 to section 3" reaches what "sections 1 to 3" does.
 
-A table may leave out any meaning, so an older one still loads. It then finds no quotations or schedules,
-and no references to definitions.
+A table may leave out any meaning, so an older one still loads. It then does without what that meaning is
+for: with no `amends` it finds no quotations, and with no `alone` every definition needs a partner.
 
 Three kinds of provision have their own numbering. [NOTES.md](NOTES.md) has the finer rules.
 
@@ -70,12 +70,24 @@ Three kinds of provision have their own numbering. [NOTES.md](NOTES.md) has the 
 They're reached by "paragraph (b) of the definition aircraft in section 2", "Schedules 1 to 3", "the
 schedule" and "item 2 of Schedule 1". Definitions pair by their terms, and are shown in the English order.
 
+An English definition that ends with "(Version anglaise seulement)", or a French one that ends with "(French
+version only)", needs no partner. It and its paragraphs show "(not needed)" in place of "(missing)".
+
+A quotation may be only words, such as a heading or a name for another Act's schedule. They belong to the
+opening provision, so their references are external. In that provision, the mention in "“and” at the end of
+paragraph (a)" doesn't count, and nor does one after “or”, since French lists have no such word to move.
+
 Where the text can't settle a boundary:
 - **Opening words** end at the first line that ends with a period, comma, colon, semicolon or long dash, or
   that has a blank line or a quotation mark after it. If the first definition only pairs from a later such
-  break, they end there. With no break, the definitions are just the provision's words.
+  break, they end there. With no break, the definitions are just the provision's words. If the first needs
+  no partner, put a blank line above it. Otherwise any opening words past the first break are read as part of
+  it, and aren't compared.
 - **An entry with no bracketed term,** such as "drone [Repealed]", isn't a definition. Between two
-  definitions it's read as the start of the second, which then has no partner.
+  definitions it's read as the start of the second, which then has no partner. If the second needs none,
+  the entry passes with it.
+- **Quoted words end at a blank line.** If a quoted heading has one inside it, the rest is the heading of the
+  bill's next provision.
 - **A tie goes to the bill.** If section 1 quotes sections 1 and 2 and nothing follows, 2 is the bill's. But
   if it quotes a section 2 and the bill skips its own, the bill's section 3 is read as quoted.
 - **Quotations don't nest,** so a quotation within one is more of the same, and may be out of sequence. A
@@ -111,6 +123,8 @@ Where the text can't settle a boundary:
 | "the definition drone doesn't apply in section 5" | All up to "in" is the term, so it's broken. | Put the term in quotation marks. |
 | "the schedule" for a timetable | It's a reference, unless "of" follows. | "the schedule of flights" |
 | "and by adding:" in a calculation | It may open a quotation. | "and then adding:" |
+| "(a) by adding the following:" | "by adding" alone opens no quotation, since calculations say it too. Its French, "par adjonction", does. | Add the line `amends: by adding` to a copy of the English table, and pass that with `--english-phrases`. |
+| An amendment that the versions word as different operations, such as adding after (b) and replacing (c) | Its references are reported as different. | Use the same operation in both, or check it by eye. |
 | "this item" or a bare "item 2" | It isn't a reference, though the French "article" is. | "item 2 of this Schedule" |
 | "subparagraph (b)(i) or (c)" | The (c) is a numeral, and so is (d), (l) or (m). | "subparagraph (b)(i) or paragraph (c)" |
 
@@ -122,10 +136,10 @@ and its definitions have been paired. They cover runs that finish. The rules are
 |-|-|-|
 | 1 | The labels are read in a way that has the fewest faults, by the weights in NOTES.md. A label is ambiguous exactly when an equally good way reads it at another level, and it's then reported with two readings. | Which readings a label can have, and the outer labels of the two addresses that are shown. That the second is itself one of the best readings, and that the first follows the other version. |
 | 2 | A provision is paired with the one at the same address, whatever else either version has. | That inserting a provision leaves the others' addresses alone. |
-| 3 | Each label becomes a provision. Each provision of either version has one row, which holds both versions of it, and calls it missing from a version exactly when it isn't there. | Printing the rows, and where a row with no partner goes. |
+| 3 | Each label becomes a provision. Each provision of either version has one row, which holds both versions of it, and calls it missing from a version exactly when it isn't there, unless it's marked for its own version only or is a part of one that is. | Which definitions are marked, printing the rows, and where a row with no partner goes. |
 | 4 | Two paired provisions' references are said to differ exactly when one reaches something that the other doesn't. A provision with no words of its own counts the same as all of its parts, however deep. So references that pass never reach a provision's words in only one language. | Finding the mentions, the address that each one names, and that each is credited to its own provision. |
 | 5 | Given its two ends, a range reaches every provision from the first to the end of the last, apart from those that the last is only a part of, and nothing else. A backward range, or a provision that isn't there, is marked as broken. | Reading its ends from the text, applying a container such as "of sections 3 to 5", and ranges in other Acts. |
-| 6 | The versions agree exactly when they have the same provisions in the same order, no label is ambiguous, repeated or out of sequence (decimals may skip), and no reference that was found is broken or differs. A check exits with 0 only then. | All of the above. Also the printed verdict, and which row a fault in order or numbering is reported on. |
+| 6 | The versions agree exactly when they have the same provisions in the same order, no label is ambiguous, repeated or out of sequence (decimals may skip), and no reference that was found is broken or differs. A marked definition and its parts may be absent from the other version. In a bill that has one, a label may follow a gap if the other version has it in sequence. A check exits with 0 only then. | All of the above. Also that such a gap is only where a marked definition interrupts a list, the printed verdict, and which row a fault in order or numbering is reported on. |
 | 7 | Of two ways to take a pair of files as English and French, at most one looks swapped. | That the command compares the right two, how their references are counted, and that it refuses any at all. |
 | 8 | Given its two ends, a line's range that isn't refused stands for them and each label without a decimal between them, for nothing else, and for at most 1,000 provisions. | Finding such a line, settling its level, which ranges are refused, and that the outline is the same as with a line for each. |
 | 10 | A reference in a quoted provision reaches only provisions of the same quotation, or external ones. A reference in the provision that opens it reaches only external ones. | Which provisions and words are quoted, and that a reference does reach the quoted provision that it names. |
@@ -134,7 +148,10 @@ and its definitions have been paired. They cover runs that finish. The rules are
 Dividing the text into provisions, finding where quotations end, pairing and sorting definitions (rule 9),
 and everything in that last column. Besides written cases:
 - Definitions are written in random orders, places and widths, with some left out of either version. Each
-  has to have one row, and be missing exactly where it was left out.
+  has to have one row, and be missing exactly where it was left out, unless it's marked.
+- Bills are built from the usual amending formulas, and only what they quote may be read as quoted. Quoted
+  words of any shape have to stay with their opening provision, and never reach the bill. A mention has to
+  count unless it's only where an "and" or an "or" is moved.
 - The ends of quotations are compared with a model that tries every way to divide nine labels.
 - Jumbles of all kinds of line have to give a row for each provision that was found.
 - The nesting is compared with a model that has its own weights and tries every reading.
@@ -150,7 +167,7 @@ and everything in that last column. Besides written cases:
 - Bills with random faults go through the whole command, with and without `--problems`, to check the
   outline's rows, problems and counts, and the exit code.
 - A bill of 90,000 provisions goes through the built program, in a few seconds. So does one with 10,000
-  each of definitions, quotations and items.
+  each of definitions, quotations and items, and one with as many marked definitions and names for a schedule.
 
 ## What's checked at run time
 That no two provisions of a version get the same address, and that the search for the nesting finds

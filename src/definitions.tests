@@ -180,3 +180,11 @@ test "long opening words keep their references, even if a marked definition come
   expect samples.problems(english, french) == []
   expect samples.problems(english, french.replace(" et 2", "")).size == 1
 }
+
+test "a list may go on past a marked definition, but not skip a label there" {
+  english = "(a) a.\nbee means x. *\nLABEL b."
+  expect problems_of_marked(english.replace("LABEL", "(b)"), "a) a.\nb) b.") == []
+  expect problems_of_marked(english.replace("LABEL", "(c)"), "a) a.\nb) b.\nc) c.")
+    == ["1(b): missing from the English"]
+  expect problems_of_marked(english.replace("LABEL", "(c)"), "a) a.\nc) c.").size == 2
+}
