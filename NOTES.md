@@ -1,7 +1,11 @@
 # Notes
 
 ## Open questions
-None.
+1. In a quotation for the French version, should a definition that ends with "(French version only)" be
+   called missing if one file lacks it? Both files ought to quote it, but rule 3 excuses a marked definition.
+   For now it's "(not needed)" in either file, and likewise for the English.
+2. Is "Section 5 of the French version of this Act" the bill's even in a provision that opens a quotation?
+   For now it's external there, as "Section 5 of this Act" is. In the quotation itself, rule 10 decides.
 
 ## Rules that must always hold
 1. A label that could be a letter or a Roman numeral is settled by its neighbors, or else I'm shown
@@ -19,6 +23,8 @@ None.
 9. Reordering the distinct definitions of a provision, in either version, never changes what's paired
    or whether the versions agree.
 10. A reference in a quotation, even one that's only words, never reaches one of the bill's own provisions.
+11. A reference in a quotation for one version is found in both files, whichever language the file is in.
+12. A bill that never names a version gets the same answer as with tables that have no phrases for one.
 
 ## Other rules
 Labels:
@@ -91,6 +97,8 @@ References:
 - A reference into another Act, or its schedules or definitions, is external. Its labels are compared,
   but its title and term aren't, it isn't looked up, and a range is compared by its ends. "paragraph
   (a) of sections 7 to 9" is the range from 7(a) to 9(a).
+- "French version of" and "English version of" are passed over in a reference. So "section 5 of the French
+  version of the Act" is external, and "section 5 of the French version of this Act" is the bill's.
 - In "section 3 or section 7 of the Code", both are external. So are two schedules, or two items.
 - To see whether the files are swapped, a list or a range counts as one reference, even if it's
   external or broken. A heading line such as "DIVISION 1" or "Section 1 — Droits" doesn't count.
@@ -128,6 +136,19 @@ Quotations:
 - In the opening provision, a mention doesn't count if it comes straight after “and” or “or” in quotation
   marks and then "at the end of". The marks may be straight or curly, double or single, and the mention may
   start with "the". A later "that paragraph" still goes back to it, and counts.
+
+Quotations for one version:
+- If the opening provision names just one version before its colon, the quotation is read with that language's
+  phrases. Each file goes by its own opening provision, and not by that provision's heading or parent.
+- Whatever stays with the opening provision after its colon is read that way too, even past a blank line. Its
+  parent's closing words, the next provision's heading and a schedule's heading are in the file's language.
+- A quoted provision that names a version changes nothing, since quotations don't nest.
+- Definitions there pair if they end with the same bracketed term, which names the row. If several do, those
+  that start with the same term pair first. They pair in the usual way if only one file names a version,
+  and that's its own.
+- The first of them starts where the other file's copy shows that it does, or else as a marked one would.
+- Two of them are a repeated label if they start with the same term. Where capitals leave the end of that term
+  in doubt, as in "agent de la Couronne Personne qui", they need the same bracketed term too.
 
 Schedules:
 - The heading is in capitals. Schedule II and Schedule 2 of this bill are the same, and it's shown as the
