@@ -102,3 +102,7 @@ fragment: heading | headings | title | portion
 # What comes before a mention that doesn't count in such a provision, since French lists have no such
 # word to move. Curly quotation marks are the same as straight ones.
 conjunction: "and" at the end of | "or" at the end of | 'and' at the end of | 'or' at the end of
+
+# What names one version of an Act, as in "section 5 of the French version of the Act".
+english: English version
+french: French version

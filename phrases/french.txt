@@ -70,3 +70,6 @@ alone: French version only
 amends: remplacé par ce qui suit | remplacée par ce qui suit | par adjonction
 amends: remplacés par ce qui suit | remplacées par ce qui suit
 fragment: intertitre | intertitres | titre | passage
+
+english: version anglaise
+french: version française

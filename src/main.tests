@@ -1005,3 +1005,35 @@ test "\"by adding\" alone opens a quotation only once it's in the table" with sc
       == CommandResult { stdout: "3 provisions in English, 3 in French. The versions agree.\n" }
   })
 }
+
+test "one version of another Act is external, and one of this Act is the bill's" with scenarios {
+  english = """
+    1 Section 5 of the French version of the Act is repealed.
+
+    2 Subsection 1(2) of the English version of the Aeronautics Act is repealed.
+
+    3 Section 1 of the French version of this Act comes into force in 2030.
+    """
+  french = """
+    1 L’article 5 de la version française de la même loi est abrogé.
+
+    2 Le paragraphe 1(2) de la version anglaise de la Loi sur l’aéronautique est abrogé.
+
+    3 L’article 1 de la version française de la présente loi entre en vigueur en 2030.
+    """
+  with_bill(english, french, () => {
+    outline = """
+        Provision             English                               French
+        1                     1: Section 5 of the French version …  1: L’article 5 de la version frança…
+            both refer to external 5
+        2                     3: Subsection 1(2) of the English v…  3: Le paragraphe 1(2) de la version…
+            both refer to external 1(2)
+        3                     5: Section 1 of the French version …  5: L’article 1 de la version frança…
+            both refer to 1
+
+      3 provisions in English, 3 in French. The versions agree.
+
+      """
+    expect run_command("en fr") == CommandResult { stdout: outline }
+  })
+}

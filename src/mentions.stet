@@ -28,10 +28,24 @@ type Gap = conjunction | comma | other
 
 // Returns them in the order in which they start.
 pub fn find(text: Str, table: Table) -> List<Mention> {
-  (words, asides) = split_asides(tokens.split(text))
+  (words, asides) = split_asides(without_versions(tokens.split(text), table))
   var mentions = find_in(words, table) + asides.flat_map(aside => find_in(aside, table))
   mentions.sort_by(mention => mention.start)
   mentions
+}
+
+// Both versions of an Act have the same provisions, so "of the French version of the Act" is read
+// as "of the Act".
+fn without_versions(take words: List<Token>, table: Table) -> List<Token> {
+  for at in reverse 0..words.size {
+    var reader = Reader { words, table, at }
+    if (reader.eat(:english) or reader.eat(:french)) and reader.eat(:of) {
+      end = reader.at
+      words.remove_range(at, end)
+    }
+  }
+
+  words
 }
 
 // Words in brackets after a label are an aside, as in "section 1 (fees) or 2". This returns the

@@ -31,6 +31,8 @@ pub type Link =
   | amends
   | fragment
   | conjunction
+  | english
+  | french
 
 pub type Meaning = labeled(Level) | relative(Relation, Level) | link(Link)
 

@@ -195,6 +195,8 @@ test "each English phrase reaches what it says" {
     "* section 1 and by adding after section 3:\n9 Nine",
     "external 3",
   )
+  trial.check(:link(:english), "English version", "section 1 of the * of the Act", "external 1")
+  trial.check(:link(:french), "French version", "section 1 of the * of the Act", "external 1")
   trial.check_alone("Version anglaise seulement")
   trial.check_means("means|includes|has|does not include")
   trial.check(:link(:attached), "to", "Schedule 1 * the Code", "external Schedule 1")
@@ -295,6 +297,8 @@ test "each French phrase reaches what it says" {
     "par adjonction du * :\nDroits\n(II.1) La présente subdivision",
     "2(2)(b)(ii)(B)(II.1)",
   )
+  trial.check(:link(:english), "version anglaise", "l’article 1 de la * du Code", "external 1")
+  trial.check(:link(:french), "version française", "l’article 1 de la * du Code", "external 1")
   trial.check_alone("French version only")
   trial.check_means("s’entend|désigne|signifie|comprend")
   trial.check(:link(:part), "partie|section", "article 2 de la * 3 de l’annexe", "Schedule item 2")
