@@ -1,6 +1,5 @@
 // Writes bills from the usual amending formulas, and checks that they're read as they were built.
 import ./drafts
-import ./phrases
 import ./references
 import ./samples
 import ./versions { Version }
@@ -195,7 +194,7 @@ test "a mention counts unless it's only where a quoting amendment moves a conjun
   expected.push(if finish == :after_that { "that paragraph" } else { "paragraph (g)" })
   above = if is_quoted { "1 It is replaced by the following:" } else { "1 A." }
   source = samples.english("{above}\n{drafts.wrapped("2", "{words} {finish.words}", 0, width)}")
-  found = references.resolve_all(Version.new(source), phrases.parse(phrases.english))[2]
+  found = references.resolve_all(Version.new(source), samples.tables, :english)[2]
   expect found.map(it => it.wording) == expected
   if opens_quotation and finish == :after_that {
     expect found[found.size - 1].targets.map(it => it.written()) == ["external ({edits[2].2.name})"]

@@ -2,17 +2,15 @@
 // swapped.
 import ./layout { Layout }
 import ./mentions
-import ./phrases { Table }
+import ./phrases { Language, Table, Tables }
 import ./review { Side }
 import ./versions
-
-pub data Tables { english: Table, french: Table }
 
 pub data Bill { english: Layout, french: Layout }
 
 pub fn Bill.sides(self, tables: Tables) -> (Side, Side) {
   (english, french) = versions.read_both(@english, @french)
-  (Side.new(:english, english, tables.english), Side.new(:french, french, tables.french))
+  (Side.new(:english, english, tables), Side.new(:french, french, tables))
 }
 
 // `exchanged` is the same two files, each divided as if it were in the other's language.
@@ -20,8 +18,8 @@ pub fn looks_swapped(given: (Side, Side), exchanged: Bill, tables: Tables) -> Bo
   found = count_references(given)
 
   // Each reference is a mention, and counting those spares nearly every bill a second nesting.
-  at_most = count_mentions(exchanged.english, tables.english)
-    + count_mentions(exchanged.french, tables.french)
+  at_most = most_references(exchanged.english, tables, :english)
+    + most_references(exchanged.french, tables, :french)
   at_most > found and count_references(exchanged.sides(tables)) > found
 }
 
@@ -36,6 +34,13 @@ fn count_references(sides: (Side, Side)) -> Int { count_in(sides.0) + count_in(s
 // The English heading "DIVISION 1" reads as a French reference, and "SECTION 1" as an English one.
 fn count_in(side: Side) -> Int {
   side.references.sum(it => it.size) - side.version.numbered_headings
+}
+
+// A quotation for one version may be read with either table.
+fn most_references(source: Layout, tables: Tables, own: Language) -> Int {
+  Language.all
+    .filter(language => language == own or source.quotes_in(language))
+    .sum(language => count_mentions(source, tables.of(language)))
 }
 
 fn count_mentions(source: Layout, table: Table) -> Int {

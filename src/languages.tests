@@ -1,5 +1,7 @@
 // Tries bills that name one language's version of an Act.
+import ./references
 import ./samples
+import ./versions { Version }
 
 // A * stands where a version may be named.
 table Wording  | english: Str                                  | french: Str                                         | reached: Str {
@@ -29,4 +31,73 @@ test "a reference reaches the same provisions whether or not it names a version"
   french = "1 A :\na) a.\n2 Voir {wording.french.replace("*", in_french)}.\nANNEXE\n1 B."
   expect samples.problems(english, french) == []
   expect samples.shared(english, french) == ["2: {wording.reached}"]
+}
+
+// A * stands for the words that open a quotation for the French version. It's the same in both
+// files, and only the bill's "under section" is translated.
+fn both_files(bill: Str) -> (Text, Text) {
+  english = bill.replace("*", "The French version of the heading is replaced by the following:")
+  french = bill
+    .replace("*", "L’intertitre de la version française est remplacé par ce qui suit :")
+    .replace("under section", "selon l’article")
+    .replace("SCHEDULE", "ANNEXE")
+  (english, french)
+}
+
+// Returns what both files reach, in a bill that has no problems.
+fn reached(bill: Str) -> Text {
+  (english, french) = both_files(bill)
+  expect samples.problems(english, french) == []
+  samples.shared(english, french).join("|").replace(" quoted ", ">")
+}
+
+test "all of a quotation is read in its version's language, and nothing around it is" {
+  (bill, expected) = each(
+    ("1 Due under section 7. *\nVoir l’article 8", "1: external 7, external 8"),
+    ("1 Due,\n\nunder section 7. *\nVoir l’article 8", "1: external 7, external 8"),
+    ("Fees under section 7\n1 *\nVoir l’article 8", "1: external 7, external 8"),
+    ("1 *\nVoir l’article 7;\n\net l’article 8.", "1: external 7, external 8"),
+    ("1 *\nVoir l’article 8\n\nFees under section 1\n2 B.", "1: external 8|2: 1"),
+    ("1 A:\n(a) *\nl’article 8,\n\nunder section 1.", "1: 1|1(a): external 8"),
+    ("1 *\nVoir l’article 8\n9 A.\n\nFees under section 1\n2 B.", "1>9: external 8|2: 1"),
+    ("1 *\n9 Si :\na) a,\n\nvoir l’article 8.\n2 Due under section 1.", "1>9: external 8|2: 1"),
+    ("1 *\n(c) l’article 8;\n\nFees under section 1\n2 B.", "1>(c): external 8|2: 1"),
+    ("1 *\n9 Voir l’article 8.\nSCHEDULE\n(under section 1)", "1>9: external 8|Schedule: 1"),
+    ("1 *\n9 Voir l’article 1 de la version française de la présente loi.", "1>9: external 1"),
+    ("1 *\n9 See section 8.\n2 A, under section 1.", "2: 1"),
+  )
+  expect reached(bill) == expected
+}
+
+// Returns what's found in an English file's last provision, which has a mention in each language.
+fn found_after(opening: Str) -> Text {
+  version = Version.new(samples.english("{opening}\n9 See section 7, l’article 8."))
+  found = references.resolve_all(version, samples.tables, :english)
+  found[found.size - 1].map(it => it.wording).join("|")
+}
+
+test "only an opening provision that names just one version, before its colon, sets the language" {
+  (opening, expected) = each(
+    ("1 The French\nversion *", "article 8"),
+    ("1 The FRENCH VERSION, and the French version of it, *", "article 8"),
+    ("1 The English version *", "section 7"),
+    ("1 The English version and the French version *", "section 7"),
+    ("1 The English and French versions *", "section 7"),
+    ("1 La version française *", "section 7"),
+    ("French version\n1 It *", "section 7"),
+    ("1 It *\nFrench version.\n(2) A.", "section 7"),
+    ("1 The French version is amended:\n(a) It *", "section 7"),
+    ("1 It *\n8 The French version *", "section 7"),
+    ("1 The French version *\n8 La version anglaise est remplacée par ce qui suit :", "article 8"),
+    ("1 The French version *\n8 A.\n2 It *", "section 7"),
+  )
+  expect found_after(opening.replace("*", "is replaced by the following:")) == expected
+}
+
+test "each file goes by its own opening provision" {
+  (english, french) = both_files("1 *\n9 Voir l’article 8.")
+  expect samples.problems(english.replace("French version", "text"), french)
+    == ["1 quoted 9: references differ\n  only the French reaches external 8, by \"article 8\""]
+  expect samples.problems(english, french.replace("française", "anglaise"))
+    == ["1 quoted 9: references differ\n  only the English reaches external 8, by \"article 8\""]
 }

@@ -8,7 +8,7 @@ import ./groups { Group, RangeFault }
 import ./labels { Label, Level, Reading, Term }
 import ./mentions
 import ./nesting { Entry, Lead, Placement }
-import ./phrases { Meaning, Table }
+import ./phrases { Language, Meaning, Table }
 import ./quotations
 import ./schedules
 import ./sequence
@@ -28,9 +28,10 @@ pub data Passage {
   starts: List<Start> = [],  // Where it may start, if it's a definition.
   term_keys: List<Text> = [],  // What it may be called in its own language, once it's been paired.
   repeats_term: Bool = false,
-  stands_alone: Bool = false,      // It's a definition that's marked for this version only.
-  amends: Bool = false,            // It says that a quotation follows.
-  starts_quotation: Bool = false,  // It's quoted, whatever its label.
+  stands_alone: Bool = false,         // It's a definition that's marked for this version only.
+  amends: Bool = false,               // It says that a quotation follows.
+  amended_version: Language? = none,  // The one version that it names before that.
+  starts_quotation: Bool = false,     // It's quoted, whatever its label.
 }
 
 // Words that finish a sentence after its list, as "is guilty of an offence" often does in English.
@@ -80,6 +81,11 @@ pub data Layout {
 }
 
 pub fn Layout.has_only_labels(self) -> Bool { @passages.all(it => labels.levels.has(it.level())) }
+
+// Returns whether an amendment names only that language's version.
+pub fn Layout.quotes_in(self, language: Language) -> Bool {
+  @passages.any(it => it.amended_version == language)
+}
 
 // The text has single spaces between its words.
 type Line { text: Text, number: Int, indent: Int }
@@ -271,8 +277,11 @@ fn Splitter.end_amendment(edit self, line: Str) -> Bool {
   }
 
   passage.amends = @table.finds(passage.all_words(), it => it == :link(:amends))
-  if passage.amends { @draft = none }
-  passage.amends
+  if not passage.amends { return false }
+
+  passage.amended_version = @table.only_version(passage.all_words())
+  @draft = none
+  true
 }
 
 // An amendment to a heading or a schedule may quote words with no label or punctuation.

@@ -5,10 +5,10 @@
 import cli
 import io
 import system
-import ./bills { Bill, Tables }
+import ./bills { Bill }
 import ./layout { Layout }
 import ./outline
-import ./phrases { Table }
+import ./phrases { Table, Tables }
 import ./review { Side }
 
 // Checks that the English and French versions of a bill have the same provisions and references.

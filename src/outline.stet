@@ -2,8 +2,9 @@
 import printf
 import unicode
 import ./addresses { Address }
+import ./phrases { Language }
 import ./references { Flaw, Reference, Target }
-import ./review { Language, Problem, Row }
+import ./review { Problem, Row }
 import ./versions { Provision }
 
 const address_width = 20

@@ -5,6 +5,11 @@ import ./tokens { Token }
 pub const english: Str = embed "../phrases/english.txt"
 pub const french: Str = embed "../phrases/french.txt"
 
+pub table Language | title: Str {
+  english          | "English"
+  french           | "French"
+}
+
 pub type Relation = this | that | previous | next
 
 // The small words that hold a reference together.
@@ -39,6 +44,12 @@ pub type Meaning = labeled(Level) | relative(Relation, Level) | link(Link)
 pub data Phrase { keys: List<Text>, meaning: Meaning }
 
 pub type Table { by_first_key: Map<Text, List<Phrase>> }
+
+pub data Tables { english: Table, french: Table }
+
+pub fn Tables.of(self, language: Language) -> read Table {
+  if language == :english { @english } else { @french }
+}
 
 pub data BadLine { number: Int, reason: Text }
 
@@ -87,6 +98,15 @@ pub fn Table.longest(self, words: [Token], is_wanted: fn(Meaning) -> Bool) -> Ph
 pub fn Table.finds(self, text: Str, is_wanted: fn(Meaning) -> Bool) -> Bool {
   words = tokens.split(text)
   any at in 0..words.size { @longest(words[at..], is_wanted) is not none }
+}
+
+// Returns the version that `text` names, unless it names both.
+pub fn Table.only_version(self, text: Str) -> Language? {
+  match (@finds(text, it => it == :link(:english)), @finds(text, it => it == :link(:french))) {
+    (true, false) => :english
+    (false, true) => :french
+    else => none
+  }
 }
 
 // Returns whether the whole of `text` is a phrase with that meaning.

@@ -1,5 +1,6 @@
 import ./layout
 import ./references
+import ./samples
 import ./versions { Version }
 import ./terms
 
@@ -44,13 +45,16 @@ const bill = """
   """
 
 // Tries a language's phrases in sentences, and remembers which it has tried.
-type Trial { table: Table, tried: List<Phrase> = [] }
+type Trial { language: Language, tried: List<Phrase> = [] }
+
+fn Trial.table(self) -> read Table { samples.tables.of(@language) }
 
 // Puts each of `spellings` in place of the * in `sentence`, which stands in 2(2)(b)(ii)(B)(II).
 fn Trial.check(edit self, meaning: Meaning, spellings: Str, sentence: Str, reached: Str) {
   for spelling in spellings.split('|') {
     text = bill.replace("HERE", sentence.replace("*", spelling))
-    found = references.resolve_all(Version.new(layout.split(text, @table)), @table)
+    found =
+      references.resolve_all(Version.new(layout.split(text, @table())), samples.tables, @language)
     targets = found.flat_map(it => it).flat_map(it => it.targets).map(it => it.written())
     expect (spelling, targets.join(" ")) == (spelling, reached)
     @tried.push(Phrase { keys: tokens.split(spelling).map(token => token.key), meaning })
@@ -59,7 +63,7 @@ fn Trial.check(edit self, meaning: Meaning, spellings: Str, sentence: Str, reach
 
 fn Trial.check_means(edit self, spellings: Str) {
   for spelling in spellings.split('|') {
-    expect terms.likely_keys("red zone {spelling} a place", @table) == ["red zone"]
+    expect terms.likely_keys("red zone {spelling} a place", @table()) == ["red zone"]
     @tried.push(Phrase {
       keys: tokens.split(spelling).map(token => token.key),
       meaning: :link(:means),
@@ -68,7 +72,7 @@ fn Trial.check_means(edit self, spellings: Str) {
 }
 
 fn Trial.check_alone(edit self, spelling: Str) {
-  expect layout.split("1 Here,\nbee means x. ({spelling})", @table).passages[1].stands_alone
+  expect layout.split("1 Here,\nbee means x. ({spelling})", @table()).passages[1].stands_alone
   @tried.push(Phrase {
     keys: tokens.split(spelling).map(token => token.key),
     meaning: :link(:alone),
@@ -101,13 +105,13 @@ fn Trial.check_relative(edit self, relation: Relation, sentence: Str, by_level: 
 
 // A phrase that's added to a table has to be added to its test.
 fn Trial.check_all_were_tried(self) {
-  all = @table.by_first_key.values().flat_map(it => it)
+  all = @table().by_first_key.values().flat_map(it => it)
   expect all.filter(it => not @tried.has(it)) == []
   expect @tried.filter(it => not all.has(it)) == []
 }
 
 test "each English phrase reaches what it says" {
-  var trial = Trial { table: parse(english) }
+  var trial = Trial { language: :english }
   trial.check_labeled([
     "section|sections",
     "subsection|subsections|sub-section|sub-sections",
@@ -204,7 +208,7 @@ test "each English phrase reaches what it says" {
 }
 
 test "each French phrase reaches what it says" {
-  var trial = Trial { table: parse(french) }
+  var trial = Trial { language: :french }
   trial.check_labeled([
     "article|articles",
     "paragraphe|paragraphes",

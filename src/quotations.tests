@@ -1,7 +1,6 @@
 import ./references
 import ./samples
 import ./versions
-import ./phrases
 
 // A * stands for the words that open a quotation.
 fn english(bill: Str) -> Text { bill.replace("*", "It is replaced by\nthe following:") }
@@ -95,7 +94,7 @@ test "a heading after the colon is the first quoted provision's, if there is one
 fn reached(bill: Str, words: Str) -> Text {
   source = samples.english(english(bill.replace("HERE", words)))
   (version, _) = versions.read_both(source, source)
-  found = references.resolve_all(version, phrases.parse(phrases.english)).flat_map(it => it)
+  found = references.resolve_all(version, samples.tables, :english).flat_map(it => it)
   expect found.flat_map(it => it.flaws) == []
   found.flat_map(it => it.targets).map(it => it.written()).join(", ")
 }

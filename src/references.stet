@@ -4,7 +4,7 @@ import ./citations { Chain, Citation, Span }
 import ./expansion
 import ./labels { Level, Reading, Term }
 import ./mentions { Mention }
-import ./phrases { Relation, Table }
+import ./phrases { Language, Relation, Tables }
 import ./terms
 import ./versions { Provision, Version }
 
@@ -75,8 +75,8 @@ type Context {
 
 fn Context.provision(self) -> read Provision { @version.provisions[@position] }
 
-// Returns each provision's references, by its position.
-pub fn resolve_all(version: Version, table: Table) -> List<List<Reference>> {
+// Returns each provision's references, by its position. `own` is the file's language.
+pub fn resolve_all(version: Version, tables: Tables, own: Language) -> List<List<Reference>> {
   claim result.size == version.provisions.size
   claim every at, found in result {
     every it in found { keeps_out_of_the_bill(it, version.provisions[at]) }
@@ -90,6 +90,7 @@ pub fn resolve_all(version: Version, table: Table) -> List<List<Reference>> {
     if not piece.is_closing { enter(edit scopes, provision.address) }
 
     edit antecedents = scopes.get_or_insert(scope_of(provision.address), Antecedents {})
+    table = tables.of(version.language_of(piece, own))
     heading: Str = if piece.is_closing { "" } else { provision.heading }
     for text in [heading, provision.text[piece.start..piece.end]] {
       for mention in mentions.find(text, table) {

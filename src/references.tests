@@ -1,5 +1,4 @@
 import ./samples
-import ./phrases
 
 const bill = """
   1 One.
@@ -21,7 +20,7 @@ const bill = """
 
 fn references_in(text: Str) -> List<Reference> {
   version = Version.new(samples.english(bill.replace("HERE", text)))
-  resolve_all(version, phrases.parse(phrases.english)).flat_map(references => references)
+  resolve_all(version, samples.tables, :english).flat_map(references => references)
 }
 
 // What each mention reaches from 2(1)(b)(i).
@@ -97,7 +96,7 @@ test "a mention that can't be followed has a flaw" {
 
 // What each provision of a whole bill reaches, apart from the preamble.
 fn reached_by_each(text: Str) -> List<Text> {
-  resolve_all(Version.new(samples.english(text)), phrases.parse(phrases.english))[1..]
+  resolve_all(Version.new(samples.english(text)), samples.tables, :english)[1..]
     .map(references => references.flat_map(it => it.targets).map(it => it.written()).join(" "))
 }
 

@@ -5,15 +5,10 @@ import ./addresses { Address }
 import ./comparison { Cited, is_all_shared }
 import ./labels { Reading }
 import ./pairing { Pair }
-import ./phrases { Table }
+import ./phrases { Language, Tables }
 import ./references { Flaw, Reference, Target }
 import ./sequence { Fit }
 import ./versions { Provision, Version }
-
-pub table Language | title: Str {
-  english          | "English"
-  french           | "French"
-}
 
 pub type Problem =
   | missing_from(Language)
@@ -35,8 +30,8 @@ pub data Row {
 // A version, with the references of each of its provisions.
 pub data Side { language: Language, version: Version, references: List<List<Reference>> }
 
-pub fn Side.new(language: Language, take version: Version, table: Table) -> Side {
-  Side { language, references: references.resolve_all(version, table), version }
+pub fn Side.new(language: Language, take version: Version, tables: Tables) -> Side {
+  Side { language, references: references.resolve_all(version, tables, language), version }
 }
 
 fn fit_in(version: Version, address: Address) -> Fit? {

@@ -1,16 +1,21 @@
 // Helpers for the tests, which read a bill with the built-in phrases.
-import ./bills { Bill, Tables }
+import ./bills { Bill }
 import ./layout { Layout }
 import ./outline
-import ./phrases
+import ./phrases { Table, Tables }
 import ./review { Row }
 
-pub fn english(text: Str) -> Layout { layout.split(text, phrases.parse(phrases.english)) }
-pub fn french(text: Str) -> Layout { layout.split(text, phrases.parse(phrases.french)) }
+pub const tables = Tables { english: parsed(phrases.english), french: parsed(phrases.french) }
+
+fn parsed(source: Str) -> Table {
+  phrases.parse(source) catch _ { panic("a built-in table has a mistake") }
+}
+
+pub fn english(text: Str) -> Layout { layout.split(text, tables.english) }
+pub fn french(text: Str) -> Layout { layout.split(text, tables.french) }
 
 // The first row is the preamble's.
 pub fn rows(english_text: Str, french_text: Str) -> List<Row> {
-  tables = Tables { english: phrases.parse(phrases.english), french: phrases.parse(phrases.french) }
   (first, second) =
     Bill { english: english(english_text), french: french(french_text) }.sides(tables)
   review.review(first, second)

@@ -4,6 +4,7 @@ import ./definitions
 import ./labels { Level, Reading }
 import ./layout { Closing, Layout }
 import ./nesting
+import ./phrases { Language }
 import ./schedules
 
 pub data Provision {
@@ -15,8 +16,9 @@ pub data Provision {
   text: Text,
   term_keys: List<Text> = [],  // What a definition may be called in its own language.
   repeats_term: Bool = false,
-  stands_alone: Bool = false,  // It's a definition that's marked for this version only.
-  amends: Bool = false,        // It says that a quotation follows.
+  stands_alone: Bool = false,         // It's a definition that's marked for this version only.
+  amends: Bool = false,               // It says that a quotation follows.
+  amended_version: Language? = none,  // The one version that it names before that.
 }
 
 // Quotations don't nest.
@@ -24,7 +26,7 @@ pub fn Provision.opens_quotation(self) -> Bool { @amends and not @address.is_quo
 
 // Some bytes of the text of the provision whose position is `owner`. Closing words are a piece of
 // their own, since a list stands between them and the rest.
-pub data Piece { owner: Int, start: Int, end: Int, is_closing: Bool = false }
+pub data Piece { owner: Int, start: Int, end: Int, is_closing: Bool = false, is_quoted: Bool }
 
 // The preamble comes first, even if it's empty, and the rest are in the order of the text.
 pub type Version {
@@ -86,6 +88,7 @@ pub fn Version.new(source: Layout, preferred: Map<Address, Int> = Map()) -> Vers
       repeats_term: passage.repeats_term,
       stands_alone: passage.stands_alone,
       amends: passage.amends,
+      amended_version: passage.amended_version,
     })
 
     for closing in passage.closings { version.add_closing(closing) }
@@ -100,7 +103,13 @@ fn Version.add(edit self, take provision: Provision) {
   claim @provisions == old @provisions + [old provision]
 
   @positions[provision.address] = @provisions.size
-  @pieces.push(Piece { owner: @provisions.size, start: 0, end: provision.text.size })
+  @pieces.push(Piece {
+    owner: @provisions.size,
+    start: 0,
+    end: provision.text.size,
+    is_quoted: provision.address.is_quoted(),
+  })
+
   @provisions.push(provision)
 }
 
@@ -137,7 +146,25 @@ fn Version.add_closing(edit self, closing: Closing) {
   owner = @owner_of(closing)
   layout.add_words(edit @provisions[owner].text, closing.text)
   end = @provisions[owner].text.size
-  @pieces.push(Piece { owner, start: end - closing.text.size, end, is_closing: true })
+
+  // Words that stay with the opening provision after its colon are more of the quotation.
+  is_quoted = closing.follows == :amendment
+    or @provisions[owner].address.is_quoted()
+    or (@provisions[owner].amends and @pieces.last()?.is_quoted == true)
+  @pieces.push(Piece { owner, start: end - closing.text.size, end, is_closing: true, is_quoted })
+}
+
+// Takes a quoted provision, or the one that opens its quotation. Returns the version that the
+// quotation is for, if it's for only one.
+pub fn Version.amended_version(self, address: Address) -> Language? {
+  @provisions[@position_of(address.opener())].amended_version
+}
+
+// Returns the language that a piece is read in, if the file is in `own`.
+pub fn Version.language_of(self, piece: Piece, own: Language) -> Language {
+  if not piece.is_quoted { return own }
+
+  @amended_version(@provisions[piece.owner].address) else own
 }
 
 // Returns Schedule II for Schedule 2, or the reverse, if that's how this version has it.
