@@ -120,7 +120,7 @@ fn Splitter.is_in_definition(self, number: Int, opening: Opening, lines: [Line])
   has_own_words =
     starts_sentence(opening.rest) or opening.rest.is_empty() or opening.labels.size > 1
   if not has_own_words
-      or (opening.has_period and mentions.runs_on(@loose, line, @table, _ => false)) {
+      or (opening.has_period and mentions.runs_on(@loose, line, @table_above, _ => false)) {
     runs_to_term(lines, may_break: true)
   } else {
     not @is_near(number)

@@ -160,7 +160,7 @@ fn Names.next(edit self, text: Str, naming: Naming) -> Reading {
 }
 
 fn rename(edit passage: Passage, name: Reading) {
-  is_quoted = passage.label.readings[0].is_quoted
+  is_quoted = passage.is_quoted()
   passage.label = Label { readings: [Reading { ..name, is_quoted }] }
 }
 

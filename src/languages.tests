@@ -101,3 +101,41 @@ test "each file goes by its own opening provision" {
   expect samples.problems(english, french.replace("française", "anglaise"))
     == ["1 quoted 9: references differ\n  only the English reaches external 8, by \"article 8\""]
 }
+
+test "a quotation's lines are divided by its language's phrases" {
+  (bill, expected) = each(
+    ("1 (1) *\n(1) Voir le paragraphe\n(2) du Code.\n(2) B.", "1|1(1)|1(1)>(1)|1(2)"),
+    ("1 *\nVoir les articles 1 et\n2.\n2 B.", "1|2"),
+    (
+      "1 (1) *\n(1) à (3) [Abrogés]\n(4) A.\n(2) B.",
+      "1|1(1)|1(1)>(1)|1(1)>(2)|1(1)>(3)|1(1)>(4)|1(2)",
+    ),
+    ("1 *\n8 et 9 [Abrogés]\n2 B.", "1|1>8|1>9|2"),
+    ("1 *\n1 Il est remplacé par ce qui suit :\n2 A.\n2 B.", "1|1>1|1>2|2"),
+  )
+  line_break = each("\n", "\u{2028}")
+  (english, french) = both_files(bill.replace("\n", line_break))
+  expect samples.problems(english, french) == []
+  expect samples.addresses(english, french).replace(" quoted ", ">") == expected
+}
+
+test "the bill's lines after a quotation are divided by the file's own phrases" {
+  (bill, expected) = each(
+    ("1 *\n9 A.\n\nFees under section\n2 and more\n2 B.", "1|1>9|2"),
+    ("1 *\n(c) c;\n\nFees under section\n1.\n2 B.", "1|1>(c)|2"),
+    ("1 *\nDroits\n\nFees under section\n2 and more\n2 B.", "1|2"),
+    ("1 A:\n(a) *\ndroits,\n\ndue under section\n2.\n2 B.", "1|1(a)|2"),
+    ("1 *\n9 A.\n2 to 4 [Repealed]", "1|1>9|2|3|4"),
+    (
+      "1 *\n9 A.\n2 B.\nSCHEDULE\n1 any article\n2 pears",
+      "1|1>9|2|Schedule|Schedule item 1|Schedule item 2",
+    ),
+  )
+  expect samples.addresses(both_files(bill).0).replace(" quoted ", ">") == expected
+}
+
+test "a numbered heading is discounted only if its own language reads it as a reference" {
+  (quoted, own) = (each("", "DIVISION 1\n"), each("", "DIVISION 2\n"))
+  source = samples.english(both_files("1 *\n{quoted}9 A.\n\n{own}2 B.").0)
+  expect source.numbered_headings == if quoted.is_empty() { 0 } else { 1 }
+}

@@ -1,6 +1,6 @@
 // Divides a bill's text into passages, one for each label that starts a line or is in a group, and
 // for each definition and schedule.
-part defining
+part defining, switching
 
 import unicode
 import ./citations { Reader }
@@ -8,7 +8,7 @@ import ./groups { Group, RangeFault }
 import ./labels { Label, Level, Reading, Term }
 import ./mentions
 import ./nesting { Entry, Lead, Placement }
-import ./phrases { Language, Meaning, Table }
+import ./phrases { Language, Meaning, Table, Tables }
 import ./quotations
 import ./schedules
 import ./sequence
@@ -21,6 +21,8 @@ pub data Passage {
   lead: Lead,
   line: Int,
   indent: Int,
+  line_index: Int = 0,   // Which Line has its label. Several may have the same number.
+  colon_index: Int = 0,  // Which one ends with its colon, if it amends.
   heading: Text = "",
   quoted_size: Size = 0,  // How many of the heading's first bytes an amendment above it quotes.
   text: Text = "",
@@ -42,6 +44,8 @@ pub type Boundary = list | definition | amendment
 
 // A letter that may be a numeral counts as a letter.
 pub fn Passage.level(self) -> Level { @label.readings[0].level }
+
+pub fn Passage.is_quoted(self) -> Bool { @label.readings[0].is_quoted }
 
 fn Passage.last_words(self) -> Str {
   if @closings.last() is some(closing) { closing.text } else { @text }
@@ -165,7 +169,10 @@ pub fn add_words(edit text: Text, words: Str) {
 }
 
 type Splitter {
-  table: read Table,
+  own_table: read Table,    // For the file's language.
+  table: read Table,        // For the line that's being added.
+  table_above: read Table,  // For the one before it.
+  line_index: Int = 0,
   layout: Layout = Layout {},
   last_section: Int = 0,
   is_mid_sentence: Bool = false,
@@ -175,8 +182,9 @@ type Splitter {
   is_in_schedule: Bool = false,
   may_define: Bool = false,  // Whether we're in a provision that can hold definitions.
   draft: Draft? = none,
-  is_at_quotation: Bool = false,     // Whether the latest line ended with an amendment's colon.
+  is_at_quotation: Bool = false,  // Whether the latest line ended with an amendment's colon.
   is_in_quoted_words: Bool = false,  // Whether words followed that, and no blank line or label yet.
+  may_quote_bare_words: Bool = false,  // Whether the latest amendment's own words allow for that.
   // The bill's own last section, while the latest may be a quoted one.
   amending_section: Int? = none,
 }
@@ -233,10 +241,11 @@ fn Splitter.is_next(self, reading: Reading) -> Bool {
 fn Splitter.is_wrapped_reference(self, line: Str, opening: Opening) -> Bool {
   if @is_mid_sentence {
     above = @layout.passages.last()?.last_words() else @layout.preamble
-    mentions.runs_on(above, line, @table, it => @is_next(it))
+    mentions.runs_on(above, line, @table_above, it => @is_next(it))
   } else {
     // These lines may be a heading, such as "Application of section".
-    not starts_sentence(opening.rest) and mentions.runs_on(@loose, line, @table, it => @is_next(it))
+    not starts_sentence(opening.rest)
+      and mentions.runs_on(@loose, line, @table_above, it => @is_next(it))
   }
 }
 
@@ -276,10 +285,13 @@ fn Splitter.end_amendment(edit self, line: Str) -> Bool {
     return false
   }
 
-  passage.amends = @table.finds(passage.all_words(), it => it == :link(:amends))
+  words = passage.all_words()
+  passage.amends = @table.finds(words, it => it == :link(:amends))
   if not passage.amends { return false }
 
-  passage.amended_version = @table.only_version(passage.all_words())
+  passage.amended_version = @own_table.only_version(words)
+  passage.colon_index = @line_index
+  @may_quote_bare_words = @table.finds(words, takes_bare_words)
   @draft = none
   true
 }
@@ -295,7 +307,8 @@ fn Splitter.must_quote(self) -> Bool {
     or (@layout.passages.last() is some(passage)
       and passage.amends
       and passage.last_words().ends_with(":")
-      and not @table.finds(passage.all_words(), takes_bare_words))
+      and not @may_quote_bare_words
+      and not passage.closings.any(it => @table_above.finds(it.text, takes_bare_words)))
 }
 
 // When only words are quoted, none of them are part of the heading of the bill's next provision.
@@ -350,6 +363,7 @@ fn Splitter.open(edit self, opening: Opening, line: Line) {
       lead,
       line: line.number,
       indent: line.indent,
+      line_index: @line_index,
       heading,
       quoted_size,
       starts_quotation,
@@ -377,7 +391,7 @@ fn Splitter.open_single(edit self, lines: [Line]) -> Bool {
 
 // Returns false if the line isn't a schedule's heading.
 fn Splitter.open_schedule(edit self, line: Line) -> Bool {
-  reading = schedules.read_heading(line.text, @table) else return false
+  reading = schedules.read_heading(line.text, @own_table) else return false
   @open(Opening { labels: [Label { readings: [reading] }], has_period: false, rest: "" }, line)
   @is_in_schedule = true
   @last_section = 0
@@ -586,10 +600,15 @@ fn range_passages(first: Passage, last: Passage, readings: [Reading]) -> List<Pa
     + [Passage { ..last, label: readings[end].label(), lead }]
 }
 
-pub fn split(text: Str, table: Table) -> Layout {
-  var splitter = Splitter { table }
-  lines = lines_of(text)
-  for at in 0..lines.size { splitter.add_line(lines[at..]) }
+// Each line whose index `is_foreign` is read with `other`.
+fn divide(lines: [Line], own: Table, is_foreign: fn(Int) -> Bool, other: Table) -> Layout {
+  var splitter = Splitter { own_table: own, table: own, table_above: own }
+  for at in 0..lines.size {
+    splitter.line_index = at
+    splitter.table_above = splitter.table
+    splitter.table = if is_foreign(at) { other } else { own }
+    splitter.add_line(lines[at..])
+  }
 
   splitter.flush()
   splitter.layout.fill_ranges()

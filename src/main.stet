@@ -8,7 +8,7 @@ import system
 import ./bills { Bill }
 import ./layout { Layout }
 import ./outline
-import ./phrases { Table, Tables }
+import ./phrases { Language, Table, Tables }
 import ./review { Side }
 
 // Checks that the English and French versions of a bill have the same provisions and references.
@@ -42,8 +42,8 @@ fn read_phrases(file: cli.File?, built_in: Str) -> Table {
   }
 }
 
-fn divide(file: cli.File, text: Str, table: Table) -> Layout {
-  source = layout.split(text, table)
+fn divide(file: cli.File, text: Str, tables: Tables, language: Language) -> Layout {
+  source = layout.split(text, tables, language)
   if source.passages.is_empty() {
     fail Failure.bad_input("{file.text()}: no line starts with a label such as 1, (2) or (b)")
   }
@@ -58,13 +58,13 @@ fn divide(file: cli.File, text: Str, table: Table) -> Layout {
 fn read_sides(options: Options, tables: Tables) -> (Side, Side) {
   (first, second) = (read_text(options.english), read_text(options.french))
   sides = Bill {
-    english: divide(options.english, first, tables.english),
-    french: divide(options.french, second, tables.french),
+    english: divide(options.english, first, tables, :english),
+    french: divide(options.french, second, tables, :french),
   }.sides(tables)
 
   exchanged = Bill {
-    english: layout.split(second, tables.english),
-    french: layout.split(first, tables.french),
+    english: layout.split(second, tables, :english),
+    french: layout.split(first, tables, :french),
   }
 
   if bills.looks_swapped(sides, exchanged, tables) {

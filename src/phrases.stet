@@ -10,6 +10,10 @@ pub table Language | title: Str {
   french           | "French"
 }
 
+pub fn Language.other(self) -> Language {
+  if self == :english { :french } else { :english }
+}
+
 pub type Relation = this | that | previous | next
 
 // The small words that hold a reference together.
@@ -81,6 +85,14 @@ pub fn parse(text: Str) -> Table {
       by_first_key.get_or_insert(keys[0], []).push(Phrase { keys, meaning })
     }
   }
+
+  Table { by_first_key }
+}
+
+// Returns a table with the phrases of both.
+pub fn Table.merged_with(self, other: Table) -> Table {
+  var by_first_key = copy @by_first_key
+  for key, phrases in other.by_first_key { by_first_key.get_or_insert(key, []).extend(phrases) }
 
   Table { by_first_key }
 }

@@ -53,8 +53,11 @@ fn Trial.table(self) -> read Table { samples.tables.of(@language) }
 fn Trial.check(edit self, meaning: Meaning, spellings: Str, sentence: Str, reached: Str) {
   for spelling in spellings.split('|') {
     text = bill.replace("HERE", sentence.replace("*", spelling))
-    found =
-      references.resolve_all(Version.new(layout.split(text, @table())), samples.tables, @language)
+    found = references.resolve_all(
+      Version.new(layout.split(text, samples.tables, @language)),
+      samples.tables,
+      @language,
+    )
     targets = found.flat_map(it => it).flat_map(it => it.targets).map(it => it.written())
     expect (spelling, targets.join(" ")) == (spelling, reached)
     @tried.push(Phrase { keys: tokens.split(spelling).map(token => token.key), meaning })
@@ -72,7 +75,8 @@ fn Trial.check_means(edit self, spellings: Str) {
 }
 
 fn Trial.check_alone(edit self, spelling: Str) {
-  expect layout.split("1 Here,\nbee means x. ({spelling})", @table()).passages[1].stands_alone
+  source = layout.split("1 Here,\nbee means x. ({spelling})", samples.tables, @language)
+  expect source.passages[1].stands_alone
   @tried.push(Phrase {
     keys: tokens.split(spelling).map(token => token.key),
     meaning: :link(:alone),

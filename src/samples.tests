@@ -11,8 +11,8 @@ fn parsed(source: Str) -> Table {
   phrases.parse(source) catch _ { panic("a built-in table has a mistake") }
 }
 
-pub fn english(text: Str) -> Layout { layout.split(text, tables.english) }
-pub fn french(text: Str) -> Layout { layout.split(text, tables.french) }
+pub fn english(text: Str) -> Layout { layout.split(text, tables, :english) }
+pub fn french(text: Str) -> Layout { layout.split(text, tables, :french) }
 
 // The first row is the preamble's.
 pub fn rows(english_text: Str, french_text: Str) -> List<Row> {

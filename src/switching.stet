@@ -1,0 +1,54 @@
+// A quotation for the other language's version is divided by that language's phrases, since they
+// show where a reference wraps, and what's a group. But only the divided text shows where the
+// quotation ends. So such a bill is divided by both tables to find that, and then by the right one.
+part of layout
+
+// `own` is the file's language.
+pub fn split(text: Str, tables: Tables, own: Language) -> Layout {
+  lines = lines_of(text)
+  (table, other) = (tables.of(own), tables.of(own.other()))
+  plain = divide(lines, table, _ => false, table)
+  if not plain.quotes_in(own.other()) { return plain }
+
+  rough = divide(lines, table, _ => true, table.merged_with(other))
+  is_foreign = lines_quoted_in(own.other(), rough.passages, lines)
+  divide(lines, table, at => is_foreign[at], other)
+}
+
+// Returns whether each line is in a quotation for that language's version.
+fn lines_quoted_in(language: Language, passages: [Passage], lines: [Line]) -> List<Bool> {
+  var is_inside = List.filled(lines.size, false)
+  for at, opener in passages {
+    if opener.is_quoted() or opener.amended_version != language { continue }
+
+    later = passages[at + 1..]
+    count = later.find_where(it => not it.is_quoted()) else later.size
+
+    // The bill resumes at its next label, or at any words of its own above that.
+    var end = later.get(count)?.line_index else lines.size
+    end = start_of(later.get(count)?.heading else "", lines[..end])
+    if count == 0 and Level.definition.is_above(opener.level()) {
+      for closing in reverse opener.closings {
+        if closing.follows != :list { break }
+        end = start_of(closing.text, lines[..end])
+      }
+    }
+
+    for index in opener.colon_index + 1..end { is_inside[index] = true }
+  }
+
+  is_inside
+}
+
+// Takes the words that `lines` end with, and returns the index of the line where they start.
+fn start_of(words: Str, lines: [Line]) -> Int {
+  var rest = words, at = lines.size
+  while not rest.is_empty()
+      and lines.get(at - 1) is some(line)
+      and rest.strip_suffix(line.text) is some(before) {
+    rest = before.trim_end()
+    at -= 1
+  }
+
+  at
+}
