@@ -101,7 +101,16 @@ pub fn Layout.move_start(edit self, position: Int, at: Int) {
 
   passage = copy @passages[position]
   start = passage.starts[at]
-  add_words(edit @passages[position - 1].text, passage.text[..start.offset].trim_end())
+  words = passage.text[..start.offset].trim_end()
+  edit above = @passages[position - 1]
+
+  // After the colon of an amendment to one version, they have to stay in that language.
+  if above.amended_version is none {
+    add_words(edit above.text, words)
+  } else {
+    above.extend(words)
+  }
+
   @passages[position] = Passage {
     ..passage,
     line: start.line,

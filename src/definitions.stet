@@ -1,8 +1,11 @@
 // Pairs the definitions of the two versions by their terms. Partners get the same label, and the
 // French ones are put in the English order, so that from here on they're like any other provision.
+part copies
+
 import ./addresses { Address }
 import ./labels { Label, Reading, Term }
-import ./layout { Layout, Passage }
+import ./layout { Layout, Passage, Start }
+import ./phrases { Language }
 import ./terms
 import ./versions { Version }
 
@@ -12,6 +15,8 @@ type Keys = (Text, Text)
 // A definition that starts with a term that one in the other version ends with. `start` is which of
 // its starts does.
 type Candidate { at: Int, start: Int, keys: Keys }
+
+type Candidates = Map<Keys, List<Candidate>>
 
 type Definition {
   position: Int,  // Of its passage. Those of its paragraphs follow, up to `end`.
@@ -29,10 +34,17 @@ pub fn pair(edit english: Layout, edit french: Layout, unpaired: (Version, Versi
   for holder in Set.of(english_lists.keys() + french_lists.keys()) {
     var first = english_lists.swap_remove(holder) else []
     var second = french_lists.swap_remove(holder) else []
-    find_partners(edit first, edit second, english, french)
+    if holds_copies(holder, unpaired.0, unpaired.1) {
+      pair_copies(edit first, edit second, edit english, edit french)
+    } else {
+      in_english = candidates(first, second, english, is_english: true)
+      in_french = candidates(second, first, french, is_english: false)
+      find_partners(edit first, edit second, in_english, in_french)
+      settle_terms(first, edit english, is_english: true)
+      settle_terms(second, edit french, is_english: false)
+    }
+
     give_labels(first, second, edit english, edit french)
-    settle_terms(first, edit english, is_english: true)
-    settle_terms(second, edit french, is_english: false)
 
     // One with no partner stays after the one before it.
     var rank = -1
@@ -73,11 +85,9 @@ fn lists_in(version: Version) -> Map<Address, List<Definition>> {
 fn find_partners(
   edit first: List<Definition>,
   edit second: List<Definition>,
-  english: Layout,
-  french: Layout,
+  in_english: Candidates,
+  in_french: Candidates,
 ) {
-  in_english = candidates(first, second, english, is_english: true)
-  in_french = candidates(second, first, french, is_english: false)
   shared = in_english.keys().filter(keys => in_french.has(keys))
   for keys in shared.sorted_by(it => (-it.0.size - it.1.size, it.0[..], it.1[..])) {
     left = keep_unpaired(in_english[keys], edit first)
@@ -108,7 +118,7 @@ fn candidates(
   other: [Definition],
   source: Layout,
   is_english: Bool,
-) -> Map<Keys, List<Candidate>> {
+) -> Candidates {
   wanted = Set.of(other.map(it => it.bracketed_key))
   longest = other.map(it => it.bracketed_key.size).max() else return Map()
   var found = Map<Keys, List<Candidate>>()
@@ -214,7 +224,7 @@ fn settle_terms(list: [Definition], edit source: Layout, is_english: Bool) {
 // No partner can show where a marked definition starts, and words that it wrongly took from the
 // opening wouldn't be compared. So it goes by the first blank line.
 fn lone_start(passage: Passage) -> Int {
-  if not passage.stands_alone { return 0 }
-
-  passage.starts.find_where(it => it.follows_blank) else 0
+  if passage.stands_alone { first_after_blank(passage.starts) } else { 0 }
 }
+
+fn first_after_blank(starts: [Start]) -> Int { starts.find_where(it => it.follows_blank) else 0 }

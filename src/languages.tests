@@ -139,3 +139,72 @@ test "a numbered heading is discounted only if its own language reads it as a re
   source = samples.english(both_files("1 *\n{quoted}9 A.\n\n{own}2 B.").0)
   expect source.numbered_headings == if quoted.is_empty() { 0 } else { 1 }
 }
+
+// Takes what each file quotes for the French version. Returns each quoted row's name, with its line
+// in each file's quotation and how many problems it has.
+fn paired(in_english: Str, in_french: Str) -> Text {
+  samples.rows(both_files("1 *\n{in_english}").0, both_files("1 *\n{in_french}").1)[2..]
+    .map(row => {
+      lines = [row.english, row.french].map(it => it.map(found => "{found.line - 1}") else "-")
+      name = row.address.written().trim_prefix("1 quoted ").replace("\"", "")
+      "{name} {lines.join(" ")}{"!".repeat(row.problems.size)}"
+    })
+    .join("|")
+}
+
+test "copies of a definition pair by their bracketed term alone" {
+  expect paired("ruche X. (“HIVE”)", "rucher Y. (hive)") == "hive 1 1"
+  expect paired("ruche X. (hive)", "ruche X. (apiary)") == "hive 1 -!|apiary - 1!"
+  expect paired("hive means x. (ruche)", "ruche X. (hive)") == "ruche 1 -!|hive - 1!"
+}
+
+test "of several with one bracketed term, those that start alike pair first" {
+  (honey, wax) = ("miel X. (French version only)", "cire Y. (French version only)")
+  expect paired("{honey}\n{wax}", "{wax}\n{honey}")
+    == "French version only 1 2|French version only#2 2 1"
+  expect paired("boîte X. (hive)\nruche Y. (hive)", "ruche Y. (hive)") == "hive#2 1 -!|hive 2 1"
+  expect paired("b X. (hive)\na X. (hive)", "c X. (hive)\nd X. (hive)") == "hive 1 2|hive#2 2 1"
+}
+
+// NOTES.md asks about this.
+test "a copy with its own language's mark needs no partner, in either file" {
+  expect paired("miel X. (French version only)", "") == "French version only 1 -"
+  expect paired("", "miel X. (French version only)") == "French version only - 1"
+  expect paired("miel X. (Version anglaise seulement)", "") == "Version anglaise seulement 1 -!"
+}
+
+test "a term that a quotation defines twice is repeated, but two that start alike aren't" {
+  (quoted, expected) = each(
+    ("ruche X. (hive)\nruche Y. (hive)", "hive 1 1|hive#2 2 2!!"),
+    ("ruche X. (hive)\nruche Y. (apiary)", "hive 1 1|apiary 2 2!!"),
+    ("miel du Nord Miel. (honey)\nmiel du Nord Miel. (honey)", "honey 1 1|honey#2 2 2!!"),
+    ("miel du Nord Miel. (north)\nmiel du Sud Miel. (south)", "north 1 1|south 2 2"),
+  )
+  expect paired(quoted, quoted) == expected
+}
+
+test "a reference in the quotation reaches a copy by its own term" {
+  expect reached("1 *\n9 Ici :\nruche X. (hive)\n10 Voir la définition de ruche à l’article 9.")
+    == "1>10: 1>9 \"hive\""
+}
+
+test "the words around the copies stay with their holder, in the quotation's language" {
+  (hive, bee) = ("ruche Boîte,\nselon l’article 5. (hive)", "abeille X. (bee)")
+  (above, holder, gap) = each(
+    ("Sauf à l’article 7,", "1", "\n"),
+    ("9 Ici,\nsauf à l’article 7,", "1 quoted 9", "\n"),
+    ("9 Ici,\nsauf à l’article 7,", "1 quoted 9", "\n\n"),
+  )
+  english = both_files("1 *\n{above}{gap}{hive}{gap}{bee}\nVoir l’article 8.").0
+  french = both_files("1 *\n{above}{gap}{bee}{gap}{hive}\nVoir l’article 8.").1
+  expect samples.problems(english, french) == []
+  expect samples.shared(english, french)[0] == "{holder}: external 7, external 8"
+}
+
+test "definitions pair in the usual way if only one file names a version, and it's its own" {
+  (english, french) = each(("English version", "loi"), ("Act", "version française"))
+  expect samples.addresses(
+    "1 The {english} is amended by adding:\nhive means x. (ruche)",
+    "1 La {french} est modifiée par adjonction :\nruche X. (hive)",
+  ) == "1|1 quoted \"hive\""
+}

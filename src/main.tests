@@ -1192,3 +1192,61 @@ test "files are refused as swapped even if only a quotation for one version has 
     expect run_command("fr en") == refused_as_swapped()
   })
 }
+
+test "a definition that's quoted for one version pairs with its copy" with scenarios {
+  english = """
+    1 Section 2 of the French version of the Act is amended by adding the following in alphabetical order:
+
+    ministre Le ministre visé à l’article 4. (Minister)
+
+    2 Section 1 comes into force in 2030.
+    """
+  french = """
+    1 L’article 2 de la version française de la même loi est modifié par adjonction, selon l’ordre alphabétique, de ce qui suit :
+
+    ministre Le ministre visé à l’article 4. (Minister)
+
+    2 L’article 1 entre en vigueur en 2030.
+    """
+  with_bill(english, french, () => {
+    outline = """
+        Provision             English                               French
+        1                     1: Section 2 of the French version …  1: L’article 2 de la version frança…
+            both refer to external 2
+         1 quoted "Minister"  3: ministre Le ministre visé à l’ar…  3: ministre Le ministre visé à l’ar…
+             both refer to external 4
+        2                     5: Section 1 comes into force in 20…  5: L’article 1 entre en vigueur en …
+            both refer to 1
+
+      3 provisions in English, 3 in French. The versions agree.
+
+      """
+    expect run_command("en fr") == CommandResult { stdout: outline }
+  })
+}
+
+test "a definition that only one file quotes for a version is missing" with scenarios {
+  english = """
+    1 Section 2 of the French version of the Act is amended by adding the following in alphabetical order:
+
+    ministre Le ministre visé à l’article 4. (Minister)
+    """
+  french = """
+    1 L’article 2 de la version française de la même loi est modifié par adjonction, selon l’ordre alphabétique, de ce qui suit :
+
+    ministre Le ministre visé à l’article 4. (Minister)
+
+    secteur Aire de vol. (zone)
+    """
+  with_bill(english, french, () => {
+    outline = """
+        Provision             English                               French
+      !  1 quoted "zone"      (missing)                             5: secteur Aire de vol. (zone)
+      !      missing from the English
+
+      2 provisions in English, 3 in French. 1 problem found.
+
+      """
+    expect run_command("--problems en fr") == CommandResult { exit_code: 1, stdout: outline }
+  })
+}
