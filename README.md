@@ -117,6 +117,7 @@ Where the text can't settle a boundary:
 | An item that ends with "paragraph 1(a) or", with no comma | The next item is swallowed as more of the reference, in silence if both versions do it. | "paragraph 1(a), or" or "paragraph 1(a); or" |
 | "subject to section 1, 3 members" | It reaches section 3. | "section 1, three members" |
 | A wrapped line that starts with "2 January" | It may start section 2. | Keep the date on the line above. |
+| A definition that starts with a number, and has a wrapped line that starts with another | Its first number starts a section. | Keep the second number on the line above. |
 | Double-spaced text | Each blank line ends a sentence, so wrapped words may become a heading, closing words or a provision. | Use single spacing within a provision. |
 | "subsection (1) or subsection (2) of section 1" | The (1) is looked for in the section where it stands. | "subsection 1(1) or (2)" |
 | "l’application de l’article 1 à l’article 3" | It's the range from 1 to 3. | "l’application à l’article 3 de l’article 1" |

@@ -1,5 +1,7 @@
 // Tries bills that name one language's version of an Act.
+import ./drafts { Move }
 import ./references
+import ./review { Row }
 import ./samples
 import ./versions { Version }
 
@@ -207,4 +209,129 @@ test "definitions pair in the usual way if only one file names a version, and it
     "1 The {english} is amended by adding:\nhive means x. (ruche)",
     "1 La {french} est modifiée par adjonction :\nruche X. (hive)",
   ) == "1|1 quoted \"hive\""
+}
+
+// The rest of this file draws its bills.
+type Width = Int where 24 <= it <= 90
+
+// Returns a bill whose section 500 quotes some text. `version` is the words that name one, if any.
+fn amendment(version: Str, quoted: Str, is_french: Bool, width: Int) -> Text {
+  (opening, heading, next) = if is_french {
+    (
+      "L’article 7 {version} de la Loi est remplacé par ce qui suit :",
+      "Effet de l’article 500",
+      "Voir l’article",
+    )
+  } else {
+    (
+      "Section 7 {version} of the Act is replaced by the following:",
+      "Effect of section 500",
+      "See section",
+    )
+  }
+
+  "{drafts.wrapped("500", opening, 0, width)}{quoted}\n{heading}\n501 {next}\n501."
+}
+
+// Returns the English and French files of a bill that quotes for one version.
+fn amendments(quoted: (Str, Str), is_french: Bool, width: Int) -> (Text, Text) {
+  (english, french) = if is_french { ("French", "française") } else { ("English", "anglaise") }
+  (
+    amendment("of the {english} version", quoted.0, false, width),
+    amendment("de la version {french}", quoted.1, true, width),
+  )
+}
+
+fn summary(row: Row) -> (Text, List<Text>, Int) {
+  (row.address.written(), row.shared_targets.map(it => it.written()), row.problems.size)
+}
+
+test "a quotation for one version gives what a translated one does, wherever its lines wrap" (
+  moves: [Move; 12],
+  is_french: Bool,
+  widths: (Width, Width),
+) {
+  set_time_limit(120s)
+  items = drafts.build(moves, prefers_letters: true)
+  translated = samples.rows(
+    amendment("", drafts.write(items, false, widths.0), false, widths.0),
+    amendment("", drafts.write(items, true, widths.1), true, widths.1),
+  )
+
+  copies = (drafts.write(items, is_french, widths.0), drafts.write(items, is_french, widths.1))
+  (english, french) = amendments((copies.0, copies.1), is_french, widths.0)
+  rows = samples.rows(english, french)
+  expect rows.map(row => summary(row)) == translated.map(row => summary(row))
+  expect rows.count(row => row.address.is_quoted()) == items.size
+  expect summary(rows[rows.size - 1]) == ("501", ["500", "501"], 0)
+}
+
+// A / starts a paragraph. One that starts with a number mustn't wrap before another, as README.md
+// warns.
+table Entry | english: Str                                     | french: Str                                 | parts: Str {
+  bee       | "bee means an insect under section 1. (abeille)" | "abeille Insecte visé à l’article 1. (bee)" | ""
+  yard      | "bee yard means/(a) a field, or/(b) a roof under section 1; (rucher)" | "abeille de rucher Selon le cas :/a) champ;/b) toit visé à l’article 1. (bee yard)" | "(a) (b)"
+  hive      | "“hive” means a box of 2 kg, under section 1. (ruche)" | "« ruche » Boîte de 2 kg, selon l’article 1. (hive)" | ""
+  colony    | "2 queen colony means one under section\u{a0}1. (colonie)" | "colonie Celle que vise l’article 1. (2 queen colony)" | ""
+  north     | "North honey includes any in section 1. (miel du Nord)" | "miel du Nord Miel visé à l’article 1. (North honey)" | ""
+  south     | "South honey includes any in section 1. (miel du Sud)" | "miel du Sud Miel visé à l’article 1. (South honey)" | ""
+}
+
+fn Entry.words(self, is_french: Bool) -> Str {
+  if is_french { @french } else { @english }
+}
+
+// Where a file sorts each entry, unless it leaves it out.
+type Places = [u8?; 6]
+
+fn glossary(places: Places, is_french: Bool, width: Int) -> Text {
+  var text = ""
+  for entry in Entry.all
+      .filter(it => places[Int(it)] is not none)
+      .sorted_by(it => places[Int(it)] else 0) {
+    if width % 2 == 0 { text.add("\n") }
+    for line in entry.words(is_french).split('/') { text.add(drafts.wrapped("", line, 0, width)) }
+  }
+
+  text
+}
+
+test "in any order, each copy has one row, and is missing exactly where it was left out" (
+  places: (Places, Places),
+  is_french: Bool,
+  is_in_section: Bool,
+  widths: (Width, Width),
+) {
+  set_time_limit(120s)
+  (above, holder) = if is_in_section { ("9 Here:\n", "500 quoted 9") } else { ("", "500 quoted") }
+  var addresses = List<Text>(), missing = List<Text>(), shared = List<Text>()
+  for at, entry in Entry.all {
+    (in_english, in_french) = (places.0[at] is not none, places.1[at] is not none)
+    if not in_english and not in_french { continue }
+
+    term = (entry.words(is_french).cut_last('(').1 else "").trim_suffix(")")
+    own = ([""] + entry.parts.words().list()).map(inner => "{holder} \"{term}\"{inner}")
+    addresses.extend(own)
+    if not in_english {
+      missing.extend(own.map(it => "{it}: missing from the English"))
+    }
+
+    if not in_french {
+      missing.extend(own.map(it => "{it}: missing from the French"))
+    }
+
+    if in_english and in_french { shared.push("{own[own.size - 1]}: external 1") }
+  }
+
+  first = above + glossary(places.0, is_french, widths.0)
+  second = above + glossary(places.1, is_french, widths.1)
+
+  // A colon has to be followed by something that's quoted.
+  if first.is_empty() or second.is_empty() { return }
+
+  (english, french) = amendments((first, second), is_french, widths.0)
+  found = samples.addresses(english, french).split('|').filter(it => it.has('"')).map(it => "{it}")
+  expect found.sorted() == addresses.sorted()
+  expect samples.problems(english, french).sorted() == missing.sorted()
+  expect samples.shared(english, french).filter(it => it.has('"')).sorted() == shared.sorted()
 }

@@ -1,6 +1,9 @@
 // Builds a bill whose structure and references are known, writes it out in both languages, and
 // checks that the whole program finds them again.
+import ./bills { Bill }
 import ./drafts { Item, Move, Wish }
+import ./layout
+import ./phrases { Table, Tables }
 import ./review { Row }
 import ./samples
 
@@ -198,6 +201,10 @@ const scraps = [
   "4 The schedule is amended by adding:",
   "“and” at the end of",
   "wax means x. (Version anglaise seulement)",
+  "5 The French version is amended by adding:",
+  "(c) the English version, and by adding:",
+  "abeille Voir l’article 1 et le paragraphe",
+  "2 à 4 [X]",
 ]
 
 test "a jumble of lines loses no provision, and its quotations never reach the bill" (
@@ -208,7 +215,11 @@ test "a jumble of lines loses no provision, and its quotations never reach the b
   texts = [first, first + second].map(
     choices => choices.last_items(30).map(it => scraps[it % scraps.size]).join("\n")
   )
-  french = texts[1].replace("SCHEDULE", "ANNEXE").replace("by adding", "par adjonction")
+  french = texts[1]
+    .replace("SCHEDULE", "ANNEXE")
+    .replace("by adding", "par adjonction")
+    .replace("French version", "version française")
+    .replace("English version", "version anglaise")
   rows = rows_of(texts[0], french)
   expect rows.count(it => it.english is not none) == samples.english(texts[0]).passages.size
   expect rows.count(it => it.french is not none) == samples.french(french).passages.size
@@ -217,4 +228,36 @@ test "a jumble of lines loses no provision, and its quotations never reach the b
       it => it.written().contains("quoted") or it.written().starts_with("external")
     )
   }
+}
+
+// Returns a built-in table as it was before it had phrases for the versions.
+fn old_table(source: Str) -> Table {
+  kept =
+    source.lines().filter(it => not it.starts_with("english:") and not it.starts_with("french:"))
+  phrases.parse(kept.join("\n"))
+}
+
+test "a jumble that names no version is read as it is with the older tables" (
+  first: List<u8>,
+  second: List<u8>,
+) {
+  set_time_limit(120s)
+  plain = scraps.filter(it => not it.contains(" version"))
+  texts = [first, first + second].map(
+    choices => choices.last_items(30).map(it => plain[it % plain.size]).join("\n")
+  )
+  english = texts[0]
+
+  // In the French, the English mark would name a version.
+  french = texts[1]
+    .replace("SCHEDULE", "ANNEXE")
+    .replace("by adding", "par adjonction")
+    .replace("Version anglaise seulement", "French version only")
+  tables = Tables { english: old_table(phrases.english), french: old_table(phrases.french) }
+  (left, right) = Bill {
+    english: layout.split(english, tables, :english),
+    french: layout.split(french, tables, :french),
+  }.sides(tables)
+
+  expect review.review(left, right) == samples.rows(english, french)
 }

@@ -89,3 +89,20 @@ write_formulas 'French version only' 'L’annexe est modifiée par adjonction' '
 test "$(grep -c '(not needed)' out)" = 40000
 test "$(grep -c 'both refer to external Schedule, external 1$' out)" = 10000
 test "$(tail -n 1 out)" = '50,001 provisions in English, 50,001 in French. The versions agree.'
+
+# 30,000 quotations for one version: French ones that wrap, English headings, and French definitions.
+write_versions() {
+  awk -v french="$1" -v english="$2" 'BEGIN {
+    for (n = 1; n <= 30000; n += 3) {
+      printf "%d %s:\n(1) Voir le paragraphe\n(9) du Code.\n(2) à (3) [X]\n", n, french
+      printf "%d %s:\nFees under section 8\n\n", n + 1, english
+      printf "%d %s:\nruche Selon l’article 7. (hive)\n", n + 2, french
+    }
+  }'
+}
+
+write_versions 'The French version is amended by adding' 'The English version of the title is amended by adding' > en4
+write_versions 'La version française, par adjonction' 'Le titre de la version anglaise, par adjonction' > fr4
+"$PROGRAM" en4 fr4 > out
+test "$(grep -c 'both refer to external [(]*[789]' out)" = 30000
+test "$(tail -n 1 out)" = '70,000 provisions in English, 70,000 in French. The versions agree.'
