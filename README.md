@@ -57,7 +57,8 @@ and pass it with `--english-phrases FILE` or `--french-phrases FILE`. With `from
 table, "from section 1 to section 3" reaches what "sections 1 to 3" does.
 
 A table may leave out any meaning, so an older one still loads. It then does without what that meaning is
-for: with no `amends` it finds no quotations, and with no `alone` every definition needs a partner.
+for: with no `amends` it finds no quotations, with no `alone` every definition needs a partner, and with no
+`english` or `french` it doesn't see that a version is named.
 
 Three kinds of provision have their own numbering. [NOTES.md](NOTES.md) has the finer rules.
 
@@ -77,12 +78,19 @@ A quotation may be only words, such as a heading or a name for another Act's sch
 opening provision, so their references are external. In that provision, the mention in "“and” at the end of
 paragraph (a)" doesn't count, and nor does one after “or”, since French lists have no such word to move.
 
+If the opening provision says "French version" or "English version" before its colon, and not both, the quotation
+is read with that language's phrases. In the French file, the words are "version française" and "version anglaise".
+Its definitions pair by their bracketed term alone, as in `1 quoted "Minister"`. In a problem, "the English" and
+"the French" always mean the files. "Section 5 of the French version of the Act" reaches what "section 5 of the
+Act" does, and likewise with "this Act".
+
 Where the text can't settle a boundary:
 - **Opening words** end at the first line that ends with a period, comma, colon, semicolon or long dash, or
   that has a blank line or a quotation mark after it. If the first definition only pairs from a later such
   break, they end there. With no break, the definitions are just the provision's words. If the first needs
   no partner, put a blank line above it. Otherwise any opening words past the first break are read as part of
-  it, and aren't compared.
+  it, and aren't compared. In a quotation for one version, that blank line helps too if both files start with
+  the same definition.
 - **An entry with no bracketed term,** such as "drone [Repealed]", isn't a definition. Between two
   definitions it's read as the start of the second, which then has no partner. If the second needs none,
   the entry passes with it.
@@ -91,13 +99,15 @@ Where the text can't settle a boundary:
 - **A tie goes to the bill.** If section 1 quotes sections 1 and 2 and nothing follows, 2 is the bill's. But
   if it quotes a section 2 and the bill skips its own, the bill's section 3 is read as quoted.
 - **Quotations don't nest,** so a quotation within one is more of the same, and may be out of sequence. A
-  quoted SCHEDULE is the bill's own. The search for their ends follows the 16 best readings at a time.
+  quoted SCHEDULE is the bill's own, though in the French file it's only a word, as ANNEXE is in the English.
+  The search for their ends follows the 16 best readings at a time.
 
 ## What it doesn't check
 "The versions agree" is only about the labels above and the references to them. Check these by eye:
 - **Parts and Divisions.** Their headings aren't compared, and nor is a mention of a whole
   one. "Part 1 applies" agrees with "La partie 2 s’applique".
 - The title of another Act, or a term that it defines. Only the labels in such a reference are compared.
+- That both files name the same version, or that their copies of a quotation have the same words.
 - The terms in "the definitions drone and zone in section 2", or in "the definition drone" with no section.
 - A schedule with a letter, such as SCHEDULE A, which isn't read as a schedule.
 - A schedule's item that starts with a small letter, straight after one that has a capital and no period.
@@ -125,6 +135,7 @@ Where the text can't settle a boundary:
 | "the schedule" for a timetable | It's a reference, unless "of" follows. | "the schedule of flights" |
 | "and by adding:" in a calculation | It may open a quotation. | "and then adding:" |
 | "(a) by adding the following:" | "by adding" alone opens no quotation, since calculations say it too. Its French, "par adjonction", does. | Add the line `amends: by adding` to a copy of the English table, and pass that with `--english-phrases`. |
+| "The French version of the Act is amended", with the quotation opened by a paragraph below | The quotation is read in each file's own language. | Name the version in that paragraph. |
 | An amendment that the versions word as different operations, such as adding after (b) and replacing (c) | Its references are reported as different. | Use the same operation in both, or check it by eye. |
 | "this item" or a bare "item 2" | It isn't a reference, though the French "article" is. | "item 2 of this Schedule" |
 | "subparagraph (b)(i) or (c)" | The (c) is a numeral, and so is (d), (l) or (m). | "subparagraph (b)(i) or paragraph (c)" |
@@ -147,12 +158,16 @@ and its definitions have been paired. They cover runs that finish. The rules are
 
 ## What's only tested
 Dividing the text into provisions, finding where quotations end, pairing and sorting definitions (rule 9),
-and everything in that last column. Besides written cases:
+which language a quotation is read in (rules 11 and 12), and everything in that last column. Besides
+written cases:
 - Definitions are written in random orders, places and widths, with some left out of either version. Each
   has to have one row, and be missing exactly where it was left out, unless it's marked.
 - Bills are built from the usual amending formulas, and only what they quote may be read as quoted. Quoted
   words of any shape have to stay with their opening provision, and never reach the bill. A mention has to
   count unless it's only where an "and" or an "or" is moved.
+- A generated bill that's quoted for one version has to give the same outline as when it's quoted in
+  translation. Definitions quoted that way are shuffled and left out too. A jumble that names no version has
+  to read the same with the older tables.
 - The ends of quotations are compared with a model that tries every way to divide nine labels.
 - Jumbles of all kinds of line have to give a row for each provision that was found.
 - The nesting is compared with a model that has its own weights and tries every reading.
@@ -169,6 +184,7 @@ and everything in that last column. Besides written cases:
   outline's rows, problems and counts, and the exit code.
 - A bill of 90,000 provisions goes through the built program, in a few seconds. So does one with 10,000
   each of definitions, quotations and items, and one with as many marked definitions and names for a schedule.
+  Another has 30,000 quotations for one version.
 
 ## What's checked at run time
 That no two provisions of a version get the same address, and that the search for the nesting finds
