@@ -141,20 +141,25 @@ Where the text can't settle a boundary:
 | "subparagraph (b)(i) or (c)" | The (c) is a numeral, and so is (d), (l) or (m). | "subparagraph (b)(i) or paragraph (c)" |
 
 ## What's proved
-The proofs start once the text has been divided into labels and words, its quotations have been found
-and its definitions have been paired. They cover runs that finish. The rules are numbered as in [NOTES.md](NOTES.md).
+The proofs are about a bill as it was read, and cover runs that finish. Reading it is only tested: dividing the
+text into labels and words, finding its quotations and references, and pairing its definitions. So is passing each
+file's labels, punctuation and references from one proved step to the next. A misread bill can still get "The
+versions agree", and [REVIEWS.md](REVIEWS.md) has cases that do.
 
-| Rule | Proved | Where the proof stops |
+The rules are numbered as in [NOTES.md](NOTES.md). An address is a provision's full label, such as 2(1)(b). A marked
+definition is one that ends with "(Version anglaise seulement)" in English, or "(French version only)" in French.
+
+| Rule | Proved | Only tested |
 |-|-|-|
-| 1 | The labels are read in a way that has the fewest faults, by the weights in NOTES.md. A label is ambiguous exactly when an equally good way reads it at another level, and it's then reported with two readings. | Which readings a label can have, and the outer labels of the two addresses that are shown. That the second is itself one of the best readings, and that the first follows the other version. |
-| 2 | A provision is paired with the one at the same address, whatever else either version has. | That inserting a provision leaves the others' addresses alone. |
-| 3 | Each label becomes a provision. Each provision of either version has one row, which holds both versions of it, and calls it missing from a version exactly when it isn't there, unless it's marked for its own version only or is a part of one that is. | Which definitions are marked, printing the rows, and where a row with no partner goes. |
-| 4 | Two paired provisions' references are said to differ exactly when one reaches something that the other doesn't. A provision with no words of its own counts the same as all of its parts, however deep. So references that pass never reach a provision's words in only one language. | Finding the mentions, the address that each one names, and that each is credited to its own provision. |
-| 5 | Given its two ends, a range reaches every provision from the first to the end of the last, apart from those that the last is only a part of, and nothing else. A backward range, or a provision that isn't there, is marked as broken. | Reading its ends from the text, applying a container such as "of sections 3 to 5", and ranges in other Acts. |
-| 6 | The versions agree exactly when they have the same provisions in the same order, no label is ambiguous, repeated or out of sequence (decimals may skip), and no reference that was found is broken or differs. A marked definition and its parts may be absent from the other version. In a bill that has one, a label may follow a gap if the other version has it in sequence. A check exits with 0 only then. | All of the above. Also that such a gap is only where a marked definition interrupts a list, the printed verdict, and which row a fault in order or numbering is reported on. |
-| 7 | Of two ways to take a pair of files as English and French, at most one looks swapped. | That the command compares the right two, how their references are counted, and that it refuses any at all. |
-| 8 | Given its two ends, a line's range that isn't refused stands for them and each label without a decimal between them, for nothing else, and for at most 1,000 provisions. | Finding such a line, settling its level, which ranges are refused, and that the outline is the same as with a line for each. |
-| 10 | A reference in a quoted provision reaches only provisions of the same quotation, or external ones. A reference in the provision that opens it reaches only external ones. | Which provisions and words are quoted, and that a reference does reach the quoted provision that it names. |
+| 1 | The labels are read in a way that has the fewest faults, by the weights in NOTES.md. A label is ambiguous exactly when an equally good way reads it at another level, and it's then reported with two readings. | Which levels a label could be at. In the report, that both addresses have the right outer labels, that the first follows the other version, and that the second is one of the best readings. |
+| 2 | A provision is paired with the one at the same address, whatever else either version has. | That inserting a provision leaves the others' addresses alone. In a quotation it may not, and later pairings then shift (bug 1 in REVIEWS.md). |
+| 3 | Each label that was found becomes a provision. Each provision has one row, which holds both versions of it. It's called missing from a version exactly when it isn't there, unless it's a marked definition or a part of one. | Which definitions are marked, printing the rows, and where a row with no partner goes. |
+| 4 | Two paired provisions' references are said to differ exactly when one reaches something that the other doesn't. A provision with no words of its own counts the same as all of its parts, however deep. So references that pass never reach a provision's words in only one language. | The address that a reference names, whether that's in this bill or another Act, and which provision the reference stands in. |
+| 5 | Given its two ends, a range reaches everything from the first to the end of the last, and nothing else. So "(1) to (3)(a)" stops short of (3)(b). A backward range is marked as broken, and so is a reference to a provision that the bill lacks. | Reading its ends from the text, applying a container such as "of sections 3 to 5", and ranges in other Acts. |
+| 6 | The versions agree exactly when they have the same provisions in the same order, no label is ambiguous, repeated or out of sequence (decimals may skip), and no reference that was found is broken or differs. A check exits with 0 only then. Marked definitions are the exception: they and their parts may be absent from the other version, and in a bill that has one, a label may follow a gap if the other version has it in sequence. | That such a gap only passes where the marked definition interrupts a list. Noticing that a term is defined twice, printing the verdict, and which row shows a fault in order or numbering. |
+| 7 | Two files never look swapped in both orders. | Counting their references, and that the command tries both orders and refuses the one that looks swapped. |
+| 8 | Unless it's refused, the range in a line such as "2 to 4 [Repealed]" stands for just its two ends and each label without a decimal between them. That's at most 1,000 provisions. | Finding such a line, reading its ends, which ranges are refused, and that the outline is the same as with a line for each. |
+| 10 | A reference in a quoted provision reaches only provisions of the same quotation, or external ones. A reference in the provision that opens it reaches only external ones. | Which provisions and words are quoted. One that's taken for the bill's, as in a tie, can reach the bill. Also that a reference does reach the quoted provision that it names. |
 
 ## What's only tested
 Dividing the text into provisions, finding where quotations end, pairing and sorting definitions (rule 9),
