@@ -157,3 +157,168 @@ README.md or NOTES.md gives each of these. I tried them, and they could hurt a u
    and "(b) of the definition hive in section 3", both of the Code, agree with a French that exchanges (a) and (b).
 7. Should closing words need a comma or a semicolon above them? After "(b) omits" and a blank line, "is guilty under
    section 2" is credited to (b), so a correct pair gets two problems.
+
+## 2027-01-08, at 18535a8
+I looked where the first review didn't, with about 110 written pairs: the check for swapped files, Parts of schedules,
+summaries, headings, line breaks and indents, Acts that are named away from their labels, "that section", and
+coordinating amendments. That found the nine bugs below. Bugs and questions are numbered on from the first review's.
+These found no bug:
+- Input through pipes and a link, a folder, UTF-16, a file cut within a character, the same file twice, the program's
+  own outline as input, and tables of phrases that are empty or have CRLF line ends.
+- 4,000 definitions with paragraphs, 4,000 quotations, and 12,000 repeated labels, each in under a second.
+- Lines that end with a colon take quadratic time within one provision or schedule. In a release build, 4,000 lines of
+  "Name and address of the applicant:" took 7 seconds, and 16,000 took 114. I doubt that a real form is that long.
+
+### Bugs, worst first
+Each input is the English file, then `---`, then the French.
+
+**10. A missing item passes in a Part of a schedule that starts again at 1.**
+```
+1 Fees are due.
+SCHEDULE
+PART 1
+1 Benzene
+2 Toluene
+PART 2
+1 Lead
+---
+1 Les droits sont dus.
+ANNEXE
+PARTIE 1
+1 Benzène
+2 Toluène
+PARTIE 2
+```
+Right: "1 Lead" is missing from the French (rules 3 and 6). README.md excuses only a Part's heading.
+Got: "The versions agree", exit 0, with item 2 shown as "Toluene PART 2 1 Lead". Likewise when only the English has
+"30 Xylene" straight after item 2. With blank lines between the lines, a correct pair is told that each version "has
+used this label already".
+
+**11. A reference to another Act reaches the bill unless the title comes straight after its labels.**
+```
+1 Fees are due.
+2 Tolls are due.
+3 Section 1 or 2, as the case may be, of the Customs Act applies.
+---
+1 Les droits sont dus.
+2 Les péages sont dus.
+3 L’article 1 ou 2, selon le cas, s’applique.
+```
+Right: the references differ, since the English ones are external. Unlike those in bug 3, this title is a known kind.
+Got: "both refer to 1, 2" and "The versions agree", exit 0. The correct French, "L’article 1 ou 2 de la Loi sur les
+douanes, selon le cas", is said to differ. Likewise, under "The following provisions of the Criminal Code apply:",
+"(a) section 1" reaches the bill, and "(b) section 320" is called broken.
+
+**12. A broken reference passes if the next clause starts with another Act's section.**
+```
+1 Fees are due.
+2 The Minister may waive section 99, and section 7 of the Criminal Code does not apply.
+---
+1 Les droits sont dus.
+2 Le ministre peut écarter l’article 99, et l’article 7 du Code criminel ne s’applique pas.
+```
+Right: section 99 is the bill's, and is broken (rule 6). These are two clauses, and not a list of the Code's sections.
+Got: "both refer to external 99, external 7" and "The versions agree", exit 0. With 1 for 99, and a semicolon for the
+French ", et", a correct pair is said to differ.
+
+**13. Files in the right order are refused as swapped if they mention a Division.**
+```
+1 Fees are due.
+2 Division 2 comes into force on royal assent.
+---
+1 Les droits sont dus.
+2 La section 2 entre en vigueur à la sanction royale.
+```
+Right: they agree. README.md says that a mention of a whole Division isn't compared.
+Got: "the files look swapped", exit 2. Given French first, they're accepted, and "both refer to 2". A real reference
+needn't save them: "Division 2 applies despite section 1, and Division 3 does not" is refused too, with its French.
+
+**14. An inserted (h.1) unpairs a quoted (i).**
+```
+1 Paragraph 5(i) of the Act is replaced by the following:
+(h.1) fees;
+(i) tolls.
+---
+1 L’alinéa 5i) de la même loi est remplacé par ce qui suit :
+i) les péages.
+```
+Right: only (h.1) is missing (SPEC.md and rule 2). Unlike in bug 1, both files keep the label in the quotation.
+Got: three problems. There are two rows named `1 quoted (i)`, one missing from each version, and neither is called
+ambiguous.
+
+**15. A line that ends with "section" or "articles" swallows the next provision.**
+```
+1 The portion of section 5 of the Act before paragraph (a) is replaced by the following:
+5 A person referred to in section 4 may, under that section
+2 Section 6 of the Act is repealed.
+---
+1 Le passage de l’article 5 de la même loi précédant l’alinéa a) est remplacé par ce qui suit :
+5 La personne visée à l’article 4 peut, en vertu de cet article :
+2 L’article 6 de la même loi est abrogé.
+```
+Right: they agree. "that section" is whole, and the 2 is next in sequence, with a capital after it.
+Got: section 2 is "missing from the English", and the references differ. Likewise in a schedule, where "1 Jouets et
+autres articles" swallows "2 Savon".
+
+**16. The lists in a bill's summary are called repeats.**
+```
+SUMMARY
+Part 1 amends the Bees Act to
+(a) set fees; and
+(b) set tolls.
+Part 2 amends the Hives Act to
+(a) set fines; and
+(b) set dues.
+1 Fees are due.
+---
+SOMMAIRE
+La partie 1 modifie la Loi sur les abeilles pour :
+a) fixer les droits;
+b) fixer les péages.
+La partie 2 modifie la Loi sur les ruches pour :
+a) fixer les amendes;
+b) fixer les frais.
+1 Les droits sont dus.
+```
+Right: they agree. This is how federal bills begin, and README.md doesn't say to leave the summary out.
+Got: four problems, since each version "has used this label already" at `(a)#2` and `(b)#2`.
+
+**17. Wrapping a line turns ordinary brackets into a provision.**
+```
+1 Fees are due within thirty
+(30) days.
+2 If a fee is unpaid,
+the permit lapses. (See Form 2)
+---
+1 Les droits sont dus dans les trente (30) jours.
+2 Si le droit est impayé, le permis expire. (Voir la formule 2)
+```
+Right: they agree, as they do without the two line breaks. README.md says that lines may wrap.
+Got: three problems. The French is said to lack a subsection `1(30)` and a definition `2 "See Form 2"`.
+
+**18. A definition is lost if its bracketed term spells a Roman numeral.**
+```
+1 In this Act,
+mix means a blend. (mélange)
+---
+1 Les définitions qui suivent s’appliquent à la présente loi.
+mélange Assemblage. (mix)
+```
+Right: they agree, since each starts with the term that the other ends with.
+Got: `1 "mélange"` is "missing from the French". And if only the English ends its definitions with "ten means 10.
+(dix)", the versions agree.
+
+### For the owner to decide
+Each of these follows a rule in README.md or NOTES.md. I tried them, and they could hurt a user.
+
+8. Should "of this Act" still be external in a provision that opens a quotation? "When section 1 of this Act comes into
+   force, section 5 of the Code is replaced by the following:" agrees with a French that exchanges the 1 and the 5.
+9. Should "paragraph (z) of the definition bee", with no section, be looked up when the bill defines that term? It's
+   `external (z)`, so it passes though there's no (z), and though the French names another definition.
+10. Should the built-in tables have more of the usual words? Correct pairs get problems with "is enacted as follows:",
+    "is to be read as follows:", "Article 5 of the Convention", "Annex 2 of the Agreement", "de ladite loi" and "dudit
+    paragraphe". And "Sections 1 and 2, as well as 3" agrees with "Les articles 1 et 2 ainsi que 4".
+11. Should a heading that starts with a year be a section? "2027 Taxation Year", between sections 1 and 2, gives a
+    correct pair three problems.
+12. Should a smaller indent start closing words when the list then goes on? If only a paragraph's first line is
+    indented, and it wraps after a comma, its later references go to the section, so a correct pair gets two problems.
