@@ -1250,3 +1250,65 @@ test "a definition that only one file quotes for a version is missing" with scen
     expect run_command("--problems en fr") == CommandResult { exit_code: 1, stdout: outline }
   })
 }
+
+test "a quoted decimal that one version lacks doesn't unpair the next" with scenarios {
+  english = """
+    1 (1) Section 5 of the Act is amended by adding the following after subsection (1):
+    (1.1) Fees are due.
+    (1.2) Tolls are due.
+    (2) Subsection 5(4) of the Act is repealed.
+    """
+  french = """
+    1 (1) L’article 5 de la même loi est modifié par adjonction, après le paragraphe (1), de ce qui suit :
+    (1.2) Les péages sont dus.
+    (2) Le paragraphe 5(4) de la même loi est abrogé.
+    """
+  with_bill(english, french, () => {
+    outline = """
+        Provision             English                               French
+        1                     1:                                    1:
+         1(1)                 1: Section 5 of the Act is amended …  1: L’article 5 de la même loi est m…
+             both refer to external 5, external (1)
+      !   1(1) quoted (1.1)   2: Fees are due.                      (missing)
+      !       missing from the French
+          1(1) quoted (1.2)   3: Tolls are due.                     2: Les péages sont dus.
+         1(2)                 4: Subsection 5(4) of the Act is re…  3: Le paragraphe 5(4) de la même lo…
+             both refer to external 5(4)
+
+      5 provisions in English, 4 in French. 1 problem found.
+
+      """
+    expect run_command("en fr") == CommandResult { exit_code: 1, stdout: outline }
+  })
+}
+
+test "decimals that follow on from their opening section are quoted" with scenarios {
+  english = """
+    6 The Act is amended by adding the following after section 6:
+    6.1 Fees are due.
+    6.2 Section 6.1 applies.
+    7 Section 6 ends in 2030.
+    """
+  french = """
+    6 La même loi est modifiée par adjonction, après l’article 6, de ce qui suit :
+    6.1 Les droits sont dus.
+    6.2 L’article 6.1 s’applique.
+    7 L’article 6 expire en 2030.
+    """
+  with_bill(english, french, () => {
+    outline = """
+        Provision             English                               French
+        6                     1: The Act is amended by adding the…  1: La même loi est modifiée par adj…
+            both refer to external 6
+         6 quoted 6.1         2: Fees are due.                      2: Les droits sont dus.
+         6 quoted 6.2         3: Section 6.1 applies.               3: L’article 6.1 s’applique.
+             both refer to 6 quoted 6.1
+        7                     4: Section 6 ends in 2030.            4: L’article 6 expire en 2030.
+            both refer to 6
+
+      4 provisions in English, 4 in French. The versions agree.
+
+      """
+    expect run_command("en fr") == CommandResult { stdout: outline }
+  })
+}
