@@ -1,3 +1,5 @@
+import sim
+import ./phrases { Language }
 import ./references
 import ./samples
 import ./versions
@@ -153,10 +155,52 @@ test "an amendment that's worded as different operations is reported" {
   expect problems.map(it => it.lines()[0]) == ["1: references differ"]
 }
 
+// The bill's lines above an opening provision, its label and the next. A # stands for any decimal.
+table Opener   | above: Str                       | label: Str | next: Str {
+  section      | ""                               | "6#"       | "7"
+  item         | "SCHEDULE\n"                     | "1#"       | "2"
+  subsection   | "1 "                             | "(1#)"     | "(2)"
+  paragraph    | "1 A:\n"                         | "(a#)"     | "(b)"
+  subparagraph | "1 A:\n(a) a:\n"                 | "(i#)"     | "(ii)"
+  clause       | "1 A:\n(a) a:\n(i) i:\n"         | "(A#)"     | "(B)"
+  subclause    | "1 A:\n(a) a:\n(i) i:\n(A) a:\n" | "(I#)"     | "(II)"
+}
+
+fn Opener.quoting(self, run: [Text], words: Str, goes_on: Bool) -> Text {
+  quoted = run.map(it => "{it} {words}\n").join("")
+  "{@above}{@label.replace("#", "")} *\n{quoted}{if goes_on { "{@next} Z." } else { "" }}"
+}
+
+test "whatever is left out of a quoted run of decimals, just that is missing" (
+  opener: Opener,
+  left_out: [Language?; 4],
+  goes_on: Bool,
+) {
+  decimals = sim.one_of([".1 .2 .3 .4", ".1 .11 .2 .21", ".8 .9 .10 .11", ".1 .1.1 .1.2 .2"])
+  run = decimals.words().map(it => opener.label.replace("#", it))
+  var in_english = List<Text>(), in_french = List<Text>(), missing = List<Text>()
+  for at, label in run {
+    if left_out[at] != :english { in_english.push(label) }
+    if left_out[at] != :french { in_french.push(label) }
+    if left_out[at] is some(language) { missing.push("{label}: missing from the {language.title}") }
+  }
+
+  // A colon has to be followed by something that's quoted.
+  if in_english.is_empty() or in_french.is_empty() { return }
+
+  words = sim.one_of(["Fees.", "Fees;", "Fees, and", "[Repealed]"])
+  problems = samples.problems(
+    english(opener.quoting(in_english, words, goes_on)),
+    french(opener.quoting(in_french, words, goes_on)),
+  )
+  expect problems.map(it => "{it.cut_text(" quoted ").1 else it}").sorted() == missing.sorted()
+}
+
 // The rest of this file compares the search with a model that tries every way to divide the labels.
 type Count = Int where 1 <= it <= 5
-type Kind = Int where 0 <= it <= 2  // A section, a subsection or a paragraph.
-data Line { kind: Kind, count: Count, amends: Bool }
+type Kind = Int where 0 <= it <= 2    // A section, a subsection or a paragraph.
+type Tenths = Int where 0 <= it <= 3  // A label has no decimal if this is 0.
+data Line { kind: Kind, count: Count, tenths: Tenths, amends: Bool }
 
 // (c) and (d) are left out, so that each label has one reading.
 fn Line.ordinal(self) -> Int {
@@ -164,7 +208,8 @@ fn Line.ordinal(self) -> Int {
 }
 
 fn Line.passage(self, above: Line?) -> Passage {
-  reading = Reading { level: labels.levels[@kind], ordinal: @ordinal() }
+  insertion = if @tenths == 0 { "" } else { ".{@tenths}" }
+  reading = Reading { level: labels.levels[@kind], ordinal: @ordinal(), insertion }
   Passage {
     label: Label { readings: [reading] },
     lead: :silent,
@@ -178,20 +223,21 @@ fn Line.passage(self, above: Line?) -> Passage {
 
 // Returns none if the lines can't be divided like that.
 fn faults_of(lines: [Line], quoted: [Bool]) -> Int? {
-  var own = [0, 0, 0], other = [0, 0, 0], opener = 0, total = 0
+  var own = [(0, 0); 3], other = [(0, 0); 3], opener = 0, total = 0
   for at, line in lines {
     (was_quoted, must_quote) = (at > 0 and quoted[at - 1], at > 0 and lines[at - 1].amends)
     if quoted[at] and not (was_quoted or must_quote) { return none }
     if not quoted[at] and (must_quote or (was_quoted and line.kind > opener)) { return none }
     if not quoted[at] {
-      other = [0, 0, 0]
+      other = [(0, 0); 3]
       opener = line.kind
     }
 
     edit latest = if quoted[at] { other } else { own }
-    skipped = line.ordinal() - latest[line.kind] - 1
-    is_late = latest[line.kind] == 0 and skipped > 0
-    cost = if skipped < 0 {
+    skipped = line.ordinal() - latest[line.kind].0 - if line.tenths == 0 { 1 } else { 0 }
+    is_late = latest[line.kind].0 == 0 and skipped > 0
+    place = (line.ordinal(), Int(line.tenths))
+    cost = if place <= latest[line.kind] {
       6
     } else {
       2 * skipped + if is_late { 2 } else { 0 }
@@ -201,16 +247,23 @@ fn faults_of(lines: [Line], quoted: [Bool]) -> Int? {
       total += if line.kind < 2 { min(cost, 6) } else { cost }
     }
 
-    for kind in line.kind..3 { latest[kind] = 0 }
-    latest[line.kind] = line.ordinal()
+    for kind in line.kind..3 { latest[kind] = (0, 0) }
+    latest[line.kind] = place
   }
 
   total
 }
 
-test "labels go where they leave the fewest faults, and a tie goes to the bill" (lines: [Line; 9]) {
-  // These are in order, so that the first of the best gives a label to the bill soonest.
-  all = List.filled_by(512, way => List.filled_by(9, at => ((way >> (8 - at)) & 1) == 1))
+test "labels go where they leave the fewest faults, and only a decimal is quoted in a tie" (
+  drawn: [Line; 9],
+) {
+  lines = each(drawn.map(it => it), drawn.map(it => Line { ..it, tenths: 0 }))
+
+  // These are in order, so that the first of the best settles the earliest tie in the right way.
+  all = List.filled_by(512, way => {
+    List.filled_by(9, at => (((way >> (8 - at)) & 1) == 1) == (lines[at].tenths == 0))
+  })
+
   lowest = all.filter_map(way => faults_of(lines, way)).min()
   passages = List.filled_by(9, at => lines[at].passage(lines.get(at - 1)))
   expect find_quoted(passages) == all.first_where(way => faults_of(lines, way) == lowest)
