@@ -25,6 +25,7 @@
 10. A reference in a quotation, even one that's only words, never reaches one of the bill's own provisions.
 11. A reference in a quotation for one version is found in both files, whichever language the file is in.
 12. A bill that never names a version gets the same answer as with tables that have no phrases for one.
+13. Leaving one out of a quoted run such as (1.1) to (1.4) never unpairs the others.
 
 ## Other rules
 Labels:
@@ -119,7 +120,8 @@ Definitions:
 
 Quotations:
 - A quotation ends at a schedule, or where the bill's numbering resumes outside the opening provision.
-  A label that could be in either goes where it leaves the fewest faults, and a tie goes to the bill.
+  A label that could be in either goes where it leaves the fewest faults. A tie goes to the quotation if
+  the label has a decimal, and otherwise to the bill. The earliest tie is settled first.
 - For that choice, section and subsection numbers are weighed too, and each weighs at most 6.
 - A quotation may start at any label, whose reading with the higher count weighs 1 more.
   So one that's only (i) or (c) isn't reported as ambiguous. A gap after its first label is a problem.

@@ -194,8 +194,8 @@ test "each English phrase reaches what it says" {
   trial.check(
     :link(:fragment),
     "heading|headings|title|portion",
-    "and by adding a *:\nFees\n(II.1) See this subclause",
-    "2(2)(b)(ii)(B)(II.1)",
+    "and by adding a *:\nFees\n(III) See this subclause\nSCHEDULE\n",
+    "2(2)(b)(ii)(B)(III)",
   )
   trial.check(
     :link(:conjunction),
@@ -302,8 +302,8 @@ test "each French phrase reaches what it says" {
   trial.check(
     :link(:fragment),
     "intertitre|intertitres|titre|passage",
-    "par adjonction du * :\nDroits\n(II.1) La présente subdivision",
-    "2(2)(b)(ii)(B)(II.1)",
+    "par adjonction du * :\nDroits\n(III) La présente subdivision\nANNEXE\n",
+    "2(2)(b)(ii)(B)(III)",
   )
   trial.check(:link(:english), "version anglaise", "l’article 1 de la * du Code", "external 1")
   trial.check(:link(:french), "version française", "l’article 1 de la * du Code", "external 1")

@@ -33,11 +33,14 @@ pub fn mark(edit passages: List<Passage>) {
 const max_ways = 16
 
 // One way to read the labels so far. Ways that have quoted the same ones have the same `rank`, and
-// a lower rank gave a label to the bill sooner.
+// a lower rank wins a tie at the first label where they differ.
 type Way { lists: OpenLists, cost: Int, rank: Int }
 
-// The rank that a way had before a label, and whether it quoted that label.
+// The rank that a way had before a label, and whether it put that label where a tie wouldn't.
 type Choice = (Int, Bool)
+
+// A decimal is more often added to another Act than to the bill.
+fn is_quoted_in_tie(label: Label) -> Bool { not label.readings[0].insertion.is_empty() }
 
 fn find_quoted(passages: [Passage]) -> List<Bool> {
   var ways: List<Way> = [Way { lists: OpenLists {}, cost: 0, rank: 0 }]
@@ -58,7 +61,7 @@ fn find_quoted(passages: [Passage]) -> List<Bool> {
 
   var quoted = List.filled(passages.size, false), rank = ways[0].rank
   for at, choices in reverse history {
-    quoted[at] = choices[rank].1
+    quoted[at] = choices[rank].1 != is_quoted_in_tie(passages[at].label)
     rank = choices[rank].0
   }
 
@@ -89,7 +92,7 @@ fn advance(
           way.lists.cost_with_numbers(reading, passage.lead)
         }
 
-        offer = (way.cost + cost, (way.rank, is_quoted))
+        offer = (way.cost + cost, (way.rank, is_quoted != is_quoted_in_tie(passage.label)))
         edit best = reached.get_or_insert(way.lists.after(reading), offer)
         if offer < best { best = offer }
       }
