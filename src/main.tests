@@ -1312,3 +1312,93 @@ test "decimals that follow on from their opening section are quoted" with scenar
     expect run_command("en fr") == CommandResult { stdout: outline }
   })
 }
+
+test "an item that's missing from a schedule's second Part is reported" with scenarios {
+  english = """
+    1 Fees are due.
+    SCHEDULE
+    PART 1
+    1 Benzene
+    2 Toluene
+    PART 2
+    1 Lead
+    """
+  french = """
+    1 Les droits sont dus.
+    ANNEXE
+    PARTIE 1
+    1 Benzène
+    2 Toluène
+    PARTIE 2
+    """
+  with_bill(english, french, () => {
+    outline = """
+        Provision             English                               French
+      !  Schedule Part 2 item 1  7: Lead                               (missing)
+      !      missing from the French
+
+      5 provisions in English, 4 in French. 1 problem found.
+
+      """
+    expect run_command("--problems en fr") == CommandResult { exit_code: 1, stdout: outline }
+  })
+}
+
+test "a reference reaches the item in the Part that it names, and is broken if it names none"
+    with scenarios {
+  english = """
+    1 Item 1 of Part 2 of the schedule applies.
+    2 Item 2 of the schedule applies.
+    3 Item 2 of Part 2 of the schedule applies.
+
+    SCHEDULE
+
+    PART 1
+
+    1 Benzene
+
+    2 Toluene
+
+    PART 2
+
+    1 Lead
+
+    2 Tin
+    """
+  french = """
+    1 L’article 1 de la partie 1 de l’annexe s’applique.
+    2 L’article 2 de l’annexe s’applique.
+    3 L’article 2 de la partie 2 de l’annexe s’applique.
+
+    ANNEXE
+
+    PARTIE 1
+
+    1 Benzène
+
+    2 Toluène
+
+    PARTIE 2
+
+    1 Plomb
+
+    2 Étain
+    """
+  with_bill(english, french, () => {
+    outline = """
+        Provision             English                               French
+      ! 1                     1: Item 1 of Part 2 of the schedule…  1: L’article 1 de la partie 1 de l’…
+      !     references differ
+      !       only the English reaches Schedule Part 2 item 1, by "Item 1 of Part 2 of the schedule"
+      !       only the French reaches Schedule Part 1 item 1, by "article 1 de la partie 1 de l’annexe"
+      ! 2                     2: Item 2 of the schedule applies.    2: L’article 2 de l’annexe s’appliq…
+            both refer to Schedule item 2
+      !     the English "Item 2 of the schedule" names Schedule item 2, which that version doesn't have
+      !     the French "article 2 de l’annexe" names Schedule item 2, which that version doesn't have
+
+      8 provisions in English, 8 in French. 3 problems found.
+
+      """
+    expect run_command("--problems en fr") == CommandResult { exit_code: 1, stdout: outline }
+  })
+}
