@@ -26,6 +26,8 @@
 11. A reference in a quotation for one version is found in both files, whichever language the file is in.
 12. A bill that never names a version gets the same answer as with tables that have no phrases for one.
 13. Leaving one out of a quoted run such as (1.1) to (1.4) never unpairs the others.
+14. Where a schedule is addressed by Part, an item pairs only within its Part, and a reference to one Part's
+    item never reaches another's.
 
 ## Other rules
 Labels:
@@ -156,6 +158,13 @@ Schedules:
 - The heading is in capitals. Schedule II and Schedule 2 of this bill are the same, and it's shown as the
   English has it. The first schedule, and its first item, may have any number.
 - After an item that has no capital, as in "1 apples", the next number starts an item too.
+- A Part's heading is in capitals, in the file's language, and may have a decimal. It's shown as the English has it.
+- Items start again if a Part's first is 1, not counting a 0.1, and any item of that schedule comes before it, even
+  above the first Part. In such a schedule, each Part's first item may have any number.
+- Under a later Part's heading, unpunctuated lines are its first item's heading. Other words, and any paragraphs or
+  definitions, stay with the item above.
+- A Part's heading is quoted if it comes straight after an amendment's colon, or if the label below it is quoted.
+  For that choice, an item 1 below it leaves no fault in the bill.
 - In a schedule, "section 2" is the bill's, but "subsection (2)" and "this section" are read from the item.
 - "item 2" is only a reference if its schedule follows, which may be "this Schedule" or "that Schedule".
 - "the schedule" is broken if there's no unnumbered one, but "the schedule of fees" isn't a reference.

@@ -83,6 +83,9 @@ item: item | items | subitem | subitems
 part: part | division
 attached: to
 
+# The word that heads a Part of a schedule when it's in capitals.
+partition: part
+
 # What comes before and after the term, in "the definition aircraft in section 2".
 definition: definition | definition of | definition of the term
 location: in | set out in

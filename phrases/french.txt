@@ -61,6 +61,7 @@ annex: annexe
 the: la | l'
 
 part: partie | section
+partition: partie
 
 definition: définition de | définition d' | définition du terme
 location: à l' | au | de l' | du | figurant à l' | figurant au | prévue à l' | prévue au

@@ -98,6 +98,7 @@ fn separator(outer: Reading, inner: Reading) -> Text {
   if inner.is_quoted and not outer.is_quoted { return " quoted " }
 
   match inner.level {
+    :section if inner.part() is some(part) => " {part.written()} item "
     :section => " item "
     :definition => " "
     else => ""

@@ -18,7 +18,15 @@ pub const levels: List<Level> = Level.all.filter(it => it is not (:schedule | :d
 pub fn Level.is_above(self, other: Level) -> Bool { Int(self) < Int(other) }
 
 // How a label is written, if it isn't just counted in its level's usual way.
-pub type Name = counted | roman | unnumbered | term(Frozen<Term>)
+pub type Name = counted | roman | unnumbered | term(Frozen<Term>) | in_part(Frozen<Part>)
+
+// The number of a Part of a schedule.
+pub data Part { ordinal: Int, insertion: Text, is_roman: Bool }
+
+pub fn Part.written(self) -> Text {
+  stem = if @is_roman { numbering.roman(@ordinal).upper_ascii() } else { "{@ordinal}" }
+  "Part {stem}{@insertion}"
+}
 
 // An English term and a French one may be spelled alike and name different definitions. Then each
 // has its own `homonym`, which isn't shown.
@@ -43,7 +51,16 @@ pub fn Term.reading(self, ordinal: Int = 1) -> Reading {
   Reading { level: :definition, ordinal, name: :term(Frozen.of(self)) }
 }
 
-pub fn Reading.has_number(self) -> Bool { @name is :counted | :roman }
+pub fn Reading.has_number(self) -> Bool { @name is :counted | :roman | :in_part(_) }
+
+pub fn Reading.part(self) -> Part? {
+  if @name is :in_part(part) { part } else { none }
+}
+
+// Takes an item's number.
+pub fn Reading.in_part(self, part: Part?) -> Reading {
+  Reading { ..self, name: if part is some(it) { :in_part(Frozen.of(it)) } else { :counted } }
+}
 
 // A label's readings, with the outer level first.
 pub data Label { readings: List<Reading> } where readings.size > 0

@@ -5,9 +5,10 @@ part defining, switching
 import unicode
 import ./citations { Reader }
 import ./groups { Group, RangeFault }
-import ./labels { Label, Level, Reading, Term }
+import ./labels { Label, Level, Part, Reading, Term }
 import ./mentions
 import ./nesting { Entry, Lead, Placement }
+import ./parts { Parts }
 import ./phrases { Language, Meaning, Table, Tables }
 import ./quotations
 import ./schedules
@@ -21,8 +22,9 @@ pub data Passage {
   lead: Lead,
   line: Int,
   indent: Int,
-  line_index: Int = 0,   // Which Line has its label. Several may have the same number.
-  colon_index: Int = 0,  // Which one ends with its colon, if it amends.
+  line_index: Int = 0,         // Which Line has its label. Several may have the same number.
+  colon_index: Int = 0,        // Which one ends with its colon, if it amends.
+  part_heading: Part? = none,  // The last between it and the label above, in a schedule.
   heading: Text = "",
   quoted_size: Size = 0,  // How many of the heading's first bytes an amendment above it quotes.
   text: Text = "",
@@ -82,6 +84,7 @@ pub data Layout {
   passages: List<Passage> = [],
   bad_ranges: List<BadRange> = [],
   numbered_headings: Size = 0,  // How many lines such as "DIVISION 1" read as references.
+  parts: Parts = Parts(),
 }
 
 pub fn Layout.has_only_labels(self) -> Bool { @passages.all(it => labels.levels.has(it.level())) }
@@ -169,9 +172,10 @@ pub fn add_words(edit text: Text, words: Str) {
 }
 
 type Splitter {
-  own_table: read Table,    // For the file's language.
-  table: read Table,        // For the line that's being added.
-  table_above: read Table,  // For the one before it.
+  own_table: read Table,         // For the file's language.
+  table: read Table,             // For the line that's being added.
+  table_above: read Table,       // For the one before it.
+  undivided: read Set<Reading>,  // The schedules where a Part's heading is only words.
   line_index: Int = 0,
   layout: Layout = Layout {},
   last_section: Int = 0,
@@ -179,8 +183,9 @@ type Splitter {
   loose: Text = "",  // Unpunctuated lines between sentences, which may turn out to be a heading.
   quoted_size: Size = 0,  // How many of their first bytes an amendment quotes.
   follows_blank: Bool = false,
-  is_in_schedule: Bool = false,
-  may_define: Bool = false,  // Whether we're in a provision that can hold definitions.
+  schedule: Reading? = none,   // The one that we're in, with its number in digits.
+  part_heading: Part? = none,  // The latest, if no label has followed it yet.
+  may_define: Bool = false,    // Whether we're in a provision that can hold definitions.
   draft: Draft? = none,
   is_at_quotation: Bool = false,  // Whether the latest line ended with an amendment's colon.
   is_in_quoted_words: Bool = false,  // Whether words followed that, and no blank line or label yet.
@@ -214,7 +219,7 @@ fn Splitter.is_section(self, number: Int, opening: Opening) -> Bool {
 
 // A schedule's items may have neither capitals nor periods, as in "1 apples" and "2 pears".
 fn Splitter.is_next_in_plain_list(self, number: Int) -> Bool {
-  @is_in_schedule
+  @schedule is not none
     and number - @last_section <= 1
     and @layout.passages.last() is some(item)
     and item.level() == :section
@@ -356,6 +361,7 @@ fn Splitter.open(edit self, opening: Opening, line: Line) {
 
   var lead = @layout.passages.last()?.next_lead() else :silent
   for label in opening.labels {
+    part_heading = @part_heading.take()
     heading = replace(edit @loose, "")
     quoted_size = replace(edit @quoted_size, 0)
     @layout.passages.push(Passage {
@@ -364,6 +370,7 @@ fn Splitter.open(edit self, opening: Opening, line: Line) {
       line: line.number,
       indent: line.indent,
       line_index: @line_index,
+      part_heading,
       heading,
       quoted_size,
       starts_quotation,
@@ -393,9 +400,26 @@ fn Splitter.open_single(edit self, lines: [Line]) -> Bool {
 fn Splitter.open_schedule(edit self, line: Line) -> Bool {
   reading = schedules.read_heading(line.text, @own_table) else return false
   @open(Opening { labels: [Label { readings: [reading] }], has_period: false, rest: "" }, line)
-  @is_in_schedule = true
+  @schedule = schedules.in_digits(reading)
   @last_section = 0
   @amending_section = none
+  true
+}
+
+// Returns false if the line doesn't start a Part of a schedule.
+fn Splitter.open_part(edit self, line: Str) -> Bool {
+  schedule = @schedule else return false
+  part = schedules.read_part_heading(line, @own_table) else return false
+  if @undivided.has(schedule) or @must_quote() { return false }
+
+  // Like any line above a schedule's first label, it's one of the schedule's words.
+  if @layout.passages.last()?.level() == :schedule { add_words(edit @loose, line) }
+
+  @flush()
+  @layout.parts.add(schedule, part)
+  @part_heading = part
+  @last_section = 0
+  @draft = none
   true
 }
 
@@ -509,7 +533,7 @@ fn Line.new(raw: Str, number: Int) -> Line {
 // Adds the first of `lines`.
 fn Splitter.add_line(edit self, lines: [Line]) {
   line = lines[0].text
-  if line.is_empty() or @open_schedule(lines[0]) {
+  if line.is_empty() or @open_schedule(lines[0]) or @open_part(line) {
     @is_mid_sentence = false
     @is_in_quoted_words = false
     @follows_blank = true
@@ -593,6 +617,7 @@ fn range_passages(first: Passage, last: Passage, readings: [Reading]) -> List<Pa
       ..first,
       label: it.label(),
       lead,
+      part_heading: none,
       heading: "",
       quoted_size: 0,
       starts_quotation: false,
@@ -601,8 +626,14 @@ fn range_passages(first: Passage, last: Passage, readings: [Reading]) -> List<Pa
 }
 
 // Each line whose index `is_foreign` is read with `other`.
-fn divide(lines: [Line], own: Table, is_foreign: fn(Int) -> Bool, other: Table) -> Layout {
-  var splitter = Splitter { own_table: own, table: own, table_above: own }
+fn divide(
+  lines: [Line],
+  own: Table,
+  is_foreign: fn(Int) -> Bool,
+  other: Table,
+  undivided: Set<Reading>,
+) -> Layout {
+  var splitter = Splitter { own_table: own, table: own, table_above: own, undivided }
   for at in 0..lines.size {
     splitter.line_index = at
     splitter.table_above = splitter.table

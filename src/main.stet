@@ -8,7 +8,7 @@ import system
 import ./bills { Bill }
 import ./layout { Layout }
 import ./outline
-import ./phrases { Language, Table, Tables }
+import ./phrases { Table, Tables }
 import ./review { Side }
 
 // Checks that the English and French versions of a bill have the same provisions and references.
@@ -42,8 +42,7 @@ fn read_phrases(file: cli.File?, built_in: Str) -> Table {
   }
 }
 
-fn divide(file: cli.File, text: Str, tables: Tables, language: Language) -> Layout {
-  source = layout.split(text, tables, language)
+fn check_usable(file: cli.File, source: Layout) {
   if source.passages.is_empty() {
     fail Failure.bad_input("{file.text()}: no line starts with a label such as 1, (2) or (b)")
   }
@@ -51,23 +50,15 @@ fn divide(file: cli.File, text: Str, tables: Tables, language: Language) -> Layo
   if source.bad_ranges.first() is some(range) {
     fail Failure.bad_input("{file.text()}: line {range.line}: the range {range.fault.reason}")
   }
-
-  source
 }
 
 fn read_sides(options: Options, tables: Tables) -> (Side, Side) {
   (first, second) = (read_text(options.english), read_text(options.french))
-  sides = Bill {
-    english: divide(options.english, first, tables, :english),
-    french: divide(options.french, second, tables, :french),
-  }.sides(tables)
-
-  exchanged = Bill {
-    english: layout.split(second, tables, :english),
-    french: layout.split(first, tables, :french),
-  }
-
-  if bills.looks_swapped(sides, exchanged, tables) {
+  bill = Bill(first, second, tables)
+  check_usable(options.english, bill.english)
+  check_usable(options.french, bill.french)
+  sides = bill.sides(tables)
+  if bills.looks_swapped(sides, Bill(second, first, tables), tables) {
     fail Failure.bad_input("the files look swapped: the English comes first, and then the French")
   }
 

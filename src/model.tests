@@ -2,7 +2,6 @@
 // checks that the whole program finds them again.
 import ./bills { Bill }
 import ./drafts { Item, Move, Wish }
-import ./layout
 import ./phrases { Table, Tables }
 import ./review { Row }
 import ./samples
@@ -254,10 +253,6 @@ test "a jumble that names no version is read as it is with the older tables" (
     .replace("by adding", "par adjonction")
     .replace("Version anglaise seulement", "French version only")
   tables = Tables { english: old_table(phrases.english), french: old_table(phrases.french) }
-  (left, right) = Bill {
-    english: layout.split(english, tables, :english),
-    french: layout.split(french, tables, :french),
-  }.sides(tables)
-
+  (left, right) = Bill(english, french, tables).sides(tables)
   expect review.review(left, right) == samples.rows(english, french)
 }

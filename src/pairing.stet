@@ -93,13 +93,16 @@ fn places_of(english: Map<Address, Int>, french: Map<Address, Int>) -> Map<Addre
 // A provision with no partner goes after the last one before it that has a partner, whose English
 // position is the anchor. Those with the same anchor are sorted by their labels. A version's places
 // never go back, and the sort is stable, so 5.9 and 5.10 stay in the order of its text.
-type Place { anchor: Int, labels: List<(Int, Int, Text, Int)> }
+type Place { anchor: Int, labels: List<LabelKey> }
 
 Place is Ordered
 
+// A label's level, Part, count, decimals and copy number.
+type LabelKey = (Int, (Int, Text), Int, Text, Int)
+
 // The level is negated because a section's own paragraphs come before any subsections of it.
 // Definitions go in the English order, and then come those that only the French has.
-fn sort_key(address: Address, english: Map<Address, Int>) -> List<(Int, Int, Text, Int)> {
+fn sort_key(address: Address, english: Map<Address, Int>) -> List<LabelKey> {
   address.steps.map(step => {
     rank = if step.reading.level == :definition and address.up_to(:definition) is some(definition) {
       english.get(definition) else english.size
@@ -107,6 +110,7 @@ fn sort_key(address: Address, english: Map<Address, Int>) -> List<(Int, Int, Tex
       step.reading.ordinal
     }
 
-    (-Int(step.reading.level), rank, step.reading.insertion, step.copy_number)
+    part: (Int, Text) = step.reading.part().map(it => (it.ordinal, it.insertion)) else (0, "")
+    (-Int(step.reading.level), part, rank, step.reading.insertion, step.copy_number)
   })
 }

@@ -2,6 +2,74 @@
 import ./numbering
 import ./samples { problems, shared }
 
+fn translated(bill: Str) -> Text {
+  bill
+    .replace("SCHEDULE", "ANNEXE")
+    .replace("PART", "PARTIE")
+    .replace("by adding", "par adjonction")
+}
+
+// Returns the addresses in a schedule that has no problems, without the word "Schedule".
+fn items(lines: Str) -> Text {
+  bill = "SCHEDULE\n{lines}".replace("*", "It is amended by adding:")
+  expect problems(bill, translated(bill)) == []
+  samples.addresses(bill, translated(bill)).trim_prefix("Schedule|").replace("Schedule ", "")
+}
+
+test "a schedule is addressed by Part only if a later Part starts again at 1" {
+  (lines, expected) = each(
+    ("PART 1\n1 A\nPART 2\n2 B", "item 1|item 2"),
+    ("PART 1\n1 A\nPART 2\n1.1 B", "item 1|item 1.1"),
+    ("PART 1\nPART 2\n1 B", "item 1"),
+    ("1 A\nPART 1\n1 B", "item 1|Part 1 item 1"),
+    ("PART 1\n1 A\nPART 2\n0.1 B\n1 C", "Part 1 item 1|Part 2 item 0.1|Part 2 item 1"),
+    ("PART I\n1 a\nPART I.1\n1 b\n(a) c", "Part I item 1|Part I.1 item 1|Part I.1 item 1(a)"),
+    ("PART 1\n9 A\nPART 2\n1 B\nPART 3\n30 C", "Part 1 item 9|Part 2 item 1|Part 3 item 30"),
+    ("PART 1\n1 A\nPART 2\n1 – 3 [X]", "Part 1 item 1|Part 2 item 1|Part 2 item 2|Part 2 item 3"),
+  )
+  expect items(lines) == expected
+}
+
+test "only the word in capitals and its number head a Part, and only in a schedule" {
+  line = each("Part 2", "PART", "PART A", "PART 2 — METALS", "DIVISION 2", "PARTIE 2")
+  expect samples.addresses("SCHEDULE\n1 A.\n{line}\n1 B.")
+    == "Schedule|Schedule item 1|Schedule item 1#2"
+  expect samples.addresses("PART 1\n1 A.\nPART 2\n1 B.") == "1|1#2"
+}
+
+test "either version decides for both, one schedule at a time" {
+  english = "SCHEDULE I\nPART 1\n1 A\nPART 2\n2 B\nSCHEDULE II\nPART 1\n1 C\nPART 2\n2 D"
+  french = "ANNEXE 1\nPARTIE 1\n1 A\nPARTIE 2\n1 B\nANNEXE 2\n1 C\n2 D"
+  expect problems(english, french) == [
+    "Schedule I Part 2 item 1: missing from the English",
+    "Schedule I Part 2 item 2: missing from the French",
+  ]
+  expect samples.rows(english, french)[1..].filter_map(it => it.english?.text).join("|")
+    == "PART 1|A|B|PART 1|C PART 2|D"
+}
+
+test "a Part has its own gaps and repeats, however it's spelled" {
+  bill = "SCHEDULE\nPART 1\n1 A\n2 B\nPART 2\n1 C\n3 D\nPART II\n3 E"
+  expect problems(bill, translated(bill)).filter(it => it.contains("English")) == [
+    "Schedule Part 2 item 3: out of sequence in the English: it comes after 1",
+    "Schedule Part 2 item 3#2: the English has used this label already",
+  ]
+}
+
+test "a Part that starts again ends a quotation, but a quoted Part isn't the schedule's" {
+  (lines, expected) = each(
+    ("PART 1\n1 *\n(c) c.\nPART 2\n1 B.", "Part 1 item 1|Part 1 item 1 quoted (c)|Part 2 item 1"),
+    ("1 *\nPART 2\n1 B.\n2 C.", "item 1|item 1 quoted 1|item 2"),
+    (
+      "PART 1\n1 *\n8 A.\nPART 7\n9 B;\n2 C.\nPART 2\n1 D.",
+      "Part 1 item 1|Part 1 item 1 quoted 8|Part 1 item 1 quoted 9|Part 1 item 2|Part 2 item 1",
+    ),
+  )
+  expect items(lines) == expected
+}
+
+// The rest of this file draws its schedules.
+
 // Which of items 1 to 3 a version has above its first Part, and in each of Parts 1 to 3.
 data Schedule { has: [[Bool; 3]; 4], is_roman: Bool, style: Style }
 

@@ -33,6 +33,7 @@ pub type Link =
   | subject
   | item
   | part
+  | partition
   | attached
   | means
   | alone

@@ -1,7 +1,7 @@
 import ./layout
 import ./references
 import ./samples
-import ./versions { Version }
+import ./versions
 import ./terms
 
 fn meaning_in(source: Str, text: Str) -> Meaning? {
@@ -53,11 +53,9 @@ fn Trial.table(self) -> read Table { samples.tables.of(@language) }
 fn Trial.check(edit self, meaning: Meaning, spellings: Str, sentence: Str, reached: Str) {
   for spelling in spellings.split('|') {
     text = bill.replace("HERE", sentence.replace("*", spelling))
-    found = references.resolve_all(
-      Version.new(layout.split(text, samples.tables, @language)),
-      samples.tables,
-      @language,
-    )
+    source = layout.split(text, samples.tables, @language)
+    (version, _) = versions.read_both(source, source)
+    found = references.resolve_all(version, samples.tables, @language)
     targets = found.flat_map(it => it).flat_map(it => it.targets).map(it => it.written())
     expect (spelling, targets.join(" ")) == (spelling, reached)
     @tried.push(Phrase { keys: tokens.split(spelling).map(token => token.key), meaning })
@@ -165,6 +163,12 @@ test "each English phrase reaches what it says" {
   units = "hour|hours|day|days|week|weeks|month|months|year|years|%|per cent|dollars|{days}"
   trial.check(:link(:unit), units, "section 1 or 3 *", "1")
   trial.check(:link(:annex), "SCHEDULE", "x\n*\n1 See this section", "Schedule item 1")
+  trial.check(
+    :link(:partition),
+    "PART",
+    "x\nSCHEDULE\n1 A\n* 2\n1 This section",
+    "Schedule Part 2 item 1",
+  )
   trial.check(:labeled(:schedule), "Schedule|Schedules", "* 2", "Schedule 2")
   trial.check(
     :relative(:this, :schedule),
@@ -274,6 +278,12 @@ test "each French phrase reaches what it says" {
   units = "heure|heures|jour|jours|semaine|semaines|mois|an|ans|année|années|%|pour cent|$|dollars"
   trial.check(:link(:unit), units, "l’article 1 ou 3 *", "1")
   trial.check(:link(:annex), "ANNEXE", "x\n*\n1 Le présent article", "Schedule item 1")
+  trial.check(
+    :link(:partition),
+    "PARTIE",
+    "x\nANNEXE\n1 A\n* 2\n1 Le présent article",
+    "Schedule Part 2 item 1",
+  )
   trial.check(:labeled(:schedule), "annexe|annexes", "* 2", "Schedule 2")
   trial.check(
     :relative(:this, :schedule),

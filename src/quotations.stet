@@ -2,6 +2,7 @@
 import ./labels { Label, Reading }
 import ./layout { Passage }
 import ./nesting { OpenLists }
+import ./parts
 
 // Marks the labels of the quoted passages, and settles whose the words at a quotation's ends are.
 pub fn mark(edit passages: List<Passage>) {
@@ -86,11 +87,13 @@ fn advance(
         if not (if is_quoted { may_quote } else { may_resume }) { continue }
 
         reading = Reading { ..own, is_quoted }
-        cost = if is_quoted and not is_inside {
-          0
+        starts_afresh = if is_quoted {
+          not is_inside
         } else {
-          way.lists.cost_with_numbers(reading, passage.lead)
+          passage.part_heading is not none and parts.is_first_item(own)
         }
+
+        cost = if starts_afresh { 0 } else { way.lists.cost_with_numbers(reading, passage.lead) }
 
         offer = (way.cost + cost, (way.rank, is_quoted != is_quoted_in_tie(passage.label)))
         edit best = reached.get_or_insert(way.lists.after(reading), offer)

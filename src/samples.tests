@@ -16,8 +16,7 @@ pub fn french(text: Str) -> Layout { layout.split(text, tables, :french) }
 
 // The first row is the preamble's.
 pub fn rows(english_text: Str, french_text: Str) -> List<Row> {
-  (first, second) =
-    Bill { english: english(english_text), french: french(french_text) }.sides(tables)
+  (first, second) = Bill(english_text, french_text, tables).sides(tables)
   review.review(first, second)
 }
 

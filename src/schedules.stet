@@ -1,21 +1,34 @@
-// Reads a schedule's heading, and its number there or in a reference.
+// Reads the heading of a schedule or its Part, and its number there or in a reference.
 import unicode
 import ./citations { Reader }
-import ./labels { Label, Reading }
+import ./labels { Label, Part, Reading }
 import ./layout { Layout }
 import ./numbering
-import ./phrases { Table }
+import ./phrases { Link, Table }
 import ./tokens
 
 pub const unnumbered = Reading { level: :schedule, ordinal: 0, name: :unnumbered }
 
+pub fn read_heading(line: Str, table: Table) -> Reading? { heading_number(line, :annex, table) }
+
+pub fn read_part_heading(line: Str, table: Table) -> Part? {
+  as_part(try heading_number(line, :partition, table))
+}
+
+// Parts are numbered as schedules are, but each needs a number.
+fn as_part(number: Reading) -> Part? {
+  if not number.has_number() { return none }
+
+  Part { ordinal: number.ordinal, insertion: number.insertion, is_roman: number.name == :roman }
+}
+
 // A heading is in capitals, unlike a "Schedule 1" that wraps onto a line of its own.
-pub fn read_heading(line: Str, table: Table) -> Reading? {
+fn heading_number(line: Str, word: Link, table: Table) -> Reading? {
   if line.chars.any(c => unicode.is_lower(c)) { return none }
 
   words = tokens.split(line)
   var reader = Reader { words, table }
-  if not reader.eat(:annex) { return none }
+  if not reader.eat(word) { return none }
 
   reading = read_number(edit reader) else unnumbered
   if reader.at == words.size { reading } else { none }
@@ -57,6 +70,10 @@ pub fn in_other_style(reading: Reading) -> Reading {
     :roman => Reading { ..reading, name: :counted }
     else => reading
   }
+}
+
+pub fn in_digits(reading: Reading) -> Reading {
+  if reading.name == :roman { in_other_style(reading) } else { reading }
 }
 
 // Lets ANNEXE 2 pair with SCHEDULE II.

@@ -9,6 +9,9 @@ pub fn fit(previous: Reading?, reading: Reading) -> Fit {
 
   if not reading.has_number() or previous?.has_number() == false { return :in_sequence }
 
+  // Each Part is numbered on its own.
+  if previous is some(above) and above.part() != reading.part() { return :in_sequence }
+
   // An excerpt may start at any section or schedule, and (0.1) may be inserted before (1).
   if previous is none and (reading.level is :schedule | :section or reading.ordinal == 0) {
     return :in_sequence
@@ -33,6 +36,7 @@ pub spec fn may_follow(previous: Reading?, reading: Reading) -> Bool {
       or reading.ordinal == 0
       or is_one_past(0, reading)
   not before.has_number()
+    or before.part() != reading.part()
     or is_one_past(before.ordinal, reading)
     or (reading.ordinal == before.ordinal and is_later_decimal(before.insertion, reading.insertion))
 }

@@ -3,16 +3,16 @@
 // quotation ends. So such a bill is divided by both tables to find that, and then by the right one.
 part of layout
 
-// `own` is the file's language.
-pub fn split(text: Str, tables: Tables, own: Language) -> Layout {
+// `own` is the file's language. In the `undivided` schedules, a Part's heading is only words.
+pub fn split(text: Str, tables: Tables, own: Language, undivided: Set<Reading> = Set()) -> Layout {
   lines = lines_of(text)
   (table, other) = (tables.of(own), tables.of(own.other()))
-  plain = divide(lines, table, _ => false, table)
+  plain = divide(lines, table, _ => false, table, undivided)
   if not plain.quotes_in(own.other()) { return plain }
 
-  rough = divide(lines, table, _ => true, table.merged_with(other))
+  rough = divide(lines, table, _ => true, table.merged_with(other), undivided)
   is_foreign = lines_quoted_in(own.other(), rough.passages, lines)
-  divide(lines, table, at => is_foreign[at], other)
+  divide(lines, table, at => is_foreign[at], other, undivided)
 }
 
 // Returns whether each line is in a quotation for that language's version.

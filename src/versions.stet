@@ -4,6 +4,7 @@ import ./definitions
 import ./labels { Level, Reading }
 import ./layout { Closing, Layout }
 import ./nesting
+import ./parts
 import ./phrases { Language }
 import ./schedules
 
@@ -279,6 +280,7 @@ pub fn read_both(english: Layout, french: Layout) -> (Version, Version) {
 
   var first = copy english, second = copy french
   schedules.spell_like(edit second, first)
+  parts.label_items(edit first, edit second)
   unpaired = nest_both(first, second)
   definitions.pair(edit first, edit second, unpaired)
   nest_both(first, second)
