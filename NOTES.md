@@ -166,5 +166,8 @@ Schedules:
 - A Part's heading is quoted if it comes straight after an amendment's colon, or if the label below it is quoted.
   For that choice, an item 1 below it leaves no fault in the bill.
 - In a schedule, "section 2" is the bill's, but "subsection (2)" and "this section" are read from the item.
+- Where items are addressed by Part, "the next section" and "the preceding section" stay in their Part, and "item 2
+  of this Schedule" names no Part, even inside one. A range whose ends name different Parts reaches all between them.
+- A Division in a reference is passed over. So is a Part of another Act's schedule, or of one that doesn't start again.
 - "item 2" is only a reference if its schedule follows, which may be "this Schedule" or "that Schedule".
 - "the schedule" is broken if there's no unnumbered one, but "the schedule of fees" isn't a reference.

@@ -78,12 +78,14 @@ the: the
 # What shows that it's an ordinary word, as in "the schedule of fees", unless an Act follows.
 subject: of
 
-# The words of "item 2 of Part 1 of Schedule 1 to the Customs Act". The Part is passed over.
+# The words of "item 2 of Part 1 of Schedule 1 to the Customs Act". What follows a word for
+# `part` is passed over.
 item: item | items | subitem | subitems
 part: part | division
 attached: to
 
-# The word that heads a Part of a schedule when it's in capitals.
+# The word that heads a Part of a schedule when it's in capitals. In a reference, it names the item's
+# Part if that schedule's items start again at 1.
 partition: part
 
 # What comes before and after the term, in "the definition aircraft in section 2".

@@ -1,5 +1,5 @@
 // Reads a phrase that names provisions, such as "paragraphs 5(1)(a) to (c) and (e)".
-import ./labels { Label, Level, Reading }
+import ./labels { Label, Level, Part, Reading }
 import ./phrases { Link, Relation, Table }
 import ./schedules
 import ./tokens { Token }
@@ -9,6 +9,19 @@ pub type Chain = List<Reading> where it.size > 0
 
 // One provision, or a range of them if there's a `last`.
 pub data Span { first: Chain, last: Chain? = none }
+
+// Gives an item at either end the Part that `choose` returns for the one that it has.
+pub fn Span.with_parts(self, choose: fn(Part?) -> Part?) -> Span {
+  Span {
+    first: in_part(@first, choose(@first[0].part())),
+    last: @last.map(chain => in_part(chain, choose(chain[0].part()))),
+  }
+}
+
+pub fn in_part(take chain: Chain, part: Part?) -> Chain {
+  if chain[0].level == :section { chain[0] = chain[0].in_part(part) }
+  chain
+}
 
 pub type Citation = listed(List<Span>) | relative(Relation, Level) | defined(term: Text)
 

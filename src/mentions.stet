@@ -1,6 +1,6 @@
 // Finds the places where a text mentions provisions, and whether they're this bill's.
 import ./citations { Chain, Citation, Reader, Span }
-import ./labels { Label, Level, Reading }
+import ./labels { Label, Level, Part, Reading }
 import ./phrases { Table }
 import ./schedules
 import ./terms
@@ -130,11 +130,21 @@ fn read_unnumbered(edit reader: Reader) -> Citation? {
   :listed([Span { first: [schedules.unnumbered] }])
 }
 
-// Reads a schedule that's a container, and any Parts of it that come first.
-fn read_schedule(edit reader: Reader) -> Citation? {
-  var ahead = copy reader
-  while ahead.eat(:part) and ahead.at < ahead.words.size {
-    ahead.at += 1
+// If it's a schedule, a Part of it may be named too.
+type Container { citation: Citation, part: Part? = none }
+
+// Reads a schedule that's a container, and any Part or Division of it that comes first.
+fn read_schedule(edit reader: Reader) -> Container? {
+  var ahead = copy reader, part: Part? = none
+  loop {
+    if schedules.read_part(edit ahead) is some(named) {
+      part = named
+    } else if ahead.eat(:part) and ahead.at < ahead.words.size {
+      ahead.at += 1
+    } else {
+      break
+    }
+
     if not ahead.eat(:of) { return none }
   }
 
@@ -142,7 +152,7 @@ fn read_schedule(edit reader: Reader) -> Citation? {
   if innermost(citation) != :schedule { return none }
 
   reader.at = ahead.at
-  citation
+  Container { citation, part }
 }
 
 fn is_before_schedule(reader: Reader) -> Bool {
@@ -245,11 +255,11 @@ fn read_from_to(edit reader: Reader) -> Mention? {
     return none
   }
 
-  from = End(first, near.citations[1..], :section)
-  to = End(last, far.citations[1..], from.chain[0].level)
+  from = near.as_end(:section)
+  to = far.as_end(from.chain[0].level)
   if not from.can_share_containers(to) { return none }
 
-  spans[0] = Span { first: from.chain, last: to.chain }
+  spans[0] = Span { first: from.chain_beside(to), last: to.chain_beside(from) }
   containers = if from.containers.is_empty() { far.citations[1..] } else { from.containers }
   reader.at = ahead.at
   Mention { ..far, citations: [Citation.listed(spans)] + containers }
@@ -268,6 +278,16 @@ fn End.new(take chain: Chain, containers: [Citation], level: Level) -> End {
   } else {
     End { chain, containers }
   }
+}
+
+fn Mention.as_end(self, level: Level) -> End {
+  :listed([only]) = @citations[0] else panic("an end of a range is one provision")
+  End(only.first, @citations[1..], level)
+}
+
+// An end that takes the other's containers takes its Part too.
+fn End.chain_beside(self, other: End) -> Chain {
+  if @containers.is_empty() { citations.in_part(@chain, other.chain[0].part()) } else { @chain }
 }
 
 // A mention has one set of containers, which mustn't move either end.
@@ -324,8 +344,12 @@ fn read_containers(edit reader: Reader, first: Citation, start: Int) -> Mention 
     if not eat_link(edit ahead, level) { break }
 
     if read_container(edit ahead) is some(outer) {
-      if not innermost(outer).is_above(level) { break }
-      found.push(outer)
+      if not innermost(outer.citation).is_above(level) { break }
+      if outer.part is not none and edit found[found.size - 1] is :listed(spans) {
+        spans = spans.map(span => span.with_parts(_ => outer.part))
+      }
+
+      found.push(outer.citation)
     } else {
       is_external = eat_title(edit ahead)
       if not is_external { break }
@@ -337,11 +361,12 @@ fn read_containers(edit reader: Reader, first: Citation, start: Int) -> Mention 
   Mention { citations: found, is_external, start, end: reader.words[reader.at - 1].end }
 }
 
-fn read_container(edit reader: Reader) -> Citation? {
-  reader.read_citation()
+fn read_container(edit reader: Reader) -> Container? {
+  citation = reader.read_citation()
     else read_items(edit reader)
-    else read_schedule(edit reader)
     else read_definition(edit reader)
+    else return read_schedule(edit reader)
+  Container { citation }
 }
 
 fn outermost(citation: Citation) -> Level {

@@ -68,6 +68,55 @@ test "a Part that starts again ends a quotation, but a quoted Part isn't the sch
   expect items(lines) == expected
 }
 
+// Returns what both versions' words reach from section 1, if Part 2 starts at that item.
+fn reached(english: Str, french: Str, start: Int) -> Text {
+  schedule = "SCHEDULE\nPART 1\n1 A\n2 B\nPART 2\n{start} C\n(a) c\n{start + 1} D\n(a) d"
+  (first, second) = ("1 See {english}.\n{schedule}", "1 Voir {french}.\n{translated(schedule)}")
+  expect problems(first, second) == []
+  shared(first, second).join("|").trim_prefix("1: ").replace("Schedule ", "")
+}
+
+test "each end of a range has its own Part, and another Act's Part is passed over" {
+  (english, french, expected) = each(
+    (
+      "from item 2 of Part 1 of the schedule to item 1 of Part II of the schedule",
+      "les articles 2 de la partie 1 de l’annexe et 1 de la partie 2 de cette annexe",
+      "Part 1 item 2, Part 2 item 1",
+    ),
+    (
+      "from paragraph (a) of item 1 of Part 2 of the schedule to paragraph 2(a)",
+      "l’alinéa a) des articles 1 à 2 de la partie 2 de l’annexe",
+      "Part 2 item 1(a), Part 2 item 2(a)",
+    ),
+    (
+      "item 1 of Part 2 of the schedule to the Code",
+      "l’article 1 de la partie 1 de l’annexe du Code",
+      "external item 1",
+    ),
+  )
+  expect reached(english, french, start: 1) == expected
+}
+
+test "a Part is passed over if the schedule is numbered throughout" {
+  expect reached("item 1 of Part 2 of the schedule", "l’article 1 de l’annexe", start: 3)
+    == "item 1"
+  expect reached(
+    "from item 1 of Part 1 of the schedule to item 3 of Part 2 of the schedule",
+    "les articles 1 à 3 de l’annexe",
+    start: 3,
+  ) == "item 1, item 2, item 3"
+}
+
+test "an item's neighbors are in its own Part" {
+  bill =
+    "SCHEDULE\nPART 1\n1 The next section.\n2 The next section.\nPART 2\n1 The preceding section."
+  french = translated(bill)
+    .replace("The next section", "L’article suivant")
+    .replace("The preceding section", "L’article précédent")
+  expect shared(bill, french) == ["Schedule Part 1 item 1: Schedule Part 1 item 2"]
+  expect problems(bill, french).count(it => it.ends_with("names no provision from here")) == 4
+}
+
 // The rest of this file draws its schedules.
 
 // Which of items 1 to 3 a version has above its first Part, and in each of Parts 1 to 3.
@@ -169,6 +218,10 @@ test "a reference reaches only the item in its own Part, and is broken where tha
   second = "1 Voir {wording.french.replace("#", "{item}").replace("*", in_french)}.\n"
     + french.written("ANNEXE", "PARTIE")
   expect shared(first, second) == ["1: {english.address_of(part, item)}"]
-  expect problems(first, second).count(it => it.starts_with("1:"))
-    == [english, french].count(it => not it.has[part][item - 1])
+  for (version, name) in [(english, "English"), (french, "French")] {
+    is_broken = problems(first, second).any(it => it.starts_with("1: the {name}"))
+    expect is_broken == not version.has[part][item - 1]
+  }
+
+  expect not problems(first, second).any(it => it.contains("references differ"))
 }

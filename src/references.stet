@@ -2,7 +2,7 @@
 import ./addresses { Address, is_inside }
 import ./citations { Chain, Citation, Span }
 import ./expansion
-import ./labels { Level, Reading, Term }
+import ./labels { Level, Part, Reading, Term }
 import ./mentions { Mention }
 import ./phrases { Language, Relation, Tables }
 import ./terms
@@ -178,7 +178,12 @@ fn resolve(mention: Mention, wording: Str, context: Context) -> Reference? {
         container
       }
 
-      reference.add_citation(citation, base, is_bare, context)
+      reference.add_citation(
+        with_known_parts(citation, base, context.version),
+        base,
+        is_bare,
+        context,
+      )
     }
   }
 
@@ -192,6 +197,15 @@ fn resolve(mention: Mention, wording: Str, context: Context) -> Reference? {
   }
 
   reference
+}
+
+// A Part is passed over, unless the container is a schedule of this bill that's addressed by Part.
+fn with_known_parts(citation: Citation, container: Target, version: Version) -> Citation {
+  :listed(spans) = citation else return citation
+  :listed(spans.map(span => span.with_parts(part => {
+    :internal(address) = container else return none
+    version.parts.spelling((try address.steps.last()).reading, part)
+  })))
 }
 
 // If the citation `is_bare`, its container is only where it stands.

@@ -15,6 +15,16 @@ pub fn read_part_heading(line: Str, table: Table) -> Part? {
   as_part(try heading_number(line, :partition, table))
 }
 
+// Reads "Part 2" in a reference.
+pub fn read_part(edit reader: Reader) -> Part? {
+  var ahead = copy reader
+  if not ahead.eat(:partition) { return none }
+
+  number = try read_number(edit ahead)
+  reader.at = ahead.at
+  as_part(number)
+}
+
 // Parts are numbered as schedules are, but each needs a number.
 fn as_part(number: Reading) -> Part? {
   if not number.has_number() { return none }

@@ -4,7 +4,7 @@ import ./definitions
 import ./labels { Level, Reading }
 import ./layout { Closing, Layout }
 import ./nesting
-import ./parts
+import ./parts { Parts }
 import ./phrases { Language }
 import ./schedules
 
@@ -35,6 +35,7 @@ pub type Version {
   pub readonly positions: Map<Address, Int>,
   pub readonly pieces: List<Piece>,
   pub readonly numbered_headings: Size,
+  pub readonly parts: Parts,
 }
   // Looking up an address finds the one provision that has it.
   claim every at, provision in @provisions { @positions.get(provision.address) == at }
@@ -71,6 +72,7 @@ pub fn Version.new(source: Layout, preferred: Map<Address, Int> = Map()) -> Vers
     positions: Map(),
     pieces: [],
     numbered_headings: source.numbered_headings,
+    parts: source.parts,
   }
 
   version.add(Provision { address: Address {}, line: 1, text: source.preamble })
@@ -201,12 +203,15 @@ pub fn Version.previous_label(self, position: Int) -> Reading? {
 }
 
 // Returns the provision before this one in its list if `direction` is -1, or after it if it's 1.
+// Each Part's items are a list of their own.
 pub fn Version.neighbor(self, address: Address, direction: Int) -> Address? {
   level = try address.level()
   parent = address.parent()
   var at = (try @positions.get(address)) + direction
   while @provisions.get(at) is some(other) and parent.holds(other.address) {
-    if other.address.level() == level and other.address.parent() == parent { return other.address }
+    if other.address.level() == level and other.address.parent() == parent {
+      return if other.address.part() == address.part() { other.address } else { none }
+    }
 
     at += direction
   }
