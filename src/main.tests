@@ -1402,3 +1402,38 @@ test "a reference reaches the item in the Part that it names, and is broken if i
     expect run_command("--problems en fr") == CommandResult { exit_code: 1, stdout: outline }
   })
 }
+
+test "a missing item is reported if its words start with a digit or a bracket" with scenarios {
+  english = """
+    1 Fees are due.
+    SCHEDULE
+    1 Benzene worth $2,000
+    2 1,4-Dioxane
+    3 (4-Chlorophenyl)methanone
+    4 Toluene
+    """
+  french = """
+    1 Les droits sont dus.
+    ANNEXE
+    1 Benzène valant
+    2 000 $
+    4 Toluène
+    """
+  with_bill(english, french, () => {
+    outline = """
+        Provision             English                               French
+        1                     1: Fees are due.                      1: Les droits sont dus.
+        Schedule              2:                                    2:
+         Schedule item 1      3: Benzene worth $2,000               3: Benzène valant 2 000 $
+      !  Schedule item 2      4: 1,4-Dioxane                        (missing)
+      !      missing from the French
+      !  Schedule item 3      5: (4-Chlorophenyl)methanone          (missing)
+      !      missing from the French
+         Schedule item 4      6: Toluene                            5: Toluène
+
+      6 provisions in English, 4 in French. 2 problems found.
+
+      """
+    expect run_command("en fr") == CommandResult { exit_code: 1, stdout: outline }
+  })
+}
