@@ -138,3 +138,36 @@ test "items need neither capitals nor periods" {
   ) == ["Schedule item 2.1: missing from the French"]
   expect addresses("SCHEDULE\n1 Within\n2 days") == "Schedule|Schedule item 1"
 }
+
+// Returns how a schedule is divided if `words` stand at its *, with a * in their place again.
+fn divided(lines: [Str], words: Str) -> List<Text> {
+  samples.english("SCHEDULE\n1 Benzene\n{lines.join("\n").replace("*", words)}").passages
+    .map(it => {
+      "{it.label.readings[0].written()}={it.text.replace(words, "*")}"
+    })
+}
+
+const scraps = [
+  "", "2 *", "3 *", "4 *.", "40 *", "2.1 *", "3 *. (bee)", "2 Lead", "3 Tin.", "3 days", "4 kg",
+  "(a) x,", "in the schedule", "Use of section", "of section 1 and", "Here,", "bee means",
+]
+
+test "after an item's number, a digit or an opening bracket does whatever a capital would" (
+  choices: [u8; 5],
+) {
+  lines = choices.map(it => scraps[it % scraps.size][..])
+  words =
+    each("1,4-Dioxane", "12-Crown", "1080 Bait", "(4-Chloro)X", "(E)-Butene", "[b]Furan", "\{2}X")
+  expect divided(lines, words) == divided(lines, "Toluene")
+}
+
+test "a group of three digits is more of an amount, and only a schedule has such items" {
+  amount = each("2 000 $", "2\u{a0}500,50 $", "2 000 000", "2 250mg")
+  expect addresses("SCHEDULE\n1 Worth\n{amount}") == "Schedule|Schedule item 1"
+  expect addresses("1 Benzene\n2 {each("1,4-Dioxane", "(4-Chloro)X")}") == "1"
+}
+
+test "such an item doesn't hide the next in a list that has no capitals" {
+  (above, words) = (each("", "1 apples\n"), each("2,4-D", "(4-chloro)x"))
+  expect addresses("SCHEDULE 1\n1 Lead\nSCHEDULE 2\n{above}2 {words}\n3 pears").ends_with("item 3")
+}
