@@ -158,6 +158,9 @@ Schedules:
 - The heading is in capitals. Schedule II and Schedule 2 of this bill are the same, and it's shown as the
   English has it. The first schedule, and its first item, may have any number.
 - After an item that has no capital, as in "1 apples", the next number starts an item too.
+- After a line's first number, a digit or any of ( [ { counts as a capital, unless it starts a group of exactly
+  three digits. But such an item only stops "3 pears" below it from being the next if an earlier item of its list has
+  a real capital. Otherwise a "2 2,4-D" would hide the rest of a list in small letters, against rules 3 and 6.
 - A Part's heading is in capitals, in the file's language, and may have a decimal. It's shown as the English has it.
 - Items start again if a Part's first is 1, not counting a 0.1, and any item of that schedule comes before it, even
   above the first Part. In such a schedule, each Part's first item may have any number.

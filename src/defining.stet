@@ -126,10 +126,8 @@ fn Splitter.is_in_definition(self, number: Int, opening: Opening, lines: [Line])
   line = lines[0].text
   if @draft is none and not @can_start_definition(line) { return false }
 
-  has_own_words =
-    starts_sentence(opening.rest) or opening.rest.is_empty() or opening.labels.size > 1
-  if not has_own_words
-      or (opening.has_period and mentions.runs_on(@loose, line, @table_above, _ => false)) {
+  has_own_words = @has_capital(opening) or opening.rest.is_empty() or opening.labels.size > 1
+  if not has_own_words or (opening.has_period and @runs_on(@loose, line, _ => false)) {
     runs_to_term(lines, may_break: true)
   } else {
     not @is_near(number)

@@ -183,9 +183,10 @@ type Splitter {
   loose: Text = "",  // Unpunctuated lines between sentences, which may turn out to be a heading.
   quoted_size: Size = 0,  // How many of their first bytes an amendment quotes.
   follows_blank: Bool = false,
-  schedule: Reading? = none,   // The one that we're in, with its number in digits.
-  part_heading: Part? = none,  // The latest, if no label has followed it yet.
-  may_define: Bool = false,    // Whether we're in a provision that can hold definitions.
+  schedule: Reading? = none,           // The one that we're in, with its number in digits.
+  part_heading: Part? = none,          // The latest, if no label has followed it yet.
+  has_capitalized_item: Bool = false,  // Since the latest heading of a schedule or a Part.
+  may_define: Bool = false,            // Whether we're in a provision that can hold definitions.
   draft: Draft? = none,
   is_at_quotation: Bool = false,  // Whether the latest line ended with an amendment's colon.
   is_in_quoted_words: Bool = false,  // Whether words followed that, and no blank line or label yet.
@@ -202,6 +203,12 @@ fn comes_soon_after(number: Int, section: Int?) -> Bool {
   section is some(earlier) and 0 <= number - earlier <= near_sections
 }
 
+fn Splitter.has_capital(self, opening: Opening) -> Bool {
+  is_item =
+    @schedule is not none and opening.labels.size == 1 and opening.section_number() is not none
+  starts_sentence(opening.rest) or (is_item and schedules.counts_as_capital(opening.rest))
+}
+
 // A wrapped line can start with a number too, as in "30 days". So a section needs two signs of
 // three.
 fn Splitter.is_section(self, number: Int, opening: Opening) -> Bool {
@@ -209,15 +216,14 @@ fn Splitter.is_section(self, number: Int, opening: Opening) -> Bool {
   ends_it = @is_mid_sentence and opening.rest.is_empty()
   signs = [
     not @is_mid_sentence or @is_next_in_plain_list(number),
-    (opening.has_period and not ends_it)
-      or opening.labels.size > 1
-      or starts_sentence(opening.rest),
+    (opening.has_period and not ends_it) or opening.labels.size > 1 or @has_capital(opening),
     @is_near(number),
   ]
   signs.count(sign => sign) >= 2
 }
 
-// A schedule's items may have neither capitals nor periods, as in "1 apples" and "2 pears".
+// A schedule's items may have neither capitals nor periods, as in "1 apples" and "2 pears". Such a
+// list may have "2,4-D" too, so that only has a capital if an earlier item has a real one.
 fn Splitter.is_next_in_plain_list(self, number: Int) -> Bool {
   @schedule is not none
     and number - @last_section <= 1
@@ -225,6 +231,7 @@ fn Splitter.is_next_in_plain_list(self, number: Int) -> Bool {
     and item.level() == :section
     and not item.text.is_empty()
     and not starts_sentence(item.text)
+    and not (@has_capitalized_item and schedules.counts_as_capital(item.text))
 }
 
 // Returns whether a label could be the next of an open list. Nothing is nested yet, so this looks
@@ -242,15 +249,18 @@ fn Splitter.is_next(self, reading: Reading) -> Bool {
   false
 }
 
+fn Splitter.runs_on(self, above: Str, line: Str, is_next: fn(Reading) -> Bool) -> Bool {
+  mentions.runs_on(above, line, @table_above, @schedule is not none, is_next)
+}
+
 // Returns whether the line's label belongs to a reference that began on the lines above.
 fn Splitter.is_wrapped_reference(self, line: Str, opening: Opening) -> Bool {
   if @is_mid_sentence {
     above = @layout.passages.last()?.last_words() else @layout.preamble
-    mentions.runs_on(above, line, @table_above, it => @is_next(it))
+    @runs_on(above, line, it => @is_next(it))
   } else {
     // These lines may be a heading, such as "Application of section".
-    not starts_sentence(opening.rest)
-      and mentions.runs_on(@loose, line, @table_above, it => @is_next(it))
+    not @has_capital(opening) and @runs_on(@loose, line, it => @is_next(it))
   }
 }
 
@@ -345,7 +355,11 @@ pub fn recover_heading(edit quoted: Passage, edit next: Passage) {
 }
 
 fn Splitter.open(edit self, opening: Opening, line: Line) {
-  if opening.section_number() is some(number) { @count_section(number) }
+  if opening.section_number() is some(number) {
+    @count_section(number)
+    if starts_sentence(opening.rest) { @has_capitalized_item = true }
+  }
+
   starts_quotation = @must_quote()
   @is_at_quotation = false
   @is_in_quoted_words = false
@@ -396,12 +410,17 @@ fn Splitter.open_single(edit self, lines: [Line]) -> Bool {
   true
 }
 
+fn Splitter.restart_items(edit self) {
+  @last_section = 0
+  @has_capitalized_item = false
+}
+
 // Returns false if the line isn't a schedule's heading.
 fn Splitter.open_schedule(edit self, line: Line) -> Bool {
   reading = schedules.read_heading(line.text, @own_table) else return false
   @open(Opening { labels: [Label { readings: [reading] }], has_period: false, rest: "" }, line)
   @schedule = schedules.in_digits(reading)
-  @last_section = 0
+  @restart_items()
   @amending_section = none
   true
 }
@@ -418,7 +437,7 @@ fn Splitter.open_part(edit self, line: Str) -> Bool {
   @flush()
   @layout.parts.add(schedule, part)
   @part_heading = part
-  @last_section = 0
+  @restart_items()
   @draft = none
   true
 }

@@ -451,7 +451,13 @@ fn outermost_label(mention: Mention) -> Level? {
 
 // Returns whether a mention that starts in `above` takes the label that `line` starts with.
 // `is_next` says whether a provision with such a label would be the next in its list.
-pub fn runs_on(above: Str, line: Str, table: Table, is_next: fn(Reading) -> Bool) -> Bool {
+pub fn runs_on(
+  above: Str,
+  line: Str,
+  table: Table,
+  is_in_schedule: Bool,
+  is_next: fn(Reading) -> Bool,
+) -> Bool {
   joined = "{above} {line}"
   mention = find(joined, table).last_where(it => it.start < above.size < it.end) else return false
   before = tokens.split(joined[mention.start..above.size])
@@ -462,7 +468,11 @@ pub fn runs_on(above: Str, line: Str, table: Table, is_next: fn(Reading) -> Bool
   var last_word = Reader { words: before.last_items(1), table }
   if last_word.read_level() is some(level) {
     // An item may end with "the schedule", just before "2 Montreal".
-    if level == :schedule { return tokens.split(line).get(1)?.is_capitalized != true }
+    if level == :schedule {
+      [_, next, ..] = tokens.split(line) else return true
+      return not (next.is_capitalized
+        or (is_in_schedule and schedules.counts_as_capital(line[next.start..])))
+    }
 
     label = after[0].label else return false
     inner = label.readings.filter(it => level.is_above(it.level))

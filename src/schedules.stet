@@ -96,3 +96,11 @@ pub fn spell_like(edit source: Layout, model: Layout) {
     if known.has(other) { passage.label = other }
   }
 }
+
+const digit_set = ascii_set("0123456789")
+
+// Takes what follows a line's first number in a schedule. A name may start with a digit or a
+// bracket, as "1,4-Dioxane" does, but the "000" of "2 000 $" is more of an amount.
+pub fn counts_as_capital(words: Str) -> Bool {
+  words.get(0) is some('(' | '[' | '{') or words.skip(0, digit_set) is not (0 | 3)
+}
