@@ -1437,3 +1437,44 @@ test "a missing item is reported if its words start with a digit or a bracket" w
     expect run_command("en fr") == CommandResult { exit_code: 1, stdout: outline }
   })
 }
+
+test "another Act's section isn't the bill's, whatever the shape of its title" with scenarios {
+  english = """
+    1 Fees are due.
+    2 Section 1 of the Species at Risk Act applies.
+    3 Section 21 of the Protecting Canadians from Online Crime Act applies.
+    4 Section 22 of the other Act applies despite section 23 of the regulations.
+    5 Section 24 of the Customs Tariff applies despite section 25 of the Canada Pension Plan.
+    6 Approval under section 1 of the plan is final.
+    """
+  french = """
+    1 Les droits sont dus.
+    2 L’article 1 s’applique.
+    3 L’article 21 de la Loi sur la protection des Canadiens contre la cybercriminalité s’applique.
+    4 L’article 22 de l’autre loi s’applique malgré l’article 23 des règlements.
+    5 L’article 24 du Tarif des douanes s’applique malgré l’article 25 du Régime de pensions du Canada.
+    6 L’approbation du régime visée à l’article 1 est définitive.
+    """
+  with_bill(english, french, () => {
+    outline = """
+        Provision             English                               French
+        1                     1: Fees are due.                      1: Les droits sont dus.
+      ! 2                     2: Section 1 of the Species at Risk…  2: L’article 1 s’applique.
+      !     references differ
+      !       only the English reaches external 1, by "Section 1 of the Species at Risk Act"
+      !       only the French reaches 1, by "article 1"
+        3                     3: Section 21 of the Protecting Can…  3: L’article 21 de la Loi sur la pr…
+            both refer to external 21
+        4                     4: Section 22 of the other Act appl…  4: L’article 22 de l’autre loi s’ap…
+            both refer to external 22, external 23
+        5                     5: Section 24 of the Customs Tariff…  5: L’article 24 du Tarif des douane…
+            both refer to external 24, external 25
+        6                     6: Approval under section 1 of the …  6: L’approbation du régime visée à …
+            both refer to 1
+
+      6 provisions in English, 6 in French. 1 problem found.
+
+      """
+    expect run_command("en fr") == CommandResult { exit_code: 1, stdout: outline }
+  })
+}
