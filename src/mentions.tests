@@ -35,6 +35,59 @@ test "not everything after \"of\" is another Act" {
   expect in_french("l’article 5 {each("de la partie 2", "du ministre")}") == ["article 5"]
 }
 
+// What stands between two of a title's capitalized words.
+const joints = [" ", " and ", " of the ", " at ", " from ", " by ", " with ", ", "]
+
+test "a title of capitalized words is another Act's, whatever joins them" (choices: List<u8>) {
+  name = "Bees" + choices.first_items(4).map(it => "{joints[it % joints.size]}Hives").join("")
+  cited =
+    each("section 1 of", "section 1 of Part II of", "Schedule 1 to", "item 2 of the schedule to")
+  mention = "{cited} the {name} {each("Act", "Regulations")}"
+  expect in_english("Under {mention}, section 2 applies") == ["external {mention}", "section 2"]
+}
+
+test "another Act's short name does what a title does, in any kind of mention" {
+  sentence = each(
+    "section 1 of the *",
+    "section 1 of Part 2 of the French version of the *",
+    "section 1 or section 2 of the *",
+    "sections 1 of this Act and 2 of the *",
+    "the schedule to the * in Schedule 1",
+  )
+  name = each("other Act", "Customs Tariff", "Canada Pension Plan", "Canada Pension Plan Board Act")
+  expect in_english(sentence.replace("*", name))
+    == in_english(sentence.replace("*", "Code")).map(it => it.replace("Code", name))
+
+  phrase = each("l’article 1 *", "l’article 1 ou l’article 2 *", "l’annexe * à l’annexe 1")
+  nom = each(
+    "de l’autre loi",
+    "des règlements",
+    "du Tarif des douanes",
+    "du Régime de pensions du Canada",
+  )
+  expect in_french(phrase.replace("*", nom))
+    == in_french(phrase.replace("*", "du Code")).map(it => it.replace("du Code", nom))
+}
+
+test "the same words don't make a title of the rest of a sentence" {
+  word = each("at", "from", "by", "with")
+  rest = each(
+    "Part 2 {word} Order in Council Regulations",
+    "Part II {word} the Customs Act",
+    "Part II {word} regulations",
+    "Part II {word} Order under the regulations",
+    "Part 2 and the Customs Tariff",
+    "Part 2 and the other Act",
+    "the plan",
+    "the Tariff",
+    "the other party",
+  )
+  expect in_english("section 1 of {rest}") == ["section 1"]
+  expect in_english("section 1 of Part II {word} Schedule 2") == ["section 1", "Schedule 2"]
+  expect in_french("l’article 1 {each("du régime", "du tarif", "de l’autre partie")}")
+    == ["article 1"]
+}
+
 test "one title can serve a list of mentions" {
   expect in_english("section 3, subsection 4(1) or section 7 of the Code")
     == ["external section 3", "external subsection 4(1)", "external section 7 of the Code"]
