@@ -100,6 +100,8 @@ References:
 - A reference into another Act, or its schedules or definitions, is external. Its labels are compared,
   but its title and term aren't, it isn't looked up, and a range is compared by its ends. "paragraph
   (a) of sections 7 to 9" is the range from 7(a) to 9(a).
+- If a title has a comma, "and", "at", "from", "by" or "with", the word that ends it needs its capital. So "section 1
+  of Part II by Order under the regulations" is the bill's. So is "section 1 of Part 2 and the Customs Tariff".
 - "French version of" and "English version of" are passed over in a reference. So "section 5 of the French
   version of the Act" is external, and "section 5 of the French version of this Act" is the bill's.
 - In "section 3 or section 7 of the Code", both are external. So are two schedules, or two items.

@@ -59,6 +59,12 @@ elsewhere: schedule | definition
 filler: the | that | those | same | former | of | and | to | on | for | in | under | respecting
 filler: chapter | ( | ) | , | ' | 's | - | –
 
+# The same, but only between two words that have capitals, as in "the Species at Risk Act".
+joint: at | from | by | with
+
+# The whole name of such a container, where its words are too ordinary to show that by themselves.
+title: other Act | Customs Tariff | Canada Pension Plan
+
 # What shows that the container is this bill after all, as in "section 5 of this Act".
 here: this | these
 

@@ -42,11 +42,13 @@ inclusive: inclusivement | inclus
 
 of: de | de la | de l' | du | des
 
-elsewhere: loi | lois | code | règlement | règles | charte | convention | accord | traité
+elsewhere: loi | lois | code | règlement | règlements | règles | charte | convention | accord | traité
 elsewhere: annexe | définition
 
 filler: le | la | l' | les | de | du | des | à | au | aux | ce | cet | cette | ces
 filler: même | ancien | ancienne | partie | section | chapitre
+
+title: autre loi | Tarif des douanes | Régime de pensions du Canada
 
 here: présent | présente | présents | présentes
 

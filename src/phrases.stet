@@ -25,8 +25,10 @@ pub type Link =
   | inclusive
   | of
   | elsewhere
+  | title
   | here
   | filler
+  | joint
   | unit
   | annex
   | the

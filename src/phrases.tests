@@ -158,6 +158,13 @@ test "each English phrase reaches what it says" {
   trial.check(:link(:elsewhere), "Schedule", "section 1 of * A", "external 1")
   fillers = "the|that|those|same|former|of|and|to|on|for|in|under|respecting|chapter"
   trial.check(:link(:filler), "{fillers}|(|)|,|’|’s|-|–", "section 1 of Bees * Act", "external 1")
+  trial.check(:link(:joint), "at|from|by|with", "section 1 of Bees * Risk Act", "external 1")
+  trial.check(
+    :link(:title),
+    "other Act|Customs Tariff|Canada Pension Plan",
+    "section 1 of the *",
+    "external 1",
+  )
   trial.check(:link(:here), "This|These", "section 1 of * Act", "1")
   days = "business days|calendar days|clear days|sitting days|working days"
   units = "hour|hours|day|days|week|weeks|month|months|year|years|%|per cent|dollars|{days}"
@@ -264,7 +271,7 @@ test "each French phrase reaches what it says" {
   trial.check(:link(:to), "à|à la|à l’|au", "de l’article 1 * article 3", "1 2 3")
   trial.check(:link(:inclusive), "inclusivement|inclus", "les articles 1 à 2 * et 3", "1 2 3")
   trial.check(:link(:of), "de|de la|de l’|du|des", "le paragraphe (1) * article 3", "3(1)")
-  titles = "Loi|lois|Code|Règlement|Règles|Charte|Convention|Accord|Traité"
+  titles = "Loi|lois|Code|Règlement|règlements|Règles|Charte|Convention|Accord|Traité"
   trial.check(:link(:elsewhere), "{titles}|définition", "l’article 1 de *", "external 1")
   trial.check(:link(:elsewhere), "annexe", "l’article 1 de l’* A", "external 1")
   fillers = "le|la|l’|les|de|du|des|à|au|aux|ce|cet|cette|ces|même|ancien|ancienne"
@@ -272,6 +279,12 @@ test "each French phrase reaches what it says" {
     :link(:filler),
     "{fillers}|partie|section|chapitre",
     "article 1 de * Loi",
+    "external 1",
+  )
+  trial.check(
+    :link(:title),
+    "autre loi|Tarif des douanes|Régime de pensions du Canada",
+    "l’article 1 de *",
     "external 1",
   )
   trial.check(:link(:here), "Présent|Présente|Présents|Présentes", "article 1 de * Loi", "1")
