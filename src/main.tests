@@ -1478,3 +1478,44 @@ test "another Act's section isn't the bill's, whatever the shape of its title" w
     expect run_command("en fr") == CommandResult { exit_code: 1, stdout: outline }
   })
 }
+
+test "a list and its container go on past \"as the case may be\"" with scenarios {
+  english = """
+    1 (1) Fees are due.
+    (2) Dues are due.
+    (3) Tolls are due.
+    2 Subsection 1(1) or, as the case may be, (2) applies.
+    3 Section 1 or 2, as the case may be, of the Customs Act applies.
+    4 Subsection 1(1) and, if applicable, (2) apply.
+    """
+  french = """
+    1 (1) Les droits sont dus.
+    (2) Les frais sont dus.
+    (3) Les péages sont dus.
+    2 Le paragraphe 1(1) ou, selon le cas, (3) s’applique.
+    3 L’article 1 ou 2 de la Loi sur les douanes, selon le cas, s’applique.
+    4 Les paragraphes 1(1) et, le cas échéant, (2) s’appliquent.
+    """
+  with_bill(english, french, () => {
+    outline = """
+        Provision             English                               French
+        1                     1:                                    1:
+         1(1)                 1: Fees are due.                      1: Les droits sont dus.
+         1(2)                 2: Dues are due.                      2: Les frais sont dus.
+         1(3)                 3: Tolls are due.                     3: Les péages sont dus.
+      ! 2                     4: Subsection 1(1) or, as the case …  4: Le paragraphe 1(1) ou, selon le …
+            both refer to 1(1)
+      !     references differ
+      !       only the English reaches 1(2), by "Subsection 1(1) or, as the case may be, (2)"
+      !       only the French reaches 1(3), by "paragraphe 1(1) ou, selon le cas, (3)"
+        3                     5: Section 1 or 2, as the case may …  5: L’article 1 ou 2 de la Loi sur l…
+            both refer to external 1, external 2
+        4                     6: Subsection 1(1) and, if applicab…  6: Les paragraphes 1(1) et, le cas …
+            both refer to 1(1), 1(2)
+
+      7 provisions in English, 7 in French. 1 problem found.
+
+      """
+    expect run_command("en fr") == CommandResult { exit_code: 1, stdout: outline }
+  })
+}
