@@ -1,3 +1,5 @@
+import sim
+import ./layout
 import ./samples
 
 const bill = """
@@ -272,4 +274,72 @@ test "\"from\" makes no range of ends that differ in their words, or may be in d
     "paragraph (a) of this subsection to paragraph (a) of the next subsection",
   )
   expect reached("from {text}") == reached(text) and reached(text).count(";") == 1
+}
+
+// Words between commas may stand at each *, which follows a list's word or comes before a
+// container.
+const english_shapes = [
+  "subsection 1(1) or* (2)",
+  "subsections 1(1), (2) and* (3) to (4)",
+  "paragraph 1(1)(a) or* (3)",
+  "paragraph (a)* of subsection (1) or* (2)* of section 1",
+  "section 1 or* 2* of the Customs Act",
+  "sections 7 to 9, inclusive* of the Code",
+  "section 1 or* section 7* of Part 2* of the French version* of the Code",
+  "sections 1* of this Act and* 9* of the Code",
+  "item 1 or* 2* of Part 2* of the schedule",
+  "Schedule 1 or* 2* to the Code",
+  "the definition bee* in section 7* of the Code",
+  "section 1 or* 30 days",
+]
+
+const french_shapes = [
+  "le paragraphe 1(1) ou* (2)",
+  "l’alinéa a) et* b)* du paragraphe (1)* de l’article 1",
+  "l’article 1 ou* à l’article 7* de la Loi",
+  "les articles 1* de la présente loi et* 9* du Code",
+  "l’article 1 ou* 2* de la partie 2* de l’annexe",
+  "la définition de abeille* à l’article 7* du Code",
+]
+
+// Returns what each provision reaches, if section 2 has those words.
+fn targets_with(words: Str, language: Language) -> List<List<Text>> {
+  source =
+    layout.split("1 (1) A.\n(2) B.\n(3) C.\n(4) D.\n2 X {words} x.", samples.tables, language)
+  resolve_all(Version.new(source), samples.tables, language)
+    .map(found => found.flat_map(it => it.targets).map(it => it.written()))
+}
+
+test "\"as the case may be\" doesn't change what a mention reaches, wherever its line wraps" (
+  language: Language,
+  choices: [u8; 5],
+) {
+  (shape, qualifiers) = match language {
+    :english => (sim.one_of(english_shapes), ["", ", as the case may be,", ", if applicable,"])
+    :french => (sim.one_of(french_shapes), ["", ", selon le cas,", ", le cas échéant,"])
+  }
+
+  pieces = shape.split('*').list()
+  var plain = "{pieces[0]}", qualified = "{pieces[0]}"
+  for at, piece in pieces[1..] {
+    wrap = if choices[4] % 5 == at { "\n" } else { "" }
+    plain.add("{wrap}{piece}")
+    qualified.add("{qualifiers[choices[at] % 3]}{wrap}{piece}")
+  }
+
+  expect targets_with(qualified, language) == targets_with(plain, language)
+}
+
+test "it needs both commas, and joins nothing that has no list's word or container" {
+  rest = each(
+    "or as the case may be, 3",
+    "or, as the case may be 3",
+    ", if applicable, 3",
+    ", if applicable, to 3",
+    ", if applicable, or 3",
+    "or, if he likes, 3",
+  )
+  expect reached("section 1 {rest}") == "1"
+  expect targets_with("de l’article 1, le cas échéant, à l’article 1(2)", :french).last()
+    == ["1", "1(2)"]
 }
