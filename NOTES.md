@@ -89,6 +89,8 @@ References:
   Either end may have a container in this bill, but two different ones have to be named by labels.
 - A list goes on past a description in brackets, as in "section 1 (fees) or 2". A mention inside the
   brackets is read on its own, from where it stands.
+- "as the case may be" and "if applicable" are passed over even where a line ends with them, and before any
+  container's "of", "to" or "in". So "section 1 or, if applicable, section 7 of the Code" are both external.
 - A list goes on past a container if its next label has one too, as in "sections 1 of this Act and 9
   of the Code", unless another number or label comes between.
 - A later number in a list is a section unless a unit follows it. So "subject to section 1, 3 members"

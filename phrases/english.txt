@@ -46,6 +46,9 @@ to: to | through | - | –
 # What may follow a range without changing it.
 inclusive: inclusive | inclusively
 
+# What's passed over between two commas, after a word for `list` or before a container.
+qualifier: as the case may be | if applicable
+
 # What leads to the container, as in "paragraph (a) of subsection (2)".
 of: of | of the
 

@@ -39,6 +39,7 @@ from: de | de la | de l' | du
 to: à | à la | à l' | au
 
 inclusive: inclusivement | inclus
+qualifier: selon le cas | le cas échéant
 
 of: de | de la | de l' | du | des
 

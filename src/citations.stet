@@ -45,10 +45,28 @@ pub fn Reader.eat_comma(edit self) -> Bool {
   is_comma
 }
 
-// Reads a comma, a word such as "and", or both.
+// Reads words such as ", as the case may be,", with both of their commas.
+pub fn Reader.skip_qualifier(edit self) {
+  var ahead = copy self
+  if ahead.eat_comma() and ahead.eat(:qualifier) and ahead.eat_comma() { @at = ahead.at }
+}
+
+// Reads a word that leads to a container, and any qualifier before it.
+pub fn Reader.eat_qualified(edit self, link: Link) -> Bool {
+  var ahead = copy self
+  ahead.skip_qualifier()
+  is_found = ahead.eat(link)
+  if is_found { @at = ahead.at }
+  is_found
+}
+
+// Reads a comma, a word such as "and", or both. A qualifier may follow the word.
 pub fn Reader.eat_separator(edit self) -> Bool {
   has_comma = @eat_comma()
-  @eat(:list) or has_comma
+  if not @eat(:list) { return has_comma }
+
+  @skip_qualifier()
+  true
 }
 
 // Reads a word such as "section", unless it starts a longer phrase, such as "article suivant".

@@ -39,7 +39,7 @@ pub fn find(text: Str, table: Table) -> List<Mention> {
 fn without_versions(take words: List<Token>, table: Table) -> List<Token> {
   for at in reverse 0..words.size {
     var reader = Reader { words, table, at }
-    if (reader.eat(:english) or reader.eat(:french)) and reader.eat(:of) {
+    if (reader.eat(:english) or reader.eat(:french)) and reader.eat_qualified(:of) {
       end = reader.at
       words.remove_range(at, end)
     }
@@ -145,7 +145,7 @@ fn read_schedule(edit reader: Reader) -> Container? {
       break
     }
 
-    if not ahead.eat(:of) { return none }
+    if not ahead.eat_qualified(:of) { return none }
   }
 
   citation = try (ahead.read_citation() else read_unnumbered(edit ahead))
@@ -157,7 +157,7 @@ fn read_schedule(edit reader: Reader) -> Container? {
 
 fn is_before_schedule(reader: Reader) -> Bool {
   var ahead = copy reader
-  ahead.eat(:of) and read_schedule(edit ahead) is not none
+  ahead.eat_qualified(:of) and read_schedule(edit ahead) is not none
 }
 
 // An item of anything else, such as a table, isn't a provision.
@@ -219,11 +219,10 @@ fn is_past_term(reader: Reader) -> Bool {
 // Reads what leads from a provision of that level to its container.
 fn eat_link(edit reader: Reader, level: Level) -> Bool {
   if level != :definition {
-    return reader.eat(:of) or (level == :schedule and reader.eat(:attached))
+    return reader.eat_qualified(:of) or (level == :schedule and reader.eat_qualified(:attached))
   }
 
-  _ = reader.eat_comma()
-  reader.eat(:location)
+  reader.eat_qualified(:location) or (reader.eat_comma() and reader.eat(:location))
 }
 
 fn read_level_or_item(edit reader: Reader) -> Level? {
@@ -331,7 +330,7 @@ fn has_container(mention: Mention, after: Reader) -> Bool {
 
 fn eat_this_act(edit reader: Reader) -> Bool {
   var ahead = copy reader
-  is_found = ahead.eat(:of) and ahead.eat(:here) and ahead.eat(:elsewhere)
+  is_found = ahead.eat_qualified(:of) and ahead.eat(:here) and ahead.eat(:elsewhere)
   if is_found { reader.at = ahead.at }
   is_found
 }
@@ -398,6 +397,7 @@ fn eat_title(edit reader: Reader) -> Bool {
 
     if may_be_whole_title and eat_whole_title(edit reader) { return true }
     if reader.eat(:elsewhere) { return word.is_capitalized or not needs_capital }
+    if word.key == "," and reader.eat_qualified(:of) { continue }
 
     if word.key == "," or reader.is_at(:list) {
       needs_capital = true
@@ -451,7 +451,7 @@ fn gap_after(reader: Reader) -> Gap {
   var ahead = copy reader
   if not ahead.eat_separator() { return :other }
 
-  is_comma = reader.words[ahead.at - 1].key == ","
+  is_comma = reader.words[reader.at..ahead.at].all(word => word.key == ",")
   while (ahead.read_citation() else read_items(edit ahead)) is none
       and read_from_to(edit ahead) is none {
     if not ahead.eat(:filler) { return :other }
@@ -501,7 +501,7 @@ pub fn runs_on(
 ) -> Bool {
   joined = "{above} {line}"
   mention = find(joined, table).last_where(it => it.start < above.size < it.end) else return false
-  before = tokens.split(joined[mention.start..above.size])
+  before = without_last_qualifier(tokens.split(joined[mention.start..above.size]), table)
   (after, _) = split_asides(tokens.split(joined[above.size..mention.end]))
 
   // The words that open a list may end with "each subsection" just before (a), or with "that
@@ -538,6 +538,15 @@ pub fn runs_on(
   at = after.find_where(word => word.label is none) else return false
   var rest = Reader { words: after, table, at }
   before.last()?.key != "," or rest.eat_separator() or rest.eat(:range)
+}
+
+// The comma that ends "or, as the case may be," doesn't end an item.
+fn without_last_qualifier(take words: List<Token>, table: Table) -> List<Token> {
+  at = words[..words.size - 1].find_last_where(word => word.key == ",") else return words
+  var reader = Reader { words, table, at }
+  reader.skip_qualifier()
+  if reader.at == words.size { words.truncate(at) }
+  words
 }
 
 // Returns whether a label is outside both the level that its list names and the label before it.

@@ -23,6 +23,7 @@ pub type Link =
   | from
   | to
   | inclusive
+  | qualifier
   | of
   | elsewhere
   | title

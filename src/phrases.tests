@@ -152,6 +152,7 @@ test "each English phrase reaches what it says" {
   trial.check(:link(:from), "from", "* section 1 to section 3", "1 2 3")
   trial.check(:link(:to), "to|through|-|–", "from section 1 * section 3", "1 2 3")
   trial.check(:link(:inclusive), "inclusive|inclusively", "sections 1 to 2 * and 3", "1 2 3")
+  trial.check(:link(:qualifier), "as the case may be|if applicable", "section 1 or, *, 3", "1 3")
   trial.check(:link(:of), "of|of the", "subsection (1) * next section", "3(1)")
   titles = "Act|Code|Regulations|Rules|Charter|Convention|Agreement|Treaty|Statutes"
   trial.check(:link(:elsewhere), "{titles}|definition", "section 1 of the *", "external 1")
@@ -270,6 +271,7 @@ test "each French phrase reaches what it says" {
   trial.check(:link(:from), "de|de la|de l’|du", "* article 1 à l’article 3", "1 2 3")
   trial.check(:link(:to), "à|à la|à l’|au", "de l’article 1 * article 3", "1 2 3")
   trial.check(:link(:inclusive), "inclusivement|inclus", "les articles 1 à 2 * et 3", "1 2 3")
+  trial.check(:link(:qualifier), "selon le cas|le cas échéant", "l’article 1 ou, *, 3", "1 3")
   trial.check(:link(:of), "de|de la|de l’|du|des", "le paragraphe (1) * article 3", "3(1)")
   titles = "Loi|lois|Code|Règlement|règlements|Règles|Charte|Convention|Accord|Traité"
   trial.check(:link(:elsewhere), "{titles}|définition", "l’article 1 de *", "external 1")
