@@ -1,11 +1,7 @@
 # Notes
 
 ## Open questions
-1. In a quotation for the French version, should a definition that ends with "(French version only)" be
-   called missing if one file lacks it? Both files ought to quote it, but rule 3 excuses a marked definition.
-   For now it's "(not needed)" in either file, and likewise for the English.
-2. Is "Section 5 of the French version of this Act" the bill's even in a provision that opens a quotation?
-   For now it's external there, as "Section 5 of this Act" is. In the quotation itself, rule 10 decides.
+None.
 
 ## Rules that must always hold
 1. A label that could be a letter or a Roman numeral is settled by its neighbors, or else I'm shown
@@ -13,7 +9,8 @@
 2. A provision inserted with a decimal number never shifts the pairing of later ones.
 3. Every provision of either version is in the outline once, and it's called missing exactly when
    the other version doesn't have it, unless it's a definition that's marked for its own version only,
-   or a part of one. Definitions, quoted provisions and schedules are provisions too.
+   or a part of one. A mark doesn't count where both files quote for the same one version. Definitions,
+   quoted provisions and schedules are provisions too.
 4. References are compared by the provisions that they reach, however they're worded.
 5. A range reaches everything from its first provision to its last, inserted ones included, and
    nothing else.
@@ -105,7 +102,8 @@ References:
 - If a title has a comma, "and", "at", "from", "by" or "with", the word that ends it needs its capital. So "section 1
   of Part II by Order under the regulations" is the bill's. So is "section 1 of Part 2 and the Customs Tariff".
 - "French version of" and "English version of" are passed over in a reference. So "section 5 of the French
-  version of the Act" is external, and "section 5 of the French version of this Act" is the bill's.
+  version of the Act" is external, and "section 5 of the French version of this Act" is the bill's, unless
+  it's in a quotation or a provision that opens one.
 - In "section 3 or section 7 of the Code", both are external. So are two schedules, or two items.
 - To see whether the files are swapped, a list or a range counts as one reference, even if it's
   external or broken. A heading line such as "DIVISION 1" or "Section 1 — Droits" doesn't count.
@@ -154,6 +152,7 @@ Quotations for one version:
 - Definitions there pair if they end with the same bracketed term, which names the row. If several do, those
   that start with the same term pair first. They pair in the usual way if only one file names a version,
   and that's its own.
+- Where both files name the same version, two marked definitions pair only if they start with the same term.
 - The first of them starts where the other file's copy shows that it does, or else as a marked one would.
 - Two of them are a repeated label if they start with the same term. Where capitals leave the end of that term
   in doubt, as in "agent de la Couronne Personne qui", they need the same bracketed term too.

@@ -10,6 +10,23 @@ fn holds_copies(holder: Address, english: Version, french: Version) -> Bool {
   }
 }
 
+fn quote_same_version(holder: Address, english: Version, french: Version) -> Bool {
+  version_quoted_at(holder, english) is some(version)
+    and version_quoted_at(holder, french) == version
+}
+
+// Both files have to quote all of such a quotation. A mark isn't a term, so two marked definitions
+// are only copies if they start alike.
+fn require_copies(edit list: List<Definition>, edit source: Layout) {
+  for edit it in list {
+    edit passage = source.passages[it.position]
+    if not passage.stands_alone or not passage.is_quoted() { continue }
+
+    passage.stands_alone = false
+    if it.found?.keys != it.keys_at(passage.starts[0]) { it.partner = none }
+  }
+}
+
 fn version_quoted_at(holder: Address, version: Version) -> Language? {
   if version.positions.has(holder.opener()) { version.amended_version(holder) } else { none }
 }

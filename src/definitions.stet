@@ -36,6 +36,10 @@ pub fn pair(edit english: Layout, edit french: Layout, unpaired: (Version, Versi
     var second = french_lists.swap_remove(holder) else []
     if holds_copies(holder, unpaired.0, unpaired.1) {
       pair_copies(edit first, edit second, edit english, edit french)
+      if quote_same_version(holder, unpaired.0, unpaired.1) {
+        require_copies(edit first, edit english)
+        require_copies(edit second, edit french)
+      }
     } else {
       in_english = candidates(first, second, english, is_english: true)
       in_french = candidates(second, first, french, is_english: false)

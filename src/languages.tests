@@ -168,11 +168,33 @@ test "of several with one bracketed term, those that start alike pair first" {
   expect paired("b X. (hive)\na X. (hive)", "c X. (hive)\nd X. (hive)") == "hive 1 2|hive#2 2 1"
 }
 
-// NOTES.md asks about this.
-test "a copy with its own language's mark needs no partner, in either file" {
-  expect paired("miel X. (French version only)", "") == "French version only 1 -"
-  expect paired("", "miel X. (French version only)") == "French version only - 1"
+test "a marked definition needs its own copy if both files quote for the same version" {
+  (honey, wax) = ("miel X. (French version only)", "cire Y. (French version only)")
+  expect paired(honey, "") == "French version only 1 -!"
+  expect paired("", honey) == "French version only - 1!"
+  expect paired("9 Ici :\n{honey}", "9 Ici :") == "9 1 1|9 French version only 2 -!"
+  expect paired(honey, wax) == "French version only 1 -!|French version only - 1!"
   expect paired("miel X. (Version anglaise seulement)", "") == "Version anglaise seulement 1 -!"
+}
+
+test "it needs none if the files don't name the same version" {
+  (english, french, count) = each(
+    ("English version", "version anglaise", 1),
+    ("English version", "version française", 0),
+    ("English version", "loi", 0),
+    ("Act", "version anglaise", 0),
+  )
+  expect samples.problems(
+    "1 The {english} is amended by adding:\n9 Here,\nwax means x. (Version anglaise seulement)",
+    "1 La {french} est modifiée par adjonction :\n9 Here,",
+  ).size == count
+}
+
+test "a version of this Act is external in a provision that opens a quotation" {
+  expect samples.shared(
+    "1 Section 2 of the French version of this Act is amended by adding:\n(3) A.\n2 B.",
+    "1 L’article 2 de la version française de la présente loi, par adjonction :\n(3) A.\n2 B.",
+  ) == ["1: external 2"]
 }
 
 test "a term that a quotation defines twice is repeated, but two that start alike aren't" {

@@ -1519,3 +1519,26 @@ test "a list and its container go on past \"as the case may be\"" with scenarios
     expect run_command("en fr") == CommandResult { exit_code: 1, stdout: outline }
   })
 }
+
+test "a marked definition is missing if both files quote for its version" with scenarios {
+  english = """
+    1 Section 2 of the French version of the Act is amended by adding the following:
+    abeille Insecte. (bee)
+    rucher Lieu des ruches. (French version only)
+    """
+  french = """
+    1 L’article 2 de la version française de la même loi est modifié par adjonction de ce qui suit :
+    abeille Insecte. (bee)
+    """
+  with_bill(english, french, () => {
+    outline = """
+        Provision             English                               French
+      !  1 quoted "French version only"  3: rucher Lieu des ruches. (French …  (missing)
+      !      missing from the French
+
+      3 provisions in English, 2 in French. 1 problem found.
+
+      """
+    expect run_command("--problems en fr") == CommandResult { exit_code: 1, stdout: outline }
+  })
+}
