@@ -1542,3 +1542,20 @@ test "a marked definition is missing if both files quote for its version" with s
     expect run_command("--problems en fr") == CommandResult { exit_code: 1, stdout: outline }
   })
 }
+
+test "tables with no phrases for Parts, joints, titles or qualifiers still load" with scenarios {
+  english = "1 See item 1 of Part 1 of the schedule.\nSCHEDULE\nPART 1\n1 Tin\nPART 2\n1 Lead"
+  french =
+    "1 Voir l’article 1 de la partie 1 de l’annexe.\nANNEXE\nPARTIE 1\n1 Étain\nPARTIE 2\n1 Plomb"
+  with_bill(english, french, () => {
+    for (name, source) in [("words", phrases.english), ("mots", phrases.french)] {
+      kept = source.lines()
+        .filter(it => it.cut(':').0 is not ("partition" | "joint" | "title" | "qualifier"))
+      write_file(name, kept.join("\n"))
+    }
+
+    outcome = run_command("en fr --english-phrases words --french-phrases mots")
+    expect outcome.stdout.contains("both refer to Schedule item 1\n")
+    expect outcome.exit_code == 1 and outcome.stdout.contains("Schedule item 1#2")
+  })
+}

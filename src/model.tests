@@ -204,6 +204,11 @@ const scraps = [
   "(c) the English version, and by adding:",
   "abeille Voir l’article 1 et le paragraphe",
   "2 à 4 [X]",
+  "PART 1",
+  "PART II",
+  "1 1,4-Dioxane",
+  "item 1 or, if applicable,",
+  "2 of Part 2 of the schedule",
 ]
 
 test "a jumble of lines loses no provision, and its quotations never reach the bill" (
@@ -216,12 +221,14 @@ test "a jumble of lines loses no provision, and its quotations never reach the b
   )
   french = texts[1]
     .replace("SCHEDULE", "ANNEXE")
+    .replace("PART", "PARTIE")
     .replace("by adding", "par adjonction")
     .replace("French version", "version française")
     .replace("English version", "version anglaise")
   rows = rows_of(texts[0], french)
-  expect rows.count(it => it.english is not none) == samples.english(texts[0]).passages.size
-  expect rows.count(it => it.french is not none) == samples.french(french).passages.size
+  bill = Bill(texts[0], french, samples.tables)
+  expect rows.count(it => it.english is not none) == bill.english.passages.size
+  expect rows.count(it => it.french is not none) == bill.french.passages.size
   for row in rows.filter(it => it.address.written().contains("quoted")) {
     expect row.shared_targets.all(
       it => it.written().contains("quoted") or it.written().starts_with("external")
@@ -250,6 +257,7 @@ test "a jumble that names no version is read as it is with the older tables" (
   // In the French, the English mark would name a version.
   french = texts[1]
     .replace("SCHEDULE", "ANNEXE")
+    .replace("PART", "PARTIE")
     .replace("by adding", "par adjonction")
     .replace("Version anglaise seulement", "French version only")
   tables = Tables { english: old_table(phrases.english), french: old_table(phrases.french) }

@@ -205,6 +205,8 @@ pub fn Version.previous_label(self, position: Int) -> Reading? {
 // Returns the provision before this one in its list if `direction` is -1, or after it if it's 1.
 // Each Part's items are a list of their own.
 pub fn Version.neighbor(self, address: Address, direction: Int) -> Address? {
+  claim if result is some(found) { found.part() == address.part() }
+
   level = try address.level()
   parent = address.parent()
   var at = (try @positions.get(address)) + direction

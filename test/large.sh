@@ -106,3 +106,20 @@ write_versions 'La version française, par adjonction' 'Le titre de la version a
 "$PROGRAM" en4 fr4 > out
 test "$(grep -c 'both refer to external [(]*[789]' out)" = 30000
 test "$(tail -n 1 out)" = '70,000 provisions in English, 70,000 in French. The versions agree.'
+
+# 10,000 Parts that each start again and cite their own first item, and 10,000 that are numbered throughout.
+write_parts() {
+  awk -v schedule="$1" -v part="$2" -v cite="$3" 'BEGIN {
+    print schedule " 1"
+    for (n = 1; n <= 10000; n++) printf "%s %d\n1 Lead\n2 1,4-Dioxane\n3 " cite "\n", part, n, n
+    print schedule " 2"
+    for (n = 1; n <= 10000; n++) printf "%s %d\n%d Tin\n", part, n, n
+  }'
+}
+
+write_parts SCHEDULE PART 'Item 1, if applicable, of Part %d of Schedule 1' > en5
+write_parts ANNEXE PARTIE 'L’article 1 de la partie %d de l’annexe 1' > fr5
+"$PROGRAM" en5 fr5 > out
+test "$(grep 'both refer to Schedule 1 Part [0-9]* item 1$' out | sort -u | wc -l)" -eq 10000
+test "$(grep -c 'Schedule 2 item' out)" = 10000
+test "$(tail -n 1 out)" = '40,002 provisions in English, 40,002 in French. The versions agree.'
