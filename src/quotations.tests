@@ -155,6 +155,13 @@ test "an amendment that's worded as different operations is reported" {
   expect problems.map(it => it.lines()[0]) == ["1: references differ"]
 }
 
+test "a tie inside a run of decimals doesn't end it, but one before the run does" {
+  expect read("6 (1) *\n6.1 (1) A.\n(2) B.\n6.2 C.\n7 D.")
+    == "6|6(1)|6(1)>6.1|6(1)>6.1(1)|6(1)>6.1(2)|6(1)>6.2|7"
+  expect read("1 *\n1 A.\n2 B.\n2.1 C.\n2.2 D.") == "1|1>1|2|2.1|2.2"
+  expect read("1 (1) *\n1 A.\n2 (1) B.\n(1.1) C.") == "1|1(1)|1(1)>1|2|2(1)|2(1.1)"
+}
+
 // The bill's lines above an opening provision, its label and the next. A # stands for any decimal.
 table Opener   | above: Str                       | label: Str | next: Str {
   section      | ""                               | "6#"       | "7"
