@@ -203,6 +203,28 @@ test "whatever is left out of a quoted run of decimals, just that is missing" (
   expect problems.map(it => "{it.cut_text(" quoted ").1 else it}").sorted() == missing.sorted()
 }
 
+test "a run stays whole even if its members' parts could follow the opening provision" (
+  is_kept: [Bool; 3],
+  has_parts: [Bool; 3],
+) {
+  (opening, label, parts) = each(
+    ("6 (1) A.\n(2)", "6#", "(1) A.\n(2) B.\n(3) C."),
+    ("1 (1) A:\n(a)", "(1#)", "A:\n(a) a;\n(b) b."),
+    ("1 A:\n(a) a:\n(i)", "(a#)", "a:\n(i) i,\n(ii) ii;"),
+  )
+  var bill = "{opening} *\n", run = List<Text>()
+  for at in 0..4 {
+    if is_kept.get(at) == false { continue }
+
+    own = label.replace("#", ".{at + 1}")
+    bill.add("{own} {if has_parts.get(at) == true { parts } else { "A." }}\n")
+    run.push(own)
+  }
+
+  found = read(bill).split('|').filter_map(it => it.cut('>').1.map(quoted => "{quoted}"))
+  expect found.filter(it => run.has(it)) == run
+}
+
 // The rest of this file compares the search with a model that tries every way to divide the labels.
 type Count = Int where 1 <= it <= 5
 type Kind = Int where 0 <= it <= 2    // A section, a subsection or a paragraph.
