@@ -125,7 +125,9 @@ Definitions:
 Quotations:
 - A quotation ends at a schedule, or where the bill's numbering resumes outside the opening provision.
   A label that could be in either goes where it leaves the fewest faults. A tie goes to the quotation if
-  the label has a decimal, and otherwise to the bill. The earliest tie is settled first.
+  the label has a decimal, and otherwise to the bill. The earliest tie is settled first, except that a decimal comes
+  before the rest if it's outermost in its quotation and could follow a label of the opening provision. So if 6(1)
+  quotes 6.1 and 6.2, the (2) of 6.1 stays quoted too, for rule 13.
 - For that choice, section and subsection numbers are weighed too, and each weighs at most 6.
 - A quotation may start at any label, whose reading with the higher count weighs 1 more.
   So one that's only (i) or (c) isn't reported as ambiguous. A gap after its first label is a problem.

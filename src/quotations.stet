@@ -35,7 +35,24 @@ const max_ways = 16
 
 // One way to read the labels so far. Ways that have quoted the same ones have the same `rank`, and
 // a lower rank wins a tie at the first label where they differ.
-type Way { lists: OpenLists, cost: Int, rank: Int }
+type Way { lists: OpenLists, score: Score, rank: Int }
+
+// The lowest is best. A run comes before other ties, or one at the (2) of a quoted 6.1 would give
+// 6.2 to the bill as well.
+type Score { faults: Int = 0, run_bonus: Int = 0 }
+
+Score is Ordered
+
+// Returns whether a decimal is one of its quotation's outermost labels, and could also follow a
+// label of the opening provision, as 6.2 could follow 6(1).
+fn is_in_run(reading: Reading, lists: OpenLists) -> Bool {
+  reading.is_quoted
+    and not reading.insertion.is_empty()
+    and not lists.latest.any(it => it.is_quoted and it.level.is_above(reading.level))
+    and lists.latest.any(
+      it => not it.is_quoted and it.level == reading.level and it.ordinal == reading.ordinal
+    )
+}
 
 // The rank that a way had before a label, and whether it put that label where a tie wouldn't.
 type Choice = (Int, Bool)
@@ -44,7 +61,7 @@ type Choice = (Int, Bool)
 fn is_quoted_in_tie(label: Label) -> Bool { not label.readings[0].insertion.is_empty() }
 
 fn find_quoted(passages: [Passage]) -> List<Bool> {
-  var ways: List<Way> = [Way { lists: OpenLists {}, cost: 0, rank: 0 }]
+  var ways: List<Way> = [Way { lists: OpenLists {}, score: Score {}, rank: 0 }]
   var history = List<List<Choice>>(), is_in_definition = false
   for at, passage in passages {
     if passage.level() == :definition { is_in_definition = true }
@@ -77,7 +94,7 @@ fn advance(
   follows_amendment: Bool,
   is_bound: Bool,
 ) -> (List<Way>, List<Choice>) {
-  var reached = Map<OpenLists, (Int, Choice)>()
+  var reached = Map<OpenLists, (Score, Choice)>()
   for way in ways {
     is_inside = way.lists.latest.last()?.is_quoted == true
     may_quote = (is_inside or follows_amendment) and passage.level() != :schedule
@@ -94,8 +111,12 @@ fn advance(
         }
 
         cost = if starts_afresh { 0 } else { way.lists.cost_with_numbers(reading, passage.lead) }
+        score = Score {
+          faults: way.score.faults + cost,
+          run_bonus: way.score.run_bonus - if is_in_run(reading, way.lists) { 1 } else { 0 },
+        }
 
-        offer = (way.cost + cost, (way.rank, is_quoted != is_quoted_in_tie(passage.label)))
+        offer = (score, (way.rank, is_quoted != is_quoted_in_tie(passage.label)))
         edit best = reached.get_or_insert(way.lists.after(reading), offer)
         if offer < best { best = offer }
       }
@@ -109,7 +130,7 @@ fn advance(
   choices.dedup()
   next = kept.map(it => Way {
     lists: it.key,
-    cost: it.value.0,
+    score: it.value.0,
     rank: choices.count(other => other < it.value.1),
   })
 

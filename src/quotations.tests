@@ -250,9 +250,10 @@ fn Line.passage(self, above: Line?) -> Passage {
   }
 }
 
-// Returns none if the lines can't be divided like that.
-fn faults_of(lines: [Line], quoted: [Bool]) -> Int? {
-  var own = [(0, 0); 3], other = [(0, 0); 3], opener = 0, total = 0
+// Returns the faults, and minus the number of decimals in runs. It's none if the lines can't be
+// divided like that.
+fn faults_of(lines: [Line], quoted: [Bool]) -> (Int, Int)? {
+  var own = [(0, 0); 3], other = [(0, 0); 3], opener = 0, total = 0, in_runs = 0
   for at, line in lines {
     (was_quoted, must_quote) = (at > 0 and quoted[at - 1], at > 0 and lines[at - 1].amends)
     if quoted[at] and not (was_quoted or must_quote) { return none }
@@ -261,6 +262,9 @@ fn faults_of(lines: [Line], quoted: [Bool]) -> Int? {
       other = [(0, 0); 3]
       opener = line.kind
     }
+
+    is_outermost = quoted[at] and other[..line.kind].all(it => it.0 == 0)
+    if is_outermost and line.tenths > 0 and own[line.kind].0 == line.ordinal() { in_runs += 1 }
 
     edit latest = if quoted[at] { other } else { own }
     skipped = line.ordinal() - latest[line.kind].0 - if line.tenths == 0 { 1 } else { 0 }
@@ -280,7 +284,7 @@ fn faults_of(lines: [Line], quoted: [Bool]) -> Int? {
     latest[line.kind] = place
   }
 
-  total
+  (total, -in_runs)
 }
 
 test "labels go where they leave the fewest faults, and only a decimal is quoted in a tie" (
