@@ -1,7 +1,10 @@
 # Notes
 
 ## Open questions
-None.
+1. Should a tie at a whole label go to the quotation if the other version quotes that label? When (1) quotes (1.1)
+   and (2), and one version lacks (1.1), the two (2)s don't pair, against rule 2. For now such a tie goes to the bill.
+2. Should "item 2 of this Schedule", inside a Part, reach that Part's item 2? For now it names no Part, so it's
+   broken unless there's an item 2 above the first Part.
 
 ## Rules that must always hold
 1. A label that could be a letter or a Roman numeral is settled by its neighbors, or else I'm shown

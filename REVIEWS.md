@@ -1,4 +1,6 @@
 # Reviews
+Bugs 1 to 4 and 10 are fixed as the owner asked, and so is the first case of 11. README.md gives what's left of the
+bugs and questions as limits.
 
 ## 2027-01-07, at 5bb724f
 I gave the built program about 90 written pairs: usual amending formulas, titles of real Acts, quotations for one
