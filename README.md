@@ -123,6 +123,8 @@ Where the text can't settle a boundary:
   quoted SCHEDULE is the bill's own, though in the French file it's only a word, as ANNEXE is in the English.
   The search for their ends follows the 16 best readings at a time.
 
+Thousands of lines that end with a colon are slow if they're all in one provision. 4,000 take about 7 seconds.
+
 ## What it doesn't check
 "The versions agree" is only about the labels above and the references to them. Check these by eye:
 - **Parts and Divisions.** Their headings aren't compared, and nor is a mention of a whole
@@ -157,8 +159,9 @@ Where the text can't settle a boundary:
 ## What it misreads
 | Text | How it's read | How to reword it |
 |-|-|-|
-| An item that ends with "paragraph 1(a) or", with no comma | The next item is swallowed as more of the reference, in silence if both versions do it. | "paragraph 1(a), or" or "paragraph 1(a); or" |
+| An item that ends with "paragraph 1(a) or", with no comma before the "or", even if ", as the case may be," follows | The next item is swallowed as more of the reference, in silence if both versions do it. | "paragraph 1(a), or" or "paragraph 1(a); or" |
 | "subject to section 1, 3 members" | It reaches section 3. | "section 1, three members" |
+| "subsections (1)," above a line that's only "(2) or, as the case may be," | The (2) is a provision. | Keep the (2) on the line above. |
 | A wrapped line that starts with "2 January" | It may start section 2. | Keep the date on the line above. |
 | A definition that starts with a number, and has a wrapped line that starts with another | Its first number starts a section. | Keep the second number on the line above. |
 | Double-spaced text | Each blank line ends a sentence, so wrapped words may become a heading, closing words or a provision. | Use single spacing within a provision. |

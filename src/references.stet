@@ -2,7 +2,7 @@
 import ./addresses { Address, is_inside }
 import ./citations { Chain, Citation, Span }
 import ./expansion
-import ./labels { Level, Part, Reading, Term }
+import ./labels { Level, Reading, Term }
 import ./mentions { Mention }
 import ./phrases { Language, Relation, Tables }
 import ./terms
