@@ -162,7 +162,8 @@ Thousands of lines that end with a colon are slow if they're all in one provisio
 | An item that ends with "paragraph 1(a) or", with no comma before the "or", even if ", as the case may be," follows | The next item is swallowed as more of the reference, in silence if both versions do it. | "paragraph 1(a), or" or "paragraph 1(a); or" |
 | "subject to section 1, 3 members" | It reaches section 3. | "section 1, three members" |
 | "subsections (1)," above a line that's only "(2) or, as the case may be," | The (2) is a provision. | Keep the (2) on the line above. |
-| A wrapped line that starts with "2 January" | It may start section 2. | Keep the date on the line above. |
+| A wrapped line that starts with "2 January", or a cover page's "70 Elizabeth II" | It may start a section. | Keep the date on the line above, and leave out the cover page. |
+| "item 2 of this Schedule", inside a Part of a schedule that starts again | It names no Part, so it's broken unless there's an item 2 above the first Part. | "item 2 of Part 1 of this Schedule" |
 | A definition that starts with a number, and has a wrapped line that starts with another | Its first number starts a section. | Keep the second number on the line above. |
 | Double-spaced text | Each blank line ends a sentence, so wrapped words may become a heading, closing words or a provision. | Use single spacing within a provision. |
 | "subsection (1) or subsection (2) of section 1" | The (1) is looked for in the section where it stands. | "subsection 1(1) or (2)" |
@@ -220,11 +221,11 @@ unless both files quote for the same one version there.
 | 7 | Two files never look swapped in both orders. | Counting their references, and that the command tries both orders and refuses the one that looks swapped. |
 | 8 | Unless it's refused, the range in a line such as "2 to 4 [Repealed]" stands for just its two ends and each label without a decimal between them. That's at most 1,000 provisions. | Finding such a line, reading its ends, which ranges are refused, and that the outline is the same as with a line for each. |
 | 10 | A reference in a quoted provision reaches only provisions of the same quotation, or external ones. A reference in the provision that opens it reaches only external ones. | Which provisions and words are quoted. One that's taken for the bill's, as in a tie, can reach the bill. Also that a reference does reach the quoted provision that it names. |
-| 14 | Items pair only if their addresses, which hold their Parts, are the same. The item before or after another is in the same Part. | Which schedules are addressed by Part, which Part each item is put in, and which one a reference reaches. |
+| 12 | Items pair only if their addresses, which hold their Parts, are the same. The item before or after another is in the same Part. | Which schedules are addressed by Part, which Part each item is put in, and which one a reference reaches. |
 
 ## What's only tested
-Dividing the text into provisions, finding where quotations end (rule 13), pairing and sorting definitions (rule 9),
-which language a quotation is read in (rules 11 and 12), and everything in that last column. Besides
+Dividing the text into provisions, finding where quotations end (rule 2), pairing and sorting definitions (rule 9),
+which language a quotation is read in (rule 11), and everything in that last column. Besides
 written cases:
 - Definitions are written in random orders, places and widths, with some left out of either version. Each
   has to have one row, and be missing exactly where it was left out, unless it's marked.
