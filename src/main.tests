@@ -1,14 +1,26 @@
-// These tests run the real main on a simulated machine.
+// These tests run the real main on a simulated machine, and try its options, files and exit codes.
+// Those in command/ use the same helpers, and try what it says about each kind of bill.
 import server/scenarios { CommandResult, run_command, start_command, write_file }
 import ./review { Row }
 import ./samples
 
-fn with_bill(english: Str, french: Str, scene: fn()) {
+// Runs a scene in which the files "en" and "fr" hold a bill.
+pub fn with_bill(english: Str, french: Str, scene: fn()) {
   scenarios.run(main, autostart: false, () => {
     write_file("en", english)
     write_file("fr", french)
     scene()
   })
+}
+
+pub fn run_on(english: Str, french: Str, options: Str = "") -> CommandResult {
+  var outcome = CommandResult {}
+  with_bill(english, french, () => { outcome = run_command("{options} en fr") })
+  outcome
+}
+
+pub fn refused(message: Str) -> CommandResult {
+  CommandResult { exit_code: 2, stderr: "billcheck: {message}\n" }
 }
 
 test "versions that agree get a plain outline" with scenarios {
@@ -96,10 +108,6 @@ test "a table of phrases can be replaced" with scenarios {
       == CommandResult { exit_code: 1, stdout: outline }
     expect run_command("en fr --french-phrases en") == refused("en:1: expected a colon")
   })
-}
-
-fn refused(message: Str) -> CommandResult {
-  CommandResult { exit_code: 2, stderr: "billcheck: {message}\n" }
 }
 
 test "input that can't be used exits with 2" with scenarios {
@@ -464,97 +472,6 @@ test "Division headings don't make the files look swapped" with scenarios {
       !      missing from the French
 
       5 provisions in English, 4 in French. 1 problem found.
-
-      """
-    expect run_command("--problems en fr") == CommandResult { exit_code: 1, stdout: outline }
-  })
-}
-
-test "schedules and their items are paired, counted and reached" with scenarios {
-  english = """
-    1 Schedules 1 and 2 list the zones.
-    2 Item 2 of Schedule 1 ends in 2030.
-
-    SCHEDULE 1
-    (Section 1)
-
-    1 Ottawa
-    2 Montreal
-
-    SCHEDULE 2
-    (Section 1)
-
-    1 Any place named under section 2.
-    """
-  french = """
-    1 Les annexes 1 et 2 énumèrent les zones.
-    2 L’article 2 de l’annexe 1 expire en 2030.
-
-    ANNEXE 1
-    (article 1)
-
-    1 Ottawa
-    2 Montréal
-
-    ANNEXE 2
-    (article 1)
-
-    1 Tout lieu visé à l’article 2.
-    """
-  with_bill(english, french, () => {
-    outline = """
-        Provision             English                               French
-        1                     1: Schedules 1 and 2 list the zones.  1: Les annexes 1 et 2 énumèrent les…
-            both refer to Schedule 1, Schedule 2
-        2                     2: Item 2 of Schedule 1 ends in 203…  2: L’article 2 de l’annexe 1 expire…
-            both refer to Schedule 1 item 2
-        Schedule 1            4: (Section 1)                        4: (article 1)
-            both refer to 1
-         Schedule 1 item 1    7: Ottawa                             7: Ottawa
-         Schedule 1 item 2    8: Montreal                           8: Montréal
-        Schedule 2            10: (Section 1)                       10: (article 1)
-            both refer to 1
-         Schedule 2 item 1    13: Any place named under section 2.  13: Tout lieu visé à l’article 2.
-             both refer to 2
-
-      7 provisions in English, 7 in French. The versions agree.
-
-      """
-    expect run_command("en fr") == CommandResult { stdout: outline }
-  })
-}
-
-test "a range of items takes in an inserted one, and another Act's schedule is external"
-    with scenarios {
-  english = """
-    1 Items 1 to 2 of the schedule are zones.
-    2 Schedule 1 to the Customs Act applies.
-
-    SCHEDULE
-
-    1 Ottawa
-    1.1 Halifax
-    2 Montreal
-    """
-  french = """
-    1 Les articles 1 et 2 de l’annexe sont des zones.
-    2 L’annexe 1 de la Loi sur les douanes s’applique.
-
-    ANNEXE
-
-    1 Ottawa
-    1.1 Halifax
-    2 Montréal
-    """
-  with_bill(english, french, () => {
-    outline = """
-        Provision             English                               French
-      ! 1                     1: Items 1 to 2 of the schedule are…  1: Les articles 1 et 2 de l’annexe …
-            both refer to Schedule item 1, Schedule item 2
-      !     references differ
-      !       only the English reaches Schedule item 1.1, by "Items 1 to 2 of the schedule"
-
-      6 provisions in English, 6 in French. 1 problem found.
 
       """
     expect run_command("--problems en fr") == CommandResult { exit_code: 1, stdout: outline }
@@ -1310,131 +1227,6 @@ test "decimals that follow on from their opening section are quoted" with scenar
 
       """
     expect run_command("en fr") == CommandResult { stdout: outline }
-  })
-}
-
-test "an item that's missing from a schedule's second Part is reported" with scenarios {
-  english = """
-    1 Fees are due.
-    SCHEDULE
-    PART 1
-    1 Benzene
-    2 Toluene
-    PART 2
-    1 Lead
-    """
-  french = """
-    1 Les droits sont dus.
-    ANNEXE
-    PARTIE 1
-    1 Benzène
-    2 Toluène
-    PARTIE 2
-    """
-  with_bill(english, french, () => {
-    outline = """
-        Provision             English                               French
-      !  Schedule Part 2 item 1  7: Lead                               (missing)
-      !      missing from the French
-
-      5 provisions in English, 4 in French. 1 problem found.
-
-      """
-    expect run_command("--problems en fr") == CommandResult { exit_code: 1, stdout: outline }
-  })
-}
-
-test "a reference reaches the item in the Part that it names, and is broken if it names none"
-    with scenarios {
-  english = """
-    1 Item 1 of Part 2 of the schedule applies.
-    2 Item 2 of the schedule applies.
-    3 Item 2 of Part 2 of the schedule applies.
-
-    SCHEDULE
-
-    PART 1
-
-    1 Benzene
-
-    2 Toluene
-
-    PART 2
-
-    1 Lead
-
-    2 Tin
-    """
-  french = """
-    1 L’article 1 de la partie 1 de l’annexe s’applique.
-    2 L’article 2 de l’annexe s’applique.
-    3 L’article 2 de la partie 2 de l’annexe s’applique.
-
-    ANNEXE
-
-    PARTIE 1
-
-    1 Benzène
-
-    2 Toluène
-
-    PARTIE 2
-
-    1 Plomb
-
-    2 Étain
-    """
-  with_bill(english, french, () => {
-    outline = """
-        Provision             English                               French
-      ! 1                     1: Item 1 of Part 2 of the schedule…  1: L’article 1 de la partie 1 de l’…
-      !     references differ
-      !       only the English reaches Schedule Part 2 item 1, by "Item 1 of Part 2 of the schedule"
-      !       only the French reaches Schedule Part 1 item 1, by "article 1 de la partie 1 de l’annexe"
-      ! 2                     2: Item 2 of the schedule applies.    2: L’article 2 de l’annexe s’appliq…
-            both refer to Schedule item 2
-      !     the English "Item 2 of the schedule" names Schedule item 2, which that version doesn't have
-      !     the French "article 2 de l’annexe" names Schedule item 2, which that version doesn't have
-
-      8 provisions in English, 8 in French. 3 problems found.
-
-      """
-    expect run_command("--problems en fr") == CommandResult { exit_code: 1, stdout: outline }
-  })
-}
-
-test "a missing item is reported if its words start with a digit or a bracket" with scenarios {
-  english = """
-    1 Fees are due.
-    SCHEDULE
-    1 Benzene worth $2,000
-    2 1,4-Dioxane
-    3 (4-Chlorophenyl)methanone
-    4 Toluene
-    """
-  french = """
-    1 Les droits sont dus.
-    ANNEXE
-    1 Benzène valant
-    2 000 $
-    4 Toluène
-    """
-  with_bill(english, french, () => {
-    outline = """
-        Provision             English                               French
-        1                     1: Fees are due.                      1: Les droits sont dus.
-        Schedule              2:                                    2:
-         Schedule item 1      3: Benzene worth $2,000               3: Benzène valant 2 000 $
-      !  Schedule item 2      4: 1,4-Dioxane                        (missing)
-      !      missing from the French
-      !  Schedule item 3      5: (4-Chlorophenyl)methanone          (missing)
-      !      missing from the French
-         Schedule item 4      6: Toluene                            5: Toluène
-
-      6 provisions in English, 4 in French. 2 problems found.
-
-      """
-    expect run_command("en fr") == CommandResult { exit_code: 1, stdout: outline }
   })
 }
 
