@@ -59,6 +59,11 @@ test "input that can't be used exits with 2" with scenarios {
   })
 }
 
+test "a file with no labels is refused" with scenarios {
+  expect run_on("1 Fees are due.\n", "Les droits sont dus.\n")
+    == refused("fr: no line starts with a label such as 1, (2) or (b)")
+}
+
 test "a reader that goes away ends the tool with 141" with scenarios {
   with_bill("1 One.", "1 Un.", () => {
     process = start_command("en fr")

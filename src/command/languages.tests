@@ -231,3 +231,27 @@ test "a marked definition is missing if both files quote for its version" with s
     """
   expect run_on(english, french, "--problems") == CommandResult { exit_code: 1, stdout: outline }
 }
+
+test "two marked definitions are only copies if they start with the same term" with scenarios {
+  english = """
+    1 Section 2 of the French version of the Act is amended by adding the following:
+    abeille Insecte. (bee)
+    miel Sucre. (French version only)
+    """
+  french = """
+    1 L’article 2 de la version française de la même loi est modifié par adjonction de ce qui suit :
+    abeille Insecte. (bee)
+    cire Gras. (French version only)
+    """
+  outline = """
+      Provision             English                               French
+    !  1 quoted "French version only"  3: miel Sucre. (French version only)  (missing)
+    !      missing from the French
+    !  1 quoted "French version only"  (missing)                             3: cire Gras. (French version only)
+    !      missing from the English
+
+    3 provisions in English, 3 in French. 2 problems found.
+
+    """
+  expect run_on(english, french, "--problems") == CommandResult { exit_code: 1, stdout: outline }
+}

@@ -1,6 +1,6 @@
 // Runs the command on bills with faults in their labels, and reads the outline that it prints.
 import server/scenarios { CommandResult, run_command }
-import ../main { with_bill }
+import ../main { run_on, with_bill }
 import ../outline
 import ../review { Row }
 import ../samples
@@ -43,6 +43,76 @@ test "missing and ambiguous provisions are marked" with scenarios {
       """
     expect run_command("--problems en fr") == CommandResult { exit_code: 1, stdout: outline }
   })
+}
+
+test "an ambiguous label is shown as the other version has it" with scenarios {
+  english = """
+    1 Fees are due for
+    (a) bees
+    (b) bees
+    (c) bees
+    (d) bees
+    (e) bees
+    (f) bees
+    (g) bees
+    (h) bees
+    (i) hives.
+    2 Tolls are due.
+    """
+  french = """
+    1 Les droits visent :
+    a) les abeilles;
+    b) les abeilles;
+    c) les abeilles;
+    d) les abeilles;
+    e) les abeilles;
+    f) les abeilles;
+    g) les abeilles;
+    h) les abeilles :
+    (i) des ruches.
+    2 Les péages sont dus.
+    """
+  outline = """
+      Provision             English                               French
+    !   1(h)(i)             10: hives.                            10: des ruches.
+    !       ambiguous in the English: subparagraph 1(h)(i) or paragraph 1(i)
+
+    11 provisions in English, 11 in French. 1 problem found.
+
+    """
+  expect run_on(english, french, "--problems") == CommandResult { exit_code: 1, stdout: outline }
+}
+
+test "labels that are out of order or repeated are marked" with scenarios {
+  english = """
+    1 Fees are due for
+    (a) bees;
+    (b) hives; and
+    (c) wax.
+    2 Tolls are due.
+    """
+  french = """
+    1 Les droits visent :
+    a) les abeilles;
+    c) la cire;
+    b) les ruches.
+    2 Les péages sont dus.
+    2 Les frais sont dus.
+    """
+  outline = """
+      Provision             English                               French
+    !  1(b)                 3: hives; and                         4: les ruches.
+    !      out of sequence in the French: it comes after (c)
+    !  1(c)                 4: wax.                               3: la cire;
+    !      comes after 1(b) in the English, but before it in the French
+    ! 2#2                   (missing)                             6: Les frais sont dus.
+    !     missing from the English
+    !     the French has used this label already
+
+    5 provisions in English, 6 in French. 4 problems found.
+
+    """
+  expect run_on(english, french, "--problems") == CommandResult { exit_code: 1, stdout: outline }
 }
 
 // With no punctuation to help, only (j) settles (i).

@@ -153,3 +153,65 @@ test "another Act's section isn't the bill's, whatever the shape of its title" w
     """
   expect run_on(english, french) == CommandResult { exit_code: 1, stdout: outline }
 }
+
+test "closing words are their section's, and a wordless section is all of its subsections"
+    with scenarios {
+  english = """
+    1 (1) Fees are due.
+    (2) Tolls are due.
+    2 Whoever, despite section 1,
+    (a) omits a fee, or
+    (b) omits a toll,
+
+    is liable under that section.
+    """
+  french = """
+    1 (1) Les droits sont dus.
+    (2) Les péages sont dus.
+    2 Est responsable, malgré les paragraphes 1(1) et (2), quiconque omet :
+    a) un droit;
+    b) un péage.
+    """
+  outline = """
+      Provision             English                               French
+      1                     1:                                    1:
+       1(1)                 1: Fees are due.                      1: Les droits sont dus.
+       1(2)                 2: Tolls are due.                     2: Les péages sont dus.
+      2                     3: Whoever, despite section 1, is l…  3: Est responsable, malgré les para…
+          both refer to 1
+       2(a)                 4: omits a fee, or                    4: un droit;
+       2(b)                 5: omits a toll,                      5: un péage.
+
+    6 provisions in English, 6 in French. The versions agree.
+
+    """
+  expect run_on(english, french) == CommandResult { stdout: outline }
+}
+
+test "a backward range, a mention of nothing and the preamble are reported" with scenarios {
+  english = """
+    Whereas section 2 is needed.
+    1 Sections 2 to 1 apply.
+    2 The next section applies.
+    """
+  french = """
+    Attendu que la loi est utile.
+    1 Les articles 1 et 2 s’appliquent.
+    2 Les droits sont dus.
+    """
+  outline = """
+      Provision             English                               French
+    ! preamble              1: Whereas section 2 is needed.       1: Attendu que la loi est utile.
+    !     references differ
+    !       only the English reaches 2, by "section 2"
+    ! 1                     2: Sections 2 to 1 apply.             2: Les articles 1 et 2 s’appliquent.
+          both refer to 2, 1
+    !     the English "Sections 2 to 1" runs backward, from 2 to 1
+    ! 2                     3: The next section applies.          3: Les droits sont dus.
+    !     the English "next section" names no provision from here
+
+    2 provisions in English, 2 in French. 3 problems found.
+
+    """
+  expect run_on(english, french, "--problems") == CommandResult { exit_code: 1, stdout: outline }
+}

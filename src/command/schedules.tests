@@ -207,3 +207,51 @@ test "a reference reaches the item in the Part that it names, and is broken if i
     """
   expect run_on(english, french, "--problems") == CommandResult { exit_code: 1, stdout: outline }
 }
+
+test "II is 2 in the number of a schedule or a Part" with scenarios {
+  english = """
+    1 Item 1 of Part 2 of Schedule 1 applies.
+    2 Item 2 of Part II of Schedule II applies.
+    SCHEDULE I
+    PART I
+    1 Lead
+    PART II
+    1 Tin
+    SCHEDULE II
+    PART I
+    1 Neon
+    PART II
+    2 Argon
+    """
+  french = """
+    1 L’article 1 de la partie II de l’annexe I s’applique.
+    2 L’article 2 de l’annexe 2 s’applique.
+    ANNEXE 1
+    PARTIE 1
+    1 Plomb
+    PARTIE 2
+    1 Étain
+    ANNEXE 2
+    PARTIE 1
+    1 Néon
+    PARTIE 2
+    2 Argon
+    """
+  outline = """
+      Provision             English                               French
+      1                     1: Item 1 of Part 2 of Schedule 1 a…  1: L’article 1 de la partie II de l…
+          both refer to Schedule I Part II item 1
+      2                     2: Item 2 of Part II of Schedule II…  2: L’article 2 de l’annexe 2 s’appl…
+          both refer to Schedule II item 2
+      Schedule I            3: PART I                             3: PARTIE 1
+       Schedule I Part I item 1  5: Lead                               5: Plomb
+       Schedule I Part II item 1  7: Tin                                7: Étain
+      Schedule II           8: PART I                             8: PARTIE 1
+       Schedule II item 1   10: Neon PART II                      10: Néon PARTIE 2
+       Schedule II item 2   12: Argon                             12: Argon
+
+    8 provisions in English, 8 in French. The versions agree.
+
+    """
+  expect run_on(english, french) == CommandResult { stdout: outline }
+}

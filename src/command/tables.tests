@@ -61,3 +61,53 @@ test "tables with no phrases for Parts, joints, titles or qualifiers still load"
     expect outcome.exit_code == 1 and outcome.stdout.contains("Schedule item 1#2")
   })
 }
+
+test "a table may have only a few meanings" with scenarios {
+  english = """
+    1 See s. 2.
+    2 See item 1 of Part 2 of Schedule 1.
+    SCHEDULE 1
+    1 Lead
+    """
+  french = """
+    1 Voir l’art. 1.
+    2 Voir l’art. 1 de la partie 2 de l’annexe 1.
+    ANNEXE 1
+    1 Plomb
+    """
+  words = """
+    section: s.
+    item: item
+    of: of
+    part: part
+    schedule: schedule
+    annex: schedule
+    """
+  mots = """
+    section: art.
+    of: de la | de l'
+    part: partie
+    schedule: annexe
+    annex: annexe
+    """
+  outline = """
+      Provision             English                               French
+    ! 1                     1: See s. 2.                          1: Voir l’art. 1.
+    !     references differ
+    !       only the English reaches 2, by "s. 2"
+    !       only the French reaches 1, by "art. 1"
+      2                     2: See item 1 of Part 2 of Schedule…  2: Voir l’art. 1 de la partie 2 de …
+          both refer to Schedule 1 item 1
+      Schedule 1            3:                                    3:
+       Schedule 1 item 1    4: Lead                               4: Plomb
+
+    4 provisions in English, 4 in French. 1 problem found.
+
+    """
+  with_bill(english, french, () => {
+    write_file("words", words)
+    write_file("mots", mots)
+    expect run_command("--english-phrases words --french-phrases mots en fr")
+      == CommandResult { exit_code: 1, stdout: outline }
+  })
+}
