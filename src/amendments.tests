@@ -97,16 +97,6 @@ type Indent = Int where 0 <= it <= 6
 data QuotedLine { indent: Indent, ending: Ending }
 type QuotedLines = List<QuotedLine> where 1 <= it.size <= 3
 
-fn both_versions(bill: Str) -> (Text, Text) {
-  english = bill.replace("*", "The heading is replaced by the following:")
-  french = bill
-    .replace("*", "L’intertitre est remplacé par ce qui suit :")
-    .replace("under section", "selon l’article")
-    .replace("SCHEDULE", "ANNEXE")
-    .replace(" to ", " à ")
-  (english, french)
-}
-
 test "quoted words are the opening provision's up to a blank line, and never reach the bill" (
   site: Site,
   lines: QuotedLines,
@@ -129,7 +119,7 @@ test "quoted words are the opening provision's up to a blank line, and never rea
 
   if blank_lines.1 { bill.add("\n") }
   bill.add(site.below)
-  (english, french) = both_versions(bill)
+  (english, french) = samples.files(bill, :heading)
   expect samples.shared(english, french) == expected
   expect samples.problems(english, french) == []
 }
@@ -145,7 +135,7 @@ test "nothing between the colon and a quoted label reaches the bill" (
     if has_blank { bill.add("\n") }
   }
 
-  (english, french) = both_versions("{bill}\n(20) Fees.")
+  (english, french) = samples.files("{bill}\n(20) Fees.", :heading)
   reached = samples.rows(english, french).flat_map(it => it.shared_targets).map(it => it.written())
   expect Set.of(reached).keys() == ["external 1"]
 }

@@ -35,20 +35,10 @@ test "a reference reaches the same provisions whether or not it names a version"
   expect samples.shared(english, french) == ["2: {wording.reached}"]
 }
 
-// A * stands for the words that open a quotation for the French version. It's the same in both
-// files, and only the bill's "under section" is translated.
-fn both_files(bill: Str) -> (Text, Text) {
-  english = bill.replace("*", "The French version of the heading is replaced by the following:")
-  french = bill
-    .replace("*", "L’intertitre de la version française est remplacé par ce qui suit :")
-    .replace("under section", "selon l’article")
-    .replace("SCHEDULE", "ANNEXE")
-  (english, french)
-}
-
-// Returns what both files reach, in a bill that has no problems.
+// Returns what both files reach, in a bill that has no problems. From here on, a * stands for the
+// words that open a quotation for the French version, which is the same in both files.
 fn reached(bill: Str) -> Text {
-  (english, french) = both_files(bill)
+  (english, french) = samples.files(bill, :french_version)
   expect samples.problems(english, french) == []
   samples.shared(english, french).join("|").replace(" quoted ", ">")
 }
@@ -97,7 +87,7 @@ test "only an opening provision that names just one version, before its colon, s
 }
 
 test "each file goes by its own opening provision" {
-  (english, french) = both_files("1 *\n9 Voir l’article 8.")
+  (english, french) = samples.files("1 *\n9 Voir l’article 8.", :french_version)
   expect samples.problems(english.replace("French version", "text"), french)
     == ["1 quoted 9: references differ\n  only the French reaches external 8, by \"article 8\""]
   expect samples.problems(english, french.replace("française", "anglaise"))
@@ -116,7 +106,7 @@ test "a quotation's lines are divided by its language's phrases" {
     ("1 *\n1 Il est remplacé par ce qui suit :\n2 A.\n2 B.", "1|1>1|1>2|2"),
   )
   line_break = each("\n", "\u{2028}")
-  (english, french) = both_files(bill.replace("\n", line_break))
+  (english, french) = samples.files(bill.replace("\n", line_break), :french_version)
   expect samples.problems(english, french) == []
   expect samples.addresses(english, french).replace(" quoted ", ">") == expected
 }
@@ -133,19 +123,22 @@ test "the bill's lines after a quotation are divided by the file's own phrases" 
       "1|1>9|2|Schedule|Schedule item 1|Schedule item 2",
     ),
   )
-  expect samples.addresses(both_files(bill).0).replace(" quoted ", ">") == expected
+  expect samples.addresses(samples.files(bill, :french_version).0).replace(" quoted ", ">")
+    == expected
 }
 
 test "a numbered heading is discounted only if its own language reads it as a reference" {
   (quoted, own) = (each("", "DIVISION 1\n"), each("", "DIVISION 2\n"))
-  source = samples.english(both_files("1 *\n{quoted}9 A.\n\n{own}2 B.").0)
+  source = samples.english(samples.files("1 *\n{quoted}9 A.\n\n{own}2 B.", :french_version).0)
   expect source.numbered_headings == if quoted.is_empty() { 0 } else { 1 }
 }
 
 // Takes what each file quotes for the French version. Returns each quoted row's name, with its line
 // in each file's quotation and how many problems it has.
 fn paired(in_english: Str, in_french: Str) -> Text {
-  samples.rows(both_files("1 *\n{in_english}").0, both_files("1 *\n{in_french}").1)[2..]
+  (english, _) = samples.files("1 *\n{in_english}", :french_version)
+  (_, french) = samples.files("1 *\n{in_french}", :french_version)
+  samples.rows(english, french)[2..]
     .map(row => {
       lines = [row.english, row.french].map(it => it.map(found => "{found.line - 1}") else "-")
       name = row.address.written().trim_prefix("1 quoted ").replace("\"", "")
@@ -219,8 +212,8 @@ test "the words around the copies stay with their holder, in the quotation's lan
     ("9 Ici,\nsauf à l’article 7,", "1 quoted 9", "\n"),
     ("9 Ici,\nsauf à l’article 7,", "1 quoted 9", "\n\n"),
   )
-  english = both_files("1 *\n{above}{gap}{hive}{gap}{bee}\nVoir l’article 8.").0
-  french = both_files("1 *\n{above}{gap}{bee}{gap}{hive}\nVoir l’article 8.").1
+  english = samples.files("1 *\n{above}{gap}{hive}{gap}{bee}\nVoir l’article 8.", :french_version).0
+  french = samples.files("1 *\n{above}{gap}{bee}{gap}{hive}\nVoir l’article 8.", :french_version).1
   expect samples.problems(english, french) == []
   expect samples.shared(english, french)[0] == "{holder}: external 7, external 8"
 }

@@ -183,6 +183,7 @@ const scraps = [
   "(i) the next paragraph. (bee)",
   "9 (1) to (3) [X]",
   "(h) to (j) [X]",
+  "(h) through (j) [X]",  // This one stays English in the French file.
   "SCHEDULE",
   "SCHEDULE I",
   "3 It is amended by adding:",
@@ -219,12 +220,7 @@ test "a jumble of lines loses no provision, and its quotations never reach the b
   texts = [first, first + second].map(
     choices => choices.last_items(30).map(it => scraps[it % scraps.size]).join("\n")
   )
-  french = texts[1]
-    .replace("SCHEDULE", "ANNEXE")
-    .replace("PART", "PARTIE")
-    .replace("by adding", "par adjonction")
-    .replace("French version", "version française")
-    .replace("English version", "version anglaise")
+  french = samples.translated(texts[1])
   rows = rows_of(texts[0], french)
   bill = Bill(texts[0], french, samples.tables)
   expect rows.count(it => it.english is not none) == bill.english.passages.size
@@ -238,9 +234,7 @@ test "a jumble of lines loses no provision, and its quotations never reach the b
 
 // Returns a built-in table as it was before it had phrases for the versions.
 fn old_table(source: Str) -> Table {
-  kept =
-    source.lines().filter(it => not it.starts_with("english:") and not it.starts_with("french:"))
-  phrases.parse(kept.join("\n"))
+  phrases.parse(samples.without_meanings(source, ["english", "french"]))
 }
 
 test "a jumble that names no version is read as it is with the older tables" (
@@ -255,11 +249,7 @@ test "a jumble that names no version is read as it is with the older tables" (
   english = texts[0]
 
   // In the French, the English mark would name a version.
-  french = texts[1]
-    .replace("SCHEDULE", "ANNEXE")
-    .replace("PART", "PARTIE")
-    .replace("by adding", "par adjonction")
-    .replace("Version anglaise seulement", "French version only")
+  french = samples.translated(texts[1]).replace("Version anglaise seulement", "French version only")
   tables = Tables { english: old_table(phrases.english), french: old_table(phrases.french) }
   (left, right) = Bill(english, french, tables).sides(tables)
   expect review.review(left, right) == samples.rows(english, french)

@@ -1,13 +1,6 @@
 // Tries schedules that are divided into Parts.
 import ./numbering
-import ./samples { problems, shared }
-
-fn translated(bill: Str) -> Text {
-  bill
-    .replace("SCHEDULE", "ANNEXE")
-    .replace("PART", "PARTIE")
-    .replace("by adding", "par adjonction")
-}
+import ./samples { problems, shared, translated }
 
 // Returns the addresses in a schedule that has no problems, without the word "Schedule".
 fn items(lines: Str) -> Text {

@@ -4,20 +4,18 @@ import ./references
 import ./samples
 import ./versions
 
-// A * stands for the words that open a quotation.
-fn english(bill: Str) -> Text { bill.replace("*", "It is replaced by\nthe following:") }
+// In each bill, a * stands for the words that open a quotation.
+fn english(bill: Str) -> Text { samples.files(bill, :plain).0 }
 
-fn french(bill: Str) -> Text {
-  bill
-    .replace("*", "Il est remplacé par ce qui suit :")
-    .replace("SCHEDULE", "ANNEXE")
-    .replace(" to ", " à ")
+fn problems_between(in_english: Str, in_french: Str) -> List<Text> {
+  samples.problems(english(in_english), samples.files(in_french, :plain).1)
 }
 
 // Returns the addresses of a bill with no problems, with > for "quoted".
 fn read(bill: Str) -> Text {
-  expect samples.problems(english(bill), french(bill)) == []
-  samples.addresses(english(bill), french(bill)).replace(" quoted ", ">")
+  (first, second) = samples.files(bill, :plain)
+  expect samples.problems(first, second) == []
+  samples.addresses(first, second).replace(" quoted ", ">")
 }
 
 test "a quotation starts after the colon or a heading, whatever the label" {
@@ -71,10 +69,10 @@ test "the later labels settle the first" {
 }
 
 test "a gap is reported in a quotation, or in the bill after one" {
-  expect samples.problems(english("1 *\n20 A.\n22 B."), french("1 *\n20 A.\n22 B."))[0]
+  expect problems_between("1 *\n20 A.\n22 B.", "1 *\n20 A.\n22 B.")[0]
     == "1 quoted 22: out of sequence in the English: it comes after 20"
   quoted = each("20", "(2)", "(b)")
-  expect samples.problems(english("1 *\n{quoted} A.\n2 B.\n3 C."), french("1 *\n{quoted} A.\n3 C."))
+  expect problems_between("1 *\n{quoted} A.\n2 B.\n3 C.", "1 *\n{quoted} A.\n3 C.")
     == ["2: missing from the French"]
 }
 
@@ -196,9 +194,9 @@ test "whatever is left out of a quoted run of decimals, just that is missing" (
   if in_english.is_empty() or in_french.is_empty() { return }
 
   words = sim.one_of(["Fees.", "Fees;", "Fees, and", "[Repealed]"])
-  problems = samples.problems(
-    english(opener.quoting(in_english, words, goes_on)),
-    french(opener.quoting(in_french, words, goes_on)),
+  problems = problems_between(
+    opener.quoting(in_english, words, goes_on),
+    opener.quoting(in_french, words, goes_on),
   )
   expect problems.map(it => "{it.cut_text(" quoted ").1 else it}").sorted() == missing.sorted()
 }

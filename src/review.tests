@@ -1,10 +1,8 @@
-import ./samples
-
-fn problems_of(english: Str, french: Str) -> List<Text> { samples.problems(english, french) }
+import ./samples { problems }
 
 // Takes labels with spaces between them.
 fn problems_of_labels(english: Str, french: Str) -> List<Text> {
-  problems_of("{english} ".replace(" ", " Text.\n"), "{french} ".replace(" ", " Texte.\n"))
+  problems("{english} ".replace(" ", " Text.\n"), "{french} ".replace(" ", " Texte.\n"))
 }
 
 test "a gap that the other version fills is reported once" {
@@ -42,7 +40,7 @@ const french_start = "1 (1) Un :\na) a;\nb) b;\nb.1) ajout;\nc) c.\n(2) Deux.\n"
 
 // Takes the words of section 2 in each version.
 fn problems_of_references(english: Str, french: Str) -> List<Text> {
-  problems_of("{english_start}2 See {english}.", "{french_start}2 Voir {french}.")
+  problems("{english_start}2 See {english}.", "{french_start}2 Voir {french}.")
 }
 
 test "references agree if they reach the same provisions, however they're worded" {
@@ -85,8 +83,8 @@ test "nearly the same place isn't the same place" {
     ("paragraph (a) of sections 7 to 9 of the Code", "l’alinéa a) des articles 7 et 9 du Code"),
     ("nothing", "l’article 1"),
   )
-  problems = problems_of_references(english, french)
-  expect problems.size == 1 and problems[0].starts_with("2: references differ")
+  found = problems_of_references(english, french)
+  expect found.size == 1 and found[0].starts_with("2: references differ")
 }
 
 test "a part with no words of its own is the same as all of its parts too" {
@@ -99,16 +97,16 @@ test "a part with no words of its own is the same as all of its parts too" {
     ("section 1", "les alinéas 1(1)a) et b)", false),
     ("section 1", "les paragraphes 1(1) et (2) et l’alinéa 1(1)a)", false),
   )
-  problems = problems_of(
+  found = problems(
     "1 (1) (a) A;\n(b) b.\n(2) (a) A;\n(b) b.\n2 See {english}.",
     "1 (1) a) A;\nb) b.\n(2) a) A;\nb) b.\n2 Voir {french}.",
   )
-  expect problems.map(it => it.lines()[0]).join("|")
+  expect found.map(it => it.lines()[0]).join("|")
     == if do_agree { "" } else { "2: references differ" }
 }
 
 test "the same range differs if only one version has an inserted provision" {
-  expect problems_of("1 A.\n1.1 B.\n2 Sections 1 to 2.", "1 A.\n2 Articles 1 à 2.") == [
+  expect problems("1 A.\n1.1 B.\n2 Sections 1 to 2.", "1 A.\n2 Articles 1 à 2.") == [
     "1.1: missing from the French",
     "2: references differ\n  only the English reaches 1.1, by \"Sections 1 to 2\"",
   ]
@@ -135,7 +133,7 @@ test "Parts and the titles of other Acts aren't checked" {
     ("PART 1\n1 One.\nPART 2\n2 Two.", "PARTIE 1\n1 Un.\n2 Deux."),
     ("1 See section 5 of the Bees Act.", "1 Voir l’article 5 du Code criminel."),
   )
-  expect problems_of(english, french) == []
+  expect problems(english, french) == []
 }
 
 // README.md warns of these too.
@@ -147,43 +145,43 @@ test "some other differences aren't seen" {
     ("4 (1) to 4 (3) [Repealed]", "4 (1) et 4 (2) [Abrogés]"),
     ("4 (1) (a) Paragraph (a) or (2).\n(2) B.", "4 (1) a) L’alinéa a).\n(2) B."),
   )
-  expect problems_of("1 A.\n2 B.\n3 C.\n{english}", "1 A.\n2 B.\n3 C.\n{french}") == []
+  expect problems("1 A.\n2 B.\n3 C.\n{english}", "1 A.\n2 B.\n3 C.\n{french}") == []
 }
 
 test "the preamble's references are compared too" {
-  expect problems_of("Whereas section 1 says so.\n1 A.", "Attendu que.\n1 A.")
+  expect problems("Whereas section 1 says so.\n1 A.", "Attendu que.\n1 A.")
     == ["preamble: references differ\n  only the English reaches 1, by \"section 1\""]
 }
 
 test "a missing provision is found in files whose lines end with CR alone" {
-  expect problems_of("1 A.\r2 B.\r3 C.\r", "1 A.\r2 B.\r") == ["3: missing from the French"]
+  expect problems("1 A.\r2 B.\r3 C.\r", "1 A.\r2 B.\r") == ["3: missing from the French"]
 }
 
 test "an invisible character hides neither a label nor a reference" {
-  expect problems_of("1 A.\n\u{feff}2 B.", "1 A.") == ["2: missing from the French"]
-  expect problems_of("1 See sec\u{ad}tion 1.", "1 Rien.")
+  expect problems("1 A.\n\u{feff}2 B.", "1 A.") == ["2: missing from the French"]
+  expect problems("1 See sec\u{ad}tion 1.", "1 Rien.")
     == ["1: references differ\n  only the English reaches 1, by \"section 1\""]
 }
 
 test "a line can wrap at the hyphen of sous-alinéa" {
-  expect problems_of("1 (a) (i) See subparagraph (i).", "1 a) (i) Voir le sous-\nalinéa (i).") == []
+  expect problems("1 (a) (i) See subparagraph (i).", "1 a) (i) Voir le sous-\nalinéa (i).") == []
 }
 
 test "a missing provision is found when no space follows its label" {
-  expect problems_of("1 (1)One.\n(2)Two.", "1 (1)Un.") == ["1(2): missing from the French"]
+  expect problems("1 (1)One.\n(2)Two.", "1 (1)Un.") == ["1(2): missing from the French"]
 }
 
 test "a section is found after a repealed one, and may start with a quotation" {
-  expect problems_of("1 [Repealed]\n2\nTwo.", "1 [Abrogé]") == ["2: missing from the French"]
-  expect problems_of("1 A × B\n2 “Bee” means a bee.", "1 A × B") == ["2: missing from the French"]
+  expect problems("1 [Repealed]\n2\nTwo.", "1 [Abrogé]") == ["2: missing from the French"]
+  expect problems("1 A × B\n2 “Bee” means a bee.", "1 A × B") == ["2: missing from the French"]
 }
 
 test "an item isn't taken into the reference that ends the line above" {
-  expect problems_of(
+  expect problems(
     "1 (a) Under:\n(i) subparagraph (i), or\n(ii) section 1.",
     "1 a) Au titre :\n(i) du sous-alinéa (i),\n(ii) de l’article 1.",
   ) == []
-  expect problems_of(
+  expect problems(
     "1 (a) Under paragraph (a), if that paragraph\n(i) applies.",
     "1 a) Selon l’alinéa a), si cet alinéa :\n(i) s’applique.",
   ) == []
@@ -194,8 +192,8 @@ test "a list of references goes on past a description or \"inclusive\"" {
     ("subsection 1(1) (fees) or (2) (hives)", "le paragraphe 1(1) (droits)"),
     ("subsections 1(1) to (1) inclusive and (2)", "le paragraphe 1(1)"),
   )
-  problems = problems_of_references(english, french)
-  expect problems.size == 1 and problems[0].contains("only the English reaches 1(2),")
+  found = problems_of_references(english, french)
+  expect found.size == 1 and found[0].contains("only the English reaches 1(2),")
   expect problems_of_references("section 235 (murder) of the Code", "l’article 235 du Code") == []
 }
 
@@ -209,8 +207,8 @@ test "the later labels of a list aren't dropped" {
     ("sections 1 of this Act and 9 of the Code", "les articles 1 de la présente loi et 8 du Code"),
     ("section 1(1)(a) or (2)", "l’article 1(1)a)"),
   )
-  problems = problems_of_references(english, french)
-  expect problems.size == 1 and problems[0].starts_with("2: references differ")
+  found = problems_of_references(english, french)
+  expect found.size == 1 and found[0].starts_with("2: references differ")
 }
 
 test "an amount isn't a section, and a section isn't an amount" {
@@ -219,17 +217,17 @@ test "an amount isn't a section, and a section isn't an amount" {
 }
 
 test "a neighbor can be called \"following\", or be a subparagraph" {
-  expect problems_of("1 See the following section.\n2 B.", "1 Voir l’article suivant.\n2 B.") == []
-  problems = problems_of(
+  expect problems("1 See the following section.\n2 B.", "1 Voir l’article suivant.\n2 B.") == []
+  found = problems(
     "1 (a) (i) A;\n(ii) the preceding subparagraph;\n(iii) c.",
     "1 a) (i) A;\n(ii) le sous-alinéa suivant;\n(iii) c.",
   )
-  expect problems.size == 1 and problems[0].starts_with("1(a)(ii): references differ")
+  expect found.size == 1 and found[0].starts_with("1(a)(ii): references differ")
 }
 
 test "two ambiguous labels in a row are shown as the other version has them" {
   start = "1 A\n{"a b c d e f g".words().map(letter => "({letter}) x\n").join("")}"
-  expect problems_of("{start}(h) x\n(i) y\n(i) z", "{start}h) x :\n(i) y;\ni) z.") == [
+  expect problems("{start}(h) x\n(i) y\n(i) z", "{start}h) x :\n(i) y;\ni) z.") == [
     "1(h)(i): ambiguous in the English: subparagraph 1(h)(i) or paragraph 1(i)",
     "1(i): ambiguous in the English: paragraph 1(i) or subparagraph 1(i)(i)",
   ]

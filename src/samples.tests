@@ -11,6 +11,40 @@ fn parsed(source: Str) -> Table {
   phrases.parse(source) catch _ { panic("a built-in table has a mistake") }
 }
 
+// Returns the text of a table as it was before it had some meanings.
+pub fn without_meanings(source: Str, meanings: [Str]) -> Text {
+  source.lines().filter(it => not meanings.has(it.cut(':').0)).join("\n")
+}
+
+// The words that lay out a sample bill. Its others are the same in both files.
+const translations = [
+  ("SCHEDULE", "ANNEXE"),
+  ("PART", "PARTIE"),
+  (" to ", " à "),
+  ("under section", "selon l’article"),
+  ("by adding", "par adjonction"),
+  ("The French version", "La version française"),
+  ("the English version", "la version anglaise"),
+]
+
+pub fn translated(bill: Str) -> Text {
+  var text: Text = bill
+  for (from, to) in translations { text = text.replace(from, to) }
+  text
+}
+
+// The words that open a quotation.
+pub table Formula | english: Str                                | french: Str {
+  plain           | "It is replaced by\nthe following:"         | "Il est remplacé par ce qui suit :"
+  heading         | "The heading is replaced by the following:" | "L’intertitre est remplacé par ce qui suit :"
+  french_version  | "The French version of the heading is replaced by the following:" | "L’intertitre de la version française est remplacé par ce qui suit :"
+}
+
+// Returns the English and French files of a bill in which a * stands for the formula.
+pub fn files(bill: Str, formula: Formula) -> (Text, Text) {
+  (bill.replace("*", formula.english), translated(bill).replace("*", formula.french))
+}
+
 pub fn english(text: Str) -> Layout { layout.split(text, tables, :english) }
 pub fn french(text: Str) -> Layout { layout.split(text, tables, :french) }
 

@@ -36,7 +36,7 @@ const annexed = "SCHEDULE 1\n1 A\n1.1 B\n2 C\n(a) c\nSCHEDULE 1.1\nSCHEDULE II\n
 
 // Takes the words of section 1 in each version.
 fn bills_with(english: Str, french: Str) -> (Text, Text) {
-  in_french = annexed.replace("SCHEDULE", "ANNEXE").replace("II", "2")
+  in_french = samples.translated(annexed).replace("II", "2")
   ("1 See {english}.\n{annexed}", "1 Voir {french}.\n{in_french}")
 }
 

@@ -2,6 +2,7 @@
 import server/scenarios { CommandResult, run_command, write_file }
 import ../main { refused, with_bill }
 import ../phrases
+import ../samples
 
 test "a table of phrases can be replaced" with scenarios {
   with_bill("1 One.\n2 See s. 1.", "1 Un.\n2 Voir l’art. 2.", () => {
@@ -51,9 +52,9 @@ test "tables with no phrases for Parts, joints, titles or qualifiers still load"
     "1 Voir l’article 1 de la partie 1 de l’annexe.\nANNEXE\nPARTIE 1\n1 Étain\nPARTIE 2\n1 Plomb"
   with_bill(english, french, () => {
     for (name, source) in [("words", phrases.english), ("mots", phrases.french)] {
-      kept = source.lines()
-        .filter(it => it.cut(':').0 is not ("partition" | "joint" | "title" | "qualifier"))
-      write_file(name, kept.join("\n"))
+      write_file(name, samples.without_meanings(source, [
+        "partition", "joint", "title", "qualifier",
+      ]))
     }
 
     outcome = run_command("en fr --english-phrases words --french-phrases mots")
