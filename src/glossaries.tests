@@ -2,62 +2,78 @@
 import ./drafts
 import ./samples
 
-// A / starts a paragraph.
-const english_texts = [
-  "bee means an insect under section 1. (abeille)",
-  "bee yard means/(a) a field, or/(b) a roof beside one in paragraph (a); (abeille de rucher)",
-  "“hive” means a box of 2 kg or more, as in that section. (ruche)",
-  "Minister of Bees means the member named in section 2. It includes a deputy. (ministre)",
-  "swarm means:/(a) a group of:/(i) drones, or/(ii) workers. (essaim)",
-  "2 queen colony means a colony, under this section, with two. (colonie double)",
-  "prescribed means/(a) fixed under section 1, or/(b) like paragraph (a). (Version anglaise seulement)",
-  "wax includes comb. (Version anglaise seulement)",
+// A definition in each language.
+data Entry {
+  english: Text,  // A / starts a paragraph.
+  french: Text,
+  in_english_brackets: Text,
+  in_french_brackets: Text,
+  paragraphs: Text = "",
+  is_marked: Bool = false,  // Each version's definition is marked as its own.
+}
+
+const entries = [
+  Entry {
+    english: "bee means an insect under section 1. (abeille)",
+    french: "abeille Insecte visé à l’article 1. (bee)",
+    in_english_brackets: "abeille",
+    in_french_brackets: "bee",
+  },
+  Entry {
+    english: "bee yard means/(a) a field, or/(b) a roof beside one in paragraph (a); (abeille de rucher)",
+    french: "abeille de rucher Selon le cas :/a) champ;/b) toit voisin, sous réserve de l’alinéa a). (bee yard)",
+    in_english_brackets: "abeille de rucher",
+    in_french_brackets: "bee yard",
+    paragraphs: "(a) (b)",
+  },
+  Entry {
+    english: "“hive” means a box of 2 kg or more, as in that section. (ruche)",
+    french: "« ruche » Boîte de 2 kg ou plus, selon cet article. (hive)",
+    in_english_brackets: "ruche",
+    in_french_brackets: "hive",
+  },
+  Entry {
+    english: "Minister of Bees means the member named in section 2. It includes a deputy. (ministre)",
+    french: "ministre Le membre nommé à l’article 2. Son délégué aussi. (Minister of Bees)",
+    in_english_brackets: "ministre",
+    in_french_brackets: "Minister of Bees",
+  },
+  Entry {
+    english: "swarm means:/(a) a group of:/(i) drones, or/(ii) workers. (essaim)",
+    french: "essaim/a) Groupe :/(i) de mâles,/(ii) d’ouvrières. (swarm)",
+    in_english_brackets: "essaim",
+    in_french_brackets: "swarm",
+    paragraphs: "(a) (a)(i) (a)(ii)",
+  },
+  Entry {
+    english: "2 queen colony means a colony, under this section, with two. (colonie double)",
+    french: "colonie double Colonie qui, selon le présent article, en a deux. (2 queen colony)",
+    in_english_brackets: "colonie double",
+    in_french_brackets: "2 queen colony",
+  },
+  Entry {
+    english: "prescribed means/(a) fixed under section 1, or/(b) like paragraph (a). (Version anglaise seulement)",
+    french: "ministère Selon le cas :/a) celui de l’article 1;/b) un autre. (FRENCH VERSION ONLY)",
+    in_english_brackets: "Version anglaise seulement",
+    in_french_brackets: "FRENCH VERSION ONLY",
+    paragraphs: "(a) (b)",
+    is_marked: true,
+  },
+  Entry {
+    english: "wax includes comb. (Version anglaise seulement)",
+    french: "miel Y est assimilé le miellat. (FRENCH VERSION ONLY)",
+    in_english_brackets: "Version anglaise seulement",
+    in_french_brackets: "FRENCH VERSION ONLY",
+    is_marked: true,
+  },
 ]
 
-const french_texts = [
-  "abeille Insecte visé à l’article 1. (bee)",
-  "abeille de rucher Selon le cas :/a) champ;/b) toit voisin, sous réserve de l’alinéa a). (bee yard)",
-  "« ruche » Boîte de 2 kg ou plus, selon cet article. (hive)",
-  "ministre Le membre nommé à l’article 2. Son délégué aussi. (Minister of Bees)",
-  "essaim/a) Groupe :/(i) de mâles,/(ii) d’ouvrières. (swarm)",
-  "colonie double Colonie qui, selon le présent article, en a deux. (2 queen colony)",
-  "ministère Selon le cas :/a) celui de l’article 1;/b) un autre. (FRENCH VERSION ONLY)",
-  "miel Y est assimilé le miellat. (FRENCH VERSION ONLY)",
-]
-
-const terms = [
-  "bee",
-  "bee yard",
-  "hive",
-  "Minister of Bees",
-  "swarm",
-  "2 queen colony",
-  "FRENCH VERSION ONLY",
-  "FRENCH VERSION ONLY",
-]
-
-const french_terms = [
-  "abeille",
-  "abeille de rucher",
-  "ruche",
-  "ministre",
-  "essaim",
-  "colonie double",
-  "Version anglaise seulement",
-  "Version anglaise seulement",
-]
-
-const parts = ["", "(a) (b)", "", "", "(a) (a)(i) (a)(ii)", "", "(a) (b)", ""]
-
-// From here on, each version's definition is marked as its own.
-const first_marked = 6
-
-table Place      | above: Str                                        | holder: Str       | below: Str {
-  section        | "1 A.\n2 Here,"                                   | "2"               | "Heading\n3 C."
-  subsection     | "1 (1) These apply."                              | "1(1)"            | "(2) B.\n2 C."
-  quotation      | "1 (a) It is amended by adding, par adjonction :" | "1(a) quoted"     | "1 Quoted.\n(b) b.\n2 B."
-  quoted_section | "1 It is amended by adding, par adjonction :\n2 Here:" | "1 quoted 2" | "2 B."
-  item           | "1 A.\n2 B.\nSCHEDULE\n1 Here,"                   | "Schedule item 1" | ""
+table Place      | above: Str                            | holder: Str       | below: Str {
+  section        | "1 A.\n2 Here,"                       | "2"               | "Heading\n3 C."
+  subsection     | "1 (1) These apply."                  | "1(1)"            | "(2) B.\n2 C."
+  quotation      | "1 (a) It is amended by adding:"      | "1(a) quoted"     | "1 Quoted.\n(b) b.\n2 B."
+  quoted_section | "1 It is amended by adding:\n2 Here:" | "1 quoted 2"      | "2 B."
+  item           | "1 A.\n2 B.\nSCHEDULE\n1 Here,"       | "Schedule item 1" | ""
 }
 
 type Scope = both | english | french | neither
@@ -75,13 +91,13 @@ fn write(choices: [Choice], place: Place, width: Int, is_french: Bool) -> Text {
 
   var text = "{place.above}\n"
   for at in order {
-    words = if is_french { french_texts[at] } else { english_texts[at] }
+    words = if is_french { entries[at].french } else { entries[at].english }
     if width % 2 == 0 { text.add("\n") }
     for line in words.split('/') { text.add(drafts.wrapped("", line, 0, width)) }
   }
 
   text.add(place.below)
-  if is_french { text.replace("SCHEDULE", "ANNEXE") } else { text }
+  if is_french { samples.translated(text) } else { text }
 }
 
 test "in any order, each definition has one row, and is missing exactly when a version needs and lacks it" (
@@ -96,14 +112,15 @@ test "in any order, each definition has one row, and is missing exactly when a v
   for at, it in chosen {
     if it.scope == :neither { continue }
 
-    is_marked = at >= first_marked
-    var names: List<Text> = [if it.scope == :english { french_terms[at] } else { terms[at] }]
-    if is_marked and it.scope == :both { names.push(french_terms[at]) }
+    entry = entries[at]
+    name = if it.scope == :english { entry.in_english_brackets } else { entry.in_french_brackets }
+    var names: List<Text> = [name]
+    if entry.is_marked and it.scope == :both { names.push(entry.in_english_brackets) }
     for term in names {
-      for inner in [""] + parts[at].words().list() {
+      for inner in [""] + entry.paragraphs.words().list() {
         address = "{place.holder} \"{term}\"{inner}"
         expected.push(address)
-        if is_marked { continue }
+        if entry.is_marked { continue }
         if it.scope == :english { missing.push("{address}: missing from the French") }
         if it.scope == :french { missing.push("{address}: missing from the English") }
       }
