@@ -3,7 +3,7 @@
 set -eu
 
 # Takes the opening bracket of a paragraph's label, and the words for "sections", "to" and "paragraph".
-write_bill() {
+write_sections() {
   awk -v bracket="$1" -v sections="$2" -v to="$3" -v paragraph="$4" 'BEGIN {
     split("i ii iii iv v", numerals, " ")
     for (section = 1; section <= 5000; section++) {
@@ -17,15 +17,15 @@ write_bill() {
   }'
 }
 
-write_bill '(' sections to paragraph > en
-write_bill '' articles à alinéa > fr
-"$PROGRAM" en fr > out
+write_sections '(' sections to paragraph > sections.en
+write_sections '' articles à alinéa > sections.fr
+"$PROGRAM" sections.en sections.fr > out
 test "$(tail -n 1 out)" = '90,000 provisions in English, 90,000 in French. The versions agree.'
 
 # One section is inserted in the French. It's missing from the English, and 20 ranges take it in.
-awk '/^2501 / { print "2500.1 X." } { print }' fr > amended
+awk '/^2501 / { print "2500.1 X." } { print }' sections.fr > inserted.fr
 code=0
-"$PROGRAM" --problems en amended > out || code=$?
+"$PROGRAM" --problems sections.en inserted.fr > out || code=$?
 test "$code" = 1
 test "$(grep -c 'only the French reaches 2500.1,' out)" = 20
 test "$(tail -n 1 out)" = '90,000 provisions in English, 90,001 in French. 21 problems found.'
@@ -37,16 +37,16 @@ write_repeals() {
   }'
 }
 
-write_repeals to 90000 > repealed
-write_repeals à 89999 > abroges
+write_repeals to 90000 > repeals.en
+write_repeals à 89999 > repeals.fr
 code=0
-"$PROGRAM" --problems repealed abroges > out || code=$?
+"$PROGRAM" --problems repeals.en repeals.fr > out || code=$?
 test "$code" = 1
 test "$(tail -n 1 out)" = '90,000 provisions in English, 89,999 in French. 1 problem found.'
 
 # The first bill is refused if its French comes first.
 code=0
-"$PROGRAM" fr en > out 2> err || code=$?
+"$PROGRAM" sections.fr sections.en > out 2> err || code=$?
 test "$code" = 2
 test ! -s out
 grep -q swapped err
@@ -65,9 +65,9 @@ write_amendments() {
   }'
 }
 
-write_amendments word mot 'amended by adding' SCHEDULE 'The definition word %d in section 1.' > en2
-write_amendments mot word 'par adjonction' ANNEXE 'La définition de mot %d à l’article 1.' > fr2
-"$PROGRAM" en2 fr2 > out
+write_amendments word mot 'amended by adding' SCHEDULE 'The definition word %d in section 1.' > amendments.en
+write_amendments mot word 'par adjonction' ANNEXE 'La définition de mot %d à l’article 1.' > amendments.fr
+"$PROGRAM" amendments.en amendments.fr > out
 test "$(grep -c 'both refer to 1 "word' out)" = 10000
 test "$(grep -c ' quoted (d)' out)" = 10000
 test "$(tail -n 1 out)" = '70,002 provisions in English, 70,002 in French. The versions agree.'
@@ -82,10 +82,10 @@ write_formulas() {
 }
 
 write_formulas 'Version anglaise seulement' 'The schedule is amended by adding' 'Agency under section 1' \
-  'Strike out “and” at the end of paragraph (a) and by adding' > en3
+  'Strike out “and” at the end of paragraph (a) and by adding' > formulas.en
 write_formulas 'French version only' 'L’annexe est modifiée par adjonction' 'Agence visée à l’article 1' \
-  'X par adjonction' > fr3
-"$PROGRAM" en3 fr3 > out
+  'X par adjonction' > formulas.fr
+"$PROGRAM" formulas.en formulas.fr > out
 test "$(grep -c '(not needed)' out)" = 40000
 test "$(grep -c 'both refer to external Schedule, external 1$' out)" = 10000
 test "$(tail -n 1 out)" = '50,001 provisions in English, 50,001 in French. The versions agree.'
@@ -101,9 +101,9 @@ write_versions() {
   }'
 }
 
-write_versions 'The French version is amended by adding' 'The English version of the title is amended by adding' > en4
-write_versions 'La version française, par adjonction' 'Le titre de la version anglaise, par adjonction' > fr4
-"$PROGRAM" en4 fr4 > out
+write_versions 'The French version is amended by adding' 'The English version of the title is amended by adding' > versions.en
+write_versions 'La version française, par adjonction' 'Le titre de la version anglaise, par adjonction' > versions.fr
+"$PROGRAM" versions.en versions.fr > out
 test "$(grep -c 'both refer to external [(]*[789]' out)" = 30000
 test "$(tail -n 1 out)" = '70,000 provisions in English, 70,000 in French. The versions agree.'
 
@@ -117,9 +117,9 @@ write_parts() {
   }'
 }
 
-write_parts SCHEDULE PART 'Item 1, if applicable, of Part %d of Schedule 1' > en5
-write_parts ANNEXE PARTIE 'L’article 1 de la partie %d de l’annexe 1' > fr5
-"$PROGRAM" en5 fr5 > out
+write_parts SCHEDULE PART 'Item 1, if applicable, of Part %d of Schedule 1' > parts.en
+write_parts ANNEXE PARTIE 'L’article 1 de la partie %d de l’annexe 1' > parts.fr
+"$PROGRAM" parts.en parts.fr > out
 test "$(grep 'both refer to Schedule 1 Part [0-9]* item 1$' out | sort -u | wc -l)" -eq 10000
 test "$(grep -c 'Schedule 2 item' out)" = 10000
 test "$(tail -n 1 out)" = '40,002 provisions in English, 40,002 in French. The versions agree.'
