@@ -2,14 +2,16 @@
 // for each definition and schedule.
 part defining, switching
 
-import unicode
 import ./citations { Reader }
+import ./cleaning { Line }
 import ./groups { Group, RangeFault }
 import ./labels { Label, Level, Part, Reading, Term }
 import ./mentions
 import ./nesting { Entry, Lead, Placement }
+import ./openings { Opening, read_opening }
 import ./parts { Parts }
 import ./phrases { Language, Meaning, Table, Tables }
+import ./prose { add_words, ends_sentence, is_punctuated, lead_of, starts_sentence }
 import ./quotations
 import ./schedules
 import ./sequence
@@ -94,82 +96,8 @@ pub fn Layout.quotes_in(self, language: Language) -> Bool {
   @passages.any(it => it.amended_version == language)
 }
 
-// The text has single spaces between its words.
-type Line { text: Text, number: Int, indent: Int }
-
 // How far past the last section a number can be, and still look like part of the sequence.
 const near_sections = 5
-
-// The labels that start a line, as in "5. (1) The Minister", and the words after them.
-type Opening { labels: List<Label>, has_period: Bool, rest: Str }
-
-fn read_opening(line: Str) -> Opening? {
-  var found_labels = List<Label>(), has_period = false, rest = line
-  var opening: Opening? = none
-  while labels.read(rest) is some(found) {
-    is_section = found.label.readings[0].level == :section
-    if is_section and not found_labels.is_empty() { break }
-
-    found_labels.push(found.label)
-    rest = rest[found.size..]
-    if is_section and rest.starts_with(".") {
-      has_period = true
-      rest = unicode.split_prefix_where(rest[1..], c => c is '-' | '–' | '—').1
-    }
-
-    // A label has to stand apart from what follows it, unlike those in "(2), the Minister" and
-    // "1er". Before words, its own bracket or period is enough.
-    is_closed = has_period or not is_section
-    if rest.is_empty() or rest.starts_with(" ") or (is_closed and starts_with_words(rest)) {
-      rest = rest.trim_start()
-      opening = Opening { labels: found_labels, has_period, rest }
-    }
-  }
-
-  opening
-}
-
-fn starts_with_words(text: Str) -> Bool {
-  (first, _) = text.decode_char(0) else return false
-  (unicode.is_letter(first) or first is '[' | '“' | '«') and labels.read(text) is none
-}
-
-fn Opening.section_number(self) -> Int? {
-  first = @labels[0].readings[0]
-  if first.level == :section { first.ordinal } else { none }
-}
-
-fn starts_sentence(text: Str) -> Bool {
-  (first, _) = text.trim_prefix("[").decode_char(0) else return false
-  unicode.is_upper(first) or first is '"' | '“' | '«'
-}
-
-fn ends_sentence(line: Str) -> Bool {
-  unicode.trim_where(line, c => c is ')' | ']' | '"' | '”' | '»' | ' ').ends_with(".")
-}
-
-fn is_punctuated(line: Str) -> Bool {
-  ends_sentence(line) or line.bytes.last() is some(',' | ';' | ':')
-}
-
-fn lead_of(text: Str) -> Lead {
-  if text.ends_with(":") { return :opens_list }
-
-  // One word may come after the semicolon, as in "; and".
-  (_, some(after)) = text.cut_last(';') else return :silent
-  if after.words().count() <= 1 { :ends_item } else { :silent }
-}
-
-// A line may wrap in the middle of "sous-alinéa".
-fn ends_mid_word(text: Str) -> Bool {
-  start = text.strip_suffix("-") else text.strip_suffix("\u{2010}") else return false
-  not unicode.split_suffix_where(start, unicode.is_letter).1.is_empty()
-}
-
-pub fn add_words(edit text: Text, words: Str) {
-  if not text.is_empty() and not words.is_empty() and not ends_mid_word(text) { text.push(' ') }
-  text.add(words)
-}
 
 type Splitter {
   own_table: read Table,         // For the file's language.
@@ -537,18 +465,6 @@ fn is_numbered_heading(lines: [Line], table: Table) -> Bool {
   }
 }
 
-// Leaves out soft hyphens, zero-width spaces and the like.
-fn visible(line: Str) -> Text {
-  if line.is_ascii() { return line }
-
-  unicode.split_where(line, unicode.is_default_ignorable).join("")
-}
-
-fn Line.new(raw: Str, number: Int) -> Line {
-  indent = unicode.split_prefix_where(raw, c => c.is_space()).0.char_count()
-  Line { text: unicode.words(raw).join(" "), number, indent }
-}
-
 // Adds the first of `lines`.
 fn Splitter.add_line(edit self, lines: [Line]) {
   line = lines[0].text
@@ -572,25 +488,6 @@ fn Splitter.add_line(edit self, lines: [Line]) {
     or ends_sentence(line)
     or (@layout.passages.last() is some(last) and last.is_note())
   @is_mid_sentence = @loose.is_empty() and not is_finished
-}
-
-// Word processors leave these in the text that they export. Editors don't number lines by them.
-fn is_inner_break(c: Char) -> Bool { c is '\u{b}' | '\u{c}' | '\u{85}' | '\u{2028}' | '\u{2029}' }
-
-fn lines_of(text: Str) -> List<Line> {
-  var lines = List<Line>(), line_number = 0
-  for up_to_feed in text.lines() {
-    for line in up_to_feed.trim_end().split('\r') {
-      line_number += 1
-
-      // A page break at either end of a line doesn't make a blank line.
-      for part in unicode.split_where(unicode.trim_where(line, is_inner_break), is_inner_break) {
-        lines.push(Line(visible(part), line_number))
-      }
-    }
-  }
-
-  lines
 }
 
 fn settled_reading(placement: Placement) -> Reading {

@@ -5,7 +5,7 @@ part of layout
 
 // `own` is the file's language. In the `undivided` schedules, a Part's heading is only words.
 pub fn split(text: Str, tables: Tables, own: Language, undivided: Set<Reading> = Set()) -> Layout {
-  lines = lines_of(text)
+  lines = cleaning.lines_of(text)
   (table, other) = (tables.of(own), tables.of(own.other()))
   plain = divide(lines, table, _ => false, table, undivided)
   if not plain.quotes_in(own.other()) { return plain }

@@ -6,6 +6,7 @@ import ./layout { Closing, Layout }
 import ./nesting
 import ./parts { Parts }
 import ./phrases { Language }
+import ./prose
 import ./schedules
 
 pub data Provision {
@@ -147,7 +148,7 @@ fn Version.add_closing(edit self, closing: Closing) {
   }
 
   owner = @owner_of(closing)
-  layout.add_words(edit @provisions[owner].text, closing.text)
+  prose.add_words(edit @provisions[owner].text, closing.text)
   end = @provisions[owner].text.size
 
   // Words that stay with the opening provision after its colon are more of the quotation.
