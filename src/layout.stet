@@ -4,10 +4,11 @@ part defining, switching
 
 import ./citations { Reader }
 import ./cleaning { Line }
+import ./filling
 import ./groups { Group, RangeFault }
 import ./labels { Label, Level, Part, Reading, Term }
 import ./mentions
-import ./nesting { Entry, Lead, Placement }
+import ./nesting { Lead }
 import ./openings { Opening, read_opening }
 import ./parts { Parts }
 import ./phrases { Language, Meaning, Table, Tables }
@@ -58,7 +59,7 @@ fn Passage.last_words(self) -> Str {
 fn Passage.all_words(self) -> Text { ([@text] + @closings.map(it => it.text)).join(" ") }
 
 // Adds words after all those that it has.
-fn Passage.extend(edit self, words: Str) {
+pub fn Passage.extend(edit self, words: Str) {
   if words.is_empty() { return }
   if @amends and @closings.all(it => it.follows != :amendment) {
     @closings.push(Closing { follows: :amendment })
@@ -252,34 +253,6 @@ fn Splitter.must_quote(self) -> Bool {
       and passage.last_words().ends_with(":")
       and not @may_quote_bare_words
       and not passage.closings.any(it => @table_above.finds(it.text, takes_bare_words)))
-}
-
-// When only words are quoted, none of them are part of the heading of the bill's next provision.
-pub fn end_quoted_words(edit opener: Passage, edit next: Passage) {
-  size = replace(edit next.quoted_size, 0)
-  opener.extend(next.heading[..size])
-  next.heading = next.heading[size..].trim_start()
-  recover_heading(edit opener, edit next)
-}
-
-// Words between the colon and a quoted label can't close a list of the bill's.
-pub fn Passage.keep_quoted_words(edit self) {
-  first = @closings.find_where(it => it.follows == :amendment) else return
-  for edit closing in @closings[first..] { closing.follows = :amendment }
-}
-
-// A quotation may end with a comma or a semicolon, so that the next heading was taken for closing
-// words.
-pub fn recover_heading(edit quoted: Passage, edit next: Passage) {
-  closing = quoted.closings.last() else return
-  if closing.follows != :list
-      or is_punctuated(closing.text)
-      or next.level() is not (:section | :subsection) {
-    return
-  }
-
-  next.heading = "{closing.text} {next.heading}".trim_end()
-  _ = quoted.closings.pop()
 }
 
 fn Splitter.open(edit self, opening: Opening, line: Line) {
@@ -490,57 +463,6 @@ fn Splitter.add_line(edit self, lines: [Line]) {
   @is_mid_sentence = @loose.is_empty() and not is_finished
 }
 
-fn settled_reading(placement: Placement) -> Reading {
-  if placement.rival is not none { fail RangeFault.unsettled }
-
-  placement.address.steps.last()?.reading else panic("a label's address ends with that label")
-}
-
-// What's between (i) and (v) depends on their neighbors on both sides, so this has to come last.
-fn Layout.fill_ranges(edit self) {
-  if @passages.all(it => it.lead != :ends_range) { return }
-
-  var marked = copy @passages
-  quotations.mark(edit marked)
-  placed = nesting.place(marked.map(it => Entry { label: it.label, lead: it.lead }), _ => false)
-  for at, passage in replace(edit @passages, []) {
-    if passage.lead != :ends_range {
-      @passages.push(passage)
-      continue
-    }
-
-    readings = groups.count_out(
-      settled_reading(placed[at - 1]),
-      settled_reading(placed[at]),
-    ) catch fault {
-      @bad_ranges.push(BadRange { line: passage.line, fault })
-      @passages.push(passage)
-      continue
-    }
-
-    first = @passages.pop() else panic("a range's first end comes before its last")
-    @passages.append(range_passages(first, passage, readings))
-  }
-}
-
-// Returns what a line for each of `readings` would have given. The first has the heading, and the
-// last has any words that follow the brackets.
-fn range_passages(first: Passage, last: Passage, readings: [Reading]) -> List<Passage> {
-  lead = lead_of(first.text)
-  end = readings.size - 1
-  [Passage { ..first, label: readings[0].label() }]
-    + readings[1..end].map(it => Passage {
-      ..first,
-      label: it.label(),
-      lead,
-      part_heading: none,
-      heading: "",
-      quoted_size: 0,
-      starts_quotation: false,
-    })
-    + [Passage { ..last, label: readings[end].label(), lead }]
-}
-
 // Each line whose index `is_foreign` is read with `other`.
 fn divide(
   lines: [Line],
@@ -558,7 +480,7 @@ fn divide(
   }
 
   splitter.flush()
-  splitter.layout.fill_ranges()
+  filling.fill_ranges(edit splitter.layout)
   quotations.mark(edit splitter.layout.passages)
   splitter.layout
 }

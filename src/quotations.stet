@@ -3,6 +3,7 @@ import ./labels { Label, Reading }
 import ./layout { Passage }
 import ./nesting { OpenLists }
 import ./parts
+import ./prose { is_punctuated }
 
 // Marks the labels of the quoted passages, and settles whose the words at a quotation's ends are.
 pub fn mark(edit passages: List<Passage>) {
@@ -11,11 +12,11 @@ pub fn mark(edit passages: List<Passage>) {
   quoted = find_quoted(passages)
   for at in 1..passages.size {
     if passages[at - 1].amends and not quoted[at] {
-      layout.end_quoted_words(edit passages[at - 1], edit passages[at])
+      end_quoted_words(edit passages[at - 1], edit passages[at])
     } else if quoted[at - 1] {
-      layout.recover_heading(edit passages[at - 1], edit passages[at])
+      recover_heading(edit passages[at - 1], edit passages[at])
     } else if quoted[at] {
-      passages[at - 1].keep_quoted_words()
+      keep_quoted_words(edit passages[at - 1])
     }
 
     if not quoted[at] { continue }
@@ -27,6 +28,34 @@ pub fn mark(edit passages: List<Passage>) {
 
     if not quoted[at - 1] { passage.lead = :opens_quotation }
   }
+}
+
+// When only words are quoted, none of them are part of the heading of the bill's next provision.
+fn end_quoted_words(edit opener: Passage, edit next: Passage) {
+  size = replace(edit next.quoted_size, 0)
+  opener.extend(next.heading[..size])
+  next.heading = next.heading[size..].trim_start()
+  recover_heading(edit opener, edit next)
+}
+
+// Words between the colon and a quoted label can't close a list of the bill's.
+fn keep_quoted_words(edit opener: Passage) {
+  first = opener.closings.find_where(it => it.follows == :amendment) else return
+  for edit closing in opener.closings[first..] { closing.follows = :amendment }
+}
+
+// A quotation may end with a comma or a semicolon, so that the next heading was taken for closing
+// words.
+fn recover_heading(edit quoted: Passage, edit next: Passage) {
+  closing = quoted.closings.last() else return
+  if closing.follows != :list
+      or is_punctuated(closing.text)
+      or next.level() is not (:section | :subsection) {
+    return
+  }
+
+  next.heading = "{closing.text} {next.heading}".trim_end()
+  _ = quoted.closings.pop()
 }
 
 // Any earlier quotation might still be running. Following only this many of the best ways keeps a
