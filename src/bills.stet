@@ -5,20 +5,21 @@ import ./mentions
 import ./parts
 import ./phrases { Language, Table, Tables }
 import ./review { Side }
+import ./splitter
 import ./versions
 
 pub data Bill { english: Layout, french: Layout }
 
 // Only once both versions are divided into Parts do they show whether a schedule needed to be.
 pub fn Bill.new(english_text: Str, french_text: Str, tables: Tables) -> Bill {
-  english = layout.split(english_text, tables, :english)
-  french = layout.split(french_text, tables, :french)
+  english = splitter.split(english_text, tables, :english)
+  french = splitter.split(french_text, tables, :french)
   undivided = parts.numbered_throughout(english, french)
   if undivided.is_empty() { return Bill { english, french } }
 
   Bill {
-    english: layout.split(english_text, tables, :english, undivided),
-    french: layout.split(french_text, tables, :french, undivided),
+    english: splitter.split(english_text, tables, :english, undivided),
+    french: splitter.split(french_text, tables, :french, undivided),
   }
 }
 

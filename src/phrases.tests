@@ -1,6 +1,6 @@
-import ./layout
 import ./references
 import ./samples
+import ./splitter
 import ./versions
 import ./terms
 
@@ -53,7 +53,7 @@ fn Trial.table(self) -> read Table { samples.tables.of(@language) }
 fn Trial.check(edit self, meaning: Meaning, spellings: Str, sentence: Str, reached: Str) {
   for spelling in spellings.split('|') {
     text = bill.replace("HERE", sentence.replace("*", spelling))
-    source = layout.split(text, samples.tables, @language)
+    source = splitter.split(text, samples.tables, @language)
     (version, _) = versions.read_both(source, source)
     found = references.resolve_all(version, samples.tables, @language)
     targets = found.flat_map(it => it).flat_map(it => it.targets).map(it => it.written())
@@ -73,7 +73,7 @@ fn Trial.check_means(edit self, spellings: Str) {
 }
 
 fn Trial.check_alone(edit self, spelling: Str) {
-  source = layout.split("1 Here,\nbee means x. ({spelling})", samples.tables, @language)
+  source = splitter.split("1 Here,\nbee means x. ({spelling})", samples.tables, @language)
   expect source.passages[1].stands_alone
   @tried.push(Phrase {
     keys: tokens.split(spelling).map(token => token.key),

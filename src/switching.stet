@@ -1,7 +1,7 @@
 // A quotation for the other language's version is divided by that language's phrases, since they
 // show where a reference wraps, and what's a group. But only the divided text shows where the
 // quotation ends. So such a bill is divided by both tables to find that, and then by the right one.
-part of layout
+part of splitter
 
 // `own` is the file's language. In the `undivided` schedules, a Part's heading is only words.
 pub fn split(text: Str, tables: Tables, own: Language, undivided: Set<Reading> = Set()) -> Layout {

@@ -1,15 +1,6 @@
 // Only its end shows that something was a definition. So its lines are divided in the usual way,
 // and a draft of it is kept beside them, which takes their place if that end comes.
-part of layout
-
-// A line where a definition may start, and its offset in the definition's text.
-pub data Start {
-  line: Int,
-  indent: Int,
-  offset: Int,
-  follows_blank: Bool,
-  likely_keys: List<Text> = [],
-}
+part of splitter
 
 type Draft {
   position: Int,   // Where its passage would go.
@@ -18,8 +9,6 @@ type Draft {
   text: Text = "",  // Its words, as far as its first paragraph.
   tail: Text = "",  // All of its lines so far.
 }
-
-pub fn Passage.ends_definition(self) -> Bool { @closings.last()?.follows == :definition }
 
 // Opening words can end above a line that follows punctuation, or starts with a quotation mark.
 fn is_break(above: Str, line: Str) -> Bool {
@@ -67,7 +56,7 @@ fn Splitter.end_definition(edit self, line: Str) -> Bool {
   var draft = @draft.take() else panic("the draft was just read")
   for at in 0..draft.starts.size {
     draft.starts[at].likely_keys =
-      terms.likely_keys(text_from(draft.text, draft.starts, at), @table)
+      terms.likely_keys(layout.text_from(draft.text, draft.starts, at), @table)
   }
 
   @flush()
@@ -88,36 +77,6 @@ fn Splitter.end_definition(edit self, line: Str) -> Bool {
   @layout.passages[@layout.passages.size - 1].closings.push(Closing { follows: :definition })
 
   true
-}
-
-// Returns enough of a definition's text to hold a term at one of its starts, even if that wraps.
-pub fn text_from(text: Str, starts: [Start], at: Int) -> Str {
-  text[starts[at].offset..(starts.get(at + 2)?.offset else text.size)]
-}
-
-// Gives the words before one of a definition's starts back to the opening words.
-pub fn Layout.move_start(edit self, position: Int, at: Int) {
-  if at == 0 { return }
-
-  passage = copy @passages[position]
-  start = passage.starts[at]
-  words = passage.text[..start.offset].trim_end()
-  edit above = @passages[position - 1]
-
-  // After the colon of an amendment to one version, they have to stay in that language.
-  if above.amended_version is none {
-    add_words(edit above.text, words)
-  } else {
-    above.extend(words)
-  }
-
-  @passages[position] = Passage {
-    ..passage,
-    line: start.line,
-    indent: start.indent,
-    text: passage.text[start.offset..],
-    starts: [Start { ..start, offset: 0 }],
-  }
 }
 
 // Returns whether a number that would start a section is part of a definition, as in "1985 Act

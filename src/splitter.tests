@@ -20,8 +20,8 @@ test "a byte-order mark, CR LF and no-break spaces make no difference" {
 }
 
 test "lines are numbered as an editor numbers them" {
-  layout = samples.english("1 A.\r2 B.\r\n3 C.\u{b}4 D.\n\u{c}5 E.\r\r6 F.")
-  expect layout.passages.map(it => it.line) == [1, 2, 3, 3, 4, 6]
+  source = samples.english("1 A.\r2 B.\r\n3 C.\u{b}4 D.\n\u{c}5 E.\r\r6 F.")
+  expect source.passages.map(it => it.line) == [1, 2, 3, 3, 4, 6]
 }
 
 test "a wrapped line that starts with a number isn't a section" {
@@ -44,11 +44,11 @@ test "a label with punctuation after it is part of a sentence" {
 }
 
 test "a heading goes with the provision below it" {
-  layout = samples.english(
+  source = samples.english(
     "An Act about bees.\nShort title\n1 One.\nPART 2\n\nHives\n2 (1) Two.\nSchedule"
   )
-  expect layout.preamble == "An Act about bees."
-  expect layout.passages.map(it => (it.line, it.heading, it.text))
+  expect source.preamble == "An Act about bees."
+  expect source.passages.map(it => (it.line, it.heading, it.text))
     == [(3, "Short title", "One."), (7, "PART 2 Hives", ""), (7, "", "Two. Schedule")]
 }
 
@@ -97,8 +97,8 @@ test "a section and its heading are found, however the one above ends and it sta
   above = each("One.", "“One.”", "[Repealed]", "[Repealed, 2001, c. 4, s. 2]", "[Repealed,\n2001]")
   words = each("Two.", "[Two]", "“bee” means x.", "\"Bee\" means x.", "« abeille » X.")
   (heading, number) = (each("", "Heading\n"), each("2 ", "2\n", "40 "))
-  layout = samples.english("1 {above}\n{heading}{number}{words}")
-  expect layout.passages.map(it => "{it.heading}={it.text}").join("|")
+  source = samples.english("1 {above}\n{heading}{number}{words}")
+  expect source.passages.map(it => "{it.heading}={it.text}").join("|")
     == "={above.replace("\n", " ")}|{heading.trim()}={words}"
   expect passages("1 A × B\n2 {words}") == "1=A × B|2={words}"
 }

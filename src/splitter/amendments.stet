@@ -1,0 +1,35 @@
+// Finds the provisions that say that a quotation follows. quotations.stet finds where it ends.
+part of splitter
+
+// Takes any line, once it's been added, and returns whether a quotation follows it.
+fn Splitter.end_amendment(edit self, line: Str) -> Bool {
+  edit passage = @layout.passages.last() else return false
+  if not line.ends_with(":") or passage.amends or @draft?.above.ends_definition() == true {
+    return false
+  }
+
+  words = passage.all_words()
+  passage.amends = @table.finds(words, it => it == :link(:amends))
+  if not passage.amends { return false }
+
+  passage.amended_version = @own_table.only_version(words)
+  passage.colon_index = @line_index
+  @may_quote_bare_words = @table.finds(words, takes_bare_words)
+  @draft = none
+  true
+}
+
+// An amendment to a heading or a schedule may quote words with no label or punctuation.
+fn takes_bare_words(meaning: Meaning) -> Bool {
+  meaning is :link(:fragment | :annex) | :labeled(:schedule)
+}
+
+// A heading may come before the first quoted label. Other words may be all that's quoted.
+fn Splitter.must_quote(self) -> Bool {
+  @is_at_quotation
+    or (@layout.passages.last() is some(passage)
+      and passage.amends
+      and passage.last_words().ends_with(":")
+      and not @may_quote_bare_words
+      and not passage.closings.any(it => @table_above.finds(it.text, takes_bare_words)))
+}
