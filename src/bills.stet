@@ -60,7 +60,7 @@ fn most_references(source: Layout, tables: Tables, own: Language) -> Int {
 
 fn count_mentions(source: Layout, table: Table) -> Int {
   mentions.find(source.preamble, table).size + source.passages.sum(passage => {
-    mentions.find(passage.heading, table).size
+    mentions.find(passage.heading.text, table).size
       + mentions.find(passage.text, table).size
       + passage.closings.sum(closing => mentions.find(closing.text, table).size)
   })

@@ -17,13 +17,13 @@ fn quote_same_version(holder: Address, english: Version, french: Version) -> Boo
 
 // Both files have to quote all of such a quotation. A mark isn't a term, so two marked definitions
 // are only copies if they start alike.
-fn require_copies(edit list: List<Definition>, edit source: Layout) {
+fn require_copies(edit list: List<Entry>, edit source: Layout) {
   for edit it in list {
     edit passage = source.passages[it.position]
-    if not passage.stands_alone or not passage.is_quoted() { continue }
+    if not passage.as_definition().term.stands_alone or not passage.is_quoted() { continue }
 
-    passage.stands_alone = false
-    if it.found?.keys != it.keys_at(passage.starts[0]) { it.partner = none }
+    passage.as_definition().term.stands_alone = false
+    if it.found?.keys != it.keys_at(passage.as_definition().starts[0]) { it.partner = none }
   }
 }
 
@@ -32,8 +32,8 @@ fn version_quoted_at(holder: Address, version: Version) -> Language? {
 }
 
 fn pair_copies(
-  edit first: List<Definition>,
-  edit second: List<Definition>,
+  edit first: List<Entry>,
+  edit second: List<Entry>,
   edit english: Layout,
   edit french: Layout,
 ) {
@@ -45,40 +45,44 @@ fn pair_copies(
 }
 
 // The bracketed term comes first, since it names the pair.
-fn Definition.keys_at(self, start: Start) -> Keys { (@bracketed_key, start.likely_keys[0]) }
+fn Entry.keys_at(self, start: Start) -> Keys { (@bracketed_key, start.likely_keys[0]) }
 
 // Returns the keys of the definitions that can only start in one place.
-fn plain_keys(list: [Definition], source: Layout) -> Set<Keys> {
+fn plain_keys(list: [Entry], source: Layout) -> Set<Keys> {
   Set.of(list.filter_map(it => {
-    [only] = source.passages[it.position].starts else return none
+    [only] = source.passages[it.position].as_definition().starts else return none
     it.keys_at(only)
   }))
 }
 
 // Records where each definition starts, what its term may be, and whether that's a repeat.
-fn settle_copies(list: [Definition], edit source: Layout, known: Set<Keys>) {
+fn settle_copies(list: [Entry], edit source: Layout, known: Set<Keys>) {
   var defined = Set<Keys>(), plainly_defined = Set<Text>()
   for it in list {
-    starts = source.passages[it.position].starts
+    starts = source.passages[it.position].as_definition().starts
     at = starts.find_where(start => known.has(it.keys_at(start))) else first_after_blank(starts)
     source.move_start(it.position, at)
 
     edit passage = source.passages[it.position]
-    passage.term_keys = passage.starts[0].likely_keys
+    passage.as_definition().term.keys = passage.as_definition().starts[0].likely_keys
 
     // With more guesses, as in "agent de la Couronne Personne qui", the first may be cut short.
-    is_plain = passage.term_keys.size <= 2
-    is_same_term = is_plain and not plainly_defined.add(passage.term_keys[0])
-    passage.repeats_term = not defined.add(it.keys_at(passage.starts[0])) or is_same_term
+    is_plain = passage.as_definition().term.keys.size <= 2
+    is_same_term = is_plain and not plainly_defined.add(passage.as_definition().term.keys[0])
+    passage.as_definition().term.is_repeat =
+      not defined.add(it.keys_at(passage.as_definition().starts[0])) or is_same_term
   }
 }
 
 // Each fits a copy that has both of its terms, or else any that has its bracketed one. Repeats keep
 // their order, and other rivals go by their words.
-fn copy_candidates(list: [Definition], source: Layout) -> Candidates {
+fn copy_candidates(list: [Entry], source: Layout) -> Candidates {
   var found = Map<Keys, List<Candidate>>()
   for at, it in list {
-    for keys in [it.keys_at(source.passages[it.position].starts[0]), (it.bracketed_key, "")] {
+    for keys in [
+      it.keys_at(source.passages[it.position].as_definition().starts[0]),
+      (it.bracketed_key, ""),
+    ] {
       edit rivals = found.get_or_insert(keys, [])
       if rivals.last()?.at != at { rivals.push(Candidate { at, start: 0, keys }) }
     }

@@ -18,7 +18,7 @@ type Candidate { at: Int, start: Int, keys: Keys }
 
 type Candidates = Map<Keys, List<Candidate>>
 
-type Definition {
+type Entry {
   position: Int,  // Of its passage. Those of its paragraphs follow, up to `end`.
   end: Int,
   bracketed: Text,
@@ -63,15 +63,15 @@ pub fn pair(edit english: Layout, edit french: Layout, unpaired: (Version, Versi
 }
 
 // Returns the definitions of each provision that has any.
-fn lists_in(version: Version) -> Map<Address, List<Definition>> {
-  var lists = Map<Address, List<Definition>>()
+fn lists_in(version: Version) -> Map<Address, List<Entry>> {
+  var lists = Map<Address, List<Entry>>()
   provisions = version.provisions[1..]
   for position, it in provisions {
     some(:term(term)) = it.address.steps.last()?.reading.name else continue
     var end = position + 1
     while provisions.get(end) is some(next) and it.address.holds(next.address) { end += 1 }
 
-    definition = Definition {
+    definition = Entry {
       position,
       end,
       bracketed: term.text,
@@ -87,8 +87,8 @@ fn lists_in(version: Version) -> Map<Address, List<Definition>> {
 // "operator licence means" starts with "operator" too, so the longest terms go first. No choice
 // here may depend on the order of two different definitions.
 fn find_partners(
-  edit first: List<Definition>,
-  edit second: List<Definition>,
+  edit first: List<Entry>,
+  edit second: List<Entry>,
   in_english: Candidates,
   in_french: Candidates,
 ) {
@@ -103,13 +103,13 @@ fn find_partners(
   }
 }
 
-fn Definition.join(edit self, found: Candidate, partner: Int) {
+fn Entry.join(edit self, found: Candidate, partner: Int) {
   @found = found
   @partner = partner
 }
 
 // Each definition remembers its first candidate, in case it turns out to be a repeat.
-fn keep_unpaired(all: [Candidate], edit list: List<Definition>) -> List<Candidate> {
+fn keep_unpaired(all: [Candidate], edit list: List<Entry>) -> List<Candidate> {
   for it in all {
     if list[it.at].found is none { list[it.at].found = it }
   }
@@ -117,20 +117,15 @@ fn keep_unpaired(all: [Candidate], edit list: List<Definition>) -> List<Candidat
   all.filter(it => list[it.at].partner is none)
 }
 
-fn candidates(
-  own: [Definition],
-  other: [Definition],
-  source: Layout,
-  is_english: Bool,
-) -> Candidates {
+fn candidates(own: [Entry], other: [Entry], source: Layout, is_english: Bool) -> Candidates {
   wanted = Set.of(other.map(it => it.bracketed_key))
   longest = other.map(it => it.bracketed_key.size).max() else return Map()
   var found = Map<Keys, List<Candidate>>()
   for at, it in own {
     passage = source.passages[it.position]
-    for start in 0..passage.starts.size {
+    for start in 0..passage.as_definition().starts.size {
       for key in terms.leading_keys(
-        layout.text_from(passage.text, passage.starts, start),
+        layout.text_from(passage.text, passage.as_definition().starts, start),
         longest,
       ) {
         if not wanted.has(key) { continue }
@@ -147,8 +142,12 @@ fn candidates(
   for keys, edit rivals in found {
     rivals.sort_by(it => {
       passage = source.passages[own[it.at].position]
-      is_plain = passage.starts[it.start].likely_keys.has(own_key(keys, is_english))
-      if is_plain { "" } else { "{passage.text[passage.starts[it.start].offset..]}" }
+      is_plain = passage.as_definition().starts[it.start].likely_keys.has(own_key(keys, is_english))
+      if is_plain {
+        ""
+      } else {
+        "{passage.text[passage.as_definition().starts[it.start].offset..]}"
+      }
     })
   }
 
@@ -180,12 +179,7 @@ fn rename(edit passage: Passage, name: Reading) {
 
 // Only partners share a label. One whose partner was taken is named as a repeat of the one that
 // took it.
-fn give_labels(
-  first: [Definition],
-  second: [Definition],
-  edit english: Layout,
-  edit french: Layout,
-) {
+fn give_labels(first: [Entry], second: [Entry], edit english: Layout, edit french: Layout) {
   var names = Names {}
   for it in first {
     partner = second[it.partner else continue]
@@ -198,7 +192,7 @@ fn give_labels(
   names.give_to_unpaired(second, :french_only, edit french)
 }
 
-fn Names.give_to_unpaired(edit self, list: [Definition], naming: Naming, edit source: Layout) {
+fn Names.give_to_unpaired(edit self, list: [Entry], naming: Naming, edit source: Layout) {
   for it in list.filter(it => it.partner is none) {
     is_repeat = it.found is some(found) and @given.has((found.keys.0, :pair))
     name = match it.found {
@@ -211,24 +205,28 @@ fn Names.give_to_unpaired(edit self, list: [Definition], naming: Naming, edit so
 }
 
 // Records where each definition starts, its term in its own language, and whether that's a repeat.
-fn settle_terms(list: [Definition], edit source: Layout, is_english: Bool) {
+fn settle_terms(list: [Entry], edit source: Layout, is_english: Bool) {
   var defined = Set<Text>()
   for it in list.sorted_by(it => it.partner is none) {
     source.move_start(it.position, it.found?.start else lone_start(source.passages[it.position]))
     edit passage = source.passages[it.position]
-    passage.term_keys = match it.found {
+    passage.as_definition().term.keys = match it.found {
       some(found) => [own_key(found.keys, is_english)]
-      none => passage.starts[0].likely_keys
+      none => passage.as_definition().starts[0].likely_keys
     }
 
-    passage.repeats_term = not defined.add(passage.term_keys[0])
+    passage.as_definition().term.is_repeat = not defined.add(passage.as_definition().term.keys[0])
   }
 }
 
 // No partner can show where a marked definition starts, and words that it wrongly took from the
 // opening wouldn't be compared. So it goes by the first blank line.
 fn lone_start(passage: Passage) -> Int {
-  if passage.stands_alone { first_after_blank(passage.starts) } else { 0 }
+  if passage.as_definition().term.stands_alone {
+    first_after_blank(passage.as_definition().starts)
+  } else {
+    0
+  }
 }
 
 fn first_after_blank(starts: [Start]) -> Int { starts.find_where(it => it.follows_blank) else 0 }

@@ -2,7 +2,7 @@
 // those between them.
 import ./groups { RangeFault }
 import ./labels { Reading }
-import ./layout { BadRange, Layout, Passage }
+import ./layout { BadRange, Heading, Layout, Passage }
 import ./nesting { Entry, Placement }
 import ./prose
 import ./quotations
@@ -51,8 +51,7 @@ fn range_passages(first: Passage, last: Passage, readings: [Reading]) -> List<Pa
       label: it.label(),
       lead,
       part_heading: none,
-      heading: "",
-      quoted_size: 0,
+      heading: Heading {},
       starts_quotation: false,
     })
     + [Passage { ..last, label: readings[end].label(), lead }]

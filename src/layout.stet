@@ -13,19 +13,35 @@ pub data Passage {
   line: Int,
   indent: Int,
   line_index: Int = 0,         // Which Line has its label. Several may have the same number.
-  colon_index: Int = 0,        // Which one ends with its colon, if it amends.
   part_heading: Part? = none,  // The last between it and the label above, in a schedule.
-  heading: Text = "",
-  quoted_size: Size = 0,  // How many of the heading's first bytes an amendment above it quotes.
+  heading: Heading = Heading {},
   text: Text = "",
-  closings: List<Closing> = [],  // Of the lists that end here, from the inside out.
-  starts: List<Start> = [],  // Where it may start, if it's a definition.
-  term_keys: List<Text> = [],  // What it may be called in its own language, once it's been paired.
-  repeats_term: Bool = false,
-  stands_alone: Bool = false,         // It's a definition that's marked for this version only.
-  amends: Bool = false,               // It says that a quotation follows.
-  amended_version: Language? = none,  // The one version that it names before that.
-  starts_quotation: Bool = false,     // It's quoted, whatever its label.
+  closings: List<Closing> = [],    // Of the lists that end here, from the inside out.
+  starts_quotation: Bool = false,  // It's quoted, whatever its label.
+  amendment: Amendment? = none,
+  definition: Definition? = none,
+}
+
+// Unpunctuated lines between sentences. An amendment above them quotes their first `quoted_size`
+// bytes.
+pub data Heading { text: Text = "", quoted_size: Size = 0 }
+
+// What a provision says, up to its colon, about the quotation that follows it.
+pub data Amendment {
+  colon_index: Int = 0,                // Which Line ends with that colon.
+  version: Language? = none,           // The one version that it names.
+  may_quote_bare_words: Bool = false,  // It's to something like a heading, which has no label.
+}
+
+// Only the other version can show which of its `starts` is the true one.
+pub data Definition { starts: List<Start>, term: OwnTerm }
+
+// The term that a definition defines in its own language. The first two fields are only known once
+// it's been paired.
+pub data OwnTerm {
+  keys: List<Text> = [],  // What it may be, the likeliest first.
+  is_repeat: Bool = false,
+  stands_alone: Bool = false,  // It's marked for this version only.
 }
 
 // A line where a definition may start, and its offset in the definition's text.
@@ -48,6 +64,13 @@ pub fn Passage.level(self) -> Level { @label.readings[0].level }
 
 pub fn Passage.is_quoted(self) -> Bool { @label.readings[0].is_quoted }
 
+pub fn Passage.amends(self) -> Bool { @amendment is not none }
+
+// Takes a passage whose label is a term.
+pub fn Passage.as_definition(self) -> edit Definition {
+  @definition else panic("a passage that's labeled with a term is a definition")
+}
+
 pub fn Passage.ends_definition(self) -> Bool { @closings.last()?.follows == :definition }
 
 pub fn Passage.last_words(self) -> Str {
@@ -59,7 +82,7 @@ pub fn Passage.all_words(self) -> Text { ([@text] + @closings.map(it => it.text)
 // Adds words after all those that it has.
 pub fn Passage.extend(edit self, words: Str) {
   if words.is_empty() { return }
-  if @amends and @closings.all(it => it.follows != :amendment) {
+  if @amends() and @closings.all(it => it.follows != :amendment) {
     @closings.push(Closing { follows: :amendment })
   }
 
@@ -92,7 +115,7 @@ pub fn Layout.has_only_labels(self) -> Bool { @passages.all(it => labels.levels.
 
 // Returns whether an amendment names only that language's version.
 pub fn Layout.quotes_in(self, language: Language) -> Bool {
-  @passages.any(it => it.amended_version == language)
+  @passages.any(it => it.amendment?.version == language)
 }
 
 // Returns enough of a definition's text to hold a term at one of its starts, even if that wraps.
@@ -105,12 +128,12 @@ pub fn Layout.move_start(edit self, position: Int, at: Int) {
   if at == 0 { return }
 
   passage = copy @passages[position]
-  start = passage.starts[at]
+  start = passage.as_definition().starts[at]
   words = passage.text[..start.offset].trim_end()
   edit above = @passages[position - 1]
 
   // After the colon of an amendment to one version, they have to stay in that language.
-  if above.amended_version is none {
+  if above.amendment?.version is none {
     add_words(edit above.text, words)
   } else {
     above.extend(words)
@@ -121,6 +144,7 @@ pub fn Layout.move_start(edit self, position: Int, at: Int) {
     line: start.line,
     indent: start.indent,
     text: passage.text[start.offset..],
-    starts: [Start { ..start, offset: 0 }],
   }
+
+  @passages[position].as_definition().starts = [Start { ..start, offset: 0 }]
 }

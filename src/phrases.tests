@@ -74,7 +74,7 @@ fn Trial.check_means(edit self, spellings: Str) {
 
 fn Trial.check_alone(edit self, spelling: Str) {
   source = splitter.split("1 Here,\nbee means x. ({spelling})", samples.tables, @language)
-  expect source.passages[1].stands_alone
+  expect source.passages[1].as_definition().term.stands_alone
   @tried.push(Phrase {
     keys: tokens.split(spelling).map(token => token.key),
     meaning: :link(:alone),

@@ -7,11 +7,11 @@ import ./prose { is_punctuated }
 
 // Marks the labels of the quoted passages, and settles whose the words at a quotation's ends are.
 pub fn mark(edit passages: List<Passage>) {
-  if not passages.any(it => it.amends) { return }
+  if not passages.any(it => it.amends()) { return }
 
   quoted = find_quoted(passages)
   for at in 1..passages.size {
-    if passages[at - 1].amends and not quoted[at] {
+    if passages[at - 1].amends() and not quoted[at] {
       end_quoted_words(edit passages[at - 1], edit passages[at])
     } else if quoted[at - 1] {
       recover_heading(edit passages[at - 1], edit passages[at])
@@ -32,9 +32,9 @@ pub fn mark(edit passages: List<Passage>) {
 
 // When only words are quoted, none of them are part of the heading of the bill's next provision.
 fn end_quoted_words(edit opener: Passage, edit next: Passage) {
-  size = replace(edit next.quoted_size, 0)
-  opener.extend(next.heading[..size])
-  next.heading = next.heading[size..].trim_start()
+  size = replace(edit next.heading.quoted_size, 0)
+  opener.extend(next.heading.text[..size])
+  next.heading.text = next.heading.text[size..].trim_start()
   recover_heading(edit opener, edit next)
 }
 
@@ -54,7 +54,7 @@ fn recover_heading(edit quoted: Passage, edit next: Passage) {
     return
   }
 
-  next.heading = "{closing.text} {next.heading}".trim_end()
+  next.heading.text = "{closing.text} {next.heading.text}".trim_end()
   _ = quoted.closings.pop()
 }
 
@@ -100,7 +100,7 @@ fn find_quoted(passages: [Passage]) -> List<Bool> {
       or passage.starts_quotation
       or passage.lead == :ends_range
       or above?.text == ""
-    (next, choices) = advance(ways, passage, above?.amends == true, is_bound)
+    (next, choices) = advance(ways, passage, above?.amends() == true, is_bound)
     ways = next
     history.push(choices)
     if passage.ends_definition() { is_in_definition = false }

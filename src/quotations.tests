@@ -1,4 +1,5 @@
 import sim
+import ./layout { Amendment }
 import ./phrases { Language }
 import ./references
 import ./samples
@@ -243,7 +244,7 @@ fn Line.passage(self, above: Line?) -> Passage {
     line: 0,
     indent: 0,
     text: "x",
-    amends: @amends,
+    amendment: if @amends { Amendment {} } else { none },
     starts_quotation: above?.amends == true,
   }
 }

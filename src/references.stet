@@ -54,9 +54,10 @@ type Glossary = Map<(Address, Text), Address>
 fn glossary_of(version: Version) -> Glossary {
   var glossary = Map<(Address, Text), Address>()
   for it in reverse version.provisions {
-    for at, key in it.term_keys {
+    term = it.term else continue
+    for at, key in term.keys {
       place = (it.address.parent(), key)
-      if (at == 0 and not it.repeats_term) or not glossary.has(place) {
+      if (at == 0 and not term.is_repeat) or not glossary.has(place) {
         glossary[place] = it.address
       }
     }
@@ -115,7 +116,7 @@ spec fn keeps_out_of_the_bill(reference: Reference, from: Provision) -> Bool {
       if from.address.is_quoted() {
         address.is_quoted() and address.opener() == from.address.opener()
       } else {
-        not from.amends
+        not from.amends()
       }
     }
   }
@@ -266,7 +267,7 @@ fn Target.confined(self, context: Context) -> Target {
       and address.opener() == here.address.opener()
       and context.version.positions.has(address)
   } else {
-    not here.amends
+    not here.amends()
   }
 
   if is_in_reach { self } else { :external(address.unquoted()) }
@@ -421,7 +422,7 @@ fn find_relative(relation: Relation, level: Level, context: Context) -> Target? 
     :that => return context.antecedents.at(level)
   }
 
-  if found is none and (here.amends or here.address.is_quoted()) {
+  if found is none and (here.amends() or here.address.is_quoted()) {
     return :external_relative(relation, level)
   }
 

@@ -84,7 +84,7 @@ fn Side.problems_at(self, address: Address, position: Int?, other: Version) -> L
     problems.push(:ambiguous(@language, provision.address, rival))
   }
 
-  if provision.repeats_term
+  if provision.repeats_term()
       or (provision.address.steps.last() is some(step) and step.copy_number > 1) {
     problems.push(:repeated(@language))
   } else if is_misnumbered(provision.address, @version, other) {
@@ -289,8 +289,8 @@ spec fn fills_gap(other: Version, version: Version, address: Address) -> Bool {
 // Only a mark lets the outlines of a sound bill differ, or lets one fill a gap in the other.
 pub proof fn unmarked_versions_are_alike(english: Side, french: Side) {
   require is_sound_bill(english, french)
-  require every it in english.version.provisions { not it.stands_alone }
-  require every it in french.version.provisions { not it.stands_alone }
+  require every it in english.version.provisions { not it.stands_alone() }
+  require every it in french.version.provisions { not it.stands_alone() }
   claim english.version.provisions.size == french.version.provisions.size
   claim every at, provision in english.version.provisions {
     french.version.provisions[at].address == provision.address
@@ -310,7 +310,8 @@ spec fn is_sound(side: Side, at: Int) -> Bool {
 }
 
 spec fn is_repeat(provision: Provision) -> Bool {
-  provision.repeats_term or (provision.address.steps.last() is some(step) and step.copy_number > 1)
+  provision.repeats_term()
+    or (provision.address.steps.last() is some(step) and step.copy_number > 1)
 }
 
 spec fn is_in_sequence(version: Version, at: Int) -> Bool {

@@ -8,7 +8,7 @@ import ./cleaning { Line }
 import ./filling
 import ./groups { Group }
 import ./labels { Label, Level, Part, Reading, Term }
-import ./layout { Closing, Layout, Passage, Start }
+import ./layout { Amendment, Closing, Definition, Heading, Layout, OwnTerm, Passage, Start }
 import ./mentions
 import ./openings { Opening, read_opening }
 import ./phrases { Language, Meaning, Table, Tables }
@@ -28,17 +28,15 @@ type Splitter {
   layout: Layout = Layout {},
   last_section: Int = 0,
   is_mid_sentence: Bool = false,
-  loose: Text = "",  // Unpunctuated lines between sentences, which may turn out to be a heading.
-  quoted_size: Size = 0,  // How many of their first bytes an amendment quotes.
+  loose: Heading = Heading {},  // Lines that may turn out to be the next provision's heading.
   follows_blank: Bool = false,
   schedule: Reading? = none,           // The one that we're in, with its number in digits.
   part_heading: Part? = none,          // The latest, if no label has followed it yet.
   has_capitalized_item: Bool = false,  // Since the latest heading of a schedule or a Part.
   may_define: Bool = false,            // Whether we're in a provision that can hold definitions.
   draft: Draft? = none,
-  is_at_quotation: Bool = false,  // Whether the latest line ended with an amendment's colon.
+  is_at_quotation: Bool = false,     // Whether the latest line ended with an amendment's colon.
   is_in_quoted_words: Bool = false,  // Whether words followed that, and no blank line or label yet.
-  may_quote_bare_words: Bool = false,  // Whether the latest amendment's own words allow for that.
   // The bill's own last section, while the latest may be a quoted one.
   amending_section: Int? = none,
 }
@@ -87,13 +85,12 @@ fn Splitter.add_line(edit self, lines: [Line]) {
     or @end_definition(line)
     or ends_sentence(line)
     or (@layout.passages.last() is some(last) and last.is_note())
-  @is_mid_sentence = @loose.is_empty() and not is_finished
+  @is_mid_sentence = @loose.text.is_empty() and not is_finished
 }
 
 // Gives the loose lines to the latest passage.
 fn Splitter.flush(edit self) {
-  words = replace(edit @loose, "")
-  @quoted_size = 0
+  words = replace(edit @loose, Heading {}).text
   if edit @layout.passages.last() is some(passage) {
     passage.extend(words)
   } else {
@@ -123,8 +120,7 @@ fn Splitter.open(edit self, opening: Opening, line: Line) {
   var lead = @layout.passages.last()?.next_lead() else :silent
   for label in opening.labels {
     part_heading = @part_heading.take()
-    heading = replace(edit @loose, "")
-    quoted_size = replace(edit @quoted_size, 0)
+    heading = replace(edit @loose, Heading {})
     @layout.passages.push(Passage {
       label,
       lead,
@@ -133,14 +129,13 @@ fn Splitter.open(edit self, opening: Opening, line: Line) {
       line_index: @line_index,
       part_heading,
       heading,
-      quoted_size,
       starts_quotation,
     })
 
     lead = :opens_list
   }
 
-  @loose = opening.rest
+  @loose.text = opening.rest
   @flush()
 }
 
@@ -164,8 +159,13 @@ fn Splitter.look_for_closing(edit self, indent: Int) {
 fn Splitter.add_loose(edit self, line: Line) {
   if @is_at_quotation { @is_in_quoted_words = true }
 
-  add_words(edit @loose, line.text)
-  if @is_in_quoted_words { @quoted_size = @loose.size } else { @look_for_closing(line.indent) }
+  add_words(edit @loose.text, line.text)
+  if @is_in_quoted_words {
+    @loose.quoted_size = @loose.text.size
+  } else {
+    @look_for_closing(line.indent)
+  }
+
   if @is_mid_sentence or is_punctuated(line.text) { @flush() }
 }
 

@@ -48,7 +48,7 @@ test "a heading goes with the provision below it" {
     "An Act about bees.\nShort title\n1 One.\nPART 2\n\nHives\n2 (1) Two.\nSchedule"
   )
   expect source.preamble == "An Act about bees."
-  expect source.passages.map(it => (it.line, it.heading, it.text))
+  expect source.passages.map(it => (it.line, it.heading.text, it.text))
     == [(3, "Short title", "One."), (7, "PART 2 Hives", ""), (7, "", "Two. Schedule")]
 }
 
@@ -98,7 +98,7 @@ test "a section and its heading are found, however the one above ends and it sta
   words = each("Two.", "[Two]", "“bee” means x.", "\"Bee\" means x.", "« abeille » X.")
   (heading, number) = (each("", "Heading\n"), each("2 ", "2\n", "40 "))
   source = samples.english("1 {above}\n{heading}{number}{words}")
-  expect source.passages.map(it => "{it.heading}={it.text}").join("|")
+  expect source.passages.map(it => "{it.heading.text}={it.text}").join("|")
     == "={above.replace("\n", " ")}|{heading.trim()}={words}"
   expect passages("1 A × B\n2 {words}") == "1=A × B|2={words}"
 }

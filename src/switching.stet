@@ -19,14 +19,15 @@ pub fn split(text: Str, tables: Tables, own: Language, undivided: Set<Reading> =
 fn lines_quoted_in(language: Language, passages: [Passage], lines: [Line]) -> List<Bool> {
   var is_inside = List.filled(lines.size, false)
   for at, opener in passages {
-    if opener.is_quoted() or opener.amended_version != language { continue }
+    amendment = opener.amendment else continue
+    if opener.is_quoted() or amendment.version != language { continue }
 
     later = passages[at + 1..]
     count = later.find_where(it => not it.is_quoted()) else later.size
 
     // The bill resumes at its next label, or at any words of its own above that.
     var end = later.get(count)?.line_index else lines.size
-    end = start_of(later.get(count)?.heading else "", lines[..end])
+    end = start_of(later.get(count)?.heading.text else "", lines[..end])
     if count == 0 and Level.definition.is_above(opener.level()) {
       for closing in reverse opener.closings {
         if closing.follows != :list { break }
@@ -34,7 +35,7 @@ fn lines_quoted_in(language: Language, passages: [Passage], lines: [Line]) -> Li
       }
     }
 
-    for index in opener.colon_index + 1..end { is_inside[index] = true }
+    for index in amendment.colon_index + 1..end { is_inside[index] = true }
   }
 
   is_inside

@@ -2,7 +2,7 @@
 import ./addresses { Address, can_follow, is_child, is_inside }
 import ./definitions
 import ./labels { Level, Reading }
-import ./layout { Closing, Layout }
+import ./layout { Amendment, Closing, Layout, OwnTerm }
 import ./nesting
 import ./parts { Parts }
 import ./phrases { Language }
@@ -16,15 +16,16 @@ pub data Provision {
   indent: Int = 0,
   heading: Text = "",
   text: Text,
-  term_keys: List<Text> = [],  // What a definition may be called in its own language.
-  repeats_term: Bool = false,
-  stands_alone: Bool = false,         // It's a definition that's marked for this version only.
-  amends: Bool = false,               // It says that a quotation follows.
-  amended_version: Language? = none,  // The one version that it names before that.
+  amendment: Amendment? = none,
+  term: OwnTerm? = none,  // If it's a definition.
 }
 
+pub fn Provision.amends(self) -> Bool { @amendment is not none }
+pub fn Provision.stands_alone(self) -> Bool { @term is some(term) and term.stands_alone }
+pub fn Provision.repeats_term(self) -> Bool { @term is some(term) and term.is_repeat }
+
 // Quotations don't nest.
-pub fn Provision.opens_quotation(self) -> Bool { @amends and not @address.is_quoted() }
+pub fn Provision.opens_quotation(self) -> Bool { @amends() and not @address.is_quoted() }
 
 // Some bytes of the text of the provision whose position is `owner`. Closing words are a piece of
 // their own, since a list stands between them and the rest.
@@ -86,13 +87,10 @@ pub fn Version.new(source: Layout, preferred: Map<Address, Int> = Map()) -> Vers
       rival: placements[at].rival,
       line: passage.line,
       indent: passage.indent,
-      heading: passage.heading,
+      heading: passage.heading.text,
       text: passage.text,
-      term_keys: passage.term_keys,
-      repeats_term: passage.repeats_term,
-      stands_alone: passage.stands_alone,
-      amends: passage.amends,
-      amended_version: passage.amended_version,
+      amendment: passage.amendment,
+      term: passage.definition?.term,
     })
 
     for closing in passage.closings { version.add_closing(closing) }
@@ -154,14 +152,14 @@ fn Version.add_closing(edit self, closing: Closing) {
   // Words that stay with the opening provision after its colon are more of the quotation.
   is_quoted = closing.follows == :amendment
     or @provisions[owner].address.is_quoted()
-    or (@provisions[owner].amends and @pieces.last()?.is_quoted == true)
+    or (@provisions[owner].amends() and @pieces.last()?.is_quoted == true)
   @pieces.push(Piece { owner, start: end - closing.text.size, end, is_closing: true, is_quoted })
 }
 
 // Takes a quoted provision, or the one that opens its quotation. Returns the version that the
 // quotation is for, if it's for only one.
 pub fn Version.amended_version(self, address: Address) -> Language? {
-  @provisions[@position_of(address.opener())].amended_version
+  @provisions[@position_of(address.opener())].amendment?.version
 }
 
 // Returns the language that a piece is read in, if the file is in `own`.
@@ -186,12 +184,12 @@ pub fn Version.respelled(self, address: Address) -> Address {
 pub fn Version.needs_no_partner(self, address: Address) -> Bool {
   claim result
     == (@positions.has(address) and any it in @provisions {
-      it.stands_alone and (it.address == address or is_inside(address, it.address))
+      it.stands_alone() and (it.address == address or is_inside(address, it.address))
     })
 
   @positions.has(address) and any size in 0..address.steps.size + 1 {
     @positions.get(Address { steps: copy address.steps[..size] }) is some(at)
-      and @provisions[at].stands_alone
+      and @provisions[at].stands_alone()
   }
 }
 

@@ -4,17 +4,19 @@ part of splitter
 // Takes any line, once it's been added, and returns whether a quotation follows it.
 fn Splitter.end_amendment(edit self, line: Str) -> Bool {
   edit passage = @layout.passages.last() else return false
-  if not line.ends_with(":") or passage.amends or @draft?.above.ends_definition() == true {
+  if not line.ends_with(":") or passage.amends() or @draft?.above.ends_definition() == true {
     return false
   }
 
   words = passage.all_words()
-  passage.amends = @table.finds(words, it => it == :link(:amends))
-  if not passage.amends { return false }
+  if not @table.finds(words, it => it == :link(:amends)) { return false }
 
-  passage.amended_version = @own_table.only_version(words)
-  passage.colon_index = @line_index
-  @may_quote_bare_words = @table.finds(words, takes_bare_words)
+  passage.amendment = Amendment {
+    colon_index: @line_index,
+    version: @own_table.only_version(words),
+    may_quote_bare_words: @table.finds(words, takes_bare_words),
+  }
+
   @draft = none
   true
 }
@@ -28,8 +30,8 @@ fn takes_bare_words(meaning: Meaning) -> Bool {
 fn Splitter.must_quote(self) -> Bool {
   @is_at_quotation
     or (@layout.passages.last() is some(passage)
-      and passage.amends
+      and passage.amendment is some(amendment)
       and passage.last_words().ends_with(":")
-      and not @may_quote_bare_words
+      and not amendment.may_quote_bare_words
       and not passage.closings.any(it => @table_above.finds(it.text, takes_bare_words)))
 }

@@ -70,8 +70,10 @@ fn Splitter.end_definition(edit self, line: Str) -> Bool {
     line: draft.starts[0].line,
     indent: draft.starts[0].indent,
     text: draft.text,
-    starts: draft.starts,
-    stands_alone: @table.matches(term.text, :alone),
+    definition: Definition {
+      starts: draft.starts,
+      term: OwnTerm { stands_alone: @table.matches(term.text, :alone) },
+    },
   })
 
   @layout.passages[@layout.passages.size - 1].closings.push(Closing { follows: :definition })
@@ -86,7 +88,7 @@ fn Splitter.is_in_definition(self, number: Int, opening: Opening, lines: [Line])
   if @draft is none and not @can_start_definition(line) { return false }
 
   has_own_words = @has_capital(opening) or opening.rest.is_empty() or opening.labels.size > 1
-  if not has_own_words or (opening.has_period and @runs_on(@loose, line, _ => false)) {
+  if not has_own_words or (opening.has_period and @runs_on(@loose.text, line, _ => false)) {
     runs_to_term(lines, may_break: true)
   } else {
     not @is_near(number)

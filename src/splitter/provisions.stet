@@ -18,7 +18,7 @@ fn Splitter.open_single(edit self, lines: [Line]) -> Bool {
 const near_sections = 5
 
 fn Splitter.count_section(edit self, number: Int) {
-  if @layout.passages.last()?.amends == true {
+  if @layout.passages.last()?.amends() == true {
     @amending_section = @last_section
   } else if comes_soon_after(number, @amending_section)
       and not comes_soon_after(number, @last_section) {
@@ -93,7 +93,7 @@ fn Splitter.is_wrapped_reference(self, line: Str, opening: Opening) -> Bool {
     @runs_on(above, line, it => @is_next(it))
   } else {
     // These lines may be a heading, such as "Application of section".
-    not @has_capital(opening) and @runs_on(@loose, line, it => @is_next(it))
+    not @has_capital(opening) and @runs_on(@loose.text, line, it => @is_next(it))
   }
 }
 

@@ -23,7 +23,7 @@ fn Splitter.open_part(edit self, line: Str) -> Bool {
   if @undivided.has(schedule) or @must_quote() { return false }
 
   // Like any line above a schedule's first label, it's one of the schedule's words.
-  if @layout.passages.last()?.level() == :schedule { add_words(edit @loose, line) }
+  if @layout.passages.last()?.level() == :schedule { add_words(edit @loose.text, line) }
 
   @flush()
   @layout.parts.add(schedule, part)
