@@ -1,8 +1,12 @@
 // Turns a file's text into lines that have nothing invisible in them.
 import unicode
 
-// The text has single spaces between its words.
-pub data Line { text: Text, number: Int, indent: Int }
+pub data Line {
+  text: Text,   // With single spaces between its words.
+  index: Int,   // Its position among the lines.
+  number: Int,  // What an editor calls it. Several may have the same one.
+  indent: Int,
+}
 
 // Word processors leave these in the text that they export. Editors don't number lines by them.
 fn is_inner_break(c: Char) -> Bool { c is '\u{b}' | '\u{c}' | '\u{85}' | '\u{2028}' | '\u{2029}' }
@@ -14,8 +18,8 @@ pub fn lines_of(text: Str) -> List<Line> {
       line_number += 1
 
       // A page break at either end of a line doesn't make a blank line.
-      for part in unicode.split_where(unicode.trim_where(line, is_inner_break), is_inner_break) {
-        lines.push(Line(visible(part), line_number))
+      for piece in unicode.split_where(unicode.trim_where(line, is_inner_break), is_inner_break) {
+        lines.push(Line(visible(piece), lines.size, line_number))
       }
     }
   }
@@ -30,7 +34,7 @@ fn visible(line: Str) -> Text {
   unicode.split_where(line, unicode.is_default_ignorable).join("")
 }
 
-fn Line.new(raw: Str, number: Int) -> Line {
+fn Line.new(raw: Str, index: Int, number: Int) -> Line {
   indent = unicode.split_prefix_where(raw, c => c.is_space()).0.char_count()
-  Line { text: unicode.words(raw).join(" "), number, indent }
+  Line { text: unicode.words(raw).join(" "), index, number, indent }
 }

@@ -12,7 +12,7 @@ pub data Passage {
   lead: Lead,
   line: Int,
   indent: Int,
-  line_index: Int = 0,         // Which Line has its label. Several may have the same number.
+  line_index: Int = 0,         // Which Line has its label.
   part_heading: Part? = none,  // The last between it and the label above, in a schedule.
   heading: Heading = Heading {},
   text: Text = "",

@@ -20,26 +20,23 @@ import ./terms
 import ./tokens
 
 type Splitter {
-  own_table: read Table,         // For the file's language.
-  table: read Table,             // For the line that's being added.
-  table_above: read Table,       // For the one before it.
+  tables: LineTables,
   undivided: read Set<Reading>,  // The schedules where a Part's heading is only words.
-  line_index: Int = 0,
   layout: Layout = Layout {},
-  last_section: Int = 0,
-  is_mid_sentence: Bool = false,
   loose: Heading = Heading {},  // Lines that may turn out to be the next provision's heading.
-  follows_blank: Bool = false,
-  schedule: Reading? = none,           // The one that we're in, with its number in digits.
-  part_heading: Part? = none,          // The latest, if no label has followed it yet.
-  has_capitalized_item: Bool = false,  // Since the latest heading of a schedule or a Part.
-  may_define: Bool = false,            // Whether we're in a provision that can hold definitions.
+  flow: Flow = :between_sentences,
+  quoting: Quoting = :outside,
+  sections: Sections = Sections {},
+  schedule: OpenSchedule? = none,
+  may_define: Bool = false,  // Whether we're in a provision that can hold definitions.
   draft: Draft? = none,
-  is_at_quotation: Bool = false,     // Whether the latest line ended with an amendment's colon.
-  is_in_quoted_words: Bool = false,  // Whether words followed that, and no blank line or label yet.
-  // The bill's own last section, while the latest may be a quoted one.
-  amending_section: Int? = none,
 }
+
+// The phrases of the file's language, of the line that's being added, and of the one before it.
+type LineTables { own: read Table, line: read Table, above: read Table }
+
+// How the lines so far end. The heading of a schedule or a Part counts as a blank line.
+type Flow = mid_sentence | between_sentences | after_blank
 
 // Each line whose index `is_foreign` is read with `other`.
 fn divide(
@@ -49,11 +46,10 @@ fn divide(
   other: Table,
   undivided: Set<Reading>,
 ) -> Layout {
-  var splitter = Splitter { own_table: own, table: own, table_above: own, undivided }
+  var splitter = Splitter { tables: LineTables { own, line: own, above: own }, undivided }
   for at in 0..lines.size {
-    splitter.line_index = at
-    splitter.table_above = splitter.table
-    splitter.table = if is_foreign(at) { other } else { own }
+    splitter.tables.above = splitter.tables.line
+    splitter.tables.line = if is_foreign(at) { other } else { own }
     splitter.add_line(lines[at..])
   }
 
@@ -67,25 +63,27 @@ fn divide(
 fn Splitter.add_line(edit self, lines: [Line]) {
   line = lines[0].text
   if line.is_empty() or @open_schedule(lines[0]) or @open_part(line) {
-    @is_mid_sentence = false
-    @is_in_quoted_words = false
-    @follows_blank = true
+    @flow = :after_blank
+    if @quoting == :in_words { @quoting = :outside }
     return
   }
 
   if not @open_group(lines) and not @open_single(lines) {
-    if is_numbered_heading(lines, @table) { @layout.numbered_headings += 1 }
+    if is_numbered_heading(lines, @tables.line) { @layout.numbered_headings += 1 }
     @add_to_draft(lines[0])
     @add_loose(lines[0])
   }
 
-  @follows_blank = false
-  @is_at_quotation = @end_amendment(line)
-  is_finished = @is_at_quotation
+  if @end_amendment(lines[0]) { @quoting = :at_colon }
+  is_finished = @quoting == :at_colon
     or @end_definition(line)
     or ends_sentence(line)
     or (@layout.passages.last() is some(last) and last.is_note())
-  @is_mid_sentence = @loose.text.is_empty() and not is_finished
+  @flow = if @loose.text.is_empty() and not is_finished {
+    :mid_sentence
+  } else {
+    :between_sentences
+  }
 }
 
 // Gives the loose lines to the latest passage.
@@ -100,13 +98,14 @@ fn Splitter.flush(edit self) {
 
 fn Splitter.open(edit self, opening: Opening, line: Line) {
   if opening.section_number() is some(number) {
-    @count_section(number)
-    if starts_sentence(opening.rest) { @has_capitalized_item = true }
+    @sections.count(number, follows_amendment: @layout.passages.last()?.amends() == true)
+    if edit @schedule is some(schedule) and starts_sentence(opening.rest) {
+      schedule.has_capitalized_item = true
+    }
   }
 
   starts_quotation = @must_quote()
-  @is_at_quotation = false
-  @is_in_quoted_words = false
+  @quoting = :outside
 
   // All the lines before a schedule's first label are its words.
   level = opening.labels[0].readings[0].level
@@ -119,14 +118,19 @@ fn Splitter.open(edit self, opening: Opening, line: Line) {
 
   var lead = @layout.passages.last()?.next_lead() else :silent
   for label in opening.labels {
-    part_heading = @part_heading.take()
+    part_heading = if edit @schedule is some(schedule) {
+      schedule.part_heading.take()
+    } else {
+      none
+    }
+
     heading = replace(edit @loose, Heading {})
     @layout.passages.push(Passage {
       label,
       lead,
       line: line.number,
       indent: line.indent,
-      line_index: @line_index,
+      line_index: line.index,
       part_heading,
       heading,
       starts_quotation,
@@ -146,27 +150,27 @@ fn Splitter.look_for_closing(edit self, indent: Int) {
   is_finished_item = passage.last_words().ends_with(",") or passage.last_words().ends_with(";")
   is_set_off = match passage.closings.last() {
     some(inner) if inner.follows != :amendment => indent < inner.indent
-    else => not @is_mid_sentence or indent < passage.indent
+    else => @flow != :mid_sentence or indent < passage.indent
   }
 
   if is_finished_item and is_set_off {
     passage.closings.push(Closing { follows: :list, indent })
-    @is_mid_sentence = true
+    @flow = :mid_sentence
   }
 }
 
 // Takes a line that doesn't start a provision.
 fn Splitter.add_loose(edit self, line: Line) {
-  if @is_at_quotation { @is_in_quoted_words = true }
+  if @quoting == :at_colon { @quoting = :in_words }
 
   add_words(edit @loose.text, line.text)
-  if @is_in_quoted_words {
+  if @quoting == :in_words {
     @loose.quoted_size = @loose.text.size
   } else {
     @look_for_closing(line.indent)
   }
 
-  if @is_mid_sentence or is_punctuated(line.text) { @flush() }
+  if @flow == :mid_sentence or is_punctuated(line.text) { @flush() }
 }
 
 // Returns whether the first line is a level's word and a number, with at most a title after them.

@@ -17,11 +17,11 @@ fn is_break(above: Str, line: Str) -> Bool {
 
 fn Splitter.can_start_definition(self, line: Str) -> Bool {
   passage = @layout.passages.last() else return false
-  if passage.ends_definition() or @is_at_quotation { return true }
+  if passage.ends_definition() or @quoting == :at_colon { return true }
   if not @may_define or passage.text.is_empty() { return false }
   if Level.subsection.is_above(passage.level()) { return ends_sentence(passage.last_words()) }
 
-  @follows_blank or is_break(passage.last_words(), line)
+  @flow == :after_blank or is_break(passage.last_words(), line)
 }
 
 // Takes a line that doesn't start a provision.
@@ -36,14 +36,14 @@ fn Splitter.add_to_draft(edit self, line: Line) {
 
   // The opening words may go on past their first break, which only the other version can show.
   is_later_start =
-    not draft.above.ends_definition() and (@follows_blank or is_break(draft.text, line.text))
+    not draft.above.ends_definition() and (@flow == :after_blank or is_break(draft.text, line.text))
   add_words(edit draft.text, line.text)
   if draft.starts.is_empty() or is_later_start {
     draft.starts.push(Start {
       line: line.number,
       indent: line.indent,
       offset: draft.text.size - line.text.size,
-      follows_blank: @follows_blank,
+      follows_blank: @flow == :after_blank,
     })
   }
 }
@@ -56,7 +56,7 @@ fn Splitter.end_definition(edit self, line: Str) -> Bool {
   var draft = @draft.take() else panic("the draft was just read")
   for at in 0..draft.starts.size {
     draft.starts[at].likely_keys =
-      terms.likely_keys(layout.text_from(draft.text, draft.starts, at), @table)
+      terms.likely_keys(layout.text_from(draft.text, draft.starts, at), @tables.line)
   }
 
   @flush()
@@ -72,7 +72,7 @@ fn Splitter.end_definition(edit self, line: Str) -> Bool {
     text: draft.text,
     definition: Definition {
       starts: draft.starts,
-      term: OwnTerm { stands_alone: @table.matches(term.text, :alone) },
+      term: OwnTerm { stands_alone: @tables.line.matches(term.text, :alone) },
     },
   })
 
@@ -91,8 +91,8 @@ fn Splitter.is_in_definition(self, number: Int, opening: Opening, lines: [Line])
   if not has_own_words or (opening.has_period and @runs_on(@loose.text, line, _ => false)) {
     runs_to_term(lines, may_break: true)
   } else {
-    not @is_near(number)
-      and @table.finds(line.cut(',').0, it => it == :link(:means))
+    not @sections.is_near(number)
+      and @tables.line.finds(line.cut(',').0, it => it == :link(:means))
       and runs_to_term(lines, may_break: false)
   }
 }

@@ -28,7 +28,7 @@ fn Splitter.open_group(edit self, lines: [Line]) -> Bool {
   line = lines[0]
   (written, _) = line.text.cut('[')
   rest = line.text[written.size..]
-  Group { outer, members, has_period } = groups.read(written, @table) else return false
+  Group { outer, members, has_period } = groups.read(written, @tables.line) else return false
   words = group_words(rest, lines[1..]) else return false
 
   // Whether this is a wrapped line is judged as if it had only its first member.

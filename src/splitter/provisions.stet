@@ -17,19 +17,22 @@ fn Splitter.open_single(edit self, lines: [Line]) -> Bool {
 // How far past the last section a number can be, and still look like part of the sequence.
 const near_sections = 5
 
-fn Splitter.count_section(edit self, number: Int) {
-  if @layout.passages.last()?.amends() == true {
-    @amending_section = @last_section
-  } else if comes_soon_after(number, @amending_section)
-      and not comes_soon_after(number, @last_section) {
-    @amending_section = none
+// The number of the latest section or item. While that may be a quoted one, `amending` is the
+// bill's own last section.
+type Sections { latest: Int = 0, amending: Int? = none }
+
+fn Sections.count(edit self, number: Int, follows_amendment: Bool) {
+  if follows_amendment {
+    @amending = @latest
+  } else if comes_soon_after(number, @amending) and not comes_soon_after(number, @latest) {
+    @amending = none
   }
 
-  @last_section = number
+  @latest = number
 }
 
-fn Splitter.is_near(self, number: Int) -> Bool {
-  comes_soon_after(number, @last_section) or comes_soon_after(number, @amending_section)
+fn Sections.is_near(self, number: Int) -> Bool {
+  comes_soon_after(number, @latest) or comes_soon_after(number, @amending)
 }
 
 fn comes_soon_after(number: Int, section: Int?) -> Bool {
@@ -46,11 +49,11 @@ fn Splitter.has_capital(self, opening: Opening) -> Bool {
 // three.
 fn Splitter.is_section(self, number: Int, opening: Opening) -> Bool {
   // A sentence may end with a number too, as in "set out in Schedule 2."
-  ends_it = @is_mid_sentence and opening.rest.is_empty()
+  ends_it = @flow == :mid_sentence and opening.rest.is_empty()
   signs = [
-    not @is_mid_sentence or @is_next_in_plain_list(number),
+    @flow != :mid_sentence or @is_next_in_plain_list(number),
     (opening.has_period and not ends_it) or opening.labels.size > 1 or @has_capital(opening),
-    @is_near(number),
+    @sections.is_near(number),
   ]
   signs.count(sign => sign) >= 2
 }
@@ -58,13 +61,13 @@ fn Splitter.is_section(self, number: Int, opening: Opening) -> Bool {
 // A schedule's items may have neither capitals nor periods, as in "1 apples" and "2 pears". Such a
 // list may have "2,4-D" too, so that only has a capital if an earlier item has a real one.
 fn Splitter.is_next_in_plain_list(self, number: Int) -> Bool {
-  @schedule is not none
-    and number - @last_section <= 1
+  @schedule is some(schedule)
+    and number - @sections.latest <= 1
     and @layout.passages.last() is some(item)
     and item.level() == :section
     and not item.text.is_empty()
     and not starts_sentence(item.text)
-    and not (@has_capitalized_item and schedules.counts_as_capital(item.text))
+    and not (schedule.has_capitalized_item and schedules.counts_as_capital(item.text))
 }
 
 // Returns whether a label could be the next of an open list. Nothing is nested yet, so this looks
@@ -83,12 +86,12 @@ fn Splitter.is_next(self, reading: Reading) -> Bool {
 }
 
 fn Splitter.runs_on(self, above: Str, line: Str, is_next: fn(Reading) -> Bool) -> Bool {
-  mentions.runs_on(above, line, @table_above, @schedule is not none, is_next)
+  mentions.runs_on(above, line, @tables.above, @schedule is not none, is_next)
 }
 
 // Returns whether the line's label belongs to a reference that began on the lines above.
 fn Splitter.is_wrapped_reference(self, line: Str, opening: Opening) -> Bool {
-  if @is_mid_sentence {
+  if @flow == :mid_sentence {
     above = @layout.passages.last()?.last_words() else @layout.preamble
     @runs_on(above, line, it => @is_next(it))
   } else {
@@ -98,7 +101,7 @@ fn Splitter.is_wrapped_reference(self, line: Str, opening: Opening) -> Bool {
 }
 
 fn Splitter.is_provision(self, line: Str, opening: Opening) -> Bool {
-  if @is_at_quotation { return true }
+  if @quoting == :at_colon { return true }
   if opening.section_number() is some(number) and not @is_section(number, opening) { return false }
 
   not @is_wrapped_reference(line, opening)
