@@ -10,6 +10,7 @@ import ./layout { Layout }
 import ./outline
 import ./phrases { Table, Tables }
 import ./review { Side }
+import ./swaps
 
 // Checks that the English and French versions of a bill have the same provisions and references.
 data Options {
@@ -58,7 +59,7 @@ fn read_sides(options: Options, tables: Tables) -> (Side, Side) {
   check_usable(options.english, bill.english)
   check_usable(options.french, bill.french)
   sides = bill.sides(tables)
-  if bills.looks_swapped(sides, Bill(second, first, tables), tables) {
+  if swaps.looks_swapped(sides, Bill(second, first, tables), tables) {
     fail Failure.bad_input("the files look swapped: the English comes first, and then the French")
   }
 
