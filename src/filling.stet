@@ -3,17 +3,11 @@
 import ./groups { RangeFault }
 import ./labels { Reading }
 import ./layout { BadRange, Heading, Layout, Passage }
-import ./nesting { Entry, Placement }
+import ./nesting { Placement }
 import ./prose
-import ./quotations
 
-// What's between (i) and (v) depends on their neighbors on both sides, so this has to come last.
-pub fn fill_ranges(edit source: Layout) {
-  if source.passages.all(it => it.lead != :ends_range) { return }
-
-  var marked = copy source.passages
-  quotations.mark(edit marked)
-  placed = nesting.place(marked.map(it => Entry { label: it.label, lead: it.lead }), _ => false)
+// `placed` has where each passage is nested.
+pub fn fill_ranges(edit source: Layout, placed: [Placement]) {
   for at, passage in replace(edit source.passages, []) {
     if passage.lead != :ends_range {
       source.passages.push(passage)

@@ -1,7 +1,7 @@
 // One version of a bill as a list of passages, which aren't nested yet.
 import ./groups { RangeFault }
 import ./labels { Label, Level, Part }
-import ./nesting { Lead }
+import ./nesting { Entry, Lead }
 import ./parts { Parts }
 import ./phrases { Language }
 import ./prose { add_words, lead_of }
@@ -108,10 +108,17 @@ pub data Layout {
   passages: List<Passage> = [],
   bad_ranges: List<BadRange> = [],
   numbered_headings: Size = 0,  // How many lines such as "DIVISION 1" read as references.
-  parts: Parts = Parts(),
+  parts: Parts = Parts(),       // Those that this version has headings for.
 }
 
-pub fn Layout.has_only_labels(self) -> Bool { @passages.all(it => labels.levels.has(it.level())) }
+pub fn Layout.has(self, level: Level) -> Bool { @passages.any(it => it.level() == level) }
+
+// Returns whether any range has passages only for its ends.
+pub fn Layout.has_ranges(self) -> Bool { @passages.any(it => it.lead == :ends_range) }
+
+pub fn Layout.entries(self) -> List<Entry> {
+  @passages.map(it => Entry { label: it.label, lead: it.lead })
+}
 
 // Returns whether an amendment names only that language's version.
 pub fn Layout.quotes_in(self, language: Language) -> Bool {

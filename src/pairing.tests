@@ -1,8 +1,9 @@
+import ./bills { Bill }
 import ./samples
-import ./versions
 
 fn pairs_of(english: Str, french: Str) -> List<Pair> {
-  (first, second) = versions.read_both(samples.english(english), samples.french(french))
+  (first, second) =
+    Bill { english: samples.english(english), french: samples.french(french) }.nested()
   pair(first.positions, second.positions)
 }
 

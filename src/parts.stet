@@ -16,7 +16,8 @@ pub fn Parts.add(edit self, schedule: Reading, part: Part) {
   _ = spellings.get_or_insert(in_digits(part), part)
 }
 
-fn Parts.merged_with(self, other: Parts) -> Parts {
+// A Part that both have keeps this one's spelling.
+pub fn Parts.merged_with(self, other: Parts) -> Parts {
   var merged = copy self
   for schedule, spellings in other.by_schedule {
     for _, part in spellings { merged.add(schedule, part) }
@@ -75,15 +76,8 @@ pub fn numbered_throughout(english: Layout, french: Layout) -> Set<Reading> {
   divided.difference(restarted_in(english)).difference(restarted_in(french))
 }
 
-// Puts each item's Part in its label, spelled as the English has it.
-pub fn label_items(edit english: Layout, edit french: Layout) {
-  all = english.parts.merged_with(french.parts)
-  label_by(all, edit english)
-  label_by(all, edit french)
-}
-
-fn label_by(all: Parts, edit source: Layout) {
-  source.parts = all
+// Puts each item's Part in its label, spelled as in `all`.
+pub fn label_items(edit source: Layout, all: Parts) {
   for item in items_in(source.passages) {
     reading = item.number.in_part(all.spelling(item.schedule, item.part))
     source.passages[item.position].label = Label { readings: [reading] }

@@ -1,7 +1,6 @@
+import ./bills { Bill }
 import ./references
 import ./samples
-import ./splitter
-import ./versions
 import ./terms
 
 fn meaning_in(source: Str, text: Str) -> Meaning? {
@@ -53,8 +52,8 @@ fn Trial.table(self) -> read Table { samples.tables.of(@language) }
 fn Trial.check(edit self, meaning: Meaning, spellings: Str, sentence: Str, reached: Str) {
   for spelling in spellings.split('|') {
     text = bill.replace("HERE", sentence.replace("*", spelling))
-    source = splitter.split(text, samples.tables, @language)
-    (version, _) = versions.read_both(source, source)
+    source = bills.lay_out(text, samples.tables, @language)
+    (version, _) = Bill { english: source, french: source }.nested()
     found = references.resolve_all(version, samples.tables, @language)
     targets = found.flat_map(it => it).flat_map(it => it.targets).map(it => it.written())
     expect (spelling, targets.join(" ")) == (spelling, reached)
@@ -73,7 +72,7 @@ fn Trial.check_means(edit self, spellings: Str) {
 }
 
 fn Trial.check_alone(edit self, spelling: Str) {
-  source = splitter.split("1 Here,\nbee means x. ({spelling})", samples.tables, @language)
+  source = bills.lay_out("1 Here,\nbee means x. ({spelling})", samples.tables, @language)
   expect source.passages[1].as_definition().term.stands_alone
   @tried.push(Phrase {
     keys: tokens.split(spelling).map(token => token.key),

@@ -1,9 +1,9 @@
 import sim
+import ./bills { Bill }
 import ./layout { Amendment }
 import ./phrases { Language }
 import ./references
 import ./samples
-import ./versions
 
 // In each bill, a * stands for the words that open a quotation.
 fn english(bill: Str) -> Text { samples.files(bill, :plain).0 }
@@ -94,7 +94,7 @@ test "a heading after the colon is the first quoted provision's, if there is one
 // nothing.
 fn reached(bill: Str, words: Str) -> Text {
   source = samples.english(english(bill.replace("HERE", words)))
-  (version, _) = versions.read_both(source, source)
+  (version, _) = Bill { english: source, french: source }.nested()
   found = references.resolve_all(version, samples.tables, :english).flat_map(it => it)
   expect found.flat_map(it => it.flaws) == []
   found.flat_map(it => it.targets).map(it => it.written()).join(", ")

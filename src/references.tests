@@ -1,6 +1,6 @@
 import sim
+import ./bills
 import ./samples
-import ./splitter
 
 const bill = """
   1 One.
@@ -305,7 +305,7 @@ const french_shapes = [
 // Returns what each provision reaches, if section 2 has those words.
 fn targets_with(words: Str, language: Language) -> List<List<Text>> {
   source =
-    splitter.split("1 (1) A.\n(2) B.\n(3) C.\n(4) D.\n2 X {words} x.", samples.tables, language)
+    bills.lay_out("1 (1) A.\n(2) B.\n(3) C.\n(4) D.\n2 X {words} x.", samples.tables, language)
   resolve_all(Version.new(source), samples.tables, language)
     .map(found => found.flat_map(it => it.targets).map(it => it.written()))
 }

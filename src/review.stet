@@ -5,7 +5,7 @@ import ./addresses { Address }
 import ./comparison { Cited, is_all_shared }
 import ./labels { Reading }
 import ./pairing { Pair }
-import ./phrases { Language, Tables }
+import ./phrases { Language }
 import ./references { Flaw, Reference, Target }
 import ./sequence { Fit }
 import ./versions { Provision, Version }
@@ -29,10 +29,6 @@ pub data Row {
 
 // A version, with the references of each of its provisions.
 pub data Side { language: Language, version: Version, references: List<List<Reference>> }
-
-pub fn Side.new(language: Language, take version: Version, tables: Tables) -> Side {
-  Side { language, references: references.resolve_all(version, tables, language), version }
-}
 
 fn fit_in(version: Version, address: Address) -> Fit? {
   claim if version.positions.get(address) is some(at) and at > 0 {

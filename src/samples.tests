@@ -4,7 +4,6 @@ import ./layout { Layout }
 import ./outline
 import ./phrases { Table, Tables }
 import ./review { Row }
-import ./splitter
 
 pub const tables = Tables { english: parsed(phrases.english), french: parsed(phrases.french) }
 
@@ -46,8 +45,8 @@ pub fn files(bill: Str, formula: Formula) -> (Text, Text) {
   (bill.replace("*", formula.english), translated(bill).replace("*", formula.french))
 }
 
-pub fn english(text: Str) -> Layout { splitter.split(text, tables, :english) }
-pub fn french(text: Str) -> Layout { splitter.split(text, tables, :french) }
+pub fn english(text: Str) -> Layout { bills.lay_out(text, tables, :english) }
+pub fn french(text: Str) -> Layout { bills.lay_out(text, tables, :french) }
 
 // The first row is the preamble's.
 pub fn rows(english_text: Str, french_text: Str) -> List<Row> {

@@ -1,19 +1,17 @@
-// Divides a bill's text into passages, one for each label that starts a line or is in a group, and
+// Splits a bill's lines into passages, one for each label that starts a line or is in a group, and
 // for each definition and schedule.
 part splitter/amendments, splitter/definitions, splitter/groups, splitter/provisions
-part splitter/schedules, switching
+part splitter/schedules
 
 import ./citations { Reader }
 import ./cleaning { Line }
-import ./filling
 import ./groups { Group }
 import ./labels { Label, Level, Part, Reading, Term }
 import ./layout { Amendment, Closing, Definition, Heading, Layout, OwnTerm, Passage, Start }
 import ./mentions
 import ./openings { Opening, read_opening }
-import ./phrases { Language, Meaning, Table, Tables }
+import ./phrases { Meaning, Table }
 import ./prose { add_words, ends_sentence, is_punctuated, lead_of, starts_sentence }
-import ./quotations
 import ./schedules
 import ./sequence
 import ./terms
@@ -39,7 +37,7 @@ type LineTables { own: read Table, line: read Table, above: read Table }
 type Flow = mid_sentence | between_sentences | after_blank
 
 // Each line whose index `is_foreign` is read with `other`.
-fn divide(
+pub fn split(
   lines: [Line],
   own: Table,
   is_foreign: fn(Int) -> Bool,
@@ -54,8 +52,6 @@ fn divide(
   }
 
   splitter.flush()
-  filling.fill_ranges(edit splitter.layout)
-  quotations.mark(edit splitter.layout.passages)
   splitter.layout
 }
 

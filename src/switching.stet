@@ -1,22 +1,11 @@
-// A quotation for the other language's version is divided by that language's phrases, since they
-// show where a reference wraps, and what's a group. But only the divided text shows where the
-// quotation ends. So such a bill is divided by both tables to find that, and then by the right one.
-part of splitter
-
-// `own` is the file's language. In the `undivided` schedules, a Part's heading is only words.
-pub fn split(text: Str, tables: Tables, own: Language, undivided: Set<Reading> = Set()) -> Layout {
-  lines = cleaning.lines_of(text)
-  (table, other) = (tables.of(own), tables.of(own.other()))
-  plain = divide(lines, table, _ => false, table, undivided)
-  if not plain.quotes_in(own.other()) { return plain }
-
-  rough = divide(lines, table, _ => true, table.merged_with(other), undivided)
-  is_foreign = lines_quoted_in(own.other(), rough.passages, lines)
-  divide(lines, table, at => is_foreign[at], other, undivided)
-}
+// Finds the lines where a file switches to the other language, to quote for that version.
+import ./cleaning { Line }
+import ./labels { Level }
+import ./layout { Passage }
+import ./phrases { Language }
 
 // Returns whether each line is in a quotation for that language's version.
-fn lines_quoted_in(language: Language, passages: [Passage], lines: [Line]) -> List<Bool> {
+pub fn lines_quoted_in(language: Language, passages: [Passage], lines: [Line]) -> List<Bool> {
   var is_inside = List.filled(lines.size, false)
   for at, opener in passages {
     amendment = opener.amendment else continue

@@ -1,6 +1,5 @@
 // One language's version of a bill, as a list of provisions that can be looked up by address.
 import ./addresses { Address, can_follow, is_child, is_inside }
-import ./definitions
 import ./labels { Level, Reading }
 import ./layout { Amendment, Closing, Layout, OwnTerm }
 import ./nesting
@@ -37,7 +36,7 @@ pub type Version {
   pub readonly positions: Map<Address, Int>,
   pub readonly pieces: List<Piece>,
   pub readonly numbered_headings: Size,
-  pub readonly parts: Parts,
+  pub readonly parts: Parts,  // Of both versions.
 }
   // Looking up an address finds the one provision that has it.
   claim every at, provision in @provisions { @positions.get(provision.address) == at }
@@ -56,7 +55,11 @@ spec fn fits_at(provisions: [Provision], at: Int, address: Address) -> Bool {
 }
 
 // An ambiguous label is read so as to have one of the `preferred` addresses, if it can be.
-pub fn Version.new(source: Layout, preferred: Map<Address, Int> = Map()) -> Version {
+pub fn Version.new(
+  source: Layout,
+  parts: Parts = Parts(),
+  preferred: Map<Address, Int> = Map(),
+) -> Version {
   // No passage is lost or moved.
   claim result.provisions.size == source.passages.size + 1
   claim every at, passage in source.passages { result.provisions[at + 1].line == passage.line }
@@ -66,15 +69,14 @@ pub fn Version.new(source: Layout, preferred: Map<Address, Int> = Map()) -> Vers
     result.provisions[at + 1].address == it.address and result.provisions[at + 1].rival == it.rival
   }
 
-  entries = source.passages.map(it => nesting.Entry { label: it.label, lead: it.lead })
-  placements = nesting.place(entries, address => preferred.has(address))
+  placements = nesting.place(source.entries(), address => preferred.has(address))
 
   var version = Version {
     provisions: [],
     positions: Map(),
     pieces: [],
     numbered_headings: source.numbered_headings,
-    parts: source.parts,
+    parts,
   }
 
   version.add(Provision { address: Address {}, line: 1, text: source.preamble })
@@ -278,28 +280,4 @@ pub proof fn has_all_around(version: Version, inner: Int, outer: Address) {
   claim version.positions.has(outer)
 
   if version.provisions[inner - 1].address != outer { has_all_around(version, inner - 1, outer) }
-}
-
-// Reads both versions, so that a provision has the same address in each.
-pub fn read_both(english: Layout, french: Layout) -> (Version, Version) {
-  if english.has_only_labels() and french.has_only_labels() { return nest_both(english, french) }
-
-  var first = copy english, second = copy french
-  schedules.spell_like(edit second, first)
-  parts.label_items(edit first, edit second)
-  unpaired = nest_both(first, second)
-  definitions.pair(edit first, edit second, unpaired)
-  nest_both(first, second)
-}
-
-// An ambiguous label borrows the other version's reading, so that it's reported once, and not again
-// as two missing provisions.
-fn nest_both(english: Layout, french: Layout) -> (Version, Version) {
-  var french_version = Version.new(french)
-  english_version = Version.new(english, french_version.positions)
-  if french_version.provisions.any(it => it.rival is not none) {
-    french_version = Version.new(french, english_version.positions)
-  }
-
-  (english_version, french_version)
 }
