@@ -25,6 +25,22 @@ pub fn in_part(take chain: Chain, part: Part?) -> Chain {
 
 pub type Citation = listed(List<Span>) | relative(Relation, Level) | defined(term: Text)
 
+pub fn Citation.outermost(self) -> Level {
+  match self {
+    :listed(spans) => spans[0].first[0].level
+    :relative(_, level) => level
+    :defined(_) => :definition
+  }
+}
+
+pub fn Citation.innermost(self) -> Level {
+  match self {
+    :listed(spans) => level_of(spans[0].first)
+    :relative(_, level) => level
+    :defined(_) => :definition
+  }
+}
+
 // A place in a text's tokens. A read that finds nothing leaves it where it was.
 pub data Reader { words: [Token], table: read Table, at: Int = 0 }
 

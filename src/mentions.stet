@@ -1,9 +1,11 @@
 // Finds the places where a text mentions provisions, and whether they're this bill's.
-import ./citations { Chain, Citation, Reader, Span }
+import ./citations { Citation, Reader, Span }
+import ./from_to
 import ./labels { Label, Level, Part, Reading }
 import ./phrases { Table }
 import ./schedules
 import ./terms
+import ./titles
 import ./tokens { Token }
 
 pub data Mention {
@@ -93,7 +95,7 @@ fn read_mention(edit reader: Reader) -> Mention? {
   var ahead = copy reader
   citation = ahead.read_citation()
     else read_items(edit ahead)
-    else return (read_definite(edit reader) else read_from_to(edit reader))
+    else return (read_definite(edit reader) else from_to.read(edit reader))
 
   // Like "this Act", "this Schedule" is only a container.
   if citation is :relative(_, :schedule) { return none }
@@ -149,13 +151,13 @@ fn read_schedule(edit reader: Reader) -> Container? {
   }
 
   citation = try (ahead.read_citation() else read_unnumbered(edit ahead))
-  if innermost(citation) != :schedule { return none }
+  if citation.innermost() != :schedule { return none }
 
   reader.at = ahead.at
   Container { citation, part }
 }
 
-fn is_before_schedule(reader: Reader) -> Bool {
+pub fn is_before_schedule(reader: Reader) -> Bool {
   var ahead = copy reader
   ahead.eat_qualified(:of) and read_schedule(edit ahead) is not none
 }
@@ -202,7 +204,7 @@ fn is_at_holder(reader: Reader) -> Bool {
   var ahead = copy reader
   eat_link(edit ahead, :definition)
     and (ahead.read_citation() else read_items(edit ahead)) is some(holder)
-    and innermost(holder) is :section | :subsection
+    and holder.innermost() is :section | :subsection
 }
 
 // A term with no quotation marks can't hold another mention, or punctuation apart from that of
@@ -225,80 +227,6 @@ fn eat_link(edit reader: Reader, level: Level) -> Bool {
   reader.eat_qualified(:location) or (reader.eat_comma() and reader.eat(:location))
 }
 
-fn read_level_or_item(edit reader: Reader) -> Level? {
-  if reader.eat(:item) { :section } else { reader.read_level() }
-}
-
-// Reads "from section 1 to section 3" as if it were "sections 1 to 3".
-fn read_from_to(edit reader: Reader) -> Mention? {
-  var ahead = copy reader
-  if not ahead.eat(:from) { return none }
-
-  start = (try ahead.words.get(ahead.at)).start
-  is_of_items = ahead.is_at(:item)
-  level = try read_level_or_item(edit ahead)
-  first = try ahead.read_chain(level)
-  near = read_containers(edit ahead, :listed([Span { first }]), start)
-  is_in_this_act = eat_this_act(edit ahead)
-  if not ahead.eat(:to) or read_level_or_item(edit ahead) != level { return none }
-
-  last = try ahead.read_chain(level)
-  ahead.skip_inclusive()
-  var spans = ahead.read_list(level, Span { first, last })
-  if is_of_items and not is_before_schedule(ahead) { return none }
-
-  far = read_containers(edit ahead, :listed([Span { first: last }]), start)
-
-  // Titles aren't compared, so the ends might be in different Acts.
-  if near.is_external or (is_in_this_act and (far.is_external or far.names(:schedule))) {
-    return none
-  }
-
-  from = near.as_end(:section)
-  to = far.as_end(from.chain[0].level)
-  if not from.can_share_containers(to) { return none }
-
-  spans[0] = Span { first: from.chain_beside(to), last: to.chain_beside(from) }
-  containers = if from.containers.is_empty() { far.citations[1..] } else { from.containers }
-  reader.at = ahead.at
-  Mention { ..far, citations: [Citation.listed(spans)] + containers }
-}
-
-// One end of a range.
-type End { chain: Chain, containers: [Citation] }
-
-// Containers are written as labels where they can be, as far out as `level`. So "paragraph (a) of
-// subsection (2) of this section" may become (2)(a), in "this section".
-fn End.new(take chain: Chain, containers: [Citation], level: Level) -> End {
-  if containers.first() is some(:listed([only]))
-      and only.last is none
-      and not citations.level_of(only.first).is_above(level) {
-    End(only.first + chain, containers[1..], level)
-  } else {
-    End { chain, containers }
-  }
-}
-
-fn Mention.as_end(self, level: Level) -> End {
-  :listed([only]) = @citations[0] else panic("an end of a range is one provision")
-  End(only.first, @citations[1..], level)
-}
-
-// An end that takes the other's containers takes its Part too.
-fn End.chain_beside(self, other: End) -> Chain {
-  if @containers.is_empty() { citations.in_part(@chain, other.chain[0].part()) } else { @chain }
-}
-
-// A mention has one set of containers, which mustn't move either end.
-fn End.can_share_containers(self, last: End) -> Bool {
-  outer = last.containers.first() else return true
-  if @containers.is_empty() {
-    innermost(outer).is_above(@chain[0].level)
-  } else {
-    @containers == last.containers
-  }
-}
-
 // Each member of a list may have a container, as in "sections 1 of this Act and 9 of the Code".
 fn resume_list(edit reader: Reader, open_list: Citation?) -> Mention? {
   earlier = try open_list
@@ -306,9 +234,9 @@ fn resume_list(edit reader: Reader, open_list: Citation?) -> Mention? {
   if not ahead.eat_separator() { return none }
 
   start = (try ahead.words.get(ahead.at)).start
-  citation = Citation.listed(try ahead.read_spans(innermost(earlier)))
+  citation = Citation.listed(try ahead.read_spans(earlier.innermost()))
   mention = read_containers(edit ahead, citation, start)
-  if not can_go_on_at(earlier, innermost(citation)) or not has_container(mention, ahead) {
+  if not can_go_on_at(earlier, citation.innermost()) or not has_container(mention, ahead) {
     return none
   }
 
@@ -317,9 +245,9 @@ fn resume_list(edit reader: Reader, open_list: Citation?) -> Mention? {
 }
 
 fn can_go_on_at(list: Citation, level: Level) -> Bool {
-  level == innermost(list)
+  level == list.innermost()
     or (list is :listed(spans)
-      and citations.outer_levels(spans[0].first, innermost(list)).has(level))
+      and citations.outer_levels(spans[0].first, list.innermost()).has(level))
 }
 
 // "of this Act" counts too, though it isn't part of the mention.
@@ -328,29 +256,30 @@ fn has_container(mention: Mention, after: Reader) -> Bool {
   mention.is_external or mention.citations.size > 1 or eat_this_act(edit ahead)
 }
 
-fn eat_this_act(edit reader: Reader) -> Bool {
+pub fn eat_this_act(edit reader: Reader) -> Bool {
   var ahead = copy reader
   is_found = ahead.eat_qualified(:of) and ahead.eat(:here) and ahead.eat(:elsewhere)
   if is_found { reader.at = ahead.at }
   is_found
 }
 
-fn read_containers(edit reader: Reader, first: Citation, start: Int) -> Mention {
+// Reads all the containers after `first`, which makes a mention that starts at that byte.
+pub fn read_containers(edit reader: Reader, first: Citation, start: Int) -> Mention {
   var found: List<Citation> = [first], is_external = false
   while not is_external {
     var ahead = copy reader
-    level = outermost(found[found.size - 1])
+    level = found[found.size - 1].outermost()
     if not eat_link(edit ahead, level) { break }
 
     if read_container(edit ahead) is some(outer) {
-      if not innermost(outer.citation).is_above(level) { break }
+      if not outer.citation.innermost().is_above(level) { break }
       if outer.part is not none and edit found[found.size - 1] is :listed(spans) {
         spans = spans.map(span => span.with_parts(_ => outer.part))
       }
 
       found.push(outer.citation)
     } else {
-      is_external = eat_title(edit ahead)
+      is_external = titles.eat_title(edit ahead)
       if not is_external { break }
     }
 
@@ -368,92 +297,13 @@ fn read_container(edit reader: Reader) -> Container? {
   Container { citation }
 }
 
-fn outermost(citation: Citation) -> Level {
-  match citation {
-    :listed(spans) => spans[0].first[0].level
-    :relative(_, level) => level
-    :defined(_) => :definition
-  }
-}
-
-fn innermost(citation: Citation) -> Level {
-  match citation {
-    :listed(spans) => citations.level_of(spans[0].first)
-    :relative(_, level) => level
-    :defined(_) => :definition
-  }
-}
-
-// Reads as far as the word that ends another's title, such as "Act". After "and", "by" or a comma,
-// that word needs its capital, since "Part 1 and the regulations" isn't a title. Nor is "Part 1 and
-// Schedule 2", or "Part 1 and the Customs Tariff".
-fn eat_title(edit reader: Reader) -> Bool {
-  var needs_capital = false, may_be_whole_title = true
-  while reader.words.get(reader.at) is some(word) and not reader.is_at(:here) {
-    var ahead = copy reader
-    if needs_capital and ahead.read_citation() is some(next) and innermost(next) == :schedule {
-      break
-    }
-
-    if may_be_whole_title and eat_whole_title(edit reader) { return true }
-    if reader.eat(:elsewhere) { return word.is_capitalized or not needs_capital }
-    if word.key == "," and reader.eat_qualified(:of) { continue }
-
-    if word.key == "," or reader.is_at(:list) {
-      needs_capital = true
-      may_be_whole_title = false
-    } else if reader.is_at(:of) {
-      may_be_whole_title = true
-    }
-
-    if reader.eat(:filler) { continue }
-
-    if word.is_capitalized or word.is_number() {
-      reader.at += 1
-    } else if eat_joint(edit reader) {
-      needs_capital = true
-    } else {
-      break
-    }
-  }
-
-  false
-}
-
-// It may start a longer one, such as "Canada Pension Plan Investment Board Act".
-fn eat_whole_title(edit reader: Reader) -> Bool {
-  if not reader.eat(:title) { return false }
-
-  var ahead = copy reader
-  while ahead.words.get(ahead.at)?.is_capitalized == true {
-    if ahead.eat(:elsewhere) {
-      reader.at = ahead.at
-      break
-    }
-
-    ahead.at += 1
-  }
-
-  true
-}
-
-// Reads the "at" of "Species at Risk".
-fn eat_joint(edit reader: Reader) -> Bool {
-  var ahead = copy reader
-  is_found = reader.words[reader.at - 1].is_capitalized
-    and ahead.eat(:joint)
-    and ahead.words.get(ahead.at)?.is_capitalized == true
-  if is_found { reader.at = ahead.at }
-  is_found
-}
-
 fn gap_after(reader: Reader) -> Gap {
   var ahead = copy reader
   if not ahead.eat_separator() { return :other }
 
   is_comma = reader.words[reader.at..ahead.at].all(word => word.key == ",")
   while (ahead.read_citation() else read_items(edit ahead)) is none
-      and read_from_to(edit ahead) is none {
+      and from_to.read(edit ahead) is none {
     if not ahead.eat(:filler) { return :other }
   }
 
@@ -487,7 +337,7 @@ fn can_share_title(first: Mention, second: Mention) -> Bool {
 
 fn outermost_label(mention: Mention) -> Level? {
   outer = mention.citations[mention.citations.size - 1]
-  if outer is :listed(_) { outermost(outer) } else { none }
+  if outer is :listed(_) { outer.outermost() } else { none }
 }
 
 // Returns whether a mention that starts in `above` takes the label that `line` starts with.
