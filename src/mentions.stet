@@ -1,7 +1,7 @@
 // Finds the places where a text mentions provisions, and whether they're this bill's.
 import ./citations { Citation, Reader, Span }
 import ./from_to
-import ./labels { Label, Level, Part, Reading }
+import ./labels { Level, Part }
 import ./phrases { Table }
 import ./schedules
 import ./terms
@@ -52,7 +52,7 @@ fn without_versions(take words: List<Token>, table: Table) -> List<Token> {
 
 // Words in brackets after a label are an aside, as in "section 1 (fees) or 2". This returns the
 // text without them, and then the asides, so that each can be read on its own.
-fn split_asides(take words: List<Token>) -> (List<Token>, List<List<Token>>) {
+pub fn split_asides(take words: List<Token>) -> (List<Token>, List<List<Token>>) {
   var asides = List<List<Token>>(), rest = List<Token>(), open_brackets = List<Int>()
   for word in take words {
     if word.key == "(" { open_brackets.push(rest.size) }
@@ -338,77 +338,4 @@ fn can_share_title(first: Mention, second: Mention) -> Bool {
 fn outermost_label(mention: Mention) -> Level? {
   outer = mention.citations[mention.citations.size - 1]
   if outer is :listed(_) { outer.outermost() } else { none }
-}
-
-// Returns whether a mention that starts in `above` takes the label that `line` starts with.
-// `is_next` says whether a provision with such a label would be the next in its list.
-pub fn runs_on(
-  above: Str,
-  line: Str,
-  table: Table,
-  is_in_schedule: Bool,
-  is_next: fn(Reading) -> Bool,
-) -> Bool {
-  joined = "{above} {line}"
-  mention = find(joined, table).last_where(it => it.start < above.size < it.end) else return false
-  before = without_last_qualifier(tokens.split(joined[mention.start..above.size]), table)
-  (after, _) = split_asides(tokens.split(joined[above.size..mention.end]))
-
-  // The words that open a list may end with "each subsection" just before (a), or with "that
-  // paragraph" just before (i).
-  var last_word = Reader { words: before.last_items(1), table }
-  if last_word.read_level() is some(level) {
-    // An item may end with "the schedule", just before "2 Montreal".
-    if level == :schedule {
-      [_, next, ..] = tokens.split(line) else return true
-      return not (next.is_capitalized
-        or (is_in_schedule and schedules.counts_as_capital(line[next.start..])))
-    }
-
-    label = after[0].label else return false
-    inner = label.readings.filter(it => level.is_above(it.level))
-    opens_list = inner.size == label.readings.size
-      or (inner.any(it => it.ordinal == 1) and find(above, table).any(it => it.end == above.size))
-    return not opens_list
-  }
-
-  // The last item of (1) may end with "paragraph (1)(a) and", just before subsection (2).
-  if after is [only]
-      and only.label is some(label)
-      and goes_outward(before, label, table)
-      and label.readings.any(it => is_next(it)) {
-    return false
-  }
-
-  if before.last_items(2).all(word => word.key != ",") { return true }
-
-  // An item of a list may end with "paragraph 3(a), or". So after a comma, the mention has to go on
-  // past the label. A comma alone doesn't bring in a mention's last label, so then more must
-  // follow.
-  at = after.find_where(word => word.label is none) else return false
-  var rest = Reader { words: after, table, at }
-  before.last()?.key != "," or rest.eat_separator() or rest.eat(:range)
-}
-
-// The comma that ends "or, as the case may be," doesn't end an item.
-fn without_last_qualifier(take words: List<Token>, table: Table) -> List<Token> {
-  at = words[..words.size - 1].find_last_where(word => word.key == ",") else return words
-  var reader = Reader { words, table, at }
-  reader.skip_qualifier()
-  if reader.at == words.size { words.truncate(at) }
-  words
-}
-
-// Returns whether a label is outside both the level that its list names and the label before it.
-fn goes_outward(before: [Token], label: Label, table: Table) -> Bool {
-  previous = before.last_where(word => word.label is not none)?.label else return false
-  for at in reverse 0..before.size {
-    var reader = Reader { words: before, table, at }
-    named = reader.read_level() else continue
-    return label.readings.all(own => {
-      own.level.is_above(named) and previous.readings.any(it => own.level.is_above(it.level))
-    })
-  }
-
-  false
 }

@@ -8,7 +8,6 @@ import ./cleaning { Line }
 import ./groups { Group }
 import ./labels { Label, Level, Part, Reading, Term }
 import ./layout { Amendment, Closing, Definition, Heading, Layout, OwnTerm, Passage, Start }
-import ./mentions
 import ./openings { Opening, read_opening }
 import ./phrases { Meaning, Table }
 import ./prose { add_words, ends_sentence, is_punctuated, lead_of, starts_sentence }
@@ -16,6 +15,7 @@ import ./schedules
 import ./sequence
 import ./terms
 import ./tokens
+import ./wrapping
 
 type Splitter {
   tables: LineTables,

@@ -86,7 +86,7 @@ fn Splitter.is_next(self, reading: Reading) -> Bool {
 }
 
 fn Splitter.runs_on(self, above: Str, line: Str, is_next: fn(Reading) -> Bool) -> Bool {
-  mentions.runs_on(above, line, @tables.above, @schedule is not none, is_next)
+  wrapping.runs_on(above, line, @tables.above, @schedule is not none, is_next)
 }
 
 // Returns whether the line's label belongs to a reference that began on the lines above.
