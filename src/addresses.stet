@@ -1,6 +1,7 @@
 // A provision's address is its label and those of the provisions around it, as in 5(2)(b). It
 // doesn't depend on the language, or on how many provisions come before it.
-import ./labels { Level, Part, Reading }
+import ./labels { Level, Reading }
+import ./spelling { Number }
 
 // If a list has the same label twice, the second is copy 2, so that it has its own address.
 pub data Step { reading: Reading, copy_number: Int = 1 }
@@ -29,7 +30,7 @@ pub fn Address.go_to(self, reading: Reading, copy_number: Int = 1) -> Address {
 pub fn Address.level(self) -> Level? { @steps.last()?.reading.level }
 
 // Returns an item's Part, if its schedule is addressed that way.
-pub fn Address.part(self) -> Part? { (try @steps.last()).reading.part() }
+pub fn Address.part(self) -> Number? { (try @steps.last()).reading.part() }
 
 pub fn Address.is_quoted(self) -> Bool { @steps.last()?.reading.is_quoted == true }
 
@@ -101,7 +102,7 @@ fn separator(outer: Reading, inner: Reading) -> Text {
   if inner.is_quoted and not outer.is_quoted { return " quoted " }
 
   match inner.level {
-    :section if inner.part() is some(part) => " {part.written()} item "
+    :section if inner.part() is some(part) => " Part {part.written()} item "
     :section => " item "
     :definition => " "
     else => ""

@@ -101,7 +101,7 @@ pub fn Bill.nested(self) -> (Version, Version) {
   if not @has(:schedule) and not @has(:definition) { return nest(@english, @french, Parts()) }
 
   var english = copy @english, french = copy @french
-  schedules.spell_like(edit french, english)
+  schedules.respell(edit french, english.schedule_numbers())
 
   all_parts = english.parts.merged_with(french.parts)
   parts.label_items(edit english, all_parts)

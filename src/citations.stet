@@ -1,5 +1,5 @@
 // Reads a phrase that names provisions, such as "paragraphs 5(1)(a) to (c) and (e)".
-import ./labels { Label, Level, Part, Reading }
+import ./labels { Label, Level, Reading }
 import ./phrases { Link, Relation, Table }
 import ./schedules
 import ./tokens { Token }
@@ -10,17 +10,12 @@ pub type Chain = List<Reading> where it.size > 0
 // One provision, or a range of them if there's a `last`.
 pub data Span { first: Chain, last: Chain? = none }
 
-// Gives an item at either end the Part that `choose` returns for the one that it has.
-pub fn Span.with_parts(self, choose: fn(Part?) -> Part?) -> Span {
-  Span {
-    first: in_part(@first, choose(@first[0].part())),
-    last: @last.map(chain => in_part(chain, choose(chain[0].part()))),
-  }
-}
-
-pub fn in_part(take chain: Chain, part: Part?) -> Chain {
-  if chain[0].level == :section { chain[0] = chain[0].in_part(part) }
-  chain
+// Replaces the first label of each end.
+pub fn Span.with_outermost(self, change: fn(Reading) -> Reading) -> Span {
+  var span = copy self
+  span.first[0] = change(span.first[0])
+  if edit span.last is some(chain) { chain[0] = change(chain[0]) }
+  span
 }
 
 pub type Citation = listed(List<Span>) | relative(Relation, Level) | defined(term: Text)
@@ -217,7 +212,10 @@ fn ordinal_of(chain: Chain) -> Int { chain[chain.size - 1].ordinal }
 // Labels are written together, though a space is allowed until they get down to `level`, as in
 // "subsection 5 (1)".
 pub fn Reader.read_chain(edit self, level: Level) -> Chain? {
-  if level == :schedule { return [try schedules.read_number(edit self)] }
+  if level == :schedule {
+    return [labels.schedule(try schedules.read_number(edit self))]
+  }
+
   if level == :definition { return none }
 
   var written = List<Label>(), readings = List<Reading>(), ahead = copy self

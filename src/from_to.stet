@@ -63,7 +63,9 @@ fn end_of(mention: Mention, level: Level) -> End {
 
 // An end that takes the other's containers takes its Part too.
 fn End.chain_beside(self, other: End) -> Chain {
-  if @containers.is_empty() { citations.in_part(@chain, other.chain[0].part()) } else { @chain }
+  var chain = copy @chain
+  if @containers.is_empty() { chain[0] = chain[0].in_part(other.chain[0].part()) }
+  chain
 }
 
 // A mention has one set of containers, which mustn't move either end.

@@ -1,5 +1,6 @@
 // The labels that divide a bill, such as 5.1, (2), b) and (iv), and the ways that each can be read.
 import ./numbering
+import ./spelling { Number }
 
 // The kinds of provision, from the outside in.
 pub type Level =
@@ -18,15 +19,12 @@ pub const levels: List<Level> = Level.all.filter(it => it is not (:schedule | :d
 pub fn Level.is_above(self, other: Level) -> Bool { Int(self) < Int(other) }
 
 // How a label is written, if it isn't just counted in its level's usual way.
-pub type Name = counted | roman | unnumbered | term(Frozen<Term>) | in_part(Frozen<Part>)
-
-// The number of a Part of a schedule.
-pub data Part { ordinal: Int, insertion: Text, is_roman: Bool }
-
-pub fn Part.written(self) -> Text {
-  stem = if @is_roman { numbering.roman(@ordinal).upper_ascii() } else { "{@ordinal}" }
-  "Part {stem}{@insertion}"
-}
+pub type Name =
+  | counted
+  | numbered(Frozen<Number>)  // A schedule, by the number in its heading.
+  | unnumbered                // A schedule with none.
+  | term(Frozen<Term>)        // A definition.
+  | in_part(Frozen<Number>)   // An item of a schedule, which is counted within that Part.
 
 // An English term and a French one may be spelled alike and name different definitions. Then each
 // has its own `homonym`, which isn't shown.
@@ -51,14 +49,34 @@ pub fn Term.reading(self, ordinal: Int = 1) -> Reading {
   Reading { level: :definition, ordinal, name: :term(Frozen.of(self)) }
 }
 
-pub fn Reading.has_number(self) -> Bool { @name is :counted | :roman | :in_part(_) }
+pub fn schedule(number: Number) -> Reading {
+  Reading {
+    level: :schedule,
+    ordinal: number.ordinal,
+    insertion: number.insertion,
+    name: :numbered(Frozen.of(number)),
+  }
+}
 
-pub fn Reading.part(self) -> Part? {
+pub fn Reading.schedule_number(self) -> Number? {
+  if @name is :numbered(number) { number } else { none }
+}
+
+// Changes only a schedule's label.
+pub fn Reading.spelled_as_in(self, schedules: Set<Number>) -> Reading {
+  if @name is :numbered(number) { schedule(number.spelled_as_in(schedules)) } else { self }
+}
+
+pub fn Reading.has_number(self) -> Bool { @name is :counted | :numbered(_) | :in_part(_) }
+
+pub fn Reading.part(self) -> Number? {
   if @name is :in_part(part) { part } else { none }
 }
 
-// Takes an item's number.
-pub fn Reading.in_part(self, part: Part?) -> Reading {
+// Changes only a section's label, which is then an item's.
+pub fn Reading.in_part(self, part: Number?) -> Reading {
+  if @level != :section { return self }
+
   Reading { ..self, name: if part is some(it) { :in_part(Frozen.of(it)) } else { :counted } }
 }
 
@@ -132,9 +150,7 @@ fn ordinal_at(level: Level, stem: Str) -> Int? {
 // Writes the label as an English bill does.
 pub fn Reading.written(self) -> Text {
   stem = match @level {
-    :schedule if @name == :unnumbered => return "Schedule"
-    :schedule if @name == :roman => "Schedule {numbering.roman(@ordinal).upper_ascii()}"
-    :schedule => "Schedule {@ordinal}"
+    :schedule => return @schedule_number().map(it => "Schedule {it.written()}") else "Schedule"
     :section | :subsection => "{@ordinal}"
     :definition => {
       :term(term) = @name else panic("a definition has a term")
@@ -146,11 +162,7 @@ pub fn Reading.written(self) -> Text {
     :subclause => numbering.roman(@ordinal).upper_ascii()
   }
 
-  if @level is :schedule | :section | :definition {
-    "{stem}{@insertion}"
-  } else {
-    "({stem}{@insertion})"
-  }
+  if @level is :section | :definition { "{stem}{@insertion}" } else { "({stem}{@insertion})" }
 }
 
 // Returns the label that's written as this reading is, which may have another reading too.

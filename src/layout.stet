@@ -1,10 +1,11 @@
 // One version of a bill as a list of passages, which aren't nested yet.
 import ./groups { RangeFault }
-import ./labels { Label, Level, Part }
+import ./labels { Label, Level }
 import ./nesting { Entry, Lead }
 import ./parts { Parts }
 import ./phrases { Language }
 import ./prose { add_words, lead_of }
+import ./spelling { Number }
 
 // A label and its own words, with single spaces between them.
 pub data Passage {
@@ -12,8 +13,8 @@ pub data Passage {
   lead: Lead,
   line: Int,
   indent: Int,
-  line_index: Int = 0,         // Which Line has its label.
-  part_heading: Part? = none,  // The last between it and the label above, in a schedule.
+  line_index: Int = 0,           // Which Line has its label.
+  part_heading: Number? = none,  // The last between it and the label above, in a schedule.
   heading: Heading = Heading {},
   text: Text = "",
   closings: List<Closing> = [],    // Of the lists that end here, from the inside out.
@@ -115,6 +116,10 @@ pub fn Layout.has(self, level: Level) -> Bool { @passages.any(it => it.level() =
 
 // Returns whether any range has passages only for its ends.
 pub fn Layout.has_ranges(self) -> Bool { @passages.any(it => it.lead == :ends_range) }
+
+pub fn Layout.schedule_numbers(self) -> Set<Number> {
+  Set.of(@passages.filter_map(it => it.label.readings[0].schedule_number()))
+}
 
 pub fn Layout.entries(self) -> List<Entry> {
   @passages.map(it => Entry { label: it.label, lead: it.lead })

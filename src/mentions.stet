@@ -1,9 +1,10 @@
 // Finds the places where a text mentions provisions, and whether they're this bill's.
 import ./citations { Citation, Reader, Span }
 import ./from_to
-import ./labels { Level, Part }
+import ./labels { Level }
 import ./phrases { Table }
 import ./schedules
+import ./spelling { Number }
 import ./terms
 import ./titles
 import ./tokens { Token }
@@ -133,11 +134,11 @@ fn read_unnumbered(edit reader: Reader) -> Citation? {
 }
 
 // If it's a schedule, a Part of it may be named too.
-type Container { citation: Citation, part: Part? = none }
+type Container { citation: Citation, part: Number? = none }
 
 // Reads a schedule that's a container, and any Part or Division of it that comes first.
 fn read_schedule(edit reader: Reader) -> Container? {
-  var ahead = copy reader, part: Part? = none
+  var ahead = copy reader, part: Number? = none
   loop {
     if schedules.read_part(edit ahead) is some(named) {
       part = named
@@ -274,7 +275,7 @@ pub fn read_containers(edit reader: Reader, first: Citation, start: Int) -> Ment
     if read_container(edit ahead) is some(outer) {
       if not outer.citation.innermost().is_above(level) { break }
       if outer.part is not none and edit found[found.size - 1] is :listed(spans) {
-        spans = spans.map(span => span.with_parts(_ => outer.part))
+        spans = spans.map(span => span.with_outermost(it => it.in_part(outer.part)))
       }
 
       found.push(outer.citation)

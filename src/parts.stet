@@ -1,43 +1,41 @@
 // If a schedule's items start again at 1 in a later Part, each item's label holds its Part too. A
 // Part isn't a provision, so it has no address of its own.
-import ./labels { Label, Part, Reading }
+import ./labels { Label, Reading }
 import ./layout { Layout, Passage }
 import ./schedules
+import ./spelling { Number }
 
-// The Parts of each schedule that has any, as they were first spelled. Both keys are in digits.
-pub type Parts { by_schedule: Map<Reading, Map<Part, Part>> }
+// The Parts of each schedule that has any, as they were first spelled. The keys are in digits.
+pub type Parts { by_schedule: Map<Reading, Set<Number>> }
 
 pub fn Parts.new() -> Parts { Parts { by_schedule: Map() } }
 
-fn in_digits(part: Part) -> Part { Part { ..part, is_roman: false } }
-
-pub fn Parts.add(edit self, schedule: Reading, part: Part) {
-  edit spellings = @by_schedule.get_or_insert(schedules.in_digits(schedule), Map())
-  _ = spellings.get_or_insert(in_digits(part), part)
+pub fn Parts.add(edit self, schedule: Reading, part: Number) {
+  edit known = @by_schedule.get_or_insert(schedules.in_digits(schedule), Set())
+  known.add(part.spelled_as_in(known))
 }
 
 // A Part that both have keeps this one's spelling.
 pub fn Parts.merged_with(self, other: Parts) -> Parts {
   var merged = copy self
-  for schedule, spellings in other.by_schedule {
-    for _, part in spellings { merged.add(schedule, part) }
+  for schedule, known in other.by_schedule {
+    for part in known { merged.add(schedule, part) }
   }
 
   merged
 }
 
 // Returns a Part as addresses have it, or none if that schedule isn't addressed by Part.
-pub fn Parts.spelling(self, schedule: Reading, part: Part?) -> Part? {
-  spellings = try @by_schedule.get(schedules.in_digits(schedule))
-  spellings.get(in_digits(try part)) else part
+pub fn Parts.find(self, schedule: Reading, part: Number?) -> Number? {
+  (try part).spelled_as_in(try @by_schedule.get(schedules.in_digits(schedule)))
 }
 
 // An item of one of the bill's schedules, and the position of its passage.
-type Item { position: Int, schedule: Reading, part: Part?, number: Reading }
+type Item { position: Int, schedule: Reading, part: Number?, number: Reading }
 
 // A heading above a quoted label is quoted too.
 fn items_in(passages: [Passage]) -> List<Item> {
-  var items = List<Item>(), latest_schedule: Reading? = none, part: Part? = none
+  var items = List<Item>(), latest_schedule: Reading? = none, part: Number? = none
   for position, passage in passages {
     if passage.is_quoted() { continue }
 
@@ -79,7 +77,7 @@ pub fn numbered_throughout(english: Layout, french: Layout) -> Set<Reading> {
 // Puts each item's Part in its label, spelled as in `all`.
 pub fn label_items(edit source: Layout, all: Parts) {
   for item in items_in(source.passages) {
-    reading = item.number.in_part(all.spelling(item.schedule, item.part))
+    reading = item.number.in_part(all.find(item.schedule, item.part))
     source.passages[item.position].label = Label { readings: [reading] }
   }
 }

@@ -179,12 +179,7 @@ fn resolve(mention: Mention, wording: Str, context: Context) -> Reference? {
         container
       }
 
-      reference.add_citation(
-        with_known_parts(citation, base, context.version),
-        base,
-        is_bare,
-        context,
-      )
+      reference.add_citation(respelled(citation, base, context.version), base, is_bare, context)
     }
   }
 
@@ -200,12 +195,12 @@ fn resolve(mention: Mention, wording: Str, context: Context) -> Reference? {
   reference
 }
 
-// A Part is passed over, unless the container is a schedule of this bill that's addressed by Part.
-fn with_known_parts(citation: Citation, container: Target, version: Version) -> Citation {
+// Another Act's schedule keeps the mention's spelling, and its Parts are passed over.
+fn respelled(citation: Citation, container: Target, version: Version) -> Citation {
   :listed(spans) = citation else return citation
-  :listed(spans.map(span => span.with_parts(part => {
-    :internal(address) = container else return none
-    version.parts.spelling((try address.steps.last()).reading, part)
+  :listed(spans.map(span => span.with_outermost(reading => match container {
+    :internal(base) if not base.is_quoted() => version.respelled(reading, base)
+    else => reading.in_part(none)
   })))
 }
 
@@ -226,7 +221,7 @@ fn Reference.add_citation(
             and not [first, end].all(it => version.positions.has(it)) {
           @targets.push(:external_range(first.unquoted(), end.unquoted()))
         } else {
-          @add_span(version.respelled(first), last.map(it => version.respelled(it)), version)
+          @add_span(first, last, version)
         }
       }
       :external(base) => @add_external(spans, base)

@@ -6,13 +6,14 @@ part splitter/schedules
 import ./citations { Reader }
 import ./cleaning { Line }
 import ./groups { Group }
-import ./labels { Label, Level, Part, Reading, Term }
+import ./labels { Label, Level, Reading, Term }
 import ./layout { Amendment, Closing, Definition, Heading, Layout, OwnTerm, Passage, Start }
 import ./openings { Opening, read_opening }
 import ./phrases { Meaning, Table }
 import ./prose { add_words, ends_sentence, is_punctuated, lead_of, starts_sentence }
 import ./schedules
 import ./sequence
+import ./spelling { Number }
 import ./terms
 import ./tokens
 import ./wrapping

@@ -6,7 +6,7 @@ import ./nesting
 import ./parts { Parts }
 import ./phrases { Language }
 import ./prose
-import ./schedules
+import ./spelling { Number }
 
 pub data Provision {
   address: Address,
@@ -36,7 +36,8 @@ pub type Version {
   pub readonly positions: Map<Address, Int>,
   pub readonly pieces: List<Piece>,
   pub readonly numbered_headings: Size,
-  pub readonly parts: Parts,  // Of both versions.
+  schedule_numbers: Set<Number>,
+  parts: Parts,  // Of both versions.
 }
   // Looking up an address finds the one provision that has it.
   claim every at, provision in @provisions { @positions.get(provision.address) == at }
@@ -76,6 +77,7 @@ pub fn Version.new(
     positions: Map(),
     pieces: [],
     numbered_headings: source.numbered_headings,
+    schedule_numbers: source.schedule_numbers(),
     parts,
   }
 
@@ -171,14 +173,14 @@ pub fn Version.language_of(self, piece: Piece, own: Language) -> Language {
   @amended_version(@provisions[piece.owner].address) else own
 }
 
-// Returns Schedule II for Schedule 2, or the reverse, if that's how this version has it.
-pub fn Version.respelled(self, address: Address) -> Address {
-  if address.level() != :schedule or address.is_quoted() or @positions.has(address) {
-    return address
-  }
+// Takes a label that a mention names inside `container`. Returns it with its schedule's or its
+// Part's number as this version spells it, and with no Part unless the container is addressed by
+// Part.
+pub fn Version.respelled(self, reading: Reading, container: Address) -> Reading {
+  if reading.level == :schedule { return reading.spelled_as_in(@schedule_numbers) }
 
-  other = address.go_to(schedules.in_other_style(address.steps[0].reading))
-  if @positions.has(other) { other } else { address }
+  outer = container.steps.last() else return reading.in_part(none)
+  reading.in_part(@parts.find(outer.reading, reading.part()))
 }
 
 // Returns whether this version has a provision there that stands alone, or is a part of one that

@@ -3,8 +3,8 @@ part of splitter
 
 // The schedule that we're in.
 type OpenSchedule {
-  reading: Reading,            // With its number in digits.
-  part_heading: Part? = none,  // The latest, if no label has followed it yet.
+  reading: Reading,              // With its number in digits.
+  part_heading: Number? = none,  // The latest, if no label has followed it yet.
   // Since the latest heading, be it the schedule's or a Part's.
   has_capitalized_item: Bool = false,
 }
