@@ -33,19 +33,20 @@ pub spec fn is_all_shared(mine: Cited, theirs: Cited) -> Bool {
   every target in mine.targets { is_shared(target, mine, theirs) }
 }
 
-// They name it too, or all of its parts, or a provision that it's a part of and I name all of.
+// They name it too, or all of its components, or I name all the components of a whole that they
+// name, and it's one of those.
 pub spec fn is_shared(target: Target, mine: Cited, theirs: Cited) -> Bool {
   theirs.targets.has(target)
     or is_spelled_out(target, mine.version, theirs.targets)
     or any whole in theirs.targets {
-      is_part(target, whole, theirs.version, mine.targets)
+      is_component(target, whole, theirs.version, mine.targets)
         and is_spelled_out(whole, theirs.version, mine.targets)
     }
 }
 
 spec fn is_spelled_out(whole: Target, version: Version, named: Set<Target>) -> Bool {
-  is_whole(whole, version) and every part: Target {
-    if is_part(part, whole, version, named) { named.has(part) }
+  is_whole(whole, version) and every component: Target {
+    if is_component(component, whole, version, named) { named.has(component) }
   }
 }
 
@@ -55,14 +56,20 @@ spec fn is_whole(target: Target, version: Version) -> Bool {
     and any child: Address { version.positions.has(child) and is_child(child, address) }
 }
 
-// Going inward from a whole, its parts are the first provisions that are named or aren't wholes.
-spec fn is_part(part: Target, whole: Target, version: Version, named: Set<Target>) -> Bool {
-  part is :internal(inner)
+// Going inward from a whole, its components are the first provisions that are named or aren't
+// wholes.
+spec fn is_component(
+  component: Target,
+  whole: Target,
+  version: Version,
+  named: Set<Target>,
+) -> Bool {
+  component is :internal(inner)
     and whole is :internal(outer)
     and is_inside(inner, outer)
     and is_wordless(version, outer)
     and version.positions.has(inner)
-    and (named.has(part) or not is_whole(part, version))
+    and (named.has(component) or not is_whole(component, version))
     and every between: Address {
       if is_inside(inner, between) and is_inside(between, outer) {
         is_wordless(version, between) and not named.has(:internal(between))
@@ -81,13 +88,13 @@ pub proof fn shared_reaches_the_same_words(target: Target, mine: Cited, theirs: 
     }
   } by {
     if is_spelled_out(target, mine.version, theirs.targets) and target is :internal(outer) {
-      parts_hold_the_words(outer, provision.address, mine.version, theirs.targets)
+      components_hold_the_words(outer, provision.address, mine.version, theirs.targets)
     }
   }
 }
 
 // A provision with no words of its own, such as a section that's nothing but its subsections.
-data Whole { target: Target, parts: List<Target> }
+data Whole { target: Target, components: List<Target> }
 
 // All that one version's references reach, and which of those are wholes.
 data Reach { targets: Set<Target>, wholes: List<Whole> }
@@ -98,8 +105,8 @@ fn reach_of(cited: Cited, named: Set<Target>) -> Reach {
 
   var wholes = List<Whole>()
   for target in cited.targets {
-    parts = divide(target, cited.version, named)
-    if not parts.is_empty() { wholes.push(Whole { target, parts }) }
+    components = divide(target, cited.version, named)
+    if not components.is_empty() { wholes.push(Whole { target, components }) }
   }
 
   Reach { targets: cited.targets, wholes }
@@ -110,8 +117,9 @@ spec fn is_reach_of(reach: Reach, cited: Cited, named: Set<Target>) -> Bool {
     and every whole in reach.wholes {
       cited.targets.has(whole.target)
         and is_whole(whole.target, cited.version)
-        and every part: Target {
-          whole.parts.has(part) == is_part(part, whole.target, cited.version, named)
+        and every component: Target {
+          whole.components.has(component)
+            == is_component(component, whole.target, cited.version, named)
         }
     }
     and every target in cited.targets {
@@ -121,45 +129,48 @@ spec fn is_reach_of(reach: Reach, cited: Cited, named: Set<Target>) -> Bool {
     }
 }
 
-// A part may have no words of its own either, as in "5 (1) (a)". Unless it's named, it's divided
+// A child may have no words of its own either, as in "5 (1) (a)". Unless it's named, it's divided
 // too.
 fn divide(whole: Target, version: Version, named: Set<Target>) -> List<Target> {
   claim result.is_empty() == not is_whole(whole, version)
-  claim every part: Target { result.has(part) == is_part(part, whole, version, named) }
+  claim every component: Target {
+    result.has(component) == is_component(component, whole, version, named)
+  }
 
   :internal(address) = whole else return []
-  children = version.sole_parts(address)
-  var parts = List<Target>()
+  children = version.sole_children(address)
+  var components = List<Target>()
   for at, child in children {
-    invariant parts.is_empty() == (at == 0)
-    invariant every part: Target {
-      parts.has(part)
-        == (is_part(part, whole, version, named) and any i in 0..at { lies_in(part, children[i]) })
+    invariant components.is_empty() == (at == 0)
+    invariant every component: Target {
+      components.has(component)
+        == (is_component(component, whole, version, named)
+          and any i in 0..at { lies_in(component, children[i]) })
     }
 
-    part = Target.internal(child)
-    inner: List<Target> = if named.has(part) { [] } else { divide(part, version, named) }
-    if inner.is_empty() { parts.push(part) } else { parts.append(inner) }
+    component = Target.internal(child)
+    inner: List<Target> = if named.has(component) { [] } else { divide(component, version, named) }
+    if inner.is_empty() { components.push(component) } else { components.append(inner) }
   }
 
-  proof each_part_is_in_a_child(address, version, named)
-  parts
+  proof each_component_is_in_a_child(address, version, named)
+  components
 }
 
-// Naming a whole is the same as naming every one of its parts.
+// Naming a whole is the same as naming every one of its components.
 fn spelled_out(reach: Reach, other: Reach) -> List<Whole> {
-  reach.wholes.filter(whole => whole.parts.all(part => other.targets.has(part)))
+  reach.wholes.filter(whole => whole.components.all(component => other.targets.has(component)))
 }
 
-fn parts_of(wholes: [Whole]) -> Set<Target> {
+fn components_of(wholes: [Whole]) -> Set<Target> {
   claim every target: Target {
-    result.has(target) == any whole in wholes { whole.parts.has(target) }
+    result.has(target) == any whole in wholes { whole.components.has(target) }
   }
 
-  var parts = Set<Target>()
-  for whole in wholes { parts.extend(whole.parts) }
+  var components = Set<Target>()
+  for whole in wholes { components.extend(whole.components) }
 
-  parts
+  components
 }
 
 // Returns what `mine` reaches and `theirs` doesn't.
@@ -169,16 +180,20 @@ fn unmatched(mine: Reach, theirs: Reach) -> Set<Target> {
   }
 
   my_wholes = Set.of(spelled_out(mine, theirs).map(whole => whole.target))
-  their_parts = parts_of(spelled_out(theirs, mine))
-  mine.targets.difference(theirs.targets).difference(my_wholes).difference(their_parts)
+  their_components = components_of(spelled_out(theirs, mine))
+  mine.targets.difference(theirs.targets).difference(my_wholes).difference(their_components)
 }
 
 spec fn is_matched(target: Target, mine: Reach, theirs: Reach) -> Bool {
   theirs.targets.has(target)
-    or any whole in mine.wholes { whole.target == target and names_all(theirs, whole.parts) }
-    or any whole in theirs.wholes { whole.parts.has(target) and names_all(mine, whole.parts) }
+    or any whole in mine.wholes {
+      whole.target == target and names_all(theirs, whole.components)
+    }
+    or any whole in theirs.wholes {
+      whole.components.has(target) and names_all(mine, whole.components)
+    }
 }
 
-spec fn names_all(reach: Reach, parts: [Target]) -> Bool {
-  every part in parts { reach.targets.has(part) }
+spec fn names_all(reach: Reach, components: [Target]) -> Bool {
+  every component in components { reach.targets.has(component) }
 }

@@ -104,12 +104,12 @@ fn positions_where(items: [Item], is_wanted: fn(Item) -> Bool) -> List<Int> {
   List.filled_by(items.size, at => Int(at)).filter(at => is_wanted(items[at]))
 }
 
-// Replaces a provision that has no words with its parts, and so on down.
-pub fn worded_parts(items: [Item], at: Int) -> List<Int> {
+// Replaces a provision that has no words with its children, and so on down.
+pub fn worded_provisions(items: [Item], at: Int) -> List<Int> {
   if has_words(items, at) { return [at] }
 
   positions_where(items, it => it.parent() == items[at].path)
-    .flat_map(it => worded_parts(items, it))
+    .flat_map(it => worded_provisions(items, it))
 }
 
 // Returns the positions of the provisions that the words at `at` are to refer to.

@@ -7,7 +7,7 @@ import ./addresses { Address, is_inside }
 pub fn expand(run: [Address]) -> List<Address> {
   require run.size > 0
 
-  // Everything in the run is reached, apart from the provisions that its last is only a part of.
+  // Everything in the run is reached, apart from the provisions that are around its last.
   claim every address in run {
     is_inside(run[run.size - 1], address)
       or any outer in result { outer == address or is_inside(address, outer) }

@@ -283,7 +283,7 @@ test "a quotation for one version gives what a translated one does, wherever its
 
 // A / starts a paragraph. One that starts with a number mustn't wrap before another, as README.md
 // warns.
-table Entry | english: Str                                     | french: Str                                 | parts: Str {
+table Entry | english: Str                                     | french: Str                                 | paragraphs: Str {
   bee       | "bee means an insect under section 1. (abeille)" | "abeille Insecte visé à l’article 1. (bee)" | ""
   yard      | "bee yard means/(a) a field, or/(b) a roof under section 1; (rucher)" | "abeille de rucher Selon le cas :/a) champ;/b) toit visé à l’article 1. (bee yard)" | "(a) (b)"
   hive      | "“hive” means a box of 2 kg, under section 1. (ruche)" | "« ruche » Boîte de 2 kg, selon l’article 1. (hive)" | ""
@@ -325,7 +325,7 @@ test "in any order, each copy has one row, and is missing exactly where it was l
     if not in_english and not in_french { continue }
 
     term = (entry.words(is_french).cut_last('(').1 else "").trim_suffix(")")
-    own = ([""] + entry.parts.words().list()).map(inner => "{holder} \"{term}\"{inner}")
+    own = ([""] + entry.paragraphs.words().list()).map(inner => "{holder} \"{term}\"{inner}")
     addresses.extend(own)
     if not in_english {
       missing.extend(own.map(it => "{it}: missing from the English"))

@@ -103,7 +103,7 @@ test "a changed reference is reported at its own provision" (
   expect check_ambiguity(rows, items)
 
   reached = [words, changed[at].move.words].map(wish => {
-    drafts.targets_of(items, at, wish).flat_map(target => drafts.worded_parts(items, target))
+    drafts.targets_of(items, at, wish).flat_map(target => drafts.worded_provisions(items, target))
   })
 
   for position, row in rows {

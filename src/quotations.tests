@@ -202,11 +202,11 @@ test "whatever is left out of a quoted run of decimals, just that is missing" (
   expect problems.map(it => "{it.cut_text(" quoted ").1 else it}").sorted() == missing.sorted()
 }
 
-test "a run stays whole even if its members' parts could follow the opening provision" (
+test "a run stays whole even if its members' children could follow the opening provision" (
   is_kept: [Bool; 3],
-  has_parts: [Bool; 3],
+  has_children: [Bool; 3],
 ) {
-  (opening, label, parts) = each(
+  (opening, label, children) = each(
     ("6 (1) A.\n(2)", "6#", "(1) A.\n(2) B.\n(3) C."),
     ("1 (1) A:\n(a)", "(1#)", "A:\n(a) a;\n(b) b."),
     ("1 A:\n(a) a:\n(i)", "(a#)", "a:\n(i) i,\n(ii) ii;"),
@@ -216,7 +216,7 @@ test "a run stays whole even if its members' parts could follow the opening prov
     if is_kept.get(at) == false { continue }
 
     own = label.replace("#", ".{at + 1}")
-    bill.add("{own} {if has_parts.get(at) == true { parts } else { "A." }}\n")
+    bill.add("{own} {if has_children.get(at) == true { children } else { "A." }}\n")
     run.push(own)
   }
 

@@ -386,7 +386,7 @@ pub spec fn reaches(target: Target, address: Address) -> Bool {
   target is :internal(outer) and (address == outer or is_inside(address, outer))
 }
 
-// A range runs to the end of its last provision. One that the last is only a part of is left out.
+// A range runs to the end of its last provision. One that's around the last is left out.
 spec fn is_in_range(version: Version, at: Int, from: Int, to: Int) -> Bool {
   version.provisions.get(at) is some(it)
     and version.provisions.get(to) is some(last)
@@ -403,7 +403,7 @@ proof fn stays_in_range(version: Version, outer: Int, from: Int, to: Int) {
       is_in_range(version, at, from, to)
     }
   } by {
-    versions.parts_come_together(version, outer, at)
+    versions.contents_come_together(version, outer, at)
   }
 }
 

@@ -87,7 +87,7 @@ test "nearly the same place isn't the same place" {
   expect found.size == 1 and found[0].starts_with("2: references differ")
 }
 
-test "a part with no words of its own is the same as all of its parts too" {
+test "a child with no words of its own is the same as all of its children too" {
   (english, french, do_agree) = each(
     ("section 1", "les alinéas 1(1)a) et b) et le paragraphe 1(2)", true),
     ("section 1", "le paragraphe 1(1) et les alinéas 1(2)a) à b)", true),

@@ -183,7 +183,7 @@ pub fn Version.respelled(self, reading: Reading, container: Address) -> Reading 
   reading.in_part(@parts.find(outer.reading, reading.part()))
 }
 
-// Returns whether this version has a provision there that stands alone, or is a part of one that
+// Returns whether this version has a provision there that stands alone, or is inside one that
 // does.
 pub fn Version.needs_no_partner(self, address: Address) -> Bool {
   claim result
@@ -225,25 +225,25 @@ pub fn Version.neighbor(self, address: Address, direction: Int) -> Address? {
 }
 
 // Returns what a provision consists of, if it has no words of its own. Otherwise the list is empty.
-pub fn Version.sole_parts(self, address: Address) -> List<Address> {
-  claim every part: Address {
-    result.has(part)
-      == (is_wordless(self, address) and @positions.has(part) and is_child(part, address))
+pub fn Version.sole_children(self, address: Address) -> List<Address> {
+  claim every child: Address {
+    result.has(child)
+      == (is_wordless(self, address) and @positions.has(child) and is_child(child, address))
   }
 
   position = @positions.get(address) else return []
   if not @provisions[position].text.is_empty() { return [] }
 
-  var parts = List<Address>()
+  var children = List<Address>()
   for at in position + 1..@provisions.size {
-    invariant every part: Address {
-      parts.has(part)
-        == (is_child(part, address) and @positions.get(part) is some(i) and position < i < at)
+    invariant every child: Address {
+      children.has(child)
+        == (is_child(child, address) and @positions.get(child) is some(i) and position < i < at)
     }
 
     inner = @provisions[at].address
     if not address.holds(inner) { break }
-    if inner.steps.size == address.steps.size + 1 { parts.push(inner) }
+    if inner.steps.size == address.steps.size + 1 { children.push(inner) }
   }
 
   prove every at, inner in @provisions {
@@ -252,10 +252,10 @@ pub fn Version.sole_parts(self, address: Address) -> List<Address> {
         and every i in position + 1..at + 1 { is_inside(@provisions[i].address, address) }
     }
   } by {
-    parts_come_together(self, position, at)
+    contents_come_together(self, position, at)
   }
 
-  parts
+  children
 }
 
 pub spec fn is_wordless(version: Version, address: Address) -> Bool {
@@ -263,7 +263,7 @@ pub spec fn is_wordless(version: Version, address: Address) -> Bool {
 }
 
 // All that's in a provision comes straight after it, so a search can stop at the first that isn't.
-pub proof fn parts_come_together(version: Version, outer: Int, inner: Int) {
+pub proof fn contents_come_together(version: Version, outer: Int, inner: Int) {
   require 0 <= outer < version.provisions.size, 0 <= inner < version.provisions.size
   require is_inside(version.provisions[inner].address, version.provisions[outer].address)
   decreases inner
@@ -272,7 +272,7 @@ pub proof fn parts_come_together(version: Version, outer: Int, inner: Int) {
     is_inside(version.provisions[at].address, version.provisions[outer].address)
   }
 
-  if inner - 1 != outer { parts_come_together(version, outer, inner - 1) }
+  if inner - 1 != outer { contents_come_together(version, outer, inner - 1) }
 }
 
 // A version has each provision that's around one of its own.

@@ -1,7 +1,7 @@
 part of comparison
 
-spec fn lies_in(part: Target, outer: Address) -> Bool {
-  part is :internal(inner) and (inner == outer or is_inside(inner, outer))
+spec fn lies_in(component: Target, outer: Address) -> Bool {
+  component is :internal(inner) and (inner == outer or is_inside(inner, outer))
 }
 
 // The child of `outer` that `inner` is, or is in.
@@ -13,18 +13,18 @@ spec fn child_toward(outer: Address, inner: Address) -> Address {
   Address { steps: inner.steps[..min(outer.steps.size + 1, inner.steps.size)] }
 }
 
-proof fn each_part_is_in_a_child(outer: Address, version: Version, named: Set<Target>) {
-  claim every part: Target {
-    if is_part(part, :internal(outer), version, named) {
-      part is :internal(inner)
+proof fn each_component_is_in_a_child(outer: Address, version: Version, named: Set<Target>) {
+  claim every component: Target {
+    if is_component(component, :internal(outer), version, named) {
+      component is :internal(inner)
         and version.positions.has(child_toward(outer, inner))
         and is_child(child_toward(outer, inner), outer)
-        and lies_in(part, child_toward(outer, inner))
+        and lies_in(component, child_toward(outer, inner))
     }
   }
 }
 
-proof fn parts_hold_the_words(
+proof fn components_hold_the_words(
   outer: Address,
   worded: Address,
   version: Version,
@@ -40,7 +40,7 @@ proof fn parts_hold_the_words(
     versions.has_all_around(version, version.positions[worded], child)
   }
 
-  if not named.has(:internal(child)) { parts_hold_the_words(child, worded, version, named) }
+  if not named.has(:internal(child)) { components_hold_the_words(child, worded, version, named) }
 }
 
 proof fn matched_is_shared(mine: Cited, theirs: Cited, my_reach: Reach, their_reach: Reach) {
@@ -51,6 +51,7 @@ proof fn matched_is_shared(mine: Cited, theirs: Cited, my_reach: Reach, their_re
   }
 
   prove every whole in their_reach.wholes {
-    names_all(my_reach, whole.parts) == is_spelled_out(whole.target, theirs.version, mine.targets)
+    names_all(my_reach, whole.components)
+      == is_spelled_out(whole.target, theirs.version, mine.targets)
   }
 }
