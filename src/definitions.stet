@@ -1,31 +1,40 @@
 // Pairs the definitions of the two versions by their terms. Partners get the same label, and the
 // French ones are put in the English order, so that from here on they're like any other provision.
-part copies
+part definitions/copies, definitions/translations
 
 import ./addresses { Address }
 import ./labels { Label, Reading, Term }
-import ./layout { Layout, Passage, Start }
+import ./layout { Definition, Layout, OwnTerm, Passage, Start }
 import ./phrases { Language }
 import ./terms
 import ./versions { Version }
 
-// The keys of a definition's English term and of its French one.
-type Keys = (Text, Text)
-
-// A definition that starts with a term that one in the other version ends with. `start` is which of
-// its starts does.
-type Candidate { at: Int, start: Int, keys: Keys }
-
-type Candidates = Map<Keys, List<Candidate>>
-
+// One of a provision's definitions in one version.
 type Entry {
   position: Int,  // Of its passage. Those of its paragraphs follow, up to `end`.
   end: Int,
   bracketed: Text,
   bracketed_key: Text,
+  is_marked: Bool,
+  is_quoted: Bool,
   found: Candidate? = none,  // How it fits one in the other version, even if that one's taken.
   partner: Int? = none,
 }
+
+// The keys of two terms that partners have in common. `name` is for the one that names their row.
+type Keys { name: Text, other: Text }
+
+// An entry that fits any in the other version with the same keys, if it begins at that `start`.
+// Unless it `can_pair` by those keys, they only name it.
+type Candidate { at: Int, start: Int, keys: Keys, can_pair: Bool = true }
+
+type Candidates = Map<Keys, List<Candidate>>
+
+// What one file's definitions are to the other's, in one provision.
+type Matching =
+  | translations     // Neither quotes for one version, or just one does, for its own.
+  | copies           // They quote for different versions, or just one does, for the other's.
+  | required_copies  // Both quote for the same one, so even a marked definition needs its copy.
 
 // Takes each layout with the version that it gives before its definitions are paired.
 pub fn pair(edit english: Layout, edit french: Layout, unpaired: (Version, Version)) {
@@ -34,18 +43,9 @@ pub fn pair(edit english: Layout, edit french: Layout, unpaired: (Version, Versi
   for holder in Set.of(english_lists.keys() + french_lists.keys()) {
     var first = english_lists.swap_remove(holder) else []
     var second = french_lists.swap_remove(holder) else []
-    if holds_copies(holder, unpaired.0, unpaired.1) {
-      pair_copies(edit first, edit second, edit english, edit french)
-      if quote_same_version(holder, unpaired.0, unpaired.1) {
-        require_copies(edit first, edit english)
-        require_copies(edit second, edit french)
-      }
-    } else {
-      in_english = candidates(first, second, english, is_english: true)
-      in_french = candidates(second, first, french, is_english: false)
-      find_partners(edit first, edit second, in_english, in_french)
-      settle_terms(first, edit english, is_english: true)
-      settle_terms(second, edit french, is_english: false)
+    match matching_in(holder, unpaired.0, unpaired.1) {
+      :translations => pair_translations(edit first, edit second, edit english, edit french)
+      matching => pair_copies(edit first, edit second, edit english, edit french, matching)
     }
 
     give_labels(first, second, edit english, edit french)
@@ -62,6 +62,19 @@ pub fn pair(edit english: Layout, edit french: Layout, unpaired: (Version, Versi
   french.passages = order.map(at => french.passages[at])
 }
 
+// Takes the address of the provision that holds some definitions.
+fn matching_in(holder: Address, english: Version, french: Version) -> Matching {
+  match (version_quoted_at(holder, english), version_quoted_at(holder, french)) {
+    (none, none) | (some(:english), none) | (none, some(:french)) => :translations
+    (some(:english), some(:english)) | (some(:french), some(:french)) => :required_copies
+    else => :copies
+  }
+}
+
+fn version_quoted_at(holder: Address, version: Version) -> Language? {
+  if version.positions.has(holder.opener()) { version.amended_version(holder) } else { none }
+}
+
 // Returns the definitions of each provision that has any.
 fn lists_in(version: Version) -> Map<Address, List<Entry>> {
   var lists = Map<Address, List<Entry>>()
@@ -71,14 +84,16 @@ fn lists_in(version: Version) -> Map<Address, List<Entry>> {
     var end = position + 1
     while provisions.get(end) is some(next) and it.address.holds(next.address) { end += 1 }
 
-    definition = Entry {
+    entry = Entry {
       position,
       end,
       bracketed: term.text,
       bracketed_key: terms.key_of(term.text),
+      is_marked: it.stands_alone(),
+      is_quoted: it.address.is_quoted(),
     }
 
-    lists.get_or_insert(it.address.parent(), []).push(definition)
+    lists.get_or_insert(it.address.parent(), []).push(entry)
   }
 
   lists
@@ -93,7 +108,7 @@ fn find_partners(
   in_french: Candidates,
 ) {
   shared = in_english.keys().filter(keys => in_french.has(keys))
-  for keys in shared.sorted_by(it => (-it.0.size - it.1.size, it.0[..], it.1[..])) {
+  for keys in shared.sorted_by(it => (-it.name.size - it.other.size, it.name[..], it.other[..])) {
     left = keep_unpaired(in_english[keys], edit first)
     right = keep_unpaired(in_french[keys], edit second)
     for at in 0..min(left.size, right.size) {
@@ -105,7 +120,7 @@ fn find_partners(
 
 fn Entry.join(edit self, found: Candidate, partner: Int) {
   @found = found
-  @partner = partner
+  if found.can_pair { @partner = partner }
 }
 
 // Each definition remembers its first candidate, in case it turns out to be a repeat.
@@ -117,46 +132,33 @@ fn keep_unpaired(all: [Candidate], edit list: List<Entry>) -> List<Candidate> {
   all.filter(it => list[it.at].partner is none)
 }
 
-fn candidates(own: [Entry], other: [Entry], source: Layout, is_english: Bool) -> Candidates {
-  wanted = Set.of(other.map(it => it.bracketed_key))
-  longest = other.map(it => it.bracketed_key.size).max() else return Map()
-  var found = Map<Keys, List<Candidate>>()
-  for at, it in own {
-    passage = source.passages[it.position]
-    for start in 0..passage.as_definition().starts.size {
-      for key in terms.leading_keys(
-        layout.text_from(passage.text, passage.as_definition().starts, start),
-        longest,
-      ) {
-        if not wanted.has(key) { continue }
+// Which of its starts a definition has, and what its term is. It's a repeat if an earlier one has
+// any of its `signs`.
+type Finding { start: Int, term_keys: List<Text>, signs: List<Sign>, stands_alone: Bool }
 
-        keys: Keys = if is_english { (key, it.bracketed_key) } else { (it.bracketed_key, key) }
-        edit rivals = found.get_or_insert(keys, [])
-        if rivals.last()?.at != at { rivals.push(Candidate { at, start, keys }) }
-      }
+type Sign = own_term(Text) | both_terms(Keys)
+
+// Records what's found about each definition in its passage.
+fn settle(list: [Entry], edit source: Layout, find: fn(Entry, [Start]) -> Finding) {
+  var seen = Set<Sign>()
+  for it in list {
+    Finding { start, term_keys, signs, stands_alone } = find(it, it.starts_in(source))
+    source.move_start(it.position, start)
+    source.passages[it.position].as_definition().term = OwnTerm {
+      keys: term_keys,
+      is_repeat: signs.any(sign => seen.has(sign)),
+      stands_alone,
     }
-  }
 
-  // Rivals that plainly define the term are repeats, and keep their order. The rest go by their
-  // words.
-  for keys, edit rivals in found {
-    rivals.sort_by(it => {
-      passage = source.passages[own[it.at].position]
-      is_plain = passage.as_definition().starts[it.start].likely_keys.has(own_key(keys, is_english))
-      if is_plain {
-        ""
-      } else {
-        "{passage.text[passage.as_definition().starts[it.start].offset..]}"
-      }
-    })
+    seen.extend(signs)
   }
-
-  found
 }
 
-fn own_key(keys: Keys, is_english: Bool) -> Text {
-  if is_english { keys.0 } else { keys.1 }
+fn Entry.starts_in(self, source: Layout) -> [Start] {
+  source.passages[@position].as_definition().starts
 }
+
+fn first_after_blank(starts: [Start]) -> Int { starts.find_where(it => it.follows_blank) else 0 }
 
 // Whose term a definition is named by.
 type Naming = pair | english_only | french_only
@@ -194,39 +196,12 @@ fn give_labels(first: [Entry], second: [Entry], edit english: Layout, edit frenc
 
 fn Names.give_to_unpaired(edit self, list: [Entry], naming: Naming, edit source: Layout) {
   for it in list.filter(it => it.partner is none) {
-    is_repeat = it.found is some(found) and @given.has((found.keys.0, :pair))
+    is_repeat = it.found is some(found) and @given.has((found.keys.name, :pair))
     name = match it.found {
-      some(found) if is_repeat => @next(@given[(found.keys.0, :pair)].0.text, :pair)
+      some(found) if is_repeat => @next(@given[(found.keys.name, :pair)].0.text, :pair)
       else => @next(it.bracketed, naming)
     }
 
     rename(edit source.passages[it.position], name)
   }
 }
-
-// Records where each definition starts, its term in its own language, and whether that's a repeat.
-fn settle_terms(list: [Entry], edit source: Layout, is_english: Bool) {
-  var defined = Set<Text>()
-  for it in list.sorted_by(it => it.partner is none) {
-    source.move_start(it.position, it.found?.start else lone_start(source.passages[it.position]))
-    edit passage = source.passages[it.position]
-    passage.as_definition().term.keys = match it.found {
-      some(found) => [own_key(found.keys, is_english)]
-      none => passage.as_definition().starts[0].likely_keys
-    }
-
-    passage.as_definition().term.is_repeat = not defined.add(passage.as_definition().term.keys[0])
-  }
-}
-
-// No partner can show where a marked definition starts, and words that it wrongly took from the
-// opening wouldn't be compared. So it goes by the first blank line.
-fn lone_start(passage: Passage) -> Int {
-  if passage.as_definition().term.stands_alone {
-    first_after_blank(passage.as_definition().starts)
-  } else {
-    0
-  }
-}
-
-fn first_after_blank(starts: [Start]) -> Int { starts.find_where(it => it.follows_blank) else 0 }
