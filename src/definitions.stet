@@ -4,7 +4,7 @@ part definitions/copies, definitions/translations
 
 import ./addresses { Address }
 import ./labels { Label, Reading, Term }
-import ./layout { Definition, Layout, OwnTerm, Passage, Start }
+import ./layout { Layout, OwnTerm, Passage, Start }
 import ./phrases { Language }
 import ./terms
 import ./versions { Version }

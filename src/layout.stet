@@ -20,7 +20,7 @@ pub data Passage {
   closings: List<Closing> = [],    // Of the lists that end here, from the inside out.
   starts_quotation: Bool = false,  // It's quoted, whatever its label.
   amendment: Amendment? = none,
-  definition: Definition? = none,
+  definition: Box<Definition>? = none,  // Few have one, and a long bill has many passages.
 }
 
 // Unpunctuated lines between sentences. An amendment above them quotes their first `quoted_size`
@@ -69,7 +69,7 @@ pub fn Passage.amends(self) -> Bool { @amendment is not none }
 
 // Takes a passage whose label is a term.
 pub fn Passage.as_definition(self) -> edit Definition {
-  @definition else panic("a passage that's labeled with a term is a definition")
+  (@definition else panic("a passage that's labeled with a term is a definition")).value
 }
 
 pub fn Passage.ends_definition(self) -> Bool { @closings.last()?.follows == :definition }

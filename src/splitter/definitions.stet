@@ -70,10 +70,10 @@ fn Splitter.end_definition(edit self, line: Str) -> Bool {
     line: draft.starts[0].line,
     indent: draft.starts[0].indent,
     text: draft.text,
-    definition: Definition {
+    definition: Box.of(Definition {
       starts: draft.starts,
       term: OwnTerm { stands_alone: @tables.line.matches(term.text, :alone) },
-    },
+    }),
   })
 
   @layout.passages[@layout.passages.size - 1].closings.push(Closing { follows: :definition })
