@@ -110,15 +110,14 @@ pub fn Table.longest(self, words: [Token], is_wanted: fn(Meaning) -> Bool) -> Ph
     .max_by(phrase => phrase.keys.size)
 }
 
-// Returns whether `text` has a phrase anywhere in it whose meaning is wanted.
-pub fn Table.finds(self, text: Str, is_wanted: fn(Meaning) -> Bool) -> Bool {
-  words = tokens.split(text)
+// Returns whether `words` have a phrase anywhere in them whose meaning is wanted.
+pub fn Table.finds(self, words: [Token], is_wanted: fn(Meaning) -> Bool) -> Bool {
   any at in 0..words.size { @longest(words[at..], is_wanted) is not none }
 }
 
-// Returns the version that `text` names, unless it names both.
-pub fn Table.only_version(self, text: Str) -> Language? {
-  match (@finds(text, it => it == :link(:english)), @finds(text, it => it == :link(:french))) {
+// Returns the version that `words` name, unless they name both.
+pub fn Table.only_version(self, words: [Token]) -> Language? {
+  match (@finds(words, it => it == :link(:english)), @finds(words, it => it == :link(:french))) {
     (true, false) => :english
     (false, true) => :french
     else => none

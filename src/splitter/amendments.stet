@@ -14,7 +14,8 @@ fn Splitter.end_amendment(edit self, line: Line) -> Bool {
     return false
   }
 
-  words = passage.all_words()
+  text = passage.all_words()
+  words = tokens.split(text)
   if not @tables.line.finds(words, it => it == :link(:amends)) { return false }
 
   passage.amendment = Amendment {
@@ -39,5 +40,7 @@ fn Splitter.must_quote(self) -> Bool {
       and passage.amendment is some(amendment)
       and passage.last_words().ends_with(":")
       and not amendment.may_quote_bare_words
-      and not passage.closings.any(it => @tables.above.finds(it.text, takes_bare_words)))
+      and not passage.closings.any(
+        it => @tables.above.finds(tokens.split(it.text), takes_bare_words)
+      ))
 }

@@ -92,7 +92,7 @@ fn Splitter.is_in_definition(self, number: Int, opening: Opening, lines: [Line])
     runs_to_term(lines, may_break: true)
   } else {
     not @sections.is_near(number)
-      and @tables.line.finds(line.cut(',').0, it => it == :link(:means))
+      and @tables.line.finds(tokens.split(line.cut(',').0), it => it == :link(:means))
       and runs_to_term(lines, may_break: false)
   }
 }
