@@ -129,6 +129,11 @@ test "the neighbors on either side settle whether a range is of letters or numer
   expect addresses("{above}\n{written} [Repealed]\n{below}") == expected
 }
 
+// README.md warns of this.
+test "after an item that ends with a semicolon, (i) to (iii) are letters" {
+  expect addresses("(h) x;\n(i) to (iii) [Repealed]").words().count() == 1 + 53
+}
+
 test "other lines stand for one provision at most" {
   rest =
     each("to 4", "to 4 Repealed", "to 4 [A] and [B]", "to 4 [A", "to [A]", "and (3) [A]", "4 [A]")

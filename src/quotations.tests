@@ -154,6 +154,13 @@ test "an amendment that's worded as different operations is reported" {
   expect problems.map(it => it.lines()[0]) == ["1: references differ"]
 }
 
+// README.md warns of these too.
+test "a decimal after a quoted name is quoted, and \"by replacing\" opens no quotation" {
+  expect read("6 Schedule I, l’annexe I. *\n\nDrone Agency\n\n6.1 A.\n7 B.") == "6|6>6.1|7"
+  expect samples.addresses("1 Amend it, and by replacing paragraph (c) with the following:\n(c) c.")
+    == "1|1(c)"
+}
+
 test "a tie inside a run of decimals doesn't end it, but one before the run does" {
   expect read("6 (1) *\n6.1 (1) A.\n(2) B.\n6.2 C.\n7 D.")
     == "6|6(1)|6(1)>6.1|6(1)>6.1(1)|6(1)>6.1(2)|6(1)>6.2|7"

@@ -96,6 +96,13 @@ test "a mention that can't be followed has a flaw" {
     == ["nothing"]
 }
 
+// README.md warns of this.
+test "a subsection's number with no brackets is a section of the bill" {
+  french = "1 A.\n2 Voir le paragraphe 2 de l’article 5 de la Convention."
+  expect samples.shared("1 A.\n2 See section 2; see section 5 of the Convention.", french)
+    == ["2: 2, external 5"]
+}
+
 // What each provision of a whole bill reaches, apart from the preamble.
 fn reached_by_each(text: Str) -> List<Text> {
   resolve_all(Version.new(samples.english(text)), samples.tables, :english)[1..]

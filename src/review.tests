@@ -141,6 +141,8 @@ test "some other differences aren't seen" {
   (english, french) = each(
     ("4 Section 1 overrides section 2.", "4 L’article 2 prime l’article 1."),
     ("4 From section 1 to this section.", "4 Les articles 1 et 4."),
+    ("Scope of section 1\n4 See section 2.", "Portée de l’article 2\n4 Voir l’article 1."),
+    ("4 Nothing.", "4 Voir l’article premier."),
     ("3.1 D.\n3.3 E.", "3.1 D.\n3.3 E."),
     ("4 (1) to 4 (3) [Repealed]", "4 (1) et 4 (2) [Abrogés]"),
     ("4 (1) (a) Paragraph (a) or (2).\n(2) B.", "4 (1) a) L’alinéa a).\n(2) B."),
