@@ -57,7 +57,7 @@ Lines:
   so if its list goes on past the label, or after ", or", if a container follows. A label that can
   open a list does so after "that paragraph". One that would only replace an outer label, as (2) after
   "paragraph (1)(a) or", is a provision if it's the next in its list.
-- Unpunctuated lines above a section or subsection are its heading. References there count as its own.
+- Unpunctuated lines above a section or subsection are its heading.
 - Words after a list belong to the provision that opened it, if they follow a comma or a semicolon
   and are set off by a blank line or a smaller indent. A still smaller indent closes the list around it.
 - Text before the first label is the preamble, which is shown only if it has a problem.
