@@ -116,7 +116,7 @@ spec fn keeps_out_of_the_bill(reference: Reference, from: Provision) -> Bool {
       if from.address.is_quoted() {
         address.is_quoted() and address.opener() == from.address.opener()
       } else {
-        not from.amends()
+        from.amendment is none
       }
     }
   }

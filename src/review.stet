@@ -285,8 +285,8 @@ spec fn fills_gap(other: Version, version: Version, address: Address) -> Bool {
 // Only a mark lets the outlines of a sound bill differ, or lets one fill a gap in the other.
 pub proof fn unmarked_versions_are_alike(english: Side, french: Side) {
   require is_sound_bill(english, french)
-  require every it in english.version.provisions { not it.stands_alone() }
-  require every it in french.version.provisions { not it.stands_alone() }
+  require every it in english.version.provisions { it.term?.stands_alone != true }
+  require every it in french.version.provisions { it.term?.stands_alone != true }
   claim english.version.provisions.size == french.version.provisions.size
   claim every at, provision in english.version.provisions {
     french.version.provisions[at].address == provision.address
@@ -306,7 +306,7 @@ spec fn is_sound(side: Side, at: Int) -> Bool {
 }
 
 spec fn is_repeat(provision: Provision) -> Bool {
-  provision.repeats_term()
+  provision.term?.is_repeat == true
     or (provision.address.steps.last() is some(step) and step.copy_number > 1)
 }
 

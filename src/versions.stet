@@ -188,7 +188,7 @@ pub fn Version.respelled(self, reading: Reading, container: Address) -> Reading 
 pub fn Version.needs_no_partner(self, address: Address) -> Bool {
   claim result
     == (@positions.has(address) and any it in @provisions {
-      it.stands_alone() and (it.address == address or is_inside(address, it.address))
+      it.term?.stands_alone == true and (it.address == address or is_inside(address, it.address))
     })
 
   @positions.has(address) and any size in 0..address.steps.size + 1 {
